@@ -1,0 +1,146 @@
+// Who is where, and how far each room has got. Only this file can change a Roster, so the claims
+// here hold whatever the simulation or the instructor does.
+import ./parts { Part }
+
+pub const seats_per_room = 7
+
+// Work is counted in hundredths of a percent of the exercise.
+pub const whole_exercise = 10_000
+
+pub type Work = Int where 0 <= it <= whole_exercise
+
+// Students and rooms are known by their positions in the roster's lists.
+pub type StudentId = Size
+pub type RoomId = Size
+
+// A student has one Place, so nobody can be in two rooms, or be connected and nowhere.
+pub type Place = lobby | room(RoomId) | offline(former: RoomId?)
+
+pub data Student { part: Part, place: Place }
+pub data Room { progress: Work = 0, is_closed: Bool = false }
+
+pub type Roster { pub readonly students: List<Student>, pub readonly rooms: List<Room> }
+  // Nobody is in a room that doesn't exist, or that has closed.
+  claim every student in @students {
+    if student.place is :room(room) { room < @rooms.size and not @rooms[room].is_closed }
+  }
+  // No room has more people than seats.
+  claim every room: RoomId { count_in(@students, room) <= seats_per_room }
+
+fn count_in(students: [Student], room: RoomId) -> Size {
+  students.count(student => student.place == :room(room))
+}
+
+pub fn Student.is_connected(self) -> Bool { @place is not :offline(_) }
+
+pub fn Student.room(self) -> RoomId? {
+  if @place is :room(room) { room } else { none }
+}
+
+// Opens a room for each group. Anyone for whom there's no seat starts in the lobby.
+pub fn Roster.new(groups: [List<Part>]) -> Roster {
+  var roster = Roster { students: [], rooms: groups.map(_ => Room {}) }
+  for room, group in groups {
+    for part in group { roster.enroll(part, room) }
+  }
+
+  roster
+}
+
+fn Roster.enroll(edit self, part: Part, room: RoomId) {
+  @students.push(Student { part, place: if @has_space(room) { :room(room) } else { :lobby } })
+}
+
+pub fn Roster.exists(self, room: RoomId) -> Bool {
+  room < @rooms.size and not @rooms[room].is_closed
+}
+
+pub fn Roster.is_finished(self, room: RoomId) -> Bool {
+  @exists(room) and @rooms[room].progress == whole_exercise
+}
+
+// A room needs every part for as long as it's working, and none once it has finished or closed.
+pub fn Roster.is_working(self, room: RoomId) -> Bool {
+  @exists(room) and @rooms[room].progress < whole_exercise
+}
+
+pub fn Roster.headcount(self, room: RoomId) -> Size { count_in(@students, room) }
+
+pub fn Roster.has_space(self, room: RoomId) -> Bool {
+  @exists(room) and @headcount(room) < seats_per_room
+}
+
+pub fn Roster.has_holder(self, room: RoomId, part: Part) -> Bool {
+  @students.any(student => student.place == :room(room) and student.part == part)
+}
+
+pub fn Roster.missing_parts(self, room: RoomId) -> List<Part> {
+  claim every part: Part {
+    result.has(part) == (@is_working(room) and not @has_holder(room, part))
+  }
+
+  if not @is_working(room) { return [] }
+  Part.all.filter(part => not @has_holder(room, part))
+}
+
+// Lists the students in a room or in the lobby, each of them once.
+pub fn Roster.students_at(self, place: Place) -> List<StudentId> {
+  claim every id, student in @students { result.has(id) == (student.place == place) }
+  claim every id in result { id < @students.size }
+  claim every i in 1..result.size { result[i - 1] < result[i] }
+
+  var found = List<StudentId>()
+  for id, student in @students {
+    if student.place == place { found.push(id) }
+  }
+
+  found
+}
+
+pub fn Roster.disconnect(edit self, id: StudentId) {
+  require id < @students.size
+  claim not @students[id].is_connected()
+  claim if old @students[id].place is :room(room) { @students[id].place == :offline(room) }
+  claim only_moves(id, old self, self)
+
+  if @students[id].is_connected() { @students[id].place = :offline(@students[id].room()) }
+}
+
+pub fn Roster.reconnect(edit self, id: StudentId) {
+  require id < @students.size
+  claim @students[id].place == match old @students[id].place {
+    :offline(some(room))
+      if room < @rooms.size
+        and not @rooms[room].is_closed
+        and old @students.count(other => other.place == :room(room)) < seats_per_room => :room(room)
+    :offline(_) => :lobby
+    else => old @students[id].place
+  }
+
+  claim only_moves(id, old self, self)
+
+  :offline(former) = @students[id].place else return
+  @students[id].place = match former {
+    some(room) if @has_space(room) => :room(room)
+    else => :lobby
+  }
+}
+
+spec fn only_moves(id: StudentId, before: Roster, after: Roster) -> Bool {
+  after.rooms == before.rooms
+    and after.students.size == before.students.size
+    and every other, student in before.students {
+      after.students[other].part == student.part
+        and (other == id or after.students[other].place == student.place)
+    }
+}
+
+// A room that lacks a part gets nowhere, however hard it works.
+pub fn Roster.work(edit self, room: RoomId, amount: Work) {
+  claim @students == old @students
+  claim if any part: Part { not @has_holder(room, part) } { @rooms == old @rooms }
+
+  if @is_working(room) and @missing_parts(room).is_empty() {
+    @rooms[room].progress = min(@rooms[room].progress + amount, whole_exercise)
+  }
+}
