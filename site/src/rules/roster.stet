@@ -1,6 +1,7 @@
 // Who is where, and how far each room has got. Only this file can change a Roster, so the claims
 // here hold whatever the simulation or the instructor does.
 import ./parts { Part }
+import ./repairs { Repair }
 
 pub const seats_per_room = 7
 
@@ -143,4 +144,85 @@ pub fn Roster.work(edit self, room: RoomId, amount: Work) {
   if @is_working(room) and @missing_parts(room).is_empty() {
     @rooms[room].progress = min(@rooms[room].progress + amount, whole_exercise)
   }
+}
+
+// Makes a repair if it's allowed right now, whoever proposed it and however long ago.
+pub fn Roster.repair(edit self, repair: Repair) -> Bool {
+  claim result == repairs.is_allowed(old self, repair)
+  claim if not result { identical(self, old self) }
+  claim @students.size == old @students.size and @rooms.size == old @rooms.size
+  claim if result {
+    every id, student in old @students {
+      @students[id] == Student { ..student, place: place_after(repair, id, student.place) }
+    }
+  }
+
+  // No room that's still open has lost a part that it needed.
+  claim every room: RoomId {
+    every part: Part {
+      if (old self).is_working(room) and (old self).has_holder(room, part) and @exists(room) {
+        @has_holder(room, part)
+      }
+    }
+  }
+
+  // Nobody is thrown out of the lecture, and a room that has finished stays finished.
+  claim every id, student in old @students {
+    @students[id].is_connected() == student.is_connected()
+  }
+
+  claim every room: RoomId {
+    if (old self).is_finished(room) { @is_finished(room) }
+  }
+
+  if not repairs.is_allowed(self, repair) { return false }
+  match repair {
+    :move(id, to) => {
+      lost = repairs.work_lost(self, repair)
+      if @students[id].place is :room(from) { @rooms[from].progress -= lost }
+      @students[id].place = :room(to)
+    }
+    :merge(from, into) => {
+      @students = relocated(@students, from, into)
+      @rooms[into].progress = min(@rooms[into].progress, @rooms[from].progress)
+      @rooms[from].is_closed = true
+    }
+  }
+
+  true
+}
+
+spec fn place_after(repair: Repair, id: StudentId, place: Place) -> Place {
+  match repair {
+    :move(mover, to) if id == mover => :room(to)
+    :merge(from, into) if place == :room(from) => :room(into)
+    else => place
+  }
+}
+
+fn relocated(students: [Student], from: RoomId, into: RoomId) -> List<Student> {
+  require from != into
+  claim result.size == students.size
+  claim every id, student in students {
+    result[id] == Student { ..student, place: place_after(:merge(from, into), id, student.place) }
+  }
+
+  claim count_in(result, into) == count_in(students, into) + count_in(students, from)
+  claim every room: RoomId {
+    room == into or count_in(result, room) <= count_in(students, room)
+  }
+
+  var moved = List<Student>()
+  for id, student in students {
+    invariant count_in(moved, into)
+      == count_in(students[..id], into) + count_in(students[..id], from)
+    invariant every room: RoomId {
+      room == into or count_in(moved, room) <= count_in(students[..id], room)
+    }
+
+    place = if student.place == :room(from) { Place.room(into) } else { student.place }
+    moved.push(Student { ..student, place })
+  }
+
+  moved
 }

@@ -1,0 +1,93 @@
+// The two ways to repair a room, when each is allowed, and what each costs.
+import ./parts { Part }
+import ./roster { RoomId, Roster, StudentId, Work, seats_per_room }
+
+pub type Repair =
+  | move(student: StudentId, to: RoomId)
+  // Everyone in `from` joins `into`, and `from` closes.
+  | merge(from: RoomId, into: RoomId)
+
+pub type Refusal = offline | already_there | closed | finished | full | only_holder(Part)
+
+// Says why a repair can't be made now, or returns none if it can.
+pub fn refusal(roster: Roster, repair: Repair) -> Refusal? {
+  match repair {
+    :move(student, to) => move_refusal(roster, student, to)
+    :merge(from, into) => merge_refusal(roster, from, into)
+  }
+}
+
+pub fn is_allowed(roster: Roster, repair: Repair) -> Bool {
+  claim result == match repair {
+    :move(id, to) => id < roster.students.size
+      and roster.students[id].is_connected()
+      and roster.students[id].place != :room(to)
+      and roster.is_working(to)
+      and roster.has_space(to)
+      and not takes_only_holder(roster, repair)
+    :merge(from, into) => from != into
+      and roster.is_working(from)
+      and roster.is_working(into)
+      and roster.headcount(from) + roster.headcount(into) <= seats_per_room
+  }
+
+  refusal(roster, repair) is none
+}
+
+// This is the brief's rule, written apart from the code that enforces it.
+pub spec fn takes_only_holder(roster: Roster, repair: Repair) -> Bool {
+  :move(id, _) = repair else return false
+  mover = roster.students.get(id) else return false
+  :room(room) = mover.place else return false
+  roster.is_working(room) and every other, student in roster.students {
+    other == id or student.place != :room(room) or student.part != mover.part
+  }
+}
+
+fn move_refusal(roster: Roster, id: StudentId, to: RoomId) -> Refusal? {
+  if id >= roster.students.size or not roster.students[id].is_connected() { return :offline }
+  if roster.students[id].place == :room(to) { return :already_there }
+  if is_only_holder(roster, id) { return :only_holder(roster.students[id].part) }
+  seat_refusal(roster, to, 1)
+}
+
+fn merge_refusal(roster: Roster, from: RoomId, into: RoomId) -> Refusal? {
+  if from == into { return :already_there }
+  if not roster.exists(from) { return :closed }
+  if roster.is_finished(from) { return :finished }
+  seat_refusal(roster, into, roster.headcount(from))
+}
+
+fn seat_refusal(roster: Roster, room: RoomId, newcomers: Size) -> Refusal? {
+  if not roster.exists(room) { return :closed }
+  if roster.is_finished(room) { return :finished }
+  if roster.headcount(room) + newcomers > seats_per_room { return :full }
+  none
+}
+
+// Whether this student's room would be left without a part that it needs.
+pub fn is_only_holder(roster: Roster, id: StudentId) -> Bool {
+  require id < roster.students.size
+
+  student = roster.students[id]
+  :room(room) = student.place else return false
+  for other_id, other in roster.students {
+    if other_id != id and other.place == :room(room) and other.part == student.part { return false }
+  }
+
+  roster.is_working(room)
+}
+
+// A student takes their notes with them, so a room that's still working loses a tenth of its
+// progress. Merged rooms go back to where the slower one had got, so the other loses its lead.
+pub fn work_lost(roster: Roster, repair: Repair) -> Work {
+  require is_allowed(roster, repair)
+
+  match repair {
+    :move(student, _) => match roster.students[student].place {
+      :room(from) if roster.is_working(from) => roster.rooms[from].progress / 10
+      else => 0
+    }
+    :merge(from, into) => (roster.rooms[from].progress - roster.rooms[into].progress).abs()
+  }
+}
