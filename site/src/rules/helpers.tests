@@ -1,5 +1,7 @@
+import ./lecture { Lecture }
 import ./parts { Part }
 import ./roster { Roster }
+import ./script { Cue, Happening, Script }
 
 // Builds a class from a word for each room, with a letter for each student, as in "MTLW MTL".
 // Students are numbered from 0 in the order of the letters.
@@ -9,4 +11,19 @@ fn parts_of(word: Str) -> List<Part> {
   word.bytes.map(letter => {
     Part.all.first_where(part => part.letter[0] == letter) else panic("no part has this letter")
   })
+}
+
+// A lecture with that class, in which a room that's going well does 1% in each five seconds. Each
+// cue is a time, a student and what they do.
+pub fn lecture_of(rooms: Str, cues: [(Int, Size, Happening)]) -> Lecture {
+  groups = rooms.words().list().map(word => parts_of(word))
+  Lecture(Script {
+    groups,
+    paces: groups.map(_ => 20),
+    cues: cues.map(((at, student, happening)) => Cue { at, student, happening }),
+  })
+}
+
+pub fn run_until(edit lecture: Lecture, time: Int) {
+  while lecture.now < time and not lecture.is_over() { lecture.tick() }
 }

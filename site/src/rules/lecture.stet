@@ -1,0 +1,195 @@
+// One rehearsal as it unfolds: the clock plays the script, and the rooms work as well as they can.
+import ./parts { Part }
+import ./repairs { Repair }
+import ./roster { Place, RoomId, Roster, StudentId, Work }
+import ./script { Cue, Script, lecture_ends }
+
+pub const tick_seconds = 5
+
+// What the roster doesn't say about a student. Work that they've finished stays theirs, even if
+// they go on to another room or drop out.
+pub data Person {
+  is_silent: Bool = false,
+  has_hand_up: Bool = false,
+  has_finished: Bool = false,
+  seconds_stranded: Int = 0,
+}
+
+// A room's present trouble: when it lost a part, and how much time being stuck has cost it.
+pub data Trouble { broken_since: Int? = none, seconds_lost: Int = 0 }
+
+pub type Status = working | stuck | broken | empty | finished | closed
+
+// Where a student stands. Someone is stranded if they're connected and have no way to finish.
+pub type Standing = finished | working | stranded | offline
+
+pub type Event =
+  | dropped(student: StudentId, from: RoomId?)
+  | rejoined(student: StudentId, room: RoomId)
+  | found_full(student: StudentId, room: RoomId)
+  | found_closed(student: StudentId, room: RoomId)
+  | back_in_lobby(student: StudentId)
+  | fell_silent(student: StudentId, room: RoomId)
+  | raised_hand(student: StudentId, room: RoomId)
+  | repaired(repair: Repair, lost: Work)
+  | finished(room: RoomId)
+
+pub data News { at: Int, event: Event }
+
+pub type Lecture {
+  script: Script,
+  next_cue: Size = 0,
+  pub readonly now: Int = 0,
+  pub readonly roster: Roster,
+  pub readonly people: List<Person>,
+  pub readonly troubles: List<Trouble>,
+  pub readonly news: List<News> = [],
+}
+
+pub fn Lecture.new(take script: Script) -> Lecture {
+  roster = Roster(script.groups)
+  people = roster.students.map(_ => Person {})
+  troubles = roster.rooms.map(_ => Trouble {})
+  Lecture { script, roster, people, troubles }
+}
+
+pub fn Lecture.is_over(self) -> Bool { @now >= lecture_ends }
+
+pub fn Lecture.members(self, room: RoomId) -> List<StudentId> { @roster.students_at(:room(room)) }
+
+pub fn Lecture.status(self, room: RoomId) -> Status {
+  if not @roster.exists(room) { return :closed }
+  if @roster.is_finished(room) { return :finished }
+  if @roster.headcount(room) == 0 { return :empty }
+  if not @roster.missing_parts(room).is_empty() { return :broken }
+  if @useful_seconds(room) < tick_seconds { :stuck } else { :working }
+}
+
+pub fn Lecture.standing(self, id: StudentId) -> Standing {
+  if @people[id].has_finished { return :finished }
+  match @roster.students[id].place {
+    :offline(_) => :offline
+    :lobby => :stranded
+    :room(room) => if @roster.missing_parts(room).is_empty() { :working } else { :stranded }
+  }
+}
+
+pub fn Lecture.raised_hands(self, room: RoomId) -> List<StudentId> {
+  @members(room).filter(id => @people[id].has_hand_up)
+}
+
+// The parts that a room has, but whose holders have all fallen silent.
+pub fn Lecture.silent_parts(self, room: RoomId) -> List<Part> {
+  members = @members(room)
+  Part.all.filter(part => {
+    holders = members.filter(id => @roster.students[id].part == part)
+    not holders.is_empty() and holders.all(id => @people[id].is_silent)
+  })
+}
+
+// How many of a tick's five seconds a room puts to use.
+fn Lecture.useful_seconds(self, room: RoomId) -> Int {
+  if not @raised_hands(room).is_empty() { return 1 }
+  if not @silent_parts(room).is_empty() { return 2 }
+  tick_seconds
+}
+
+// The five seconds pass with the rooms as they stand, and then whatever is due happens.
+pub fn Lecture.tick(edit self) {
+  if @is_over() { return }
+  @now += tick_seconds
+  for id in 0..@people.size {
+    if @standing(id) == :stranded { @people[id].seconds_stranded += tick_seconds }
+  }
+
+  for room in 0..@troubles.size { @work(room) }
+  while @next_cue < @script.cues.size and @script.cues[@next_cue].at <= @now {
+    @play(copy @script.cues[@next_cue])
+    @next_cue += 1
+  }
+
+  @take_stock()
+}
+
+fn Lecture.work(edit self, room: RoomId) {
+  if @status(room) is not :working | :stuck { return }
+  seconds = @useful_seconds(room)
+  @troubles[room].seconds_lost += tick_seconds - seconds
+  @roster.work(room, @script.paces[room] * seconds)
+  if @roster.is_finished(room) { @report(:finished(room)) }
+}
+
+fn Lecture.play(edit self, cue: Cue) {
+  id = cue.student
+  match cue.happening {
+    :drops => @drop(id)
+    :returns => @welcome_back(id)
+    :speaks_up => @people[id].is_silent = false
+    :lowers_hand => @people[id].has_hand_up = false
+    :falls_silent => if @working_room_of(id) is some(room) {
+      @people[id].is_silent = true
+      @report(:fell_silent(id, room))
+    }
+    :raises_hand => if @working_room_of(id) is some(room) {
+      @people[id].has_hand_up = true
+      @report(:raised_hand(id, room))
+    }
+  }
+}
+
+fn Lecture.working_room_of(self, id: StudentId) -> RoomId? {
+  room = try @roster.students[id].room()
+  if @roster.is_working(room) { room } else { none }
+}
+
+fn Lecture.drop(edit self, id: StudentId) {
+  if not @roster.students[id].is_connected() { return }
+  @report(:dropped(id, @roster.students[id].room()))
+  @roster.disconnect(id)
+  @people[id].settle()
+}
+
+fn Lecture.welcome_back(edit self, id: StudentId) {
+  :offline(former) = copy @roster.students[id].place else return
+  @roster.reconnect(id)
+  @report(match former {
+    none => :back_in_lobby(id)
+    some(room) if @roster.students[id].place == :room(room) => :rejoined(id, room)
+    some(room) if @roster.exists(room) => :found_full(id, room)
+    some(room) => :found_closed(id, room)
+  })
+}
+
+fn Person.settle(edit self) {
+  @is_silent = false
+  @has_hand_up = false
+}
+
+// Returns false, and changes nothing, if the repair isn't allowed as things stand.
+pub fn Lecture.repair(edit self, repair: Repair) -> Bool {
+  if not repairs.is_allowed(@roster, repair) { return false }
+  @report(:repaired(repair, repairs.work_lost(@roster, repair)))
+  _ = @roster.repair(repair)
+  @take_stock()
+  true
+}
+
+// Brings each room's record up to date, after anything has changed.
+fn Lecture.take_stock(edit self) {
+  for room in 0..@troubles.size {
+    status = @status(room)
+    edit trouble = @troubles[room]
+    trouble.broken_since = if status == :broken { trouble.broken_since else @now } else { none }
+    if status is not :stuck | :broken { trouble.seconds_lost = 0 }
+    if status == :finished { @celebrate(room) }
+  }
+}
+
+fn Lecture.celebrate(edit self, room: RoomId) {
+  for id in @members(room) {
+    @people[id].settle()
+    @people[id].has_finished = true
+  }
+}
+
+fn Lecture.report(edit self, event: Event) { @news.push(News { at: @now, event }) }

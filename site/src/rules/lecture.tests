@@ -1,0 +1,59 @@
+import ./helpers { lecture_of, run_until }
+
+test "a room that's left in peace finishes, and the clock stops when the lecture ends" {
+  var lecture = lecture_of("MTLW", [])
+  run_until(edit lecture, 495)
+  expect lecture.status(0) == :working and lecture.standing(0) == :working
+  lecture.tick()
+  expect lecture.status(0) == :finished and lecture.standing(0) == :finished
+  for _ in 0..200 { lecture.tick() }
+  expect lecture.now == 900 and lecture.news == [News { at: 500, event: :finished(0) }]
+}
+
+test "a room stands still, and its students are stranded, from a dropout until the return" {
+  var lecture = lecture_of("MTLW", [(10, 1, :drops), (70, 1, :returns)])
+  run_until(edit lecture, 65)
+  expect lecture.status(0) == :broken and lecture.troubles[0].broken_since == 10
+  expect lecture.standing(0) == :stranded and lecture.standing(1) == :offline
+  run_until(edit lecture, 80)
+  expect lecture.roster.rooms[0].progress == 400 and lecture.troubles[0].broken_since is none
+  expect lecture.people.map(person => person.seconds_stranded) == [60, 0, 60, 60]
+}
+
+test "a raised hand slows a room to a fifth, and a silent part to two fifths" {
+  var lecture = lecture_of("MTLW MTLW MTLWM", [
+    (5, 0, :raises_hand), (5, 4, :falls_silent), (5, 8, :falls_silent), (55, 0, :lowers_hand),
+  ])
+  run_until(edit lecture, 50)
+  expect lecture.troubles.map(trouble => trouble.seconds_lost) == [36, 27, 0]
+  run_until(edit lecture, 55)
+  expect lecture.roster.rooms.map(room => room.progress) == [300, 500, 1100]
+  expect [0, 1, 2].map(room => lecture.status(room)) == [:working, :stuck, :working]
+  expect lecture.troubles[0].seconds_lost == 0
+}
+
+test "a student who's offline can't raise a hand, and comes back with it down" {
+  var lecture = lecture_of("MTLW", [
+    (5, 0, :raises_hand), (10, 0, :drops), (15, 0, :falls_silent), (20, 0, :returns),
+  ])
+  run_until(edit lecture, 20)
+  expect lecture.status(0) == :working
+}
+
+test "finished work counts after a dropout or a move, and for someone who rejoins late" {
+  var lecture = lecture_of("MTLWM TLW", [(5, 4, :drops), (510, 1, :drops), (520, 4, :returns)])
+  run_until(edit lecture, 520)
+  expect lecture.repair(:move(2, 1))
+  expect [1, 2, 4, 5].map(id => lecture.standing(id))
+    == [:finished, :finished, :finished, :stranded]
+}
+
+test "the news says why a returning student is in the lobby" {
+  var lecture =
+    lecture_of("MTLW MTLWW", [(5, 0, :drops), (5, 4, :drops), (10, 0, :returns), (10, 4, :returns)])
+  lecture.tick()
+  expect lecture.repair(:merge(0, 1))
+  lecture.tick()
+  expect lecture.news[3..].map(news => news.event) == [:found_closed(0, 0), :found_full(4, 1)]
+  expect lecture.standing(0) == :stranded
+}
