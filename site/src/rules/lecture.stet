@@ -55,6 +55,8 @@ pub fn Lecture.new(take script: Script) -> Lecture {
 
 pub fn Lecture.is_over(self) -> Bool { @now >= lecture_ends }
 
+pub fn Lecture.rooms(self) -> List<RoomId> { List.filled_by(@roster.rooms.size, room => room) }
+
 pub fn Lecture.members(self, room: RoomId) -> List<StudentId> { @roster.students_at(:room(room)) }
 
 pub fn Lecture.status(self, room: RoomId) -> Status {
@@ -63,6 +65,13 @@ pub fn Lecture.status(self, room: RoomId) -> Status {
   if @roster.headcount(room) == 0 { return :empty }
   if not @roster.missing_parts(room).is_empty() { return :broken }
   if @useful_seconds(room) < tick_seconds { :stuck } else { :working }
+}
+
+// The rooms whose students can't finish, starting with the one that has waited longest.
+pub fn Lecture.broken_rooms(self) -> List<RoomId> {
+  @rooms()
+    .filter(room => @status(room) == :broken)
+    .sorted_by(room => @troubles[room].broken_since else 0)
 }
 
 pub fn Lecture.standing(self, id: StudentId) -> Standing {

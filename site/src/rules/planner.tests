@@ -1,0 +1,105 @@
+import random
+import ./helpers { lecture_of, run_until }
+import ./script
+
+fn repairs_for(lecture: Lecture) -> List<Repair> { propose(lecture).map(it => it.repair) }
+
+test "a healthy class needs nothing, and nor does a room that has emptied" {
+  var lecture = lecture_of("MTLWM M", [(5, 5, :drops)])
+  lecture.tick()
+  expect repairs_for(lecture).is_empty()
+}
+
+test "a spare comes from the room with the least to lose" {
+  var lecture = lecture_of("MTLWL MTLWT MTLWT", [
+    (5, 10, :raises_hand), (100, 10, :lowers_hand), (100, 1, :drops),
+  ])
+  run_until(edit lecture, 100)
+  expect repairs_for(lecture) == [:move(11, 0)]
+}
+
+test "the lobby and finished rooms are tried before a room that's working" {
+  var lecture = lecture_of("MTLWT MTLWMMMT MTLWM", [(100, 14, :drops)])
+  run_until(edit lecture, 100)
+  expect repairs_for(lecture) == [:move(12, 2)]
+
+  lecture = lecture_of("MTLWT MTLW MLWM", [(5, 0, :raises_hand)])
+  run_until(edit lecture, 500)
+  expect repairs_for(lecture) == [:move(6, 2)]
+}
+
+test "one spare isn't promised to two rooms, and goes to the one that has waited longer" {
+  var lecture = lecture_of("MTLWM MTLWM MTLWT", [(5, 6, :drops), (10, 1, :drops)])
+  run_until(edit lecture, 10)
+  expect repairs_for(lecture) == [:move(11, 1)]
+}
+
+test "a room that lacks two parts is offered both or neither" {
+  expect repairs_for(lecture_of("MWMW MTLWT MTLWL", [])) == [:move(5, 0), :move(11, 0)]
+  expect repairs_for(lecture_of("MWMW MTLWT MTLWM", [])).is_empty()
+}
+
+test "two broken rooms that complete each other merge, the smaller into the larger" {
+  expect repairs_for(lecture_of("LW MTM MTLWL MTLWW MTLWM MTLWT", [])) == [:merge(0, 1)]
+}
+
+test "a room merges with the partner whose progress is closest" {
+  var lecture = lecture_of("MTLW MTLW MTLW", [(5, 4, :raises_hand), (100, 0, :drops)])
+  run_until(edit lecture, 100)
+  expect repairs_for(lecture) == [:merge(0, 2)]
+}
+
+test "a silent student isn't sent, or left to hold a part alone, if another would do" {
+  var lecture = lecture_of("MLWMM MTLWT MTLWT", [(5, each(6, 9), :falls_silent)])
+  lecture.tick()
+  expect repairs_for(lecture) == [:move(11, 0)]
+}
+
+test "a full room that lacks a part first sends a spare away" {
+  var lecture = lecture_of("MMMMTTL MTLWW", [])
+  expect propose(lecture) == [Proposal { repair: :move(0, 1), purpose: :makes_space, room: 0 }]
+  expect lecture.repair(:move(0, 1))
+  expect repairs_for(lecture) == [:move(10, 0)]
+}
+
+test "someone in the lobby is seated where their part has no stand-in" {
+  expect repairs_for(lecture_of("MTLWMMMT MTLWT MTLWLL", [])) == [:move(7, 2)]
+}
+
+test "a declined repair gives way to the next best, and one that's showing wins a tie" {
+  lecture = lecture_of("MLWMM MTLWT MTLWT", [])
+  others = propose(lecture, declined: [:move(6, 0), :move(9, 0)])
+  expect others.map(it => it.repair) == [:move(11, 0)]
+  expect propose(lecture, shown: others) == others
+}
+
+// Draws a small class, in which some rooms are ahead of others.
+data Seat { part: Part, drops_at: u8? }
+
+fn lecture_from(groups: [List<Seat>]) -> Lecture {
+  rooms =
+    groups.map(group => "MTL"[..group.size % 4] + group.map(it => it.part.letter).join("") + "W")
+  var cues = List<(Int, Size, script.Happening)>()
+  class_size = rooms.sum(room => room.size)
+  for id, seat in groups.flat_map(group => group) {
+    if seat.drops_at is some(at) { cues.push((Int(at % 20), id * 3 % class_size, :drops)) }
+  }
+
+  var lecture = lecture_of(rooms.join(" "), cues.sorted_by(cue => cue.0))
+  run_until(edit lecture, 20)
+  lecture
+}
+
+test "proposals can all be approved in any order, and mend the rooms that they're for" (
+  groups: List<List<Seat>>,
+  seed: Int,
+) {
+  var lecture = lecture_from(groups)
+  var proposals = search(lecture, [], [])
+  expect proposals == propose(lecture)
+  random.new(seed).shuffle(edit proposals)
+  for proposal in proposals { expect lecture.repair(proposal.repair) }
+  for proposal in proposals {
+    expect proposal.purpose == :makes_space or lecture.status(proposal.room) != :broken
+  }
+}
