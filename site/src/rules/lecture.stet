@@ -32,6 +32,7 @@ pub type Event =
   | fell_silent(student: StudentId, room: RoomId)
   | raised_hand(student: StudentId, room: RoomId)
   | repaired(repair: Repair, lost: Work)
+  | helped(room: RoomId)
   | finished(room: RoomId)
 
 pub data News { at: Int, event: Event }
@@ -181,6 +182,14 @@ pub fn Lecture.repair(edit self, repair: Repair) -> Bool {
   _ = @roster.repair(repair)
   @take_stock()
   true
+}
+
+// An assistant has answered every question in the room, and got everyone talking.
+pub fn Lecture.help(edit self, room: RoomId) {
+  if not @roster.is_working(room) { return }
+  for id in @members(room) { @people[id].settle() }
+  @report(:helped(room))
+  @take_stock()
 }
 
 // Brings each room's record up to date, after anything has changed.

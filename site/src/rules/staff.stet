@@ -1,0 +1,56 @@
+// The teaching assistants, and which rooms need them most.
+import ./lecture { Lecture }
+import ./roster { RoomId }
+
+pub const assistant_names: List<Text> = ["Ada", "Ben", "Cy"]
+pub const visit_seconds = 40
+
+pub data Visit { room: RoomId, ends_at: Int }
+
+// There's an entry for each assistant, which is none while they're free.
+pub type Staff { pub readonly visits: List<Visit?> }
+  // No two assistants are ever in the same room.
+  claim every i, a in @visits {
+    every j, b in @visits { i == j or a is none or a?.room != b?.room }
+  }
+
+pub fn Staff.new() -> Staff { Staff { visits: List.filled(assistant_names.size, none) } }
+
+pub fn Staff.free_count(self) -> Size { @visits.count(visit => visit is none) }
+
+pub fn Staff.assistant_in(self, room: RoomId) -> Size? {
+  @visits.find_where(visit => visit?.room == room)
+}
+
+// The stuck rooms that have no assistant, starting with the one that has lost the most time. A room
+// that lacks a part isn't listed, since no assistant can supply that.
+pub fn Staff.waiting_rooms(self, lecture: Lecture) -> List<RoomId> {
+  lecture.rooms()
+    .filter(room => lecture.status(room) == :stuck and @assistant_in(room) is none)
+    .sorted_by(room => -lecture.troubles[room].seconds_lost)
+}
+
+// Returns false if everyone is busy, or if the room isn't waiting for help.
+pub fn Staff.send(edit self, lecture: Lecture, room: RoomId) -> Bool {
+  // Nobody is pulled out of a room that they're helping.
+  claim every i, visit in old @visits { visit is none or @visits[i] == visit }
+
+  if lecture.status(room) != :stuck or @assistant_in(room) is not none { return false }
+  free = @visits.find_where(visit => visit is none) else return false
+  @visits[free] = Visit { room, ends_at: lecture.now + visit_seconds }
+  true
+}
+
+// A visit that runs its course gets the room going. One ends early if it's no longer needed.
+pub fn Staff.end_visits(edit self, edit lecture: Lecture) {
+  for assistant in 0..@visits.size {
+    visit = copy (@visits[assistant] else continue)
+    if lecture.now >= visit.ends_at {
+      lecture.help(visit.room)
+    } else if lecture.status(visit.room) is :stuck | :broken {
+      continue
+    }
+
+    @visits[assistant] = none
+  }
+}
