@@ -1,0 +1,74 @@
+// The lecture together with the console's advice on it. Everything that the instructor can do is a
+// method here.
+import ./lecture { Lecture }
+import ./planner { Proposal }
+import ./repairs { Repair, is_allowed, takes_only_holder }
+import ./roster { RoomId }
+import ./scene { Scene }
+import ./script { Script }
+import ./staff { Staff }
+
+pub const decline_seconds = 60
+
+data Declined { repair: Repair, until: Int }
+
+pub type Rehearsal {
+  pub readonly lecture: Lecture,
+  pub readonly staff: Staff = Staff(),
+  pub readonly proposals: List<Proposal> = [],
+  declined: List<Declined> = [],
+  is_called_back: Bool = false,
+}
+  // The proposals are never out of date. Each can be approved now, and none takes away a room's
+  // only holder of a part that it needs.
+  claim every proposal in @proposals { is_allowed(@lecture.roster, proposal.repair) }
+  claim every proposal in @proposals { not takes_only_holder(@lecture.roster, proposal.repair) }
+
+pub fn Rehearsal.new(take script: Script) -> Rehearsal { Rehearsal { lecture: Lecture(script) } }
+
+pub fn Rehearsal.is_over(self) -> Bool { @is_called_back or @lecture.is_over() }
+
+pub fn Rehearsal.scene(self) -> Scene { Scene(@lecture, @staff) }
+
+pub fn Rehearsal.tick(edit self) {
+  if @is_over() { return }
+  @lecture.tick()
+  @staff.end_visits(edit @lecture)
+  now = @lecture.now
+  @declined.retain(it => it.until > now)
+  @proposals = advice(@lecture, @proposals, @declined)
+}
+
+// Makes a repair, whether it was proposed or is the instructor's own idea.
+pub fn Rehearsal.repair(edit self, repair: Repair) -> Bool {
+  if @is_over() or not is_allowed(@lecture.roster, repair) { return false }
+  _ = @lecture.repair(repair)
+  @staff.end_visits(edit @lecture)
+  @proposals = advice(@lecture, @proposals, @declined)
+  true
+}
+
+// Approves just the proposals that are showing, and not any that follow from them.
+pub fn Rehearsal.approve_all(edit self) {
+  for proposal in copy @proposals { _ = @repair(proposal.repair) }
+}
+
+pub fn Rehearsal.decline(edit self, repair: Repair) {
+  @declined.push(Declined { repair, until: @lecture.now + decline_seconds })
+  @proposals = advice(@lecture, @proposals, @declined)
+}
+
+pub fn Rehearsal.send_assistant(edit self, room: RoomId) -> Bool {
+  not @is_over() and @staff.send(@lecture, room)
+}
+
+// Sends each free assistant to the most stuck room that's left.
+pub fn Rehearsal.send_assistants(edit self) {
+  for room in @staff.waiting_rooms(@lecture) { _ = @send_assistant(room) }
+}
+
+pub fn Rehearsal.call_back(edit self) { @is_called_back = true }
+
+fn advice(lecture: Lecture, shown: [Proposal], declined: [Declined]) -> List<Proposal> {
+  planner.propose(lecture, shown: shown, declined: declined.map(it => it.repair))
+}
