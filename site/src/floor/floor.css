@@ -1,0 +1,23 @@
+.floor { display: block; flex: 1; width: 100%; min-height: 0; user-select: none }
+
+.tray .walls { fill: rgb(255 255 255 / 0.02); stroke: var(--room-edge) }
+.tray text { fill: var(--muted-foreground); font-size: 12px; font-weight: 700 }
+
+.student { transition: translate 0.8s cubic-bezier(0.5, 0, 0.2, 1), opacity 0.8s }
+.student text { fill: #10131f; font-size: 9.5px; font-weight: 700; text-anchor: middle }
+.head { fill: var(--part); stroke: var(--room); stroke-width: 1.2 }
+.student.silent .head { fill: var(--room); stroke: var(--part); stroke-dasharray: 2 2 }
+.student.silent text:not(.question) { fill: var(--stuck); font-size: 11px }
+.student.done { opacity: 0.6 }
+.student.offline { opacity: 0.35 }
+.hand { fill: var(--stuck); stroke: var(--room) }
+.ripple { fill: none; stroke: var(--stuck); stroke-width: 2; animation: ripple 1.6s ease-out infinite }
+
+@keyframes ripple {
+  to { scale: 2; opacity: 0 }
+}
+
+@media (prefers-reduced-motion: reduce) {
+  .student { transition: none }
+  .ripple { animation: none }
+}

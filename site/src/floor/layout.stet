@@ -1,0 +1,96 @@
+// Where everything goes on the floor, in the drawing's own units.
+import ../rules/parts { Part }
+import ../rules/roster { Place, RoomId, StudentId }
+import ../rules/scene { Scene }
+import ../rules/script { room_count }
+
+pub const cell_width = 128.0
+pub const cell_height = 104.0
+
+// The middle of a room's puzzle, from the corner of its cell.
+pub const table = Point { x: 64.0, y: 57.0 }
+
+const head_spacing = 19.0
+
+pub data Point { x: F64, y: F64 }
+pub data Box { x: F64, y: F64, width: F64, height: F64 }
+
+// The rooms are in a grid, with a tray for the lobby and one for those who are offline below it.
+pub data Layout { columns: Size } where columns >= 4
+
+pub fn Layout.for_window(width: Int) -> Layout {
+  Layout { columns: if width < 640 { 4 } else { 8 } }
+}
+
+pub fn Layout.width(self) -> F64 { F64(@columns) * cell_width }
+
+pub fn Layout.height(self) -> F64 { @grid_height() + @tray_height() }
+
+fn Layout.grid_height(self) -> F64 { F64(room_count.ceil_div(@columns)) * cell_height }
+
+fn Layout.tray_rows(self) -> Size {
+  if @columns < 8 { 4 } else { 2 }
+}
+
+fn Layout.tray_height(self) -> F64 { 34.0 + F64(@tray_rows()) * head_spacing }
+
+pub fn Layout.box(self, place: Place) -> Box {
+  lobby_width = @width() / 4.0
+  tray = Box { x: 0.0, y: @grid_height(), width: lobby_width, height: @tray_height() }
+  match place {
+    :lobby => tray
+    :offline(_) => Box { ..tray, x: lobby_width, width: @width() - lobby_width }
+    :room(room) => Box {
+      x: F64(room % @columns) * cell_width,
+      y: F64(room / @columns) * cell_height,
+      width: cell_width,
+      height: cell_height,
+    }
+  }
+}
+
+pub fn Layout.table_of(self, room: RoomId) -> Point {
+  box = @box(:room(room))
+  Point { x: box.x + table.x, y: box.y + table.y }
+}
+
+pub fn Layout.position(self, scene: Scene, id: StudentId) -> Point {
+  student = scene.students[id]
+  match student.place {
+    :lobby => @in_tray(student.place, scene.lobby(), id)
+    :offline(_) => @in_tray(student.place, scene.offline(), id)
+    :room(room) => {
+      holders =
+        scene.rooms[room].members.filter(other => scene.students[other].part == student.part)
+      @seat(room, student.part, holders.count(other => other < id), holders.size)
+    }
+  }
+}
+
+// The holders of a part sit in a row beside its piece, and squeeze up if there are more than two.
+pub fn Layout.seat(self, room: RoomId, part: Part, rank: Size, holders: Size) -> Point {
+  (across, down) = corner(part)
+  squeeze = 16.0 / F64(max(holders - 1, 1))
+  middle = @table_of(room)
+  Point { x: middle.x + across * (33.0 + squeeze * F64(rank)), y: middle.y + down * 12.0 }
+}
+
+table corner(part: Part) -> (F64, F64) {
+  :map      => (-1.0, -1.0)
+  :timeline => (1.0, -1.0)
+  :lab      => (1.0, 1.0)
+  :witness  => (-1.0, 1.0)
+}
+
+// A tray fills row by row, and its rows close up when they'd otherwise overflow.
+fn Layout.in_tray(self, place: Place, everyone: [StudentId], id: StudentId) -> Point {
+  box = @box(place)
+  span = box.width - 42.0
+  roomy = (span / head_spacing).to_int_clamped(1, 1000) + 1
+  per_row = max(roomy, everyone.size.ceil_div(@tray_rows()))
+  rank = everyone.count(other => other < id)
+  Point {
+    x: box.x + 21.0 + F64(rank % per_row) * span / F64(per_row - 1),
+    y: box.y + 36.0 + F64(rank / per_row) * head_spacing,
+  }
+}

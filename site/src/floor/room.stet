@@ -1,0 +1,66 @@
+// A room is drawn as a jigsaw, with a piece for each part. A part that nobody holds leaves a hole.
+import ../rules/parts { Part }
+import ../rules/roster { whole_exercise }
+import ../rules/scene { RoomScene }
+import ../words
+import ./layout { Layout, cell_height, cell_width, table }
+
+// This is the top left piece. It has a tab on its right and a socket below, so that four of them
+// lock together as it's turned.
+const piece = "M-21-17a4 4 0 0 1 4-4H0V-13a4.2 4.2 0 1 1 0 5V0H-8a4.2 4.2 0 1 0-5 0H-21Z"
+
+const bar_width = cell_width - 24.0
+
+pub view Room(room: RoomScene, layout: Layout, ...g) {
+  live box = layout.box(:room(room.id))
+
+  <g
+    class="room is-{room.status.name}"
+    id="room-{room.id + 1}"
+    transform="translate({@box.x} {@box.y})"
+    aria-label="{words.room_name(room.id)}: {words.room_state(room)}"
+    ...
+  >
+    <rect class="walls" x="3" y="3" width={cell_width - 6.0} height={cell_height - 6.0} rx="10"/>
+    <text class="room-number" x="12" y="21">"{room.id + 1}"</text>
+    if room.status == :closed {
+      <text class="remark" x={table.x} y={table.y + 2.0}>"merged"</text>
+    } else {
+      <text class="caption" x={cell_width - 12.0} y="21">{caption(room)}</text>
+      <Puzzle room={room}/>
+      <rect class="track" x="12" y="88" width={bar_width} height="4" rx="2"/>
+      <rect
+        class="bar"
+        x="12"
+        y="88"
+        width={bar_width * F64(room.progress) / F64(whole_exercise)}
+        height="4"
+        rx="2"
+      />
+    }
+  </g>
+}
+
+fn caption(room: RoomScene) -> Text {
+  match room.status {
+    :broken if room.missing.size > 1 => "{room.missing.size} parts short"
+    :working => words.percent(room.progress)
+    else => words.room_state(room)
+  }
+}
+
+view Puzzle(room: RoomScene) {
+  <g class="puzzle" transform="translate({table.x} {table.y})">
+    for part in Part.all {
+      <g transform="rotate({Int(part) * 90})">
+        <path
+          class="piece part-{part.name}"
+          class.missing={room.missing.has(part)}
+          class.silent={room.silent.has(part)}
+          d={piece}
+        />
+      </g>
+    }
+    if room.status == :finished { <path class="tick" d="M-9 0l6 7l12-14"/> }
+  </g>
+}

@@ -1,0 +1,52 @@
+// The rehearsal that's on screen, and the clock that drives it.
+import ./rules/lecture { tick_seconds }
+import ./rules/rehearsal { Rehearsal }
+import ./rules/script { Scenario }
+
+pub table Speed | times: Int {
+  slow          | 2
+  normal        | 5
+  fast          | 20
+}
+
+pub type Phase = setup | running | debrief
+
+pub var scenario = Scenario.flaky
+pub var seed = new_seed()
+pub var rehearsal = Rehearsal(script.write(@scenario, @seed))
+pub var speed = Speed.normal
+pub var is_paused = false
+var has_started = false
+
+pub live scene = @rehearsal.scene()
+
+pub live phase: Phase = if not @has_started {
+  :setup
+} else if @rehearsal.is_over() {
+  :debrief
+} else {
+  :running
+}
+
+fn new_seed() -> Int { Random.below(1_000_000) }
+
+pub fn choose(scenario: Scenario) { @scenario = scenario }
+
+pub fn start() {
+  @rehearsal = Rehearsal(script.write(@scenario, @seed))
+  @has_started = true
+  @is_paused = false
+}
+
+pub fn toggle_pause() { @is_paused = not @is_paused }
+
+pub fn set_speed(speed: Speed) { @speed = speed }
+
+task run_clock {
+  run while @phase == :running and not @is_paused
+
+  loop {
+    await sleep(1s * tick_seconds / @speed.times)
+    @rehearsal.tick()
+  }
+}
