@@ -35,3 +35,20 @@
   border-left: 1px solid var(--border);
   background: #131726;
 }
+
+.panel-heading { display: flex; align-items: center; justify-content: space-between; padding: 10px 12px 8px 16px }
+.panel-heading h2 { margin: 0; font-size: 1.1em }
+
+/* A student or an assistant, outside the floor. */
+.token {
+  display: inline-grid;
+  flex: none;
+  place-items: center;
+  width: 26px;
+  height: 26px;
+  border-radius: 50%;
+  background: var(--part, #dfe5f7);
+  color: #10131f;
+  font-size: 12px;
+  font-weight: 700;
+}

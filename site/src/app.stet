@@ -1,6 +1,7 @@
 import widgets/tooltips
 import ./floor/floor { Floor }
 import ./panels/header { Header }
+import ./panels/repairs { Repairs }
 import ./panels/setup { Setup }
 import ./session
 
@@ -8,10 +9,10 @@ view Page() {
   <div class="console dark">
     <Header/>
     <main class="stage">
-      <Floor scene={session.scene}/>
+      <Floor scene={session.scene} proposals={session.rehearsal.proposals}/>
     </main>
     <aside class="panel">
-      if session.phase == :setup { <Setup/> }
+      if session.phase == :setup { <Setup/> } else { <Repairs/> }
     </aside>
     <tooltips.Tooltips/>
   </div>

@@ -24,3 +24,15 @@ pub fn run_to(tab: BrowserTab, time: Str) {
 pub fn label_of_room(tab: BrowserTab, number: Int) -> Text {
   tab.attribute(css("#room-{number}"), "aria-label") else panic("there's no such room")
 }
+
+// Where the floor draws a student, going by which room's or tray's cell their middle is in.
+pub fn place_of(tab: BrowserTab, student: Int) -> Text {
+  style = tab.attribute(css("#student-{student}"), "style") else panic("there's no such student")
+  [x, y] = style.split(' ').list().filter_map(word => word.cut('p').0.to_float()) else {
+    panic("can't read the position in {style}")
+  }
+
+  (column, row) =
+    ((x / 128.0).floor().to_int_clamped(0, 7), (y / 104.0).floor().to_int_clamped(0, 5))
+  if row < 5 { "Room {row * 8 + column + 1}" } else if column < 2 { "Lobby" } else { "Offline" }
+}

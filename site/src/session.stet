@@ -1,6 +1,7 @@
 // The rehearsal that's on screen, and the clock that drives it.
 import ./rules/lecture { tick_seconds }
 import ./rules/rehearsal { Rehearsal }
+import ./rules/repairs { Repair }
 import ./rules/script { Scenario }
 
 pub table Speed | times: Int {
@@ -41,6 +42,12 @@ pub fn start() {
 pub fn toggle_pause() { @is_paused = not @is_paused }
 
 pub fn set_speed(speed: Speed) { @speed = speed }
+
+pub fn repair(repair: Repair) { _ = @rehearsal.repair(repair) }
+
+pub fn approve_all() { @rehearsal.approve_all() }
+
+pub fn decline(repair: Repair) { @rehearsal.decline(repair) }
 
 task run_clock {
   run while @phase == :running and not @is_paused

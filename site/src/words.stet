@@ -1,6 +1,7 @@
 // How the page names people, rooms, times and troubles.
 import ./rules/parts { Part }
-import ./rules/roster { RoomId, StudentId, Work }
+import ./rules/repairs { Repair }
+import ./rules/roster { RoomId, Roster, StudentId, Work }
 import ./rules/scene { RoomScene, StudentScene }
 
 const first_names: List<Text> = """
@@ -46,4 +47,40 @@ pub fn student_state(student: StudentScene) -> Text {
   if student.has_hand_up { return "hand up" }
   if student.is_silent { return "silent" }
   student.standing.name
+}
+
+pub fn room_series(rooms: [RoomId]) -> Text {
+  numbers = series(rooms.sorted().map(room => "{room + 1}"), "and")
+  if rooms.size == 1 { "Room {numbers}" } else { "Rooms {numbers}" }
+}
+
+pub fn remedy(roster: Roster, repair: Repair) -> Text {
+  match repair {
+    :move(id, to) => {
+      from = roster.students[id].room().map(room => room_name(room)) else "the lobby"
+      "Move {name(id)} from {from} to {room_name(to)}"
+    }
+    :merge(from, into) => "Merge {room_name(from)} into {room_name(into)}"
+  }
+}
+
+// Says which room an allowed repair would set back, and by how much of the exercise.
+pub fn cost(roster: Roster, repair: Repair) -> Text {
+  lost = repairs.work_lost(roster, repair)
+  loser = match repair {
+    :move(id, _) => roster.students[id].room()
+    :merge(a, b) => if roster.rooms[a].progress > roster.rooms[b].progress { a } else { b }
+  }
+
+  if loser is some(room) and lost > 0 {
+    "{room_name(room)} loses {fine_percent(lost)}"
+  } else {
+    "No progress lost"
+  }
+}
+
+// This rounds up, so that a small loss doesn't show as none.
+fn fine_percent(work: Work) -> Text {
+  tenths = work.ceil_div(10)
+  "{tenths / 10}.{tenths % 10}%"
 }

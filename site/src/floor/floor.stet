@@ -1,8 +1,10 @@
 // The whole class at a glance. Students are drawn above the rooms and not inside them, so that they
 // glide from one place to the next.
+import ../rules/planner { Proposal }
 import ../rules/roster { Place }
 import ../rules/scene { Scene, StudentScene }
 import ../words
+import ./arrows { Arrows }
 import ./layout { Layout, Point }
 import ./room { Room }
 
@@ -15,7 +17,7 @@ task follow_window {
   }
 }
 
-pub view Floor(scene: Scene) {
+pub view Floor(scene: Scene, proposals: List<Proposal>) {
   <svg
     class="floor"
     viewBox="0 0 {@layout.width()} {@layout.height()}"
@@ -28,6 +30,7 @@ pub view Floor(scene: Scene) {
     for student in scene.students {
       <Student student={student} at={@layout.position(scene, student.id)}/>
     }
+    <Arrows proposals={proposals} scene={scene} layout={@layout}/>
   </svg>
 }
 

@@ -18,6 +18,10 @@ pub type Purpose = fills_gap | merges | makes_space | seats_from_lobby
 // `room` is the one that the repair is for.
 pub data Proposal { key repair: Repair, purpose: Purpose, room: RoomId }
 
+pub fn Proposal.is_about(self, room: RoomId) -> Bool {
+  @room == room or (@repair is :merge(from, into) and (room == from or room == into))
+}
+
 // The proposals so far, and the roster as it would be if they were all approved. Planning against
 // that keeps two proposals from counting on the same spare or the same seat.
 type Draft {
@@ -79,7 +83,7 @@ fn Draft.is_moving(self, id: StudentId) -> Bool {
 }
 
 fn Draft.is_merging(self, room: RoomId) -> Bool {
-  @proposals.any(it => it.repair is :merge(from, into) and (room == from or room == into))
+  @proposals.any(it => it.purpose == :merges and it.is_about(room))
 }
 
 fn Draft.is_receiving(self, room: RoomId) -> Bool {

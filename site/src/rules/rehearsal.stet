@@ -30,6 +30,11 @@ pub fn Rehearsal.is_over(self) -> Bool { @is_called_back or @lecture.is_over() }
 
 pub fn Rehearsal.scene(self) -> Scene { Scene(@lecture, @staff) }
 
+// The broken rooms that no proposal is about.
+pub fn Rehearsal.unmendable_rooms(self) -> List<RoomId> {
+  @lecture.broken_rooms().filter(room => not @proposals.any(it => it.is_about(room)))
+}
+
 pub fn Rehearsal.tick(edit self) {
   if @is_over() { return }
   @lecture.tick()

@@ -1,0 +1,87 @@
+// The console's proposals, for the instructor to approve or decline.
+import icons { Icon }
+import ../floor/arrows
+import ../rules/lecture { Lecture }
+import ../rules/planner { Proposal }
+import ../session
+import ../words
+
+pub view Repairs() {
+  live proposals = session.rehearsal.proposals
+  live unmendable = session.rehearsal.unmendable_rooms()
+
+  <section class="repairs" aria-label="Repairs">
+    <header class="panel-heading">
+      <h2>"Repairs"</h2>
+      <button class="small" disabled={@proposals.is_empty()} on.click={session.approve_all()}>
+        "Approve all"
+      </button>
+    </header>
+    <ul tabindex="-1">
+      for proposal in @proposals {
+        <Card proposal={proposal} lecture={session.rehearsal.lecture}/>
+      }
+      if not @unmendable.is_empty() {
+        <li class="unmendable">
+          "Nothing to propose for {words.room_series(@unmendable)} yet. A student may return, or "
+          "another room may finish and free someone."
+        </li>
+      } else if @proposals.is_empty() {
+        <li class="calm"><Icon name={icons.puzzle}/>"No room is waiting for a part."</li>
+      }
+    </ul>
+  </section>
+}
+
+view Card(proposal: Proposal, lecture: Lecture) {
+  live remedy = words.remedy(lecture.roster, proposal.repair)
+
+  <li
+    class="proposal"
+    on.pointerenter={arrows.spotlight(proposal.repair)}
+    on.pointerleave={arrows.spotlight(none)}
+    on.focusin={arrows.spotlight(proposal.repair)}
+    on.focusout={arrows.spotlight(none)}
+  >
+    match proposal.repair {
+      :move(id, _) => {
+        part = lecture.roster.students[id].part
+        <span class="token part-{part.name}" aria-hidden="true">{part.letter}</span>
+      }
+      :merge(_, _) => <span class="token"><Icon name={icons.merge}/></span>
+    }
+    <h3 class.urgent={proposal.purpose != :seats_from_lobby}>{problem(lecture, proposal)}</h3>
+    if lecture.troubles[proposal.room].broken_since is some(since) {
+      <small class="waited">"for {words.clock(lecture.now - since)}"</small>
+    }
+    <p class="remedy">{@remedy}</p>
+    <small class="cost">{words.cost(lecture.roster, proposal.repair)}</small>
+    <div class="buttons">
+      <button
+        class="ghost small"
+        aria-label="Not this: {@remedy}"
+        data-tip="Set this aside for a minute, and look for another way"
+        on.click={session.decline(proposal.repair)}
+      >
+        "Not this"
+      </button>
+      <button
+        class="primary small"
+        aria-label="Approve: {@remedy}"
+        on.click={session.repair(proposal.repair)}
+      >
+        "Approve"
+      </button>
+    </div>
+  </li>
+}
+
+fn problem(lecture: Lecture, proposal: Proposal) -> Text {
+  room = words.room_name(proposal.room)
+  lacking = words.lacking(lecture.roster.missing_parts(proposal.room))
+  match proposal.purpose {
+    :fills_gap | :merges => "{room} has {lacking}"
+    :makes_space => "{room} has {lacking}, and too few seats"
+    :seats_from_lobby => "Waiting in the lobby"
+  }
+}

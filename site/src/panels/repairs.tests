@@ -1,0 +1,73 @@
+import test_tabs { BrowserTab, css }
+import ../driving { label_of_room, place_of, run_to, start }
+
+with test_tabs
+
+fn remedies(tab: BrowserTab) -> List<Text> { tab.texts(css(".remedy")) }
+
+test "a dropout brings a proposal with its cost, and approving it mends the room" {
+  tab = start()
+  expect tab.is_visible("No room is waiting for a part.") and tab.is_disabled("Approve all")
+  run_to(tab, "0:30")
+  expect tab.texts(css(".proposal h3")) == ["Room 4 has no Timeline"]
+  expect tab.texts(css(".proposal small")) == ["for 0:20", "Room 2 loses 0.6%"]
+  expect place_of(tab, 6) == "Room 2" and place_of(tab, 16) == "Offline"
+
+  tab.click("Approve: Move Greta M. from Room 2 to Room 4")
+  expect place_of(tab, 6) == "Room 4" and label_of_room(tab, 4) == "Room 4: working"
+  expect tab.texts(css("#room-2 .caption, #room-4 .caption")) == ["5%", "2%"]
+  expect remedies(tab).is_empty() and tab.count(css(".arrow")) == 0
+}
+
+test "an arrow runs from the spare to the empty seat, and stands out when its card is pointed at" {
+  tab = start()
+  run_to(tab, "1:40")
+  expect tab.count(css(".arrow")) == 2
+  expect tab.attribute(css(".leading .from"), "cx") == "225"
+  expect tab.attribute(css(".leading .to"), "cx") == "481"
+  tab.hover("Approve: Merge Room 22 into Room 21")
+  expect tab.attribute(css(".leading .from"), "cx") == "704"
+  expect tab.attribute(css(".leading .to"), "cx") == "576"
+}
+
+test "a proposal goes away by itself when the student returns" {
+  tab = start()
+  run_to(tab, "2:25")
+  expect remedies(tab).size == 2
+  run_to(tab, "2:30")
+  expect remedies(tab) == ["Merge Room 22 into Room 21"] and place_of(tab, 16) == "Room 4"
+}
+
+test "after a merger, one student rejoins their group and another lands in the lobby" {
+  tab = start()
+  run_to(tab, "1:40")
+  tab.click("Approve all")
+  expect label_of_room(tab, 22) == "Room 22: closed" and place_of(tab, 107) == "Room 21"
+  run_to(tab, "3:10")
+  expect place_of(tab, 102) == "Room 21" and place_of(tab, 105) == "Lobby"
+  expect tab.texts(css(".proposal h3, .cost")) == ["Waiting in the lobby", "No progress lost"]
+  tab.click("Approve all")
+  expect place_of(tab, 105) == "Room 2"
+}
+
+test "declining brings the next best proposal" {
+  tab = start()
+  run_to(tab, "0:10")
+  tab.click("Not this: Move Greta M. from Room 2 to Room 4")
+  expect remedies(tab) == ["Move Jonas S. from Room 2 to Room 4"]
+}
+
+test "the console says so when it has nothing left to propose" {
+  tab = start()
+  run_to(tab, "0:10")
+  while not remedies(tab).is_empty() { tab.click(css(".proposal .ghost")) }
+  expect tab.has_text(css(".unmendable"), "Nothing to propose for Room 4 yet.")
+  expect not tab.is_visible("No room is waiting for a part.")
+}
+
+test "a double click approves one proposal and not the next as well" {
+  tab = start()
+  run_to(tab, "1:40")
+  tab.double_click("Approve: Move Greta M. from Room 2 to Room 4")
+  expect remedies(tab) == ["Merge Room 22 into Room 21"]
+}
