@@ -1,5 +1,6 @@
 import widgets/tooltips
 import ./floor/floor { Floor }
+import ./panels/assistants { Assistants }
 import ./panels/header { Header }
 import ./panels/repairs { Repairs }
 import ./panels/setup { Setup }
@@ -12,7 +13,12 @@ view Page() {
       <Floor scene={session.scene} proposals={session.rehearsal.proposals}/>
     </main>
     <aside class="panel">
-      if session.phase == :setup { <Setup/> } else { <Repairs/> }
+      if session.phase == :setup {
+        <Setup/>
+      } else {
+        <Repairs/>
+        <Assistants/>
+      }
     </aside>
     <tooltips.Tooltips/>
   </div>

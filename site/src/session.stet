@@ -2,6 +2,7 @@
 import ./rules/lecture { tick_seconds }
 import ./rules/rehearsal { Rehearsal }
 import ./rules/repairs { Repair }
+import ./rules/roster { RoomId }
 import ./rules/script { Scenario }
 
 pub table Speed | times: Int {
@@ -48,6 +49,10 @@ pub fn repair(repair: Repair) { _ = @rehearsal.repair(repair) }
 pub fn approve_all() { @rehearsal.approve_all() }
 
 pub fn decline(repair: Repair) { @rehearsal.decline(repair) }
+
+pub fn send_assistant(room: RoomId) { _ = @rehearsal.send_assistant(room) }
+
+pub fn send_assistants() { @rehearsal.send_assistants() }
 
 task run_clock {
   run while @phase == :running and not @is_paused

@@ -1,4 +1,5 @@
 // How the page names people, rooms, times and troubles.
+import ./rules/lecture { Lecture }
 import ./rules/parts { Part }
 import ./rules/repairs { Repair }
 import ./rules/roster { RoomId, Roster, StudentId, Work }
@@ -47,6 +48,14 @@ pub fn student_state(student: StudentScene) -> Text {
   if student.has_hand_up { return "hand up" }
   if student.is_silent { return "silent" }
   student.standing.name
+}
+
+// Says what's slowing a stuck room.
+pub fn hold_up(lecture: Lecture, room: RoomId) -> Text {
+  hands = lecture.raised_hands(room).size
+  var reasons = lecture.silent_parts(room).map(part => "{part.label} silent")
+  if hands > 0 { reasons.insert(0, "{hands.with_noun("hand", "hands")} up") }
+  reasons.join(", ")
 }
 
 pub fn room_series(rooms: [RoomId]) -> Text {

@@ -28,3 +28,6 @@
 .piece.missing { fill-opacity: 0; stroke: var(--tone, var(--room-edge)); stroke-dasharray: 3 2.5 }
 .is-finished .piece { fill: var(--finished); fill-opacity: 0.3 }
 .tick { fill: none; stroke: var(--finished); stroke-width: 4.5; stroke-linecap: round; stroke-linejoin: round }
+
+.assistant rect { fill: white; stroke: var(--room); stroke-width: 2 }
+.assistant text { fill: #10131f; font-size: 11.5px; font-weight: 700; text-anchor: middle }

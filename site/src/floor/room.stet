@@ -2,6 +2,7 @@
 import ../rules/parts { Part }
 import ../rules/roster { whole_exercise }
 import ../rules/scene { RoomScene }
+import ../rules/staff { assistant_names }
 import ../words
 import ./layout { Layout, cell_height, cell_width, table }
 
@@ -28,6 +29,12 @@ pub view Room(room: RoomScene, layout: Layout, ...g) {
     } else {
       <text class="caption" x={cell_width - 12.0} y="21">{caption(room)}</text>
       <Puzzle room={room}/>
+      if room.assistant is some(assistant) {
+        <g class="assistant" transform="translate({table.x} {table.y})">
+          <rect x="-18" y="-10" width="36" height="20" rx="10"/>
+          <text y="4">{assistant_names[assistant]}</text>
+        </g>
+      }
       <rect class="track" x="12" y="88" width={bar_width} height="4" rx="2"/>
       <rect
         class="bar"

@@ -1,0 +1,59 @@
+// The three assistants, and the rooms that need them most.
+import ../rules/lecture { Lecture }
+import ../rules/roster { RoomId }
+import ../rules/staff { assistant_names }
+import ../session
+import ../words
+
+// The list is no longer than the staff, since only that many rooms can be helped at once.
+const rooms_listed = 3
+
+pub view Assistants() {
+  live lecture = session.rehearsal.lecture
+  live staff = session.rehearsal.staff
+  live waiting = @staff.waiting_rooms(@lecture)
+  live sendable = min(@staff.free_count(), @waiting.size)
+
+  <section class="assistants" aria-label="Assistants">
+    <header class="panel-heading">
+      <h2>"Assistants " <small>"{@waiting.size.with_noun("room", "rooms")} waiting"</small></h2>
+      <button class="small" disabled={@sendable == 0} on.click={session.send_assistants()}>
+        "Send to most stuck"
+      </button>
+    </header>
+    <ul class="staff">
+      for assistant, visit in @staff.visits key assistant {
+        <li class.busy={visit is not none}>
+          <strong>{assistant_names[assistant]}</strong>
+          if visit is some(it) {
+            <small>"{words.room_name(it.room)} · {words.clock(it.ends_at - @lecture.now)}"</small>
+          } else {
+            <small>"free"</small>
+          }
+        </li>
+      }
+    </ul>
+    <ol tabindex="-1">
+      for room in @waiting[..min(@waiting.size, rooms_listed)] {
+        <StuckRoom room={room} lecture={@lecture} can_send={@sendable > 0}/>
+      }
+      if @waiting.is_empty() { <li class="calm">"No room is waiting for help."</li> }
+    </ol>
+  </section>
+}
+
+view StuckRoom(room: RoomId, lecture: Lecture, can_send: Bool) {
+  <li class="stuck-room">
+    <strong>{words.room_name(room)}</strong>
+    <span class="hold-up">{words.hold_up(lecture, room)}</span>
+    <small class="lost">"{words.clock(lecture.troubles[room].seconds_lost)} lost"</small>
+    <button
+      class="small"
+      aria-label="Send an assistant to {words.room_name(room)}"
+      disabled={not can_send}
+      on.click={session.send_assistant(room)}
+    >
+      "Send"
+    </button>
+  </li>
+}
