@@ -14,6 +14,12 @@
   --room-edge: #2b3350;
 }
 
+.is-broken, .is-stranded { --tone: var(--broken) }
+.is-stuck { --tone: var(--stuck) }
+.is-working { --tone: var(--working) }
+.is-finished { --tone: var(--finished) }
+.is-offline { --tone: var(--offline) }
+
 .part-map { --part: #62b4ff }
 .part-timeline { --part: #b9a0ff }
 .part-lab { --part: #55dcd2 }
@@ -27,6 +33,7 @@
 }
 
 .stage { grid-area: stage; display: flex; flex-direction: column; gap: 8px; padding: 10px 14px }
+.stage > footer { display: flex; align-items: center; gap: 16px; padding: 0 4px }
 
 .panel {
   grid-area: panel;

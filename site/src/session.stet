@@ -3,6 +3,7 @@ import ./rules/lecture { tick_seconds }
 import ./rules/rehearsal { Rehearsal }
 import ./rules/repairs { Repair }
 import ./rules/roster { RoomId }
+import ./rules/scene { Scene }
 import ./rules/script { Scenario }
 
 pub table Speed | times: Int {
@@ -20,7 +21,11 @@ pub var speed = Speed.normal
 pub var is_paused = false
 var has_started = false
 
+// How the floor looked just before each tick.
+var past: List<Scene> = []
+
 pub live scene = @rehearsal.scene()
+pub live history = @past.map(scene => scene.tally) + [@scene.tally]
 
 pub live phase: Phase = if not @has_started {
   :setup
@@ -36,6 +41,7 @@ pub fn choose(scenario: Scenario) { @scenario = scenario }
 
 pub fn start() {
   @rehearsal = Rehearsal(script.write(@scenario, @seed))
+  @past = []
   @has_started = true
   @is_paused = false
 }
@@ -59,6 +65,7 @@ task run_clock {
 
   loop {
     await sleep(1s * tick_seconds / @speed.times)
+    @past.push(@scene)
     @rehearsal.tick()
   }
 }

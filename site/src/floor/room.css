@@ -5,9 +5,6 @@
 .track { fill: rgb(255 255 255 / 0.09) }
 .bar { fill: var(--tone, var(--working)) }
 
-.is-broken { --tone: var(--broken) }
-.is-stuck { --tone: var(--stuck) }
-.is-finished { --tone: var(--finished) }
 :is(.is-broken, .is-stuck) .walls { fill: color-mix(in srgb, var(--tone) 14%, var(--room)); stroke: var(--tone) }
 :is(.is-broken, .is-stuck) .caption { font-weight: 700 }
 .is-finished .walls { fill: color-mix(in srgb, var(--tone) 9%, var(--room)) }

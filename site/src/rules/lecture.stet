@@ -20,8 +20,13 @@ pub data Trouble { broken_since: Int? = none, seconds_lost: Int = 0 }
 
 pub type Status = working | stuck | broken | empty | finished | closed
 
-// Where a student stands. Someone is stranded if they're connected and have no way to finish.
-pub type Standing = finished | working | stranded | offline
+// Where a student stands. Everyone has exactly one of these.
+pub table Standing | label: Str    | meaning: Str {
+  stranded         | "Stranded"    | "Unfinished, and in the lobby or a room that lacks a part"
+  working          | "Working"     | "Unfinished, in a room that has every part"
+  finished         | "Finished"    | "Has been in a room that finished"
+  offline          | "Dropped out" | "Went offline before finishing"
+}
 
 pub type Event =
   | dropped(student: StudentId, from: RoomId?)

@@ -24,14 +24,16 @@ pub data RoomScene {
   assistant: Size?,
 }
 
-pub data Scene { now: Int, students: List<StudentScene>, rooms: List<RoomScene> }
+// How many students had each standing at one time.
+pub type Tally { pub readonly at: Int, counts: List<Int> }
+
+pub data Scene { now: Int, students: List<StudentScene>, rooms: List<RoomScene>, tally: Tally }
 
 pub fn Scene.new(lecture: Lecture, staff: Staff) -> Scene {
-  Scene {
-    now: lecture.now,
-    students: List.filled_by(lecture.people.size, id => student_scene(lecture, id)),
-    rooms: lecture.rooms().map(room => room_scene(lecture, staff, room)),
-  }
+  students = List.filled_by(lecture.people.size, id => student_scene(lecture, id))
+  rooms = lecture.rooms().map(room => room_scene(lecture, staff, room))
+  counts = Standing.all.map(standing => students.count(student => student.standing == standing))
+  Scene { now: lecture.now, students, rooms, tally: Tally { at: lecture.now, counts } }
 }
 
 fn student_scene(lecture: Lecture, id: StudentId) -> StudentScene {
@@ -57,9 +59,7 @@ fn room_scene(lecture: Lecture, staff: Staff, id: RoomId) -> RoomScene {
   }
 }
 
-pub fn Scene.count(self, standing: Standing) -> Size {
-  @students.count(student => student.standing == standing)
-}
+pub fn Tally.of(self, standing: Standing) -> Int { @counts[Int(standing)] }
 
 pub fn Scene.lobby(self) -> List<StudentId> {
   @students.filter(student => student.place == :lobby).map(student => student.id)

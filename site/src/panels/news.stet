@@ -1,0 +1,43 @@
+// The strip under the floor, with a key to the drawing and the latest few things to have happened.
+import ../rules/lecture { Event, News }
+import ../rules/parts { Part }
+import ../words { name, room_name }
+
+const lines_shown = 3
+
+pub view Key() {
+  <ul class="key" aria-label="Key">
+    for part in Part.all {
+      <li><span class="token part-{part.name}">{part.letter}</span>{part.label}</li>
+    }
+    <li><span class="token hand">"?"</span>"Hand up"</li>
+    <li><span class="token silent">"z"</span>"Silent"</li>
+  </ul>
+}
+
+pub view Ticker(news: List<News>, until: Int) {
+  live count = news.count(item => item.at <= until)
+
+  <ol class="ticker" aria-label="Latest events">
+    for i in reverse max(@count - lines_shown, 0)..@count {
+      <li><time>{words.clock(news[i].at)}</time>" {headline(news[i].event)}"</li>
+    }
+  </ol>
+}
+
+fn headline(event: Event) -> Text {
+  match event {
+    :dropped(id, some(room)) => "{name(id)} dropped out of {room_name(room)}."
+    :dropped(id, none) => "{name(id)} dropped out of the lobby."
+    :rejoined(id, room) => "{name(id)} is back, and rejoined {room_name(room)}."
+    :found_full(id, room) => "{name(id)} is back in the lobby, as {room_name(room)} is full."
+    :found_closed(id, room) => "{name(id)} is back in the lobby, as {room_name(room)} has closed."
+    :back_in_lobby(id) => "{name(id)} is back in the lobby."
+    :fell_silent(id, room) => "{name(id)} fell silent in {room_name(room)}."
+    :raised_hand(id, room) => "{name(id)} asked for help in {room_name(room)}."
+    :repaired(:move(id, to), _) => "You moved {name(id)} to {room_name(to)}."
+    :repaired(:merge(from, into), _) => "You merged {room_name(from)} into {room_name(into)}."
+    :helped(room) => "An assistant finished helping {room_name(room)}."
+    :finished(room) => "{room_name(room)} traced the outbreak."
+  }
+}

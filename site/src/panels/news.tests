@@ -1,0 +1,17 @@
+import test_tabs { css }
+import ../driving { run_to, start }
+
+with test_tabs
+
+test "the ticker has the last three events, newest first" {
+  tab = start()
+  expect tab.count(css(".ticker li")) == 0
+  run_to(tab, "2:40")
+  tab.click("Approve all")
+  run_to(tab, "3:10")
+  expect tab.texts(css(".ticker li")) == [
+    "3:10 Femi G. is back in the lobby, as Room 22 has closed.",
+    "2:50 Carmen B. is back, and rejoined Room 21.",
+    "2:40 You merged Room 22 into Room 21.",
+  ]
+}

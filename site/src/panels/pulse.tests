@@ -1,0 +1,30 @@
+import test_tabs { BrowserTab, css }
+import ../driving { run_to, start }
+
+with test_tabs
+
+fn figures(tab: BrowserTab) -> List<Text> { tab.texts(css(".figure dd")) }
+
+test "the figures follow dropouts, repairs and finishes" {
+  tab = start()
+  expect tab.texts(css(".figure dt")) == ["Stranded", "Working", "Finished", "Dropped out"]
+  expect figures(tab) == ["0", "200", "0", "0"]
+
+  // Rooms 4, 21 and 22 have four, three and two students left.
+  run_to(tab, "1:40")
+  expect figures(tab) == ["9", "184", "0", "7"]
+  tab.click("Approve: Merge Room 22 into Room 21")
+  expect figures(tab) == ["4", "189", "0", "7"]
+
+  // Rooms 4, 6, 11, 19, 28 and 38 are behind, 33 is broken, and one student is in the lobby.
+  run_to(tab, "8:20")
+  expect figures(tab) == ["4", "30", "160", "6"]
+}
+
+test "the chart stacks the figures over time" {
+  tab = start()
+  run_to(tab, "0:15")
+  expect tab.attribute(css(".band.is-stranded"), "points")
+    == "0,200 0,200 5,200 10,196 15,196 15,200"
+  expect tab.attribute(css(".band.is-working"), "points") == "0,200 0,0 5,0 10,1 15,1 15,200"
+}
