@@ -1,6 +1,8 @@
+import widgets/dialog
 import widgets/tooltips
 import ./floor/floor { Floor }
 import ./panels/assistants { Assistants }
+import ./panels/debrief { Debrief }
 import ./panels/header { Header }
 import ./panels/news { Key, Ticker }
 import ./panels/pulse { Pulse }
@@ -13,20 +15,26 @@ view Page() {
     <Header/>
     <main class="stage">
       <Pulse scene={session.scene} history={session.history}/>
-      <Floor scene={session.scene} proposals={session.rehearsal.proposals}/>
+      <Floor
+        scene={session.scene}
+        proposals={if session.phase == :running { session.rehearsal.proposals } else { [] }}
+      />
       <footer>
         <Ticker news={session.rehearsal.lecture.news} until={session.scene.now}/>
         <Key/>
       </footer>
     </main>
     <aside class="panel">
-      if session.phase == :setup {
-        <Setup/>
-      } else {
-        <Repairs/>
-        <Assistants/>
+      match session.phase {
+        :setup => <Setup/>
+        :running => {
+          <Repairs/>
+          <Assistants/>
+        }
+        :debrief => <Debrief/>
       }
     </aside>
+    <dialog.ConfirmDialog/>
     <tooltips.Tooltips/>
   </div>
 }

@@ -36,3 +36,8 @@ pub fn place_of(tab: BrowserTab, student: Int) -> Text {
     ((x / 128.0).floor().to_int_clamped(0, 7), (y / 104.0).floor().to_int_clamped(0, 5))
   if row < 5 { "Room {row * 8 + column + 1}" } else if column < 2 { "Lobby" } else { "Offline" }
 }
+
+pub fn call_back(tab: BrowserTab) {
+  tab.click("Call everyone back")
+  tab.click("Call them back")
+}

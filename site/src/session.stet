@@ -1,10 +1,12 @@
 // The rehearsal that's on screen, and the clock that drives it.
+import widgets/dialog
 import ./rules/lecture { tick_seconds }
 import ./rules/rehearsal { Rehearsal }
 import ./rules/repairs { Repair }
 import ./rules/roster { RoomId }
-import ./rules/scene { Scene }
-import ./rules/script { Scenario }
+import ./rules/scene { Scene, Tally }
+import ./rules/script { Scenario, write }
+import ./words
 
 pub table Speed | times: Int {
   slow          | 2
@@ -15,14 +17,18 @@ pub table Speed | times: Int {
 pub type Phase = setup | running | debrief
 
 pub var scenario = Scenario.flaky
-pub var seed = new_seed()
-pub var rehearsal = Rehearsal(script.write(@scenario, @seed))
+var seed = new_seed()
+pub live script = write(@scenario, @seed)
+pub var rehearsal = Rehearsal(@script)
 pub var speed = Speed.normal
 pub var is_paused = false
 var has_started = false
 
 // How the floor looked just before each tick.
 var past: List<Scene> = []
+
+// How the previous attempt at this same class ended.
+pub var last_try: Tally? = none
 
 pub live scene = @rehearsal.scene()
 pub live history = @past.map(scene => scene.tally) + [@scene.tally]
@@ -40,9 +46,21 @@ fn new_seed() -> Int { Random.below(1_000_000) }
 pub fn choose(scenario: Scenario) { @scenario = scenario }
 
 pub fn start() {
-  @rehearsal = Rehearsal(script.write(@scenario, @seed))
-  @past = []
+  ending = if @phase == :debrief { copy @scene.tally } else { none }
+  reset()
+  @last_try = ending
   @has_started = true
+}
+
+pub fn new_class() {
+  @seed = new_seed()
+  reset()
+}
+
+fn reset() {
+  @rehearsal = Rehearsal(@script)
+  @past = []
+  @has_started = false
   @is_paused = false
 }
 
@@ -60,8 +78,22 @@ pub fn send_assistant(room: RoomId) { _ = @rehearsal.send_assistant(room) }
 
 pub fn send_assistants() { @rehearsal.send_assistants() }
 
+pub action call_back() {
+  skip if running
+
+  is_sure = await dialog.confirm(
+    "Call everyone back at {words.clock(@scene.now)}?",
+    detail: words.stakes(@rehearsal.lecture, @scene.tally),
+    accept: "Call them back",
+    decline: "Not yet",
+  )
+
+  if is_sure { @rehearsal.call_back() }
+}
+
+// The clock waits while the instructor is being asked something, so that the question stays true.
 task run_clock {
-  run while @phase == :running and not @is_paused
+  run while @phase == :running and not @is_paused and not call_back.running
 
   loop {
     await sleep(1s * tick_seconds / @speed.times)

@@ -3,7 +3,8 @@ import ./rules/lecture { Lecture }
 import ./rules/parts { Part }
 import ./rules/repairs { Repair }
 import ./rules/roster { RoomId, Roster, StudentId, Work }
-import ./rules/scene { RoomScene, StudentScene }
+import ./rules/scene { RoomScene, StudentScene, Tally }
+import ./rules/script { lecture_ends }
 
 const first_names: List<Text> = """
   Amara Bo Carmen Dev Elif Femi Greta Hiro Ines Jonas Kira Luis Mei Nadia Omar Priya Quinn Rosa Sami
@@ -92,4 +93,11 @@ pub fn cost(roster: Roster, repair: Repair) -> Text {
 fn fine_percent(work: Work) -> Text {
   tenths = work.ceil_div(10)
   "{tenths / 10}.{tenths % 10}%"
+}
+
+// What the instructor should weigh before calling everyone back.
+pub fn stakes(lecture: Lecture, tally: Tally) -> Text {
+  "That leaves {clock(lecture_ends - lecture.now)} to discuss, with {tally.of(:finished)} finished, "
+    + "{tally.of(:working)} still working and {tally.of(:stranded)} stranded. "
+    + "At this pace, {lecture.about_to_finish(60)} more would finish in the next minute."
 }

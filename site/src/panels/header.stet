@@ -27,4 +27,7 @@ view ClockControls() {
       </button>
     }
   </div>
+  <button class.primary={session.scene.tally.of(:working) == 0} on.click={session.call_back()}>
+    <Icon name={icons.megaphone}/>"Call everyone back"
+  </button>
 }

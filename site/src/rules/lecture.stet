@@ -1,7 +1,7 @@
 // One rehearsal as it unfolds: the clock plays the script, and the rooms work as well as they can.
 import ./parts { Part }
 import ./repairs { Repair }
-import ./roster { Place, RoomId, Roster, StudentId, Work }
+import ./roster { Place, RoomId, Roster, StudentId, Work, whole_exercise }
 import ./script { Cue, Script, lecture_ends }
 
 pub const tick_seconds = 5
@@ -107,6 +107,16 @@ fn Lecture.useful_seconds(self, room: RoomId) -> Int {
   if not @raised_hands(room).is_empty() { return 1 }
   if not @silent_parts(room).is_empty() { return 2 }
   tick_seconds
+}
+
+// How many more students would finish within this time, if every room kept its present pace.
+pub fn Lecture.about_to_finish(self, seconds: Int) -> Int {
+  ticks = min(seconds, lecture_ends - @now) / tick_seconds
+  @rooms().sum(room => {
+    progress = @roster.rooms[room].progress + ticks * @script.paces[room] * @useful_seconds(room)
+    if progress < whole_exercise { return 0 }
+    @members(room).count(id => @standing(id) == :working)
+  })
 }
 
 // The five seconds pass with the rooms as they stand, and then whatever is due happens.

@@ -57,3 +57,13 @@ test "the news says why a returning student is in the lobby" {
   expect lecture.news[3..].map(news => news.event) == [:found_closed(0, 0), :found_full(4, 1)]
   expect lecture.standing(0) == :stranded
 }
+
+test "the forecast leaves out a room that's broken, or too slow, or would outlast the lecture" {
+  var lecture = lecture_of("MTLWM MTLW MTLW", [(440, 5, :drops), (440, 9, :raises_hand)])
+  run_until(edit lecture, 440)
+  expect [55, 60, 300].map(seconds => lecture.about_to_finish(seconds)) == [0, 5, 9]
+
+  lecture = lecture_of("MTLW", [(5, 0, :drops), (410, 0, :returns)])
+  run_until(edit lecture, 890)
+  expect lecture.about_to_finish(60) == 0
+}

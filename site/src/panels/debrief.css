@@ -1,0 +1,21 @@
+.debrief { display: flex; flex: 1; flex-direction: column; min-height: 0 }
+.report { flex: 1; padding: 16px; overflow-y: auto }
+footer { display: flex; gap: 8px; padding: 12px 16px; border-top: 1px solid var(--border) }
+footer button { flex: 1 }
+
+h2 { margin: 0 0 6px; color: var(--broken); font-size: 1.45rem; line-height: 1.2; outline: none }
+h2.good { color: var(--finished) }
+h3 { margin: 18px 0 8px; font-size: 1em }
+p, small, dt { margin: 0; color: var(--muted-foreground) }
+ul { display: grid; gap: 8px; margin: 0; padding: 0; list-style: none }
+li { margin: 0 }
+
+.comparison li { display: grid; grid-template-columns: 1fr auto; align-items: baseline; gap: 3px }
+.stack-bar { display: flex; grid-column: 1 / -1; height: 9px; overflow: hidden; border-radius: 5px }
+.stack-bar span { background: var(--tone) }
+
+.effort { display: flex; justify-content: space-between; margin: 18px 0 0 }
+dt { font-size: 0.9em; font-weight: normal }
+dd { margin: 0; font-size: 1.3em; font-weight: 700 }
+
+.stranded li { padding-left: 10px; border-left: 3px solid var(--broken) }

@@ -1,0 +1,105 @@
+// What the panel shows once everyone is back: who was left stranded, and how it compares.
+import ../rules/lecture { Lecture, Standing }
+import ../rules/review { StrandedGroup }
+import ../rules/scene { Tally }
+import ../rules/script { lecture_ends }
+import ../session
+import ../words
+
+pub view Debrief() {
+  live lecture = session.rehearsal.lecture
+  live tally = session.scene.tally
+
+  <section class="debrief" aria-label="Debrief">
+    <div class="report">
+      <h2 tabindex="-1" autofocus class.good={@tally.of(:stranded) == 0}>
+        {verdict(@tally.of(:stranded))}
+      </h2>
+      <p class="timing">{timing(@tally)}</p>
+      <Comparison tally={@tally}/>
+      <Effort effort={review.effort(@lecture)}/>
+      if @tally.of(:stranded) > 0 {
+        <h3>"Who was left stranded"</h3>
+        <ul class="stranded">
+          for group in review.stranded_groups(@lecture) {
+            <Group group={group} lecture={@lecture}/>
+          }
+        </ul>
+      }
+    </div>
+    <footer>
+      <button class="primary" on.click={session.start()}>"Retry this class"</button>
+      <button on.click={session.new_class()}>"New class"</button>
+    </footer>
+  </section>
+}
+
+table verdict(stranded: Int) -> Text {
+  0    => "Nobody was left stranded"
+  1    => "1 student was left stranded"
+  else => "{stranded} students were left stranded"
+}
+
+fn timing(tally: Tally) -> Text {
+  figures = "{tally.of(:finished)} finished, {tally.of(:working)} had to stop while still working, "
+    + "and {tally.of(:offline)} dropped out."
+  if tally.at == lecture_ends {
+    return "The lecture ended with no time to discuss. {figures}"
+  }
+
+  "You called everyone back with {words.clock(lecture_ends - tally.at)} left to discuss. {figures}"
+}
+
+view Comparison(tally: Tally) {
+  live alone = review.left_alone(session.script, tally.at)
+  live autopilot = review.on_autopilot(session.script, tally.at)
+
+  <h3>"The same class at {words.clock(tally.at)}"</h3>
+  <ul class="comparison">
+    <Bar title="With you" tally={tally}/>
+    <Bar title="Left alone" tally={@alone}/>
+    <Bar title="All advice taken at once" tally={@autopilot}/>
+    if session.last_try is some(last) {
+      <Bar title="Your last try, at {words.clock(last.at)}" tally={last}/>
+    }
+  </ul>
+}
+
+view Bar(title: Str, tally: Tally) {
+  <li>
+    <span class="title">{title}</span>
+    <small>"{tally.of(:stranded)} stranded · {tally.of(:finished)} finished"</small>
+    <div class="stack-bar">
+      for standing in Standing.all {
+        <span class="is-{standing.name}" style.flex-grow={tally.of(standing)}></span>
+      }
+    </div>
+  </li>
+}
+
+view Effort(effort: review.Effort) {
+  <dl class="effort">
+    <div><dt>"Moves"</dt><dd>"{effort.moves}"</dd></div>
+    <div><dt>"Mergers"</dt><dd>"{effort.mergers}"</dd></div>
+    <div><dt>"Visits"</dt><dd>"{effort.visits}"</dd></div>
+    <div data-tip="Added up over every student, including those who were rescued">
+      <dt>"Time stranded"</dt>
+      <dd>"{(effort.seconds_stranded + 30) / 60} min"</dd>
+    </div>
+  </dl>
+}
+
+view Group(group: StrandedGroup, lecture: Lecture) {
+  <li>
+    <strong>
+      if group.place is :room(room) {
+        since = lecture.troubles[room].broken_since else panic("only a broken room strands anyone")
+        "{words.room_name(room)}: {words.lacking(lecture.roster.missing_parts(room))}, "
+        "stalled since {words.clock(since)}"
+      } else {
+        "In the lobby"
+      }
+    </strong>
+    <p>{group.students.map(id => words.name(id)).join(", ")}</p>
+  </li>
+}
