@@ -8,19 +8,20 @@ import ./panels/news { Key, Ticker }
 import ./panels/pulse { Pulse }
 import ./panels/repairs { Repairs }
 import ./panels/setup { Setup }
+import ./replay
 import ./session
 
 view Page() {
   <div class="console dark">
     <Header/>
     <main class="stage">
-      <Pulse scene={session.scene} history={session.history}/>
+      <Pulse scene={replay.scene} history={session.history}/>
       <Floor
-        scene={session.scene}
+        scene={replay.scene}
         proposals={if session.phase == :running { session.rehearsal.proposals } else { [] }}
       />
       <footer>
-        <Ticker news={session.rehearsal.lecture.news} until={session.scene.now}/>
+        <Ticker news={session.rehearsal.lecture.news} until={replay.scene.now}/>
         <Key/>
       </footer>
     </main>

@@ -25,7 +25,7 @@ pub var is_paused = false
 var has_started = false
 
 // How the floor looked just before each tick.
-var past: List<Scene> = []
+pub var past: List<Scene> = []
 
 // How the previous attempt at this same class ended.
 pub var last_try: Tally? = none

@@ -16,3 +16,4 @@ h1 em { display: inline-block; rotate: 3deg; translate: 0 2px; color: var(--brok
 .clock { margin: 0 4px; color: var(--muted-foreground); font-variant-numeric: tabular-nums }
 .clock strong { color: var(--foreground); font-size: 1.5rem }
 .pause { min-width: 6.8em }
+input { flex: 0 1 240px; width: auto }

@@ -1,5 +1,6 @@
 // The bar along the top, with the clock and its controls.
 import icons { Icon }
+import ../replay
 import ../rules/script { lecture_ends }
 import ../session { Speed }
 import ../words
@@ -8,10 +9,11 @@ pub view Header() {
   <header class="top">
     <h1><Icon name={icons.puzzle}/><span>"Breakout Rooms " <em>"Falling Apart"</em></span></h1>
     <p class="clock" role="timer">
-      <strong>{words.clock(session.scene.now)}</strong>
+      <strong>{words.clock(replay.scene.now)}</strong>
       <span>" of {words.clock(lecture_ends)}"</span>
     </p>
     if session.phase == :running { <ClockControls/> }
+    if session.phase == :debrief { <ReplayControls/> }
   </header>
 }
 
@@ -30,4 +32,20 @@ view ClockControls() {
   <button class.primary={session.scene.tally.of(:working) == 0} on.click={session.call_back()}>
     <Icon name={icons.megaphone}/>"Call everyone back"
   </button>
+}
+
+view ReplayControls() {
+  <button class="pause" on.click={replay.toggle()}>
+    <Icon name={if replay.is_playing { icons.pause } else { icons.history }}/>
+    if replay.is_playing { "Stop" } else { "Replay" }
+  </button>
+  <input
+    type="range"
+    aria-label="Moment to show"
+    aria-valuetext={words.clock(replay.scene.now)}
+    min="0"
+    max={replay.last_frame}
+    value={replay.position}
+    on.input={replay.seek(value)}
+  />
 }
