@@ -59,3 +59,6 @@
   font-size: 12px;
   font-weight: 700;
 }
+
+.dialog-heading { display: flex; align-items: center; justify-content: space-between; gap: 12px }
+.dialog-heading h2 { margin: 0 }

@@ -2,7 +2,7 @@
 import ./rules/lecture { Lecture }
 import ./rules/parts { Part }
 import ./rules/repairs { Repair }
-import ./rules/roster { RoomId, Roster, StudentId, Work }
+import ./rules/roster { Place, RoomId, Roster, StudentId, Work }
 import ./rules/scene { RoomScene, StudentScene, Tally }
 import ./rules/script { lecture_ends }
 
@@ -20,6 +20,14 @@ pub fn name(id: StudentId) -> Text {
 }
 
 pub fn room_name(room: RoomId) -> Text { "Room {room + 1}" }
+
+pub fn place_name(place: Place) -> Text {
+  match place {
+    :room(room) => room_name(room)
+    :lobby => "Lobby"
+    :offline(_) => "Offline"
+  }
+}
 
 pub fn clock(seconds: Int) -> Text { "{seconds / 60}:{(seconds % 60).zero_pad(2)}" }
 

@@ -1,7 +1,7 @@
 .debrief { display: flex; flex: 1; flex-direction: column; min-height: 0 }
 .report { flex: 1; padding: 16px; overflow-y: auto }
 footer { display: flex; gap: 8px; padding: 12px 16px; border-top: 1px solid var(--border) }
-footer button { flex: 1 }
+footer button { flex: auto; padding-inline: 8px }
 
 h2 { margin: 0 0 6px; color: var(--broken); font-size: 1.45rem; line-height: 1.2; outline: none }
 h2.good { color: var(--finished) }

@@ -5,8 +5,10 @@ import ../rules/scene { Tally }
 import ../rules/script { lecture_ends }
 import ../session
 import ../words
+import ./register { Register }
 
 pub view Debrief() {
+  var is_register_open = false
   live lecture = session.rehearsal.lecture
   live tally = session.scene.tally
 
@@ -30,7 +32,9 @@ pub view Debrief() {
     <footer>
       <button class="primary" on.click={session.start()}>"Retry this class"</button>
       <button on.click={session.new_class()}>"New class"</button>
+      <button on.click={@is_register_open = true}>"Every student"</button>
     </footer>
+    if @is_register_open { <Register lecture={@lecture} on.close={@is_register_open = false}/> }
   </section>
 }
 
