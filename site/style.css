@@ -29,6 +29,10 @@
   display: grid;
   grid-template: "top top" auto "stage panel" minmax(0, 1fr) / minmax(0, 1fr) 360px;
   height: 100dvh;
+  --popover: #1b2136;
+  --secondary: #262d47;
+  --accent: #323b5c;
+  --border: var(--room-edge);
   background: #0e111c;
 }
 
@@ -62,3 +66,5 @@
 
 .dialog-heading { display: flex; align-items: center; justify-content: space-between; gap: 12px }
 .dialog-heading h2 { margin: 0 }
+
+.long-menu { max-height: 300px; overflow-y: auto }

@@ -4,6 +4,7 @@ import ./floor/floor { Floor }
 import ./panels/assistants { Assistants }
 import ./panels/debrief { Debrief }
 import ./panels/header { Header }
+import ./panels/inspector { Inspector }
 import ./panels/news { Key, Ticker }
 import ./panels/pulse { Pulse }
 import ./panels/repairs { Repairs }
@@ -35,6 +36,7 @@ view Page() {
         :debrief => <Debrief/>
       }
     </aside>
+    if session.inspected is some(place) { <Inspector place={place} scene={replay.scene}/> }
     <dialog.ConfirmDialog/>
     <tooltips.Tooltips/>
   </div>

@@ -22,7 +22,7 @@ pub fn run_to(tab: BrowserTab, time: Str) {
 }
 
 pub fn label_of_room(tab: BrowserTab, number: Int) -> Text {
-  tab.attribute(css("#room-{number}"), "aria-label") else panic("there's no such room")
+  tab.attribute(css(".door:has(#room-{number})"), "aria-label") else panic("there's no such room")
 }
 
 // Where the floor draws a student, going by which room's or tray's cell their middle is in.

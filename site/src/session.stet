@@ -3,7 +3,7 @@ import widgets/dialog
 import ./rules/lecture { tick_seconds }
 import ./rules/rehearsal { Rehearsal }
 import ./rules/repairs { Repair }
-import ./rules/roster { RoomId }
+import ./rules/roster { Place, RoomId }
 import ./rules/scene { Scene, Tally }
 import ./rules/script { Scenario, write }
 import ./words
@@ -22,6 +22,7 @@ pub live script = write(@scenario, @seed)
 pub var rehearsal = Rehearsal(@script)
 pub var speed = Speed.normal
 pub var is_paused = false
+pub var inspected: Place? = none
 var has_started = false
 
 // How the floor looked just before each tick.
@@ -68,6 +69,8 @@ pub fn toggle_pause() { @is_paused = not @is_paused }
 
 pub fn set_speed(speed: Speed) { @speed = speed }
 
+pub fn inspect(take place: Place?) { @inspected = place }
+
 pub fn repair(repair: Repair) { _ = @rehearsal.repair(repair) }
 
 pub fn approve_all() { @rehearsal.approve_all() }
@@ -91,9 +94,11 @@ pub action call_back() {
   if is_sure { @rehearsal.call_back() }
 }
 
-// The clock waits while the instructor is being asked something, so that the question stays true.
+// The clock waits while a dialog is open, so that what the dialog says stays true.
+live is_held = call_back.running or @inspected is not none
+
 task run_clock {
-  run while @phase == :running and not @is_paused and not call_back.running
+  run while @phase == :running and not @is_paused and not @is_held
 
   loop {
     await sleep(1s * tick_seconds / @speed.times)

@@ -1,5 +1,9 @@
 .floor { display: block; flex: 1; width: 100%; min-height: 0; user-select: none }
 
+.door { outline: none; cursor: pointer }
+.door:hover :global(.walls) { stroke-width: 2.5 }
+.door:focus-visible :global(.walls) { stroke: white; stroke-width: 2.5 }
+
 .tray .walls { fill: rgb(255 255 255 / 0.02); stroke: var(--room-edge) }
 .tray text { fill: var(--muted-foreground); font-size: 12px; font-weight: 700 }
 

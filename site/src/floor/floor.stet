@@ -3,6 +3,7 @@
 import ../rules/planner { Proposal }
 import ../rules/roster { Place }
 import ../rules/scene { Scene, StudentScene }
+import ../session
 import ../words
 import ./arrows { Arrows }
 import ./layout { Layout, Point }
@@ -24,20 +25,45 @@ pub view Floor(scene: Scene, proposals: List<Proposal>) {
     role="group"
     aria-label="The rooms"
   >
-    for room in scene.rooms { <Room room={room} layout={@layout} role="img"/> }
-    <Tray place={:lobby} title="Lobby" count={scene.lobby().size}/>
+    for room in scene.rooms {
+      <Door place={:room(room.id)} label="{words.room_name(room.id)}: {words.room_state(room)}">
+        <Room room={room} layout={@layout}/>
+      </Door>
+    }
+    <Door place={:lobby} label="Lobby: {scene.lobby().size} waiting">
+      <Tray place={:lobby} title="Lobby" count={scene.lobby().size}/>
+    </Door>
     <Tray place={:offline(none)} title="Offline" count={scene.offline().size}/>
     for student in scene.students {
-      <Student student={student} at={@layout.position(scene, student.id)}/>
+      <Student
+        student={student}
+        at={@layout.position(scene, student.id)}
+        on.click={if student.place is not :offline(_) { session.inspect(student.place) }}
+      />
     }
     <Arrows proposals={proposals} scene={scene} layout={@layout}/>
   </svg>
 }
 
-view Tray(place: Place, title: Str, count: Size, ...g) {
+// Makes a room or the lobby a button that opens it.
+view Door(place: Place, label: Str, children: view()) {
+  <g
+    class="door"
+    role="button"
+    tabindex="0"
+    aria-label={label}
+    on.click={session.inspect(place)}
+    on.keydown.enter.prevent={session.inspect(place)}
+    on.keydown.space.prevent={session.inspect(place)}
+  >
+    children()
+  </g>
+}
+
+view Tray(place: Place, title: Str, count: Size) {
   live box = @layout.box(place)
 
-  <g class="tray" transform="translate({@box.x} {@box.y})" ...>
+  <g class="tray" transform="translate({@box.x} {@box.y})">
     <rect class="walls" x="3" y="3" width={@box.width - 6.0} height={@box.height - 6.0} rx="10"/>
     <text class="room-number" x="12" y="20">"{title} · {count}"</text>
   </g>

@@ -19,7 +19,6 @@ pub view Room(room: RoomScene, layout: Layout, ...g) {
     class="room is-{room.status.name}"
     id="room-{room.id + 1}"
     transform="translate({@box.x} {@box.y})"
-    aria-label="{words.room_name(room.id)}: {words.room_state(room)}"
     ...
   >
     <rect class="walls" x="3" y="3" width={cell_width - 6.0} height={cell_height - 6.0} rx="10"/>

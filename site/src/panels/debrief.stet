@@ -34,7 +34,9 @@ pub view Debrief() {
       <button on.click={session.new_class()}>"New class"</button>
       <button on.click={@is_register_open = true}>"Every student"</button>
     </footer>
-    if @is_register_open { <Register lecture={@lecture} on.close={@is_register_open = false}/> }
+    if @is_register_open {
+      <Register lecture={@lecture} on.close={@is_register_open = false}/>
+    }
   </section>
 }
 

@@ -80,6 +80,21 @@ pub fn Lecture.broken_rooms(self) -> List<RoomId> {
     .sorted_by(room => @troubles[room].broken_since else 0)
 }
 
+// The rooms that a student may be moved to, starting with those that lack their part.
+pub fn Lecture.destinations(self, id: StudentId) -> List<RoomId> {
+  @rooms()
+    .filter(room => repairs.is_allowed(@roster, :move(id, room)))
+    .sorted_by(room => @roster.has_holder(room, @roster.students[id].part))
+}
+
+// The rooms that this one may merge into, starting with those that would then lack the least.
+pub fn Lecture.merger_hosts(self, room: RoomId) -> List<RoomId> {
+  @rooms().filter(host => repairs.is_allowed(@roster, :merge(room, host))).sorted_by(host => {
+    gaps = @roster.missing_parts(host)
+    (gaps.count(part => not @roster.has_holder(room, part)), -gaps.size)
+  })
+}
+
 pub fn Lecture.standing(self, id: StudentId) -> Standing {
   if @people[id].has_finished { return :finished }
   match @roster.students[id].place {

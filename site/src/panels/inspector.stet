@@ -1,0 +1,124 @@
+// A close look at one room or the lobby, where the instructor can make repairs of their own.
+import widgets/dialog
+import widgets/menus
+import ../rules/repairs { Repair }
+import ../rules/roster { Place, RoomId, StudentId, seats_per_room }
+import ../rules/scene { RoomScene, Scene, StudentScene }
+import ../rules/staff { assistant_names }
+import ../session
+import ../words
+
+live roster = session.rehearsal.lecture.roster
+live can_act = session.phase == :running
+
+pub view Inspector(place: Place, scene: Scene) {
+  live present = scene.students.filter(student => student.place == place)
+
+  <dialog.Dialog
+    class="inspector"
+    aria-label={words.place_name(place)}
+    on.close={session.inspect(none)}
+  >
+    <header class="dialog-heading">
+      <h2>{words.place_name(place)}</h2>
+      <button class="ghost" on.click={session.inspect(none)}>"Close"</button>
+    </header>
+    if place is :room(room) {
+      <p class="summary is-{scene.rooms[room].status.name}">{summary(scene.rooms[room])}</p>
+    } else {
+      <p class="summary">"Returning students wait here if their room has closed or filled up."</p>
+    }
+    <ul tabindex="-1">
+      for student in @present { <Member student={student}/> }
+      if @present.is_empty() { <li>"Nobody is here."</li> }
+    </ul>
+    if place is :room(room) {
+      away = scene.students.filter(student => student.place == :offline(room))
+      if not away.is_empty() {
+        <p class="away">
+          "Offline: {away.map(it => "{words.name(it.id)} ({it.part.label})").join(", ")}"
+        </p>
+      }
+      if @can_act and @roster.is_working(room) { <RoomActions room={scene.rooms[room]}/> }
+    }
+  </dialog.Dialog>
+}
+
+fn summary(room: RoomScene) -> Text {
+  figures =
+    "{words.percent(room.progress)} done, with {room.members.size} of {seats_per_room} seats taken."
+  match room.status {
+    :working => "Working. {figures}"
+    :stuck => "Stuck, and working slowly. {figures}"
+    :broken => "Can't finish, as it has {words.lacking(room.missing)}. {figures}"
+    :empty => "Empty. {figures}"
+    :finished => "Finished, so anyone here is free to help another room."
+    :closed => "Closed by a merger."
+  }
+}
+
+view Member(student: StudentScene) {
+  <li class="member">
+    <span class="token part-{student.part.name}" aria-hidden="true">{student.part.letter}</span>
+    <div>
+      <strong>{words.name(student.id)}</strong>
+      <small>"{student.part.label} · {words.student_state(student)}"</small>
+    </div>
+    if @can_act {
+      if repairs.is_only_holder(@roster, student.id) {
+        <small class="needed">"Only holder"</small>
+      } else {
+        <MoveMenu id={student.id}/>
+      }
+    }
+  </li>
+}
+
+view MoveMenu(id: StudentId) {
+  live rooms = session.rehearsal.lecture.destinations(id)
+
+  <menus.Menu
+    class="small"
+    popup_class="long-menu"
+    aria-label="Move {words.name(id)}"
+    disabled={@rooms.is_empty()}
+  >
+    view label() { "Move to…" }
+    for room in @rooms { <Choice room={room} repair={:move(id, room)}/> }
+  </menus.Menu>
+}
+
+view RoomActions(room: RoomScene) {
+  live partners = session.rehearsal.lecture.merger_hosts(room.id)
+
+  <footer>
+    <menus.Menu popup_class="long-menu" disabled={@partners.is_empty()}>
+      view label() { "Merge into…" }
+      for other in @partners { <Choice room={other} repair={:merge(room.id, other)}/> }
+    </menus.Menu>
+    if room.assistant is some(assistant) {
+      <p>"{assistant_names[assistant]} is helping here."</p>
+    } else if room.status == :stuck {
+      <button
+        class="primary"
+        disabled={session.rehearsal.staff.free_count() == 0}
+        on.click={session.send_assistant(room.id)}
+      >
+        "Send an assistant"
+      </button>
+    }
+  </footer>
+}
+
+view Choice(room: RoomId, repair: Repair) {
+  <menus.MenuItem
+    aria-label={words.remedy(@roster, repair)}
+    on.click={
+      session.repair(repair)
+      session.inspect(none)
+    }
+  >
+    "{words.room_name(room)}, {words.room_state(session.scene.rooms[room])}"
+    <small class="price">{words.cost(@roster, repair)}</small>
+  </menus.MenuItem>
+}

@@ -1,0 +1,65 @@
+import test_tabs { css, role, wait }
+import ../driving { call_back, clock, label_of_room, run_to, start }
+
+with test_tabs
+
+test "a room shows who's in it and who's away, and the clock waits until it's closed" {
+  tab = start()
+  run_to(tab, "0:20")
+  tab.press_in("Room 4: no Timeline", "enter")
+  wait(3s)
+  expect clock(tab) == "0:20"
+  expect tab.texts(css(".summary, .away")) == [
+    "Can't finish, as it has no Timeline. 2% done, with 4 of 7 seats taken.",
+    "Offline: Quinn P. (Timeline)",
+  ]
+  expect tab.texts(css(".member strong")) == ["Priya F.", "Rosa B.", "Sami L.", "Tomas V."]
+  tab.press("escape")
+  wait(1s)
+  expect clock(tab) == "0:25"
+}
+
+test "only a spare can be moved by hand, and the room that needs them is offered first" {
+  tab = start()
+  run_to(tab, "0:50")
+  tab.click("Room 6: working")
+  expect tab.count(css(".needed")) == 3
+  tab.click("Move Anders S.")
+  expect tab.count(role(:menuitem)) == 39
+  expect tab.texts(css("[role=menuitem]:first-child .price")) == ["Room 6 loses 1.0%"]
+  expect tab.attribute(css("[role=menuitem]:first-child"), "aria-label")
+    == "Move Anders S. from Room 6 to Room 4"
+  tab.click("Move Anders S. from Room 6 to Room 4")
+  expect label_of_room(tab, 4) == "Room 4: working" and tab.count(css(".proposal, .inspector")) == 0
+}
+
+test "a room can be merged by hand into any that has the seats" {
+  tab = start()
+  run_to(tab, "1:40")
+  tab.click("Room 21: no Lab or Witness")
+  tab.click("Merge into…")
+
+  // Three students fit only in rooms 22, 4 and 7. The first two would be mended as well.
+  expect tab.texts(css(".price")) == ["No progress lost", "Room 21 loses 18.0%", "No progress lost"]
+  tab.click("Merge Room 21 into Room 4")
+  expect tab.texts(css("#room-4 .caption, #room-21 .remark")) == ["2%", "merged"]
+}
+
+test "an assistant can be sent from inside a stuck room, but only once" {
+  tab = start()
+  run_to(tab, "0:50")
+  tab.click("Room 11: stuck")
+  tab.click("Send an assistant")
+  expect tab.is_visible("Ada is helping here.") and not tab.is_visible("Send an assistant")
+}
+
+test "after the call-back a room can be looked at but not changed" {
+  tab = start()
+  run_to(tab, "0:50")
+  call_back(tab)
+  tab.click("Room 11: stuck")
+  expect tab.count(css(".member")) == 5 and tab.texts(css(".inspector button")) == ["Close"]
+  tab.click("Close")
+  tab.click("Lobby: 0 waiting")
+  expect tab.is_visible("Nobody is here.")
+}
