@@ -1,4 +1,5 @@
 import widgets/dialog
+import widgets/toasts
 import widgets/tooltips
 import ./floor/floor { Floor }
 import ./panels/assistants { Assistants }
@@ -38,6 +39,7 @@ view Page() {
     </aside>
     if session.inspected is some(place) { <Inspector place={place} scene={replay.scene}/> }
     <dialog.ConfirmDialog/>
+    <toasts.ToastList/>
     <tooltips.Tooltips/>
   </div>
 }

@@ -1,9 +1,10 @@
 // The rehearsal that's on screen, and the clock that drives it.
 import widgets/dialog
+import widgets/toasts
 import ./rules/lecture { tick_seconds }
 import ./rules/rehearsal { Rehearsal }
 import ./rules/repairs { Repair }
-import ./rules/roster { Place, RoomId }
+import ./rules/roster { Place, RoomId, StudentId }
 import ./rules/scene { Scene, Tally }
 import ./rules/script { Scenario, write }
 import ./words
@@ -23,6 +24,7 @@ pub var rehearsal = Rehearsal(@script)
 pub var speed = Speed.normal
 pub var is_paused = false
 pub var inspected: Place? = none
+pub var carried: StudentId? = none
 var has_started = false
 
 // How the floor looked just before each tick.
@@ -71,7 +73,15 @@ pub fn set_speed(speed: Speed) { @speed = speed }
 
 pub fn inspect(take place: Place?) { @inspected = place }
 
-pub fn repair(repair: Repair) { _ = @rehearsal.repair(repair) }
+pub fn carry(take student: StudentId?) { @carried = student }
+
+pub fn repair(repair: Repair) {
+  if repairs.refusal(@rehearsal.lecture.roster, repair) is some(refusal) {
+    toasts.show(words.refusal(refusal), kind: :warning)
+  } else {
+    _ = @rehearsal.repair(repair)
+  }
+}
 
 pub fn approve_all() { @rehearsal.approve_all() }
 
@@ -94,8 +104,8 @@ pub action call_back() {
   if is_sure { @rehearsal.call_back() }
 }
 
-// The clock waits while a dialog is open, so that what the dialog says stays true.
-live is_held = call_back.running or @inspected is not none
+// The clock waits for a dialog or a drag, so that the class doesn't change under the instructor.
+live is_held = call_back.running or @inspected is not none or @carried is not none
 
 task run_clock {
   run while @phase == :running and not @is_paused and not @is_held

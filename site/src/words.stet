@@ -1,7 +1,7 @@
 // How the page names people, rooms, times and troubles.
 import ./rules/lecture { Lecture }
 import ./rules/parts { Part }
-import ./rules/repairs { Repair }
+import ./rules/repairs { Refusal, Repair }
 import ./rules/roster { Place, RoomId, Roster, StudentId, Work }
 import ./rules/scene { RoomScene, StudentScene, Tally }
 import ./rules/script { lecture_ends }
@@ -79,6 +79,17 @@ pub fn remedy(roster: Roster, repair: Repair) -> Text {
       "Move {name(id)} from {from} to {room_name(to)}"
     }
     :merge(from, into) => "Merge {room_name(from)} into {room_name(into)}"
+  }
+}
+
+pub fn refusal(refusal: Refusal) -> Text {
+  match refusal {
+    :offline => "That student is offline."
+    :already_there => "They're already in that room."
+    :closed => "That room has closed."
+    :finished => "That room has already finished."
+    :full => "That room is full."
+    :only_holder(part) => "They're their room's only {part.label} holder, so they have to stay."
   }
 }
 

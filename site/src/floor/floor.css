@@ -1,6 +1,7 @@
 .floor { display: block; flex: 1; width: 100%; min-height: 0; user-select: none }
 
 .door { outline: none; cursor: pointer }
+.door.barred { opacity: 0.3 }
 .door:hover :global(.walls) { stroke-width: 2.5 }
 .door:focus-visible :global(.walls) { stroke: white; stroke-width: 2.5 }
 
@@ -14,6 +15,10 @@
 .student.silent text:not(.question) { fill: var(--stuck); font-size: 11px }
 .student.done { opacity: 0.6 }
 .student.offline { opacity: 0.35 }
+.student.movable { cursor: grab }
+.student.lifted { opacity: 0.25; transition: none }
+.student.carried { transition: none; pointer-events: none }
+.student.carried > * { scale: 1.5 }
 .hand { fill: var(--stuck); stroke: var(--room) }
 .ripple { fill: none; stroke: var(--stuck); stroke-width: 2; animation: ripple 1.6s ease-out infinite }
 

@@ -1,12 +1,15 @@
 // The whole class at a glance. Students are drawn above the rooms and not inside them, so that they
 // glide from one place to the next.
+import page
+import extra/sortable/dragging
 import ../rules/planner { Proposal }
-import ../rules/roster { Place }
+import ../rules/repairs
+import ../rules/roster { Place, StudentId }
 import ../rules/scene { Scene, StudentScene }
 import ../session
 import ../words
 import ./arrows { Arrows }
-import ./layout { Layout, Point }
+import ./layout { Box, Layout, Point }
 import ./room { Room }
 
 var layout = Layout.for_window(Window.size().0)
@@ -19,11 +22,50 @@ task follow_window {
 }
 
 pub view Floor(scene: Scene, proposals: List<Proposal>) {
+  // Where the pointer is on the floor, while a student is being carried.
+  var hand = Point { x: 0.0, y: 0.0 }
+
+  live drag = dragging.drag<StudentId>(
+    on.lift: lift(value),
+    on.follow: follow(),
+    on.drop: put_down(),
+    on.cancel: session.carry(none),
+  )
+
+  task give_up_on_escape {
+    run while session.carried is not none
+
+    await Window.wait_for_key("Escape")
+    session.carry(none)
+  }
+
+  fn lift(id: StudentId) {
+    follow()
+    session.carry(id)
+  }
+
+  fn follow() {
+    frame = page.rect("#floor") else return
+    @hand = @layout.from_window(
+      Point { x: @drag.pointer.x, y: @drag.pointer.y },
+      Box { x: frame.x, y: frame.y, width: frame.width, height: frame.height },
+    )
+  }
+
+  fn put_down() {
+    id = copy (session.carried else return)
+    session.carry(none)
+    room = @layout.room_at(@hand) else return
+    if scene.students[id].place != :room(room) { session.repair(:move(id, room)) }
+  }
+
   <svg
+    id="floor"
     class="floor"
     viewBox="0 0 {@layout.width()} {@layout.height()}"
     role="group"
     aria-label="The rooms"
+    on.touchmove={if @drag.is_lifted { event.prevent_default() }}
   >
     for room in scene.rooms {
       <Door place={:room(room.id)} label="{words.room_name(room.id)}: {words.room_state(room)}">
@@ -35,20 +77,39 @@ pub view Floor(scene: Scene, proposals: List<Proposal>) {
     </Door>
     <Tray place={:offline(none)} title="Offline" count={scene.offline().size}/>
     for student in scene.students {
+      is_here = student.place is not :offline(_)
+      can_drag = is_here and session.phase == :running
       <Student
         student={student}
         at={@layout.position(scene, student.id)}
-        on.click={if student.place is not :offline(_) { session.inspect(student.place) }}
+        id="student-{student.id}"
+        class.movable={can_drag}
+        class.lifted={session.carried == student.id}
+        data-tip="{words.name(student.id)} · {student.part.label} · {words.student_state(student)}"
+        on.pointerdown={if can_drag { @drag.begin(student.id, event.handle) }}
+        on.click={if is_here { session.inspect(student.place) }}
       />
     }
-    <Arrows proposals={proposals} scene={scene} layout={@layout}/>
+    if session.carried is some(id) {
+      <Student student={scene.students[id]} at={@hand} class="carried"/>
+    } else {
+      <Arrows proposals={proposals} scene={scene} layout={@layout}/>
+    }
   </svg>
+}
+
+// Whether the student who's being carried can't be put here.
+fn is_barred(place: Place) -> Bool {
+  id = session.carried else return false
+  :room(room) = place else return true
+  not repairs.is_allowed(session.rehearsal.lecture.roster, :move(id, room))
 }
 
 // Makes a room or the lobby a button that opens it.
 view Door(place: Place, label: Str, children: view()) {
   <g
     class="door"
+    class.barred={is_barred(place)}
     role="button"
     tabindex="0"
     aria-label={label}
@@ -72,12 +133,10 @@ view Tray(place: Place, title: Str, count: Size) {
 view Student(student: StudentScene, at: Point, ...g) {
   <g
     class="student part-{student.part.name}"
-    id="student-{student.id}"
     class.silent={student.is_silent}
     class.offline={student.place is :offline(_)}
     class.done={student.standing == :finished}
     style.translate="{at.x}px {at.y}px"
-    data-tip="{words.name(student.id)} · {student.part.label} · {words.student_state(student)}"
     aria-hidden="true"
     ...
   >

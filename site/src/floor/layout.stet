@@ -49,6 +49,23 @@ pub fn Layout.box(self, place: Place) -> Box {
   }
 }
 
+pub fn Layout.room_at(self, point: Point) -> RoomId? {
+  if not (0.0 <= point.x < @width() and 0.0 <= point.y < @grid_height()) { return none }
+  column = try (point.x / cell_width).floor().to_int()
+  row = try (point.y / cell_height).floor().to_int()
+  RoomId.of(row * @columns + column)
+}
+
+// Turns a point in the window into one on the floor, which is centered in its frame at whatever
+// scale fits.
+pub fn Layout.from_window(self, point: Point, frame: Box) -> Point {
+  scale = min(frame.width / @width(), frame.height / @height())
+  Point {
+    x: (point.x - frame.x - frame.width / 2.0) / scale + @width() / 2.0,
+    y: (point.y - frame.y - frame.height / 2.0) / scale + @height() / 2.0,
+  }
+}
+
 pub fn Layout.table_of(self, room: RoomId) -> Point {
   box = @box(:room(room))
   Point { x: box.x + table.x, y: box.y + table.y }

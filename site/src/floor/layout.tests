@@ -19,3 +19,13 @@ test "each student has a spot of their own inside their room or tray, however cr
     expect spots.count(spot => spot == spots[student.id]) == 1
   }
 }
+
+test "a point in the window finds its room, when the floor has margins at its sides" {
+  layout = Layout { columns: 8 }
+
+  // The floor is 1024 by 592, so here it's at half scale, and starts 44 from the frame's left.
+  frame = Box { x: 10.0, y: 20.0, width: 600.0, height: 296.0 }
+  points = [(53.0, 21.0), (55.0, 21.0), (119.0, 73.0), (565.0, 279.0), (565.0, 281.0)]
+  rooms = points.map(((x, y)) => layout.room_at(layout.from_window(Point { x, y }, frame)))
+  expect rooms == [none, 0, 9, 39, none]
+}

@@ -1,0 +1,59 @@
+import test_tabs { BrowserTab, css, wait }
+import ../driving { call_back, clock, label_of_room, place_of, run_to, start }
+
+with test_tabs
+
+// Student 29 is the spare Timeline in room 6, and student 25 is its only Map.
+fn paused_with_room_4_broken() -> BrowserTab {
+  tab = start()
+  run_to(tab, "0:10")
+  tab.click("Pause")
+  wait(1s)
+  tab
+}
+
+test "dragging a spare to a broken room mends it" {
+  tab = paused_with_room_4_broken()
+  tab.drag(css("#student-29"), css("#room-4"))
+  expect place_of(tab, 29) == "Room 4" and label_of_room(tab, 4) == "Room 4: working"
+  expect tab.count(css(".inspector, .carried")) == 0
+}
+
+test "dragging a room's only holder is refused, with the reason" {
+  tab = paused_with_room_4_broken()
+  tab.drag(css("#student-25"), css("#room-4"))
+  expect place_of(tab, 25) == "Room 6"
+  expect tab.is_visible("They're their room's only Map holder, so they have to stay.")
+}
+
+test "a drop outside the rooms, or back in the same one, changes nothing" {
+  tab = paused_with_room_4_broken()
+  tab.drag(css("#student-29"), css(".chart"))
+  tab.drag(css("#student-29"), css("#room-6"))
+  expect place_of(tab, 29) == "Room 6" and tab.count(css(".toast, .carried, .inspector")) == 0
+}
+
+test "the clock waits during a drag, and Escape gives the drag up" {
+  tab = start()
+  run_to(tab, "0:10")
+  tab.hover(css("#student-29"))
+  tab.pointer_down()
+  tab.point_at(css("#room-4"), 60.0, 20.0)
+  wait(3s)
+  expect clock(tab) == "0:10" and tab.count(css(".carried")) == 1
+  expect tab.count(css(".barred")) == 2 and tab.count(css(".barred #room-6")) == 1
+  tab.press("escape")
+  tab.pointer_up()
+  wait(1s)
+  expect clock(tab) == "0:15" and place_of(tab, 29) == "Room 6"
+}
+
+test "a click on a student opens their room, and nobody can be dragged after the call-back" {
+  tab = paused_with_room_4_broken()
+  tab.click(css("#student-29"))
+  expect tab.texts(css(".inspector h2")) == ["Room 6"]
+  tab.click("Close")
+  call_back(tab)
+  tab.drag(css("#student-29"), css("#room-4"))
+  expect place_of(tab, 29) == "Room 6"
+}
