@@ -1,10 +1,12 @@
 import widgets/dialog
 import widgets/toasts
 import widgets/tooltips
+import ./commands
 import ./floor/floor { Floor }
 import ./panels/assistants { Assistants }
 import ./panels/debrief { Debrief }
 import ./panels/header { Header }
+import ./panels/help { Help }
 import ./panels/inspector { Inspector }
 import ./panels/news { Key, Ticker }
 import ./panels/pulse { Pulse }
@@ -14,7 +16,7 @@ import ./replay
 import ./session
 
 view Page() {
-  <div class="console dark">
+  <div class="console dark" on.keydown={commands.press(event)}>
     <Header/>
     <main class="stage">
       <Pulse scene={replay.scene} history={session.history}/>
@@ -38,6 +40,7 @@ view Page() {
       }
     </aside>
     if session.inspected is some(place) { <Inspector place={place} scene={replay.scene}/> }
+    if session.is_help_open { <Help/> }
     <dialog.ConfirmDialog/>
     <toasts.ToastList/>
     <tooltips.Tooltips/>

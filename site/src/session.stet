@@ -25,6 +25,7 @@ pub var speed = Speed.normal
 pub var is_paused = false
 pub var inspected: Place? = none
 pub var carried: StudentId? = none
+pub var is_help_open = false
 var has_started = false
 
 // How the floor looked just before each tick.
@@ -73,6 +74,8 @@ pub fn set_speed(speed: Speed) { @speed = speed }
 
 pub fn inspect(take place: Place?) { @inspected = place }
 
+pub fn show_help(is_open: Bool) { @is_help_open = is_open }
+
 pub fn carry(take student: StudentId?) { @carried = student }
 
 pub fn repair(repair: Repair) {
@@ -105,7 +108,8 @@ pub action call_back() {
 }
 
 // The clock waits for a dialog or a drag, so that the class doesn't change under the instructor.
-live is_held = call_back.running or @inspected is not none or @carried is not none
+pub live is_held =
+  call_back.running or @is_help_open or @inspected is not none or @carried is not none
 
 task run_clock {
   run while @phase == :running and not @is_paused and not @is_held

@@ -17,7 +17,13 @@ pub view Assistants() {
   <section class="assistants" aria-label="Assistants">
     <header class="panel-heading">
       <h2>"Assistants " <small>"{@waiting.size.with_noun("room", "rooms")} waiting"</small></h2>
-      <button class="small" disabled={@sendable == 0} on.click={session.send_assistants()}>
+      <button
+        class="small"
+        data-tip="Send every free assistant"
+        data-tip-keys="S"
+        disabled={@sendable == 0}
+        on.click={session.send_assistants()}
+      >
         "Send to most stuck"
       </button>
     </header>

@@ -14,6 +14,15 @@ pub view Header() {
     </p>
     if session.phase == :running { <ClockControls/> }
     if session.phase == :debrief { <ReplayControls/> }
+    <button
+      class="ghost icon"
+      aria-label="How it works"
+      data-tip="How it works"
+      data-tip-keys="?"
+      on.click={session.show_help(true)}
+    >
+      <Icon name={icons.circle_question_mark}/>
+    </button>
   </header>
 }
 

@@ -13,7 +13,13 @@ pub view Repairs() {
   <section class="repairs" aria-label="Repairs">
     <header class="panel-heading">
       <h2>"Repairs"</h2>
-      <button class="small" disabled={@proposals.is_empty()} on.click={session.approve_all()}>
+      <button
+        class="small"
+        data-tip="Approve every proposal in the list"
+        data-tip-keys="Shift+A"
+        disabled={@proposals.is_empty()}
+        on.click={session.approve_all()}
+      >
         "Approve all"
       </button>
     </header>

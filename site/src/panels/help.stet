@@ -1,0 +1,36 @@
+import widgets/dialog
+import widgets/shortcuts
+import ../commands { commands }
+import ../rules/roster { seats_per_room }
+import ../rules/staff { visit_seconds }
+import ../session
+
+pub view Help() {
+  <dialog.Dialog class="help" aria-label="How it works" on.close={session.show_help(false)}>
+    <header class="dialog-heading">
+      <h2>"How it works"</h2>
+      <button class="ghost" on.click={session.show_help(false)}>"Close"</button>
+    </header>
+    <p class="is-broken">
+      <strong>"A red room can't finish."</strong>
+      " It has lost its last holder of a part. Moving in a spare costs the room they leave a tenth "
+      "of its progress, unless that room has finished. Merged rooms go on from where the slower one "
+      "had got. A room seats {seats_per_room}."
+    </p>
+    <p class="is-stuck">
+      <strong>"An amber room is stuck."</strong>
+      " A raised hand slows it to a fifth of its pace, and a part whose holders are all silent to "
+      "two fifths. An assistant takes {visit_seconds} seconds to get it going."
+    </p>
+    <p class="is-working">
+      <strong>"You can make your own repairs."</strong>
+      " Drag a student, or open a room. Nobody can take away a room's only holder of a part that it "
+      "needs. Or just wait, since a student who returns rejoins their room if it's open and has space."
+    </p>
+    <p class="is-finished">
+      <strong>"Don't leave it too late."</strong>
+      " Whatever time is left when you call everyone back is your time to discuss the answer."
+    </p>
+    <shortcuts.Sheet commands={commands}/>
+  </dialog.Dialog>
+}
