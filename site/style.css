@@ -68,3 +68,12 @@
 .dialog-heading h2 { margin: 0 }
 
 .long-menu { max-height: 300px; overflow-y: auto }
+
+/* On a narrow screen the floor scrolls, and the panel stays in reach below it. */
+@media (width < 900px) {
+  .console { grid-template: "top" auto "stage" minmax(0, 1fr) "panel" 44dvh / minmax(0, 1fr) }
+  .console:has(.setup) { grid-template-rows: auto minmax(0, 1fr) fit-content(78dvh) }
+  .stage { padding: 8px; overflow-y: auto }
+  .stage > footer { flex-direction: column; align-items: stretch; gap: 8px }
+  .panel { border-top: 1px solid var(--border); border-left: 0; overflow-y: auto }
+}

@@ -1,5 +1,5 @@
 import test_tabs { css, open_tab, wait }
-import ./driving { clock, label_of_room, run_to, start }
+import ./driving { call_back, clock, label_of_room, run_to, start }
 
 with test_tabs
 
@@ -36,4 +36,27 @@ test "the floor shows which rooms are broken or stuck, and why" {
   expect tab.texts(css("#room-7 .caption")) == ["10%"]
   expect tab.attribute(css("#room-7 .bar"), "width") == "10.4"
   expect tab.texts(css(".tray")) == ["Lobby · 0", "Offline · 2"]
+}
+
+test "on a phone the rooms are four across, and no screen runs off the side" {
+  tab = open_tab("/")
+  tab.resize(360, 740)
+  expect tab.attribute(css("#room-5"), "transform") == "translate(0 104)"
+  expect not tab.overflows_horizontally(css("html"))
+  tab.click("Walk-through")
+  tab.click("Open the rooms")
+  run_to(tab, "0:10")
+  expect not tab.overflows_horizontally(css("html"))
+    and not tab.overflows_horizontally(css(".panel"))
+  tab.click("Approve all")
+  call_back(tab)
+  expect not tab.overflows_horizontally(css("html"))
+    and not tab.overflows_horizontally(css(".panel"))
+}
+
+test "random clicking breaks nothing" {
+  set_time_limit(120s)
+  tab = start("Flaky Wi-Fi")
+  run_to(tab, "3:00")
+  tab.run_random_steps(60)
 }

@@ -30,3 +30,7 @@
   .student { transition: none }
   .ripple { animation: none }
 }
+
+@media (width < 900px) {
+  .floor { flex: none }
+}

@@ -137,6 +137,7 @@ view Student(student: StudentScene, at: Point, ...g) {
     class.offline={student.place is :offline(_)}
     class.done={student.standing == :finished}
     style.translate="{at.x}px {at.y}px"
+    role="presentation"
     aria-hidden="true"
     ...
   >

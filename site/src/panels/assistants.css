@@ -15,3 +15,9 @@ ol { display: grid; grid-template-rows: repeat(3, 34px); padding-block: 8px }
 .stuck-room strong { min-width: 4.3em; color: var(--stuck) }
 .hold-up { flex: 1; width: 0; overflow: hidden; text-overflow: ellipsis }
 .calm { grid-row: 2; align-self: center; text-align: center }
+
+/* Where height is scarce, the floor has to do for seeing which rooms are stuck. */
+@media (width < 900px), (height < 600px) {
+  .assistants { padding-bottom: 8px }
+  ol { display: none }
+}

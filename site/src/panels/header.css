@@ -17,3 +17,19 @@ h1 em { display: inline-block; rotate: 3deg; translate: 0 2px; color: var(--brok
 .clock strong { color: var(--foreground); font-size: 1.5rem }
 .pause { min-width: 6.8em }
 input { flex: 0 1 240px; width: auto }
+
+/* The title gives way to the controls, once there are any. */
+@media (width < 900px) {
+  .top { gap: 6px; padding: 6px 8px }
+  h1 { font-size: 1rem }
+  .top:has(.pause) h1, .top:not(:has(.pause)) .clock { display: none }
+  .clock { margin-right: auto }
+}
+
+@media (width < 640px) {
+  .clock span, .label { display: none }
+  .clock strong { font-size: 1.2rem }
+  .pause { min-width: 0 }
+  button { padding-inline: 9px }
+  input { flex: 1 1 100px }
+}

@@ -27,9 +27,11 @@ pub view Header() {
 }
 
 view ClockControls() {
-  <button class="pause" class.primary={session.is_paused} on.click={session.toggle_pause()}>
+  live label = if session.is_paused { "Resume" } else { "Pause" }
+
+  <button class="pause" class.primary={session.is_paused} aria-label={@label} on.click={session.toggle_pause()}>
     <Icon name={if session.is_paused { icons.play } else { icons.pause }}/>
-    if session.is_paused { "Resume" } else { "Pause" }
+    <span class="label">{@label}</span>
   </button>
   <div class="segmented" role="group" aria-label="Speed">
     for speed in Speed.all {
@@ -38,8 +40,8 @@ view ClockControls() {
       </button>
     }
   </div>
-  <button class.primary={session.scene.tally.of(:working) == 0} on.click={session.call_back()}>
-    <Icon name={icons.megaphone}/>"Call everyone back"
+  <button class.primary={session.scene.tally.of(:working) == 0} aria-label="Call everyone back" on.click={session.call_back()}>
+    <Icon name={icons.megaphone}/><span class="label">"Call everyone back"</span>
   </button>
 }
 

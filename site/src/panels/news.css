@@ -11,3 +11,7 @@ li { margin: 0 }
 .ticker li { overflow: hidden; text-overflow: ellipsis; white-space: nowrap }
 .ticker li:first-child { color: var(--foreground) }
 time { display: inline-block; width: 2.8em; font-variant-numeric: tabular-nums }
+
+@media (width < 900px) {
+  .ticker { flex: none }
+}

@@ -10,3 +10,9 @@ dd { margin: 0; font-size: 1.9em; font-weight: 700; font-variant-numeric: tabula
 .band.is-offline { fill: #262c42 }
 .chart path { stroke: rgb(255 255 255 / 0.15); vector-effect: non-scaling-stroke }
 .chart .now { stroke: white; stroke-width: 2 }
+
+@media (width < 640px) {
+  .pulse { flex-direction: column }
+  dl { justify-content: space-between; gap: 0 }
+  .chart { flex: none; width: 100%; height: 28px }
+}

@@ -26,3 +26,7 @@ small, .unmendable, .calm { color: var(--muted-foreground) }
 .unmendable { padding: 9px 12px; border: 1px dashed var(--broken); border-radius: 10px }
 .calm { display: grid; justify-items: center; gap: 8px; margin: auto }
 .calm :global(svg) { width: 32px; height: 32px; opacity: 0.5 }
+
+@media (width < 900px) {
+  .repairs { min-height: 150px }
+}

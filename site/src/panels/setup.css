@@ -15,3 +15,6 @@ fieldset { display: grid; gap: 6px; margin: 0; padding: 0; border: 0 }
 .scenario:has(:checked) { border-color: var(--ring); background: var(--selected) }
 .scenario small { display: block; color: var(--muted-foreground); font-weight: normal }
 button { flex: none; align-self: stretch; min-height: 44px; font-size: 1.05rem }
+
+/* The button stays in view when the choices have to scroll. */
+button { position: sticky; bottom: 0 }
