@@ -60,3 +60,11 @@ test "random clicking breaks nothing" {
   run_to(tab, "3:00")
   tab.run_random_steps(60)
 }
+
+test "a neglected blackout runs to the end" {
+  set_time_limit(120s)
+  tab = start("Dorm blackout")
+  wait(181s)
+  expect clock(tab) == "15:00"
+  expect tab.texts(css(".comparison small"))[0] == tab.texts(css(".comparison small"))[1]
+}
