@@ -24,6 +24,15 @@ test "the clock runs at the chosen speed, and stops while it's paused" {
   expect clock(tab) == "0:50"
 }
 
+test "the clock waits while the tab is hidden" {
+  tab = start()
+  tab.hide()
+  wait(10s)
+  tab.show()
+  wait(1s)
+  expect clock(tab) == "0:05"
+}
+
 test "the floor shows which rooms are broken or stuck, and why" {
   tab = start()
   run_to(tab, "0:50")

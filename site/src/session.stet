@@ -116,6 +116,9 @@ task run_clock {
 
   loop {
     await sleep(1s * tick_seconds / @speed.times)
+
+    // A class shouldn't fall apart while the instructor is in another tab.
+    if not Window.is_visible() { continue }
     @past.push(@scene)
     @rehearsal.tick()
   }
