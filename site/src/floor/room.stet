@@ -12,14 +12,13 @@ const piece = "M-21-17a4 4 0 0 1 4-4H0V-13a4.2 4.2 0 1 1 0 5V0H-8a4.2 4.2 0 1 0-
 
 const bar_width = cell_width - 24.0
 
-pub view Room(room: RoomScene, layout: Layout, ...g) {
+pub view Room(room: RoomScene, layout: Layout) {
   live box = layout.box(:room(room.id))
 
   <g
     class="room is-{room.status.name}"
     id="room-{room.id + 1}"
     transform="translate({@box.x} {@box.y})"
-    ...
   >
     <rect class="walls" x="3" y="3" width={cell_width - 6.0} height={cell_height - 6.0} rx="10"/>
     <text class="room-number" x="12" y="21">"{room.id + 1}"</text>

@@ -3,8 +3,7 @@
 footer { display: flex; gap: 8px; padding: 12px 16px; border-top: 1px solid var(--border) }
 footer button { flex: auto; padding-inline: 8px }
 
-h2 { margin: 0 0 6px; color: var(--broken); font-size: 1.45rem; line-height: 1.2; outline: none }
-h2.good { color: var(--finished) }
+h2 { margin: 0 0 6px; color: var(--tone); font-size: 1.45rem; line-height: 1.2; outline: none }
 h3 { margin: 18px 0 8px; font-size: 1em }
 p, small, dt { margin: 0; color: var(--muted-foreground) }
 ul { display: grid; gap: 8px; margin: 0; padding: 0; list-style: none }

@@ -14,7 +14,7 @@ pub view Debrief() {
 
   <section class="debrief" aria-label="Debrief">
     <div class="report">
-      <h2 tabindex="-1" autofocus class.good={@tally.of(:stranded) == 0}>
+      <h2 tabindex="-1" autofocus class="is-{worst(@tally).name}">
         {verdict(@tally.of(:stranded))}
       </h2>
       <p class="timing">{timing(@tally)}</p>
@@ -46,8 +46,14 @@ table verdict(stranded: Int) -> Text {
   else => "{stranded} students were left stranded"
 }
 
+// Stranding nobody earns the color of success only if nobody was cut short either.
+fn worst(tally: Tally) -> Standing {
+  [Standing.stranded, Standing.working].first_where(standing => tally.of(standing) > 0)
+    else :finished
+}
+
 fn timing(tally: Tally) -> Text {
-  figures = "{tally.of(:finished)} finished, {tally.of(:working)} had to stop while still working, "
+  figures = "Of the class, {tally.of(:finished)} finished, {tally.of(:working)} had to stop early, "
     + "and {tally.of(:offline)} dropped out."
   if tally.at == lecture_ends {
     return "The lecture ended with no time to discuss. {figures}"

@@ -33,7 +33,7 @@ test "the debrief names who was stranded, and compares the result" {
   expect tab.texts(css(".debrief h2, .timing")) == [
     "4 students were left stranded",
     "You called everyone back with 6:40 left to discuss. "
-      + "149 finished, 41 had to stop while still working, and 6 dropped out.",
+      + "Of the class, 149 finished, 41 had to stop early, and 6 dropped out.",
   ]
   expect tab.texts(css(".stranded strong, .stranded p")) == [
     "Room 33: no Timeline or Witness, stalled since 4:20",

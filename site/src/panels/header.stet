@@ -29,7 +29,12 @@ pub view Header() {
 view ClockControls() {
   live label = if session.is_paused { "Resume" } else { "Pause" }
 
-  <button class="pause" class.primary={session.is_paused} aria-label={@label} on.click={session.toggle_pause()}>
+  <button
+    class="pause"
+    class.primary={session.is_paused}
+    aria-label={@label}
+    on.click={session.toggle_pause()}
+  >
     <Icon name={if session.is_paused { icons.play } else { icons.pause }}/>
     <span class="label">{@label}</span>
   </button>
@@ -40,7 +45,11 @@ view ClockControls() {
       </button>
     }
   </div>
-  <button class.primary={session.scene.tally.of(:working) == 0} aria-label="Call everyone back" on.click={session.call_back()}>
+  <button
+    class.primary={session.scene.tally.of(:working) == 0}
+    aria-label="Call everyone back"
+    on.click={session.call_back()}
+  >
     <Icon name={icons.megaphone}/><span class="label">"Call everyone back"</span>
   </button>
 }

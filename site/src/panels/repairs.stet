@@ -9,6 +9,7 @@ import ../words
 pub view Repairs() {
   live proposals = session.rehearsal.proposals
   live unmendable = session.rehearsal.unmendable_rooms()
+  live unseated = session.rehearsal.unseated_students()
 
   <section class="repairs" aria-label="Repairs">
     <header class="panel-heading">
@@ -32,7 +33,13 @@ pub view Repairs() {
           "Nothing to propose for {words.room_series(@unmendable)} yet. A student may return, or "
           "another room may finish and free someone."
         </li>
-      } else if @proposals.is_empty() {
+      }
+      if not @unseated.is_empty() {
+        <li class="unmendable">
+          "There's no seat to propose for {@unseated.size.with_noun("student", "students")} in the lobby."
+        </li>
+      }
+      if @proposals.is_empty() and @unmendable.is_empty() and @unseated.is_empty() {
         <li class="calm"><Icon name={icons.puzzle}/>"No room is waiting for a part."</li>
       }
     </ul>
@@ -83,6 +90,11 @@ view Card(proposal: Proposal, lecture: Lecture) {
 }
 
 fn problem(lecture: Lecture, proposal: Proposal) -> Text {
+  if proposal.repair is :merge(from, into)
+      and [from, into].all(it => lecture.status(it) == :broken) {
+    return "{words.room_series([from, into])} both lack parts"
+  }
+
   room = words.room_name(proposal.room)
   lacking = words.lacking(lecture.roster.missing_parts(proposal.room))
   match proposal.purpose {

@@ -41,6 +41,7 @@ test "a proposal goes away by itself when the student returns" {
 test "after a merger, one student rejoins their group and another lands in the lobby" {
   tab = start()
   run_to(tab, "1:40")
+  expect tab.texts(css(".proposal h3"))[1] == "Rooms 21 and 22 both lack parts"
   tab.click("Approve all")
   expect label_of_room(tab, 22) == "Room 22: closed" and place_of(tab, 107) == "Room 21"
   run_to(tab, "3:10")
@@ -63,6 +64,16 @@ test "the console says so when it has nothing left to propose" {
   while not remedies(tab).is_empty() { tab.click(css(".proposal .ghost")) }
   expect tab.has_text(css(".unmendable"), "Nothing to propose for Room 4 yet.")
   expect not tab.is_visible("No room is waiting for a part.")
+}
+
+test "someone in the lobby isn't forgotten when every seat for them has been declined" {
+  tab = start()
+  run_to(tab, "2:30")
+  tab.click("Approve all")
+  run_to(tab, "3:10")
+  expect tab.count(css(".unmendable")) == 0
+  while not remedies(tab).is_empty() { tab.press("n") }
+  expect tab.texts(css(".repairs li")) == ["There's no seat to propose for 1 student in the lobby."]
 }
 
 test "a double click approves one proposal and not the next as well" {

@@ -3,7 +3,7 @@
 import ./lecture { Lecture }
 import ./planner { Proposal }
 import ./repairs { Repair, is_allowed, takes_only_holder }
-import ./roster { RoomId }
+import ./roster { RoomId, StudentId }
 import ./scene { Scene }
 import ./script { Script }
 import ./staff { Staff }
@@ -33,6 +33,14 @@ pub fn Rehearsal.scene(self) -> Scene { Scene(@lecture, @staff) }
 // The broken rooms that no proposal is about.
 pub fn Rehearsal.unmendable_rooms(self) -> List<RoomId> {
   @lecture.broken_rooms().filter(room => not @proposals.any(it => it.is_about(room)))
+}
+
+// The students who are stranded in the lobby, and whom no proposal would seat.
+pub fn Rehearsal.unseated_students(self) -> List<StudentId> {
+  @lecture.roster.students_at(:lobby).filter(id => {
+    @lecture.standing(id) == :stranded
+      and not @proposals.any(it => it.repair is :move(mover, _) and mover == id)
+  })
 }
 
 pub fn Rehearsal.tick(edit self) {
