@@ -4,6 +4,7 @@ import widgets/tooltips
 import ./commands
 import ./floor/floor { Floor }
 import ./panels/assistants { Assistants }
+import ./panels/coach { Coach }
 import ./panels/debrief { Debrief }
 import ./panels/header { Header }
 import ./panels/help { Help }
@@ -33,6 +34,7 @@ view Page() {
       match session.phase {
         :setup => <Setup/>
         :running => {
+          if session.scenario == :walk_through { <Coach now={session.scene.now}/> }
           <Repairs/>
           <Assistants/>
         }

@@ -20,7 +20,7 @@ pub type Pace = Int where 1 <= it <= 100
 pub data Script { groups: List<List<Part>>, paces: List<Pace>, cues: List<Cue> }
 
 pub table Scenario | title: Str            | summary: Str {
-  walk_through     | "Walk-through"        | "A few mishaps, one at a time. Good for a first try."
+  walk_through     | "Walk-through"        | "A few mishaps, with tips for a first try."
   ordinary         | "An ordinary Tuesday" | "A trickle of dropouts and questions."
   flaky            | "Flaky Wi-Fi"         | "Students come and go all session, and the spares run out."
   blackout         | "Dorm blackout"       | "A third of the class goes dark at 3:00. Only some come back."
