@@ -42,6 +42,7 @@ test "the floor shows which rooms are broken or stuck, and why" {
   expect tab.count(css("#room-4 .part-timeline.missing")) == 1
   expect tab.count(css("#room-19 .part-map.silent")) == 1
     and tab.count(css("#student-52 .hand")) == 1
+  expect tab.count(css(".student.silent")) == 1 and tab.count(css("#student-90.silent")) == 1
   expect tab.texts(css("#room-7 .caption")) == ["10%"]
   expect tab.attribute(css("#room-7 .bar"), "width") == "10.4"
   expect tab.texts(css(".tray")) == ["Lobby · 0", "Offline · 2"]

@@ -85,3 +85,24 @@ test "a retry has the same class and remembers the last result, and a new class 
   call_back(tab)
   expect tab.count(css(".comparison li")) == 3
 }
+
+test "a bar is divided as the class is" {
+  tab = start()
+  run_to(tab, "0:20")
+  call_back(tab)
+  widths = ["stranded", "working", "finished", "offline"].map(standing => {
+    tab.attribute(css(".comparison li:first-child .is-{standing}"), "style") else "missing"
+  })
+
+  expect widths == ["flex-grow: 4;", "flex-grow: 194;", "flex-grow: 0;", "flex-grow: 2;"]
+}
+
+test "calling back before anyone has finished isn't shown as a success, and a retry isn't paused" {
+  tab = start()
+  tab.click("Pause")
+  call_back(tab)
+  expect tab.texts(css("h2.is-working")) == ["Nobody was left stranded"]
+  tab.click("Retry this class")
+  wait(1s)
+  expect clock(tab) == "0:05"
+}

@@ -18,6 +18,12 @@ test "a declined repair stays away for a minute" {
   expect rehearsal.declined.is_empty()
 }
 
+test "a merger frees the assistant in the room that it closes" {
+  var rehearsal = walk_through_at(100)
+  expect rehearsal.send_assistant(10) and rehearsal.repair(:merge(10, 21))
+  expect rehearsal.staff.free_count() == 3
+}
+
 test "nothing changes once everyone has been called back" {
   var rehearsal = walk_through_at(100)
   rehearsal.call_back()
