@@ -47,7 +47,13 @@
   background: #131726;
 }
 
-.panel-heading { display: flex; align-items: center; justify-content: space-between; padding: 10px 12px 8px 16px }
+.panel-heading {
+  display: flex;
+  align-items: center;
+  justify-content: space-between;
+  padding: 10px 12px 8px 16px;
+}
+
 .panel-heading h2 { margin: 0; font-size: 1.1em }
 
 /* A student or an assistant, outside the floor. */

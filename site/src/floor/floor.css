@@ -20,7 +20,13 @@
 .student.carried { transition: none; pointer-events: none }
 .student.carried > * { scale: 1.5 }
 .hand { fill: var(--stuck); stroke: var(--room) }
-.ripple { fill: none; stroke: var(--stuck); stroke-width: 2; animation: ripple 1.6s ease-out infinite }
+
+.ripple {
+  fill: none;
+  stroke: var(--stuck);
+  stroke-width: 2;
+  animation: ripple 1.6s ease-out infinite;
+}
 
 @keyframes ripple {
   to { scale: 2; opacity: 0 }

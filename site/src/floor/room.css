@@ -5,7 +5,11 @@
 .track { fill: rgb(255 255 255 / 0.09) }
 .bar { fill: var(--tone, var(--working)) }
 
-:is(.is-broken, .is-stuck) .walls { fill: color-mix(in srgb, var(--tone) 14%, var(--room)); stroke: var(--tone) }
+:is(.is-broken, .is-stuck) .walls {
+  fill: color-mix(in srgb, var(--tone) 14%, var(--room));
+  stroke: var(--tone);
+}
+
 :is(.is-broken, .is-stuck) .caption { font-weight: 700 }
 .is-finished .walls { fill: color-mix(in srgb, var(--tone) 9%, var(--room)) }
 :is(.is-closed, .is-empty) .walls { fill: transparent; stroke-dasharray: 4 4 }
@@ -24,7 +28,14 @@
 .piece.silent { fill-opacity: 0.16 }
 .piece.missing { fill-opacity: 0; stroke: var(--tone, var(--room-edge)); stroke-dasharray: 3 2.5 }
 .is-finished .piece { fill: var(--finished); fill-opacity: 0.3 }
-.tick { fill: none; stroke: var(--finished); stroke-width: 4.5; stroke-linecap: round; stroke-linejoin: round }
+
+.tick {
+  fill: none;
+  stroke: var(--finished);
+  stroke-width: 4.5;
+  stroke-linecap: round;
+  stroke-linejoin: round;
+}
 
 .assistant rect { fill: white; stroke: var(--room); stroke-width: 2 }
 .assistant text { fill: #10131f; font-size: 11.5px; font-weight: 700; text-anchor: middle }

@@ -5,7 +5,15 @@ ul, ol { margin: 0; padding: 0 12px; list-style: none; outline: none }
 li { margin: 0 }
 
 .staff { display: grid; grid-template-columns: repeat(3, 1fr); gap: 6px }
-.staff li { display: grid; padding: 4px 8px; border: 1px solid var(--room-edge); border-radius: 8px; white-space: nowrap }
+
+.staff li {
+  display: grid;
+  padding: 4px 8px;
+  border: 1px solid var(--room-edge);
+  border-radius: 8px;
+  white-space: nowrap;
+}
+
 .staff .busy { border-color: transparent; background: #dfe5f7; color: #10131f }
 .staff .busy small { color: inherit }
 

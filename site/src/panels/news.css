@@ -1,7 +1,14 @@
 ul, ol { margin: 0; padding: 0; color: var(--muted-foreground); font-size: 0.9em; list-style: none }
 li { margin: 0 }
 
-.key { display: grid; flex: none; grid-auto-flow: column; grid-template-rows: auto auto; gap: 4px 16px }
+.key {
+  display: grid;
+  flex: none;
+  grid-auto-flow: column;
+  grid-template-rows: auto auto;
+  gap: 4px 16px;
+}
+
 .key li { display: flex; align-items: center; gap: 6px }
 .token { width: 18px; height: 18px; font-size: 10px }
 .hand { background: var(--stuck) }

@@ -2,7 +2,14 @@
 dl { display: flex; gap: 18px; margin: 0 }
 .figure { min-width: 5.2em; padding-left: 9px; border-left: 3px solid var(--tone) }
 dt { color: var(--muted-foreground); font-size: 0.9em; font-weight: normal; white-space: nowrap }
-dd { margin: 0; font-size: 1.9em; font-weight: 700; font-variant-numeric: tabular-nums; line-height: 1.1 }
+
+dd {
+  margin: 0;
+  font-size: 1.9em;
+  font-weight: 700;
+  font-variant-numeric: tabular-nums;
+  line-height: 1.1;
+}
 
 .chart { flex: 1; min-width: 0; height: 52px; border-radius: 6px; background: var(--room) }
 .band { fill: var(--tone) }

@@ -1,5 +1,16 @@
 .repairs { display: flex; flex: 1; flex-direction: column; min-height: 0 }
-ul { display: flex; flex: 1; flex-direction: column; gap: 6px; margin: 0; padding: 0 12px 12px; overflow-y: auto; list-style: none; outline: none }
+
+ul {
+  display: flex;
+  flex: 1;
+  flex-direction: column;
+  gap: 6px;
+  margin: 0;
+  padding: 0 12px 12px;
+  overflow-y: auto;
+  list-style: none;
+  outline: none;
+}
 
 .proposal {
   display: grid;
