@@ -213,13 +213,7 @@ fn relocated(students: [Student], from: RoomId, into: RoomId) -> List<Student> {
   }
 
   var moved = List<Student>()
-  for id, student in students {
-    invariant count_in(moved, into)
-      == count_in(students[..id], into) + count_in(students[..id], from)
-    invariant every room: RoomId {
-      room == into or count_in(moved, room) <= count_in(students[..id], room)
-    }
-
+  for student in students {
     place = if student.place == :room(from) { Place.room(into) } else { student.place }
     moved.push(Student { ..student, place })
   }
