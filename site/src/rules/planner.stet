@@ -92,6 +92,8 @@ fn Draft.is_receiving(self, room: RoomId) -> Bool {
 
 fn Draft.price(self, repair: Repair) -> Int {
   upheaval = match repair {
+    // Leaving the lobby is a gain, and not an upheaval.
+    :move(id, _) if @roster.students[id].place == :lobby => -price_of_uprooting
     :move(id, _) => price_of_uprooting + if @brings_silence(id) { price_of_silence } else { 0 }
     :merge(from, _) => price_of_uprooting * @roster.headcount(from)
   }

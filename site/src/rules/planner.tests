@@ -28,6 +28,15 @@ test "the lobby and finished rooms are tried before a room that's working" {
   expect repairs_for(lecture) == [:move(6, 2)]
 }
 
+test "someone waiting in the lobby goes before a volunteer, even one who was already proposed" {
+  var lecture = lecture_of("MTLW MLW MTLWMMMT", [(5, 14, :drops), (505, 14, :returns)])
+  run_until(edit lecture, 500)
+  shown = propose(lecture)
+  expect shown.map(it => it.repair) == [:move(1, 1)]
+  lecture.tick()
+  expect propose(lecture, shown: shown).map(it => it.repair) == [:move(14, 1)]
+}
+
 test "one spare isn't promised to two rooms, and goes to the one that has waited longer" {
   var lecture = lecture_of("MTLWM MTLWM MTLWT", [(5, 6, :drops), (10, 1, :drops)])
   run_until(edit lecture, 10)
