@@ -2,6 +2,7 @@
 // offers only what the rules in repairs.stet allow.
 import ./lecture { Lecture }
 import ./parts { Part }
+import ./plans
 import ./repairs { Repair, is_allowed, takes_only_holder, work_lost }
 import ./roster { RoomId, Roster, StudentId, seats_per_room }
 
@@ -18,9 +19,9 @@ pub type Purpose = fills_gap | merges | makes_space | seats_from_lobby
 // `room` is the one that the repair is for.
 pub data Proposal { key repair: Repair, purpose: Purpose, room: RoomId }
 
-pub fn Proposal.is_about(self, room: RoomId) -> Bool {
-  @room == room or (@repair is :merge(from, into) and (room == from or room == into))
-}
+pub fn Proposal.is_about(self, room: RoomId) -> Bool { @room == room or @repair.merges(room) }
+
+pub fn plan_of(proposals: [Proposal]) -> List<Repair> { proposals.map(proposal => proposal.repair) }
 
 // The proposals so far, and the roster as it would be if they were all approved. Planning against
 // that keeps two proposals from counting on the same spare or the same seat.
@@ -73,9 +74,8 @@ fn Draft.add(edit self, proposal: Proposal) {
   if @roster.repair(proposal.repair) { @proposals.push(proposal) }
 }
 
-// A repair has to be allowed both now and after the earlier ones, since either may come first.
 fn Draft.can_offer(self, repair: Repair) -> Bool {
-  not @declined.has(repair) and is_allowed(@roster, repair) and is_allowed(@lecture.roster, repair)
+  not @declined.has(repair) and plans.can_join(@lecture.roster, plan_of(@proposals), repair)
 }
 
 fn Draft.is_moving(self, id: StudentId) -> Bool {

@@ -1,4 +1,5 @@
 import random
+import ./drawn { situations }
 import ./helpers { lecture_of, run_until }
 import ./script
 
@@ -82,6 +83,17 @@ test "a declined repair gives way to the next best, and one that's showing wins 
   expect propose(lecture, shown: others) == others
 }
 
+test "a seat that one proposal would free isn't promised by another" {
+  // Students 7 and 8 are in the lobby. Room 1 has one free seat, and lends a Witness to room 2.
+  expect repairs_for(lecture_of("MTLWMMMTT MTLWWL MTLMMM", [])) == [:move(12, 2), :move(7, 1)]
+}
+
+test "a holder whom one proposal would bring isn't counted on by another" {
+  // Room 1 would get a third Timeline from room 0, but can spare only one until they've come.
+  lecture = lecture_of("TTLLWWW MTLWTM MLWMMM MLWMMM", [])
+  expect repairs_for(lecture) == [:move(0, 1), :move(8, 2)]
+}
+
 // Draws a small class, in which some rooms are ahead of others.
 data Seat { part: Part, drops_at: u8? }
 
@@ -110,5 +122,24 @@ test "proposals can all be approved in any order, and mend the rooms that they'r
   for proposal in proposals { expect lecture.repair(proposal.repair) }
   for proposal in proposals {
     expect proposal.purpose == :makes_space or lecture.status(proposal.room) != :broken
+  }
+}
+
+test "all through a lecture, proposals can be approved in any order, and none was declined" (
+  seed: Int,
+) {
+  var rng = random.new(seed)
+  for it in situations(seed) {
+    var proposals = search(it.lecture, it.shown, it.declined)
+    expect proposals == it.advice()
+    expect not proposals.any(proposal => it.declined.has(proposal.repair))
+    for _ in 0..proposals.size {
+      rng.shuffle(edit proposals)
+      var lecture = copy it.lecture
+      for proposal in proposals { expect lecture.repair(proposal.repair) }
+      for proposal in proposals {
+        expect proposal.purpose == :makes_space or lecture.status(proposal.room) != :broken
+      }
+    }
   }
 }

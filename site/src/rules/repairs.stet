@@ -7,6 +7,12 @@ pub type Repair =
   // Everyone in `from` joins `into`, and `from` closes.
   | merge(from: RoomId, into: RoomId)
 
+pub fn Repair.moves(self, id: StudentId) -> Bool { self is :move(mover, _) and mover == id }
+
+pub fn Repair.merges(self, room: RoomId) -> Bool {
+  self is :merge(from, into) and (room == from or room == into)
+}
+
 pub type Refusal = offline | already_there | closed | finished | full | only_holder(Part)
 
 // Says why a repair can't be made now, or returns none if it can.

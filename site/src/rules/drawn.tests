@@ -1,0 +1,112 @@
+// Small classes drawn at random, each with a whole lecture's worth of mishaps and an instructor who
+// may be anything from idle to busy.
+import random { Rng }
+import ./lecture { Lecture }
+import ./parts { Part }
+import ./planner { Proposal }
+import ./repairs { Repair }
+import ./script { Cue, Happening, Pace, Script }
+
+// Rooms run from empty to overfull, and the quickest finishes at 1:40. Cues come in bursts, so that
+// several often fall in one tick.
+pub fn draw_script(edit rng: Rng) -> Script {
+  var groups = List<List<Part>>(), paces = List<Pace>(), cues = List<Cue>()
+  for _ in 0..rng.between(2, 7) {
+    groups.push(draw_group(edit rng))
+    paces.push([10, 20, 50, 100][rng.below(4)])
+  }
+
+  class_size = groups.sum(group => group.size)
+  for _ in 0..class_size * rng.between(1, 4) {
+    (at, student) = (rng.between(1, 30) * 20 - rng.below(2), rng.below(class_size))
+    (start, end) = mishaps[rng.below(mishaps.size)]
+    cues.push(Cue { at, student, happening: start })
+    if rng.chance(0.8) {
+      cues.push(Cue { at: at + rng.below(10) * 20, student, happening: end })
+    }
+  }
+
+  Script { groups, paces, cues: cues.sorted_by(cue => cue.at) }
+}
+
+const mishaps: List<(Happening, Happening)> = [
+  (:drops, :returns), (:drops, :returns), (:falls_silent, :speaks_up), (:raises_hand, :lowers_hand),
+]
+
+fn draw_group(edit rng: Rng) -> List<Part> {
+  var group = List<Part>()
+  for part in Part.all {
+    if rng.chance(0.9) { group.push(part) }
+  }
+
+  // A room's spares tend to hold the same part, which is what leaves it both full and broken.
+  favorite = Part.all[rng.below(4)]
+  for _ in 0..rng.below(6) {
+    group.push(if rng.chance(0.6) { favorite } else { Part.all[rng.below(4)] })
+  }
+
+  group
+}
+
+// Any move or merger in this class, whether or not it's allowed.
+pub fn draw_repair(edit rng: Rng, lecture: Lecture) -> Repair {
+  (students, rooms) = (lecture.roster.students.size, lecture.roster.rooms.size)
+  if rng.chance(0.3) { return :merge(rng.below(rooms), rng.below(rooms)) }
+  :move(rng.below(students + 1), rng.below(rooms))
+}
+
+// All that the planner is asked about.
+pub data Situation { lecture: Lecture, shown: List<Proposal>, declined: List<Repair> }
+
+pub fn Situation.advice(self) -> List<Proposal> {
+  planner.propose(@lecture, shown: @shown, declined: @declined)
+}
+
+// How one class stood after each tick that brought news, and after all that the instructor did.
+pub fn situations(seed: Int) -> List<Situation> {
+  var rng = random.new(seed), found = List<Situation>()
+  var now = Situation { lecture: Lecture(draw_script(edit rng)), shown: [], declined: [] }
+  diligence = rng.float() * 0.5
+  while not now.lecture.is_over() {
+    news = now.lecture.news.size
+    now.lecture.tick()
+    is_acting = rng.chance(diligence)
+    if is_acting { act(edit rng, edit now) }
+    if is_acting or now.lecture.news.size > news {
+      found.push(now)
+      now.shown = now.advice()
+    }
+  }
+
+  found
+}
+
+fn act(edit rng: Rng, edit now: Situation) {
+  match rng.below(8) {
+    0 | 1 => if rng.choice(now.shown) is some(it) { _ = now.lecture.repair(it.repair) }
+    2 | 3 | 4 => if rng.choice(now.shown) is some(it) { now.declined.push(it.repair) }
+    5 => now.declined.truncate(rng.below(3))
+    6 => _ = now.lecture.repair(draw_repair(edit rng, now.lecture))
+    else => now.lecture.help(rng.below(now.lecture.roster.rooms.size))
+  }
+}
+
+// The tests that use these would pass on classes in which nothing happened.
+test "the drawn classes meet every kind of trouble while there's advice to give" {
+  all = List.filled_by(40, seed => seed).flat_map(seed => situations(seed))
+  busy = all.filter(it => it.advice().size >= 2)
+  expect busy.count(it => it.lecture.rooms().any(room => it.lecture.status(room) == :finished))
+    >= 20
+  expect busy.count(it => it.lecture.rooms().any(room => it.lecture.status(room) == :closed)) >= 20
+  expect busy.count(it => it.lecture.news.any(news => news.event is :rejoined(_, _))) >= 20
+  expect busy.count(it => it.lecture.news.any(news => news.event is :found_full(_, _))) >= 20
+  expect busy.count(it => it.lecture.news.any(news => news.event is :found_closed(_, _))) >= 20
+  expect busy.count(it => it.lecture.people.any(person => person.is_silent)) >= 20
+
+  // What's showing, and what was declined, each change the advice.
+  expect busy.count(it => it.advice() != Situation { ..it, shown: [] }.advice()) >= 20
+  expect busy.count(it => it.advice() != Situation { ..it, declined: [] }.advice()) >= 20
+  for purpose in planner.Purpose.all {
+    expect busy.count(it => it.advice().any(proposal => proposal.purpose == purpose)) >= 20
+  }
+}
