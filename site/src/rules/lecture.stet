@@ -156,7 +156,9 @@ fn Lecture.work(edit self, room: RoomId) {
   seconds = @useful_seconds(room)
   @troubles[room].seconds_lost += tick_seconds - seconds
   @roster.work(room, @script.paces[room] * seconds)
-  if @roster.is_finished(room) { @report(:finished(room)) }
+  if not @roster.is_finished(room) { return }
+  celebrate(edit @people, @roster.students_at(:room(room)))
+  @report(:finished(room))
 }
 
 fn Lecture.play(edit self, cue: Cue) {
@@ -192,6 +194,10 @@ fn Lecture.drop(edit self, id: StudentId) {
 fn Lecture.welcome_back(edit self, id: StudentId) {
   :offline(former) = copy @roster.students[id].place else return
   @roster.reconnect(id)
+  if @roster.students[id].room() is some(room) and @roster.is_finished(room) {
+    celebrate(edit @people, [id])
+  }
+
   @report(match former {
     none => :back_in_lobby(id)
     some(room) if @roster.students[id].place == :room(room) => :rejoined(id, room)
@@ -229,14 +235,14 @@ fn Lecture.take_stock(edit self) {
     edit trouble = @troubles[room]
     trouble.broken_since = if status == :broken { trouble.broken_since else @now } else { none }
     if status is not :stuck | :broken { trouble.seconds_lost = 0 }
-    if status == :finished { @celebrate(room) }
   }
 }
 
-fn Lecture.celebrate(edit self, room: RoomId) {
-  for id in @members(room) {
-    @people[id].settle()
-    @people[id].has_finished = true
+// Credit is given at once, since a student may drop out before the tick is over.
+fn celebrate(edit people: List<Person>, finishers: [StudentId]) {
+  for id in finishers {
+    people[id].settle()
+    people[id].has_finished = true
   }
 }
 

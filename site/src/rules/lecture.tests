@@ -48,6 +48,26 @@ test "finished work counts after a dropout or a move, and for someone who rejoin
     == [:finished, :finished, :finished, :stranded]
 }
 
+test "someone who drops out in the tick that their room finishes has still finished" {
+  var lecture = lecture_of("MTLW", [(500, 1, :drops)])
+  run_until(edit lecture, 500)
+  expect lecture.news.map(news => news.event) == [:finished(0), :dropped(1, 0)]
+  expect lecture.standing(1) == :finished
+}
+
+test "someone who has finished still comes back, to their room or else the lobby" {
+  var lecture = lecture_of("MTLW MLW MT", [
+    (505, 0, :drops), (505, 1, :drops), (510, 0, :returns), (510, 1, :returns),
+  ])
+  run_until(edit lecture, 500)
+  expect lecture.repair(:move(1, 1))
+  lecture.tick()
+  expect lecture.repair(:merge(1, 2))
+  lecture.tick()
+  expect lecture.roster.students[..2].map(student => student.place) == [:room(0), :lobby]
+  expect lecture.standing(0) == :finished and lecture.standing(1) == :finished
+}
+
 test "the news says why a returning student is in the lobby" {
   var lecture =
     lecture_of("MTLW MTLWW", [(5, 0, :drops), (5, 4, :drops), (10, 0, :returns), (10, 4, :returns)])
