@@ -1,4 +1,5 @@
 // One rehearsal as it unfolds: the clock plays the script, and the rooms work as well as they can.
+import ./attendance { after_cue, after_cues, is_online }
 import ./parts { Part }
 import ./repairs { Repair }
 import ./roster { Place, RoomId, Roster, StudentId, Work, whole_exercise }
@@ -43,16 +44,34 @@ pub type Event =
 pub data News { at: Int, event: Event }
 
 pub type Lecture {
-  script: Script,
-  next_cue: Size = 0,
+  pub readonly script: Script,
+  pub readonly next_cue: Size = 0,
   pub readonly now: Int = 0,
   pub readonly roster: Roster,
   pub readonly people: List<Person>,
   pub readonly troubles: List<Trouble>,
   pub readonly news: List<News> = [],
 }
+  claim @people.size == @roster.students.size and @troubles.size == @roster.rooms.size
+  claim @next_cue <= @script.cues.size
+  // Everyone in a finished room has the credit for it.
+  claim every id, student in @roster.students {
+    if student.place is :room(room) and @roster.is_finished(room) { @people[id].has_finished }
+  }
+
+// Just the cues that are due have been played, and just the students that they leave online are
+// connected. This is false partway through a tick, so it's a Rehearsal that claims it.
+pub spec fn Lecture.follows_script(self) -> Bool {
+  (every at, cue in @script.cues { (at < @next_cue) == (@now > 0 and cue.at <= @now) })
+    and @now >= 0
+    and every id, student in @roster.students {
+      student.is_connected() == is_online(@script.cues[..@next_cue], id)
+    }
+}
 
 pub fn Lecture.new(take script: Script) -> Lecture {
+  claim result.follows_script()
+
   roster = Roster(script.groups)
   people = roster.students.map(_ => Person {})
   troubles = roster.rooms.map(_ => Trouble {})
@@ -136,6 +155,11 @@ pub fn Lecture.about_to_finish(self, seconds: Int) -> Int {
 
 // The five seconds pass with the rooms as they stand, and then whatever is due happens.
 pub fn Lecture.tick(edit self) {
+  claim @now == old @now + if old @now < lecture_ends { tick_seconds } else { 0 }
+  claim @script == old @script and @next_cue >= old @next_cue
+  claim if (old self).follows_script() { @follows_script() }
+  claim @roster.students == after_cues(old @roster, @script.cues[old @next_cue..@next_cue])
+
   if @is_over() { return }
   @now += tick_seconds
   for id in 0..@people.size {
@@ -162,6 +186,8 @@ fn Lecture.work(edit self, room: RoomId) {
 }
 
 fn Lecture.play(edit self, cue: Cue) {
+  claim @roster.students == after_cue(old @roster.students, @roster.rooms, cue)
+
   id = cue.student
   match cue.happening {
     :drops => @drop(id)
@@ -213,6 +239,8 @@ fn Person.settle(edit self) {
 
 // Returns false, and changes nothing, if the repair isn't allowed as things stand.
 pub fn Lecture.repair(edit self, repair: Repair) -> Bool {
+  claim if (old self).follows_script() { @follows_script() }
+
   if not repairs.is_allowed(@roster, repair) { return false }
   @report(:repaired(repair, repairs.work_lost(@roster, repair)))
   _ = @roster.repair(repair)
@@ -222,6 +250,8 @@ pub fn Lecture.repair(edit self, repair: Repair) -> Bool {
 
 // An assistant has answered every question in the room, and got everyone talking.
 pub fn Lecture.help(edit self, room: RoomId) {
+  claim identical(self, Lecture { ..old self, people: @people, troubles: @troubles, news: @news })
+
   if not @roster.is_working(room) { return }
   for id in @members(room) { @people[id].settle() }
   @report(:helped(room))
@@ -240,6 +270,11 @@ fn Lecture.take_stock(edit self) {
 
 // Credit is given at once, since a student may drop out before the tick is over.
 fn celebrate(edit people: List<Person>, finishers: [StudentId]) {
+  claim people.size == old people.size
+  claim every id, person in old people {
+    people[id].has_finished == (person.has_finished or finishers.has(id))
+  }
+
   for id in finishers {
     people[id].settle()
     people[id].has_finished = true

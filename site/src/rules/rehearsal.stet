@@ -1,6 +1,7 @@
 // The lecture together with the console's advice on it. Everything that the instructor can do is a
 // method here.
-import ./lecture { Lecture }
+import ./attendance { after_cues }
+import ./lecture { Lecture, tick_seconds }
 import ./planner { Proposal }
 import ./repairs { Repair, is_allowed, takes_only_holder }
 import ./roster { RoomId, StudentId }
@@ -23,6 +24,8 @@ pub type Rehearsal {
   // only holder of a part that it needs.
   claim every proposal in @proposals { is_allowed(@lecture.roster, proposal.repair) }
   claim every proposal in @proposals { not takes_only_holder(@lecture.roster, proposal.repair) }
+  // Whatever the instructor does, students drop out and come back just when the script says.
+  claim @lecture.follows_script()
 
 pub fn Rehearsal.new(take script: Script) -> Rehearsal { Rehearsal { lecture: Lecture(script) } }
 
@@ -44,6 +47,13 @@ pub fn Rehearsal.unseated_students(self) -> List<StudentId> {
 }
 
 pub fn Rehearsal.tick(edit self) {
+  claim @lecture.now == old @lecture.now + if (old self).is_over() { 0 } else { tick_seconds }
+  claim @lecture.script == old @lecture.script
+  claim @lecture.roster.students == after_cues(
+    old @lecture.roster,
+    @lecture.script.cues[old @lecture.next_cue..@lecture.next_cue],
+  )
+
   if @is_over() { return }
   @lecture.tick()
   @staff.end_visits(edit @lecture)

@@ -16,8 +16,9 @@ pub data Cue { at: Int, student: StudentId, happening: Happening }
 // The work that a room does in a second when nothing holds it up.
 pub type Pace = Int where 1 <= it <= 100
 
-// There's a pace for each group, and the cues are in order of time.
+// The cues are in order of time, so none can hold up one that's due.
 pub data Script { groups: List<List<Part>>, paces: List<Pace>, cues: List<Cue> }
+  where paces.size == groups.size and cues.is_sorted_by(cue => cue.at)
 
 pub table Scenario | title: Str            | summary: Str {
   walk_through     | "Walk-through"        | "A few mishaps, with tips for a first try."
