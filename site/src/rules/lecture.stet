@@ -69,22 +69,37 @@ pub spec fn Lecture.follows_script(self) -> Bool {
     }
 }
 
+// Just the rooms that are broken have a time when they broke. A Rehearsal claims this too.
+pub spec fn Lecture.has_taken_stock(self) -> Bool {
+  every room, trouble in @troubles {
+    (trouble.broken_since is not none) == @roster.is_broken(room)
+  }
+}
+
 pub fn Lecture.new(take script: Script) -> Lecture {
-  claim result.follows_script()
+  claim result.follows_script() and result.has_taken_stock()
 
   roster = Roster(script.groups)
   people = roster.students.map(_ => Person {})
   troubles = roster.rooms.map(_ => Trouble {})
-  Lecture { script, roster, people, troubles }
+  var lecture = Lecture { script, roster, people, troubles }
+  lecture.take_stock()
+  lecture
 }
 
 pub fn Lecture.is_over(self) -> Bool { @now >= lecture_ends }
 
-pub fn Lecture.rooms(self) -> List<RoomId> { List.filled_by(@roster.rooms.size, room => room) }
+pub fn Lecture.rooms(self) -> List<RoomId> {
+  claim result == range_list(0, @roster.rooms.size)
+
+  List.filled_by(@roster.rooms.size, room => room)
+}
 
 pub fn Lecture.members(self, room: RoomId) -> List<StudentId> { @roster.students_at(:room(room)) }
 
 pub fn Lecture.status(self, room: RoomId) -> Status {
+  claim (result == :broken) == @roster.is_broken(room)
+
   if not @roster.exists(room) { return :closed }
   if @roster.is_finished(room) { return :finished }
   if @roster.headcount(room) == 0 { return :empty }
@@ -94,6 +109,10 @@ pub fn Lecture.status(self, room: RoomId) -> Status {
 
 // The rooms whose students can't finish, starting with the one that has waited longest.
 pub fn Lecture.broken_rooms(self) -> List<RoomId> {
+  claim every room: RoomId { result.has(room) == @roster.is_broken(room) }
+  claim result.all_distinct(room => room)
+  claim result.is_sorted_by(room => @troubles[room].broken_since else 0)
+
   @rooms()
     .filter(room => @status(room) == :broken)
     .sorted_by(room => @troubles[room].broken_since else 0)
@@ -115,12 +134,31 @@ pub fn Lecture.merger_hosts(self, room: RoomId) -> List<RoomId> {
 }
 
 pub fn Lecture.standing(self, id: StudentId) -> Standing {
+  require id < @people.size
+  spec place = @roster.students[id].place
+  spec is_unfinished = not @people[id].has_finished
+  claim (result == :stranded)
+    == (is_unfinished and (place == :lobby or (place is :room(room) and @roster.is_broken(room))))
+  claim (result == :offline) == (is_unfinished and place is :offline(_))
+  claim (result == :finished) == not is_unfinished
+
+  // Nobody is counted as working in a room that can't get anywhere, or has nothing left to do.
+  claim if result == :working {
+    place is :room(room)
+      and @roster.is_working(room)
+      and every part: Part { @roster.has_holder(room, part) }
+  }
+
   if @people[id].has_finished { return :finished }
   match @roster.students[id].place {
     :offline(_) => :offline
     :lobby => :stranded
     :room(room) => if @roster.missing_parts(room).is_empty() { :working } else { :stranded }
   }
+}
+
+pub spec fn Lecture.headcount(self, standing: Standing) -> Int {
+  range_list(0, @people.size).count(id => @standing(id) == standing)
 }
 
 pub fn Lecture.raised_hands(self, room: RoomId) -> List<StudentId> {
@@ -158,6 +196,7 @@ pub fn Lecture.tick(edit self) {
   claim @now == old @now + if old @now < lecture_ends { tick_seconds } else { 0 }
   claim @script == old @script and @next_cue >= old @next_cue
   claim if (old self).follows_script() { @follows_script() }
+  claim if (old self).has_taken_stock() { @has_taken_stock() }
   claim @roster.students == after_cues(old @roster, @script.cues[old @next_cue..@next_cue])
 
   if @is_over() { return }
@@ -240,6 +279,7 @@ fn Person.settle(edit self) {
 // Returns false, and changes nothing, if the repair isn't allowed as things stand.
 pub fn Lecture.repair(edit self, repair: Repair) -> Bool {
   claim if (old self).follows_script() { @follows_script() }
+  claim if (old self).has_taken_stock() { @has_taken_stock() }
 
   if not repairs.is_allowed(@roster, repair) { return false }
   @report(:repaired(repair, repairs.work_lost(@roster, repair)))
@@ -251,6 +291,7 @@ pub fn Lecture.repair(edit self, repair: Repair) -> Bool {
 // An assistant has answered every question in the room, and got everyone talking.
 pub fn Lecture.help(edit self, room: RoomId) {
   claim identical(self, Lecture { ..old self, people: @people, troubles: @troubles, news: @news })
+  claim if (old self).has_taken_stock() { @has_taken_stock() }
 
   if not @roster.is_working(room) { return }
   for id in @members(room) { @people[id].settle() }
@@ -260,6 +301,9 @@ pub fn Lecture.help(edit self, room: RoomId) {
 
 // Brings each room's record up to date, after anything has changed.
 fn Lecture.take_stock(edit self) {
+  claim @has_taken_stock()
+  claim identical(self, Lecture { ..old self, troubles: @troubles })
+
   for room in 0..@troubles.size {
     status = @status(room)
     edit trouble = @troubles[room]

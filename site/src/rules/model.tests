@@ -30,6 +30,7 @@ fn model_of(script: Script) -> Model {
     }
   }
 
+  model.note_troubles()
   model
 }
 

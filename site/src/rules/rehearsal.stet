@@ -26,6 +26,7 @@ pub type Rehearsal {
   claim every proposal in @proposals { not takes_only_holder(@lecture.roster, proposal.repair) }
   // Whatever the instructor does, students drop out and come back just when the script says.
   claim @lecture.follows_script()
+  claim @lecture.has_taken_stock()
 
 pub fn Rehearsal.new(take script: Script) -> Rehearsal { Rehearsal { lecture: Lecture(script) } }
 

@@ -10,11 +10,91 @@ pub data StrandedGroup { key place: Place, students: List<StudentId> }
 
 // The stranded students by where they were left, from the longest wait to the lobby.
 pub fn stranded_groups(lecture: Lecture) -> List<StrandedGroup> {
+  spec named = result.flat_map(group => group.students)
+
+  // It names each stranded student once, and nobody else. So it's as long as the headline says,
+  // which Scene.new claims to be this same headcount.
+  claim every id in named { id < lecture.people.size }
+  claim every id in 0..lecture.people.size {
+    named.count_of(id) == Int(lecture.standing(id) == :stranded)
+  }
+
+  claim named.size == lecture.headcount(:stranded)
+
+  // Each is listed under the place where they were left.
+  claim every group in result {
+    not group.students.is_empty()
+      and every id in group.students { lecture.roster.students[id].place == group.place }
+  }
+
+  claim result.all_distinct(group => group.place)
+
   places = lecture.broken_rooms().map(room => Place.room(room)) + [Place.lobby]
-  places.filter_map(place => {
-    students = lecture.roster.students_at(place).filter(id => lecture.standing(id) == :stranded)
-    if students.is_empty() { none } else { StrandedGroup { place, students } }
-  })
+  prove places.all_distinct(place => place)
+  var groups = List<StrandedGroup>()
+  for at, place in places {
+    invariant every group in groups { places[..at].has(group.place) }
+    invariant groups.all_distinct(group => group.place)
+    invariant every id in 0..lecture.people.size {
+      groups.flat_map(group => group.students).count_of(id) == Int(
+        lecture.standing(id) == :stranded and places[..at].has(lecture.roster.students[id].place)
+      )
+    }
+
+    students = stranded_at(lecture, place)
+    if not students.is_empty() { groups.push(StrandedGroup { place, students }) }
+  }
+
+  proof as_many_as_the_headline(lecture, groups.flat_map(group => group.students))
+  groups
+}
+
+proof fn as_many_as_the_headline(lecture: Lecture, named: [Int]) {
+  require every id in named { 0 <= id < lecture.people.size }
+  require every id in 0..lecture.people.size {
+    named.count_of(id) == Int(lecture.standing(id) == :stranded)
+  }
+
+  claim named.size == lecture.headcount(:stranded)
+
+  spec ids = range_list(0, lecture.people.size)
+  spec stranded = ids.filter(id => lecture.standing(id) == :stranded)
+  prove every id in ids {
+    stranded.count_of(id) == Int(lecture.standing(id) == :stranded)
+  } by {
+    once_in_range(lecture.people.size, id)
+  }
+
+  prove is_permutation(named, stranded)
+}
+
+proof fn once_in_range(size: Int, id: Int) {
+  claim range_list(0, size).count_of(id) == Int(0 <= id < size)
+}
+
+fn stranded_at(lecture: Lecture, place: Place) -> List<StudentId> {
+  claim every id in result {
+    id < lecture.people.size and lecture.roster.students[id].place == place
+  }
+
+  claim every id, student in lecture.roster.students {
+    result.count_of(id) == Int(student.place == place and lecture.standing(id) == :stranded)
+  }
+
+  var found = List<StudentId>()
+  for id, student in lecture.roster.students {
+    invariant every other: StudentId {
+      found.count_of(other) == Int(
+        other < id
+          and lecture.roster.students[other].place == place
+          and lecture.standing(other) == :stranded
+      )
+    }
+
+    if student.place == place and lecture.standing(id) == :stranded { found.push(id) }
+  }
+
+  found
 }
 
 pub data Effort { moves: Int, mergers: Int, visits: Int, seconds_stranded: Int }

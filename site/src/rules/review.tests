@@ -8,6 +8,23 @@ test "someone who has already finished isn't stranded, even in a broken room" {
   expect stranded_groups(lecture) == [StrandedGroup { place: :room(1), students: [4, 5] }]
 }
 
+test "the lobby's list leaves out someone who has finished" {
+  var lecture = lecture_of("MTLW MLW MT MTLWMMMW", [(505, 1, :drops), (510, 1, :returns)])
+  run_until(edit lecture, 500)
+  expect lecture.repair(:move(1, 1))
+  lecture.tick()
+  expect lecture.repair(:merge(1, 2))
+  lecture.tick()
+  expect lecture.roster.students_at(:lobby) == [1, 16]
+  expect stranded_groups(lecture) == [StrandedGroup { place: :lobby, students: [16] }]
+}
+
+test "the list starts with the room that has waited longest, and ends with the lobby" {
+  var lecture = lecture_of("MTLWMMMT MTLW MTLW", [(5, 12, :drops), (10, 8, :drops)])
+  run_until(edit lecture, 10)
+  expect stranded_groups(lecture).map(group => group.place) == [:room(2), :room(1), :lobby]
+}
+
 test "following the console beats leaving the class alone" {
   class = script.write(each(Scenario.ordinary, Scenario.flaky, Scenario.blackout), each(1, 2, 3))
   (alone, guided) = (left_alone(class, 900), on_autopilot(class, 900))

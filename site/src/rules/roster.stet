@@ -75,6 +75,11 @@ pub fn Roster.has_holder(self, room: RoomId, part: Part) -> Bool {
   @students.any(student => student.place == :room(room) and student.part == part)
 }
 
+// Someone is in this room, and it can't finish.
+pub spec fn Roster.is_broken(self, room: RoomId) -> Bool {
+  @is_working(room) and @headcount(room) > 0 and any part: Part { not @has_holder(room, part) }
+}
+
 pub fn Roster.missing_parts(self, room: RoomId) -> List<Part> {
   claim every part: Part {
     result.has(part) == (@is_working(room) and not @has_holder(room, part))

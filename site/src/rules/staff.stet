@@ -43,6 +43,10 @@ pub fn Staff.send(edit self, lecture: Lecture, room: RoomId) -> Bool {
 
 // A visit that runs its course gets the room going. One ends early if it's no longer needed.
 pub fn Staff.end_visits(edit self, edit lecture: Lecture) {
+  // An assistant moves nobody, and does none of the work.
+  claim identical(lecture.roster, old lecture.roster)
+  claim if (old lecture).has_taken_stock() { lecture.has_taken_stock() }
+
   for assistant in 0..@visits.size {
     visit = copy (@visits[assistant] else continue)
     if lecture.now >= visit.ends_at {
