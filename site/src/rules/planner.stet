@@ -1,8 +1,8 @@
 // Finds the repairs that disturb the class least. The search is free to be wrong, since `propose`
-// offers only what the rules in repairs.stet allow.
+// offers only what the rules in repairs.stet and plans.stet allow.
 import ./lecture { Lecture }
 import ./parts { Part }
-import ./plans
+import ./plans { can_join, is_sound }
 import ./repairs { Repair, is_allowed, takes_only_holder, work_lost }
 import ./roster { RoomId, Roster, StudentId, seats_per_room }
 
@@ -44,8 +44,20 @@ pub fn propose(
 ) -> List<Proposal> {
   claim every proposal in result { is_allowed(lecture.roster, proposal.repair) }
   claim every proposal in result { not takes_only_holder(lecture.roster, proposal.repair) }
+  claim is_sound(lecture.roster, plan_of(result))
+  claim every proposal in result { not declined.has(proposal.repair) }
 
-  search(lecture, shown, declined).filter(proposal => is_allowed(lecture.roster, proposal.repair))
+  var offered = List<Proposal>()
+  for proposal in search(lecture, shown, declined) {
+    invariant is_sound(lecture.roster, plan_of(offered))
+
+    if not declined.has(proposal.repair)
+        and can_join(lecture.roster, plan_of(offered), proposal.repair) {
+      offered.push(proposal)
+    }
+  }
+
+  offered
 }
 
 fn search(lecture: Lecture, shown: [Proposal], declined: [Repair]) -> List<Proposal> {
@@ -75,7 +87,7 @@ fn Draft.add(edit self, proposal: Proposal) {
 }
 
 fn Draft.can_offer(self, repair: Repair) -> Bool {
-  not @declined.has(repair) and plans.can_join(@lecture.roster, plan_of(@proposals), repair)
+  not @declined.has(repair) and can_join(@lecture.roster, plan_of(@proposals), repair)
 }
 
 fn Draft.is_moving(self, id: StudentId) -> Bool {
@@ -87,7 +99,7 @@ fn Draft.is_merging(self, room: RoomId) -> Bool {
 }
 
 fn Draft.is_receiving(self, room: RoomId) -> Bool {
-  @proposals.any(it => it.repair is :move(_, to) and to == room)
+  @proposals.any(it => it.repair.moves_into(room))
 }
 
 fn Draft.price(self, repair: Repair) -> Int {

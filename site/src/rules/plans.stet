@@ -3,11 +3,110 @@
 import ./repairs { Repair, is_allowed }
 import ./roster { RoomId, Roster, StudentId, seats_per_room }
 
+// Every repair is allowed, no two clash, each room has seats for all who may come, and each student
+// who may leave has a stand-in who stays.
+pub spec fn is_sound(roster: Roster, plan: [Repair]) -> Bool {
+  (every repair in plan { is_allowed(roster, repair) })
+    and has_no_clash(plan)
+    and has_seats(roster, plan)
+    and every repair in plan {
+      if repair is :move(id, _) { has_stand_in(roster, plan, id) }
+    }
+}
+
+spec fn has_no_clash(plan: [Repair]) -> Bool {
+  every i, a in plan {
+    every j, b in plan { i == j or not clash(a, b) }
+  }
+}
+
+spec fn has_seats(roster: Roster, plan: [Repair]) -> Bool {
+  every room: RoomId {
+    roster.headcount(room) + plan.count(repair => repair.moves_into(room)) <= seats_per_room
+  }
+}
+
+spec fn has_stand_in(roster: Roster, plan: [Repair], id: StudentId) -> Bool {
+  student = roster.students.get(id) else return false
+  :room(room) = student.place else return true
+  not roster.is_working(room) or any other_id, other in roster.students {
+    other_id != id and other == student and every repair in plan { not repair.moves(other_id) }
+  }
+}
+
+// The page never calls this. Its claim is what a sound plan is for: whichever of its repairs the
+// instructor picks, in whatever order, none is refused.
+pub fn can_approve(roster: Roster, plan: [Repair], picks: [Size]) -> Bool {
+  proved require is_sound(roster, plan)
+  claim result
+
+  var now = copy roster, waiting = plan.map(repair => repair)
+  for pick in picks {
+    invariant is_sound(now, waiting)
+
+    if pick < waiting.size and not approve(edit now, edit waiting, pick) { return false }
+  }
+
+  true
+}
+
+fn approve(edit roster: Roster, edit plan: List<Repair>, pick: Size) -> Bool {
+  proved require is_sound(roster, plan) and pick < plan.size
+  claim result and is_sound(roster, plan)
+
+  spec before = roster
+  spec whole = plan
+  repair = plan.remove(pick)
+  prove is_allowed(roster, repair)
+  prove every other in plan {
+    whole.has(other) and not clash(other, repair) and is_allowed(before, other)
+  }
+
+  prove has_no_clash(plan)
+  is_made = roster.repair(repair)
+  prove is_made
+  prove every room: RoomId {
+    roster.is_working(room)
+      == (before.is_working(room) and not (repair is :merge(from, _) and from == room))
+  }
+
+  prove if repair is :merge(_, into) {
+    every other in plan { not other.moves_into(into) }
+  }
+
+  prove has_seats(roster, plan)
+  prove every other in plan {
+    if other is :move(id, _) { has_stand_in(before, whole, id) }
+  }
+
+  prove every other in plan {
+    if other is :move(id, _) { has_stand_in(roster, plan, id) }
+  }
+
+  prove every other in plan {
+    if other is :merge(_, _) { is_allowed(roster, other) }
+  }
+
+  prove every other in plan {
+    if other is :move(_, to) { roster.has_space(to) }
+  }
+
+  prove every other in plan {
+    if other is :move(_, _) { not repairs.takes_only_holder(roster, other) }
+  }
+
+  prove every other in plan { is_allowed(roster, other) }
+  is_made
+}
+
 // Whether a repair can be offered beside those of a plan.
 pub fn can_join(roster: Roster, plan: [Repair], repair: Repair) -> Bool {
+  claim if is_sound(roster, plan) { result == is_sound(roster, plan + [repair]) }
+
   if not is_allowed(roster, repair) or plan.any(other => clash(other, repair)) { return false }
   :move(id, to) = repair else return true
-  roster.headcount(to) + arrivals(plan, to) < seats_per_room and leaves_holder(roster, plan, id)
+  arrivals = plan.count(other => other.moves_into(to))
+  roster.headcount(to) + arrivals < seats_per_room and leaves_holder(roster, plan, id)
 }
 
 // Nobody is moved twice, and a room that's merging takes in nobody else.
@@ -20,12 +119,10 @@ fn clash(a: Repair, b: Repair) -> Bool {
   }
 }
 
-fn arrivals(plan: [Repair], room: RoomId) -> Size {
-  plan.count(repair => repair is :move(_, to) and to == room)
-}
-
 // Whether this student's room can do without them, even if the plan's other movers have gone first.
 fn leaves_holder(roster: Roster, plan: [Repair], id: StudentId) -> Bool {
+  claim result == has_stand_in(roster, plan, id)
+
   student = roster.students[id]
   :room(room) = student.place else return true
   for other_id, other in roster.students {

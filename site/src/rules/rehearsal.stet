@@ -8,6 +8,7 @@ import ./roster { RoomId, StudentId }
 import ./scene { Scene }
 import ./script { Script }
 import ./staff { Staff }
+import ./plans
 
 pub const decline_seconds = 60
 
@@ -24,6 +25,11 @@ pub type Rehearsal {
   // only holder of a part that it needs.
   claim every proposal in @proposals { is_allowed(@lecture.roster, proposal.repair) }
   claim every proposal in @proposals { not takes_only_holder(@lecture.roster, proposal.repair) }
+  // They can be approved in any order, and none was declined.
+  claim plans.is_sound(@lecture.roster, planner.plan_of(@proposals))
+  claim every proposal in @proposals {
+    every it in @declined { it.repair != proposal.repair }
+  }
   // Whatever the instructor does, students drop out and come back just when the script says.
   claim @lecture.follows_script()
   claim @lecture.has_taken_stock()

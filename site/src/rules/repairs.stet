@@ -9,6 +9,8 @@ pub type Repair =
 
 pub fn Repair.moves(self, id: StudentId) -> Bool { self is :move(mover, _) and mover == id }
 
+pub fn Repair.moves_into(self, room: RoomId) -> Bool { self is :move(_, to) and to == room }
+
 pub fn Repair.merges(self, room: RoomId) -> Bool {
   self is :merge(from, into) and (room == from or room == into)
 }

@@ -162,6 +162,33 @@ pub fn Roster.repair(edit self, repair: Repair) -> Bool {
     }
   }
 
+  // A move costs a working room that's left a tenth of its progress. A merger closes one room, and
+  // the other goes on from where the slower had got.
+  claim if result {
+    every room, before in old @rooms {
+      @rooms[room] == match repair {
+        :move(id, _)
+          if old @students[id].place == :room(room) and before.progress < whole_exercise => Room {
+            progress: before.progress - before.progress / 10,
+          }
+        :merge(from, _) if room == from => Room { ..before, is_closed: true }
+        :merge(from, into) if room == into => Room {
+          progress: min(before.progress, old @rooms[from].progress),
+        }
+        else => before
+      }
+    }
+  }
+
+  claim every room: RoomId {
+    @headcount(room)
+      <= (old self).headcount(room) + match repair {
+        :move(_, to) if room == to => 1
+        :merge(from, into) if room == into => (old self).headcount(from)
+        else => 0
+      }
+  }
+
   // No room that's still open has lost a part that it needed.
   claim every room: RoomId {
     every part: Part {
