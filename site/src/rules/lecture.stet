@@ -111,11 +111,15 @@ pub fn Lecture.status(self, room: RoomId) -> Status {
 pub fn Lecture.broken_rooms(self) -> List<RoomId> {
   claim every room: RoomId { result.has(room) == @roster.is_broken(room) }
   claim result.all_distinct(room => room)
-  claim result.is_sorted_by(room => @troubles[room].broken_since else 0)
+  claim result.is_sorted_by(room => @broken_since(room))
 
   @rooms()
     .filter(room => @status(room) == :broken)
     .sorted_by(room => @troubles[room].broken_since else 0)
+}
+
+pub spec fn Lecture.broken_since(self, room: RoomId) -> Int {
+  @troubles.get(room)?.broken_since else 0
 }
 
 // The rooms that a student may be moved to, starting with those that lack their part.

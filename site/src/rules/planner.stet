@@ -3,8 +3,11 @@
 import ./lecture { Lecture }
 import ./parts { Part }
 import ./plans { can_join, is_sound }
+import ./remedies { can_be_mended, can_be_seated }
 import ./repairs { Repair, is_allowed, takes_only_holder, work_lost }
 import ./roster { RoomId, Roster, StudentId, seats_per_room }
+
+part proofs/planner
 
 // Repairs are compared by the work that they lose, and these are added in the same units.
 const price_of_uprooting = 150
@@ -23,8 +26,7 @@ pub fn Proposal.is_about(self, room: RoomId) -> Bool { @room == room or @repair.
 
 pub fn plan_of(proposals: [Proposal]) -> List<Repair> { proposals.map(proposal => proposal.repair) }
 
-// The proposals so far, and the roster as it would be if they were all approved. Planning against
-// that keeps two proposals from counting on the same spare or the same seat.
+// The proposals so far, and the roster as it would be if they were all approved.
 type Draft {
   lecture: read Lecture,
   shown: [Proposal],
@@ -32,6 +34,12 @@ type Draft {
   roster: Roster,
   proposals: List<Proposal> = [],
 }
+  claim @roster.students.size == @lecture.roster.students.size
+  claim @roster.rooms.size == @lecture.roster.rooms.size
+  claim if @proposals.is_empty() { identical(@roster, @lecture.roster) }
+  claim every proposal in @proposals {
+    is_allowed(@lecture.roster, proposal.repair) and not @declined.has(proposal.repair)
+  }
 
 // One way to get a room going again.
 type Option { proposals: List<Proposal>, price: Int }
@@ -46,9 +54,12 @@ pub fn propose(
   claim every proposal in result { not takes_only_holder(lecture.roster, proposal.repair) }
   claim is_sound(lecture.roster, plan_of(result))
   claim every proposal in result { not declined.has(proposal.repair) }
+  claim is_not_idle(lecture, declined, result)
 
   var offered = List<Proposal>()
-  for proposal in search(lecture, shown, declined) {
+  found = search(lecture, shown, declined)
+  for at, proposal in found {
+    invariant offered.first() == found[..at].first()
     invariant is_sound(lecture.roster, plan_of(offered))
 
     if not declined.has(proposal.repair)
@@ -60,33 +71,113 @@ pub fn propose(
   offered
 }
 
-fn search(lecture: Lecture, shown: [Proposal], declined: [Repair]) -> List<Proposal> {
-  var draft = Draft { lecture, shown, declined, roster: lecture.roster }
-  for room in lecture.broken_rooms() {
-    if draft.is_merging(room) { continue }
-    options = [draft.filling(room), draft.merger(room)].filter_map(option => option)
-    best = options.min_by(option => option.price) else {
-      if draft.making_space(room) is some(proposal) { draft.add(proposal) }
-      continue
+// If a broken room can be mended, the list starts with that room or one that has waited as long.
+// And it isn't empty while someone in the lobby can be seated.
+spec fn is_not_idle(lecture: Lecture, declined: [Repair], proposals: [Proposal]) -> Bool {
+  (every room in 0..lecture.roster.rooms.size {
+    if lecture.roster.is_broken(room) and can_be_mended(lecture.roster, declined, room) {
+      is_first_in_line(lecture, proposals, room)
     }
+  })
+    and every id in 0..lecture.roster.students.size {
+      if can_be_seated(lecture.roster, declined, id) { not proposals.is_empty() }
+    }
+}
 
-    for proposal in best.proposals { draft.add(proposal) }
+spec fn is_first_in_line(lecture: Lecture, proposals: [Proposal], room: RoomId) -> Bool {
+  first = proposals.first() else return false
+  lecture.roster.is_broken(first.room)
+    and lecture.broken_since(first.room) <= lecture.broken_since(room)
+}
+
+fn search(lecture: Lecture, shown: [Proposal], declined: [Repair]) -> List<Proposal> {
+  claim is_not_idle(lecture, declined, result)
+  claim if result.first() is some(first) {
+    is_allowed(lecture.roster, first.repair) and not declined.has(first.repair)
   }
 
-  for id in lecture.roster.students_at(:lobby) {
-    if draft.is_moving(id) { continue }
-    room = draft.best_room_for(id) else continue
-    draft.add(Proposal { repair: :move(id, room), purpose: :seats_from_lobby, room })
+  var draft = Draft { lecture, shown, declined, roster: lecture.roster }
+  rooms = lecture.broken_rooms()
+  for at, room in rooms {
+    invariant identical(draft.lecture, lecture) and draft.declined == declined
+    invariant if draft.proposals.first() is some(first) { rooms[..at].has(first.room) }
+    invariant every done in rooms[..at] {
+      if can_be_mended(lecture.roster, declined, done) {
+        is_first_in_line(lecture, draft.proposals, done)
+      }
+    }
+
+    draft.mend(room)
+  }
+
+  spec mended = draft
+  waiting = lecture.roster.students_at(:lobby)
+  for at, id in waiting {
+    invariant draft.extends(mended)
+    invariant every done in waiting[..at] {
+      if can_be_seated(lecture.roster, declined, done) { not draft.proposals.is_empty() }
+    }
+
+    draft.seat(id)
   }
 
   draft.proposals
 }
 
+fn Draft.mend(edit self, room: RoomId) {
+  proved require @lecture.roster.is_broken(room)
+  claim @extends(old self)
+  claim if old @proposals.is_empty() {
+    if @proposals.first() is some(first) {
+      first.room == room
+    } else {
+      not can_be_mended(@lecture.roster, @declined, room)
+    }
+  }
+
+  if @is_merging(room) { return }
+  best = @cheapest_option(room) else {
+    if @making_space(room) is some(proposal) { @add(proposal) }
+    return
+  }
+
+  for proposal in best.proposals { @add(proposal) }
+}
+
+fn Draft.seat(edit self, id: StudentId) {
+  claim @extends(old self)
+  claim if can_be_seated(@lecture.roster, @declined, id) { not @proposals.is_empty() }
+
+  if @is_moving(id) { return }
+  room = @best_room_for(id) else return
+  @add(Proposal { repair: :move(id, room), purpose: :seats_from_lobby, room })
+}
+
+fn Draft.cheapest_option(self, room: RoomId) -> Option? {
+  claim result == @filling(room) or result == @merger(room)
+  claim if @filling(room) is some(option) { result is some(best) and best.price <= option.price }
+  claim if @merger(room) is some(option) { result is some(best) and best.price <= option.price }
+
+  [@filling(room), @merger(room)].filter_map(option => option).min_by(option => option.price)
+}
+
 fn Draft.add(edit self, proposal: Proposal) {
+  proved require is_allowed(@lecture.roster, proposal.repair) and not @declined.has(proposal.repair)
+  claim @extends(old self)
+  claim if old @proposals.is_empty() { @proposals == [proposal] }
+
   if @roster.repair(proposal.repair) { @proposals.push(proposal) }
 }
 
 fn Draft.can_offer(self, repair: Repair) -> Bool {
+  claim if result {
+    is_allowed(@lecture.roster, repair) and not @declined.has(repair)
+  }
+
+  claim if @proposals.is_empty() {
+    result == (is_allowed(@lecture.roster, repair) and not @declined.has(repair))
+  }
+
   not @declined.has(repair) and can_join(@lecture.roster, plan_of(@proposals), repair)
 }
 
@@ -128,16 +219,37 @@ fn Draft.brings_silence(self, id: StudentId) -> Bool {
 
 // Brings in a holder of every missing part. Half a repair would use up a spare for nothing.
 fn Draft.filling(self, room: RoomId) -> Option? {
+  spec missing = @roster.missing_parts(room)
+  claim (result is not none)
+    == (not @lacks_seats(room) and every part in missing {
+      any id in 0..@roster.students.size { @can_fill(room, part, id) }
+    })
+
+  claim if result is some(option) {
+    option.proposals.size == missing.size
+      and option.price == option.proposals.sum(it => @price(it.repair))
+      and every at, proposal in option.proposals { @is_cheapest_fill(room, missing[at], proposal) }
+  }
+
   if @lacks_seats(room) { return none }
   var option = Option { proposals: [], price: 0 }
   for part in @roster.missing_parts(room) {
-    moves = @spares(part).map(id => Repair.move(id, room)).filter(move => @can_offer(move))
-    repair = try moves.min_by(move => @price(move))
-    option.proposals.push(Proposal { repair, purpose: :fills_gap, room })
-    option.price += @price(repair)
+    proposal = try @cheapest_fill(room, part)
+    option.price += @price(proposal.repair)
+    option.proposals.push(proposal)
   }
 
   option
+}
+
+fn Draft.cheapest_fill(self, room: RoomId, part: Part) -> Proposal? {
+  claim (result is not none) == any id in 0..@roster.students.size { @can_fill(room, part, id) }
+  claim if result is some(proposal) { @is_cheapest_fill(room, part, proposal) }
+
+  movers = @spares(part).filter(id => @can_offer(:move(id, room)))
+  prove every id in 0..@roster.students.size { movers.has(id) == @can_fill(room, part, id) }
+  mover = try movers.min_by(id => @price(:move(id, room)))
+  Proposal { repair: :move(mover, room), purpose: :fills_gap, room }
 }
 
 fn Draft.lacks_seats(self, room: RoomId) -> Bool {
@@ -145,6 +257,8 @@ fn Draft.lacks_seats(self, room: RoomId) -> Bool {
 }
 
 fn Draft.spares(self, part: Part) -> List<StudentId> {
+  claim every id: StudentId { result.has(id) == @is_spare(id, part) }
+
   var found = List<StudentId>()
   for id, student in @roster.students {
     if student.part != part or not student.is_connected() or @is_moving(id) { continue }
@@ -157,9 +271,29 @@ fn Draft.spares(self, part: Part) -> List<StudentId> {
 
 // Joins the room with one that has all that it lacks.
 fn Draft.merger(self, room: RoomId) -> Option? {
+  claim every other in 0..@roster.rooms.size {
+    if @can_merge(room, other) {
+      result is some(best) and best.price <= @merger_price(room, other)
+    }
+  }
+
+  claim if result is some(best) {
+    any other in 0..@roster.rooms.size { @is_merger(room, other, best) }
+  }
+
   missing = @roster.missing_parts(room)
   var options = List<Option>()
   for other in 0..@roster.rooms.size {
+    invariant every done in 0..other {
+      if @can_merge(room, done) {
+        any option in options { option.price == @merger_price(room, done) }
+      }
+    }
+
+    invariant every option in options {
+      any done in 0..other { @is_merger(room, done, option) }
+    }
+
     if @is_merging(other) or @is_receiving(other) { continue }
     if not missing.all(part => @roster.has_holder(other, part)) { continue }
     repair = @smaller_into_larger(room, other)
@@ -181,6 +315,24 @@ fn Draft.smaller_into_larger(self, a: RoomId, b: RoomId) -> Repair {
 
 // If seats are all that a room is short of, one of its own spares can go elsewhere first.
 fn Draft.making_space(self, room: RoomId) -> Proposal? {
+  claim if result is some(proposal) {
+    proposal.room == room
+      and @can_offer(proposal.repair)
+      and proposal.repair is :move(id, _)
+      and @roster.students.get(id)?.place == :room(room)
+  }
+
+  claim if @can_make_space(room) { result is not none }
+
+  // Nobody else in the room could have been sent for less.
+  claim if result is some(proposal) {
+    every id, student in @roster.students {
+      if student.place == :room(room) and @best_room_for(id) is some(to) {
+        @price(proposal.repair) <= @price(:move(id, to))
+      }
+    }
+  }
+
   if @roster.headcount(room) < @lecture.roster.headcount(room) or not @lacks_seats(room) {
     return none
   }
@@ -192,6 +344,18 @@ fn Draft.making_space(self, room: RoomId) -> Proposal? {
 
 // Someone who fills no gap goes to a complete room, where they'd best stand in for another holder.
 fn Draft.best_room_for(self, id: StudentId) -> RoomId? {
+  claim if result is some(room) {
+    @can_offer(:move(id, room)) and @lecture.roster.missing_parts(room).is_empty()
+  }
+
+  claim every room in 0..@roster.rooms.size {
+    if not @is_merging(room)
+        and @lecture.roster.missing_parts(room).is_empty()
+        and @can_offer(:move(id, room)) {
+      result is not none
+    }
+  }
+
   part = @roster.students[id].part
   rooms = @lecture.rooms().filter(room => {
     not @is_merging(room)

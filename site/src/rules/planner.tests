@@ -49,6 +49,10 @@ test "a room that lacks two parts is offered both or neither" {
   expect repairs_for(lecture_of("MWMW MTLWT MTLWM", [])).is_empty()
 }
 
+test "two broken rooms that are too large to merge mend each other by trading spares" {
+  expect repairs_for(lecture_of("MMTL TLWW", [])) == [:move(6, 0), :move(0, 1)]
+}
+
 test "two broken rooms that complete each other merge, the smaller into the larger" {
   expect repairs_for(lecture_of("LW MTM MTLWL MTLWW MTLWM MTLWT", [])) == [:merge(0, 1)]
 }
@@ -70,6 +74,12 @@ test "a full room that lacks a part first sends a spare away" {
   expect propose(lecture) == [Proposal { repair: :move(0, 1), purpose: :makes_space, room: 0 }]
   expect lecture.repair(:move(0, 1))
   expect repairs_for(lecture) == [:move(10, 0)]
+}
+
+test "a full room doesn't send away a silent spare if another would do" {
+  var lecture = lecture_of("MMMMTTL MTLWW", [(5, 0, :falls_silent)])
+  lecture.tick()
+  expect repairs_for(lecture) == [:move(1, 1)]
 }
 
 test "someone in the lobby is seated where their part has no stand-in" {

@@ -102,6 +102,7 @@ fn approve(edit roster: Roster, edit plan: List<Repair>, pick: Size) -> Bool {
 // Whether a repair can be offered beside those of a plan.
 pub fn can_join(roster: Roster, plan: [Repair], repair: Repair) -> Bool {
   claim if is_sound(roster, plan) { result == is_sound(roster, plan + [repair]) }
+  claim if plan.is_empty() { result == is_allowed(roster, repair) }
 
   if not is_allowed(roster, repair) or plan.any(other => clash(other, repair)) { return false }
   :move(id, to) = repair else return true

@@ -1,0 +1,64 @@
+// The terms in which the search's steps claim to overlook nothing, and to take the cheapest.
+part of planner
+
+// The earlier draft's first proposal is still first.
+spec fn Draft.extends(self, earlier: Draft) -> Bool {
+  identical(@lecture, earlier.lecture)
+    and @declined == earlier.declined
+    and (earlier.proposals.is_empty() or @proposals.first() == earlier.proposals.first())
+}
+
+spec fn Draft.can_fill(self, room: RoomId, part: Part, id: StudentId) -> Bool {
+  @is_spare(id, part) and @can_offer(:move(id, room))
+}
+
+spec fn Draft.is_cheapest_fill(self, room: RoomId, part: Part, proposal: Proposal) -> Bool {
+  :move(chosen, _) = proposal.repair else return false
+  proposal == Proposal { repair: :move(chosen, room), purpose: :fills_gap, room }
+    and @can_fill(room, part, chosen)
+    and every id in 0..@roster.students.size {
+      if @can_fill(room, part, id) { @price(proposal.repair) <= @price(:move(id, room)) }
+    }
+}
+
+// Any holder is a spare unless their room needs them or is merging, or they're already moving. It
+// doesn't matter whether their room is broken.
+spec fn Draft.is_spare(self, id: StudentId, part: Part) -> Bool {
+  student = @roster.students.get(id) else return false
+  student.part == part and not @is_moving(id) and match student.place {
+    :offline(_) => false
+    :lobby => true
+    :room(room) => not @is_merging(room) and not takes_only_holder(@roster, :move(id, room))
+  }
+}
+
+spec fn Draft.can_merge(self, room: RoomId, other: RoomId) -> Bool {
+  not @is_merging(other)
+    and not @is_receiving(other)
+    and @can_offer(@smaller_into_larger(room, other))
+    and every part in @roster.missing_parts(room) { @roster.has_holder(other, part) }
+}
+
+spec fn Draft.is_merger(self, room: RoomId, other: RoomId, option: Option) -> Bool {
+  @can_merge(room, other)
+    and option.price == @merger_price(room, other)
+    and option.proposals
+      == [Proposal { repair: @smaller_into_larger(room, other), purpose: :merges, room }]
+}
+
+spec fn Draft.merger_price(self, room: RoomId, other: RoomId) -> Int {
+  price = @price(@smaller_into_larger(room, other))
+  if @roster.missing_parts(other).is_empty() { price } else { price / 2 }
+}
+
+// Seats are all that the room is short of, nobody is leaving it yet, and somebody could.
+spec fn Draft.can_make_space(self, room: RoomId) -> Bool {
+  @lacks_seats(room)
+    and @roster.headcount(room) >= @lecture.roster.headcount(room)
+    and (every part in @roster.missing_parts(room) {
+      any id in 0..@roster.students.size { @is_spare(id, part) }
+    })
+    and any id, student in @roster.students {
+      student.place == :room(room) and @best_room_for(id) is not none
+    }
+}

@@ -1,0 +1,36 @@
+// When there's something for the console to propose, written apart from the search for it. This is
+// only used in claims.
+import ./repairs { Repair, is_allowed }
+import ./roster { RoomId, Roster, StudentId, seats_per_room }
+
+pub spec fn can_be_mended(roster: Roster, declined: [Repair], room: RoomId) -> Bool {
+  can_be_filled(roster, declined, room)
+    or any other in 0..roster.rooms.size { can_be_merged(roster, declined, room, other) }
+}
+
+// There's a seat for each part that the room lacks, and a holder of it who may come from anywhere.
+spec fn can_be_filled(roster: Roster, declined: [Repair], room: RoomId) -> Bool {
+  roster.headcount(room) + roster.missing_parts(room).size <= seats_per_room
+    and every part in roster.missing_parts(room) {
+      any id, student in roster.students {
+        student.part == part
+          and is_allowed(roster, :move(id, room))
+          and not declined.has(:move(id, room))
+      }
+    }
+}
+
+spec fn can_be_merged(roster: Roster, declined: [Repair], room: RoomId, other: RoomId) -> Bool {
+  is_allowed(roster, :merge(room, other))
+    and not declined.has(:merge(room, other))
+    and not declined.has(:merge(other, room))
+    and every part in roster.missing_parts(room) { roster.has_holder(other, part) }
+}
+
+pub spec fn can_be_seated(roster: Roster, declined: [Repair], id: StudentId) -> Bool {
+  roster.students.get(id)?.place == :lobby and any room in 0..roster.rooms.size {
+    roster.missing_parts(room).is_empty()
+      and is_allowed(roster, :move(id, room))
+      and not declined.has(:move(id, room))
+  }
+}
