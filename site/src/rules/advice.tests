@@ -1,0 +1,162 @@
+// Checks the planner's whole list against a plain search, which tries every student and every room.
+import ./drawn { Situation, situations }
+import ./lecture { Lecture }
+import ./parts { Part }
+import ./planner { Proposal, Purpose }
+import ./repairs { Repair }
+import ./roster { RoomId, Roster, StudentId }
+import ./plans
+
+// The proposals that have been checked so far, and the class as it would be after them.
+data Audit { it: Situation, plan: List<Repair> = [], after: Roster }
+
+fn Audit.now(self) -> read Roster { @it.lecture.roster }
+
+fn Audit.accept(edit self, proposals: [Proposal]) {
+  for proposal in proposals {
+    expect @after.repair(proposal.repair)
+    @plan.push(proposal.repair)
+  }
+}
+
+fn Audit.is_merging(self, room: RoomId) -> Bool { @plan.any(repair => repair.merges(room)) }
+
+// plans.tests checks can_join against every order of approval.
+fn Audit.is_open(self, repair: Repair) -> Bool {
+  if repair is :move(id, _) and @now().students[id].room() is some(room) and @is_merging(room) {
+    return false
+  }
+
+  not @it.declined.has(repair) and plans.can_join(@now(), @plan, repair)
+}
+
+fn Audit.price(self, repair: Repair) -> Int {
+  discount = if @it.shown.any(shown => shown.repair == repair) { 200 } else { 0 }
+  match repair {
+    :move(id, _) => @move_price(id) - discount
+    :merge(from, into) => {
+      lead = (@now().rooms[from].progress - @now().rooms[into].progress).abs()
+      price = lead + 150 * @after.headcount(from) - discount
+      mends_both = [from, into].all(room => @it.lecture.status(room) == :broken)
+      if mends_both { price / 2 } else { price }
+    }
+  }
+}
+
+fn Audit.move_price(self, id: StudentId) -> Int {
+  room = @now().students[id].room() else return -150
+  if @now().is_finished(room) { return 150 }
+  talkers = @after.students_at(:room(room)).filter(other => {
+    @after.students[other].part == @after.students[id].part
+      and not @it.lecture.people[other].is_silent
+  })
+
+  is_awkward = not talkers.has(id) or talkers.size == 1
+  @now().rooms[room].progress / 10 + 150 + if is_awkward { 500 } else { 0 }
+}
+
+fn Audit.holders(self, part: Part) -> List<StudentId> {
+  List
+    .filled_by(@now().students.size, id => Size(id))
+    .filter(id => @now().students[id].part == part)
+}
+
+// Every set of moves that brings in each missing part, and every merger that does.
+fn Audit.ways_to_mend(self, room: RoomId) -> List<List<Repair>> {
+  missing = @now().missing_parts(room)
+  var ways: List<List<Repair>> = if @now().headcount(room) + missing.size <= 7 { [[]] } else { [] }
+  for part in missing {
+    moves = @holders(part).map(id => Repair.move(id, room)).filter(move => @is_open(move))
+    ways = ways.flat_map(way => moves.map(move => way + [move]))
+  }
+
+  for other in @it.lecture.rooms() {
+    // The smaller room moves, or the later one if they're the same size.
+    (mine, theirs) = (@now().headcount(room), @now().headcount(other))
+    is_guest = mine < theirs or (mine == theirs and room > other)
+    merger: Repair = if is_guest { :merge(room, other) } else { :merge(other, room) }
+    if @is_open(merger) and missing.all(part => @now().has_holder(other, part)) {
+      ways.push([merger])
+    }
+  }
+
+  ways
+}
+
+// The best room for a student who fills no gap, which is the one that's showing if it still can be.
+fn Audit.best_seat(self, id: StudentId) -> Repair? {
+  rooms = @it.lecture.rooms().filter(room => {
+    @it.lecture.status(room) is :working | :stuck and @is_open(:move(id, room))
+  })
+
+  kept = rooms.filter(room => @it.shown.any(shown => shown.repair == :move(id, room)))
+  holders = @holders(@now().students[id].part)
+  room = try (if kept.is_empty() { rooms } else { kept }).min_by(room => {
+    (@after.students_at(:room(room)).count(other => holders.has(other)), @after.headcount(room))
+  })
+
+  :move(id, room)
+}
+
+fn Audit.ways_to_make_space(self, room: RoomId) -> List<List<Repair>> {
+  (missing, size) = (@now().missing_parts(room), @now().headcount(room))
+  if size + missing.size <= 7 or @after.headcount(room) < size { return [] }
+  if not missing.all(part => @holders(part).any(id => @could_be_spared(id))) { return [] }
+  @now().students_at(:room(room)).filter_map(id => @best_seat(id)).map(move => [move])
+}
+
+fn Audit.could_be_spared(self, id: StudentId) -> Bool {
+  student = @now().students[id]
+  if not student.is_connected() or @plan.any(repair => repair.moves(id)) { return false }
+  room = student.room() else return true
+  not @is_merging(room)
+    and (@now().is_finished(room) or @after.students.count(it => it == student) > 1)
+}
+
+fn Audit.expect_cheapest(self, proposals: [Proposal], ways: [List<Repair>]) {
+  chosen = proposals.map(proposal => proposal.repair)
+  if ways.is_empty() {
+    expect chosen.is_empty()
+    return
+  }
+
+  expect ways.has(chosen)
+  expect chosen.sum(it => @price(it)) == ways.map(way => way.sum(it => @price(it))).min()
+}
+
+fn expect_best_advice(it: Situation) {
+  advice = it.advice()
+  var audit = Audit { it, after: it.lecture.roster }
+  broken = it.lecture.rooms().filter(room => it.lecture.status(room) == :broken)
+  for room in broken.sorted_by(room => it.lecture.troubles[room].broken_since else 0) {
+    if audit.is_merging(room) { continue }
+    proposals = advice.filter(proposal => proposal.room == room)
+    ways = audit.ways_to_mend(room)
+    audit.expect_cheapest(
+      proposals,
+      if ways.is_empty() { audit.ways_to_make_space(room) } else { ways },
+    )
+    for proposal in proposals {
+      mending: Purpose = if proposal.repair is :merge(_, _) { :merges } else { :fills_gap }
+      expect proposal.purpose == if ways.is_empty() { :makes_space } else { mending }
+    }
+
+    audit.accept(proposals)
+  }
+
+  for id in it.lecture.roster.students_at(:lobby) {
+    repair = audit.best_seat(id) else continue
+    :move(_, room) = repair else continue
+    proposal = Proposal { repair, purpose: :seats_from_lobby, room }
+    expect advice.has(proposal)
+    audit.accept([proposal])
+  }
+
+  expect advice.map(proposal => proposal.repair) == audit.plan
+}
+
+test "each room in turn gets the cheapest repair that's left, and then the lobby is seated" (
+  seed: Int,
+) {
+  for it in situations(seed) { expect_best_advice(it) }
+}
