@@ -14,7 +14,11 @@ import ./panels/pulse { Pulse }
 import ./panels/repairs { Repairs }
 import ./panels/setup { Setup }
 import ./replay
+import ./rules/rehearsal
 import ./session
+
+// Calling everyone back can't be undone, so no key or button does it without asking.
+claim before rehearsal.Rehearsal.call_back(_) { dialog.confirm returned true }
 
 view Page() {
   <div class="console dark" on.keydown={commands.press(event)}>

@@ -76,6 +76,13 @@ pub spec fn Lecture.has_taken_stock(self) -> Bool {
   }
 }
 
+// Whoever had finished still has.
+pub spec fn Lecture.keeps_credit(self, before: Lecture) -> Bool {
+  @people.size == before.people.size and every id, person in before.people {
+    if person.has_finished { @people[id].has_finished }
+  }
+}
+
 pub fn Lecture.new(take script: Script) -> Lecture {
   claim result.follows_script() and result.has_taken_stock()
 
@@ -198,6 +205,7 @@ pub fn Lecture.about_to_finish(self, seconds: Int) -> Int {
 // The five seconds pass with the rooms as they stand, and then whatever is due happens.
 pub fn Lecture.tick(edit self) {
   claim @now == old @now + if old @now < lecture_ends { tick_seconds } else { 0 }
+  claim @keeps_credit(old self)
   claim @script == old @script and @next_cue >= old @next_cue
   claim if (old self).follows_script() { @follows_script() }
   claim if (old self).has_taken_stock() { @has_taken_stock() }

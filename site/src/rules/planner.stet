@@ -73,7 +73,7 @@ pub fn propose(
 
 // If a broken room can be mended, the list starts with that room or one that has waited as long.
 // And it isn't empty while someone in the lobby can be seated.
-spec fn is_not_idle(lecture: Lecture, declined: [Repair], proposals: [Proposal]) -> Bool {
+pub spec fn is_not_idle(lecture: Lecture, declined: [Repair], proposals: [Proposal]) -> Bool {
   (every room in 0..lecture.roster.rooms.size {
     if lecture.roster.is_broken(room) and can_be_mended(lecture.roster, declined, room) {
       is_first_in_line(lecture, proposals, room)

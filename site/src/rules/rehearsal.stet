@@ -4,7 +4,7 @@ import ./attendance { after_cues }
 import ./lecture { Lecture, tick_seconds }
 import ./planner { Proposal }
 import ./repairs { Repair, is_allowed, takes_only_holder }
-import ./roster { RoomId, StudentId }
+import ./roster { RoomId, StudentId, place_after }
 import ./scene { Scene }
 import ./script { Script }
 import ./staff { Staff }
@@ -22,9 +22,10 @@ pub type Rehearsal {
   is_called_back: Bool = false,
 }
   // The proposals are never out of date. Each can be approved now, and none takes away a room's
-  // only holder of a part that it needs.
+  // only holder of a part that it needs. Nor is the list empty while there's something to propose.
   claim every proposal in @proposals { is_allowed(@lecture.roster, proposal.repair) }
   claim every proposal in @proposals { not takes_only_holder(@lecture.roster, proposal.repair) }
+  claim planner.is_not_idle(@lecture, @declined.map(it => it.repair), @proposals)
   // They can be approved in any order, and none was declined.
   claim plans.is_sound(@lecture.roster, planner.plan_of(@proposals))
   claim every proposal in @proposals {
@@ -34,7 +35,11 @@ pub type Rehearsal {
   claim @lecture.follows_script()
   claim @lecture.has_taken_stock()
 
-pub fn Rehearsal.new(take script: Script) -> Rehearsal { Rehearsal { lecture: Lecture(script) } }
+pub fn Rehearsal.new(take script: Script) -> Rehearsal {
+  lecture = Lecture(script)
+  proposals = advice(lecture, [], [])
+  Rehearsal { lecture, proposals }
+}
 
 pub fn Rehearsal.is_over(self) -> Bool { @is_called_back or @lecture.is_over() }
 
@@ -55,7 +60,8 @@ pub fn Rehearsal.unseated_students(self) -> List<StudentId> {
 
 pub fn Rehearsal.tick(edit self) {
   claim @lecture.now == old @lecture.now + if (old self).is_over() { 0 } else { tick_seconds }
-  claim @lecture.script == old @lecture.script
+  claim if (old self).is_over() { identical(self, old self) }
+  claim @lecture.script == old @lecture.script and @lecture.keeps_credit(old @lecture)
   claim @lecture.roster.students == after_cues(
     old @lecture.roster,
     @lecture.script.cues[old @lecture.next_cue..@lecture.next_cue],
@@ -71,6 +77,16 @@ pub fn Rehearsal.tick(edit self) {
 
 // Makes a repair, whether it was proposed or is the instructor's own idea.
 pub fn Rehearsal.repair(edit self, repair: Repair) -> Bool {
+  claim result == (not (old self).is_over() and is_allowed(old @lecture.roster, repair))
+  claim if not result { identical(self, old self) }
+  claim if result {
+    every id, student in old @lecture.roster.students {
+      @lecture.roster.students[id].place == place_after(repair, id, student.place)
+    }
+  }
+
+  claim @lecture.roster.keeps_parts(old @lecture.roster) and @lecture.keeps_credit(old @lecture)
+
   if @is_over() or not is_allowed(@lecture.roster, repair) { return false }
   _ = @lecture.repair(repair)
   @staff.end_visits(edit @lecture)
@@ -84,17 +100,49 @@ pub fn Rehearsal.approve_all(edit self) {
 }
 
 pub fn Rehearsal.decline(edit self, repair: Repair) {
+  claim identical(@lecture, old @lecture)
+  claim every proposal in @proposals { proposal.repair != repair }
+
   @declined.push(Declined { repair, until: @lecture.now + decline_seconds })
   @proposals = advice(@lecture, @proposals, @declined)
 }
 
 pub fn Rehearsal.send_assistant(edit self, room: RoomId) -> Bool {
+  claim identical(self, Rehearsal { ..old self, staff: @staff })
+  claim result
+    == (not @is_over()
+      and (old @staff).is_waiting(@lecture, room)
+      and (old @staff).free_count() > 0)
+
   not @is_over() and @staff.send(@lecture, room)
 }
 
 // Sends each free assistant to the most stuck room that's left.
 pub fn Rehearsal.send_assistants(edit self) {
-  for room in @staff.waiting_rooms(@lecture) { _ = @send_assistant(room) }
+  claim identical(self, Rehearsal { ..old self, staff: @staff })
+
+  // A room is left waiting only if everyone is busy, and nobody went to a room that's less stuck.
+  claim if not @is_over() {
+    every left in 0..@lecture.roster.rooms.size {
+      if @staff.is_waiting(@lecture, left) {
+        @staff.free_count() == 0 and every room in 0..@lecture.roster.rooms.size {
+          if @staff.is_visiting(room) and not (old @staff).is_visiting(room) {
+            @lecture.troubles[room].seconds_lost >= @lecture.troubles[left].seconds_lost
+          }
+        }
+      }
+    }
+  }
+
+  waiting = @staff.waiting_rooms(@lecture)
+  for at, room in waiting {
+    invariant identical(self, Rehearsal { ..old self, staff: @staff })
+    invariant every other: RoomId {
+      @staff.is_visiting(other) == ((old @staff).is_visiting(other) or waiting[..at].has(other))
+    }
+
+    if not @send_assistant(room) { return }
+  }
 }
 
 pub fn Rehearsal.call_back(edit self) { @is_called_back = true }

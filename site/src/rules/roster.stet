@@ -189,14 +189,7 @@ pub fn Roster.repair(edit self, repair: Repair) -> Bool {
       }
   }
 
-  // No room that's still open has lost a part that it needed.
-  claim every room: RoomId {
-    every part: Part {
-      if (old self).is_working(room) and (old self).has_holder(room, part) and @exists(room) {
-        @has_holder(room, part)
-      }
-    }
-  }
+  claim @keeps_parts(old self)
 
   // Nobody is thrown out of the lecture, and a room that has finished stays finished.
   claim every id, student in old @students {
@@ -224,7 +217,18 @@ pub fn Roster.repair(edit self, repair: Repair) -> Bool {
   true
 }
 
-spec fn place_after(repair: Repair, id: StudentId, place: Place) -> Place {
+// No room that's still open has lost a part that it needed.
+pub spec fn Roster.keeps_parts(self, before: Roster) -> Bool {
+  every room: RoomId {
+    every part: Part {
+      if before.is_working(room) and before.has_holder(room, part) and @exists(room) {
+        @has_holder(room, part)
+      }
+    }
+  }
+}
+
+pub spec fn place_after(repair: Repair, id: StudentId, place: Place) -> Place {
   match repair {
     :move(mover, to) if id == mover => :room(to)
     :merge(from, into) if place == :room(from) => :room(into)

@@ -9,6 +9,7 @@ pub data Visit { room: RoomId, ends_at: Int }
 
 // There's an entry for each assistant, which is none while they're free.
 pub type Staff { pub readonly visits: List<Visit?> }
+  claim @visits.size == assistant_names.size
   // No two assistants are ever in the same room.
   claim every i, a in @visits {
     every j, b in @visits { i == j or a is none or a?.room != b?.room }
@@ -22,9 +23,25 @@ pub fn Staff.assistant_in(self, room: RoomId) -> Size? {
   @visits.find_where(visit => visit?.room == room)
 }
 
+pub spec fn Staff.is_visiting(self, room: RoomId) -> Bool {
+  any visit in @visits { visit?.room == room }
+}
+
+pub spec fn Staff.is_waiting(self, lecture: Lecture, room: RoomId) -> Bool {
+  lecture.status(room) == :stuck and not @is_visiting(room)
+}
+
 // The stuck rooms that have no assistant, starting with the one that has lost the most time. A room
 // that lacks a part isn't listed, since no assistant can supply that.
 pub fn Staff.waiting_rooms(self, lecture: Lecture) -> List<RoomId> {
+  claim every room: RoomId { result.has(room) == @is_waiting(lecture, room) }
+  claim result.all_distinct(room => room)
+  claim every later, room in result {
+    every earlier in result[..later] {
+      lecture.troubles[earlier].seconds_lost >= lecture.troubles[room].seconds_lost
+    }
+  }
+
   lecture.rooms()
     .filter(room => lecture.status(room) == :stuck and @assistant_in(room) is none)
     .sorted_by(room => -lecture.troubles[room].seconds_lost)
@@ -32,6 +49,12 @@ pub fn Staff.waiting_rooms(self, lecture: Lecture) -> List<RoomId> {
 
 // Returns false if everyone is busy, or if the room isn't waiting for help.
 pub fn Staff.send(edit self, lecture: Lecture, room: RoomId) -> Bool {
+  claim result == ((old self).is_waiting(lecture, room) and (old self).free_count() > 0)
+  claim if not result { identical(self, old self) }
+  claim every other: RoomId {
+    @is_visiting(other) == ((old self).is_visiting(other) or (result and other == room))
+  }
+
   // Nobody is pulled out of a room that they're helping.
   claim every i, visit in old @visits { visit is none or @visits[i] == visit }
 
@@ -45,6 +68,7 @@ pub fn Staff.send(edit self, lecture: Lecture, room: RoomId) -> Bool {
 pub fn Staff.end_visits(edit self, edit lecture: Lecture) {
   // An assistant moves nobody, and does none of the work.
   claim identical(lecture.roster, old lecture.roster)
+  claim lecture.keeps_credit(old lecture)
   claim if (old lecture).has_taken_stock() { lecture.has_taken_stock() }
 
   for assistant in 0..@visits.size {
