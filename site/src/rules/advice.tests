@@ -1,10 +1,12 @@
 // Checks the planner's whole list against a plain search, which tries every student and every room.
 import ./drawn { Situation, situations }
+import ./helpers { run_until }
 import ./lecture { Lecture }
 import ./parts { Part }
 import ./planner { Proposal, Purpose }
 import ./repairs { Repair }
 import ./roster { RoomId, Roster, StudentId }
+import ./script { Scenario }
 import ./plans
 
 // The proposals that have been checked so far, and the class as it would be after them.
@@ -159,4 +161,18 @@ test "each room in turn gets the cheapest repair that's left, and then the lobby
   seed: Int,
 ) {
   for it in situations(seed) { expect_best_advice(it) }
+}
+
+test "the same goes for a whole class, left alone in a blackout or on flaky Wi-Fi" {
+  lecture = Lecture(script.write(each(Scenario.blackout, Scenario.flaky), each(1, 2)))
+  var it = Situation { lecture, shown: [], declined: [] }
+  var longest = 0
+  for time in [200, 400, 600] {
+    run_until(edit it.lecture, time)
+    expect_best_advice(it)
+    it.shown = it.advice()
+    longest = max(longest, it.shown.size)
+  }
+
+  expect longest > 15
 }

@@ -1,4 +1,7 @@
 import random
+import ./drawn { draw_repair, draw_script }
+import ./helpers { lecture_of }
+import ./lecture { News }
 import ./script { Scenario }
 
 fn walk_through_at(time: Int) -> Rehearsal {
@@ -59,5 +62,62 @@ test "a whole class keeps the rules under an erratic instructor" {
 
     expect rehearsal.lecture.broken_rooms().all(room => broken.has(room))
     expect_everyone_once(rehearsal.scene())
+  }
+}
+
+test "a room that a merger would mend isn't called unmendable, whichever room it's for" {
+  rehearsal = Rehearsal(lecture_of("MT LW MMMMM", []).script)
+  expect planner.plan_of(rehearsal.proposals) == [:merge(1, 0)]
+  expect rehearsal.unmendable_rooms() == [2]
+}
+
+test "someone in the lobby who has finished isn't reported as lacking a seat" {
+  lecture = lecture_of("MTLW MLW MMMM MTLWMMMW", [(505, 1, :drops), (510, 1, :returns)])
+  var rehearsal = Rehearsal(lecture.script)
+  while rehearsal.lecture.now < 500 { rehearsal.tick() }
+  expect rehearsal.repair(:move(1, 1))
+  rehearsal.tick()
+  expect rehearsal.repair(:merge(1, 2))
+  rehearsal.tick()
+  expect rehearsal.lecture.roster.students_at(:lobby) == [1, 18]
+  for to in 0..4 { rehearsal.decline(:move(18, to)) }
+  expect rehearsal.unseated_students() == [18]
+}
+
+fn repairs_in(news: [News]) -> List<Repair> {
+  news.filter_map(it => if it.event is :repaired(repair, _) { repair } else { none })
+}
+
+test "Approve all makes just the repairs that were showing, and all of them" (seed: Int) {
+  var rng = random.new(seed)
+  var rehearsal = Rehearsal(draw_script(edit rng))
+  while not rehearsal.is_over() {
+    rehearsal.tick()
+    if not rng.chance(0.1) { continue }
+    (showing, told) = (planner.plan_of(rehearsal.proposals), rehearsal.lecture.news.size)
+    rehearsal.approve_all()
+    expect repairs_in(rehearsal.lecture.news[told..]) == showing
+  }
+}
+
+test "the advice always allows for what was showing, and for the last minute's refusals" (
+  seed: Int,
+) {
+  var rng = random.new(seed), refusals = List<(Int, Repair)>()
+  var rehearsal = Rehearsal(draw_script(edit rng))
+  while not rehearsal.is_over() {
+    shown = copy rehearsal.proposals
+    match (rng.below(6), rng.choice(shown)) {
+      (0, some(it)) => {
+        rehearsal.decline(it.repair)
+        refusals.push((rehearsal.lecture.now, it.repair))
+      }
+      (1, _) => if not rehearsal.repair(draw_repair(edit rng, rehearsal.lecture)) { continue }
+      else => rehearsal.tick()
+    }
+
+    declined = refusals.filter(((at, _)) => rehearsal.lecture.now < at + 60).map(it => it.1)
+    expect rehearsal.proposals
+      == planner.propose(rehearsal.lecture, shown: shown, declined: declined)
   }
 }

@@ -50,3 +50,17 @@ test "an assistant is free again as soon as the room sorts itself out or closes"
   staff.end_visits(edit lecture)
   expect staff.free_count() == 3 and staff.waiting_rooms(lecture) == [2]
 }
+
+test "an assistant stays while the room lacks a part, but not once it has emptied or finished" {
+  var lecture = lecture_of("MTLW MTLW MTLW", [
+    (490, 0, :raises_hand), (490, 4, :raises_hand), (490, 8, :falls_silent), (495, 1, :drops),
+    (495, 4, :drops), (495, 5, :drops), (495, 6, :drops), (495, 7, :drops),
+  ])
+  var staff = Staff()
+  run_until(edit lecture, 490)
+  for room in 0..3 { expect staff.send(lecture, room) }
+  run_until(edit lecture, 515)
+  staff.end_visits(edit lecture)
+  expect [0, 1, 2].map(room => lecture.status(room)) == [:broken, :empty, :finished]
+  expect staff.visits.map(visit => visit?.room) == [0, none, none]
+}
