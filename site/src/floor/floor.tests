@@ -57,3 +57,17 @@ test "a click on a student opens their room, and nobody can be dragged after the
   tab.drag(css("#student-29"), css("#room-4"))
   expect place_of(tab, 29) == "Room 6"
 }
+
+test "a full room takes nobody else, not even its own returning student" {
+  tab = start()
+  run_to(tab, "1:40")
+  tab.click("Room 21: no Lab or Witness")
+  tab.click("Merge into…")
+  tab.click("Merge Room 21 into Room 4")
+  run_to(tab, "2:30")
+  tab.click("Pause")
+  wait(1s)
+  expect tab.texts(css(".ticker li"))[0] == "2:30 Quinn P. is back in the lobby, as Room 4 is full."
+  tab.drag(css("#student-16"), css("#room-4"))
+  expect place_of(tab, 16) == "Lobby" and tab.is_visible("That room is full.")
+}

@@ -49,6 +49,23 @@ test "the debrief names who was stranded, and compares the result" {
     == ["4 stranded · 149 finished", "10 stranded · 154 finished"]
 }
 
+test "a single stranded student is named, and the comparisons are for the same moment" {
+  tab = start()
+  run_to(tab, "0:50")
+  tab.click("Send to most stuck")
+  run_to(tab, "2:30")
+  tab.click("Approve all")
+  run_to(tab, "3:10")
+  call_back(tab)
+  expect tab.texts(css(".debrief h2, .stranded strong, .stranded p"))
+    == ["1 student was left stranded", "In the lobby", "Femi G."]
+
+  // That's 4 × 2:20 in room 4, and 5 × 0:50 in rooms 21 and 22, which left alone would have seven.
+  expect tab.texts(css(".effort dd")) == ["0", "1", "2", "14 min"]
+  expect tab.texts(css(".comparison small"))
+    == ["1 stranded · 0 finished", "7 stranded · 0 finished", "0 stranded · 0 finished"]
+}
+
 test "the lecture ends by itself, and a class that was looked after has all finished" {
   tab = start()
   run_to(tab, "5:40")

@@ -87,3 +87,20 @@ test "the forecast leaves out a room that's broken, or too slow, or would outlas
   run_until(edit lecture, 890)
   expect lecture.about_to_finish(60) == 0
 }
+
+test "the forecast doesn't count a volunteer who has already finished" {
+  var lecture = lecture_of("MTLW MTLW", [(200, 5, :drops)])
+  run_until(edit lecture, 500)
+  expect lecture.repair(:move(1, 1))
+  expect lecture.about_to_finish(300) == 3
+}
+
+test "the news follows someone who drops out of the lobby and comes back to it" {
+  var lecture = lecture_of("MTLWMTLW", [(5, 7, :drops), (10, 7, :returns)])
+  run_until(edit lecture, 10)
+  expect lecture.news.map(news => news.event) == [:dropped(7, none), :back_in_lobby(7)]
+}
+
+test "the first hosts offered for a merger are those that it would leave lacking least" {
+  expect lecture_of("MT M MTLW LW", []).merger_hosts(0) == [3, 2, 1]
+}

@@ -1,4 +1,5 @@
 import ./helpers { lecture_of, run_until }
+import ./lecture { Standing }
 import ./script { Scenario }
 
 test "someone who has already finished isn't stranded, even in a broken room" {
@@ -29,4 +30,20 @@ test "following the console beats leaving the class alone" {
   class = script.write(each(Scenario.ordinary, Scenario.flaky, Scenario.blackout), each(1, 2, 3))
   (alone, guided) = (left_alone(class, 900), on_autopilot(class, 900))
   expect guided.of(:finished) > alone.of(:finished) and guided.of(:stranded) < alone.of(:stranded)
+}
+
+test "the comparisons stop at the moment of the call-back" {
+  class = lecture_of("MTLW MTLWM", [(10, 0, :drops), (15, 5, :drops)]).script
+  (alone, guided) = (left_alone(class, 10), on_autopilot(class, 10))
+  expect Standing.all.map(standing => alone.of(standing)) == [3, 5, 0, 1]
+  expect Standing.all.map(standing => guided.of(standing)) == [0, 8, 0, 1]
+}
+
+test "moves, mergers and visits are counted apart, and not if they came to nothing" {
+  var lecture = lecture_of("MTLWMM TL MW", [])
+  lecture.tick()
+  expect lecture.repair(:move(0, 1)) and lecture.repair(:move(4, 1))
+  expect not lecture.repair(:move(5, 1)) and lecture.repair(:merge(2, 1))
+  for room in [0, 1, 1, 2] { lecture.help(room) }
+  expect effort(lecture) == Effort { moves: 2, mergers: 1, visits: 3, seconds_stranded: 20 }
 }

@@ -20,3 +20,14 @@ test "the blackout takes a third of the class at three minutes" (seed: Int) {
   expect Set.of(drops.map(cue => cue.student)).size == 66
   expect drops.all(cue => 180 <= cue.at <= 190)
 }
+
+test "every drawn day has each kind of mishap, and each ends only after it has begun" (seed: Int) {
+  cues = write(each(Scenario.ordinary, Scenario.flaky, Scenario.blackout), seed).cues
+  expect Happening.all.all(happening => cues.any(cue => cue.happening == happening))
+  for student in 0..200 {
+    own = cues.filter(cue => cue.student == student).map(cue => cue.happening)
+    expect own.filter(it => it is :drops | :returns) is [] | [:drops] | [:drops, :returns]
+    expect own.filter(it => it is :falls_silent | :speaks_up) is [] | [:falls_silent, :speaks_up]
+    expect own.filter(it => it is :raises_hand | :lowers_hand) is [] | [:raises_hand, :lowers_hand]
+  }
+}
