@@ -339,6 +339,12 @@ fn Draft.making_space(self, room: RoomId) -> Proposal? {
 
   if @roster.missing_parts(room).any(part => @spares(part).is_empty()) { return none }
   moves = @roster.students_at(:room(room)).filter_map(id => Repair.move(id, try @best_room_for(id)))
+
+  // Without this step, the proof that the move is the cheapest only just passes.
+  prove every id, student in @roster.students {
+    if student.place == :room(room) and @best_room_for(id) is some(to) { moves.has(:move(id, to)) }
+  }
+
   Proposal { repair: try moves.min_by(move => @price(move)), purpose: :makes_space, room }
 }
 
