@@ -99,7 +99,6 @@ fn search(lecture: Lecture, shown: [Proposal], declined: [Repair]) -> List<Propo
   var draft = Draft { lecture, shown, declined, roster: lecture.roster }
   rooms = lecture.broken_rooms()
   for at, room in rooms {
-    invariant identical(draft.lecture, lecture) and draft.declined == declined
     invariant if draft.proposals.first() is some(first) { rooms[..at].has(first.room) }
     invariant every done in rooms[..at] {
       if can_be_mended(lecture.roster, declined, done) {
@@ -110,10 +109,8 @@ fn search(lecture: Lecture, shown: [Proposal], declined: [Repair]) -> List<Propo
     draft.mend(room)
   }
 
-  spec mended = draft
   waiting = lecture.roster.students_at(:lobby)
   for at, id in waiting {
-    invariant draft.extends(mended)
     invariant every done in waiting[..at] {
       if can_be_seated(lecture.roster, declined, done) { not draft.proposals.is_empty() }
     }

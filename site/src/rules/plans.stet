@@ -42,6 +42,7 @@ pub fn can_approve(roster: Roster, plan: [Repair], picks: [Size]) -> Bool {
 
   var now = copy roster, waiting = plan.map(repair => repair)
   for pick in picks {
+    // Whichever is approved, the rest are still a sound plan.
     invariant is_sound(now, waiting)
 
     if pick < waiting.size and not approve(edit now, edit waiting, pick) { return false }
@@ -57,12 +58,10 @@ fn approve(edit roster: Roster, edit plan: List<Repair>, pick: Size) -> Bool {
   spec before = roster
   spec whole = plan
   repair = plan.remove(pick)
-  prove is_allowed(roster, repair)
   prove every other in plan {
     whole.has(other) and not clash(other, repair) and is_allowed(before, other)
   }
 
-  prove has_no_clash(plan)
   is_made = roster.repair(repair)
   prove is_made
   prove every room: RoomId {
@@ -70,10 +69,7 @@ fn approve(edit roster: Roster, edit plan: List<Repair>, pick: Size) -> Bool {
       == (before.is_working(room) and not (repair is :merge(from, _) and from == room))
   }
 
-  prove if repair is :merge(_, into) {
-    every other in plan { not other.moves_into(into) }
-  }
-
+  // The others still have their seats and their stand-ins, so each is still allowed.
   prove has_seats(roster, plan)
   prove every other in plan {
     if other is :move(id, _) { has_stand_in(before, whole, id) }
@@ -89,10 +85,6 @@ fn approve(edit roster: Roster, edit plan: List<Repair>, pick: Size) -> Bool {
 
   prove every other in plan {
     if other is :move(_, to) { roster.has_space(to) }
-  }
-
-  prove every other in plan {
-    if other is :move(_, _) { not repairs.takes_only_holder(roster, other) }
   }
 
   prove every other in plan { is_allowed(roster, other) }

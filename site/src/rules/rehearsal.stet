@@ -136,7 +136,6 @@ pub fn Rehearsal.send_assistants(edit self) {
 
   waiting = @staff.waiting_rooms(@lecture)
   for at, room in waiting {
-    invariant identical(self, Rehearsal { ..old self, staff: @staff })
     invariant every other: RoomId {
       @staff.is_visiting(other) == ((old @staff).is_visiting(other) or waiting[..at].has(other))
     }

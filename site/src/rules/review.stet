@@ -30,11 +30,9 @@ pub fn stranded_groups(lecture: Lecture) -> List<StrandedGroup> {
   claim result.all_distinct(group => group.place)
 
   places = lecture.broken_rooms().map(room => Place.room(room)) + [Place.lobby]
-  prove places.all_distinct(place => place)
   var groups = List<StrandedGroup>()
   for at, place in places {
     invariant every group in groups { places[..at].has(group.place) }
-    invariant groups.all_distinct(group => group.place)
     invariant every id in 0..lecture.people.size {
       groups.flat_map(group => group.students).count_of(id) == Int(
         lecture.standing(id) == :stranded and places[..at].has(lecture.roster.students[id].place)
