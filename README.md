@@ -27,35 +27,63 @@ Nothing is saved, so a reload starts afresh.
 
 ## The rules that it keeps
 
-These are proved, for every class and every order of events:
+These are proved, for every class and every order of events. Each says where its proof stops.
 
 - **Every connected student is in exactly one room or the lobby.** That room is open, and never holds
   more than seven. A repair moves just the students that it names, and disconnects nobody.
 - **A proposed move never takes away a room's only holder of a needed part.** The planner's answer is
-  checked against this rule on every call, and the list of proposals is never out of date. The same
-  goes for your own repairs: after any move or merger, each room that's still open has every needed
-  part that it had before. A move or merger is refused only for the reasons in `is_allowed`.
+  checked against this rule on every call, and every proposal in the list can be approved now. The
+  same goes for your own repairs: after any move or merger, each room that's still open has every
+  needed part that it had before. While the lecture runs, a move or merger is refused only for the
+  reasons in `is_allowed`, and it costs each room just what's said below.
 - **A returning student rejoins their former room if it's still open and has a free seat,** and
-  otherwise goes to the lobby. Nobody else is moved to make space.
-- A room that lacks a part does no work, and no two assistants are ever in one room.
+  otherwise goes to the lobby. Each tick plays just the dropouts and returns that are due, for
+  finished students too, and moves nobody else. That a script's cues are in order of time is checked
+  when it's made. What's in the four days' scripts is only tested.
+- **The proposals can be approved in any order,** some or all of them, and none will be refused. None
+  is one that stands declined. Both are checked on every call of the planner, and it's proved that
+  the check is enough. That a refusal lasts a minute is only tested.
+- **The console doesn't sit idle.** If moves or one merger that you haven't declined would mend a
+  room, the list starts with that room or one that has waited as long. Nor is it empty while someone
+  in the lobby can be seated in a room that has every part. Wherever the planner picks a spare, a
+  merger, one of those two, or a student to make space, it picks the cheapest that it can still offer.
+  The prices themselves, and the rest of the list, are only tested.
+- **The floor and the figures count each student once.** A `Scene` lists each in just their own room
+  or tray, and in just one of the four figures. The debrief's list names each stranded student once,
+  where they were left, and nobody else, so it's as long as its headline says.
+- **Stranded means what's said below.** Everyone in a finished room counts as finished, and no tick
+  or repair takes that away. That nobody else counts as finished is only tested.
+- **"Send to most stuck" leaves a stuck room waiting only if all three assistants are busy,** and sends
+  none to a room that has lost less time. No two are ever in one room. Which rooms are stuck, and how
+  much time they've lost, is only tested.
+- A room that lacks a part does no work. Nobody is called back until you've confirmed it, though that
+  proof rests on Stet's experimental model of a page.
 
-These are only tested:
+No proof says that the code never panics. A bad index or an overflow is caught at run time.
 
-- That the planner finds a repair, and a cheap one, and that its proposals can be approved in any
-  order. It takes the rooms one at a time, longest waiting first, so it may miss the best plan for
-  the class as a whole.
-- That the script's dropouts and returns reach the roster, what a repair costs, the pace of work, the
-  ranking of stuck rooms, who counts as stranded, and the debrief's figures.
-- Everything that's drawn. Page tests read back the figures, lists, arrows and seats, and compare
-  them with answers worked out by hand from the walk-through's script.
+These are only tested. Most run on small classes that are drawn at random and play a whole lecture,
+with returns, silences, finished rooms, and proposals that are showing or declined.
+
+- The whole lecture agrees with a plain model after every step (model.tests). That covers the pace of
+  work, silence and raised hands, who has finished, and the time lost and spent stranded.
+- Each broken room in turn gets the cheapest repair that's left, and then the lobby is seated, as a
+  search of every student and room finds (advice.tests). Approving the repairs mends those rooms. The
+  planner takes the longest waiting first, so it may miss the best plan for the class as a whole.
+- "Approve all" makes just the repairs that were showing, and the debrief's counts of effort and its
+  comparisons are right.
+- Everything that's drawn, and that the page's clock and buttons reach the rules. Page tests read back
+  the figures, lists, arrows and seats, and compare them with answers worked out by hand from the
+  walk-through's script.
 
 ## What the brief left open
 
 - A room needs all four parts until it finishes, and none afterward. So a finished room can lend
   anyone, at no cost. It takes in nobody but its own returning students.
-- A student's former group is the room that they were last in. A merger closes one of its two rooms,
-  so that room's absent students return to the lobby, where the console proposes a seat. A room that
-  has merely emptied stays open.
+- A student's former group is the room that they dropped out of, so one who drops out of the lobby has
+  none. A merger closes one of its two rooms, so that room's absent students return to the lobby, where
+  the console proposes a seat. A room that has merely emptied stays open.
+- No proposal counts on another being approved. If one would free a seat, or bring a second holder of
+  a part, the console makes use of that only afterward.
 - A silent student still holds their part. The planner would rather not move one, or leave a part to
   one, but will if nothing else is nearly as cheap.
 - A move costs the room that's left a tenth of its progress. Merged rooms go on from where the slower
@@ -69,10 +97,11 @@ These are only tested:
 
 | In site/src | |
 |-|-|
-| rules/roster, repairs | Who is where, and which repairs are allowed. Most of the claims are here. |
+| rules/roster, repairs, plans | Who is where, which repairs are allowed, and which can be offered together |
 | rules/script, lecture, staff | What the students will do, how the rooms work, and the assistants |
 | rules/planner, rehearsal | The proposals, and everything that the instructor can do |
 | rules/scene, review | What's drawn, and the debrief's figures |
+| rules/attendance, remedies, proofs/ | The terms that the claims about the clock and the planner use |
 | session, replay, commands, words | The page's state, its keys and its wording |
 | floor/, panels/ | The views, each with its style sheet |
 
