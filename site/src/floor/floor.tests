@@ -71,3 +71,27 @@ test "a full room takes nobody else, not even its own returning student" {
   tab.drag(css("#student-16"), css("#room-4"))
   expect place_of(tab, 16) == "Lobby" and tab.is_visible("That room is full.")
 }
+
+test "on a phone, a drop on the panel doesn't move the student to a room that's hidden behind it" {
+  tab = paused_with_room_4_broken()
+  tab.resize(390, 800)
+  wait(1s)
+  tab.drag(css("#student-29"), css(".repairs h2"))
+  expect tab.texts(css(".ticker li")) == ["0:10 Quinn P. dropped out of Room 4."]
+}
+
+test "a student who's carried while the floor scrolls lands in the room that's now under them" {
+  tab = paused_with_room_4_broken()
+  tab.resize(390, 800)
+  wait(1s)
+  tab.hover(css("#student-29"))
+  tab.pointer_down()
+  tab.point_at(css(".stage"), 150.0, 130.0)
+  wait(100ms)
+
+  // That's over room 2, and a row of rooms is 76 pixels high.
+  tab.scroll_by(css(".stage"), 0.0, 152.0)
+  wait(1s)
+  tab.pointer_up()
+  expect tab.texts(css(".ticker li"))[0] == "0:10 You moved Dara Z. to Room 10."
+}
