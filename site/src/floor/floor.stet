@@ -39,6 +39,13 @@ pub view Floor(scene: Scene, proposals: List<Proposal>) {
     session.carry(none)
   }
 
+  // The floor can scroll under a pointer that's still.
+  task follow_scrolling {
+    run while session.carried is not none
+
+    await page.watch_rect("#floor", _ => follow())
+  }
+
   fn lift(id: StudentId) {
     follow()
     session.carry(id)
@@ -55,6 +62,7 @@ pub view Floor(scene: Scene, proposals: List<Proposal>) {
   fn put_down() {
     id = copy (session.carried else return)
     session.carry(none)
+    if not is_in_sight(@drag.pointer) { return }
     room = @layout.room_at(@hand) else return
     if scene.students[id].place != :room(room) { session.repair(:move(id, room)) }
   }
@@ -96,6 +104,12 @@ pub view Floor(scene: Scene, proposals: List<Proposal>) {
       <Arrows proposals={proposals} scene={scene} layout={@layout}/>
     }
   </svg>
+}
+
+// On a narrow screen the floor runs on past the stage, behind the top bar and the panel.
+fn is_in_sight(pointer: dragging.Point) -> Bool {
+  stage = page.rect("#stage") else panic("the floor is drawn in the stage")
+  stage.y <= pointer.y < stage.y + stage.height
 }
 
 // Whether the student who's being carried can't be put here.
