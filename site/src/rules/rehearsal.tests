@@ -21,6 +21,19 @@ test "a declined repair stays away for a minute" {
   expect rehearsal.declined.is_empty()
 }
 
+test "a declined merger stays away for a minute, even if the other room becomes the smaller" {
+  var rehearsal = Rehearsal(lecture_of("MT LWW", [(5, 4, :drops)]).script)
+  expect planner.plan_of(rehearsal.proposals) == [:merge(0, 1)]
+  rehearsal.decline(:merge(0, 1))
+  for _ in 0..11 {
+    rehearsal.tick()
+    expect rehearsal.proposals.is_empty()
+  }
+
+  rehearsal.tick()
+  expect planner.plan_of(rehearsal.proposals) == [:merge(1, 0)]
+}
+
 test "a merger frees the assistant in the room that it closes" {
   var rehearsal = walk_through_at(100)
   expect rehearsal.send_assistant(10) and rehearsal.repair(:merge(10, 21))
