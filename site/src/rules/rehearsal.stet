@@ -3,6 +3,7 @@
 import ./attendance { after_cues }
 import ./lecture { Lecture, tick_seconds }
 import ./planner { Proposal }
+import ./remedies { is_same_offer }
 import ./repairs { Repair, is_allowed, takes_only_holder }
 import ./roster { RoomId, StudentId, place_after }
 import ./scene { Scene }
@@ -29,7 +30,7 @@ pub type Rehearsal {
   // They can be approved in any order, and none was declined.
   claim plans.is_sound(@lecture.roster, planner.plan_of(@proposals))
   claim every proposal in @proposals {
-    every it in @declined { it.repair != proposal.repair }
+    every it in @declined { not is_same_offer(it.repair, proposal.repair) }
   }
   // Whatever the instructor does, students drop out and come back just when the script says.
   claim @lecture.follows_script()
@@ -101,7 +102,7 @@ pub fn Rehearsal.approve_all(edit self) {
 
 pub fn Rehearsal.decline(edit self, repair: Repair) {
   claim identical(@lecture, old @lecture)
-  claim every proposal in @proposals { proposal.repair != repair }
+  claim every proposal in @proposals { not is_same_offer(repair, proposal.repair) }
 
   @declined.push(Declined { repair, until: @lecture.now + decline_seconds })
   @proposals = advice(@lecture, @proposals, @declined)

@@ -1,5 +1,5 @@
-// When there's something for the console to propose, written apart from the search for it. This is
-// only used in claims.
+// When there's something for the console to propose, and what it mustn't propose again, written
+// apart from the search for it. This is only used in claims.
 import ./repairs { Repair, is_allowed }
 import ./roster { RoomId, Roster, StudentId, seats_per_room }
 
@@ -33,4 +33,9 @@ pub spec fn can_be_seated(roster: Roster, declined: [Repair], id: StudentId) -> 
       and is_allowed(roster, :move(id, room))
       and not declined.has(:move(id, room))
   }
+}
+
+// Whether the instructor is being asked the same thing. Two rooms are joined whichever one closes.
+pub spec fn is_same_offer(a: Repair, b: Repair) -> Bool {
+  a == b or (a is :merge(from, into) and b == :merge(into, from))
 }
