@@ -29,6 +29,7 @@ fn Audit.is_open(self, repair: Repair) -> Bool {
     return false
   }
 
+  if repair is :merge(from, into) and @it.declined.has(:merge(into, from)) { return false }
   not @it.declined.has(repair) and plans.can_join(@now(), @plan, repair)
 }
 

@@ -38,7 +38,7 @@ type Draft {
   claim @roster.rooms.size == @lecture.roster.rooms.size
   claim if @proposals.is_empty() { identical(@roster, @lecture.roster) }
   claim every proposal in @proposals {
-    is_allowed(@lecture.roster, proposal.repair) and not @declined.has(proposal.repair)
+    is_allowed(@lecture.roster, proposal.repair) and not proposal.repair.is_among(@declined)
   }
 
 // One way to get a room going again.
@@ -53,7 +53,7 @@ pub fn propose(
   claim every proposal in result { is_allowed(lecture.roster, proposal.repair) }
   claim every proposal in result { not takes_only_holder(lecture.roster, proposal.repair) }
   claim is_sound(lecture.roster, plan_of(result))
-  claim every proposal in result { not declined.has(proposal.repair) }
+  claim every proposal in result { not proposal.repair.is_among(declined) }
   claim is_not_idle(lecture, declined, result)
 
   var offered = List<Proposal>()
@@ -62,7 +62,7 @@ pub fn propose(
     invariant offered.first() == found[..at].first()
     invariant is_sound(lecture.roster, plan_of(offered))
 
-    if not declined.has(proposal.repair)
+    if not proposal.repair.is_among(declined)
         and can_join(lecture.roster, plan_of(offered), proposal.repair) {
       offered.push(proposal)
     }
@@ -93,7 +93,7 @@ spec fn is_first_in_line(lecture: Lecture, proposals: [Proposal], room: RoomId) 
 fn search(lecture: Lecture, shown: [Proposal], declined: [Repair]) -> List<Proposal> {
   claim is_not_idle(lecture, declined, result)
   claim if result.first() is some(first) {
-    is_allowed(lecture.roster, first.repair) and not declined.has(first.repair)
+    is_allowed(lecture.roster, first.repair) and not first.repair.is_among(declined)
   }
 
   var draft = Draft { lecture, shown, declined, roster: lecture.roster }
@@ -159,7 +159,8 @@ fn Draft.cheapest_option(self, room: RoomId) -> Option? {
 }
 
 fn Draft.add(edit self, proposal: Proposal) {
-  proved require is_allowed(@lecture.roster, proposal.repair) and not @declined.has(proposal.repair)
+  proved require is_allowed(@lecture.roster, proposal.repair)
+    and not proposal.repair.is_among(@declined)
   claim @extends(old self)
   claim if old @proposals.is_empty() { @proposals == [proposal] }
 
@@ -168,14 +169,14 @@ fn Draft.add(edit self, proposal: Proposal) {
 
 fn Draft.can_offer(self, repair: Repair) -> Bool {
   claim if result {
-    is_allowed(@lecture.roster, repair) and not @declined.has(repair)
+    is_allowed(@lecture.roster, repair) and not repair.is_among(@declined)
   }
 
   claim if @proposals.is_empty() {
-    result == (is_allowed(@lecture.roster, repair) and not @declined.has(repair))
+    result == (is_allowed(@lecture.roster, repair) and not repair.is_among(@declined))
   }
 
-  not @declined.has(repair) and can_join(@lecture.roster, plan_of(@proposals), repair)
+  not repair.is_among(@declined) and can_join(@lecture.roster, plan_of(@proposals), repair)
 }
 
 fn Draft.is_moving(self, id: StudentId) -> Bool {

@@ -15,6 +15,11 @@ pub fn Repair.merges(self, room: RoomId) -> Bool {
   self is :merge(from, into) and (room == from or room == into)
 }
 
+// A merger counts as being in the list whichever of its two rooms would close.
+pub fn Repair.is_among(self, repairs: [Repair]) -> Bool {
+  repairs.has(self) or (self is :merge(from, into) and repairs.has(:merge(into, from)))
+}
+
 pub type Refusal = offline | already_there | closed | finished | full | only_holder(Part)
 
 // Says why a repair can't be made now, or returns none if it can.
