@@ -1,4 +1,4 @@
-import test_tabs { BrowserTab, css }
+import test_tabs { BrowserTab, css, role, wait }
 import ../driving { run_to, start }
 
 with test_tabs
@@ -27,4 +27,12 @@ test "the chart stacks the figures over time" {
   expect tab.attribute(css(".band.is-stranded"), "points")
     == "0,200 0,200 5,200 10,196 15,196 15,200"
   expect tab.attribute(css(".band.is-working"), "points") == "0,200 0,0 5,0 10,1 15,1 15,200"
+}
+
+test "the keyboard can find out what a figure means" {
+  tab = start()
+  tab.focus("How it works")
+  tab.press("tab")
+  wait(1s)
+  expect tab.texts(role(:tooltip)) == ["Unfinished, and in the lobby or a room that lacks a part"]
 }
