@@ -94,7 +94,7 @@ view Effort(effort: review.Effort) {
     <div><dt>"Moves"</dt><dd>"{effort.moves}"</dd></div>
     <div><dt>"Mergers"</dt><dd>"{effort.mergers}"</dd></div>
     <div><dt>"Visits"</dt><dd>"{effort.visits}"</dd></div>
-    <div data-tip="Added up over every student, including those who were rescued">
+    <div tabindex="0" data-tip="Added up over every student, including those who were rescued">
       <dt>"Time stranded"</dt>
       <dd>"{(effort.seconds_stranded + 30) / 60} min"</dd>
     </div>

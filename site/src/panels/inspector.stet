@@ -35,9 +35,7 @@ pub view Inspector(place: Place, scene: Scene) {
     if place is :room(room) {
       away = scene.students.filter(student => student.place == :offline(room))
       if not away.is_empty() {
-        <p class="away">
-          "Offline: {away.map(it => "{words.name(it.id)} ({it.part.label})").join(", ")}"
-        </p>
+        <p class="away">"Offline: {away.map(student => absentee(student)).join(", ")}"</p>
       }
       if @can_act and @roster.is_working(room) { <RoomActions room={scene.rooms[room]}/> }
     }
@@ -55,6 +53,11 @@ fn summary(room: RoomScene) -> Text {
     :finished => "Finished, so anyone here is free to help another room."
     :closed => "Closed by a merger."
   }
+}
+
+fn absentee(student: StudentScene) -> Text {
+  remark = if student.standing == :finished { ", finished" } else { "" }
+  "{words.name(student.id)} ({student.part.label}{remark})"
 }
 
 view Member(student: StudentScene) {

@@ -8,7 +8,7 @@ pub view Pulse(scene: Scene, history: List<Tally>) {
   <section class="pulse" aria-label="The class">
     <dl>
       for standing in Standing.all {
-        <div class="figure is-{standing.name}" data-tip={standing.meaning}>
+        <div class="figure is-{standing.name}" tabindex="0" data-tip={standing.meaning}>
           <dt>{standing.label}</dt>
           <dd>"{scene.tally.of(standing)}"</dd>
         </div>
