@@ -37,6 +37,8 @@ pub type Rehearsal {
   claim @lecture.has_taken_stock()
 
 pub fn Rehearsal.new(take script: Script) -> Rehearsal {
+  claim not result.is_called_back
+
   lecture = Lecture(script)
   proposals = advice(lecture, [], [])
   Rehearsal { lecture, proposals }
@@ -62,6 +64,7 @@ pub fn Rehearsal.unseated_students(self) -> List<StudentId> {
 pub fn Rehearsal.tick(edit self) {
   claim @lecture.now == old @lecture.now + if (old self).is_over() { 0 } else { tick_seconds }
   claim if (old self).is_over() { identical(self, old self) }
+  claim @is_called_back == old @is_called_back
   claim @lecture.script == old @lecture.script and @lecture.keeps_credit(old @lecture)
   claim @lecture.roster.students == after_cues(
     old @lecture.roster,
@@ -80,6 +83,7 @@ pub fn Rehearsal.tick(edit self) {
 pub fn Rehearsal.repair(edit self, repair: Repair) -> Bool {
   claim result == (not (old self).is_over() and is_allowed(old @lecture.roster, repair))
   claim if not result { identical(self, old self) }
+  claim @is_called_back == old @is_called_back
   claim if result {
     every id, student in old @lecture.roster.students {
       @lecture.roster.students[id].place == place_after(repair, id, student.place)
@@ -97,11 +101,13 @@ pub fn Rehearsal.repair(edit self, repair: Repair) -> Bool {
 
 // Approves just the proposals that are showing, and not any that follow from them.
 pub fn Rehearsal.approve_all(edit self) {
+  claim @is_called_back == old @is_called_back
+
   for proposal in copy @proposals { _ = @repair(proposal.repair) }
 }
 
 pub fn Rehearsal.decline(edit self, repair: Repair) {
-  claim identical(@lecture, old @lecture)
+  claim identical(self, Rehearsal { ..old self, proposals: @proposals, declined: @declined })
   claim every proposal in @proposals { not is_same_offer(repair, proposal.repair) }
 
   @declined.push(Declined { repair, until: @lecture.now + decline_seconds })
@@ -145,6 +151,7 @@ pub fn Rehearsal.send_assistants(edit self) {
   }
 }
 
+// Each of the other methods claims to leave this flag alone.
 pub fn Rehearsal.call_back(edit self) { @is_called_back = true }
 
 fn advice(lecture: Lecture, shown: [Proposal], declined: [Declined]) -> List<Proposal> {
