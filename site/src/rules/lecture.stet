@@ -205,7 +205,7 @@ pub fn Lecture.about_to_finish(self, seconds: Int) -> Int {
 // The five seconds pass with the rooms as they stand, and then whatever is due happens.
 pub fn Lecture.tick(edit self) {
   claim @now == old @now + if old @now < lecture_ends { tick_seconds } else { 0 }
-  claim @keeps_credit(old self)
+  claim @keeps_credit(old self) and @roster.only_advances(old @roster)
   claim @script == old @script and @next_cue >= old @next_cue
   claim if (old self).follows_script() { @follows_script() }
   claim if (old self).has_taken_stock() { @has_taken_stock() }

@@ -66,6 +66,7 @@ pub fn Rehearsal.tick(edit self) {
   claim if (old self).is_over() { identical(self, old self) }
   claim @is_called_back == old @is_called_back
   claim @lecture.script == old @lecture.script and @lecture.keeps_credit(old @lecture)
+  claim @lecture.roster.only_advances(old @lecture.roster)
   claim @lecture.roster.students == after_cues(
     old @lecture.roster,
     @lecture.script.cues[old @lecture.next_cue..@lecture.next_cue],
@@ -90,6 +91,7 @@ pub fn Rehearsal.repair(edit self, repair: Repair) -> Bool {
     }
   }
 
+  claim if result { @lecture.roster.has_paid_for(repair, old @lecture.roster) }
   claim @lecture.roster.keeps_parts(old @lecture.roster) and @lecture.keeps_credit(old @lecture)
 
   if @is_over() or not is_allowed(@lecture.roster, repair) { return false }

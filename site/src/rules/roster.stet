@@ -145,9 +145,19 @@ spec fn only_moves(id: StudentId, before: Roster, after: Roster) -> Bool {
 pub fn Roster.work(edit self, room: RoomId, amount: Work) {
   claim @students == old @students
   claim if any part: Part { not @has_holder(room, part) } { @rooms == old @rooms }
+  claim @only_advances(old self)
 
   if @is_working(room) and @missing_parts(room).is_empty() {
     @rooms[room].progress = min(@rooms[room].progress + amount, whole_exercise)
+  }
+}
+
+// No room has opened, closed or been set back, and none that lacked a part has got any further.
+pub spec fn Roster.only_advances(self, before: Roster) -> Bool {
+  @rooms.size == before.rooms.size and every room, was in before.rooms {
+    @rooms[room].is_closed == was.is_closed
+      and @rooms[room].progress >= was.progress
+      and (@rooms[room] == was or every part: Part { before.has_holder(room, part) })
   }
 }
 
@@ -162,24 +172,7 @@ pub fn Roster.repair(edit self, repair: Repair) -> Bool {
     }
   }
 
-  // A move costs a working room that's left a tenth of its progress. A merger closes one room, and
-  // the other goes on from where the slower had got.
-  claim if result {
-    every room, before in old @rooms {
-      @rooms[room] == match repair {
-        :move(id, _)
-          if old @students[id].place == :room(room) and before.progress < whole_exercise => Room {
-            progress: before.progress - before.progress / 10,
-          }
-        :merge(from, _) if room == from => Room { ..before, is_closed: true }
-        :merge(from, into) if room == into => Room {
-          progress: min(before.progress, old @rooms[from].progress),
-        }
-        else => before
-      }
-    }
-  }
-
+  claim if result { @has_paid_for(repair, old self) }
   claim every room: RoomId {
     @headcount(room)
       <= (old self).headcount(room) + match repair {
@@ -215,6 +208,24 @@ pub fn Roster.repair(edit self, repair: Repair) -> Bool {
   }
 
   true
+}
+
+// A move costs a working room that's left a tenth of its progress. A merger closes one room, and
+// the other goes on from where the slower had got.
+pub spec fn Roster.has_paid_for(self, repair: Repair, before: Roster) -> Bool {
+  every room, was in before.rooms {
+    @rooms[room] == match repair {
+      :move(id, _)
+        if before.students[id].place == :room(room) and was.progress < whole_exercise => Room {
+          progress: was.progress - was.progress / 10,
+        }
+      :merge(from, _) if room == from => Room { ..was, is_closed: true }
+      :merge(from, into) if room == into => Room {
+        progress: min(was.progress, before.rooms[from].progress),
+      }
+      else => was
+    }
+  }
 }
 
 // No room that's still open has lost a part that it needed.
