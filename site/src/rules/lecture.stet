@@ -83,8 +83,24 @@ pub spec fn Lecture.keeps_credit(self, before: Lecture) -> Bool {
   }
 }
 
+// Whoever has finished since then was in a room that has now finished, or has come back to one.
+pub spec fn Lecture.earns_credit(self, before: Lecture) -> Bool {
+  every id, person in before.people {
+    if @people[id].has_finished and not person.has_finished {
+      match before.roster.students[id].place {
+        :room(room) => @roster.is_finished(room)
+        :offline(some(room)) => @roster.is_finished(room) and any at in before.next_cue..@next_cue {
+          @script.cues[at].student == id and @script.cues[at].happening == :returns
+        }
+        else => false
+      }
+    }
+  }
+}
+
 pub fn Lecture.new(take script: Script) -> Lecture {
   claim result.follows_script() and result.has_taken_stock()
+  claim every person in result.people { not person.has_finished }
 
   roster = Roster(script.groups)
   people = roster.students.map(_ => Person {})
@@ -205,7 +221,8 @@ pub fn Lecture.about_to_finish(self, seconds: Int) -> Int {
 // The five seconds pass with the rooms as they stand, and then whatever is due happens.
 pub fn Lecture.tick(edit self) {
   claim @now == old @now + if old @now < lecture_ends { tick_seconds } else { 0 }
-  claim @keeps_credit(old self) and @roster.only_advances(old @roster)
+  claim @keeps_credit(old self) and @earns_credit(old self)
+  claim @roster.only_advances(old @roster)
   claim @script == old @script and @next_cue >= old @next_cue
   claim if (old self).follows_script() { @follows_script() }
   claim if (old self).has_taken_stock() { @has_taken_stock() }
@@ -214,11 +231,26 @@ pub fn Lecture.tick(edit self) {
   if @is_over() { return }
   @now += tick_seconds
   for id in 0..@people.size {
+    invariant @keeps_credit(old self) and @earns_credit(old self)
+
     if @standing(id) == :stranded { @people[id].seconds_stranded += tick_seconds }
   }
 
-  for room in 0..@troubles.size { @work(room) }
+  for room in 0..@troubles.size {
+    invariant @keeps_credit(old self) and @earns_credit(old self)
+
+    @work(room)
+  }
+
   while @next_cue < @script.cues.size and @script.cues[@next_cue].at <= @now {
+    invariant @keeps_credit(old self) and @earns_credit(old self)
+    invariant every id, student in @roster.students {
+      if student.place is :room(room) | :offline(some(room)) {
+        old @roster.students[id].place == :room(room)
+          or old @roster.students[id].place == :offline(room)
+      }
+    }
+
     @play(copy @script.cues[@next_cue])
     @next_cue += 1
   }
@@ -227,6 +259,12 @@ pub fn Lecture.tick(edit self) {
 }
 
 fn Lecture.work(edit self, room: RoomId) {
+  claim every id, person in old @people {
+    @people[id].has_finished
+      == (person.has_finished
+        or (@roster.students[id].place == :room(room) and @roster.is_finished(room)))
+  }
+
   if @status(room) is not :working | :stuck { return }
   seconds = @useful_seconds(room)
   @troubles[room].seconds_lost += tick_seconds - seconds
@@ -238,6 +276,11 @@ fn Lecture.work(edit self, room: RoomId) {
 
 fn Lecture.play(edit self, cue: Cue) {
   claim @roster.students == after_cue(old @roster.students, @roster.rooms, cue)
+  claim every id, person in old @people {
+    @people[id].has_finished
+      == (person.has_finished
+        or (@roster.students[id].place is :room(room) and @roster.is_finished(room)))
+  }
 
   id = cue.student
   match cue.happening {

@@ -65,7 +65,8 @@ pub fn Rehearsal.tick(edit self) {
   claim @lecture.now == old @lecture.now + if (old self).is_over() { 0 } else { tick_seconds }
   claim if (old self).is_over() { identical(self, old self) }
   claim @is_called_back == old @is_called_back
-  claim @lecture.script == old @lecture.script and @lecture.keeps_credit(old @lecture)
+  claim @lecture.script == old @lecture.script
+  claim @lecture.keeps_credit(old @lecture) and @lecture.earns_credit(old @lecture)
   claim @lecture.roster.only_advances(old @lecture.roster)
   claim @lecture.roster.students == after_cues(
     old @lecture.roster,
@@ -92,7 +93,8 @@ pub fn Rehearsal.repair(edit self, repair: Repair) -> Bool {
   }
 
   claim if result { @lecture.roster.has_paid_for(repair, old @lecture.roster) }
-  claim @lecture.roster.keeps_parts(old @lecture.roster) and @lecture.keeps_credit(old @lecture)
+  claim @lecture.roster.keeps_parts(old @lecture.roster)
+  claim @lecture.keeps_credit(old @lecture) and @lecture.earns_credit(old @lecture)
 
   if @is_over() or not is_allowed(@lecture.roster, repair) { return false }
   _ = @lecture.repair(repair)

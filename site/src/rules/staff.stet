@@ -68,7 +68,10 @@ pub fn Staff.send(edit self, lecture: Lecture, room: RoomId) -> Bool {
 pub fn Staff.end_visits(edit self, edit lecture: Lecture) {
   // An assistant moves nobody, and does none of the work.
   claim identical(lecture.roster, old lecture.roster)
-  claim lecture.keeps_credit(old lecture)
+  claim lecture.people.size == old lecture.people.size and every id, person in old lecture.people {
+    lecture.people[id].has_finished == person.has_finished
+  }
+
   claim if (old lecture).has_taken_stock() { lecture.has_taken_stock() }
 
   for assistant in 0..@visits.size {
