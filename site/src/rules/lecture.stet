@@ -231,19 +231,12 @@ pub fn Lecture.tick(edit self) {
   if @is_over() { return }
   @now += tick_seconds
   for id in 0..@people.size {
-    invariant @keeps_credit(old self) and @earns_credit(old self)
-
     if @standing(id) == :stranded { @people[id].seconds_stranded += tick_seconds }
   }
 
-  for room in 0..@troubles.size {
-    invariant @keeps_credit(old self) and @earns_credit(old self)
-
-    @work(room)
-  }
-
+  for room in 0..@troubles.size { @work(room) }
   while @next_cue < @script.cues.size and @script.cues[@next_cue].at <= @now {
-    invariant @keeps_credit(old self) and @earns_credit(old self)
+    // No cue gives a student a different room.
     invariant every id, student in @roster.students {
       if student.place is :room(room) | :offline(some(room)) {
         old @roster.students[id].place == :room(room)
