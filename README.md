@@ -12,6 +12,26 @@ been tried only in Chromium.
     stet prove          # proves the claims
     stet release        # writes the site to site/dist
 
+## Questions for the owner
+
+The brief doesn't settle these, and each can mislead or strand someone as the page stands.
+
+1. **Should a student be stranded for returning late?** If their room has closed or is full, and every
+   other room has finished, there's nowhere to move them. With all the advice taken, about half of the
+   blackouts end that way, mostly because a merger closed the room. Instead, they could follow their
+   group into the merged room, or a finished room could take them in.
+2. **Should rejoining a finished room count as finishing?** It does now, however little of the work
+   the student saw. With all the advice taken, that's about eleven of each flaky class. Instead, they
+   could stay under "Dropped out", or have a figure of their own.
+3. **Should there be a limit on what a proposal costs?** The console offers the cheapest that's left,
+   and shows its cost. That's seldom over a fifth of the exercise, but a merger can lose more than a
+   third. Instead, it could wait for a room to finish and lend someone.
+4. **Should the planner strand as few as it can?** It serves rooms in the order that they broke, so a
+   room of one can take three spares that would have mended three rooms of five. It seats the lobby in
+   roster order, so someone who has finished can get the last seat. And it looks only a step ahead: it
+   misses a merger that needs a move as well, and makes space only by a move to a room with every part.
+5. **Should a rehearsal survive a reload?** Nothing is saved, and the page doesn't warn of that.
+
 ## Using it
 
 Pick a day and open the rooms. The walk-through has tips, and `?` explains the rest and the keys.
@@ -41,23 +61,25 @@ These are proved, for every class and every order of events. Each says where its
   finished students too, and moves nobody else. That a script's cues are in order of time is checked
   when it's made. What's in the four days' scripts is only tested.
 - **The proposals can be approved in any order,** some or all of them, and none will be refused. None
-  is one that stands declined. Both are checked on every call of the planner, and it's proved that
-  the check is enough. That a refusal lasts a minute is only tested.
-- **The console doesn't sit idle.** If moves or one merger that you haven't declined would mend a
-  room, the list starts with that room or one that has waited as long. Nor is it empty while someone
-  in the lobby can be seated in a room that has every part. Wherever the planner picks a spare, a
-  merger, one of those two, or a student to make space, it picks the cheapest that it can still offer.
-  The prices themselves, and the rest of the list, are only tested.
+  is one that stands declined, or a declined merger with its rooms swapped. Both are checked on every
+  call of the planner, and it's proved that the check is enough. That a refusal lasts a minute is only
+  tested.
+- **The console doesn't sit idle.** If one merger would mend a room, or moving spares into its free
+  seats would, and you haven't declined that, the list starts with that room or one that has waited as
+  long. Nor is it empty while someone in the lobby can be seated in a room that has every part.
+  Wherever the planner picks a spare, a merger, one of those two, or a student to make space, it picks
+  the cheapest that it can still offer. The prices themselves, and the rest of the list, are only
+  tested. A room that needs more than that may get no proposal, though you could mend it by hand.
 - **The floor and the figures count each student once.** A `Scene` lists each in just their own room
   or tray, and in just one of the four figures. The debrief's list names each stranded student once,
   where they were left, and nobody else, so it's as long as its headline says.
 - **Stranded means what's said below.** Everyone in a finished room counts as finished, and no tick
-  or repair takes that away. That nobody else counts as finished is only tested.
+  or repair takes that away, or gives it to anyone who hasn't been in one.
 - **"Send to most stuck" leaves a stuck room waiting only if all three assistants are busy,** and sends
   none to a room that has lost less time. No two are ever in one room. Which rooms are stuck, and how
   much time they've lost, is only tested.
-- A room that lacks a part does no work. Nobody is called back until you've confirmed it, though that
-  proof rests on Stet's experimental model of a page.
+- A room that lacks a part does no work, and no tick closes a room or sets one back. Nobody is called
+  back until you've confirmed it, though that proof rests on Stet's experimental model of a page.
 
 No proof says that the code never panics. A bad index or an overflow is caught at run time.
 
@@ -67,13 +89,14 @@ with returns, silences, finished rooms, and proposals that are showing or declin
 - The whole lecture agrees with a plain model after every step (model.tests). That covers the pace of
   work, silence and raised hands, who has finished, and the time lost and spent stranded.
 - Each broken room in turn gets the cheapest repair that's left, and then the lobby is seated, as a
-  search of every student and room finds (advice.tests). Approving the repairs mends those rooms. The
-  planner takes the longest waiting first, so it may miss the best plan for the class as a whole.
+  search of every student and room finds (advice.tests). Approving the repairs mends those rooms.
 - "Approve all" makes just the repairs that were showing, and the debrief's counts of effort and its
   comparisons are right.
 - Everything that's drawn, and that the page's clock and buttons reach the rules. Page tests read back
   the figures, lists, arrows and seats, and compare them with answers worked out by hand from the
   walk-through's script.
+- A dragged student lands in the room that shows under the pointer, or else stays put (drops.tests).
+  The keyboard can find out whatever a tooltip says (tips.tests).
 
 ## What the brief left open
 
@@ -83,12 +106,16 @@ with returns, silences, finished rooms, and proposals that are showing or declin
   none. A merger closes one of its two rooms, so that room's absent students return to the lobby, where
   the console proposes a seat. A room that has merely emptied stays open.
 - No proposal counts on another being approved. If one would free a seat, or bring a second holder of
-  a part, the console makes use of that only afterward.
+  a part, the console makes use of that only afterward. Likewise a card shows what its repair would
+  cost now, and approving another first can change that.
 - A silent student still holds their part. The planner would rather not move one, or leave a part to
   one, but will if nothing else is nearly as cheap.
 - A move costs the room that's left a tenth of its progress. Merged rooms go on from where the slower
   had got. The planner weighs that loss together with how many students are uprooted.
-- The most stuck room is the one that has lost the most time since it was last working properly.
+- The most stuck room is the one that being stuck has cost the most time, since it was last working
+  properly. Time spent lacking a part isn't counted, and nor is that of a room that merged into it.
+- The debrief's "All advice taken at once" presses "Approve all" and "Send to most stuck" once in each
+  five seconds.
 - Stranded means connected, unfinished, and in the lobby or a room that lacks a part. Anyone who has
   been in a finished room counts as finished, even if they then drop out or go to help another.
 - The lecture ends by itself at 15:00. The clock waits during a dialog or a drag, and in a hidden tab.
