@@ -12,26 +12,6 @@ been tried only in Chromium.
     stet prove          # proves the claims
     stet release        # writes the site to site/dist
 
-## Questions for the owner
-
-The brief doesn't settle these, and each can mislead or strand someone as the page stands.
-
-1. **Should a student be stranded for returning late?** If their room has closed or is full, and every
-   other room has finished, there's nowhere to move them. With all the advice taken, about half of the
-   blackouts end that way, mostly because a merger closed the room. Instead, they could follow their
-   group into the merged room, or a finished room could take them in.
-2. **Should rejoining a finished room count as finishing?** It does now, however little of the work
-   the student saw. With all the advice taken, that's about eleven of each flaky class. Instead, they
-   could stay under "Dropped out", or have a figure of their own.
-3. **Should there be a limit on what a proposal costs?** The console offers the cheapest that's left,
-   and shows its cost. That's seldom over a fifth of the exercise, but a merger can lose more than a
-   third. Instead, it could wait for a room to finish and lend someone.
-4. **Should the planner strand as few as it can?** It serves rooms in the order that they broke, so a
-   room of one can take three spares that would have mended three rooms of five. It seats the lobby in
-   roster order, so someone who has finished can get the last seat. And it looks only a step ahead: it
-   misses a merger that needs a move as well, and makes space only by a move to a room with every part.
-5. **Should a rehearsal survive a reload?** Nothing is saved, and the page doesn't warn of that.
-
 ## Using it
 
 Pick a day and open the rooms. The walk-through has tips, and `?` explains the rest and the keys.
@@ -43,7 +23,30 @@ Pick a day and open the rooms. The walk-through has tips, and `?` explains the r
   compares you with the same class left alone, or with all the advice taken at once. You can replay
   the floor, or retry the same class.
 
-Nothing is saved, so a reload starts afresh.
+## Late returners
+
+- **A merged group still exists.** A merger's absent students belong to the room that stays open,
+  through any number of mergers. One who returns joins it if it has a free seat, finished or not, and
+  otherwise goes to the lobby. No seat is held for anyone absent.
+- **Finishing means being there.** A student has finished only if they were in a room as it finished,
+  and keeps that for good. A tick's work comes before its dropouts and returns.
+- **Catching up** means unfinished, and in a finished room. Such a student isn't stranded. They can be
+  lent to another room, and finish with it.
+- **A finished room takes students from the lobby,** at no cost, while it has a free seat. It refuses a
+  student from another room, and any merger. The console proposes one only when it can propose no
+  unfinished room for that student. It picks the one with the fewest people, and the lowest number on
+  a tie, unless it's already showing another. That counts the people there now, so several cards can
+  name one room, up to its free seats.
+- **The lobby's unfinished students are offered seats first,** after the broken rooms are mended. If
+  either of two students in the lobby would fill a room's gap, it's the unfinished one who's proposed,
+  even if the other's card was showing.
+
+## Limits
+
+- A proposal's cost has no limit, since its card shows it.
+- Broken rooms are served in the order that they broke, looking one step ahead. So a room of one can
+  take three spares that would have mended three rooms, and a merger that also needs a move is missed.
+- Nothing is saved, so a reload starts afresh.
 
 ## The rules that it keeps
 
@@ -101,10 +104,9 @@ with returns, silences, finished rooms, and proposals that are showing or declin
 ## What the brief left open
 
 - A room needs all four parts until it finishes, and none afterward. So a finished room can lend
-  anyone, at no cost. It takes in nobody but its own returning students.
+  anyone, at no cost.
 - A student's former group is the room that they dropped out of, so one who drops out of the lobby has
-  none. A merger closes one of its two rooms, so that room's absent students return to the lobby, where
-  the console proposes a seat. A room that has merely emptied stays open.
+  none. A merger closes one of its two rooms. A room that has merely emptied stays open.
 - No proposal counts on another being approved. If one would free a seat, or bring a second holder of
   a part, the console makes use of that only afterward. Likewise a card shows what its repair would
   cost now, and approving another first can change that.
@@ -116,8 +118,7 @@ with returns, silences, finished rooms, and proposals that are showing or declin
   properly. Time spent lacking a part isn't counted, and nor is that of a room that merged into it.
 - The debrief's "All advice taken at once" presses "Approve all" and "Send to most stuck" once in each
   five seconds.
-- Stranded means connected, unfinished, and in the lobby or a room that lacks a part. Anyone who has
-  been in a finished room counts as finished, even if they then drop out or go to help another.
+- Stranded means connected, unfinished, and in the lobby or a room that lacks a part.
 - The lecture ends by itself at 15:00. The clock waits during a dialog or a drag, and in a hidden tab.
 
 ## The code
