@@ -10,10 +10,10 @@ test "calling back asks first, says what's at stake, and holds the clock meanwhi
   wait(5s)
   expect clock(tab) == "7:20"
 
-  // Rooms 21, 22 and 33 are broken, and the 30 students of rooms 4, 6, 11, 19, 28 and 38 are
+  // Rooms 21 and 33 are broken, and the 34 students of rooms 4, 6, 11, 19, 22, 28 and 38 are
   // behind.
   expect tab.is_visible(
-    "That leaves 7:40 to discuss, with 0 finished, 184 still working and 10 stranded. "
+    "That leaves 7:40 to discuss, with 0 finished, 188 still working and 7 stranded. "
       + "At this pace, 154 more would finish in the next minute."
   )
   tab.click("Not yet")
@@ -33,20 +33,20 @@ test "the debrief names who was stranded, and compares the result" {
   expect tab.texts(css(".debrief h2, .timing")) == [
     "4 students were left stranded",
     "You called everyone back with 6:40 left to discuss. "
-      + "Of the class, 149 finished, 41 had to stop early, and 6 dropped out.",
+      + "Of the class, 149 finished, 42 had to stop early, and 5 dropped out.",
   ]
   expect tab.texts(css(".stranded strong, .stranded p")) == [
     "Room 33: no Timeline or Witness, stalled since 4:20",
     "Kira W., Mei S., Omar N.",
     "In the lobby",
-    "Femi G.",
+    "Greta R.",
   ]
 
-  // That's 4 × 1:40 in room 4, 5 × 0:10 in rooms 21 and 22, 3 × 4:00 in room 33, and 5:10 in the
+  // That's 4 × 1:40 in room 4, 5 × 0:10 in rooms 21 and 22, 3 × 4:00 in room 33, and 4:50 in the
   // lobby.
-  expect tab.texts(css(".effort dd")) == ["1", "1", "1", "25 min"]
+  expect tab.texts(css(".effort dd")) == ["1", "1", "1", "24 min"]
   expect tab.texts(css(".comparison small"))[..2]
-    == ["4 stranded · 149 finished", "10 stranded · 154 finished"]
+    == ["4 stranded · 149 finished", "7 stranded · 154 finished"]
 }
 
 test "a single stranded student is named, and the comparisons are for the same moment" {
@@ -55,15 +55,15 @@ test "a single stranded student is named, and the comparisons are for the same m
   tab.click("Send to most stuck")
   run_to(tab, "2:30")
   tab.click("Approve all")
-  run_to(tab, "3:10")
+  run_to(tab, "3:30")
   call_back(tab)
   expect tab.texts(css(".debrief h2, .stranded strong, .stranded p"))
-    == ["1 student was left stranded", "In the lobby", "Femi G."]
+    == ["1 student was left stranded", "In the lobby", "Greta R."]
 
-  // That's 4 × 2:20 in room 4, and 5 × 0:50 in rooms 21 and 22, which left alone would have seven.
+  // That's 4 × 2:20 in room 4, and 5 × 0:50 in rooms 21 and 22. Left alone, 21 is still broken.
   expect tab.texts(css(".effort dd")) == ["0", "1", "2", "14 min"]
   expect tab.texts(css(".comparison small"))
-    == ["1 stranded · 0 finished", "7 stranded · 0 finished", "0 stranded · 0 finished"]
+    == ["1 stranded · 0 finished", "4 stranded · 0 finished", "0 stranded · 0 finished"]
 }
 
 test "the lecture ends by itself, and a class that was looked after has all finished" {
@@ -79,7 +79,7 @@ test "the lecture ends by itself, and a class that was looked after has all fini
   wait(30s)
   expect clock(tab) == "15:00" and tab.is_visible("Nobody was left stranded")
   expect tab.has_text(css(".timing"), "The lecture ended with no time to discuss.")
-  expect tab.texts(css(".comparison small"))[2] == "0 stranded · 194 finished"
+  expect tab.texts(css(".comparison small"))[2] == "0 stranded · 195 finished"
 }
 
 test "a retry has the same class and remembers the last result, and a new class has neither" {

@@ -25,7 +25,8 @@ pub view Help() {
     <p class="is-working">
       <strong>"You can make your own repairs."</strong>
       " Drag a student, or open a room. Nobody can take away a room's only holder of a part that it "
-      "needs. Or just wait, since a student who returns rejoins their room if it's open and has space."
+      "needs. Or just wait, since a student who returns rejoins their group if it has a free seat, "
+      "even after a merger."
     </p>
     <p class="is-finished">
       <strong>"Don't leave it too late."</strong>

@@ -26,7 +26,7 @@ pub view Inspector(place: Place, scene: Scene) {
     if place is :room(room) {
       <p class="summary is-{scene.rooms[room].status.name}">{summary(scene.rooms[room])}</p>
     } else {
-      <p class="summary">"Returning students wait here if their room has closed or filled up."</p>
+      <p class="summary">"Returning students wait here if their group's room is full."</p>
     }
     <ul tabindex="-1">
       for student in @present { <Member student={student}/> }

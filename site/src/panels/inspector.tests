@@ -45,6 +45,20 @@ test "a room can be merged by hand into any that has the seats" {
   expect tab.texts(css("#room-4 .caption, #room-21 .remark")) == ["2%", "merged"]
 }
 
+test "after a merger, the room that stays open lists the absent students of both" {
+  tab = start()
+  run_to(tab, "1:40")
+  tab.click("Approve: Merge Room 22 into Room 21")
+  tab.click("Room 21: working")
+  expect tab.texts(css(".away")) == [
+    "Offline: Carmen B. (Lab), Dev L. (Witness), Femi G. (Map), Greta R. (Timeline), "
+      + "Jonas W. (Timeline)",
+  ]
+  tab.click("Close")
+  tab.click("Room 22: closed")
+  expect tab.count(css(".away")) == 0
+}
+
 test "an assistant can be sent from inside a stuck room, but only once" {
   tab = start()
   run_to(tab, "0:50")

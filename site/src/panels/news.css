@@ -20,5 +20,6 @@ li { margin: 0 }
 time { display: inline-block; width: 2.8em; font-variant-numeric: tabular-nums }
 
 @media (width < 900px) {
-  .ticker { flex: none }
+  .ticker { flex: none; height: auto; min-height: 4.2em }
+  .ticker li { white-space: normal }
 }

@@ -31,7 +31,10 @@ fn headline(event: Event) -> Text {
     :dropped(id, none) => "{name(id)} dropped out of the lobby."
     :rejoined(id, room) => "{name(id)} is back, and rejoined {room_name(room)}."
     :found_full(id, room) => "{name(id)} is back in the lobby, as {room_name(room)} is full."
-    :found_closed(id, room) => "{name(id)} is back in the lobby, as {room_name(room)} has closed."
+    :followed_group(id, room) =>
+      "{name(id)} is back, and followed their group to {room_name(room)}."
+    :found_merged_full(id, room) =>
+      "{name(id)} is back in the lobby, as their group went to {room_name(room)}, which is full."
     :back_in_lobby(id) => "{name(id)} is back in the lobby."
     :fell_silent(id, room) => "{name(id)} fell silent in {room_name(room)}."
     :raised_hand(id, room) => "{name(id)} asked for help in {room_name(room)}."

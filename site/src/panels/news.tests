@@ -10,8 +10,11 @@ test "the ticker has the last three events, newest first" {
   tab.click("Approve all")
   run_to(tab, "3:10")
   expect tab.texts(css(".ticker li")) == [
-    "3:10 Femi G. is back in the lobby, as Room 22 has closed.",
+    "3:10 Femi G. is back, and followed their group to Room 21.",
     "2:50 Carmen B. is back, and rejoined Room 21.",
     "2:40 You merged Room 22 into Room 21.",
   ]
+  run_to(tab, "3:30")
+  expect tab.texts(css(".ticker li"))[0]
+    == "3:30 Greta R. is back in the lobby, as their group went to Room 21, which is full."
 }

@@ -18,7 +18,7 @@ test "the figures follow dropouts, repairs and finishes" {
 
   // Rooms 4, 6, 11, 19, 28 and 38 are behind, 33 is broken, and one student is in the lobby.
   run_to(tab, "8:20")
-  expect figures(tab) == ["4", "30", "160", "6"]
+  expect figures(tab) == ["4", "30", "161", "5"]
 }
 
 test "the chart stacks the figures over time" {

@@ -38,17 +38,19 @@ test "a proposal goes away by itself when the student returns" {
   expect remedies(tab) == ["Merge Room 22 into Room 21"] and place_of(tab, 16) == "Room 4"
 }
 
-test "after a merger, one student rejoins their group and another lands in the lobby" {
+test "after a merger, two students rejoin their group and a third lands in the lobby" {
   tab = start()
   run_to(tab, "1:40")
   expect tab.texts(css(".proposal h3"))[1] == "Rooms 21 and 22 both lack parts"
   tab.click("Approve all")
   expect label_of_room(tab, 22) == "Room 22: closed" and place_of(tab, 107) == "Room 21"
   run_to(tab, "3:10")
-  expect place_of(tab, 102) == "Room 21" and place_of(tab, 105) == "Lobby"
+  expect place_of(tab, 102) == "Room 21" and place_of(tab, 105) == "Room 21"
+  run_to(tab, "3:30")
+  expect place_of(tab, 106) == "Lobby"
   expect tab.texts(css(".proposal h3, .cost")) == ["Waiting in the lobby", "No progress lost"]
   tab.click("Approve all")
-  expect place_of(tab, 105) == "Room 2"
+  expect place_of(tab, 106) == "Room 2"
 }
 
 test "declining brings the next best proposal" {
@@ -70,7 +72,7 @@ test "someone in the lobby isn't forgotten when every seat for them has been dec
   tab = start()
   run_to(tab, "2:30")
   tab.click("Approve all")
-  run_to(tab, "3:10")
+  run_to(tab, "3:30")
   expect tab.count(css(".unmendable")) == 0
   while not remedies(tab).is_empty() { tab.press("n") }
   expect tab.texts(css(".repairs li")) == ["There's no seat to propose for 1 student in the lobby."]

@@ -100,7 +100,8 @@ test "the drawn classes meet every kind of trouble while there's advice to give"
   expect busy.count(it => it.lecture.rooms().any(room => it.lecture.status(room) == :closed)) >= 20
   expect busy.count(it => it.lecture.news.any(news => news.event is :rejoined(_, _))) >= 20
   expect busy.count(it => it.lecture.news.any(news => news.event is :found_full(_, _))) >= 20
-  expect busy.count(it => it.lecture.news.any(news => news.event is :found_closed(_, _))) >= 20
+  expect busy.count(it => it.lecture.news.any(news => news.event is :followed_group(_, _))) >= 20
+  expect busy.count(it => it.lecture.news.any(news => news.event is :found_merged_full(_, _))) >= 10
   expect busy.count(it => it.lecture.people.any(person => person.is_silent)) >= 20
 
   // What's showing, and what was declined, each change the advice.

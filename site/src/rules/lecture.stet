@@ -14,6 +14,8 @@ pub data Person {
   has_hand_up: Bool = false,
   has_finished: Bool = false,
   seconds_stranded: Int = 0,
+  // The room that they last dropped out of, which their group may since have left.
+  dropped_from: RoomId? = none,
 }
 
 // A room's present trouble: when it lost a part, and how much time being stuck has cost it.
@@ -33,7 +35,9 @@ pub type Event =
   | dropped(student: StudentId, from: RoomId?)
   | rejoined(student: StudentId, room: RoomId)
   | found_full(student: StudentId, room: RoomId)
-  | found_closed(student: StudentId, room: RoomId)
+  // In these two, mergers took the student's group to `room` while they were away.
+  | followed_group(student: StudentId, room: RoomId)
+  | found_merged_full(student: StudentId, room: RoomId)
   | back_in_lobby(student: StudentId)
   | fell_silent(student: StudentId, room: RoomId)
   | raised_hand(student: StudentId, room: RoomId)
@@ -268,7 +272,7 @@ fn Lecture.work(edit self, room: RoomId) {
 }
 
 fn Lecture.play(edit self, cue: Cue) {
-  claim @roster.students == after_cue(old @roster.students, @roster.rooms, cue)
+  claim @roster.students == after_cue(old @roster.students, cue)
   claim every id, person in old @people {
     @people[id].has_finished
       == (person.has_finished
@@ -300,22 +304,26 @@ fn Lecture.working_room_of(self, id: StudentId) -> RoomId? {
 fn Lecture.drop(edit self, id: StudentId) {
   if not @roster.students[id].is_connected() { return }
   @report(:dropped(id, @roster.students[id].room()))
+  @people[id].dropped_from = @roster.students[id].room()
   @roster.disconnect(id)
   @people[id].settle()
 }
 
 fn Lecture.welcome_back(edit self, id: StudentId) {
-  :offline(former) = copy @roster.students[id].place else return
+  :offline(group) = copy @roster.students[id].place else return
   @roster.reconnect(id)
   if @roster.students[id].room() is some(room) and @roster.is_finished(room) {
     celebrate(edit @people, [id])
   }
 
-  @report(match former {
+  has_moved = group != @people[id].dropped_from
+  is_seated = @roster.students[id].place != :lobby
+  @report(match group {
     none => :back_in_lobby(id)
-    some(room) if @roster.students[id].place == :room(room) => :rejoined(id, room)
-    some(room) if @roster.exists(room) => :found_full(id, room)
-    some(room) => :found_closed(id, room)
+    some(room) if has_moved and is_seated => :followed_group(id, room)
+    some(room) if has_moved => :found_merged_full(id, room)
+    some(room) if is_seated => :rejoined(id, room)
+    some(room) => :found_full(id, room)
   })
 }
 

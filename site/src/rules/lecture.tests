@@ -56,7 +56,7 @@ test "someone who drops out in the tick that their room finishes has still finis
 }
 
 test "someone who has finished still comes back, to their room or else the lobby" {
-  var lecture = lecture_of("MTLW MLW MT", [
+  var lecture = lecture_of("MTLW MLW MTTT", [
     (505, 0, :drops), (505, 1, :drops), (510, 0, :returns), (510, 1, :returns),
   ])
   run_until(edit lecture, 500)
@@ -74,8 +74,24 @@ test "the news says why a returning student is in the lobby" {
   lecture.tick()
   expect lecture.repair(:merge(0, 1))
   lecture.tick()
-  expect lecture.news[3..].map(news => news.event) == [:found_closed(0, 0), :found_full(4, 1)]
+  expect lecture.news[3..].map(news => news.event) == [:found_merged_full(0, 1), :found_full(4, 1)]
   expect lecture.standing(0) == :stranded
+}
+
+test "an absent student follows their group through two mergers" {
+  var lecture = lecture_of("MT LW MTL", [
+    (10, 0, :drops), (60, 0, :returns), (70, 0, :drops), (80, 0, :returns),
+  ])
+  run_until(edit lecture, 20)
+  expect lecture.repair(:merge(0, 1)) and lecture.repair(:merge(1, 2))
+  expect lecture.roster.students_at(:offline(2)) == [0]
+  run_until(edit lecture, 60)
+  expect lecture.members(2) == [0, 1, 2, 3, 4, 5, 6]
+
+  // The second time, their group is where they left it.
+  run_until(edit lecture, 80)
+  expect lecture.news[3..].map(news => news.event)
+    == [:followed_group(0, 2), :dropped(0, 2), :rejoined(0, 2)]
 }
 
 test "the forecast leaves out a room that's broken, or too slow, or would outlast the lecture" {

@@ -7,7 +7,7 @@ import ./repairs { Repair }
 import ./roster { Place }
 import ./script { Cue, Script }
 
-// `room` is none in the lobby, and stays as it was while they're offline.
+// `room` is none in the lobby, and is their group's room while they're offline.
 data Pupil {
   part: Part,
   room: Size?,
@@ -103,7 +103,7 @@ fn Model.credit_finishers(edit self) {
 fn Model.play(edit self, cue: Cue) {
   var pupil = @pupils[cue.student]
   is_at_work = pupil.is_online and pupil.room is some(room) and @is_at_work(room)
-  has_seat = pupil.room is some(room) and @groups[room].is_open and @present(room).size < 7
+  has_seat = pupil.room is some(room) and @present(room).size < 7
   match cue.happening {
     :drops => {
       pupil.is_online = false
@@ -141,7 +141,7 @@ fn Model.repair(edit self, repair: Repair) -> Bool {
       @groups[into].done = min(@groups[into].done, @groups[from].done)
       @groups[from].is_open = false
       for edit pupil in @pupils {
-        if pupil.is_in(from) { pupil.room = into }
+        if pupil.room == from { pupil.room = into }
       }
     }
   }

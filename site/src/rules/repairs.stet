@@ -4,7 +4,7 @@ import ./roster { RoomId, Roster, StudentId, Work, seats_per_room }
 
 pub type Repair =
   | move(student: StudentId, to: RoomId)
-  // Everyone in `from` joins `into`, and `from` closes.
+  // Everyone in `from` joins `into`, which takes on its absent students too, and `from` closes.
   | merge(from: RoomId, into: RoomId)
 
 pub fn Repair.moves(self, id: StudentId) -> Bool { self is :move(mover, _) and mover == id }

@@ -45,11 +45,12 @@ test "merged rooms go on from the slower one's progress" {
   expect roster.students_at(:room(1 - from)) == [1, 2, 3, 4, 5, 6, 7]
 }
 
-test "a student returns to the lobby if their room has closed or filled, and otherwise to it" {
+test "a merged room's last seat goes to whoever returns first, from either of its groups" {
   var roster = class_of("MTLW MTLWW")
   for id in [0, 4, 5] { roster.disconnect(id) }
   expect roster.repair(:merge(0, 1))
-  for id in [0, 4, 5] { roster.reconnect(id) }
-  expect roster.students[4].place == :room(1)
-  expect roster.students_at(:lobby) == [0, 5]
+  (first, second) = each((0, 4), (4, 0))
+  for id in [first, second, 5] { roster.reconnect(id) }
+  expect roster.students[first].place == :room(1)
+  expect roster.students_at(:lobby) == [second, 5]
 }

@@ -10,14 +10,14 @@ test "someone who has already finished isn't stranded, even in a broken room" {
 }
 
 test "the lobby's list leaves out someone who has finished" {
-  var lecture = lecture_of("MTLW MLW MT MTLWMMMW", [(505, 1, :drops), (510, 1, :returns)])
+  var lecture = lecture_of("MTLW MLW MTTT MTLWMMMW", [(505, 1, :drops), (510, 1, :returns)])
   run_until(edit lecture, 500)
   expect lecture.repair(:move(1, 1))
   lecture.tick()
   expect lecture.repair(:merge(1, 2))
   lecture.tick()
-  expect lecture.roster.students_at(:lobby) == [1, 16]
-  expect stranded_groups(lecture) == [StrandedGroup { place: :lobby, students: [16] }]
+  expect lecture.roster.students_at(:lobby) == [1, 18]
+  expect stranded_groups(lecture) == [StrandedGroup { place: :lobby, students: [18] }]
 }
 
 test "the list starts with the room that has waited longest, and ends with the lobby" {

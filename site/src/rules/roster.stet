@@ -14,8 +14,9 @@ pub type Work = Int where 0 <= it <= whole_exercise
 pub type StudentId = Size
 pub type RoomId = Size
 
-// A student has one Place, so nobody can be in two rooms, or be connected and nowhere.
-pub type Place = lobby | room(RoomId) | offline(former: RoomId?)
+// A student has one Place, so nobody can be in two rooms, or be connected and nowhere. While
+// they're offline, `group` is the room that their group is now in.
+pub type Place = lobby | room(RoomId) | offline(group: RoomId?)
 
 pub data Student { part: Part, place: Place }
 pub data Room { progress: Work = 0, is_closed: Bool = false }
@@ -24,6 +25,10 @@ pub type Roster { pub readonly students: List<Student>, pub readonly rooms: List
   // Nobody is in a room that doesn't exist, or that has closed.
   claim every student in @students {
     if student.place is :room(room) { room < @rooms.size and not @rooms[room].is_closed }
+  }
+  // An absent student's group is always in an open room, however many mergers it has been through.
+  claim every student in @students {
+    if student.place is :offline(some(room)) { room < @rooms.size and not @rooms[room].is_closed }
   }
   // No room has more people than seats.
   claim every room: RoomId { count_in(@students, room) <= seats_per_room }
@@ -116,17 +121,15 @@ pub fn Roster.reconnect(edit self, id: StudentId) {
   require id < @students.size
   claim @students[id].place == match old @students[id].place {
     :offline(some(room))
-      if room < @rooms.size
-        and not @rooms[room].is_closed
-        and old @students.count(other => other.place == :room(room)) < seats_per_room => :room(room)
+      if old @students.count(other => other.place == :room(room)) < seats_per_room => :room(room)
     :offline(_) => :lobby
     else => old @students[id].place
   }
 
   claim only_moves(id, old self, self)
 
-  :offline(former) = @students[id].place else return
-  @students[id].place = match former {
+  :offline(group) = @students[id].place else return
+  @students[id].place = match group {
     some(room) if @has_space(room) => :room(room)
     else => :lobby
   }
@@ -243,6 +246,7 @@ pub spec fn place_after(repair: Repair, id: StudentId, place: Place) -> Place {
   match repair {
     :move(mover, to) if id == mover => :room(to)
     :merge(from, into) if place == :room(from) => :room(into)
+    :merge(from, into) if place == :offline(from) => :offline(into)
     else => place
   }
 }
@@ -261,7 +265,12 @@ fn relocated(students: [Student], from: RoomId, into: RoomId) -> List<Student> {
 
   var moved = List<Student>()
   for student in students {
-    place = if student.place == :room(from) { Place.room(into) } else { student.place }
+    place: Place = match student.place {
+      :room(room) if room == from => :room(into)
+      :offline(some(room)) if room == from => :offline(into)
+      else => student.place
+    }
+
     moved.push(Student { ..student, place })
   }
 

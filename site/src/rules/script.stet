@@ -111,10 +111,11 @@ fn tour() -> List<Cue> {
     Cue { at: 100, student: 105, happening: :drops },
     Cue { at: 100, student: 106, happening: :drops },
     Cue { at: 100, student: 109, happening: :drops },
-    // Students return to rooms 4 and 21, and one tries to return to room 22.
+    // Students return to rooms 4, 21 and 22. After the merger, there's no seat for the last.
     Cue { at: 150, student: 16, happening: :returns },
     Cue { at: 170, student: 102, happening: :returns },
     Cue { at: 190, student: 105, happening: :returns },
+    Cue { at: 210, student: 106, happening: :returns },
     // Later, room 33 loses two parts at once, and three more hands go up.
     Cue { at: 260, student: 161, happening: :drops },
     Cue { at: 260, student: 163, happening: :drops },
