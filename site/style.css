@@ -9,6 +9,7 @@
   --stuck: #ffc24d;
   --finished: #62d68a;
   --working: #8496c8;
+  --catching-up: #e06cf5;
   --offline: #434b66;
   --room: #191e30;
   --room-edge: #2b3350;
@@ -17,6 +18,7 @@
 .is-broken, .is-stranded { --tone: var(--broken) }
 .is-stuck { --tone: var(--stuck) }
 .is-working { --tone: var(--working) }
+.is-catching_up { --tone: var(--catching-up) }
 .is-finished { --tone: var(--finished) }
 .is-offline { --tone: var(--offline) }
 

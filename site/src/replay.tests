@@ -13,7 +13,7 @@ test "the floor, figures and ticker wind back, while the debrief stays as it end
 
   tab.type("Moment to show", "2")
   expect clock(tab) == "0:10" and label_of_room(tab, 4) == "Room 4: no Timeline"
-  expect tab.texts(css(".figure dd")) == ["4", "195", "0", "1"]
+  expect tab.texts(css(".figure dd")) == ["4", "195", "0", "0", "1"]
   expect tab.texts(css(".ticker li")) == ["0:10 Quinn P. dropped out of Room 4."]
   expect tab.attribute(css(".chart .now"), "d") == "M10 0V200"
   expect tab.is_visible("Nobody was left stranded")

@@ -56,7 +56,7 @@ pub fn room_state(room: RoomScene) -> Text {
 pub fn student_state(student: StudentScene) -> Text {
   if student.has_hand_up { return "hand up" }
   if student.is_silent { return "silent" }
-  student.standing.name
+  student.standing.name.replace("_", " ")
 }
 
 // Says what's slowing a stuck room.
@@ -117,6 +117,7 @@ fn fine_percent(work: Work) -> Text {
 // What the instructor should weigh before calling everyone back.
 pub fn stakes(lecture: Lecture, tally: Tally) -> Text {
   "That leaves {clock(lecture_ends - lecture.now)} to discuss, with {tally.of(:finished)} finished, "
-    + "{tally.of(:working)} still working and {tally.of(:stranded)} stranded. "
+    + "{tally.of(:catching_up)} catching up, {tally.of(:working)} still working and "
+    + "{tally.of(:stranded)} stranded. "
     + "At this pace, {lecture.about_to_finish(60)} more would finish in the next minute."
 }

@@ -6,3 +6,12 @@ expect clock(0) == "0:00" and clock(605) == "10:05"
 expect percent(9999) == "99%"
 expect lacking([:lab]) == "no Lab"
 expect lacking([:map, :lab, :witness]) == "no Map, Lab or Witness"
+
+expect student_state(StudentScene {
+  id: 0,
+  part: :map,
+  place: :room(0),
+  standing: :catching_up,
+  is_silent: false,
+  has_hand_up: false,
+}) == "catching up"

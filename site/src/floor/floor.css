@@ -13,6 +13,7 @@
 .head { fill: var(--part); stroke: var(--room); stroke-width: 1.2 }
 .student.silent .head { fill: var(--room); stroke: var(--part); stroke-dasharray: 2 2 }
 .student.silent text:not(.question) { fill: var(--stuck); font-size: 11px }
+.student.catching-up .head { stroke: var(--catching-up); stroke-width: 2.5 }
 .student.done { opacity: 0.6 }
 .student.offline { opacity: 0.35 }
 .student.movable { cursor: grab }

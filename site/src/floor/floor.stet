@@ -149,6 +149,7 @@ view Student(student: StudentScene, at: Point, ...g) {
     class="student part-{student.part.name}"
     class.silent={student.is_silent}
     class.offline={student.place is :offline(_)}
+    class.catching-up={student.standing == :catching_up}
     class.done={student.standing == :finished}
     style.translate="{at.x}px {at.y}px"
     role="presentation"

@@ -9,8 +9,9 @@ p, small, dt { margin: 0; color: var(--muted-foreground) }
 ul { display: grid; gap: 8px; margin: 0; padding: 0; list-style: none }
 li { margin: 0 }
 
-.comparison li { display: grid; grid-template-columns: 1fr auto; align-items: baseline; gap: 3px }
-.stack-bar { display: flex; grid-column: 1 / -1; height: 9px; overflow: hidden; border-radius: 5px }
+.comparison li { display: flex; flex-wrap: wrap; align-items: baseline; gap: 3px 8px }
+.comparison small { margin-left: auto }
+.stack-bar { display: flex; width: 100%; height: 9px; overflow: hidden; border-radius: 5px }
 .stack-bar span { background: var(--tone) }
 
 .effort { display: flex; justify-content: space-between; margin: 18px 0 0 }

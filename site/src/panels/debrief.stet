@@ -53,8 +53,9 @@ fn worst(tally: Tally) -> Standing {
 }
 
 fn timing(tally: Tally) -> Text {
-  figures = "Of the class, {tally.of(:finished)} finished, {tally.of(:working)} had to stop early, "
-    + "and {tally.of(:offline)} dropped out."
+  figures = "Of the class, {tally.of(:finished)} finished, "
+    + "{tally.of(:catching_up).with_noun("is", "are")} catching up, "
+    + "{tally.of(:working)} had to stop early, and {tally.of(:offline)} dropped out."
   if tally.at == lecture_ends {
     return "The lecture ended with no time to discuss. {figures}"
   }
@@ -80,7 +81,11 @@ view Comparison(tally: Tally) {
 view Bar(title: Str, tally: Tally) {
   <li>
     <span class="title">{title}</span>
-    <small>"{tally.of(:stranded)} stranded · {tally.of(:finished)} finished"</small>
+    <small>
+      "{tally.of(:stranded)} stranded · "
+      if tally.of(:catching_up) > 0 { "{tally.of(:catching_up)} catching up · " }
+      "{tally.of(:finished)} finished"
+    </small>
     <div class="stack-bar">
       for standing in Standing.all {
         <span class="is-{standing.name}" style.flex-grow={tally.of(standing)}></span>

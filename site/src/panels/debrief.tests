@@ -13,7 +13,7 @@ test "calling back asks first, says what's at stake, and holds the clock meanwhi
   // Rooms 21 and 33 are broken, and the 34 students of rooms 4, 6, 11, 19, 22, 28 and 38 are
   // behind.
   expect tab.is_visible(
-    "That leaves 7:40 to discuss, with 0 finished, 188 still working and 7 stranded. "
+    "That leaves 7:40 to discuss, with 0 finished, 0 catching up, 188 still working and 7 stranded. "
       + "At this pace, 154 more would finish in the next minute."
   )
   tab.click("Not yet")
@@ -33,7 +33,7 @@ test "the debrief names who was stranded, and compares the result" {
   expect tab.texts(css(".debrief h2, .timing")) == [
     "4 students were left stranded",
     "You called everyone back with 6:40 left to discuss. "
-      + "Of the class, 149 finished, 42 had to stop early, and 5 dropped out.",
+      + "Of the class, 149 finished, 0 are catching up, 42 had to stop early, and 5 dropped out.",
   ]
   expect tab.texts(css(".stranded strong, .stranded p")) == [
     "Room 33: no Timeline or Witness, stalled since 4:20",
@@ -107,11 +107,12 @@ test "a bar is divided as the class is" {
   tab = start()
   run_to(tab, "0:20")
   call_back(tab)
-  widths = ["stranded", "working", "finished", "offline"].map(standing => {
+  widths = ["stranded", "working", "catching_up", "finished", "offline"].map(standing => {
     tab.attribute(css(".comparison li:first-child .is-{standing}"), "style") else "missing"
   })
 
-  expect widths == ["flex-grow: 4;", "flex-grow: 194;", "flex-grow: 0;", "flex-grow: 2;"]
+  expect widths
+    == ["flex-grow: 4;", "flex-grow: 194;", "flex-grow: 0;", "flex-grow: 0;", "flex-grow: 2;"]
 }
 
 test "calling back before anyone has finished isn't shown as a success, and a retry isn't paused" {

@@ -28,6 +28,11 @@ pub view Help() {
       "needs. Or just wait, since a student who returns rejoins their group if it has a free seat, "
       "even after a merger."
     </p>
+    <p class="is-catching_up">
+      <strong>"A latecomer is catching up."</strong>
+      " Only those who are in a room as it finishes count as finished. Anyone else who joins it later "
+      "isn't stranded, and can still finish if you lend them to another room."
+    </p>
     <p class="is-finished">
       <strong>"Don't leave it too late."</strong>
       " Whatever time is left when you call everyone back is your time to discuss the answer."

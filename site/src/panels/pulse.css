@@ -21,5 +21,8 @@ dd {
 @media (width < 640px) {
   .pulse { flex-direction: column }
   dl { justify-content: space-between; gap: 0 }
+  .figure { min-width: 0; padding-left: 5px }
+  dt { font-size: 0.8em }
+  dd { font-size: 1.6em }
   .chart { flex: none; width: 100%; height: 28px }
 }

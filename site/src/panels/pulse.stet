@@ -1,4 +1,4 @@
-// How the whole class is doing: four figures, and a chart of them since the rooms opened.
+// How the whole class is doing: five figures, and a chart of them since the rooms opened.
 import ../rules/lecture { Standing }
 import ../rules/scene { Scene, Tally }
 import ../rules/script { class_size, lecture_ends }
@@ -19,7 +19,7 @@ pub view Pulse(scene: Scene, history: List<Tally>) {
       viewBox="0 0 {lecture_ends} {class_size}"
       preserveAspectRatio="none"
       role="img"
-      aria-label="Those four figures over the fifteen minutes"
+      aria-label="Those five figures over the fifteen minutes"
     >
       // Each band reaches down to the floor, and the lower ones are painted over it.
       for standing in Standing.all.reversed() {

@@ -7,18 +7,23 @@ fn figures(tab: BrowserTab) -> List<Text> { tab.texts(css(".figure dd")) }
 
 test "the figures follow dropouts, repairs and finishes" {
   tab = start()
-  expect tab.texts(css(".figure dt")) == ["Stranded", "Working", "Finished", "Dropped out"]
-  expect figures(tab) == ["0", "200", "0", "0"]
+  expect tab.texts(css(".figure dt"))
+    == ["Stranded", "Working", "Catching up", "Finished", "Dropped out"]
+  expect figures(tab) == ["0", "200", "0", "0", "0"]
 
   // Rooms 4, 21 and 22 have four, three and two students left.
   run_to(tab, "1:40")
-  expect figures(tab) == ["9", "184", "0", "7"]
+  expect figures(tab) == ["9", "184", "0", "0", "7"]
   tab.click("Approve: Merge Room 22 into Room 21")
-  expect figures(tab) == ["4", "189", "0", "7"]
+  expect figures(tab) == ["4", "189", "0", "0", "7"]
+
+  // Two returns fill the merged room, so Greta R. is left in the lobby.
+  run_to(tab, "3:30")
+  expect figures(tab) == ["1", "196", "0", "0", "3"]
 
   // Rooms 4, 6, 11, 19, 28 and 38 are behind, 33 is broken, and one student is in the lobby.
   run_to(tab, "8:20")
-  expect figures(tab) == ["4", "30", "161", "5"]
+  expect figures(tab) == ["4", "30", "0", "161", "5"]
 }
 
 test "the chart stacks the figures over time" {
@@ -35,4 +40,16 @@ test "the keyboard can find out what a figure means" {
   tab.press("tab")
   wait(1s)
   expect tab.texts(role(:tooltip)) == ["Unfinished, and in the lobby or a room that lacks a part"]
+}
+
+test "the five figures fit side by side on a phone" {
+  tab = start()
+  tab.resize(each(320, 390), 740)
+  expect not tab.overflows_horizontally(css(".pulse dl"))
+    and not tab.overflows_horizontally(css(".stage"))
+  boxes = tab.bounding_boxes(css(".figure"))
+  expect boxes.size == 5 and boxes.all(box => box.y == boxes[0].y)
+  for nth in 1..=5 {
+    expect not tab.overflows_horizontally(css(".figure:nth-child({nth})"))
+  }
 }

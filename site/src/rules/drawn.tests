@@ -1,7 +1,8 @@
 // Small classes drawn at random, each with a whole lecture's worth of mishaps and an instructor who
 // may be anything from idle to busy.
 import random { Rng }
-import ./lecture { Lecture }
+import ./helpers { figures }
+import ./lecture { Lecture, Standing }
 import ./parts { Part }
 import ./planner { Proposal }
 import ./repairs { Repair }
@@ -103,6 +104,7 @@ test "the drawn classes meet every kind of trouble while there's advice to give"
   expect busy.count(it => it.lecture.news.any(news => news.event is :followed_group(_, _))) >= 20
   expect busy.count(it => it.lecture.news.any(news => news.event is :found_merged_full(_, _))) >= 10
   expect busy.count(it => it.lecture.people.any(person => person.is_silent)) >= 20
+  expect busy.count(it => figures(it.lecture)[Int(Standing.catching_up)] > 0) >= 20
 
   // What's showing, and what was declined, each change the advice.
   expect busy.count(it => it.advice() != Situation { ..it, shown: [] }.advice()) >= 20

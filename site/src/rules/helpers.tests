@@ -1,7 +1,9 @@
-import ./lecture { Lecture }
+import ./lecture { Lecture, Standing }
 import ./parts { Part }
 import ./roster { Roster }
+import ./scene { Scene }
 import ./script { Cue, Happening, Script }
+import ./staff { Staff }
 
 // Builds a class from a word for each room, with a letter for each student, as in "MTLW MTL".
 // Students are numbered from 0 in the order of the letters.
@@ -26,4 +28,10 @@ pub fn lecture_of(rooms: Str, cues: [(Int, Size, Happening)]) -> Lecture {
 
 pub fn run_until(edit lecture: Lecture, time: Int) {
   while lecture.now < time and not lecture.is_over() { lecture.tick() }
+}
+
+// How many are stranded, working, catching up, finished and dropped out.
+pub fn figures(lecture: Lecture) -> List<Int> {
+  scene = Scene(lecture, Staff())
+  Standing.all.map(standing => scene.tally.of(standing))
 }

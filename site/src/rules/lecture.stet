@@ -27,7 +27,8 @@ pub type Status = working | stuck | broken | empty | finished | closed
 pub table Standing | label: Str    | meaning: Str {
   stranded         | "Stranded"    | "Unfinished, and in the lobby or a room that lacks a part"
   working          | "Working"     | "Unfinished, in a room that has every part"
-  finished         | "Finished"    | "Has been in a room that finished"
+  catching_up      | "Catching up" | "Unfinished, in a room that finished without them"
+  finished         | "Finished"    | "Was in a room at the moment that it finished"
   offline          | "Dropped out" | "Went offline before finishing"
 }
 
@@ -58,10 +59,6 @@ pub type Lecture {
 }
   claim @people.size == @roster.students.size and @troubles.size == @roster.rooms.size
   claim @next_cue <= @script.cues.size
-  // Everyone in a finished room has the credit for it.
-  claim every id, student in @roster.students {
-    if student.place is :room(room) and @roster.is_finished(room) { @people[id].has_finished }
-  }
 
 // Just the cues that are due have been played, and just the students that they leave online are
 // connected. This is false partway through a tick, so it's a Rehearsal that claims it.
@@ -87,17 +84,14 @@ pub spec fn Lecture.keeps_credit(self, before: Lecture) -> Bool {
   }
 }
 
-// Whoever has finished since then was in a room that has now finished, or has come back to one.
+// Of the others, just those have finished whose room was still at work then, and has finished now.
 pub spec fn Lecture.earns_credit(self, before: Lecture) -> Bool {
   every id, person in before.people {
-    if @people[id].has_finished and not person.has_finished {
-      match before.roster.students[id].place {
-        :room(room) => @roster.is_finished(room)
-        :offline(some(room)) => @roster.is_finished(room) and any at in before.next_cue..@next_cue {
-          @script.cues[at].student == id and @script.cues[at].happening == :returns
-        }
-        else => false
-      }
+    if not person.has_finished {
+      @people[id].has_finished
+        == (before.roster.students[id].place is :room(room)
+          and before.roster.is_working(room)
+          and @roster.is_finished(room))
     }
   }
 }
@@ -170,6 +164,8 @@ pub fn Lecture.standing(self, id: StudentId) -> Standing {
   spec is_unfinished = not @people[id].has_finished
   claim (result == :stranded)
     == (is_unfinished and (place == :lobby or (place is :room(room) and @roster.is_broken(room))))
+  claim (result == :catching_up)
+    == (is_unfinished and place is :room(room) and @roster.is_finished(room))
   claim (result == :offline) == (is_unfinished and place is :offline(_))
   claim (result == :finished) == not is_unfinished
 
@@ -184,6 +180,7 @@ pub fn Lecture.standing(self, id: StudentId) -> Standing {
   match @roster.students[id].place {
     :offline(_) => :offline
     :lobby => :stranded
+    :room(room) if @roster.is_finished(room) => :catching_up
     :room(room) => if @roster.missing_parts(room).is_empty() { :working } else { :stranded }
   }
 }
@@ -240,14 +237,6 @@ pub fn Lecture.tick(edit self) {
 
   for room in 0..@troubles.size { @work(room) }
   while @next_cue < @script.cues.size and @script.cues[@next_cue].at <= @now {
-    // No cue gives a student a different room.
-    invariant every id, student in @roster.students {
-      if student.place is :room(room) | :offline(some(room)) {
-        old @roster.students[id].place == :room(room)
-          or old @roster.students[id].place == :offline(room)
-      }
-    }
-
     @play(copy @script.cues[@next_cue])
     @next_cue += 1
   }
@@ -259,7 +248,9 @@ fn Lecture.work(edit self, room: RoomId) {
   claim every id, person in old @people {
     @people[id].has_finished
       == (person.has_finished
-        or (@roster.students[id].place == :room(room) and @roster.is_finished(room)))
+        or (@roster.students[id].place == :room(room)
+          and (old @roster).is_working(room)
+          and @roster.is_finished(room)))
   }
 
   if @status(room) is not :working | :stuck { return }
@@ -273,11 +264,7 @@ fn Lecture.work(edit self, room: RoomId) {
 
 fn Lecture.play(edit self, cue: Cue) {
   claim @roster.students == after_cue(old @roster.students, cue)
-  claim every id, person in old @people {
-    @people[id].has_finished
-      == (person.has_finished
-        or (@roster.students[id].place is :room(room) and @roster.is_finished(room)))
-  }
+  claim every id, person in old @people { @people[id].has_finished == person.has_finished }
 
   id = cue.student
   match cue.happening {
@@ -312,10 +299,6 @@ fn Lecture.drop(edit self, id: StudentId) {
 fn Lecture.welcome_back(edit self, id: StudentId) {
   :offline(group) = copy @roster.students[id].place else return
   @roster.reconnect(id)
-  if @roster.students[id].room() is some(room) and @roster.is_finished(room) {
-    celebrate(edit @people, [id])
-  }
-
   has_moved = group != @people[id].dropped_from
   is_seated = @roster.students[id].place != :lobby
   @report(match group {

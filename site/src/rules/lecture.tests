@@ -1,4 +1,4 @@
-import ./helpers { lecture_of, run_until }
+import ./helpers { figures, lecture_of, run_until }
 
 test "a room that's left in peace finishes, and the clock stops when the lecture ends" {
   var lecture = lecture_of("MTLW", [])
@@ -40,12 +40,35 @@ test "a student who's offline can't raise a hand, and comes back with it down" {
   expect lecture.status(0) == :working
 }
 
-test "finished work counts after a dropout or a move, and for someone who rejoins late" {
+test "finished work counts after a dropout or a move, but not for someone who rejoins late" {
   var lecture = lecture_of("MTLWM TLW", [(5, 4, :drops), (510, 1, :drops), (520, 4, :returns)])
   run_until(edit lecture, 520)
   expect lecture.repair(:move(2, 1))
   expect [1, 2, 4, 5].map(id => lecture.standing(id))
-    == [:finished, :finished, :finished, :stranded]
+    == [:finished, :finished, :catching_up, :stranded]
+}
+
+test "someone who's back for a room's last tick finishes, and one who's back after it doesn't" {
+  var lecture = lecture_of("MTLWM", [(60, 4, :drops), (495, 4, :returns)])
+  run_until(edit lecture, 500)
+  expect figures(lecture) == [0, 0, 0, 5, 0]
+
+  lecture = lecture_of("MTLWM", [(60, 4, :drops), (500, 4, :returns), (600, 4, :drops)])
+  run_until(edit lecture, 500)
+  expect figures(lecture) == [0, 0, 1, 4, 0]
+  run_until(edit lecture, 600)
+  expect figures(lecture) == [0, 0, 0, 4, 1] and lecture.people[4].seconds_stranded == 0
+}
+
+test "someone who's catching up can be lent, and shares their new room's fate" {
+  var lecture = lecture_of("MTLWM MTLW", [
+    (5, 4, :drops), (400, 5, :drops), (400, 6, :drops), (500, 4, :returns),
+  ])
+  run_until(edit lecture, 500)
+  expect lecture.repair(:move(4, 1)) and lecture.standing(4) == :stranded
+  expect lecture.repair(:move(1, 1)) and lecture.standing(4) == :working
+  run_until(edit lecture, 600)
+  expect lecture.standing(4) == :finished
 }
 
 test "someone who drops out in the tick that their room finishes has still finished" {

@@ -69,6 +69,7 @@ fn Model.standing(self, pupil: Pupil) -> Standing {
   if pupil.has_finished { return :finished }
   if not pupil.is_online { return :offline }
   room = pupil.room else return :stranded
+  if @status(room) == :finished { return :catching_up }
   if @status(room) == :broken { :stranded } else { :working }
 }
 
@@ -82,18 +83,15 @@ fn Model.tick(edit self) {
     if @status(room) is not :working | :stuck { continue }
     @groups[room].done = min(@groups[room].done + @script.paces[room] * @fifths(room), 10_000)
     @groups[room].seconds_lost += 5 - @fifths(room)
+    if @groups[room].done == 10_000 { @credit_finishers(room) }
   }
 
-  @credit_finishers()
-  for cue in @script.cues.filter(cue => @now - 5 < cue.at <= @now) {
-    @play(cue)
-    @credit_finishers()
-  }
+  for cue in @script.cues.filter(cue => @now - 5 < cue.at <= @now) { @play(cue) }
 }
 
-fn Model.credit_finishers(edit self) {
+fn Model.credit_finishers(edit self, room: Size) {
   for edit pupil in @pupils {
-    if pupil.is_online and pupil.room is some(room) and @groups[room].done == 10_000 {
+    if pupil.is_in(room) {
       pupil.has_finished = true
       pupil.calm_down()
     }

@@ -35,8 +35,8 @@ test "following the console beats leaving the class alone" {
 test "the comparisons stop at the moment of the call-back" {
   class = lecture_of("MTLW MTLWM", [(10, 0, :drops), (15, 5, :drops)]).script
   (alone, guided) = (left_alone(class, 10), on_autopilot(class, 10))
-  expect Standing.all.map(standing => alone.of(standing)) == [3, 5, 0, 1]
-  expect Standing.all.map(standing => guided.of(standing)) == [0, 8, 0, 1]
+  expect Standing.all.map(standing => alone.of(standing)) == [3, 5, 0, 0, 1]
+  expect Standing.all.map(standing => guided.of(standing)) == [0, 8, 0, 0, 1]
 }
 
 test "moves, mergers and visits are counted apart, and not if they came to nothing" {

@@ -45,7 +45,11 @@ pub type Scene {
   claim every standing: Standing {
     @tally.of(standing) == @students.count(it => it.standing == standing)
   }
-  claim @tally.of(:stranded) + @tally.of(:working) + @tally.of(:finished) + @tally.of(:offline)
+  claim @tally.of(:stranded)
+      + @tally.of(:working)
+      + @tally.of(:catching_up)
+      + @tally.of(:finished)
+      + @tally.of(:offline)
     == @students.size
 
 spec fn lists_just(ids: [StudentId], students: [StudentScene], place: Place) -> Bool {
