@@ -11,6 +11,8 @@ pub fn start(scenario: Str = "Walk-through") -> BrowserTab {
 
 pub fn clock(tab: BrowserTab) -> Text { tab.texts(css(".clock strong")).join("") }
 
+pub fn figures(tab: BrowserTab) -> List<Text> { tab.texts(css(".figure dd")) }
+
 // Waits until the lecture's clock shows this time.
 pub fn run_to(tab: BrowserTab, time: Str) {
   for _ in 0..200 {

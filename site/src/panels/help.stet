@@ -31,7 +31,8 @@ pub view Help() {
     <p class="is-catching_up">
       <strong>"A latecomer is catching up."</strong>
       " Only those who are in a room as it finishes count as finished. Anyone else who joins it later "
-      "isn't stranded, and can still finish if you lend them to another room."
+      "isn't stranded, and can still finish if you lend them to another room. A finished room takes "
+      "students from the lobby, but not from other rooms."
     </p>
     <p class="is-finished">
       <strong>"Don't leave it too late."</strong>

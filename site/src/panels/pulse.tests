@@ -1,9 +1,7 @@
-import test_tabs { BrowserTab, css, role, wait }
-import ../driving { run_to, start }
+import test_tabs { css, role, wait }
+import ../driving { figures, run_to, start }
 
 with test_tabs
-
-fn figures(tab: BrowserTab) -> List<Text> { tab.texts(css(".figure dd")) }
 
 test "the figures follow dropouts, repairs and finishes" {
   tab = start()

@@ -67,7 +67,10 @@ view Card(proposal: Proposal, lecture: Lecture) {
     if lecture.troubles[proposal.room].broken_since is some(since) {
       <small class="waited">"for {words.clock(lecture.now - since)}"</small>
     }
-    <p class="remedy">{@remedy}</p>
+    <p class="remedy">
+      {@remedy}
+      if lecture.roster.is_finished(proposal.room) { ", which has finished" }
+    </p>
     <small class="cost">{words.cost(lecture.roster, proposal.repair)}</small>
     <div class="buttons">
       <button

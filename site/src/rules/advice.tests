@@ -101,6 +101,15 @@ fn Audit.best_seat(self, id: StudentId) -> Repair? {
   :move(id, room)
 }
 
+// The last resort for someone in the lobby.
+fn Audit.finished_seat(self, id: StudentId) -> Repair? {
+  moves = @it.lecture.rooms()
+    .filter(room => @it.lecture.status(room) == :finished and @is_open(:move(id, room)))
+    .sorted_by(room => (@it.lecture.members(room).size, room))
+    .map(room => Repair.move(id, room))
+  moves.first_where(move => @it.shown.any(shown => shown.repair == move)) else moves.first()
+}
+
 fn Audit.ways_to_make_space(self, room: RoomId) -> List<List<Repair>> {
   (missing, size) = (@now().missing_parts(room), @now().headcount(room))
   if size + missing.size <= 7 or @after.headcount(room) < size { return [] }
@@ -148,7 +157,7 @@ fn expect_best_advice(it: Situation) {
   }
 
   for id in it.lecture.roster.students_at(:lobby) {
-    repair = audit.best_seat(id) else continue
+    repair = (audit.best_seat(id) else audit.finished_seat(id)) else continue
     :move(_, room) = repair else continue
     proposal = Proposal { repair, purpose: :seats_from_lobby, room }
     expect advice.has(proposal)

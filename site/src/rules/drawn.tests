@@ -105,6 +105,7 @@ test "the drawn classes meet every kind of trouble while there's advice to give"
   expect busy.count(it => it.lecture.news.any(news => news.event is :found_merged_full(_, _))) >= 10
   expect busy.count(it => it.lecture.people.any(person => person.is_silent)) >= 20
   expect busy.count(it => figures(it.lecture)[Int(Standing.catching_up)] > 0) >= 20
+  expect busy.count(it => it.advice().any(card => it.lecture.status(card.room) == :finished)) >= 20
 
   // What's showing, and what was declined, each change the advice.
   expect busy.count(it => it.advice() != Situation { ..it, shown: [] }.advice()) >= 20

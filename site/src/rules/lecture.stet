@@ -143,11 +143,14 @@ pub spec fn Lecture.broken_since(self, room: RoomId) -> Int {
   @troubles.get(room)?.broken_since else 0
 }
 
-// The rooms that a student may be moved to, starting with those that lack their part.
+// The rooms that a student may be moved to, starting with those that lack their part, and ending
+// with those that have finished.
 pub fn Lecture.destinations(self, id: StudentId) -> List<RoomId> {
   @rooms()
     .filter(room => repairs.is_allowed(@roster, :move(id, room)))
-    .sorted_by(room => @roster.has_holder(room, @roster.students[id].part))
+    .sorted_by(
+      room => (@roster.is_finished(room), @roster.has_holder(room, @roster.students[id].part))
+    )
 }
 
 // The rooms that this one may merge into, starting with those that would then lack the least.

@@ -125,7 +125,8 @@ fn Model.repair(edit self, repair: Repair) -> Bool {
     :move(id, to) => {
       pupil = copy (@pupils.get(id) else return false)
       if not pupil.is_online or pupil.room == to { return false }
-      if not @is_at_work(to) or @present(to).size == 7 { return false }
+      if not @groups[to].is_open or @present(to).size == 7 { return false }
+      if @status(to) == :finished and pupil.room is not none { return false }
       if pupil.room is some(from) and @is_at_work(from) {
         if @present(from).count(other => other.part == pupil.part) == 1 { return false }
         @groups[from].done -= @groups[from].done / 10

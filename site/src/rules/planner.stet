@@ -347,6 +347,7 @@ fn Draft.making_space(self, room: RoomId) -> Proposal? {
 }
 
 // Someone who fills no gap goes to a complete room, where they'd best stand in for another holder.
+// Failing that, someone in the lobby goes to the finished room that has the fewest people now.
 fn Draft.best_room_for(self, id: StudentId) -> RoomId? {
   claim if result is some(room) {
     @can_offer(:move(id, room)) and @lecture.roster.missing_parts(room).is_empty()
@@ -370,6 +371,10 @@ fn Draft.best_room_for(self, id: StudentId) -> RoomId? {
   rooms.min_by(room => {
     members = @roster.students_at(:room(room))
     is_new = not @shown.any(it => it.repair == :move(id, room))
-    (is_new, members.count(other => @roster.students[other].part == part), members.size)
+    if @lecture.roster.is_finished(room) {
+      return (true, is_new, 0, @lecture.roster.headcount(room))
+    }
+
+    (false, is_new, members.count(other => @roster.students[other].part == part), members.size)
   })
 }

@@ -86,6 +86,25 @@ test "someone in the lobby is seated where their part has no stand-in" {
   expect repairs_for(lecture_of("MTLWMMMT MTLWT MTLWLL", [])) == [:move(7, 2)]
 }
 
+test "the lobby is offered an unfinished room first, and then the emptiest that has finished" {
+  var lecture = lecture_of("MTLWMMMT MTLWM MTLW MTLW MTLWTT", [(5, 21, :raises_hand)])
+  run_until(edit lecture, 500)
+  var declined = List<Repair>()
+  while propose(lecture, declined: declined) is [card] { declined.push(card.repair) }
+  expect declined == [:move(7, 4), :move(7, 2), :move(7, 3), :move(7, 1)]
+
+  // A finished room's card outlasts an emptier one, but gives way to an unfinished one.
+  shown = propose(lecture, declined: declined[..3])
+  expect propose(lecture, shown: shown, declined: declined[..1]) == shown
+  expect plan_of(propose(lecture, shown: shown)) == [:move(7, 4)]
+}
+
+test "a finished room is offered to no more of the lobby than it can seat" {
+  var lecture = lecture_of("MTLWMMMTTT MTLWMM MTLWM", [])
+  run_until(edit lecture, 500)
+  expect repairs_for(lecture) == [:move(7, 2), :move(8, 2), :move(9, 1)]
+}
+
 test "a declined repair gives way to the next best, and one that's showing wins a tie" {
   lecture = lecture_of("MLWMM MTLWT MTLWT", [])
   others = propose(lecture, declined: [:move(6, 0), :move(9, 0)])

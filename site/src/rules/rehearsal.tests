@@ -1,6 +1,6 @@
 import random
 import ./drawn { draw_repair, draw_script }
-import ./helpers { lecture_of }
+import ./helpers { figures, lecture_of }
 import ./lecture { News }
 import ./script { Scenario }
 
@@ -95,6 +95,19 @@ test "someone in the lobby who has finished isn't reported as lacking a seat" {
   expect rehearsal.lecture.roster.students_at(:lobby) == [1, 18]
   for to in 0..4 { rehearsal.decline(:move(18, to)) }
   expect rehearsal.unseated_students() == [18]
+}
+
+test "someone who returns to a full room after every room has finished is found a seat" {
+  lecture = lecture_of("MTLWMTL MTLWM MTLW MTLW", [(10, 6, :drops), (600, 6, :returns)])
+  var rehearsal = Rehearsal(lecture.script)
+  while rehearsal.lecture.now < 10 { rehearsal.tick() }
+  expect rehearsal.repair(:move(11, 0))
+  while rehearsal.lecture.now < 600 { rehearsal.tick() }
+  expect figures(rehearsal.lecture) == [1, 0, 0, 19, 0]
+  expect planner.plan_of(rehearsal.proposals) == [:move(6, 1)]
+  rehearsal.approve_all()
+  rehearsal.call_back()
+  expect figures(rehearsal.lecture) == [0, 0, 1, 19, 0]
 }
 
 fn repairs_in(news: [News]) -> List<Repair> {

@@ -35,7 +35,7 @@ pub fn is_allowed(roster: Roster, repair: Repair) -> Bool {
     :move(id, to) => id < roster.students.size
       and roster.students[id].is_connected()
       and roster.students[id].place != :room(to)
-      and roster.is_working(to)
+      and (roster.is_working(to) or roster.students[id].place == :lobby)
       and roster.has_space(to)
       and not takes_only_holder(roster, repair)
     :merge(from, into) => from != into
@@ -61,19 +61,19 @@ fn move_refusal(roster: Roster, id: StudentId, to: RoomId) -> Refusal? {
   if id >= roster.students.size or not roster.students[id].is_connected() { return :offline }
   if roster.students[id].place == :room(to) { return :already_there }
   if is_only_holder(roster, id) { return :only_holder(roster.students[id].part) }
+  if roster.is_finished(to) and roster.students[id].place != :lobby { return :finished }
   seat_refusal(roster, to, 1)
 }
 
 fn merge_refusal(roster: Roster, from: RoomId, into: RoomId) -> Refusal? {
   if from == into { return :already_there }
   if not roster.exists(from) { return :closed }
-  if roster.is_finished(from) { return :finished }
+  if roster.is_finished(from) or roster.is_finished(into) { return :finished }
   seat_refusal(roster, into, roster.headcount(from))
 }
 
 fn seat_refusal(roster: Roster, room: RoomId, newcomers: Size) -> Refusal? {
   if not roster.exists(room) { return :closed }
-  if roster.is_finished(room) { return :finished }
   if roster.headcount(room) + newcomers > seats_per_room { return :full }
   none
 }

@@ -14,13 +14,22 @@ test "a move that was safe is refused once the other holder has dropped out" {
   expect not roster.repair(:move(4, 1))
 }
 
-test "a finished room can spare anyone, at no cost, and takes nobody in" {
+test "a finished room can spare anyone, at no cost, and takes nobody from another room" {
   var roster = class_of("MTLW TLWW")
   roster.work(0, 10_000)
   expect refusal(roster, :move(7, 0)) == :finished
   expect refusal(roster, :merge(1, 0)) == :finished and refusal(roster, :merge(0, 1)) == :finished
   expect roster.repair(:move(0, 1))
   expect roster.rooms[0].progress == 10_000
+}
+
+test "a finished room takes someone from the lobby, at no cost, once it has a free seat" {
+  var roster = class_of("MTLWMTLW")
+  roster.work(0, 10_000)
+  expect refusal(roster, :move(7, 0)) == :full
+  roster.disconnect(0)
+  expect work_lost(roster, :move(7, 0)) == 0 and roster.repair(:move(7, 0))
+  expect roster.is_finished(0) and roster.students[7].place == :room(0)
 }
 
 test "a move costs the room that's left a tenth of its progress, and the other nothing" {

@@ -32,6 +32,22 @@ test "following the console beats leaving the class alone" {
   expect guided.of(:finished) > alone.of(:finished) and guided.of(:stranded) < alone.of(:stranded)
 }
 
+test "taking all the advice strands nobody in these blackouts, which once stranded late returners" {
+  expect on_autopilot(script.write(:blackout, each(2, 5, 34)), 900).of(:stranded) == 0
+}
+
+test "a blackout can still strand someone, if mergers leave fewer seats than there are students" {
+  var rehearsal = Rehearsal(script.write(:blackout, 28))
+  while not rehearsal.is_over() {
+    rehearsal.tick()
+    rehearsal.approve_all()
+    rehearsal.send_assistants()
+  }
+
+  expect rehearsal.scene().rooms.all(room => room.status == :closed or room.members.size == 7)
+  expect rehearsal.unseated_students() == [168]
+}
+
 test "the comparisons stop at the moment of the call-back" {
   class = lecture_of("MTLW MTLWM", [(10, 0, :drops), (15, 5, :drops)]).script
   (alone, guided) = (left_alone(class, 10), on_autopilot(class, 10))
