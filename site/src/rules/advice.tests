@@ -64,12 +64,23 @@ fn Audit.holders(self, part: Part) -> List<StudentId> {
     .filter(id => @now().students[id].part == part)
 }
 
+fn Audit.lobby(self, has_finished: Bool) -> List<StudentId> {
+  @now().students_at(:lobby).filter(id => @it.lecture.people[id].has_finished == has_finished)
+}
+
+// Whoever could bring this part. In the lobby, those who have finished give way to the others.
+fn Audit.fillers(self, room: RoomId, part: Part) -> List<StudentId> {
+  able = @holders(part).filter(id => @is_open(:move(id, room)))
+  (unfinished, finished) = (@lobby(false), @lobby(true))
+  if able.any(id => unfinished.has(id)) { able.filter(id => not finished.has(id)) } else { able }
+}
+
 // Every set of moves that brings in each missing part, and every merger that does.
 fn Audit.ways_to_mend(self, room: RoomId) -> List<List<Repair>> {
   missing = @now().missing_parts(room)
   var ways: List<List<Repair>> = if @now().headcount(room) + missing.size <= 7 { [[]] } else { [] }
   for part in missing {
-    moves = @holders(part).map(id => Repair.move(id, room)).filter(move => @is_open(move))
+    moves = @fillers(room, part).map(id => Repair.move(id, room))
     ways = ways.flat_map(way => moves.map(move => way + [move]))
   }
 
@@ -156,7 +167,7 @@ fn expect_best_advice(it: Situation) {
     audit.accept(proposals)
   }
 
-  for id in it.lecture.roster.students_at(:lobby) {
+  for id in audit.lobby(false) + audit.lobby(true) {
     repair = (audit.best_seat(id) else audit.finished_seat(id)) else continue
     :move(_, room) = repair else continue
     proposal = Proposal { repair, purpose: :seats_from_lobby, room }

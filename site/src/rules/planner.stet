@@ -109,7 +109,8 @@ fn search(lecture: Lecture, shown: [Proposal], declined: [Repair]) -> List<Propo
     draft.mend(room)
   }
 
-  waiting = lecture.roster.students_at(:lobby)
+  // If seats run short, it's those who have finished who go without.
+  waiting = lecture.roster.students_at(:lobby).sorted_by(id => lecture.people[id].has_finished)
   for at, id in waiting {
     invariant every done in waiting[..at] {
       if can_be_seated(lecture.roster, declined, done) { not draft.proposals.is_empty() }
@@ -240,14 +241,19 @@ fn Draft.filling(self, room: RoomId) -> Option? {
   option
 }
 
+// Someone who needs a seat goes first, even if a finished student's card is already showing.
 fn Draft.cheapest_fill(self, room: RoomId, part: Part) -> Proposal? {
   claim (result is not none) == any id in 0..@roster.students.size { @can_fill(room, part, id) }
   claim if result is some(proposal) { @is_cheapest_fill(room, part, proposal) }
 
   movers = @spares(part).filter(id => @can_offer(:move(id, room)))
   prove every id in 0..@roster.students.size { movers.has(id) == @can_fill(room, part, id) }
-  mover = try movers.min_by(id => @price(:move(id, room)))
+  mover = try movers.min_by(id => (not @needs_seat(id), @price(:move(id, room))))
   Proposal { repair: :move(mover, room), purpose: :fills_gap, room }
+}
+
+fn Draft.needs_seat(self, id: StudentId) -> Bool {
+  @lecture.roster.students[id].place == :lobby and not @lecture.people[id].has_finished
 }
 
 fn Draft.lacks_seats(self, room: RoomId) -> Bool {

@@ -1,6 +1,7 @@
 import random
 import ./drawn { situations }
 import ./helpers { lecture_of, run_until }
+import ./lecture { Status }
 import ./script
 
 fn repairs_for(lecture: Lecture) -> List<Repair> { propose(lecture).map(it => it.repair) }
@@ -103,6 +104,39 @@ test "a finished room is offered to no more of the lobby than it can seat" {
   var lecture = lecture_of("MTLWMMMTTT MTLWMM MTLWM", [])
   run_until(edit lecture, 500)
   expect repairs_for(lecture) == [:move(7, 2), :move(8, 2), :move(9, 1)]
+}
+
+// Students 1 and 14 hold Timelines and wait in the lobby, and just 1 has finished. Both rooms are
+// full until someone drops out of the second, which is still at work.
+fn with_one_free_seat(leaver: StudentId) -> Lecture {
+  var lecture = lecture_of("MTLWMMM MTLWMMMTL", [
+    (5, 7, :raises_hand),
+    (100, 7, :lowers_hand),
+    (505, 1, :drops),
+    (510, 1, :returns),
+    (515, leaver, :drops),
+  ])
+  run_until(edit lecture, 505)
+  expect lecture.repair(:move(15, 0))
+  run_until(edit lecture, 515)
+  expect lecture.roster.students_at(:lobby) == [1, 14]
+  expect lecture.standing(1) == :finished and lecture.standing(14) == :stranded
+  lecture
+}
+
+test "the last seat is offered to whoever hasn't finished, whether or not it fills a gap" {
+  (leaver, status) = each((13, Status.working), (8, Status.broken))
+  lecture = with_one_free_seat(leaver)
+  expect lecture.status(1) == status and repairs_for(lecture) == [:move(14, 1)]
+
+  // The other is offered it only while that stands declined, even once their card is showing.
+  shown = propose(lecture, declined: [:move(14, 1)])
+  expect plan_of(shown) == [:move(1, 1)]
+  expect plan_of(propose(lecture, shown: shown)) == [:move(14, 1)]
+}
+
+test "mending a room comes before seating someone who hasn't finished" {
+  expect repairs_for(with_one_free_seat(10)) == [:move(3, 1)]
 }
 
 test "a declined repair gives way to the next best, and one that's showing wins a tie" {

@@ -12,12 +12,20 @@ spec fn Draft.can_fill(self, room: RoomId, part: Part, id: StudentId) -> Bool {
   @is_spare(id, part) and @can_offer(:move(id, room))
 }
 
+// The only cheaper student who may be passed over is one in the lobby who has finished, and they're
+// always passed over for one there who hasn't.
 spec fn Draft.is_cheapest_fill(self, room: RoomId, part: Part, proposal: Proposal) -> Bool {
   :move(chosen, _) = proposal.repair else return false
   proposal == Proposal { repair: :move(chosen, room), purpose: :fills_gap, room }
     and @can_fill(room, part, chosen)
     and every id in 0..@roster.students.size {
-      if @can_fill(room, part, id) { @price(proposal.repair) <= @price(:move(id, room)) }
+      if @can_fill(room, part, id) {
+        (@needs_seat(chosen) or not @needs_seat(id))
+          and (@price(proposal.repair) <= @price(:move(id, room))
+            or (@needs_seat(chosen)
+              and @roster.students[id].place == :lobby
+              and @lecture.people[id].has_finished))
+      }
     }
 }
 
