@@ -238,7 +238,13 @@ pub fn Lecture.tick(edit self) {
     if @standing(id) == :stranded { @people[id].seconds_stranded += tick_seconds }
   }
 
-  for room in 0..@troubles.size { @work(room) }
+  for room in 0..@troubles.size {
+    // Without this, the proof needs a long search.
+    invariant @earns_credit(old self)
+
+    @work(room)
+  }
+
   while @next_cue < @script.cues.size and @script.cues[@next_cue].at <= @now {
     @play(copy @script.cues[@next_cue])
     @next_cue += 1

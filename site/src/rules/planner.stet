@@ -367,6 +367,8 @@ fn Draft.best_room_for(self, id: StudentId) -> RoomId? {
     }
   }
 
+  claim if result is some(room) and @lecture.roster.is_finished(room) { @is_last_resort(id, room) }
+
   part = @roster.students[id].part
   rooms = @lecture.rooms().filter(room => {
     not @is_merging(room)

@@ -5,7 +5,7 @@ import ./lecture { Lecture, tick_seconds }
 import ./planner { Proposal }
 import ./remedies { is_same_offer }
 import ./repairs { Repair, is_allowed, takes_only_holder }
-import ./roster { RoomId, StudentId, place_after }
+import ./roster { RoomId, StudentId, place_after, seats_per_room }
 import ./scene { Scene }
 import ./script { Script }
 import ./staff { Staff }
@@ -27,6 +27,16 @@ pub type Rehearsal {
   claim every proposal in @proposals { is_allowed(@lecture.roster, proposal.repair) }
   claim every proposal in @proposals { not takes_only_holder(@lecture.roster, proposal.repair) }
   claim planner.is_not_idle(@lecture, @declined.map(it => it.repair), @proposals)
+  // Nobody waits in the lobby beside an empty list, while a finished room could be offered to them.
+  claim every id, student in @lecture.roster.students {
+    every room in 0..@lecture.roster.rooms.size {
+      if student.place == :lobby
+          and @lecture.roster.is_finished(room)
+          and @lecture.roster.headcount(room) < seats_per_room {
+        not @proposals.is_empty() or any it in @declined { it.repair == :move(id, room) }
+      }
+    }
+  }
   // They can be approved in any order, and none was declined.
   claim plans.is_sound(@lecture.roster, planner.plan_of(@proposals))
   claim every proposal in @proposals {

@@ -70,3 +70,18 @@ spec fn Draft.can_make_space(self, room: RoomId) -> Bool {
       student.place == :room(room) and @best_room_for(id) is not none
     }
 }
+
+// Every room that could seat this student has finished. Unless this one's card is showing, none has
+// fewer people, or as few and a lower number.
+spec fn Draft.is_last_resort(self, id: StudentId, room: RoomId) -> Bool {
+  roster = @lecture.roster
+  is_shown = any it in @shown { it.repair == :move(id, room) }
+  every other in 0..roster.rooms.size {
+    if not @is_merging(other)
+        and roster.missing_parts(other).is_empty()
+        and @can_offer(:move(id, other)) {
+      roster.is_finished(other)
+        and (is_shown or (roster.headcount(room), room) <= (roster.headcount(other), other))
+    }
+  }
+}
