@@ -1,4 +1,4 @@
-.pulse { display: flex; gap: 8px 20px; padding: 0 3px }
+.pulse { display: flex; flex-wrap: wrap; gap: 8px 20px; padding: 0 3px }
 dl { display: flex; gap: 18px; margin: 0 }
 .figure { min-width: 5.2em; padding-left: 9px; border-left: 3px solid var(--tone) }
 dt { color: var(--muted-foreground); font-size: 0.9em; font-weight: normal; white-space: nowrap }
@@ -11,7 +11,7 @@ dd {
   line-height: 1.1;
 }
 
-.chart { flex: 1; min-width: 0; height: 52px; border-radius: 6px; background: var(--room) }
+.chart { flex: 120px; min-width: 0; height: 52px; border-radius: 6px; background: var(--room) }
 .band { fill: var(--tone) }
 .band.is-working { fill: #3c4a75 }
 .band.is-offline { fill: #262c42 }
@@ -19,7 +19,7 @@ dd {
 .chart .now { stroke: white; stroke-width: 2 }
 
 @media (width < 640px) {
-  .pulse { flex-direction: column }
+  .pulse { flex-flow: column }
   dl { justify-content: space-between; gap: 0 }
   .figure { min-width: 0; padding-left: 5px }
   dt { font-size: 0.8em }

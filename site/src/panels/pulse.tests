@@ -51,3 +51,9 @@ test "the five figures fit side by side on a phone" {
     expect not tab.overflows_horizontally(css(".figure:nth-child({nth})"))
   }
 }
+
+test "the figures don't crowd out the chart, where the panel leaves them little room" {
+  tab = start()
+  tab.resize(900, 700)
+  expect tab.bounding_box(css(".chart")).width >= 120.0
+}
