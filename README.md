@@ -47,37 +47,46 @@ Pick a day and open the rooms. The walk-through has tips, and `?` explains the r
 - Broken rooms are served in the order that they broke, looking one step ahead. So a room of one can
   take three spares that would have mended three rooms, and a merger that also needs a move is missed.
 - Nothing is saved, so a reload starts afresh.
+- A closed room never reopens. So after many mergers, a late returner can find every seat taken. With
+  all the advice taken, that stranded someone in 5 of 200 blackouts.
 
 ## The rules that it keeps
 
 These are proved, for every class and every order of events. Each says where its proof stops.
 
 - **Every connected student is in exactly one room or the lobby.** That room is open, and never holds
-  more than seven. A repair moves just the students that it names, and disconnects nobody.
+  more than seven. A repair moves just the students that it names, and disconnects nobody. A merger
+  hands its absent students to the room that stays open.
 - **A proposed move never takes away a room's only holder of a needed part.** The planner's answer is
   checked against this rule on every call, and every proposal in the list can be approved now. The
   same goes for your own repairs: after any move or merger, each room that's still open has every
   needed part that it had before. While the lecture runs, a move or merger is refused only for the
   reasons in `is_allowed`, and it costs each room just what's said below.
-- **A returning student rejoins their former room if it's still open and has a free seat,** and
-  otherwise goes to the lobby. Each tick plays just the dropouts and returns that are due, for
-  finished students too, and moves nobody else. That a script's cues are in order of time is checked
-  when it's made. What's in the four days' scripts is only tested.
+- **A returning student joins the room that their group is now in, if it has a free seat,** and
+  otherwise goes to the lobby. That room is always open. Each tick plays just the dropouts and returns
+  that are due, for finished students too, and moves nobody else. That a script's cues are in order of
+  time is checked when it's made. The four days' scripts, and what the news says, are only tested.
 - **The proposals can be approved in any order,** some or all of them, and none will be refused. None
   is one that stands declined, or a declined merger with its rooms swapped. Both are checked on every
   call of the planner, and it's proved that the check is enough. That a refusal lasts a minute is only
   tested.
 - **The console doesn't sit idle.** If one merger would mend a room, or moving spares into its free
   seats would, and you haven't declined that, the list starts with that room or one that has waited as
-  long. Nor is it empty while someone in the lobby can be seated in a room that has every part.
-  Wherever the planner picks a spare, a merger, one of those two, or a student to make space, it picks
-  the cheapest that it can still offer. The prices themselves, and the rest of the list, are only
-  tested. A room that needs more than that may get no proposal, though you could mend it by hand.
+  long. Nor is it empty while someone in the lobby could take a free seat, in a room that has every
+  part or has finished, and you haven't declined that. Wherever the planner picks a spare, a merger, one
+  of those two, or a student to make space, it picks the cheapest that it can still offer, except that
+  a finished student in the lobby leaves a gap to an unfinished one there. The prices themselves, and
+  the rest of the list, are only tested. A room that needs more than that may get no proposal, though
+  you could mend it by hand.
+- **A finished room is the last resort.** When the planner picks a seat for a student, it picks a
+  finished room only if it can still offer no unfinished one that has every part. Unless that card is
+  already showing, it's the emptiest that it can offer, and then the lowest in number. The order in
+  which the lobby is seated is only tested.
 - **The floor and the figures count each student once.** A `Scene` lists each in just their own room
-  or tray, and in just one of the four figures. The debrief's list names each stranded student once,
+  or tray, and in just one of the five figures. The debrief's list names each stranded student once,
   where they were left, and nobody else, so it's as long as its headline says.
-- **Stranded means what's said below.** Everyone in a finished room counts as finished, and no tick
-  or repair takes that away, or gives it to anyone who hasn't been in one.
+- **Just those who were in a room as it finished count as finished,** and no tick or repair takes that
+  away. Catching up means what's said above, and stranded what's said below.
 - **"Send to most stuck" leaves a stuck room waiting only if all three assistants are busy,** and sends
   none to a room that has lost less time. No two are ever in one room. Which rooms are stuck, and how
   much time they've lost, is only tested.
@@ -91,8 +100,9 @@ with returns, silences, finished rooms, and proposals that are showing or declin
 
 - The whole lecture agrees with a plain model after every step (model.tests). That covers the pace of
   work, silence and raised hands, who has finished, and the time lost and spent stranded.
-- Each broken room in turn gets the cheapest repair that's left, and then the lobby is seated, as a
-  search of every student and room finds (advice.tests). Approving the repairs mends those rooms.
+- Each broken room in turn gets the cheapest repair that's left, and then the lobby is seated, the
+  unfinished first, as a search of every student and room finds (advice.tests). Approving the repairs
+  mends those rooms.
 - "Approve all" makes just the repairs that were showing, and the debrief's counts of effort and its
   comparisons are right.
 - Everything that's drawn, and that the page's clock and buttons reach the rules. Page tests read back
