@@ -239,8 +239,7 @@ pub fn Lecture.tick(edit self) {
   }
 
   for room in 0..@troubles.size {
-    // Without this, the proof needs a long search.
-    invariant @earns_credit(old self)
+    invariant @earns_credit(old self) and @roster.only_advances(old @roster)
 
     @work(room)
   }
@@ -254,6 +253,7 @@ pub fn Lecture.tick(edit self) {
 }
 
 fn Lecture.work(edit self, room: RoomId) {
+  claim @roster.only_advances(old @roster) and @earns_credit(old self)
   claim every id, person in old @people {
     @people[id].has_finished
       == (person.has_finished
