@@ -23,6 +23,37 @@ Pick a day and open the rooms. The walk-through has tips, and `?` explains the r
   compares you with the same class left alone, or with all the advice taken at once. You can replay
   the floor, or retry the same class.
 
+## Your own exercise
+
+Before opening the rooms you can change these, and "Restore standard" puts them back.
+
+| Setting | Range | Standard |
+|-|-|-|
+| Students | 4 to 300 | 200 |
+| Parts | 2 to 6 names | Map, Timeline, Lab, Witness |
+| Group size | number of parts to seats | 5 |
+| Seats per room | up to 10 | 7 |
+| Assistants | 0 to 6 | 3 |
+| Lecture | 5 to 30 whole minutes | 15 |
+| Exercise | 2:00 to the lecture's length, in 10-second steps | 8:20 |
+
+- **Names** are trimmed, and have 1 to 12 characters. Each starts with a different letter or digit,
+  ignoring case, which marks its holders. An outbreak is mentioned only with the standard parts.
+- **There are as many rooms as full groups,** from 1 to 60. Leftover students join one room each from
+  Room 1, going round again if necessary. A room's first students hold one part each, in order. Its
+  spares take the parts in turn, carrying on from the previous room's.
+- **A set-up that breaks a limit, or overfills a room, can't be opened.** The form says why beside the
+  field, and never adjusts it.
+- **A typical undisturbed room finishes in exactly the exercise's time.** Each day keeps its chances,
+  and its times stretch with the lecture. A visit always lasts 40 seconds, and a decline a minute.
+- **"Change set-up" keeps the class.** While the day, the number of students and the lecture's length
+  stay the same, each student has the same mishaps at the same times, and each room number the same
+  speed. Only then does the next debrief show your last try, with the settings that differed. "New
+  class" keeps the set-up.
+- **The last set-up that opened the rooms survives a reload.** If what was saved is unreadable or
+  invalid, the form has the standard one and says so. The walk-through always uses the standard
+  set-up, and leaves yours untouched.
+
 ## Late returners
 
 - **A merged group still exists.** A merger's absent students belong to the room that stays open,
@@ -46,7 +77,7 @@ Pick a day and open the rooms. The walk-through has tips, and `?` explains the r
 - A proposal's cost has no limit, since its card shows it.
 - Broken rooms are served in the order that they broke, looking one step ahead. So a room of one can
   take three spares that would have mended three rooms, and a merger that also needs a move is missed.
-- Nothing is saved, so a reload starts afresh.
+- Only the set-up is saved, so a reload ends the rehearsal and draws a new class.
 - A closed room never reopens. So after many mergers, a late returner can find every seat taken. With
   all the advice taken, that stranded someone in 5 of 200 blackouts.
 
