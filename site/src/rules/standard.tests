@@ -1,0 +1,29 @@
+// The standard set-up plays as it did before there were any others. These figures were recorded
+// then, and cover the cues, the paces, the planner's prices and the assistants.
+import ./helpers { figures }
+import ./rehearsal { Rehearsal }
+import ./review
+import ./script { Scenario }
+
+// The five figures at 10:00, the effort, and the rooms' progress, each weighted by its number.
+fn with_all_advice(scenario: Scenario, seed: Int) -> List<Int> {
+  var rehearsal = Rehearsal(script.write(scenario, seed))
+  while rehearsal.lecture.now < 600 {
+    rehearsal.tick()
+    rehearsal.approve_all()
+    rehearsal.send_assistants()
+  }
+
+  lecture = rehearsal.lecture
+  effort = review.effort(lecture)
+  progress = lecture.rooms().sum(room => (room + 1) * lecture.roster.rooms[room].progress)
+  figures(lecture)
+    + [effort.moves, effort.mergers, effort.visits, effort.seconds_stranded, progress]
+}
+
+test with_all_advice {
+  :walk_through, 7 => [0, 0, 0, 195, 5, 2, 2, 5, 0, 7865600]
+  :ordinary, 7     => [0, 29, 2, 143, 26, 27, 4, 27, 0, 7489048]
+  :flaky, 7        => [0, 38, 4, 111, 47, 57, 10, 35, 0, 7143099]
+  :blackout, 7     => [0, 35, 5, 136, 24, 38, 13, 31, 20, 6169144]
+}
