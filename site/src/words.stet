@@ -2,9 +2,9 @@
 import ./rules/lecture { Lecture }
 import ./rules/parts { Part }
 import ./rules/repairs { Refusal, Repair }
-import ./rules/roster { Place, RoomId, Roster, StudentId, Work }
+import ./rules/roster { Place, RoomId, Roster, StudentId }
 import ./rules/scene { RoomScene, StudentScene, Tally }
-import ./rules/script { lecture_ends }
+import ./rules/terms { Terms, Work }
 
 const first_names: List<Text> = """
   Amara Bo Carmen Dev Elif Femi Greta Hiro Ines Jonas Kira Luis Mei Nadia Omar Priya Quinn Rosa Sami
@@ -32,7 +32,7 @@ pub fn place_name(place: Place) -> Text {
 pub fn clock(seconds: Int) -> Text { "{seconds / 60}:{(seconds % 60).zero_pad(2)}" }
 
 // This rounds down, so that only a finished room shows 100%.
-pub fn percent(work: Work) -> Text { "{work / 100}%" }
+pub fn percent(terms: Terms, work: Work) -> Text { "{work * 100 / terms.whole_exercise()}%" }
 
 // Joins words as in "Map, Lab or Witness".
 pub fn series(items: [Text], conjunction: Str) -> Text {
@@ -102,21 +102,22 @@ pub fn cost(roster: Roster, repair: Repair) -> Text {
   }
 
   if loser is some(room) and lost > 0 {
-    "{room_name(room)} loses {fine_percent(lost)}"
+    "{room_name(room)} loses {fine_percent(roster.terms, lost)}"
   } else {
     "No progress lost"
   }
 }
 
 // This rounds up, so that a small loss doesn't show as none.
-fn fine_percent(work: Work) -> Text {
-  tenths = work.ceil_div(10)
+fn fine_percent(terms: Terms, work: Work) -> Text {
+  tenths = (work * 1000).ceil_div(terms.whole_exercise())
   "{tenths / 10}.{tenths % 10}%"
 }
 
 // What the instructor should weigh before calling everyone back.
 pub fn stakes(lecture: Lecture, tally: Tally) -> Text {
-  "That leaves {clock(lecture_ends - lecture.now)} to discuss, with {tally.of(:finished)} finished, "
+  time_left = lecture.script.terms.lecture_seconds - lecture.now
+  "That leaves {clock(time_left)} to discuss, with {tally.of(:finished)} finished, "
     + "{tally.of(:catching_up)} catching up, {tally.of(:working)} still working and "
     + "{tally.of(:stranded)} stranded. "
     + "At this pace, {lecture.about_to_finish(60)} more would finish in the next minute."

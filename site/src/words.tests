@@ -1,9 +1,11 @@
+import ./rules/terms { standard_terms }
+
 test "every student has a name of their own" {
   expect Set.of(List.filled_by(200, id => name(id))).size == 200
 }
 
 expect clock(0) == "0:00" and clock(605) == "10:05"
-expect percent(9999) == "99%"
+expect percent(standard_terms, 9999) == "99%"
 expect lacking([:lab]) == "no Lab"
 expect lacking([:map, :lab, :witness]) == "no Map, Lab or Witness"
 

@@ -77,7 +77,7 @@ pub view Floor(scene: Scene, proposals: List<Proposal>) {
   >
     for room in scene.rooms {
       <Door place={:room(room.id)} label="{words.room_name(room.id)}: {words.room_state(room)}">
-        <Room room={room} layout={@layout}/>
+        <Room room={room} terms={scene.terms} layout={@layout}/>
       </Door>
     }
     <Door place={:lobby} label="Lobby: {scene.lobby().size} waiting">

@@ -12,7 +12,7 @@ test "each student has a spot of their own inside their room or tray, however cr
   drops = List.filled_by(90, id => (5, Size(id + 110), Happening.drops))
   var lecture = lecture_of("MMMMMMM TTTTTTT MTLWLWW " + "MTLW".repeat(45), drops)
   lecture.tick()
-  scene = Scene(lecture, Staff())
+  scene = Scene(lecture, Staff(3))
   spots = scene.students.map(student => layout.position(scene, student.id))
   for student in scene.students {
     expect layout.box(student.place).holds(spots[student.id])

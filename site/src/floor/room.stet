@@ -1,8 +1,8 @@
 // A room is drawn as a jigsaw, with a piece for each part. A part that nobody holds leaves a hole.
 import ../rules/parts { Part }
-import ../rules/roster { whole_exercise }
 import ../rules/scene { RoomScene }
 import ../rules/staff { assistant_names }
+import ../rules/terms { Terms }
 import ../words
 import ./layout { Layout, cell_height, cell_width, table }
 
@@ -12,7 +12,7 @@ const piece = "M-21-17a4 4 0 0 1 4-4H0V-13a4.2 4.2 0 1 1 0 5V0H-8a4.2 4.2 0 1 0-
 
 const bar_width = cell_width - 24.0
 
-pub view Room(room: RoomScene, layout: Layout) {
+pub view Room(room: RoomScene, terms: Terms, layout: Layout) {
   live box = layout.box(:room(room.id))
 
   <g
@@ -25,7 +25,7 @@ pub view Room(room: RoomScene, layout: Layout) {
     if room.status == :closed {
       <text class="remark" x={table.x} y={table.y + 2.0}>"merged"</text>
     } else {
-      <text class="caption" x={cell_width - 12.0} y="21">{caption(room)}</text>
+      <text class="caption" x={cell_width - 12.0} y="21">{caption(terms, room)}</text>
       <Puzzle room={room}/>
       if room.assistant is some(assistant) {
         <g class="assistant" transform="translate({table.x} {table.y})">
@@ -38,7 +38,7 @@ pub view Room(room: RoomScene, layout: Layout) {
         class="bar"
         x="12"
         y="88"
-        width={bar_width * F64(room.progress) / F64(whole_exercise)}
+        width={bar_width * F64(room.progress) / F64(terms.whole_exercise())}
         height="4"
         rx="2"
       />
@@ -46,10 +46,10 @@ pub view Room(room: RoomScene, layout: Layout) {
   </g>
 }
 
-fn caption(room: RoomScene) -> Text {
+fn caption(terms: Terms, room: RoomScene) -> Text {
   match room.status {
     :broken if room.missing.size > 1 => "{room.missing.size} parts short"
-    :working => words.percent(room.progress)
+    :working => words.percent(terms, room.progress)
     else => words.room_state(room)
   }
 }

@@ -2,7 +2,6 @@
 import ../rules/lecture { Lecture, Standing }
 import ../rules/review { StrandedGroup }
 import ../rules/scene { Tally }
-import ../rules/script { lecture_ends }
 import ../session
 import ../words
 import ./register { Register }
@@ -17,7 +16,7 @@ pub view Debrief() {
       <h2 tabindex="-1" autofocus class="is-{worst(@tally).name}">
         {verdict(@tally.of(:stranded))}
       </h2>
-      <p class="timing">{timing(@tally)}</p>
+      <p class="timing">{timing(@tally, @lecture.script.terms.lecture_seconds)}</p>
       <Comparison tally={@tally}/>
       <Effort effort={review.effort(@lecture)}/>
       if @tally.of(:stranded) > 0 {
@@ -52,7 +51,7 @@ fn worst(tally: Tally) -> Standing {
     else :finished
 }
 
-fn timing(tally: Tally) -> Text {
+fn timing(tally: Tally, lecture_ends: Int) -> Text {
   figures = "Of the class, {tally.of(:finished)} finished, "
     + "{tally.of(:catching_up).with_noun("is", "are")} catching up, "
     + "{tally.of(:working)} had to stop early, and {tally.of(:offline)} dropped out."

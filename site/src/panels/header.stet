@@ -1,7 +1,6 @@
 // The bar along the top, with the clock and its controls.
 import icons { Icon }
 import ../replay
-import ../rules/script { lecture_ends }
 import ../session { Speed }
 import ../words
 
@@ -10,7 +9,7 @@ pub view Header() {
     <h1><Icon name={icons.puzzle}/><span>"Breakout Rooms " <em>"Falling Apart"</em></span></h1>
     <p class="clock" role="timer">
       <strong>{words.clock(replay.scene.now)}</strong>
-      <span>" of {words.clock(lecture_ends)}"</span>
+      <span>" of {words.clock(replay.scene.terms.lecture_seconds)}"</span>
     </p>
     if session.phase == :running { <ClockControls/> }
     if session.phase == :debrief { <ReplayControls/> }

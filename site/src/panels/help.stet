@@ -1,7 +1,6 @@
 import widgets/dialog
 import widgets/shortcuts
 import ../commands { commands }
-import ../rules/roster { seats_per_room }
 import ../rules/staff { visit_seconds }
 import ../session
 
@@ -15,7 +14,7 @@ pub view Help() {
       <strong>"A red room can't finish."</strong>
       " It has lost its last holder of a part. Moving in a spare costs the room they leave a tenth "
       "of its progress, unless that room has finished. Merged rooms go on from where the slower one "
-      "had got. A room seats {seats_per_room}."
+      "had got. A room seats {session.scene.terms.seats}."
     </p>
     <p class="is-stuck">
       <strong>"An amber room is stuck."</strong>

@@ -2,9 +2,10 @@
 import widgets/dialog
 import widgets/menus
 import ../rules/repairs { Repair }
-import ../rules/roster { Place, RoomId, StudentId, seats_per_room }
+import ../rules/roster { Place, RoomId, StudentId }
 import ../rules/scene { RoomScene, Scene, StudentScene }
 import ../rules/staff { assistant_names }
+import ../rules/terms { Terms }
 import ../session
 import ../words
 
@@ -24,7 +25,9 @@ pub view Inspector(place: Place, scene: Scene) {
       <button class="ghost" on.click={session.inspect(none)}>"Close"</button>
     </header>
     if place is :room(room) {
-      <p class="summary is-{scene.rooms[room].status.name}">{summary(scene.rooms[room])}</p>
+      <p class="summary is-{scene.rooms[room].status.name}">
+        {summary(scene.terms, scene.rooms[room])}
+      </p>
     } else {
       <p class="summary">"Returning students wait here if their group's room is full."</p>
     }
@@ -42,9 +45,8 @@ pub view Inspector(place: Place, scene: Scene) {
   </dialog.Dialog>
 }
 
-fn summary(room: RoomScene) -> Text {
-  figures =
-    "{words.percent(room.progress)} done, with {room.members.size} of {seats_per_room} seats taken."
+fn summary(terms: Terms, room: RoomScene) -> Text {
+  figures = "{words.percent(terms, room.progress)} done, with {room.members.size} of {terms.seats} seats taken."
   match room.status {
     :working => "Working. {figures}"
     :stuck => "Stuck, and working slowly. {figures}"

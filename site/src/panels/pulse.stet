@@ -1,7 +1,7 @@
 // How the whole class is doing: five figures, and a chart of them since the rooms opened.
 import ../rules/lecture { Standing }
 import ../rules/scene { Scene, Tally }
-import ../rules/script { class_size, lecture_ends }
+import ../rules/script { class_size }
 
 // `history` has a tally for each tick, and `scene` is the moment that's being looked at.
 pub view Pulse(scene: Scene, history: List<Tally>) {
@@ -16,7 +16,7 @@ pub view Pulse(scene: Scene, history: List<Tally>) {
     </dl>
     <svg
       class="chart"
-      viewBox="0 0 {lecture_ends} {class_size}"
+      viewBox="0 0 {scene.terms.lecture_seconds} {class_size}"
       preserveAspectRatio="none"
       role="img"
       aria-label="Those five figures over the fifteen minutes"

@@ -33,13 +33,18 @@ fn Audit.is_open(self, repair: Repair) -> Bool {
   not @it.declined.has(repair) and plans.can_join(@now(), @plan, repair)
 }
 
+// Prices are in work, and this is so many thousandths of the exercise.
+fn Audit.share(self, thousandths: Int) -> Int {
+  @now().terms.exercise_seconds * 20 * thousandths / 1000
+}
+
 fn Audit.price(self, repair: Repair) -> Int {
-  discount = if @it.shown.any(shown => shown.repair == repair) { 200 } else { 0 }
+  discount = if @it.shown.any(shown => shown.repair == repair) { @share(20) } else { 0 }
   match repair {
     :move(id, _) => @move_price(id) - discount
     :merge(from, into) => {
       lead = (@now().rooms[from].progress - @now().rooms[into].progress).abs()
-      price = lead + 150 * @after.headcount(from) - discount
+      price = lead + @share(15) * @after.headcount(from) - discount
       mends_both = [from, into].all(room => @it.lecture.status(room) == :broken)
       if mends_both { price / 2 } else { price }
     }
@@ -47,15 +52,15 @@ fn Audit.price(self, repair: Repair) -> Int {
 }
 
 fn Audit.move_price(self, id: StudentId) -> Int {
-  room = @now().students[id].room() else return -150
-  if @now().is_finished(room) { return 150 }
+  room = @now().students[id].room() else return -@share(15)
+  if @now().is_finished(room) { return @share(15) }
   talkers = @after.students_at(:room(room)).filter(other => {
     @after.students[other].part == @after.students[id].part
       and not @it.lecture.people[other].is_silent
   })
 
   is_awkward = not talkers.has(id) or talkers.size == 1
-  @now().rooms[room].progress / 10 + 150 + if is_awkward { 500 } else { 0 }
+  @now().rooms[room].progress / 10 + @share(15) + if is_awkward { @share(50) } else { 0 }
 }
 
 fn Audit.holders(self, part: Part) -> List<StudentId> {
@@ -78,7 +83,12 @@ fn Audit.fillers(self, room: RoomId, part: Part) -> List<StudentId> {
 // Every set of moves that brings in each missing part, and every merger that does.
 fn Audit.ways_to_mend(self, room: RoomId) -> List<List<Repair>> {
   missing = @now().missing_parts(room)
-  var ways: List<List<Repair>> = if @now().headcount(room) + missing.size <= 7 { [[]] } else { [] }
+  var ways: List<List<Repair>> = if @now().headcount(room) + missing.size <= @now().terms.seats {
+    [[]]
+  } else {
+    []
+  }
+
   for part in missing {
     moves = @fillers(room, part).map(id => Repair.move(id, room))
     ways = ways.flat_map(way => moves.map(move => way + [move]))
@@ -123,7 +133,7 @@ fn Audit.finished_seat(self, id: StudentId) -> Repair? {
 
 fn Audit.ways_to_make_space(self, room: RoomId) -> List<List<Repair>> {
   (missing, size) = (@now().missing_parts(room), @now().headcount(room))
-  if size + missing.size <= 7 or @after.headcount(room) < size { return [] }
+  if size + missing.size <= @now().terms.seats or @after.headcount(room) < size { return [] }
   if not missing.all(part => @holders(part).any(id => @could_be_spared(id))) { return [] }
   @now().students_at(:room(room)).filter_map(id => @best_seat(id)).map(move => [move])
 }

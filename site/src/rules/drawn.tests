@@ -7,19 +7,32 @@ import ./parts { Part }
 import ./planner { Proposal }
 import ./repairs { Repair }
 import ./script { Cue, Happening, Pace, Script }
+import ./terms { Terms }
 
-// Rooms run from empty to overfull, and the quickest finishes at 1:40. Cues come in bursts, so that
-// several often fall in one tick.
+fn draw_terms(edit rng: Rng) -> Terms {
+  minutes = rng.between(5, 30)
+  Terms {
+    seats: rng.between(4, 10),
+    assistants: rng.between(0, 6),
+    lecture_seconds: minutes * 60,
+    exercise_seconds: rng.between(12, minutes * 6) * 10,
+  }
+}
+
+// Rooms run from empty to overfull, and the quickest has five times the typical pace. Cues come in
+// bursts, so that several often fall in one tick.
 pub fn draw_script(edit rng: Rng) -> Script {
+  terms = draw_terms(edit rng)
   var groups = List<List<Part>>(), paces = List<Pace>(), cues = List<Cue>()
   for _ in 0..rng.between(2, 7) {
-    groups.push(draw_group(edit rng))
+    groups.push(draw_group(edit rng, terms))
     paces.push([10, 20, 50, 100][rng.below(4)])
   }
 
   class_size = groups.sum(group => group.size)
   for _ in 0..class_size * rng.between(1, 4) {
-    (at, student) = (rng.between(1, 30) * 20 - rng.below(2), rng.below(class_size))
+    (at, student) =
+      (rng.between(1, terms.lecture_seconds / 30) * 20 - rng.below(2), rng.below(class_size))
     (start, end) = mishaps[rng.below(mishaps.size)]
     cues.push(Cue { at, student, happening: start })
     if rng.chance(0.8) {
@@ -27,14 +40,14 @@ pub fn draw_script(edit rng: Rng) -> Script {
     }
   }
 
-  Script { groups, paces, cues: cues.sorted_by(cue => cue.at) }
+  Script { terms, groups, paces, cues: cues.sorted_by(cue => cue.at) }
 }
 
 const mishaps: List<(Happening, Happening)> = [
   (:drops, :returns), (:drops, :returns), (:falls_silent, :speaks_up), (:raises_hand, :lowers_hand),
 ]
 
-fn draw_group(edit rng: Rng) -> List<Part> {
+fn draw_group(edit rng: Rng, terms: Terms) -> List<Part> {
   var group = List<Part>()
   for part in Part.all {
     if rng.chance(0.9) { group.push(part) }
@@ -42,7 +55,7 @@ fn draw_group(edit rng: Rng) -> List<Part> {
 
   // A room's spares tend to hold the same part, which is what leaves it both full and broken.
   favorite = Part.all[rng.below(4)]
-  for _ in 0..rng.below(6) {
+  for _ in 0..rng.below(terms.seats - 4 + 3) {
     group.push(if rng.chance(0.6) { favorite } else { Part.all[rng.below(4)] })
   }
 

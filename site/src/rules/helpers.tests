@@ -4,10 +4,13 @@ import ./roster { Roster }
 import ./scene { Scene }
 import ./script { Cue, Happening, Script }
 import ./staff { Staff }
+import ./terms { standard_terms }
 
 // Builds a class from a word for each room, with a letter for each student, as in "MTLW MTL".
 // Students are numbered from 0 in the order of the letters.
-pub fn class_of(rooms: Str) -> Roster { Roster(rooms.words().list().map(word => parts_of(word))) }
+pub fn class_of(rooms: Str) -> Roster {
+  Roster(standard_terms, rooms.words().list().map(word => parts_of(word)))
+}
 
 fn parts_of(word: Str) -> List<Part> {
   word.bytes.map(letter => {
@@ -20,6 +23,7 @@ fn parts_of(word: Str) -> List<Part> {
 pub fn lecture_of(rooms: Str, cues: [(Int, Size, Happening)]) -> Lecture {
   groups = rooms.words().list().map(word => parts_of(word))
   Lecture(Script {
+    terms: standard_terms,
     groups,
     paces: groups.map(_ => 20),
     cues: cues.map(((at, student, happening)) => Cue { at, student, happening }),
@@ -32,6 +36,6 @@ pub fn run_until(edit lecture: Lecture, time: Int) {
 
 // How many are stranded, working, catching up, finished and dropped out.
 pub fn figures(lecture: Lecture) -> List<Int> {
-  scene = Scene(lecture, Staff())
+  scene = Scene(lecture, Staff(0))
   Standing.all.map(standing => scene.tally.of(standing))
 }

@@ -2,8 +2,9 @@
 import ./attendance { after_cue, after_cues, is_online }
 import ./parts { Part }
 import ./repairs { Repair }
-import ./roster { Place, RoomId, Roster, StudentId, Work, whole_exercise }
-import ./script { Cue, Script, lecture_ends }
+import ./roster { Place, RoomId, Roster, StudentId }
+import ./script { Cue, Script }
+import ./terms { Work }
 
 pub const tick_seconds = 5
 
@@ -59,6 +60,7 @@ pub type Lecture {
 }
   claim @people.size == @roster.students.size and @troubles.size == @roster.rooms.size
   claim @next_cue <= @script.cues.size
+  claim @roster.terms == @script.terms
 
 // Just the cues that are due have been played, and just the students that they leave online are
 // connected. This is false partway through a tick, so it's a Rehearsal that claims it.
@@ -100,7 +102,7 @@ pub fn Lecture.new(take script: Script) -> Lecture {
   claim result.follows_script() and result.has_taken_stock()
   claim every person in result.people { not person.has_finished }
 
-  roster = Roster(script.groups)
+  roster = Roster(script.terms, script.groups)
   people = roster.students.map(_ => Person {})
   troubles = roster.rooms.map(_ => Trouble {})
   var lecture = Lecture { script, roster, people, troubles }
@@ -108,7 +110,7 @@ pub fn Lecture.new(take script: Script) -> Lecture {
   lecture
 }
 
-pub fn Lecture.is_over(self) -> Bool { @now >= lecture_ends }
+pub fn Lecture.is_over(self) -> Bool { @now >= @script.terms.lecture_seconds }
 
 pub fn Lecture.rooms(self) -> List<RoomId> {
   claim result == range_list(0, @roster.rooms.size)
@@ -214,17 +216,17 @@ fn Lecture.useful_seconds(self, room: RoomId) -> Int {
 
 // How many more students would finish within this time, if every room kept its present pace.
 pub fn Lecture.about_to_finish(self, seconds: Int) -> Int {
-  ticks = min(seconds, lecture_ends - @now) / tick_seconds
+  ticks = min(seconds, @script.terms.lecture_seconds - @now) / tick_seconds
   @rooms().sum(room => {
     progress = @roster.rooms[room].progress + ticks * @script.paces[room] * @useful_seconds(room)
-    if progress < whole_exercise { return 0 }
+    if progress < @script.terms.whole_exercise() { return 0 }
     @members(room).count(id => @standing(id) == :working)
   })
 }
 
 // The five seconds pass with the rooms as they stand, and then whatever is due happens.
 pub fn Lecture.tick(edit self) {
-  claim @now == old @now + if old @now < lecture_ends { tick_seconds } else { 0 }
+  claim @now == old @now + if old @now < @script.terms.lecture_seconds { tick_seconds } else { 0 }
   claim @keeps_credit(old self) and @earns_credit(old self)
   claim @roster.only_advances(old @roster)
   claim @script == old @script and @next_cue >= old @next_cue
@@ -272,7 +274,7 @@ fn Lecture.work(edit self, room: RoomId) {
 }
 
 fn Lecture.play(edit self, cue: Cue) {
-  claim @roster.students == after_cue(old @roster.students, cue)
+  claim @roster.students == after_cue(old @roster.students, @roster.terms.seats, cue)
   claim every id, person in old @people { @people[id].has_finished == person.has_finished }
 
   id = cue.student

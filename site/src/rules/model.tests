@@ -26,7 +26,7 @@ fn model_of(script: Script) -> Model {
   for room, parts in script.groups {
     model.groups.push(Group {})
     for seat, part in parts {
-      model.pupils.push(Pupil { part, room: if seat < 7 { room } else { none } })
+      model.pupils.push(Pupil { part, room: if seat < script.terms.seats { room } else { none } })
     }
   }
 
@@ -45,14 +45,17 @@ fn Pupil.calm_down(edit self) { (@is_silent, @has_hand_up) = (false, false) }
 
 fn Model.present(self, room: Size) -> List<Pupil> { @pupils.filter(pupil => pupil.is_in(room)) }
 
+// At the typical pace of 20, this takes just the exercise's time.
+fn Model.whole(self) -> Int { @script.terms.exercise_seconds * 20 }
+
 fn Model.is_at_work(self, room: Size) -> Bool {
-  @groups[room].is_open and @groups[room].done < 10_000
+  @groups[room].is_open and @groups[room].done < @whole()
 }
 
 fn Model.status(self, room: Size) -> Status {
   present = @present(room)
   if not @groups[room].is_open { return :closed }
-  if @groups[room].done == 10_000 { return :finished }
+  if @groups[room].done == @whole() { return :finished }
   if present.is_empty() { return :empty }
   if Set.of(present.map(pupil => pupil.part)).size < 4 { return :broken }
   if @fifths(room) < 5 { :stuck } else { :working }
@@ -81,9 +84,9 @@ fn Model.tick(edit self) {
 
   for room in 0..@groups.size {
     if @status(room) is not :working | :stuck { continue }
-    @groups[room].done = min(@groups[room].done + @script.paces[room] * @fifths(room), 10_000)
+    @groups[room].done = min(@groups[room].done + @script.paces[room] * @fifths(room), @whole())
     @groups[room].seconds_lost += 5 - @fifths(room)
-    if @groups[room].done == 10_000 { @credit_finishers(room) }
+    if @groups[room].done == @whole() { @credit_finishers(room) }
   }
 
   for cue in @script.cues.filter(cue => @now - 5 < cue.at <= @now) { @play(cue) }
@@ -101,7 +104,7 @@ fn Model.credit_finishers(edit self, room: Size) {
 fn Model.play(edit self, cue: Cue) {
   var pupil = @pupils[cue.student]
   is_at_work = pupil.is_online and pupil.room is some(room) and @is_at_work(room)
-  has_seat = pupil.room is some(room) and @present(room).size < 7
+  has_seat = pupil.room is some(room) and @present(room).size < @script.terms.seats
   match cue.happening {
     :drops => {
       pupil.is_online = false
@@ -125,7 +128,7 @@ fn Model.repair(edit self, repair: Repair) -> Bool {
     :move(id, to) => {
       pupil = copy (@pupils.get(id) else return false)
       if not pupil.is_online or pupil.room == to { return false }
-      if not @groups[to].is_open or @present(to).size == 7 { return false }
+      if not @groups[to].is_open or @present(to).size == @script.terms.seats { return false }
       if @status(to) == :finished and pupil.room is not none { return false }
       if pupil.room is some(from) and @is_at_work(from) {
         if @present(from).count(other => other.part == pupil.part) == 1 { return false }
@@ -136,7 +139,7 @@ fn Model.repair(edit self, repair: Repair) -> Bool {
     }
     :merge(from, into) => {
       if from == into or not @is_at_work(from) or not @is_at_work(into) { return false }
-      if @present(from).size + @present(into).size > 7 { return false }
+      if @present(from).size + @present(into).size > @script.terms.seats { return false }
       @groups[into].done = min(@groups[into].done, @groups[from].done)
       @groups[from].is_open = false
       for edit pupil in @pupils {
@@ -190,7 +193,8 @@ test "a lecture agrees with the plain model, whatever the instructor does" (seed
   script = draw_script(edit rng)
   var lecture = Lecture(script), model = model_of(script)
   diligence = rng.float()
-  for _ in 0..180 {
+  while model.now < script.terms.lecture_seconds {
+    expect not lecture.is_over()
     lecture.tick()
     model.tick()
     model.note_troubles()
@@ -208,4 +212,6 @@ test "a lecture agrees with the plain model, whatever the instructor does" (seed
     model.note_troubles()
     expect_same(lecture, model)
   }
+
+  expect lecture.is_over()
 }

@@ -5,11 +5,12 @@ import ./parts { Part }
 import ./plans { can_join, is_sound }
 import ./remedies { can_be_mended, can_be_seated }
 import ./repairs { Repair, is_allowed, takes_only_holder, work_lost }
-import ./roster { RoomId, Roster, StudentId, seats_per_room }
+import ./roster { RoomId, Roster, StudentId }
 
 part proofs/planner
 
-// Repairs are compared by the work that they lose, and these are added in the same units.
+// Repairs are compared by the work that they lose, and these are added to that. They're in
+// hundredths of a percent of the exercise, so they weigh the same however long it is.
 const price_of_uprooting = 150
 const price_of_silence = 500
 
@@ -34,6 +35,7 @@ type Draft {
   roster: Roster,
   proposals: List<Proposal> = [],
 }
+  claim @roster.terms == @lecture.roster.terms
   claim @roster.students.size == @lecture.roster.students.size
   claim @roster.rooms.size == @lecture.roster.rooms.size
   claim if @proposals.is_empty() { identical(@roster, @lecture.roster) }
@@ -201,7 +203,8 @@ fn Draft.price(self, repair: Repair) -> Int {
   }
 
   discount = if @shown.any(it => it.repair == repair) { loyalty_discount } else { 0 }
-  work_lost(@lecture.roster, repair) + upheaval - discount
+  work_lost(@lecture.roster, repair)
+    + (upheaval - discount) * @roster.terms.whole_exercise() / 10_000
 }
 
 // Whether this student is silent, or would leave their part to others who all are.
@@ -257,7 +260,7 @@ fn Draft.needs_seat(self, id: StudentId) -> Bool {
 }
 
 fn Draft.lacks_seats(self, room: RoomId) -> Bool {
-  @lecture.roster.headcount(room) + @roster.missing_parts(room).size > seats_per_room
+  @lecture.roster.headcount(room) + @roster.missing_parts(room).size > @roster.terms.seats
 }
 
 fn Draft.spares(self, part: Part) -> List<StudentId> {

@@ -1,7 +1,7 @@
 // When several repairs can be on offer together. The instructor may approve any of them, in any
 // order, so none may count on a seat or a holder that another would provide or take.
 import ./repairs { Repair, is_allowed }
-import ./roster { RoomId, Roster, StudentId, seats_per_room }
+import ./roster { RoomId, Roster, StudentId }
 
 // Every repair is allowed, no two clash, each room has seats for all who may come, and each student
 // who may leave has a stand-in who stays.
@@ -22,7 +22,7 @@ spec fn has_no_clash(plan: [Repair]) -> Bool {
 
 spec fn has_seats(roster: Roster, plan: [Repair]) -> Bool {
   every room: RoomId {
-    roster.headcount(room) + plan.count(repair => repair.moves_into(room)) <= seats_per_room
+    roster.headcount(room) + plan.count(repair => repair.moves_into(room)) <= roster.terms.seats
   }
 }
 
@@ -99,7 +99,7 @@ pub fn can_join(roster: Roster, plan: [Repair], repair: Repair) -> Bool {
   if not is_allowed(roster, repair) or plan.any(other => clash(other, repair)) { return false }
   :move(id, to) = repair else return true
   arrivals = plan.count(other => other.moves_into(to))
-  roster.headcount(to) + arrivals < seats_per_room and leaves_holder(roster, plan, id)
+  roster.headcount(to) + arrivals < roster.terms.seats and leaves_holder(roster, plan, id)
 }
 
 // Nobody is moved twice, and a room that's merging takes in nobody else.

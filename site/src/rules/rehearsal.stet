@@ -5,7 +5,7 @@ import ./lecture { Lecture, tick_seconds }
 import ./planner { Proposal }
 import ./remedies { is_same_offer }
 import ./repairs { Repair, is_allowed, takes_only_holder }
-import ./roster { RoomId, StudentId, place_after, seats_per_room }
+import ./roster { RoomId, StudentId, place_after }
 import ./scene { Scene }
 import ./script { Script }
 import ./staff { Staff }
@@ -17,7 +17,7 @@ data Declined { repair: Repair, until: Int }
 
 pub type Rehearsal {
   pub readonly lecture: Lecture,
-  pub readonly staff: Staff = Staff(),
+  pub readonly staff: Staff,
   pub readonly proposals: List<Proposal> = [],
   declined: List<Declined> = [],
   is_called_back: Bool = false,
@@ -32,7 +32,7 @@ pub type Rehearsal {
     every room in 0..@lecture.roster.rooms.size {
       if student.place == :lobby
           and @lecture.roster.is_finished(room)
-          and @lecture.roster.headcount(room) < seats_per_room {
+          and @lecture.roster.headcount(room) < @lecture.roster.terms.seats {
         not @proposals.is_empty() or any it in @declined { it.repair == :move(id, room) }
       }
     }
@@ -45,13 +45,15 @@ pub type Rehearsal {
   // Whatever the instructor does, students drop out and come back just when the script says.
   claim @lecture.follows_script()
   claim @lecture.has_taken_stock()
+  claim @staff.visits.size == @lecture.script.terms.assistants
 
 pub fn Rehearsal.new(take script: Script) -> Rehearsal {
   claim not result.is_called_back
 
   lecture = Lecture(script)
   proposals = advice(lecture, [], [])
-  Rehearsal { lecture, proposals }
+  staff = Staff(lecture.script.terms.assistants)
+  Rehearsal { lecture, staff, proposals }
 }
 
 pub fn Rehearsal.is_over(self) -> Bool { @is_called_back or @lecture.is_over() }

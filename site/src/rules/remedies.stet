@@ -1,7 +1,7 @@
 // When there's something for the console to propose, and what it mustn't propose again, written
 // apart from the search for it. This is only used in claims.
 import ./repairs { Repair, is_allowed }
-import ./roster { RoomId, Roster, StudentId, seats_per_room }
+import ./roster { RoomId, Roster, StudentId }
 
 pub spec fn can_be_mended(roster: Roster, declined: [Repair], room: RoomId) -> Bool {
   can_be_filled(roster, declined, room)
@@ -10,7 +10,7 @@ pub spec fn can_be_mended(roster: Roster, declined: [Repair], room: RoomId) -> B
 
 // There's a seat for each part that the room lacks, and a holder of it who may come from anywhere.
 spec fn can_be_filled(roster: Roster, declined: [Repair], room: RoomId) -> Bool {
-  roster.headcount(room) + roster.missing_parts(room).size <= seats_per_room
+  roster.headcount(room) + roster.missing_parts(room).size <= roster.terms.seats
     and every part in roster.missing_parts(room) {
       any id, student in roster.students {
         student.part == part

@@ -1,6 +1,7 @@
 // The two ways to repair a room, when each is allowed, and what each costs.
 import ./parts { Part }
-import ./roster { RoomId, Roster, StudentId, Work, seats_per_room }
+import ./roster { RoomId, Roster, StudentId }
+import ./terms { Work }
 
 pub type Repair =
   | move(student: StudentId, to: RoomId)
@@ -41,7 +42,7 @@ pub fn is_allowed(roster: Roster, repair: Repair) -> Bool {
     :merge(from, into) => from != into
       and roster.is_working(from)
       and roster.is_working(into)
-      and roster.headcount(from) + roster.headcount(into) <= seats_per_room
+      and roster.headcount(from) + roster.headcount(into) <= roster.terms.seats
   }
 
   refusal(roster, repair) is none
@@ -74,7 +75,7 @@ fn merge_refusal(roster: Roster, from: RoomId, into: RoomId) -> Refusal? {
 
 fn seat_refusal(roster: Roster, room: RoomId, newcomers: Size) -> Refusal? {
   if not roster.exists(room) { return :closed }
-  if roster.headcount(room) + newcomers > seats_per_room { return :full }
+  if roster.headcount(room) + newcomers > roster.terms.seats { return :full }
   none
 }
 

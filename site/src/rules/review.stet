@@ -110,7 +110,7 @@ pub fn effort(lecture: Lecture) -> Effort {
 pub fn left_alone(script: Script, until: Int) -> Tally {
   var lecture = Lecture(script)
   while lecture.now < until and not lecture.is_over() { lecture.tick() }
-  Scene(lecture, Staff()).tally
+  Scene(lecture, Staff(0)).tally
 }
 
 // The same, if every proposal had been approved and every assistant sent without delay.

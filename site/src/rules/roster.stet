@@ -2,13 +2,7 @@
 // here hold whatever the simulation or the instructor does.
 import ./parts { Part }
 import ./repairs { Repair }
-
-pub const seats_per_room = 7
-
-// Work is counted in hundredths of a percent of the exercise.
-pub const whole_exercise = 10_000
-
-pub type Work = Int where 0 <= it <= whole_exercise
+import ./terms { Terms, Work }
 
 // Students and rooms are known by their positions in the roster's lists.
 pub type StudentId = Size
@@ -21,7 +15,12 @@ pub type Place = lobby | room(RoomId) | offline(group: RoomId?)
 pub data Student { part: Part, place: Place }
 pub data Room { progress: Work = 0, is_closed: Bool = false }
 
-pub type Roster { pub readonly students: List<Student>, pub readonly rooms: List<Room> }
+pub type Roster {
+  pub readonly terms: Terms,
+  pub readonly students: List<Student>,
+  pub readonly rooms: List<Room>,
+}
+  claim every room in @rooms { room.progress <= @terms.whole_exercise() }
   // Nobody is in a room that doesn't exist, or that has closed.
   claim every student in @students {
     if student.place is :room(room) { room < @rooms.size and not @rooms[room].is_closed }
@@ -31,7 +30,7 @@ pub type Roster { pub readonly students: List<Student>, pub readonly rooms: List
     if student.place is :offline(some(room)) { room < @rooms.size and not @rooms[room].is_closed }
   }
   // No room has more people than seats.
-  claim every room: RoomId { count_in(@students, room) <= seats_per_room }
+  claim every room: RoomId { count_in(@students, room) <= @terms.seats }
 
 fn count_in(students: [Student], room: RoomId) -> Size {
   students.count(student => student.place == :room(room))
@@ -44,8 +43,8 @@ pub fn Student.room(self) -> RoomId? {
 }
 
 // Opens a room for each group. Anyone for whom there's no seat starts in the lobby.
-pub fn Roster.new(groups: [List<Part>]) -> Roster {
-  var roster = Roster { students: [], rooms: groups.map(_ => Room {}) }
+pub fn Roster.new(terms: Terms, groups: [List<Part>]) -> Roster {
+  var roster = Roster { terms, students: [], rooms: groups.map(_ => Room {}) }
   for room, group in groups {
     for part in group { roster.enroll(part, room) }
   }
@@ -62,18 +61,18 @@ pub fn Roster.exists(self, room: RoomId) -> Bool {
 }
 
 pub fn Roster.is_finished(self, room: RoomId) -> Bool {
-  @exists(room) and @rooms[room].progress == whole_exercise
+  @exists(room) and @rooms[room].progress == @terms.whole_exercise()
 }
 
 // A room needs every part for as long as it's working, and none once it has finished or closed.
 pub fn Roster.is_working(self, room: RoomId) -> Bool {
-  @exists(room) and @rooms[room].progress < whole_exercise
+  @exists(room) and @rooms[room].progress < @terms.whole_exercise()
 }
 
 pub fn Roster.headcount(self, room: RoomId) -> Size { count_in(@students, room) }
 
 pub fn Roster.has_space(self, room: RoomId) -> Bool {
-  @exists(room) and @headcount(room) < seats_per_room
+  @exists(room) and @headcount(room) < @terms.seats
 }
 
 pub fn Roster.has_holder(self, room: RoomId, part: Part) -> Bool {
@@ -121,7 +120,7 @@ pub fn Roster.reconnect(edit self, id: StudentId) {
   require id < @students.size
   claim @students[id].place == match old @students[id].place {
     :offline(some(room))
-      if old @students.count(other => other.place == :room(room)) < seats_per_room => :room(room)
+      if old @students.count(other => other.place == :room(room)) < @terms.seats => :room(room)
     :offline(_) => :lobby
     else => old @students[id].place
   }
@@ -136,7 +135,8 @@ pub fn Roster.reconnect(edit self, id: StudentId) {
 }
 
 spec fn only_moves(id: StudentId, before: Roster, after: Roster) -> Bool {
-  after.rooms == before.rooms
+  after.terms == before.terms
+    and after.rooms == before.rooms
     and after.students.size == before.students.size
     and every other, student in before.students {
       after.students[other].part == student.part
@@ -151,13 +151,13 @@ pub fn Roster.work(edit self, room: RoomId, amount: Work) {
   claim @only_advances(old self)
 
   if @is_working(room) and @missing_parts(room).is_empty() {
-    @rooms[room].progress = min(@rooms[room].progress + amount, whole_exercise)
+    @rooms[room].progress = min(@rooms[room].progress + amount, @terms.whole_exercise())
   }
 }
 
 // No room has opened, closed or been set back, and none that lacked a part has got any further.
 pub spec fn Roster.only_advances(self, before: Roster) -> Bool {
-  @rooms.size == before.rooms.size and every room, was in before.rooms {
+  @terms == before.terms and @rooms.size == before.rooms.size and every room, was in before.rooms {
     @rooms[room].is_closed == was.is_closed
       and @rooms[room].progress >= was.progress
       and (@rooms[room] == was or every part: Part { before.has_holder(room, part) })
@@ -168,6 +168,7 @@ pub spec fn Roster.only_advances(self, before: Roster) -> Bool {
 pub fn Roster.repair(edit self, repair: Repair) -> Bool {
   claim result == repairs.is_allowed(old self, repair)
   claim if not result { identical(self, old self) }
+  claim @terms == old @terms
   claim @students.size == old @students.size and @rooms.size == old @rooms.size
   claim if result {
     every id, student in old @students {
@@ -219,9 +220,10 @@ pub spec fn Roster.has_paid_for(self, repair: Repair, before: Roster) -> Bool {
   every room, was in before.rooms {
     @rooms[room] == match repair {
       :move(id, _)
-        if before.students[id].place == :room(room) and was.progress < whole_exercise => Room {
-          progress: was.progress - was.progress / 10,
-        }
+        if before.students[id].place == :room(room)
+          and was.progress < @terms.whole_exercise() => Room {
+            progress: was.progress - was.progress / 10,
+          }
       :merge(from, _) if room == from => Room { ..was, is_closed: true }
       :merge(from, into) if room == into => Room {
         progress: min(was.progress, before.rooms[from].progress),

@@ -2,8 +2,9 @@
 // one, and the debrief replays the ones that were kept.
 import ./lecture { Lecture, Standing, Status }
 import ./parts { Part }
-import ./roster { Place, RoomId, Student, StudentId, Work }
+import ./roster { Place, RoomId, Student, StudentId }
 import ./staff { Staff }
+import ./terms { Terms, Work }
 
 pub data StudentScene {
   key id: StudentId,
@@ -29,6 +30,7 @@ pub type Tally { pub readonly at: Int, counts: List<Int> }
   claim @counts.size == Standing.all.size
 
 pub type Scene {
+  pub readonly terms: Terms,
   pub readonly now: Int,
   pub readonly students: List<StudentScene>,
   pub readonly rooms: List<RoomScene>,
@@ -76,7 +78,13 @@ pub fn Scene.new(lecture: Lecture, staff: Staff) -> Scene {
   students = List.filled_by(lecture.people.size, id => student_scene(lecture, id))
   rooms = lecture.rooms().map(room => room_scene(lecture, staff, room))
   counts = Standing.all.map(standing => students.count(student => student.standing == standing))
-  Scene { now: lecture.now, students, rooms, tally: Tally { at: lecture.now, counts } }
+  Scene {
+    terms: lecture.roster.terms,
+    now: lecture.now,
+    students,
+    rooms,
+    tally: Tally { at: lecture.now, counts },
+  }
 }
 
 fn student_scene(lecture: Lecture, id: StudentId) -> StudentScene {

@@ -3,21 +3,21 @@
 import random { Rng }
 import ./parts { Part }
 import ./roster { StudentId }
+import ./terms { Terms, standard_terms, typical_pace }
 
 pub const room_count = 40
 pub const class_size = 200
 
-// All times are in seconds since the rooms opened.
-pub const lecture_ends = 15 * 60
-
 pub type Happening = drops | returns | falls_silent | speaks_up | raises_hand | lowers_hand
+
+// All times are in seconds since the rooms opened.
 pub data Cue { at: Int, student: StudentId, happening: Happening }
 
 // The work that a room does in a second when nothing holds it up.
 pub type Pace = Int where 1 <= it <= 100
 
 // The cues are in order of time, so none can hold up one that's due.
-pub data Script { groups: List<List<Part>>, paces: List<Pace>, cues: List<Cue> }
+pub data Script { terms: Terms, groups: List<List<Part>>, paces: List<Pace>, cues: List<Cue> }
   where paces.size == groups.size and cues.is_sorted_by(cue => cue.at)
 
 pub table Scenario | title: Str            | summary: Str {
@@ -31,8 +31,9 @@ pub fn write(scenario: Scenario, seed: Int) -> Script {
   var rng = random.new(seed)
   cues = match scenario {
     :walk_through => return Script {
+      terms: standard_terms,
       groups: groups(),
-      paces: List.filled(room_count, 20),
+      paces: List.filled(room_count, typical_pace),
       cues: tour(),
     }
     :ordinary => dropouts(edit rng, 0.22) + distractions(edit rng, 0.16)
@@ -42,7 +43,7 @@ pub fn write(scenario: Scenario, seed: Int) -> Script {
 
   var paces = List<Pace>()
   for _ in 0..room_count { paces.push(rng.between(17, 24)) }
-  Script { groups: groups(), paces, cues: cues.sorted_by(cue => cue.at) }
+  Script { terms: standard_terms, groups: groups(), paces, cues: cues.sorted_by(cue => cue.at) }
 }
 
 // Each room starts with all four parts and one spare, and the spares take turns.

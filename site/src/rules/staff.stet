@@ -2,20 +2,19 @@
 import ./lecture { Lecture }
 import ./roster { RoomId }
 
-pub const assistant_names: List<Text> = ["Ada", "Ben", "Cy"]
+pub const assistant_names: List<Text> = ["Ada", "Ben", "Cy", "Di", "Eli", "Fay"]
 pub const visit_seconds = 40
 
 pub data Visit { room: RoomId, ends_at: Int }
 
 // There's an entry for each assistant, which is none while they're free.
 pub type Staff { pub readonly visits: List<Visit?> }
-  claim @visits.size == assistant_names.size
   // No two assistants are ever in the same room.
   claim every i, a in @visits {
     every j, b in @visits { i == j or a is none or a?.room != b?.room }
   }
 
-pub fn Staff.new() -> Staff { Staff { visits: List.filled(assistant_names.size, none) } }
+pub fn Staff.new(assistants: Size) -> Staff { Staff { visits: List.filled(assistants, none) } }
 
 pub fn Staff.free_count(self) -> Size { @visits.count(visit => visit is none) }
 
