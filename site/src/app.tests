@@ -44,6 +44,8 @@ test "the floor shows which rooms are broken or stuck, and why" {
     and tab.count(css("#student-52 .hand")) == 1
   expect tab.count(css(".student.silent")) == 1 and tab.count(css("#student-90.silent")) == 1
   expect tab.texts(css("#room-7 .caption")) == ["10%"]
+  expect tab.texts(css(":is(#room-4, #room-19) :is(.caption, .trouble)"))
+    == ["2%", "no Timeline", "8%", "stuck"]
   expect tab.attribute(css("#room-7 .bar"), "width") == "10.4"
   expect tab.texts(css(".tray")) == ["Lobby · 0", "Offline · 2"]
 }

@@ -24,17 +24,18 @@ pub view Arrows(proposals: List<Proposal>, scene: Scene, layout: Layout) {
         class="from"
         cx={from.x}
         cy={from.y}
-        r={if proposal.purpose == :merges { 4 } else { 11 }}
+        r={if proposal.purpose == :merges { 4 } else { 12 }}
       />
       <circle class="to" cx={to.x} cy={to.y} r="4"/>
     </g>
   }
 }
 
-// A move ends at the seat that the student would take.
+// A move ends at the seat that one more holder of the student's part would take.
 fn ends(repair: Repair, scene: Scene, layout: Layout) -> (Point, Point) {
   match repair {
-    :move(id, to) => (layout.position(scene, id), layout.seat(to, scene.students[id].part, 0, 1))
+    :move(id, to) =>
+      (layout.position(scene, id), layout.seat(scene, to, scene.rooms[to].members + [id], id))
     :merge(from, into) => (layout.table_of(from), layout.table_of(into))
   }
 }

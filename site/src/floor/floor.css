@@ -9,10 +9,11 @@
 .tray text { fill: var(--muted-foreground); font-size: 12px; font-weight: 700 }
 
 .student { transition: translate 0.8s cubic-bezier(0.5, 0, 0.2, 1), opacity 0.8s }
-.student text { fill: #10131f; font-size: 9.5px; font-weight: 700; text-anchor: middle }
+.student text { fill: #10131f; font-size: 11.5px; font-weight: 700; text-anchor: middle }
 .head { fill: var(--part); stroke: var(--room); stroke-width: 1.2 }
 .student.silent .head { fill: var(--room); stroke: var(--part); stroke-dasharray: 2 2 }
-.student.silent text:not(.question) { fill: var(--stuck); font-size: 11px }
+.student.silent text:not(.question) { fill: var(--stuck) }
+.student .question { font-size: 9.5px }
 .student.catching-up .head { stroke: var(--catching-up); stroke-width: 2.5 }
 .student.done { opacity: 0.6 }
 .student.offline { opacity: 0.35 }
@@ -20,6 +21,7 @@
 .student.lifted { opacity: 0.25; transition: none }
 .student.carried { transition: none; pointer-events: none }
 .student.carried > * { scale: 1.5 }
+.hand, .question, .ripple { pointer-events: none }
 .hand { fill: var(--stuck); stroke: var(--room) }
 
 .ripple {

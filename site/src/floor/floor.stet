@@ -11,6 +11,7 @@ import ../words
 import ./arrows { Arrows }
 import ./layout { Box, Layout, Point }
 import ./room { Room }
+import ./seats { head_radius }
 
 var layout = Layout.for_window(Window.size().0)
 
@@ -84,7 +85,8 @@ pub view Floor(scene: Scene, proposals: List<Proposal>) {
       <Tray place={:lobby} title="Lobby" count={scene.lobby().size}/>
     </Door>
     <Tray place={:offline(none)} title="Offline" count={scene.offline().size}/>
-    for student in scene.students {
+    // A raised hand is drawn last, so that no neighbor covers it.
+    for student in scene.students.sorted_by(student => student.has_hand_up) {
       is_here = student.place is not :offline(_)
       can_drag = is_here and session.phase == :running
       <Student
@@ -157,13 +159,13 @@ view Student(student: StudentScene, at: Point, ...g) {
     ...
   >
     if student.has_hand_up { <circle class="ripple" r="9"/> }
-    <circle class="head" r="8.5"/>
-    <text y="3.5">
+    <circle class="head" r={head_radius}/>
+    <text y="4">
       if student.is_silent { "z" } else { {student.part.letter} }
     </text>
     if student.has_hand_up {
-      <circle class="hand" cx="5" cy="-9" r="6"/>
-      <text class="question" x="5" y="-5.8">"?"</text>
+      <circle class="hand" cx="7" cy="-8" r="5.5"/>
+      <text class="question" x="7" y="-4.8">"?"</text>
     }
   </g>
 }

@@ -1,14 +1,14 @@
 // Where everything goes on the floor, in the drawing's own units.
-import ../rules/parts { Part }
 import ../rules/roster { Place, RoomId, StudentId }
 import ../rules/scene { Scene }
 import ../rules/script { room_count }
+import ./seats
 
 pub const cell_width = 128.0
 pub const cell_height = 104.0
 
 // The middle of a room's puzzle, from the corner of its cell.
-pub const table = Point { x: 64.0, y: 57.0 }
+pub const table = Point { x: 64.0, y: 53.0 }
 
 const head_spacing = 19.0
 
@@ -76,27 +76,16 @@ pub fn Layout.position(self, scene: Scene, id: StudentId) -> Point {
   match student.place {
     :lobby => @in_tray(student.place, scene.lobby(), id)
     :offline(_) => @in_tray(student.place, scene.offline(), id)
-    :room(room) => {
-      holders =
-        scene.rooms[room].members.filter(other => scene.students[other].part == student.part)
-      @seat(room, student.part, holders.count(other => other < id), holders.size)
-    }
+    :room(room) => @seat(scene, room, scene.rooms[room].members, id)
   }
 }
 
-// The holders of a part sit in a row beside its piece, and squeeze up if there are more than two.
-pub fn Layout.seat(self, room: RoomId, part: Part, rank: Size, holders: Size) -> Point {
-  (across, down) = corner(part)
-  squeeze = 16.0 / F64(max(holders - 1, 1))
+// Where this student would sit, if these were the students in the room.
+pub fn Layout.seat(self, scene: Scene, room: RoomId, members: [StudentId], id: StudentId) -> Point {
+  rank = members.find(id) else panic("the student is one of the members")
+  seat = seats.seating(members.map(member => scene.students[member].part))[rank]
   middle = @table_of(room)
-  Point { x: middle.x + across * (33.0 + squeeze * F64(rank)), y: middle.y + down * 12.0 }
-}
-
-table corner(part: Part) -> (F64, F64) {
-  :map      => (-1.0, -1.0)
-  :timeline => (1.0, -1.0)
-  :lab      => (1.0, 1.0)
-  :witness  => (-1.0, 1.0)
+  Point { x: middle.x + seat.x, y: middle.y + seat.y }
 }
 
 // A tray fills row by row, and its rows close up when they'd otherwise overflow.

@@ -1,6 +1,7 @@
 .walls { fill: var(--room); stroke: var(--room-edge); transition: fill 0.4s, stroke 0.4s }
-.room-number { fill: var(--muted-foreground); font-size: 12px; font-weight: 700 }
-.caption { fill: var(--tone, var(--muted-foreground)); font-size: 11.5px; text-anchor: end }
+.room-number { fill: var(--muted-foreground); font-size: 13px; font-weight: 700 }
+.caption { fill: var(--tone, var(--muted-foreground)); font-size: 13px; text-anchor: end }
+.trouble { fill: var(--tone); font-size: 12px; font-weight: 700; text-anchor: middle }
 .remark { fill: var(--muted-foreground); font-size: 12px; text-anchor: middle }
 .track { fill: rgb(255 255 255 / 0.09) }
 .bar { fill: var(--tone, var(--working)) }

@@ -21,26 +21,27 @@ pub view Room(room: RoomScene, terms: Terms, layout: Layout) {
     transform="translate({@box.x} {@box.y})"
   >
     <rect class="walls" x="3" y="3" width={cell_width - 6.0} height={cell_height - 6.0} rx="10"/>
-    <text class="room-number" x="12" y="21">"{room.id + 1}"</text>
+    <text class="room-number" x="12" y="19">"{room.id + 1}"</text>
     if room.status == :closed {
       <text class="remark" x={table.x} y={table.y + 2.0}>"merged"</text>
     } else {
-      <text class="caption" x={cell_width - 12.0} y="21">{caption(terms, room)}</text>
+      <text class="caption" x={cell_width - 12.0} y="19">{caption(terms, room)}</text>
       <Puzzle room={room}/>
+      if trouble(room) is some(text) { <text class="trouble" x={table.x} y="92">{text}</text> }
       if room.assistant is some(assistant) {
         <g class="assistant" transform="translate({table.x} {table.y})">
           <rect x="-18" y="-10" width="36" height="20" rx="10"/>
           <text y="4">{assistant_names[assistant]}</text>
         </g>
       }
-      <rect class="track" x="12" y="88" width={bar_width} height="4" rx="2"/>
+      <rect class="track" x="12" y="95" width={bar_width} height="3" rx="1.5"/>
       <rect
         class="bar"
         x="12"
-        y="88"
+        y="95"
         width={bar_width * F64(room.progress) / F64(terms.whole_exercise())}
-        height="4"
-        rx="2"
+        height="3"
+        rx="1.5"
       />
     }
   </g>
@@ -48,9 +49,16 @@ pub view Room(room: RoomScene, terms: Terms, layout: Layout) {
 
 fn caption(terms: Terms, room: RoomScene) -> Text {
   match room.status {
-    :broken if room.missing.size > 1 => "{room.missing.size} parts short"
-    :working => words.percent(terms, room.progress)
+    :working | :stuck | :broken => words.percent(terms, room.progress)
     else => words.room_state(room)
+  }
+}
+
+fn trouble(room: RoomScene) -> Text? {
+  match room.status {
+    :broken if room.missing.size > 1 => "{room.missing.size} parts short"
+    :broken | :stuck => words.room_state(room)
+    else => none
   }
 }
 

@@ -1,0 +1,43 @@
+// Where a room's students sit round its puzzle. There are ten seats, and no two overlap.
+import ../rules/parts { Part }
+import ./layout { Point }
+
+pub const head_radius = 9.5
+
+// Each seat's place is from the middle of the puzzle.
+table Seat     | x: F64 | y: F64 {
+  top_left     | -33.0  | -19.0
+  top_right    | 33.0   | -19.0
+  bottom_right | 33.0   | 19.0
+  bottom_left  | -33.0  | 19.0
+  upper_left   | -50.0  | -9.5
+  upper_right  | 50.0   | -9.5
+  lower_right  | 50.0   | 9.5
+  lower_left   | -50.0  | 9.5
+  left         | -33.0  | 0.0
+  right        | 33.0   | 0.0
+}
+
+// The seat beside each part's piece.
+const homes: List<Seat> = [:top_left, :top_right, :bottom_right, :bottom_left]
+
+// Seats students who hold these parts. A part's first holder sits beside its piece, and the others
+// as near as they can, though not beside another's piece while there's a choice.
+pub fn seating(held: [Part]) -> List<Point> {
+  var free = Seat.all.filter(seat => not held.any(part => homes[Int(part)] == seat))
+  var places = List<Point>()
+  for at, part in held {
+    var seat = homes[Int(part)]
+    if held[..at].has(part) {
+      seat = free.min_by(other => (homes.has(other), distance(seat, other)))
+        else panic("no room seats more than ten")
+      free.retain(other => other != seat)
+    }
+
+    places.push(Point { x: seat.x, y: seat.y })
+  }
+
+  places
+}
+
+fn distance(a: Seat, b: Seat) -> Int { (a.x - b.x).hypot(a.y - b.y).to_int_clamped(0, 1000) }
