@@ -2,7 +2,7 @@
 
 @palette { color: #6c8cff; gray: cool }
 
-/* Red, amber and green say how a room is doing, so the four parts keep clear of them. */
+/* Red, amber and green say how a room is doing, so the parts keep clear of them. */
 :root {
   --font-size: 14px;
   --broken: #ff6f6a;
@@ -22,10 +22,12 @@
 .is-finished { --tone: var(--finished) }
 .is-offline { --tone: var(--offline) }
 
-.part-map { --part: #62b4ff }
-.part-timeline { --part: #b9a0ff }
-.part-lab { --part: #55dcd2 }
-.part-witness { --part: #ffa8d4 }
+.part-0 { --part: #62b4ff }
+.part-1 { --part: #b9a0ff }
+.part-2 { --part: #55dcd2 }
+.part-3 { --part: #ffa8d4 }
+.part-4 { --part: #e8ecf8 }
+.part-5 { --part: #c4a68a }
 
 .console {
   display: grid;

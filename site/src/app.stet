@@ -30,8 +30,12 @@ view Page() {
         proposals={if session.phase == :running { session.rehearsal.proposals } else { [] }}
       />
       <footer>
-        <Ticker news={session.rehearsal.lecture.news} until={replay.scene.now}/>
-        <Key/>
+        <Ticker
+          terms={replay.scene.terms}
+          news={session.rehearsal.lecture.news}
+          until={replay.scene.now}
+        />
+        <Key terms={replay.scene.terms}/>
       </footer>
     </main>
     <aside class="panel">

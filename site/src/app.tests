@@ -39,9 +39,8 @@ test "the floor shows which rooms are broken or stuck, and why" {
   expect [4, 7, 11, 19].map(room => label_of_room(tab, room))
     == ["Room 4: no Timeline", "Room 7: working", "Room 11: stuck", "Room 19: stuck"]
   expect tab.count(css(".piece.missing")) == 1
-  expect tab.count(css("#room-4 .part-timeline.missing")) == 1
-  expect tab.count(css("#room-19 .part-map.silent")) == 1
-    and tab.count(css("#student-52 .hand")) == 1
+  expect tab.count(css("#room-4 .part-1.missing")) == 1
+  expect tab.count(css("#room-19 .part-0.silent")) == 1 and tab.count(css("#student-52 .hand")) == 1
   expect tab.count(css(".student.silent")) == 1 and tab.count(css("#student-90.silent")) == 1
   expect tab.texts(css("#room-7 .caption")) == ["10%"]
   expect tab.texts(css(":is(#room-4, #room-19) :is(.caption, .trouble)"))

@@ -80,7 +80,7 @@ pub fn carry(take student: StudentId?) { @carried = student }
 
 pub fn repair(repair: Repair) {
   if repairs.refusal(@rehearsal.lecture.roster, repair) is some(refusal) {
-    toasts.show(words.refusal(refusal), kind: :warning)
+    toasts.show(words.refusal(@scene.terms, refusal), kind: :warning)
   } else {
     _ = @rehearsal.repair(repair)
   }

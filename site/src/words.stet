@@ -40,13 +40,15 @@ pub fn series(items: [Text], conjunction: Str) -> Text {
   if items.size == 1 { last } else { "{items[..items.size - 1].join(", ")} {conjunction} {last}" }
 }
 
-pub fn lacking(parts: [Part]) -> Text { "no {series(parts.map(part => Text(part.label)), "or")}" }
+pub fn lacking(terms: Terms, parts: [Part]) -> Text {
+  "no {series(parts.map(part => terms.parts[part].name), "or")}"
+}
 
-pub fn room_state(room: RoomScene) -> Text {
+pub fn room_state(terms: Terms, room: RoomScene) -> Text {
   match room.status {
     :working => "working"
     :stuck => "stuck"
-    :broken => lacking(room.missing)
+    :broken => lacking(terms, room.missing)
     :empty => "empty"
     :finished => "finished"
     :closed => "closed"
@@ -62,7 +64,8 @@ pub fn student_state(student: StudentScene) -> Text {
 // Says what's slowing a stuck room.
 pub fn hold_up(lecture: Lecture, room: RoomId) -> Text {
   hands = lecture.raised_hands(room).size
-  var reasons = lecture.silent_parts(room).map(part => "{part.label} silent")
+  var reasons =
+    lecture.silent_parts(room).map(part => "{lecture.roster.terms.parts[part].name} silent")
   if hands > 0 { reasons.insert(0, "{hands.with_noun("hand", "hands")} up") }
   reasons.join(", ")
 }
@@ -82,14 +85,15 @@ pub fn remedy(roster: Roster, repair: Repair) -> Text {
   }
 }
 
-pub fn refusal(refusal: Refusal) -> Text {
+pub fn refusal(terms: Terms, refusal: Refusal) -> Text {
   match refusal {
     :offline => "That student is offline."
     :already_there => "They're already in that room."
     :closed => "That room has closed."
     :finished => "That room has already finished."
     :full => "That room is full."
-    :only_holder(part) => "They're their room's only {part.label} holder, so they have to stay."
+    :only_holder(part) =>
+      "They're their room's only {terms.parts[part].name} holder, so they have to stay."
   }
 }
 

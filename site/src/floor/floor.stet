@@ -77,7 +77,10 @@ pub view Floor(scene: Scene, proposals: List<Proposal>) {
     on.touchmove={if @drag.is_lifted { event.prevent_default() }}
   >
     for room in scene.rooms {
-      <Door place={:room(room.id)} label="{words.room_name(room.id)}: {words.room_state(room)}">
+      <Door
+        place={:room(room.id)}
+        label="{words.room_name(room.id)}: {words.room_state(scene.terms, room)}"
+      >
         <Room room={room} terms={scene.terms} layout={@layout}/>
       </Door>
     }
@@ -87,21 +90,29 @@ pub view Floor(scene: Scene, proposals: List<Proposal>) {
     <Tray place={:offline(none)} title="Offline" count={scene.offline().size}/>
     // A raised hand is drawn last, so that no neighbor covers it.
     for student in scene.students.sorted_by(student => student.has_hand_up) {
+      label = scene.terms.parts[student.part]
       is_here = student.place is not :offline(_)
       can_drag = is_here and session.phase == :running
       <Student
         student={student}
+        mark={label.mark}
         at={@layout.position(scene, student.id)}
         id="student-{student.id}"
         class.movable={can_drag}
         class.lifted={session.carried == student.id}
-        data-tip="{words.name(student.id)} · {student.part.label} · {words.student_state(student)}"
+        data-tip="{words.name(student.id)} · {label.name} · {words.student_state(student)}"
         on.pointerdown={if can_drag { @drag.begin(student.id, event.handle) }}
         on.click={if is_here { session.inspect(student.place) }}
       />
     }
     if session.carried is some(id) {
-      <Student student={scene.students[id]} at={@hand} class="carried"/>
+      student = scene.students[id]
+      <Student
+        student={student}
+        mark={scene.terms.parts[student.part].mark}
+        at={@hand}
+        class="carried"
+      />
     } else {
       <Arrows proposals={proposals} scene={scene} layout={@layout}/>
     }
@@ -146,9 +157,9 @@ view Tray(place: Place, title: Str, count: Size) {
   </g>
 }
 
-view Student(student: StudentScene, at: Point, ...g) {
+view Student(student: StudentScene, mark: Str, at: Point, ...g) {
   <g
-    class="student part-{student.part.name}"
+    class="student part-{student.part}"
     class.silent={student.is_silent}
     class.offline={student.place is :offline(_)}
     class.catching-up={student.standing == :catching_up}
@@ -161,7 +172,7 @@ view Student(student: StudentScene, at: Point, ...g) {
     if student.has_hand_up { <circle class="ripple" r="9"/> }
     <circle class="head" r={head_radius}/>
     <text y="4">
-      if student.is_silent { "z" } else { {student.part.letter} }
+      if student.is_silent { "z" } else { {mark} }
     </text>
     if student.has_hand_up {
       <circle class="hand" cx="7" cy="-8" r="5.5"/>

@@ -83,7 +83,8 @@ pub fn Layout.position(self, scene: Scene, id: StudentId) -> Point {
 // Where this student would sit, if these were the students in the room.
 pub fn Layout.seat(self, scene: Scene, room: RoomId, members: [StudentId], id: StudentId) -> Point {
   rank = members.find(id) else panic("the student is one of the members")
-  seat = seats.seating(members.map(member => scene.students[member].part))[rank]
+  seat =
+    seats.seating(scene.terms.parts.size, members.map(member => scene.students[member].part))[rank]
   middle = @table_of(room)
   Point { x: middle.x + seat.x, y: middle.y + seat.y }
 }

@@ -18,16 +18,23 @@ table Seat     | x: F64 | y: F64 {
   right        | 33.0   | 0.0
 }
 
-// The seat beside each part's piece.
-const homes: List<Seat> = [:top_left, :top_right, :bottom_right, :bottom_left]
+// The seat beside each part's piece, in a puzzle that has this many.
+table seats_by_pieces(pieces: Size) -> List<Seat> {
+  2    => [:left, :right]
+  3    => [:top_left, :top_right, :bottom_right]
+  4    => [:top_left, :top_right, :bottom_right, :bottom_left]
+  5    => [:top_left, :top_right, :right, :bottom_right, :left]
+  else => [:top_left, :top_right, :right, :bottom_right, :bottom_left, :left]
+}
 
 // Seats students who hold these parts. A part's first holder sits beside its piece, and the others
 // as near as they can, though not beside another's piece while there's a choice.
-pub fn seating(held: [Part]) -> List<Point> {
-  var free = Seat.all.filter(seat => not held.any(part => homes[Int(part)] == seat))
+pub fn seating(pieces: Size, held: [Part]) -> List<Point> {
+  homes = seats_by_pieces(pieces)
+  var free = Seat.all.filter(seat => not held.any(part => homes[part] == seat))
   var places = List<Point>()
   for at, part in held {
-    var seat = homes[Int(part)]
+    var seat = homes[part]
     if held[..at].has(part) {
       seat = free.min_by(other => (homes.has(other), distance(seat, other)))
         else panic("no room seats more than ten")

@@ -110,7 +110,7 @@ view Group(group: StrandedGroup, lecture: Lecture) {
     <strong>
       if group.place is :room(room) {
         since = lecture.troubles[room].broken_since else panic("only a broken room strands anyone")
-        "{words.room_name(room)}: {words.lacking(lecture.roster.missing_parts(room))}, "
+        "{words.room_name(room)}: {words.lacking(lecture.roster.terms, lecture.roster.missing_parts(room))}, "
         "stalled since {words.clock(since)}"
       } else {
         "In the lobby"

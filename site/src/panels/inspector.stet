@@ -1,6 +1,7 @@
 // A close look at one room or the lobby, where the instructor can make repairs of their own.
 import widgets/dialog
 import widgets/menus
+import ../rules/parts { Label }
 import ../rules/repairs { Repair }
 import ../rules/roster { Place, RoomId, StudentId }
 import ../rules/scene { RoomScene, Scene, StudentScene }
@@ -32,13 +33,17 @@ pub view Inspector(place: Place, scene: Scene) {
       <p class="summary">"Returning students wait here if their group's room is full."</p>
     }
     <ul tabindex="-1">
-      for student in @present { <Member student={student}/> }
+      for student in @present {
+        <Member student={student} label={scene.terms.parts[student.part]}/>
+      }
       if @present.is_empty() { <li>"Nobody is here."</li> }
     </ul>
     if place is :room(room) {
       away = scene.students.filter(student => student.place == :offline(room))
       if not away.is_empty() {
-        <p class="away">"Offline: {away.map(student => absentee(student)).join(", ")}"</p>
+        <p class="away">
+          "Offline: {away.map(student => absentee(scene.terms, student)).join(", ")}"
+        </p>
       }
       if @can_act and @roster.is_working(room) { <RoomActions room={scene.rooms[room]}/> }
     }
@@ -50,24 +55,24 @@ fn summary(terms: Terms, room: RoomScene) -> Text {
   match room.status {
     :working => "Working. {figures}"
     :stuck => "Stuck, and working slowly. {figures}"
-    :broken => "Can't finish, as it has {words.lacking(room.missing)}. {figures}"
+    :broken => "Can't finish, as it has {words.lacking(terms, room.missing)}. {figures}"
     :empty => "Empty. {figures}"
     :finished => "Finished, so anyone here is free to help another room."
     :closed => "Closed by a merger."
   }
 }
 
-fn absentee(student: StudentScene) -> Text {
+fn absentee(terms: Terms, student: StudentScene) -> Text {
   remark = if student.standing == :finished { ", finished" } else { "" }
-  "{words.name(student.id)} ({student.part.label}{remark})"
+  "{words.name(student.id)} ({terms.parts[student.part].name}{remark})"
 }
 
-view Member(student: StudentScene) {
+view Member(student: StudentScene, label: Label) {
   <li class="member">
-    <span class="token part-{student.part.name}" aria-hidden="true">{student.part.letter}</span>
+    <span class="token part-{student.part}" aria-hidden="true">{label.mark}</span>
     <div>
       <strong>{words.name(student.id)}</strong>
-      <small>"{student.part.label} · {words.student_state(student)}"</small>
+      <small>"{label.name} · {words.student_state(student)}"</small>
     </div>
     if @can_act {
       if repairs.is_only_holder(@roster, student.id) {
@@ -123,7 +128,7 @@ view Choice(room: RoomId, repair: Repair) {
       session.inspect(none)
     }
   >
-    "{words.room_name(room)}, {words.room_state(session.scene.rooms[room])}"
+    "{words.room_name(room)}, {words.room_state(@roster.terms, session.scene.rooms[room])}"
     <small class="price">{words.cost(@roster, repair)}</small>
   </menus.MenuItem>
 }

@@ -1,31 +1,31 @@
 // The strip under the floor, with a key to the drawing and the latest few things to have happened.
 import ../rules/lecture { Event, News }
-import ../rules/parts { Part }
+import ../rules/terms { Terms }
 import ../words { name, room_name }
 
 const lines_shown = 3
 
-pub view Key() {
+pub view Key(terms: Terms) {
   <ul class="key" aria-label="Key">
-    for part in Part.all {
-      <li><span class="token part-{part.name}">{part.letter}</span>{part.label}</li>
+    for part, label in terms.parts key part {
+      <li><span class="token part-{part}">{label.mark}</span>{label.name}</li>
     }
     <li><span class="token hand">"?"</span>"Hand up"</li>
     <li><span class="token silent">"z"</span>"Silent"</li>
   </ul>
 }
 
-pub view Ticker(news: List<News>, until: Int) {
+pub view Ticker(terms: Terms, news: List<News>, until: Int) {
   live count = news.count(item => item.at <= until)
 
   <ol class="ticker" aria-label="Latest events">
     for i in reverse max(@count - lines_shown, 0)..@count {
-      <li><time>{words.clock(news[i].at)}</time>" {headline(news[i].event)}"</li>
+      <li><time>{words.clock(news[i].at)}</time>" {headline(terms, news[i].event)}"</li>
     }
   </ol>
 }
 
-fn headline(event: Event) -> Text {
+fn headline(terms: Terms, event: Event) -> Text {
   match event {
     :dropped(id, some(room)) => "{name(id)} dropped out of {room_name(room)}."
     :dropped(id, none) => "{name(id)} dropped out of the lobby."
@@ -41,6 +41,7 @@ fn headline(event: Event) -> Text {
     :repaired(:move(id, to), _) => "You moved {name(id)} to {room_name(to)}."
     :repaired(:merge(from, into), _) => "You merged {room_name(from)} into {room_name(into)}."
     :helped(room) => "An assistant finished helping {room_name(room)}."
-    :finished(room) => "{room_name(room)} traced the outbreak."
+    :finished(room) if terms.is_about_an_outbreak() => "{room_name(room)} traced the outbreak."
+    :finished(room) => "{room_name(room)} finished the exercise."
   }
 }

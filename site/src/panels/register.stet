@@ -13,7 +13,7 @@ Row is fields.Fields
 fn row_for(lecture: Lecture, id: StudentId) -> Row {
   Row {
     name: words.name(id),
-    part: lecture.roster.students[id].part.label,
+    part: lecture.roster.terms.parts[lecture.roster.students[id].part].name,
     outcome: lecture.standing(id).label,
     place: words.place_name(lecture.roster.students[id].place),
     seconds_stranded: lecture.people[id].seconds_stranded,

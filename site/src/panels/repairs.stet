@@ -59,7 +59,9 @@ view Card(proposal: Proposal, lecture: Lecture) {
     match proposal.repair {
       :move(id, _) => {
         part = lecture.roster.students[id].part
-        <span class="token part-{part.name}" aria-hidden="true">{part.letter}</span>
+        <span class="token part-{part}" aria-hidden="true">
+          {lecture.roster.terms.parts[part].mark}
+        </span>
       }
       :merge(_, _) => <span class="token"><Icon name={icons.merge}/></span>
     }
@@ -99,7 +101,7 @@ fn problem(lecture: Lecture, proposal: Proposal) -> Text {
   }
 
   room = words.room_name(proposal.room)
-  lacking = words.lacking(lecture.roster.missing_parts(proposal.room))
+  lacking = words.lacking(lecture.roster.terms, lecture.roster.missing_parts(proposal.room))
   match proposal.purpose {
     :fills_gap | :merges => "{room} has {lacking}"
     :makes_space => "{room} has {lacking}, and too few seats"

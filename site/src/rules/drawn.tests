@@ -3,16 +3,17 @@
 import random { Rng }
 import ./helpers { figures }
 import ./lecture { Lecture, Standing }
-import ./parts { Part }
+import ./parts { Label, Part }
 import ./planner { Proposal }
 import ./repairs { Repair }
 import ./script { Cue, Happening, Pace, Script }
 import ./terms { Terms }
 
 fn draw_terms(edit rng: Rng) -> Terms {
-  minutes = rng.between(5, 30)
+  (parts, minutes) = (rng.between(2, 6), rng.between(5, 30))
   Terms {
-    seats: rng.between(4, 10),
+    parts: List.filled_by(parts, part => Label("{part}")),
+    seats: rng.between(parts, 10),
     assistants: rng.between(0, 6),
     lecture_seconds: minutes * 60,
     exercise_seconds: rng.between(12, minutes * 6) * 10,
@@ -48,15 +49,16 @@ const mishaps: List<(Happening, Happening)> = [
 ]
 
 fn draw_group(edit rng: Rng, terms: Terms) -> List<Part> {
+  parts = terms.parts.size
   var group = List<Part>()
-  for part in Part.all {
+  for part in 0..parts {
     if rng.chance(0.9) { group.push(part) }
   }
 
   // A room's spares tend to hold the same part, which is what leaves it both full and broken.
-  favorite = Part.all[rng.below(4)]
-  for _ in 0..rng.below(terms.seats - 4 + 3) {
-    group.push(if rng.chance(0.6) { favorite } else { Part.all[rng.below(4)] })
+  favorite = rng.below(parts)
+  for _ in 0..rng.below(terms.seats - parts + 3) {
+    group.push(if rng.chance(0.6) { favorite } else { rng.below(parts) })
   }
 
   group

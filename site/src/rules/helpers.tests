@@ -6,6 +6,10 @@ import ./script { Cue, Happening, Script }
 import ./staff { Staff }
 import ./terms { standard_terms }
 
+// The standard parts.
+pub const map: Part = 0
+pub const timeline: Part = 1
+
 // Builds a class from a word for each room, with a letter for each student, as in "MTLW MTL".
 // Students are numbered from 0 in the order of the letters.
 pub fn class_of(rooms: Str) -> Roster {
@@ -13,9 +17,7 @@ pub fn class_of(rooms: Str) -> Roster {
 }
 
 fn parts_of(word: Str) -> List<Part> {
-  word.bytes.map(letter => {
-    Part.all.first_where(part => part.letter[0] == letter) else panic("no part has this letter")
-  })
+  word.bytes.map(letter => "MTLW".find(letter) else panic("no part has this letter"))
 }
 
 // A lecture with that class, in which a room that's going well does 1% in each five seconds. Each

@@ -178,7 +178,7 @@ pub fn Lecture.standing(self, id: StudentId) -> Standing {
   claim if result == :working {
     place is :room(room)
       and @roster.is_working(room)
-      and every part: Part { @roster.has_holder(room, part) }
+      and every part in 0..@roster.terms.parts.size { @roster.has_holder(room, part) }
   }
 
   if @people[id].has_finished { return :finished }
@@ -201,7 +201,7 @@ pub fn Lecture.raised_hands(self, room: RoomId) -> List<StudentId> {
 // The parts that a room has, but whose holders have all fallen silent.
 pub fn Lecture.silent_parts(self, room: RoomId) -> List<Part> {
   members = @members(room)
-  Part.all.filter(part => {
+  @roster.terms.all_parts().filter(part => {
     holders = members.filter(id => @roster.students[id].part == part)
     not holders.is_empty() and holders.all(id => @people[id].is_silent)
   })

@@ -57,7 +57,7 @@ fn Model.status(self, room: Size) -> Status {
   if not @groups[room].is_open { return :closed }
   if @groups[room].done == @whole() { return :finished }
   if present.is_empty() { return :empty }
-  if Set.of(present.map(pupil => pupil.part)).size < 4 { return :broken }
+  if Set.of(present.map(pupil => pupil.part)).size < @script.terms.parts.size { return :broken }
   if @fifths(room) < 5 { :stuck } else { :working }
 }
 
@@ -65,7 +65,12 @@ fn Model.status(self, room: Size) -> Status {
 fn Model.fifths(self, room: Size) -> Int {
   present = @present(room)
   if present.any(pupil => pupil.has_hand_up) { return 1 }
-  if Set.of(present.filter(it => not it.is_silent).map(it => it.part)).size < 4 { 2 } else { 5 }
+  if Set.of(present.filter(it => not it.is_silent).map(it => it.part)).size
+      < @script.terms.parts.size {
+    2
+  } else {
+    5
+  }
 }
 
 fn Model.standing(self, pupil: Pupil) -> Standing {

@@ -158,11 +158,13 @@ test "a holder whom one proposal would bring isn't counted on by another" {
 }
 
 // Draws a small class, in which some rooms are ahead of others.
-data Seat { part: Part, drops_at: u8? }
+type Letter = m | t | l | w
+data Seat { part: Letter, drops_at: u8? }
 
 fn lecture_from(groups: [List<Seat>]) -> Lecture {
-  rooms =
-    groups.map(group => "MTL"[..group.size % 4] + group.map(it => it.part.letter).join("") + "W")
+  rooms = groups.map(
+    group => "MTL"[..group.size % 4] + group.map(it => it.part.name.upper_ascii()).join("") + "W"
+  )
   var cues = List<(Int, Size, script.Happening)>()
   class_size = rooms.sum(room => room.size)
   for id, seat in groups.flat_map(group => group) {

@@ -122,7 +122,8 @@ test "Approve all makes just the repairs that were showing, and all of them" (se
     if not rng.chance(0.1) { continue }
     (showing, told) = (planner.plan_of(rehearsal.proposals), rehearsal.lecture.news.size)
     rehearsal.approve_all()
-    expect repairs_in(rehearsal.lecture.news[told..]) == showing
+    expect repairs_in(rehearsal.lecture.news[told..])
+      == if rehearsal.is_over() { [] } else { showing }
   }
 }
 

@@ -1,10 +1,10 @@
-import ./helpers { class_of }
+import ./helpers { class_of, map, timeline }
 
 test "a room's only holder of a part stays, but a spare may go" {
   var roster = class_of("MTLWM TLW")
-  expect refusal(roster, :move(1, 1)) == :only_holder(:timeline)
+  expect refusal(roster, :move(1, 1)) == :only_holder(timeline)
   expect roster.repair(:move(4, 1))
-  expect refusal(roster, :move(0, 1)) == :only_holder(:map)
+  expect refusal(roster, :move(0, 1)) == :only_holder(map)
 }
 
 test "a move that was safe is refused once the other holder has dropped out" {

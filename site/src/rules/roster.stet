@@ -81,16 +81,19 @@ pub fn Roster.has_holder(self, room: RoomId, part: Part) -> Bool {
 
 // Someone is in this room, and it can't finish.
 pub spec fn Roster.is_broken(self, room: RoomId) -> Bool {
-  @is_working(room) and @headcount(room) > 0 and any part: Part { not @has_holder(room, part) }
+  @is_working(room)
+    and @headcount(room) > 0
+    and any part in 0..@terms.parts.size { not @has_holder(room, part) }
 }
 
 pub fn Roster.missing_parts(self, room: RoomId) -> List<Part> {
   claim every part: Part {
-    result.has(part) == (@is_working(room) and not @has_holder(room, part))
+    result.has(part)
+      == (part < @terms.parts.size and @is_working(room) and not @has_holder(room, part))
   }
 
   if not @is_working(room) { return [] }
-  Part.all.filter(part => not @has_holder(room, part))
+  @terms.all_parts().filter(part => not @has_holder(room, part))
 }
 
 // Lists the students in a room or in the lobby, each of them once.
@@ -147,7 +150,7 @@ spec fn only_moves(id: StudentId, before: Roster, after: Roster) -> Bool {
 // A room that lacks a part gets nowhere, however hard it works.
 pub fn Roster.work(edit self, room: RoomId, amount: Work) {
   claim @students == old @students
-  claim if any part: Part { not @has_holder(room, part) } { @rooms == old @rooms }
+  claim if any part in 0..@terms.parts.size { not @has_holder(room, part) } { @rooms == old @rooms }
   claim @only_advances(old self)
 
   if @is_working(room) and @missing_parts(room).is_empty() {
@@ -160,7 +163,8 @@ pub spec fn Roster.only_advances(self, before: Roster) -> Bool {
   @terms == before.terms and @rooms.size == before.rooms.size and every room, was in before.rooms {
     @rooms[room].is_closed == was.is_closed
       and @rooms[room].progress >= was.progress
-      and (@rooms[room] == was or every part: Part { before.has_holder(room, part) })
+      and (@rooms[room] == was
+        or every part in 0..@terms.parts.size { before.has_holder(room, part) })
   }
 }
 

@@ -1,4 +1,4 @@
-import ./helpers { class_of }
+import ./helpers { class_of, map }
 
 test "a group too large for its room spills into the lobby" {
   roster = class_of("MTLWMTLWM MT")
@@ -12,7 +12,7 @@ test "a room lacks a part only once its last holder has gone" {
   roster.disconnect(0)
   expect roster.missing_parts(0).is_empty()
   roster.disconnect(4)
-  expect roster.missing_parts(0) == [:map]
+  expect roster.missing_parts(0) == [map]
 }
 
 test "a room works only while it has every part, and needs none once it has finished" {

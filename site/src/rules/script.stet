@@ -48,7 +48,7 @@ pub fn write(scenario: Scenario, seed: Int) -> Script {
 
 // Each room starts with all four parts and one spare, and the spares take turns.
 fn groups() -> List<List<Part>> {
-  List.filled_by(room_count, room => Part.all.map(part => part) + [Part.all[room % Part.all.size]])
+  List.filled_by(room_count, room => standard_terms.all_parts() + [room % 4])
 }
 
 // Each student drops out with this chance, and just over half of those who do come back.

@@ -5,7 +5,7 @@ test "every class has 200 students in 40 complete rooms, and its cues are in ord
   script = write(scenario, seed)
   expect script.groups.size == 40 and script.paces.size == 40
   expect script.groups.sum(group => group.size) == 200
-  expect script.groups.all(group => Part.all.all(part => group.has(part)))
+  expect script.groups.all(group => [0, 1, 2, 3].all(part => group.has(part)))
   expect script.cues.all(cue => cue.student < 200 and cue.at > 0)
   expect script.cues == script.cues.sorted_by(cue => cue.at)
 }

@@ -1,14 +1,21 @@
 // What the rules need to know of the instructor's set-up. These stay the same for a whole lecture.
+import ./parts { Label, Part, standard_parts }
 
 // Work is counted so that a typical room does this much in a second, however long the exercise is.
 pub const typical_pace = 20
 
 pub type Work = Int where it >= 0
 
-pub data Terms { seats: Size, assistants: Size, lecture_seconds: Int, exercise_seconds: Int }
-  where exercise_seconds > 0
+pub data Terms {
+  parts: List<Label>,
+  seats: Size,
+  assistants: Size,
+  lecture_seconds: Int,
+  exercise_seconds: Int,
+} where exercise_seconds > 0
 
 pub const standard_terms = Terms {
+  parts: standard_parts.map(name => Label(name)),
   seats: 7,
   assistants: 3,
   lecture_seconds: 900,
@@ -16,3 +23,11 @@ pub const standard_terms = Terms {
 }
 
 pub fn Terms.whole_exercise(self) -> Work { typical_pace * @exercise_seconds }
+
+pub fn Terms.all_parts(self) -> List<Part> {
+  claim result == range_list(0, @parts.size)
+
+  List.filled_by(@parts.size, part => part)
+}
+
+pub fn Terms.is_about_an_outbreak(self) -> Bool { @parts.map(part => part.name) == standard_parts }
