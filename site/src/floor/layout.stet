@@ -1,7 +1,7 @@
 // Where everything goes on the floor, in the drawing's own units.
 import ../rules/roster { Place, RoomId, StudentId }
 import ../rules/scene { Scene }
-import ../rules/script { room_count }
+import ../rules/setup { standard }
 import ./seats
 
 pub const cell_width = 128.0
@@ -26,7 +26,7 @@ pub fn Layout.width(self) -> F64 { F64(@columns) * cell_width }
 
 pub fn Layout.height(self) -> F64 { @grid_height() + @tray_height() }
 
-fn Layout.grid_height(self) -> F64 { F64(room_count.ceil_div(@columns)) * cell_height }
+fn Layout.grid_height(self) -> F64 { F64(standard.room_count().ceil_div(@columns)) * cell_height }
 
 fn Layout.tray_rows(self) -> Size {
   if @columns < 8 { 4 } else { 2 }

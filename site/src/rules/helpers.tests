@@ -3,8 +3,20 @@ import ./parts { Part }
 import ./roster { Roster }
 import ./scene { Scene }
 import ./script { Cue, Happening, Script }
+import ./setup { Settings, standard, terms_of }
 import ./staff { Staff }
-import ./terms { standard_terms }
+import ./terms { Terms }
+
+pub fn standard_terms() -> Terms { terms_of(standard) }
+
+// The ticket's first case.
+pub const market = Settings {
+  ..standard,
+  students: 137,
+  parts: ["Buyer", "Seller", "Regulator"],
+  group_size: 4,
+  seats: 6,
+}
 
 // The standard parts.
 pub const map: Part = 0
@@ -13,7 +25,7 @@ pub const timeline: Part = 1
 // Builds a class from a word for each room, with a letter for each student, as in "MTLW MTL".
 // Students are numbered from 0 in the order of the letters.
 pub fn class_of(rooms: Str) -> Roster {
-  Roster(standard_terms, rooms.words().list().map(word => parts_of(word)))
+  Roster(standard_terms(), rooms.words().list().map(word => parts_of(word)))
 }
 
 fn parts_of(word: Str) -> List<Part> {
@@ -25,7 +37,7 @@ fn parts_of(word: Str) -> List<Part> {
 pub fn lecture_of(rooms: Str, cues: [(Int, Size, Happening)]) -> Lecture {
   groups = rooms.words().list().map(word => parts_of(word))
   Lecture(Script {
-    terms: standard_terms,
+    terms: standard_terms(),
     groups,
     paces: groups.map(_ => 20),
     cues: cues.map(((at, student, happening)) => Cue { at, student, happening }),

@@ -1,12 +1,11 @@
 // Everything that the students will do is written down before the rooms open. It doesn't depend on
 // the instructor, so the same class can be rehearsed twice and the results compared.
 import random { Rng }
+import ./dealing { deal }
 import ./parts { Part }
 import ./roster { StudentId }
-import ./terms { Terms, standard_terms, typical_pace }
-
-pub const room_count = 40
-pub const class_size = 200
+import ./setup { Setup, standard, terms_of }
+import ./terms { Terms, typical_pace }
 
 pub type Happening = drops | returns | falls_silent | speaks_up | raises_hand | lowers_hand
 
@@ -27,32 +26,45 @@ pub table Scenario | title: Str            | summary: Str {
   blackout         | "Dorm blackout"       | "A third of the class goes dark at 3:00. Only some come back."
 }
 
-pub fn write(scenario: Scenario, seed: Int) -> Script {
+// The days below are written for a lecture of this length, and stretched to fit any other.
+const written_minutes = 15
+const blackout_at = 180
+
+// The walk-through's script and tips suit only the standard set-up.
+pub fn Scenario.setup(self, own: Setup) -> Setup {
+  if self == :walk_through { standard } else { own }
+}
+
+// The mishaps are drawn first, and then a pace for each room in turn. So neither depends on how the
+// students are grouped, and one class can be tried in several ways.
+pub fn write(scenario: Scenario, seed: Int, own: Setup = standard) -> Script {
+  setup = scenario.setup(own)
+  (terms, groups, students) = (terms_of(setup), deal(setup), setup.students)
   var rng = random.new(seed)
   cues = match scenario {
     :walk_through => return Script {
-      terms: standard_terms,
-      groups: groups(),
-      paces: List.filled(room_count, typical_pace),
+      terms,
+      groups,
+      paces: List.filled(groups.size, typical_pace),
       cues: tour(),
     }
-    :ordinary => dropouts(edit rng, 0.22) + distractions(edit rng, 0.16)
-    :flaky => dropouts(edit rng, 0.55) + distractions(edit rng, 0.22)
-    :blackout => blackout(edit rng) + distractions(edit rng, 0.2)
+    :ordinary => dropouts(edit rng, students, 0.22) + distractions(edit rng, students, 0.16)
+    :flaky => dropouts(edit rng, students, 0.55) + distractions(edit rng, students, 0.22)
+    :blackout => blackout(edit rng, students) + distractions(edit rng, students, 0.2)
   }
 
   var paces = List<Pace>()
-  for _ in 0..room_count { paces.push(rng.between(17, 24)) }
-  Script { terms: standard_terms, groups: groups(), paces, cues: cues.sorted_by(cue => cue.at) }
+  for _ in groups { paces.push(rng.between(17, 24)) }
+  stretched = cues.map(cue => Cue { ..cue, at: stretch(cue.at, setup.lecture_minutes) })
+  Script { terms, groups, paces, cues: stretched.sorted_by(cue => cue.at) }
 }
 
-// Each room starts with all four parts and one spare, and the spares take turns.
-fn groups() -> List<List<Part>> {
-  List.filled_by(room_count, room => standard_terms.all_parts() + [room % 4])
-}
+fn stretch(time: Int, lecture_minutes: Int) -> Int { time * lecture_minutes / written_minutes }
+
+pub fn blackout_time(lecture_minutes: Int) -> Int { stretch(blackout_at, lecture_minutes) }
 
 // Each student drops out with this chance, and just over half of those who do come back.
-fn dropouts(edit rng: Rng, chance: F64) -> List<Cue> {
+fn dropouts(edit rng: Rng, class_size: Size, chance: F64) -> List<Cue> {
   var cues = List<Cue>()
   for student in 0..class_size {
     if not rng.chance(chance) { continue }
@@ -66,10 +78,10 @@ fn dropouts(edit rng: Rng, chance: F64) -> List<Cue> {
   cues
 }
 
-fn blackout(edit rng: Rng) -> List<Cue> {
+fn blackout(edit rng: Rng, class_size: Size) -> List<Cue> {
   var cues = List<Cue>()
   for student in rng.sample(List.filled_by(class_size, id => id), class_size / 3) {
-    cues.push(Cue { at: rng.between(180, 190), student, happening: :drops })
+    cues.push(Cue { at: rng.between(blackout_at, blackout_at + 10), student, happening: :drops })
     if rng.chance(0.5) {
       cues.push(Cue { at: rng.between(390, 600), student, happening: :returns })
     }
@@ -79,7 +91,7 @@ fn blackout(edit rng: Rng) -> List<Cue> {
 }
 
 // A student who's left alone does snap out of it, or work it out, but that takes minutes.
-fn distractions(edit rng: Rng, chance: F64) -> List<Cue> {
+fn distractions(edit rng: Rng, class_size: Size, chance: F64) -> List<Cue> {
   var cues = List<Cue>()
   for student in 0..class_size {
     for (start, end) in [

@@ -1,4 +1,8 @@
-test "every class has 200 students in 40 complete rooms, and its cues are in order" (
+import ./helpers { figures, market, run_until }
+import ./lecture { Lecture }
+import ./setup { Settings }
+
+test "every standard class has 200 students in 40 complete rooms, and its cues are in order" (
   scenario: Scenario,
   seed: Int,
 ) {
@@ -30,4 +34,48 @@ test "every drawn day has each kind of mishap, and each ends only after it has b
     expect own.filter(it => it is :falls_silent | :speaks_up) is [] | [:falls_silent, :speaks_up]
     expect own.filter(it => it is :raises_hand | :lowers_hand) is [] | [:raises_hand, :lowers_hand]
   }
+}
+
+test "in a lecture of twenty minutes, the blackout takes 45 of 137 students at 4:00" (seed: Int) {
+  setup = Settings { ..market, lecture_minutes: 20, exercise_seconds: 720 }
+  var lecture = Lecture(write(:blackout, seed, own: setup))
+  run_until(edit lecture, 235)
+  expect blackout_time(20) == 240 and figures(lecture)[4] == 0
+  run_until(edit lecture, 255)
+  expect figures(lecture)[4] == 45
+}
+
+test "a day's times stretch with the lecture, and each mishap still ends after it begins" (
+  seed: Int,
+) {
+  scenario = each(Scenario.ordinary, Scenario.flaky, Scenario.blackout)
+  [short, usual, long] = [5, 15, 30].map(minutes => {
+    setup = Settings { ..standard, lecture_minutes: minutes, exercise_seconds: 120 }
+    write(scenario, seed, own: setup).cues.sorted_by(cue => (cue.student, Int(cue.happening) / 2))
+  }) else panic("there are three lectures")
+
+  expect long == usual.map(cue => Cue { ..cue, at: cue.at * 2 })
+  expect short == usual.map(cue => Cue { ..cue, at: cue.at / 3 })
+}
+
+test "the mishaps and each room's pace depend on no setting but the students and the lecture" (
+  scenario: Scenario,
+  seed: Int,
+) {
+  other = Settings {
+    ..market,
+    students: 200,
+    group_size: each(4, 9),
+    seats: 10,
+    assistants: 0,
+    exercise_seconds: 120,
+  }
+
+  (first, second) = (write(scenario, seed), write(scenario, seed, own: other))
+  rooms = min(first.paces.size, second.paces.size)
+  expect first.cues == second.cues and first.paces[..rooms] == second.paces[..rooms]
+}
+
+test "the walk-through ignores the instructor's set-up" {
+  expect write(:walk_through, 1, own: market) == write(:walk_through, 2)
 }

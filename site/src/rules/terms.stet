@@ -14,14 +14,6 @@ pub data Terms {
   exercise_seconds: Int,
 } where exercise_seconds > 0
 
-pub const standard_terms = Terms {
-  parts: standard_parts.map(name => Label(name)),
-  seats: 7,
-  assistants: 3,
-  lecture_seconds: 900,
-  exercise_seconds: 500,
-}
-
 pub fn Terms.whole_exercise(self) -> Work { typical_pace * @exercise_seconds }
 
 pub fn Terms.all_parts(self) -> List<Part> {
