@@ -49,10 +49,11 @@ test "the floor shows which rooms are broken or stuck, and why" {
   expect tab.texts(css(".tray")) == ["Lobby · 0", "Offline · 2"]
 }
 
-test "on a phone the rooms are four across, and no screen runs off the side" {
+test "on a phone the rooms are three or four across, and no screen runs off the side" {
+  (width, columns) = each((320, 3), (360, 3), (390, 4))
   tab = open_tab("/")
-  tab.resize(360, 740)
-  expect tab.attribute(css("#room-5"), "transform") == "translate(0 104)"
+  tab.resize(width, 740)
+  expect tab.attribute(css("#room-{columns + 1}"), "transform") == "translate(0 104)"
   expect not tab.overflows_horizontally(css("html"))
   tab.click("Walk-through")
   tab.click("Open the rooms")

@@ -12,14 +12,14 @@ fn holds(box: BoundingBox, x: F64, y: F64, margin: F64 = 0.0) -> Bool {
 
 // The rooms that can be seen at this point of the window, or within a margin of it.
 fn rooms_showing(tab: BrowserTab, x: F64, y: F64, margin: F64) -> List<Int> {
-  if not holds(tab.bounding_box(css(".stage")), x, y) { return [] }
+  if not tab.bounding_boxes(css(".stage, .frame")).all(box => holds(box, x, y)) { return [] }
   walls = tab.bounding_boxes(css(".room .walls"))
   List.filled_by(walls.size, room => room).filter(room => holds(walls[room], x, y, margin: margin))
 }
 
 test "a student lands in the room that shows under the pointer, and stays put if none does" {
   set_time_limit(120s)
-  (width, height) = each((390, 800), (800, 500), (1366, 768))
+  (width, height) = each((390, 800), (800, 500), (920, 700), (1366, 768))
   tab = start()
   tab.click("Pause")
   tab.resize(width, height)
@@ -33,7 +33,11 @@ test "a student lands in the room that shows under the pointer, and stays put if
     tab.pointer_down()
     tab.point_at(css(".console"), x, y)
     if rng.chance(0.5) {
-      tab.scroll_by(css(".stage"), 0.0, F64(rng.between(-200, 200)))
+      tab.scroll_by(
+        css(if width < 900 { ".stage" } else { ".frame" }),
+        0.0,
+        F64(rng.between(-200, 200)),
+      )
     }
 
     wait(200ms)

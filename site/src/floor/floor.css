@@ -1,4 +1,7 @@
-.floor { display: block; flex: 1; width: 100%; min-height: 0; user-select: none }
+.frame { flex: 1; min-height: 0 }
+.floor { display: block; width: 100%; height: 100%; margin-inline: auto; user-select: none }
+.scrolls { overflow-y: auto; scrollbar-width: thin }
+.scrolls .floor { height: auto }
 
 .door { outline: none; cursor: pointer }
 .door.barred { opacity: 0.3 }
@@ -41,5 +44,5 @@
 }
 
 @media (width < 900px) {
-  .floor { flex: none }
+  .frame { flex: none; overflow-y: visible }
 }

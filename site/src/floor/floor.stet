@@ -9,22 +9,24 @@ import ../rules/scene { Scene, StudentScene }
 import ../session
 import ../words
 import ./arrows { Arrows }
-import ./layout { Box, Layout, Point }
+import ./layout { Box, Layout, Point, largest_scale }
 import ./room { Room }
 import ./seats { head_radius }
 
-var layout = Layout.for_window(Window.size().0)
+var window_size = Window.size()
 
 task follow_window {
   loop {
     await Window.wait_for(["resize"])
-    @layout = Layout.for_window(Window.size().0)
+    @window_size = Window.size()
   }
 }
 
 pub view Floor(scene: Scene, proposals: List<Proposal>) {
   // Where the pointer is on the floor, while a student is being carried.
   var hand = Point { x: 0.0, y: 0.0 }
+
+  live layout = Layout.for_window(@window_size.0, @window_size.1, scene)
 
   live drag = dragging.drag<StudentId>(
     on.lift: lift(value),
@@ -68,61 +70,66 @@ pub view Floor(scene: Scene, proposals: List<Proposal>) {
     if scene.students[id].place != :room(room) { session.repair(:move(id, room)) }
   }
 
-  <svg
-    id="floor"
-    class="floor"
-    viewBox="0 0 {@layout.width()} {@layout.height()}"
-    role="group"
-    aria-label="The rooms"
-    on.touchmove={if @drag.is_lifted { event.prevent_default() }}
-  >
-    for room in scene.rooms {
-      <Door
-        place={:room(room.id)}
-        label="{words.room_name(room.id)}: {words.room_state(scene.terms, room)}"
-      >
-        <Room room={room} terms={scene.terms} layout={@layout}/>
+  <div id="floor-frame" class="frame" class.scrolls={@layout.scrolls}>
+    <svg
+      id="floor"
+      class="floor"
+      viewBox="0 0 {@layout.width()} {@layout.height()}"
+      style.max-width="{@layout.width() * largest_scale}px"
+      role="group"
+      aria-label="The rooms"
+      on.touchmove={if @drag.is_lifted { event.prevent_default() }}
+    >
+      for room in scene.rooms {
+        <Door
+          place={:room(room.id)}
+          label="{words.room_name(room.id)}: {words.room_state(scene.terms, room)}"
+        >
+          <Room room={room} terms={scene.terms} layout={@layout}/>
+        </Door>
+      }
+      <Door place={:lobby} label="Lobby: {scene.lobby().size} waiting">
+        <Tray box={@layout.box(:lobby)} title="Lobby" count={scene.lobby().size}/>
       </Door>
-    }
-    <Door place={:lobby} label="Lobby: {scene.lobby().size} waiting">
-      <Tray place={:lobby} title="Lobby" count={scene.lobby().size}/>
-    </Door>
-    <Tray place={:offline(none)} title="Offline" count={scene.offline().size}/>
-    // A raised hand is drawn last, so that no neighbor covers it.
-    for student in scene.students.sorted_by(student => student.has_hand_up) {
-      label = scene.terms.parts[student.part]
-      is_here = student.place is not :offline(_)
-      can_drag = is_here and session.phase == :running
-      <Student
-        student={student}
-        mark={label.mark}
-        at={@layout.position(scene, student.id)}
-        id="student-{student.id}"
-        class.movable={can_drag}
-        class.lifted={session.carried == student.id}
-        data-tip="{words.name(student.id)} · {label.name} · {words.student_state(student)}"
-        on.pointerdown={if can_drag { @drag.begin(student.id, event.handle) }}
-        on.click={if is_here { session.inspect(student.place) }}
-      />
-    }
-    if session.carried is some(id) {
-      student = scene.students[id]
-      <Student
-        student={student}
-        mark={scene.terms.parts[student.part].mark}
-        at={@hand}
-        class="carried"
-      />
-    } else {
-      <Arrows proposals={proposals} scene={scene} layout={@layout}/>
-    }
-  </svg>
+      <Tray box={@layout.box(:offline(none))} title="Offline" count={scene.offline().size}/>
+      // A raised hand is drawn last, so that no neighbor covers it.
+      for student in scene.students.sorted_by(student => student.has_hand_up) {
+        label = scene.terms.parts[student.part]
+        is_here = student.place is not :offline(_)
+        can_drag = is_here and session.phase == :running
+        <Student
+          student={student}
+          mark={label.mark}
+          at={@layout.position(scene, student.id)}
+          id="student-{student.id}"
+          class.movable={can_drag}
+          class.lifted={session.carried == student.id}
+          data-tip="{words.name(student.id)} · {label.name} · {words.student_state(student)}"
+          on.pointerdown={if can_drag { @drag.begin(student.id, event.handle) }}
+          on.click={if is_here { session.inspect(student.place) }}
+        />
+      }
+      if session.carried is some(id) {
+        student = scene.students[id]
+        <Student
+          student={student}
+          mark={scene.terms.parts[student.part].mark}
+          at={@hand}
+          class="carried"
+        />
+      } else {
+        <Arrows proposals={proposals} scene={scene} layout={@layout}/>
+      }
+    </svg>
+  </div>
 }
 
-// On a narrow screen the floor runs on past the stage, behind the top bar and the panel.
+// A floor that scrolls runs on past its frame, or on a narrow screen past the stage.
 fn is_in_sight(pointer: dragging.Point) -> Bool {
-  stage = page.rect("#stage") else panic("the floor is drawn in the stage")
-  stage.y <= pointer.y < stage.y + stage.height
+  ["#stage", "#floor-frame"].all(selector => {
+    box = page.rect(selector) else panic("the floor is drawn in its frame, in the stage")
+    box.y <= pointer.y < box.y + box.height
+  })
 }
 
 // Whether the student who's being carried can't be put here.
@@ -148,11 +155,9 @@ view Door(place: Place, label: Str, children: view()) {
   </g>
 }
 
-view Tray(place: Place, title: Str, count: Size) {
-  live box = @layout.box(place)
-
-  <g class="tray" transform="translate({@box.x} {@box.y})">
-    <rect class="walls" x="3" y="3" width={@box.width - 6.0} height={@box.height - 6.0} rx="10"/>
+view Tray(box: Box, title: Str, count: Size) {
+  <g class="tray" transform="translate({box.x} {box.y})">
+    <rect class="walls" x="3" y="3" width={box.width - 6.0} height={box.height - 6.0} rx="10"/>
     <text class="room-number" x="12" y="20">"{title} · {count}"</text>
   </g>
 }

@@ -3,29 +3,57 @@ import ../rules/script { Happening }
 import ../rules/staff { Staff }
 
 fn Box.holds(self, point: Point) -> Bool {
-  radius = 8.0
+  radius = seats.head_radius + 3.0
   @x + radius <= point.x <= @x + @width - radius and @y + radius <= point.y <= @y + @height - radius
 }
 
 test "each student has a spot of their own inside their room or tray, however crowded it is" {
-  layout = Layout { columns: each(4, 8) }
   drops = List.filled_by(90, id => (5, Size(id + 110), Happening.drops))
   var lecture = lecture_of("MMMMMMM TTTTTTT MTLWLWW " + "MTLW".repeat(45), drops)
   lecture.tick()
   scene = Scene(lecture, Staff(3))
+  layout = Layout.for_window(each(320, 390, 920, 1366), 768, scene)
   spots = scene.students.map(student => layout.position(scene, student.id))
   for student in scene.students {
     expect layout.box(student.place).holds(spots[student.id])
-    expect spots.count(spot => spot == spots[student.id]) == 1
+    own = spots[student.id]
+    expect spots.count(spot => (spot.x - own.x).hypot(spot.y - own.y) < 2.0 * seats.head_radius)
+      == 1
   }
 }
 
 test "a point in the window finds its room, when the floor has margins at its sides" {
-  layout = Layout { columns: 8 }
+  layout = Layout { rooms: 40, columns: 8, tray_rows: 2 }
 
   // The floor is 1024 by 592, so here it's at half scale, and starts 44 from the frame's left.
   frame = Box { x: 10.0, y: 20.0, width: 600.0, height: 296.0 }
   points = [(53.0, 21.0), (55.0, 21.0), (119.0, 73.0), (565.0, 279.0), (565.0, 281.0)]
   rooms = points.map(((x, y)) => layout.room_at(layout.from_window(Point { x, y }, frame)))
   expect rooms == [none, 0, 9, 39, none]
+}
+
+fn layout_for(rooms: Size, width: Int, height: Int) -> Layout {
+  Layout.for_window(width, height, Scene(lecture_of("MTLWM ".repeat(rooms), []), Staff(3)))
+}
+
+test "the rooms are as large as fits the window, and scroll where they'd be tiny" {
+  shapes = [(40, 1366, 768), (60, 1366, 768), (4, 1366, 768), (40, 920, 700), (60, 390, 800)].map(
+    ((rooms, width, height)) => layout_for(rooms, width, height)
+  )
+  expect shapes.map(it => (it.columns, it.scrolls))
+    == [(8, false), (10, false), (4, false), (5, true), (4, true)]
+}
+
+test "a point finds just the room that's drawn there, however many rooms there are" {
+  layout = layout_for(each(1, 2, 7, 33, 60), each(320, 1366), 768)
+  for x in -10..1400 by 31 {
+    for y in -10..2200 by 47 {
+      point = Point { x: F64(x), y: F64(y) }
+      drawn = List.filled_by(layout.rooms, room => layout.box(:room(room))).find_where(box => {
+        box.x <= point.x < box.x + box.width and box.y <= point.y < box.y + box.height
+      })
+
+      expect layout.room_at(point) == drawn
+    }
+  }
 }

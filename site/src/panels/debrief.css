@@ -1,6 +1,6 @@
 .debrief { display: flex; flex: 1; flex-direction: column; min-height: 0 }
 .report { flex: 1; padding: 16px; overflow-y: auto }
-footer { display: flex; gap: 8px; padding: 12px 16px; border-top: 1px solid var(--border) }
+footer { display: flex; flex-wrap: wrap; gap: 8px; padding: 12px 16px; border-top: 1px solid var(--border) }
 footer button { flex: auto; padding-inline: 8px }
 
 h2 { margin: 0 0 6px; color: var(--tone); font-size: 1.45rem; line-height: 1.2; outline: none }
