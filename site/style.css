@@ -41,6 +41,9 @@
 }
 
 .stage { grid-area: stage; display: flex; flex-direction: column; gap: 8px; padding: 10px 14px }
+
+/* While the set-up is refused, there's nothing true to preview. */
+.stage[inert] { opacity: 0.12 }
 .stage > footer { display: flex; align-items: center; gap: 16px; padding: 0 4px }
 
 .panel {

@@ -23,7 +23,7 @@ claim before rehearsal.Rehearsal.call_back(_) { dialog.confirm returned true }
 view Page() {
   <div class="console dark" on.keydown={commands.press(event)}>
     <Header/>
-    <main id="stage" class="stage">
+    <main id="stage" class="stage" inert={not session.can_open}>
       <Pulse scene={replay.scene} history={session.history}/>
       <Floor
         scene={replay.scene}

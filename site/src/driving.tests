@@ -43,3 +43,22 @@ pub fn call_back(tab: BrowserTab) {
   tab.click("Call everyone back")
   tab.click("Call them back")
 }
+
+// Types each of these into the set-up's field of that name.
+pub fn set(tab: BrowserTab, entries: [(Str, Str)]) {
+  for (field, text) in entries { tab.type(field, text) }
+}
+
+pub fn name_parts(tab: BrowserTab, names: [Str]) {
+  while tab.count(css(".part input")) > names.size { tab.click("Remove part 1") }
+  while tab.count(css(".part input")) < names.size { tab.click("Add a part") }
+  for at, name in names { tab.type("Part {at + 1}", name) }
+}
+
+// A new tab, whose form has 137 students, three parts, groups of four and six seats.
+pub fn open_market() -> BrowserTab {
+  tab = open_tab("/")
+  name_parts(tab, ["Buyer", "Seller", "Regulator"])
+  set(tab, [("Students", "137"), ("Group size", "4"), ("Seats per room", "6")])
+  tab
+}

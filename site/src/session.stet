@@ -1,12 +1,14 @@
 // The rehearsal that's on screen, and the clock that drives it.
 import widgets/dialog
 import widgets/toasts
+import ./rules/form { Form }
 import ./rules/lecture { tick_seconds }
 import ./rules/rehearsal { Rehearsal }
 import ./rules/repairs { Repair }
 import ./rules/roster { Place, RoomId, StudentId }
 import ./rules/scene { Scene, Tally }
 import ./rules/script { Scenario, write }
+import ./rules/setup { Setup, standard }
 import ./words
 
 pub table Speed | times: Int {
@@ -19,7 +21,14 @@ pub type Phase = setup | running | debrief
 
 pub var scenario = Scenario.flaky
 var seed = new_seed()
-pub live script = write(@scenario, @seed)
+
+// The instructor's set-up as it's typed, and as it last stood when it was acceptable.
+pub var form = Form(standard)
+var own: Setup = standard
+
+pub live can_open = @scenario == :walk_through or @form.setup() is not none
+pub live setup = @scenario.setup(@own)
+pub live script = write(@scenario, @seed, own: @own)
 pub var rehearsal = Rehearsal(@script)
 pub var speed = Speed.normal
 pub var is_paused = false
@@ -47,9 +56,19 @@ pub live phase: Phase = if not @has_started {
 
 fn new_seed() -> Int { Random.below(1_000_000) }
 
-pub fn choose(scenario: Scenario) { @scenario = scenario }
+pub fn choose(scenario: Scenario) {
+  @scenario = scenario
+  reset()
+}
+
+pub fn revise(take form: Form) {
+  @form = form
+  @own = @form.setup() else return
+  reset()
+}
 
 pub fn start() {
+  if not @can_open { return }
   ending = if @phase == :debrief { copy @scene.tally } else { none }
   reset()
   @last_try = ending

@@ -34,6 +34,12 @@ pub fn clock(seconds: Int) -> Text { "{seconds / 60}:{(seconds % 60).zero_pad(2)
 // This rounds down, so that only a finished room shows 100%.
 pub fn percent(terms: Terms, work: Work) -> Text { "{work * 100 / terms.whole_exercise()}%" }
 
+const small_numbers: List<Text> = ["no", "one", "two", "three", "four", "five", "six"]
+
+pub fn assistants(terms: Terms) -> Text {
+  "{small_numbers[terms.assistants]} {if terms.assistants == 1 { "assistant" } else { "assistants" }}"
+}
+
 // Joins words as in "Map, Lab or Witness".
 pub fn series(items: [Text], conjunction: Str) -> Text {
   last = items.last() else return ""

@@ -1,4 +1,5 @@
 // A room is drawn as a jigsaw, with a piece for each part. A part that nobody holds leaves a hole.
+import ../rules/parts { Part }
 import ../rules/scene { RoomScene }
 import ../rules/staff { assistant_names }
 import ../rules/terms { Terms }
@@ -21,7 +22,7 @@ pub view Room(room: RoomScene, terms: Terms, layout: Layout) {
       <text class="remark" x={table.x} y={table.y + 2.0}>"merged"</text>
     } else {
       <text class="caption" x={cell_width - 12.0} y="19">{caption(terms, room)}</text>
-      <Puzzle room={room} pieces={terms.parts.size}/>
+      <Puzzle room={room} parts={terms.all_parts()}/>
       if trouble(terms, room) is some(text) {
         <text
           class="trouble"
@@ -94,12 +95,12 @@ fn piece(pieces: Size) -> Text {
   "M0 0L{near}A3.4 3.4 0 1 0 {far}L{rim}A22 22 0 0 1 0-22V-16A3.4 3.4 0 1 1 0-11.5Z"
 }
 
-view Puzzle(room: RoomScene, pieces: Size) {
-  live outline = piece(pieces)
+view Puzzle(room: RoomScene, parts: List<Part>) {
+  live outline = piece(parts.size)
 
   <g class="puzzle" transform="translate({table.x} {table.y})">
-    for part in 0..pieces {
-      <g transform="rotate({part * 360 / pieces})">
+    for part in parts {
+      <g transform="rotate({part * 360 / parts.size})">
         <path
           class="piece part-{part}"
           class.missing={room.missing.has(part)}

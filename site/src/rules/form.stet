@@ -11,19 +11,15 @@ pub data Form {
   assistants: Text,
   lecture: Text,
   exercise: Text,
-}
+} where 2 <= parts.size <= 6
 
-pub type Field =
-  | students
-  | parts
-  | part(Size)
-  | group_size
-  | seats
-  | assistants
-  | lecture
-  | exercise
+pub type Field = students | part(Size) | group_size | seats | assistants | lecture | exercise
 
-pub fn Form.new(settings: Settings) -> Form {
+pub const number_fields: List<Field> = [
+  :students, :group_size, :seats, :assistants, :lecture, :exercise,
+]
+
+pub fn Form.new(settings: Setup) -> Form {
   Form {
     students: "{settings.students}",
     parts: settings.parts,
@@ -33,6 +29,32 @@ pub fn Form.new(settings: Settings) -> Form {
     lecture: "{settings.lecture_minutes}",
     exercise: clock(settings.exercise_seconds),
   }
+}
+
+pub fn Form.text(self, field: Field) -> Text {
+  match field {
+    :students => @students
+    :part(at) => @parts[at]
+    :group_size => @group_size
+    :seats => @seats
+    :assistants => @assistants
+    :lecture => @lecture
+    :exercise => @exercise
+  }
+}
+
+pub fn Form.with_text(take self, field: Field, take text: Text) -> Form {
+  match field {
+    :students => @students = text
+    :part(at) => @parts[at] = text
+    :group_size => @group_size = text
+    :seats => @seats = text
+    :assistants => @assistants = text
+    :lecture => @lecture = text
+    :exercise => @exercise = text
+  }
+
+  self
 }
 
 // Nothing is adjusted, except that spaces are trimmed.
@@ -48,7 +70,7 @@ pub fn Form.setup(self) -> Setup? {
   })
 }
 
-fn Form.names(self) -> List<Text> { @parts.map(name => Text(unicode.trim(name))) }
+pub fn Form.names(self) -> List<Text> { @parts.map(name => Text(unicode.trim(name))) }
 
 fn number(text: Str) -> Int? { unicode.trim(text).to_int() }
 
@@ -68,15 +90,13 @@ fn seconds(text: Str) -> Int? {
 pub fn Form.lecture_minutes(self) -> Int? { number_in(@lecture, 5, 30) }
 
 pub fn Form.fields(self) -> List<Field> {
-  [Field.students, :group_size, :seats, :assistants, :lecture, :exercise, :parts]
-    + List.filled_by(@parts.size, at => Field.part(at))
+  number_fields + List.filled_by(@parts.size, at => Field.part(at))
 }
 
 // A limit that ties several fields together is checked once the others are within their own.
 pub fn Form.problem(self, field: Field) -> Text? {
   match field {
     :students => out_of_range(@students, 4, 300) else @too_few_students()
-    :parts => if 2 <= @parts.size <= 6 { none } else { "Give from 2 to 6 parts." }
     :part(at) => @name_problem(at)
     :group_size => @group_size_problem()
     :seats => out_of_range(@seats, 2, 10) else @overfilled_room()

@@ -45,7 +45,6 @@ test "each of these changes to the standard set-up is refused, with its reason" 
     (Form { ..usual, seats: "11" }, :seats, "Enter a whole number from 2 to 10."),
     (Form { ..usual, assistants: "-1" }, :assistants, "Enter a whole number from 0 to 6."),
     (Form { ..usual, lecture: "12.5" }, :lecture, "Enter a whole number from 5 to 30."),
-    (Form { ..usual, parts: ["Map"] }, :parts, "Give from 2 to 6 parts."),
     (with_last_part(" \u{a0}"), :part(3), "Give this part a name."),
     (with_last_part("Eyewitnessing"), :part(3), "Use at most 12 characters."),
     (with_last_part("#1"), :part(3), "Start with a letter or a digit."),
@@ -111,8 +110,8 @@ test "a form is refused just when some field says why" (seed: Int) {
       3 => next.assistants = typed
       4 => next.lecture = typed
       5 => next.exercise = "{typed}:{rng.below(14) * 5}"
-      6 => next.parts.push(typed)
-      else => _ = next.parts.pop()
+      6 => if next.parts.size < 6 { next.parts.push(typed) }
+      else => if next.parts.size > 2 { _ = next.parts.pop() }
     }
 
     expect (next.setup() is none) == not next.problems().is_empty()

@@ -19,11 +19,11 @@ pub type Pace = Int where 1 <= it <= 100
 pub data Script { terms: Terms, groups: List<List<Part>>, paces: List<Pace>, cues: List<Cue> }
   where paces.size == groups.size and cues.is_sorted_by(cue => cue.at)
 
-pub table Scenario | title: Str            | summary: Str {
-  walk_through     | "Walk-through"        | "A few mishaps, with tips for a first try."
-  ordinary         | "An ordinary Tuesday" | "A trickle of dropouts and questions."
-  flaky            | "Flaky Wi-Fi"         | "Students come and go all session, and the spares run out."
-  blackout         | "Dorm blackout"       | "A third of the class goes dark at 3:00. Only some come back."
+pub table Scenario | title: Str {
+  walk_through     | "Walk-through"
+  ordinary         | "An ordinary Tuesday"
+  flaky            | "Flaky Wi-Fi"
+  blackout         | "Dorm blackout"
 }
 
 // The days below are written for a lecture of this length, and stretched to fit any other.
