@@ -18,14 +18,17 @@ li { margin: 0 }
 .staff .busy small { color: inherit }
 
 /* The height is fixed, so that the buttons above stay put as rooms come and go. */
-ol { display: grid; grid-template-rows: repeat(3, 34px); padding-block: 8px }
+ol { display: grid; grid-auto-rows: 34px; height: 118px; padding-block: 8px; overflow-y: auto }
+ol:focus-visible { outline: 2px solid var(--ring); outline-offset: -2px }
 .stuck-room { display: flex; align-items: center; gap: 8px; padding-left: 4px; white-space: nowrap }
 .stuck-room strong { min-width: 4.3em; color: var(--stuck) }
 .hold-up { flex: 1; width: 0; overflow: hidden; text-overflow: ellipsis }
 .calm { grid-row: 2; align-self: center; text-align: center }
 
-/* Where height is scarce, the floor has to do for seeing which rooms are stuck. */
+/* Where height is scarce, the list gives way to the assistants, if there are any. */
 @media (width < 900px), (height < 600px) {
   .assistants { padding-bottom: 8px }
   ol { display: none }
+  .unstaffed ol { display: grid; height: 76px; padding-block: 0 }
+  .calm { grid-row: 1 }
 }

@@ -3,23 +3,37 @@ import widgets/shortcuts
 import ../commands { commands }
 import ../rules/staff { visit_seconds }
 import ../session
+import ../words
 
 pub view Help() {
+  live terms = session.scene.terms
+
   <dialog.Dialog class="help" aria-label="How it works" on.close={session.show_help(false)}>
     <header class="dialog-heading">
       <h2>"How it works"</h2>
       <button class="ghost" on.click={session.show_help(false)}>"Close"</button>
     </header>
+    <p>
+      <strong>"Every room needs every part."</strong>
+      " Those are {words.series(@terms.parts.map(part => part.name), "and")}. A typical room finishes "
+      "in {words.clock(@terms.exercise_seconds)} if nothing holds it up, and the lecture ends at "
+      "{words.clock(@terms.lecture_seconds)}."
+    </p>
     <p class="is-broken">
       <strong>"A red room can't finish."</strong>
       " It has lost its last holder of a part. Moving in a spare costs the room they leave a tenth "
       "of its progress, unless that room has finished. Merged rooms go on from where the slower one "
-      "had got. A room seats {session.scene.terms.seats}."
+      "had got. A room seats {@terms.seats}."
     </p>
     <p class="is-stuck">
       <strong>"An amber room is stuck."</strong>
       " A raised hand slows it to a fifth of its pace, and a part whose holders are all silent to "
-      "two fifths. An assistant takes {visit_seconds} seconds to get it going."
+      "two fifths. You have {words.assistants(@terms)}, "
+      if @terms.assistants == 0 {
+        "so it has to sort itself out."
+      } else {
+        "and a visit takes {visit_seconds} seconds to get it going."
+      }
     </p>
     <p class="is-working">
       <strong>"You can make your own repairs."</strong>
@@ -37,6 +51,6 @@ pub view Help() {
       <strong>"Don't leave it too late."</strong>
       " Whatever time is left when you call everyone back is your time to discuss the answer."
     </p>
-    <shortcuts.Sheet commands={commands}/>
+    <shortcuts.Sheet commands={commands.filter(it => it.id != :send or @terms.assistants > 0)}/>
   </dialog.Dialog>
 }

@@ -108,7 +108,7 @@ view RoomActions(room: RoomScene) {
     </menus.Menu>
     if room.assistant is some(assistant) {
       <p>"{assistant_names[assistant]} is helping here."</p>
-    } else if room.status == :stuck {
+    } else if room.status == :stuck and @roster.terms.assistants > 0 {
       <button
         class="primary"
         disabled={session.rehearsal.staff.free_count() == 0}

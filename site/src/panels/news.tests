@@ -18,3 +18,9 @@ test "the ticker has the last three events, newest first" {
   expect tab.texts(css(".ticker li"))[0]
     == "3:30 Greta R. is back in the lobby, as their group went to Room 21, which is full."
 }
+
+test "with the standard parts, a room that finishes has traced the outbreak" {
+  tab = start()
+  run_to(tab, "8:20")
+  expect tab.texts(css(".ticker li"))[0] == "8:20 Room 40 traced the outbreak."
+}

@@ -1,0 +1,80 @@
+// The page follows the instructor's own set-up, once the rooms are open.
+import test_tabs { BrowserTab, css, wait }
+import ./driving { call_back, open_market, set }
+
+with test_tabs
+
+// Waits a tick at a time, until something like this shows.
+fn run_until_showing(tab: BrowserTab, selector: Str, count: Int = 1) {
+  for _ in 0..180 {
+    if tab.count(css(selector)) >= count { return }
+    wait(1s)
+  }
+
+  panic("{selector} never showed")
+}
+
+test "the cards, the rooms, the news and the debrief speak of the instructor's parts" {
+  tab = open_market()
+  tab.type("Exercise (m:ss)", "6:00")
+  tab.click("Open the rooms")
+  run_until_showing(tab, ".proposal .token.part-1")
+  expect tab.texts(css(".proposal:has(.part-1) .token"))[0] == "S"
+  expect tab.has_text(css(".repairs"), "no Seller") and tab.has_text(css(".floor"), "no Seller")
+  run_until_showing(tab, ".room.is-finished")
+  expect tab.has_text(css(".ticker"), "finished the exercise.")
+  tab.press_in(css(".door:has(#room-1)"), "enter")
+  expect tab.texts(css(".member .token")).all(mark => ["B", "S", "R"].has(mark))
+  tab.click("Close")
+  call_back(tab)
+  tab.click("Every student")
+  expect Set.of(tab.texts(css(".register tbody td:nth-child(2)"))).size == 3
+  for word in ["outbreak", "Map", "Timeline", "Lab", "Witness"] {
+    expect not tab.has_text(css("body"), word)
+  }
+}
+
+test "the help gives the parts, the times, the seats and the assistants" {
+  tab = open_market()
+  set(tab, [("Assistants", "1"), ("Lecture (minutes)", "20"), ("Exercise (m:ss)", "12:00")])
+  tab.click("How it works")
+  for text in [
+    "Buyer, Seller and Regulator", "finishes in 12:00", "ends at 20:00", "A room seats 6.",
+    "You have one assistant,", "Send assistants",
+  ] {
+    expect tab.has_text(css("dialog"), text)
+  }
+
+  tab.click("Close")
+  tab.type("Assistants", "0")
+  tab.click("How it works")
+  expect tab.has_text(css("dialog"), "You have no assistants, so it has to sort itself out.")
+  expect not tab.has_text(css("dialog"), "Send assistants")
+}
+
+test "with no assistants, every stuck room is listed, even on a phone, and nobody can be sent" {
+  tab = open_market()
+  tab.resize(each(390, 1366), 768)
+  tab.type("Assistants", "0")
+  tab.click("Open the rooms")
+  run_until_showing(tab, ".room.is-stuck", count: 5)
+  stuck = tab.texts(css(".room.is-stuck .room-number")).map(number => "Room {number}")
+  expect tab.texts(css(".stuck-room strong")).sorted() == stuck.sorted()
+  expect tab.texts(css(".assistants h2")) == ["No assistants {stuck.size} rooms stuck"]
+  expect tab.is_visible(css(".stuck-room:first-child"))
+    and tab.count(css(".assistants button")) == 0
+  tab.press("s")
+  tab.press_in("{stuck[0]}: stuck", "enter")
+  expect tab.count(css(".assistant")) == 0 and tab.has_text(css(".summary"), "of 6 seats taken")
+  expect not tab.is_visible("Send an assistant")
+}
+
+test "six assistants can all be sent" {
+  tab = open_market()
+  tab.type("Assistants", "6")
+  tab.click("Open the rooms")
+  run_until_showing(tab, ".room.is-stuck", count: 7)
+  expect tab.count(css(".stuck-room")) == 6
+  tab.click("Send to most stuck")
+  expect tab.texts(css(".assistant")).sorted() == ["Ada", "Ben", "Cy", "Di", "Eli", "Fay"]
+}
