@@ -1,4 +1,6 @@
 // The rehearsal that's on screen, and the clock that drives it.
+import json
+import storage
 import widgets/dialog
 import widgets/toasts
 import ./rules/form { Form }
@@ -22,9 +24,17 @@ pub type Phase = setup | running | debrief
 pub var scenario = Scenario.flaky
 var seed = new_seed()
 
-// The instructor's set-up as it's typed, and as it last stood when it was acceptable.
-pub var form = Form(standard)
-var own: Setup = standard
+// The last set-up that opened the rooms. The default isn't the standard one, since a slot doesn't
+// save its default over text that it can't read.
+live saved = storage.slot<Setup?>("setup", none, from_text: read_saved)
+pub var was_save_unreadable = @saved.is_unreadable
+
+// A set-up that breaks a limit counts as unreadable.
+fn read_saved(text: Str) -> (Setup?)? { some(some(try json.try_decode<Setup>(text))) }
+
+// The instructor's set-up as it last stood when it was acceptable, and as it's typed.
+var own: Setup = @saved.value else standard
+pub var form = Form(@own)
 
 pub live can_open = @scenario == :walk_through or @form.setup() is not none
 pub live setup = @scenario.setup(@own)
@@ -69,6 +79,11 @@ pub fn revise(take form: Form) {
 
 pub fn start() {
   if not @can_open { return }
+  if @scenario != :walk_through {
+    @saved.set(@own)
+    @was_save_unreadable = false
+  }
+
   ending = if @phase == :debrief { copy @scene.tally } else { none }
   reset()
   @last_try = ending

@@ -21,6 +21,9 @@ pub view Setup() {
       </span>
       "What could go wrong?"
     </h2>
+    if session.was_save_unreadable {
+      <p class="notice unreadable">"Your saved set-up couldn't be used, so the standard one took its place."</p>
+    }
     <p class="idea">{idea(session.scene.terms)}</p>
     <fieldset>
       <legend>"Pick a day to rehearse"</legend>

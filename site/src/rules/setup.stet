@@ -1,4 +1,5 @@
 // The exercise that an instructor rehearses, and the limits on it.
+import json { Json }
 import unicode
 import ./parts { Label, standard_parts }
 import ./terms { Terms }
@@ -12,6 +13,8 @@ pub data Settings {
   lecture_minutes: Int,
   exercise_seconds: Int,
 }
+
+Settings is Json
 
 // Only one of these can open the rooms.
 pub type Setup = Settings where it.is_acceptable()
