@@ -7,8 +7,9 @@ import ./rules/form { Form }
 import ./rules/lecture { tick_seconds }
 import ./rules/rehearsal { Rehearsal }
 import ./rules/repairs { Repair }
+import ./rules/review { Attempt }
 import ./rules/roster { Place, RoomId, StudentId }
-import ./rules/scene { Scene, Tally }
+import ./rules/scene { Scene }
 import ./rules/script { Scenario, write }
 import ./rules/setup { Setup, standard }
 import ./words
@@ -50,8 +51,14 @@ var has_started = false
 // How the floor looked just before each tick.
 pub var past: List<Scene> = []
 
-// How the previous attempt at this same class ended.
-pub var last_try: Tally? = none
+// The previous try since this class was drawn, which is shown only if it met the same mishaps.
+var previous: Attempt? = none
+
+pub live last_try: Attempt? = if @previous is some(it) and it.is_comparable(@scenario, @setup) {
+  it
+} else {
+  none
+}
 
 pub live scene = @rehearsal.scene()
 pub live history = @past.map(scene => scene.tally) + [@scene.tally]
@@ -84,17 +91,26 @@ pub fn start() {
     @was_save_unreadable = false
   }
 
-  ending = if @phase == :debrief { copy @scene.tally } else { none }
-  reset()
-  @last_try = ending
   @has_started = true
+}
+
+pub fn change_setup() {
+  @previous = Attempt { scenario: @scenario, setup: @setup, ending: @scene.tally }
+  reset()
+}
+
+pub fn retry() {
+  change_setup()
+  start()
 }
 
 pub fn new_class() {
   @seed = new_seed()
+  @previous = none
   reset()
 }
 
+// Until the rooms open, the floor previews the rehearsal that they'd open on.
 fn reset() {
   @rehearsal = Rehearsal(@script)
   @past = []

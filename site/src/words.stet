@@ -4,6 +4,7 @@ import ./rules/parts { Part }
 import ./rules/repairs { Refusal, Repair }
 import ./rules/roster { Place, RoomId, Roster, StudentId }
 import ./rules/scene { RoomScene, StudentScene, Tally }
+import ./rules/setup { Setup }
 import ./rules/terms { Terms, Work }
 
 const first_names: List<Text> = """
@@ -36,8 +37,8 @@ pub fn percent(terms: Terms, work: Work) -> Text { "{work * 100 / terms.whole_ex
 
 const small_numbers: List<Text> = ["no", "one", "two", "three", "four", "five", "six"]
 
-pub fn assistants(terms: Terms) -> Text {
-  "{small_numbers[terms.assistants]} {if terms.assistants == 1 { "assistant" } else { "assistants" }}"
+pub fn assistants(count: Size) -> Text {
+  "{small_numbers[count]} {if count == 1 { "assistant" } else { "assistants" }}"
 }
 
 // Joins words as in "Map, Lab or Witness".
@@ -131,4 +132,21 @@ pub fn stakes(lecture: Lecture, tally: Tally) -> Text {
     + "{tally.of(:catching_up)} catching up, {tally.of(:working)} still working and "
     + "{tally.of(:stranded)} stranded. "
     + "At this pace, {lecture.about_to_finish(60)} more would finish in the next minute."
+}
+
+// Two tries are compared only if they had as many students, and as long a lecture.
+pub fn differences(last: Setup, now: Setup) -> Text {
+  changes = [
+    (last.parts != now.parts, "the parts {series(last.parts, "and")}"),
+    (last.group_size != now.group_size, "groups of {last.group_size}"),
+    (last.seats != now.seats, "{last.seats} seats per room"),
+    (last.assistants != now.assistants, assistants(last.assistants)),
+    (
+      last.exercise_seconds != now.exercise_seconds,
+      "an exercise of {clock(last.exercise_seconds)}",
+    ),
+  ]
+    .filter(change => change.0)
+    .map(change => change.1)
+  "Your last try had {if changes.is_empty() { "the same set-up" } else { series(changes, "and") }}."
 }

@@ -1,4 +1,5 @@
-import ./rules/helpers { standard_terms }
+import ./rules/helpers { market, standard_terms }
+import ./rules/setup { Settings, standard }
 
 test "every student has a name of their own" {
   expect Set.of(List.filled_by(300, id => name(id))).size == 300
@@ -17,3 +18,12 @@ expect student_state(StudentScene {
   is_silent: false,
   has_hand_up: false,
 }) == "catching up"
+
+test "the last try's settings are named just where they differed" {
+  last = Settings { ..market, students: 200, assistants: 1, exercise_seconds: 720 }
+  expect differences(last, last) == "Your last try had the same set-up."
+  expect differences(last, Settings { ..last, seats: 9 }) == "Your last try had 6 seats per room."
+  expect differences(last, standard)
+    == "Your last try had the parts Buyer, Seller and Regulator, groups of 4, 6 seats per room, "
+      + "one assistant and an exercise of 12:00."
+}

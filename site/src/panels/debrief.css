@@ -1,7 +1,19 @@
 .debrief { display: flex; flex: 1; flex-direction: column; min-height: 0 }
 .report { flex: 1; padding: 16px; overflow-y: auto }
-footer { display: flex; flex-wrap: wrap; gap: 8px; padding: 12px 16px; border-top: 1px solid var(--border) }
-footer button { flex: auto; padding-inline: 8px }
+
+footer {
+  display: grid;
+  grid-template-columns: 1fr 1fr;
+  gap: 6px;
+  padding: 8px 16px;
+  border-top: 1px solid var(--border);
+}
+
+footer button { padding-inline: 8px }
+
+@media (560px <= width < 900px) {
+  footer { grid-template-columns: repeat(4, 1fr) }
+}
 
 h2 { margin: 0 0 6px; color: var(--tone); font-size: 1.45rem; line-height: 1.2; outline: none }
 h3 { margin: 18px 0 8px; font-size: 1em }
@@ -13,6 +25,7 @@ li { margin: 0 }
 .comparison small { margin-left: auto }
 .stack-bar { display: flex; width: 100%; height: 9px; overflow: hidden; border-radius: 5px }
 .stack-bar span { background: var(--tone) }
+.differences { margin-top: 6px }
 
 .effort { display: flex; justify-content: space-between; margin: 18px 0 0 }
 dt { font-size: 0.9em; font-weight: normal }

@@ -29,7 +29,8 @@ pub view Debrief() {
       }
     </div>
     <footer>
-      <button class="primary" on.click={session.start()}>"Retry this class"</button>
+      <button class="primary" on.click={session.retry()}>"Retry this class"</button>
+      <button on.click={session.change_setup()}>"Change set-up"</button>
       <button on.click={session.new_class()}>"New class"</button>
       <button on.click={@is_register_open = true}>"Every student"</button>
     </footer>
@@ -72,9 +73,12 @@ view Comparison(tally: Tally) {
     <Bar title="Left alone" tally={@alone}/>
     <Bar title="All advice taken at once" tally={@autopilot}/>
     if session.last_try is some(last) {
-      <Bar title="Your last try, at {words.clock(last.at)}" tally={last}/>
+      <Bar title="Your last try, at {words.clock(last.ending.at)}" tally={last.ending}/>
     }
   </ul>
+  if session.last_try is some(last) {
+    <p class="differences">{words.differences(last.setup, session.setup)}</p>
+  }
 }
 
 view Bar(title: Str, tally: Tally) {

@@ -28,7 +28,7 @@ pub view Help() {
     <p class="is-stuck">
       <strong>"An amber room is stuck."</strong>
       " A raised hand slows it to a fifth of its pace, and a part whose holders are all silent to "
-      "two fifths. You have {words.assistants(@terms)}, "
+      "two fifths. You have {words.assistants(@terms.assistants)}, "
       if @terms.assistants == 0 {
         "so it has to sort itself out."
       } else {

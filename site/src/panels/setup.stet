@@ -22,7 +22,9 @@ pub view Setup() {
       "What could go wrong?"
     </h2>
     if session.was_save_unreadable {
-      <p class="notice unreadable">"Your saved set-up couldn't be used, so the standard one took its place."</p>
+      <p class="notice unreadable">
+        "Your saved set-up couldn't be used, so the standard one took its place."
+      </p>
     }
     <p class="idea">{idea(session.scene.terms)}</p>
     <fieldset>
@@ -66,7 +68,12 @@ fn idea(terms: Terms) -> Text {
     "the parts that make up your exercise, and a room needs every part to finish it"
   }
 
-  sending = if terms.assistants == 0 { "" } else { ", send your {words.assistants(terms)}," }
+  sending = if terms.assistants == 0 {
+    ""
+  } else {
+    ", send your {words.assistants(terms.assistants)},"
+  }
+
   "Each student holds one of {task}. As students drop out, approve repairs{sending} and choose "
     + "when to call everyone back."
 }

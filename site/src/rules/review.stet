@@ -3,7 +3,8 @@ import ./lecture { Lecture }
 import ./rehearsal { Rehearsal }
 import ./roster { Place, StudentId }
 import ./scene { Scene, Tally }
-import ./script { Script }
+import ./script { Scenario, Script }
+import ./setup { Setup }
 import ./staff { Staff }
 
 pub data StrandedGroup { key place: Place, students: List<StudentId> }
@@ -123,4 +124,14 @@ pub fn on_autopilot(script: Script, until: Int) -> Tally {
   }
 
   rehearsal.scene().tally
+}
+
+// How one try at a class was set up, and how it ended.
+pub data Attempt { scenario: Scenario, setup: Setup, ending: Tally }
+
+// Whether a try on this day, with this set-up, would meet the same mishaps at the same times.
+pub fn Attempt.is_comparable(self, scenario: Scenario, setup: Setup) -> Bool {
+  @scenario == scenario
+    and @setup.students == setup.students
+    and @setup.lecture_minutes == setup.lecture_minutes
 }
