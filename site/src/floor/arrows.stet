@@ -1,24 +1,36 @@
-// An arrow across the floor for each proposal, so that it can be judged at a glance.
+// An arrow across the floor for one proposal, so that it can be judged at a glance.
 import ../rules/planner { Proposal }
 import ../rules/repairs { Repair }
 import ../rules/scene { Scene }
 import ./layout { Layout, Point }
 
-var spotlit: Repair? = none
+var pointed_at: Repair? = none
+var focused: Repair? = none
 
-pub fn spotlight(take repair: Repair?) { @spotlit = repair }
+pub fn point_at(take repair: Repair?) { @pointed_at = repair }
 
-pub view Arrows(proposals: List<Proposal>, scene: Scene, layout: Layout) {
-  // Unless the instructor is pointing at another, the first in the list stands out.
-  live leading = if proposals.any(it => it.repair == @spotlit) {
-    @spotlit
-  } else {
-    proposals.first()?.repair
+// The keyboard takes over from a pointer that's resting on another card.
+pub fn focus_on(take repair: Repair?) {
+  if repair is not none { @pointed_at = none }
+  @focused = repair
+}
+
+pub view Arrow(proposals: List<Proposal>, scene: Scene, layout: Layout) {
+  // A card that goes isn't told that it was left, and the same repair may be proposed again.
+  task forget_cards_that_went {
+    restart on proposals
+
+    if not proposals.any(it => it.repair == @pointed_at) { @pointed_at = none }
+    if not proposals.any(it => it.repair == @focused) { @focused = none }
   }
 
-  for proposal in proposals {
+  live chosen = proposals.first_where(it => it.repair == @pointed_at)
+    else proposals.first_where(it => it.repair == @focused)
+    else proposals.first()
+
+  if @chosen is some(proposal) {
     (from, to) = ends(proposal.repair, scene, layout)
-    <g class="arrow" class.leading={proposal.repair == @leading}>
+    <g class="arrow">
       <path d={curve(from, to)}/>
       <circle
         class="from"

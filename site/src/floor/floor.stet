@@ -8,7 +8,7 @@ import ../rules/roster { Place, StudentId }
 import ../rules/scene { Scene, StudentScene }
 import ../session
 import ../words
-import ./arrows { Arrows }
+import ./arrows { Arrow }
 import ./layout { Box, Layout, Point, largest_scale }
 import ./room { Room }
 import ./seats { head_radius }
@@ -118,7 +118,7 @@ pub view Floor(scene: Scene, proposals: List<Proposal>) {
           class="carried"
         />
       } else {
-        <Arrows proposals={proposals} scene={scene} layout={@layout}/>
+        <Arrow proposals={proposals} scene={scene} layout={@layout}/>
       }
     </svg>
   </div>

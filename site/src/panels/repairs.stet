@@ -51,10 +51,10 @@ view Card(proposal: Proposal, lecture: Lecture) {
 
   <li
     class="proposal"
-    on.pointerenter={arrows.spotlight(proposal.repair)}
-    on.pointerleave={arrows.spotlight(none)}
-    on.focusin={arrows.spotlight(proposal.repair)}
-    on.focusout={arrows.spotlight(none)}
+    on.pointerenter={arrows.point_at(proposal.repair)}
+    on.pointerleave={arrows.point_at(none)}
+    on.focusin={arrows.focus_on(proposal.repair)}
+    on.focusout={arrows.focus_on(none)}
   >
     match proposal.repair {
       :move(id, _) => {

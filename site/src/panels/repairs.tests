@@ -19,15 +19,28 @@ test "a dropout brings a proposal with its cost, and approving it mends the room
   expect remedies(tab).is_empty() and tab.count(css(".arrow")) == 0
 }
 
-test "an arrow runs from the spare to the empty seat, and stands out when its card is pointed at" {
+test "an arrow runs from the spare to the empty seat, for just the first card or the one pointed at" {
   tab = start()
   run_to(tab, "1:40")
-  expect tab.count(css(".arrow")) == 2
-  expect tab.attribute(css(".leading .from"), "cx") == "225"
-  expect tab.attribute(css(".leading .to"), "cx") == "481"
+  expect tab.count(css(".arrow")) == 1 and remedies(tab).size == 2
+  expect tab.attribute(css(".arrow .from"), "cx") == "225"
+  expect tab.attribute(css(".arrow .to"), "cx") == "481"
   tab.hover("Approve: Merge Room 22 into Room 21")
-  expect tab.attribute(css(".leading .from"), "cx") == "704"
-  expect tab.attribute(css(".leading .to"), "cx") == "576"
+  expect tab.attribute(css(".arrow .from"), "cx") == "704"
+  expect tab.attribute(css(".arrow .to"), "cx") == "576" and tab.count(css(".arrow")) == 1
+  tab.hover(css(".clock"))
+  expect tab.attribute(css(".arrow .from"), "cx") == "225"
+}
+
+test "the arrow goes back to a focused card when the pointer leaves another" {
+  tab = start()
+  run_to(tab, "1:40")
+  tab.focus("Approve: Merge Room 22 into Room 21")
+  expect tab.attribute(css(".arrow .from"), "cx") == "704"
+  tab.hover("Approve: Move Greta M. from Room 2 to Room 4")
+  expect tab.attribute(css(".arrow .from"), "cx") == "225"
+  tab.hover(css(".clock"))
+  expect tab.attribute(css(".arrow .from"), "cx") == "704"
 }
 
 test "a proposal goes away by itself when the student returns" {
