@@ -44,7 +44,7 @@
 
 /* While the set-up is refused, there's nothing true to preview. */
 .stage[inert] { opacity: 0.12 }
-.stage > footer { display: flex; align-items: center; gap: 16px; padding: 0 4px }
+.stage > footer { display: flex; flex-wrap: wrap; align-items: center; gap: 6px 16px; padding: 0 4px }
 
 .panel {
   grid-area: panel;
@@ -87,6 +87,5 @@
   .console { grid-template: "top" auto "stage" minmax(0, 1fr) "panel" 44dvh / minmax(0, 1fr) }
   .console:has(.setup) { grid-template-rows: auto minmax(0, 1fr) fit-content(78dvh) }
   .stage { padding: 8px; overflow-y: auto }
-  .stage > footer { flex-direction: column; align-items: stretch; gap: 8px }
   .panel { border-top: 1px solid var(--border); border-left: 0; overflow-y: auto }
 }

@@ -14,12 +14,11 @@ li { margin: 0 }
 .hand { background: var(--stuck) }
 .silent { border: 1px dashed var(--muted-foreground); background: none; color: var(--stuck) }
 
-.ticker { flex: 1; min-width: 0; height: 4.2em; line-height: 1.4 }
-.ticker li { overflow: hidden; text-overflow: ellipsis; white-space: nowrap }
+/* The key goes below the news, unless there's room beside it for the longest line. */
+.ticker { flex: 1 1 41em; min-width: 0; min-height: 4.2em; line-height: 1.4 }
 .ticker li:first-child { color: var(--foreground) }
 time { display: inline-block; width: 2.8em; font-variant-numeric: tabular-nums }
 
-@media (width < 900px) {
-  .ticker { flex: none; height: auto; min-height: 4.2em }
-  .ticker li { white-space: normal }
+@media (width < 1200px) {
+  .key { display: flex; flex: 100%; flex-wrap: wrap; gap: 4px 12px }
 }

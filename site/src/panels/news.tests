@@ -24,3 +24,15 @@ test "with the standard parts, a room that finishes has traced the outbreak" {
   run_to(tab, "8:20")
   expect tab.texts(css(".ticker li"))[0] == "8:20 Room 40 traced the outbreak."
 }
+
+test "at 920 pixels the longest news is whole, and the rooms are large enough to read" {
+  tab = start()
+  tab.resize(920, 700)
+  run_to(tab, "2:40")
+  tab.click("Approve all")
+  run_to(tab, "3:30")
+  expect tab.has_text(css(".ticker li:first-child"), "went to Room 21, which is full.")
+  expect not tab.overflows_horizontally(css(".ticker li:first-child"))
+  news = tab.bounding_box(css(".stage > footer"))
+  expect news.y + news.height <= 700.0 and tab.bounding_box(css("#room-1 .walls")).width >= 90.0
+}

@@ -57,3 +57,12 @@ test "the figures don't crowd out the chart, where the panel leaves them little 
   tab.resize(900, 700)
   expect tab.bounding_box(css(".chart")).width >= 120.0
 }
+
+test "the tray says how many of those who are offline had finished, and so aren't dropouts" {
+  tab = start("Flaky Wi-Fi")
+  run_to(tab, "11:00")
+  (finished, dropped) = (tab.count(css(".offline.done")), tab.count(css(".offline:not(.done)")))
+  expect finished > 0 and figures(tab)[4] == "{dropped}"
+  expect tab.texts(css(".tray"))[1]
+    == "Offline · {dropped + finished}, of whom {finished} had finished"
+}
