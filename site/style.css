@@ -85,7 +85,10 @@
 /* On a narrow screen the floor scrolls, and the panel stays in reach below it. */
 @media (width < 900px) {
   .console { grid-template: "top" auto "stage" minmax(0, 1fr) "panel" 44dvh / minmax(0, 1fr) }
-  .console:has(.setup) { grid-template-rows: auto minmax(0, 1fr) fit-content(78dvh) }
+  .console:has(.setup) { grid-template-rows: auto minmax(0, 1fr) fit-content(70dvh) }
+
+  /* The little that shows above the form is for the preview of the rooms. */
+  .console:has(.setup) .pulse { display: none }
   .stage { padding: 8px; overflow-y: auto }
   .panel { border-top: 1px solid var(--border); border-left: 0; overflow-y: auto }
 }

@@ -1,6 +1,6 @@
 // The page follows the instructor's own set-up, once the rooms are open.
-import test_tabs { BrowserTab, css, wait }
-import ./driving { call_back, open_market, set }
+import test_tabs { BrowserTab, css, open_tab, wait }
+import ./driving { call_back, name_parts, open_market, set }
 
 with test_tabs
 
@@ -77,4 +77,50 @@ test "six assistants can all be sent" {
   expect tab.count(css(".stuck-room")) == 6
   tab.click("Send to most stuck")
   expect tab.texts(css(".assistant")).sorted() == ["Ada", "Ben", "Cy", "Di", "Eli", "Fay"]
+}
+
+test "one room or sixty can be read and used, on a laptop and on a phone" {
+  set_time_limit(120s)
+  (width, height) = each((320, 640), (1366, 768))
+  (students, group_size) = each(("10", "10"), ("300", "5"))
+  tab = open_tab("/")
+  tab.resize(width, height)
+  set(tab, [
+    ("Students", students),
+    ("Group size", group_size),
+    ("Seats per room", "10"),
+    ("Assistants", "6"),
+  ])
+  expect_to_fit(tab)
+  expect tab.bounding_box(css("#room-1")).y + 60.0 < tab.bounding_box(css(".stage")).height + 56.0
+  tab.click("Open the rooms")
+  run_until_showing(tab, ".room.is-stuck")
+  tab.click("Send to most stuck")
+  expect_to_fit(tab)
+  call_back(tab)
+  expect_to_fit(tab)
+}
+
+fn expect_to_fit(tab: BrowserTab) {
+  expect ["html", ".stage", ".panel"].all(area => not tab.overflows_horizontally(css(area)))
+  expect tab.bounding_boxes(css(".room .walls")).all(walls => 88.0 <= walls.width <= 230.0)
+}
+
+test "everyone in a full room can be picked up" {
+  set_time_limit(120s)
+  tab = open_tab("/")
+  name_parts(tab, ["Pro", "Con"])
+  set(tab, [("Students", "10"), ("Group size", "10"), ("Seats per room", "10")])
+  tab.click("Open the rooms")
+  tab.click("Pause")
+  wait(1s)
+  for id in 0..10 {
+    tab.hover(css("#student-{id}"))
+    tab.pointer_down()
+    tab.point_at(css(".chart"), 10.0, 10.0)
+    wait(100ms)
+    expect tab.count(css("#student-{id}.lifted")) == 1
+    tab.pointer_up()
+    wait(1s)
+  }
 }

@@ -28,6 +28,7 @@ ol:focus-visible { outline: 2px solid var(--ring); outline-offset: -2px }
 /* Where height is scarce, the list gives way to the assistants, if there are any. */
 @media (width < 900px), (height < 600px) {
   .assistants { padding-bottom: 8px }
+  .staff li { white-space: normal }
   ol { display: none }
   .unstaffed ol { display: grid; height: 76px; padding-block: 0 }
   .calm { grid-row: 1 }
