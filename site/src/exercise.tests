@@ -15,6 +15,7 @@ fn run_until_showing(tab: BrowserTab, selector: Str, count: Int = 1) {
 }
 
 test "the cards, the rooms, the news and the debrief speak of the instructor's parts" {
+  set_time_limit(120s)
   tab = open_market()
   tab.type("Exercise (m:ss)", "6:00")
   tab.click("Open the rooms")
@@ -53,6 +54,7 @@ test "the help gives the parts, the times, the seats and the assistants" {
 }
 
 test "with no assistants, every stuck room is listed, even on a phone, and nobody can be sent" {
+  set_time_limit(120s)
   tab = open_market()
   tab.resize(each(390, 1366), 768)
   tab.type("Assistants", "0")

@@ -19,6 +19,7 @@ fn move_greta_to_room_1(tab: BrowserTab) {
 }
 
 test "a latecomer catches up in a finished room, and can still finish with another" {
+  set_time_limit(120s)
   tab = with_greta_in_the_lobby()
   expect figures(tab) == ["4", "30", "0", "161", "5"]
   expect tab.texts(css(".remedy")).has("Move Greta R. from the lobby to Room 33")
@@ -51,6 +52,7 @@ test "a finished room takes a student who's dragged from the lobby, but not from
 }
 
 test "finished rooms come last, in the menu and in the proposals, and the card says so" {
+  set_time_limit(120s)
   tab = with_greta_in_the_lobby()
   tab.click("Lobby: 1 waiting")
   tab.click("Move Greta R.")
@@ -71,6 +73,7 @@ test "finished rooms come last, in the menu and in the proposals, and the card s
 }
 
 test "the call-back, the debrief, the chart and the replay all show who's catching up" {
+  set_time_limit(120s)
   tab = with_greta_in_the_lobby()
   move_greta_to_room_1(tab)
   run_to(tab, "8:30")

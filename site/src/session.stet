@@ -164,8 +164,12 @@ pub live is_held =
 task run_clock {
   run while @phase == :running and not @is_paused and not @is_held
 
+  var due = Clock.monotonic()
   loop {
-    await sleep(1s * tick_seconds / @speed.times)
+    // The time that a tick takes comes out of the next wait, so a large class doesn't run slow.
+    now = Clock.monotonic()
+    due = max(due + 1s * tick_seconds / @speed.times, now)
+    await sleep(due - now)
 
     // A class shouldn't fall apart while the instructor is in another tab.
     if not Window.is_visible() { continue }

@@ -91,7 +91,12 @@ pub view Floor(scene: Scene, proposals: List<Proposal>) {
       <Door place={:lobby} label="Lobby: {scene.lobby().size} waiting">
         <Tray box={@layout.box(:lobby)} title="Lobby" count={scene.lobby().size}/>
       </Door>
-      <Tray box={@layout.box(:offline(none))} title="Offline" count={scene.offline().size} finished={scene.offline().count(id => scene.students[id].standing == :finished)}/>
+      <Tray
+        box={@layout.box(:offline(none))}
+        title="Offline"
+        count={scene.offline().size}
+        finished={scene.offline().count(id => scene.students[id].standing == :finished)}
+      />
       // A raised hand is drawn last, so that no neighbor covers it.
       for student in scene.students.sorted_by(student => student.has_hand_up) {
         label = scene.terms.parts[student.part]
@@ -155,11 +160,14 @@ view Door(place: Place, label: Str, children: view()) {
   </g>
 }
 
-// Those who went offline after finishing aren't among the dropouts, so the tray says how many they are.
+// Those who went offline after finishing aren't among the dropouts, so the tray says how many they
+// are.
 view Tray(box: Box, title: Str, count: Size, finished: Size = 0) {
   <g class="tray" transform="translate({box.x} {box.y})">
     <rect class="walls" x="3" y="3" width={box.width - 6.0} height={box.height - 6.0} rx="10"/>
-    <text class="room-number" x="12" y="20">"{title} · {count}" if finished > 0 { ", of whom {finished} had finished" }</text>
+    <text class="room-number" x="12" y="20">
+      "{title} · {count}" if finished > 0 { ", of whom {finished} had finished" }
+    </text>
   </g>
 }
 

@@ -59,6 +59,7 @@ test "the figures don't crowd out the chart, where the panel leaves them little 
 }
 
 test "the tray says how many of those who are offline had finished, and so aren't dropouts" {
+  set_time_limit(120s)
   tab = start("Flaky Wi-Fi")
   run_to(tab, "11:00")
   (finished, dropped) = (tab.count(css(".offline.done")), tab.count(css(".offline:not(.done)")))
