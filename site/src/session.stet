@@ -5,12 +5,13 @@ import widgets/dialog
 import widgets/toasts
 import ./rules/form { Form }
 import ./rules/lecture { tick_seconds }
+import ./rules/opening { open_rooms }
 import ./rules/rehearsal { Rehearsal }
 import ./rules/repairs { Repair }
 import ./rules/review { Attempt }
 import ./rules/roster { Place, RoomId, StudentId }
 import ./rules/scene { Scene }
-import ./rules/script { Scenario, write }
+import ./rules/script { Scenario }
 import ./rules/setup { Setup, standard }
 import ./words
 
@@ -39,8 +40,7 @@ pub var form = Form(@own)
 
 pub live can_open = @scenario == :walk_through or @form.setup() is not none
 pub live setup = @scenario.setup(@own)
-pub live script = write(@scenario, @seed, own: @own)
-pub var rehearsal = Rehearsal(@script)
+pub var rehearsal = open_rooms(@scenario, @seed, @own)
 pub var speed = Speed.normal
 pub var is_paused = false
 pub var inspected: Place? = none
@@ -112,7 +112,7 @@ pub fn new_class() {
 
 // Until the rooms open, the floor previews the rehearsal that they'd open on.
 fn reset() {
-  @rehearsal = Rehearsal(@script)
+  @rehearsal = open_rooms(@scenario, @seed, @own)
   @past = []
   @has_started = false
   @is_paused = false

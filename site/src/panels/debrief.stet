@@ -64,8 +64,8 @@ fn timing(tally: Tally, lecture_ends: Int) -> Text {
 }
 
 view Comparison(tally: Tally) {
-  live alone = review.left_alone(session.script, tally.at)
-  live autopilot = review.on_autopilot(session.script, tally.at)
+  live alone = review.left_alone(session.rehearsal.lecture.script, tally.at)
+  live autopilot = review.on_autopilot(session.rehearsal.lecture.script, tally.at)
 
   <h3>"The same class at {words.clock(tally.at)}"</h3>
   <ul class="comparison">

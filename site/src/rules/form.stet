@@ -59,6 +59,16 @@ pub fn Form.with_text(take self, field: Field, take text: Text) -> Form {
 
 // Nothing is adjusted, except that spaces are trimmed.
 pub fn Form.setup(self) -> Setup? {
+  claim if result is some(it) {
+    number(@students) == it.students
+      and @names() == it.parts
+      and number(@group_size) == it.group_size
+      and number(@seats) == it.seats
+      and number(@assistants) == it.assistants
+      and number(@lecture) == it.lecture_minutes
+      and seconds(@exercise) == it.exercise_seconds
+  }
+
   Setup.of(Settings {
     students: try number(@students),
     parts: @names(),
@@ -169,4 +179,16 @@ fn Form.name_problem(self, at: Size) -> Text? {
     :same_initial(other) =>
       "This starts like {other}. Each part needs its own first letter or digit."
   }
+}
+
+// Whatever is wrong with the numbers, one of their fields says why. And none objects to a set-up
+// that can be opened.
+pub proof fn says_why(form: Form) {
+  spec is_quiet = form.problem(:students) is none
+    and form.problem(:group_size) is none
+    and form.problem(:seats) is none
+    and form.problem(:assistants) is none
+    and form.problem(:lecture) is none
+    and form.problem(:exercise) is none
+  claim (form.setup() is not none) == (is_quiet and setup.are_good_names(form.names()))
 }

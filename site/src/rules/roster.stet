@@ -44,16 +44,39 @@ pub fn Student.room(self) -> RoomId? {
 
 // Opens a room for each group. Anyone for whom there's no seat starts in the lobby.
 pub fn Roster.new(terms: Terms, groups: [List<Part>]) -> Roster {
+  claim result.terms == terms and result.rooms.size == groups.size
+  claim result.students.map(student => student.part) == groups.flat_map(group => group)
+  claim if every group in groups { group.size <= terms.seats } { result.has_seated(groups) }
+
   var roster = Roster { terms, students: [], rooms: groups.map(_ => Room {}) }
   for room, group in groups {
-    for part in group { roster.enroll(part, room) }
+    invariant roster.students.map(it => it.part) == groups[..room].flat_map(it => it)
+    invariant if every it in groups { it.size <= terms.seats } { roster.has_seated(groups[..room]) }
+
+    roster.enroll(group, room)
   }
 
   roster
 }
 
-fn Roster.enroll(edit self, part: Part, room: RoomId) {
-  @students.push(Student { part, place: if @has_space(room) { :room(room) } else { :lobby } })
+// Each of these groups has its room, with all its parts, and nobody is anywhere else.
+pub spec fn Roster.has_seated(self, groups: [List<Part>]) -> Bool {
+  (every student in @students { student.place is :room(room) and room < groups.size })
+    and every room, group in groups {
+      @headcount(room) == group.size and every part in group { @has_holder(room, part) }
+    }
+}
+
+fn Roster.enroll(edit self, group: [Part], room: RoomId) {
+  claim @terms == old @terms and @rooms == old @rooms
+  claim @students.map(it => it.part) == (old @students).map(it => it.part) + group
+  claim if @exists(room) and (old self).headcount(room) + group.size <= @terms.seats {
+    @students == old @students + group.map(part => Student { part, place: :room(room) })
+  }
+
+  for part in group {
+    @students.push(Student { part, place: if @has_space(room) { :room(room) } else { :lobby } })
+  }
 }
 
 pub fn Roster.exists(self, room: RoomId) -> Bool {

@@ -42,7 +42,7 @@ pub fn Settings.is_acceptable(self) -> Bool {
     and are_good_names(@parts)
 }
 
-fn are_good_names(names: [Text]) -> Bool {
+pub fn are_good_names(names: [Text]) -> Bool {
   for at, name in names {
     if unicode.trim(name) != name or name_fault(name, names[..at]) is not none { return false }
   }

@@ -12,7 +12,7 @@ pub data Terms {
   assistants: Size,
   lecture_seconds: Int,
   exercise_seconds: Int,
-} where exercise_seconds > 0
+} where 0 < exercise_seconds <= 30 * 60
 
 pub fn Terms.whole_exercise(self) -> Work { typical_pace * @exercise_seconds }
 
