@@ -45,6 +45,7 @@ pub fn Student.room(self) -> RoomId? {
 // Opens a room for each group. Anyone for whom there's no seat starts in the lobby.
 pub fn Roster.new(terms: Terms, groups: [List<Part>]) -> Roster {
   claim result.terms == terms and result.rooms.size == groups.size
+  claim every student in result.students { student.is_connected() }
   claim result.students.map(student => student.part) == groups.flat_map(group => group)
   claim if every group in groups { group.size <= terms.seats } { result.has_seated(groups) }
 
@@ -69,6 +70,10 @@ pub spec fn Roster.has_seated(self, groups: [List<Part>]) -> Bool {
 
 fn Roster.enroll(edit self, group: [Part], room: RoomId) {
   claim @terms == old @terms and @rooms == old @rooms
+  claim if every it in old @students { it.is_connected() } {
+    every it in @students { it.is_connected() }
+  }
+
   claim @students.map(it => it.part) == (old @students).map(it => it.part) + group
   claim if @exists(room) and (old self).headcount(room) + group.size <= @terms.seats {
     @students == old @students + group.map(part => Student { part, place: :room(room) })
