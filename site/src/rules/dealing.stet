@@ -39,6 +39,7 @@ fn deal_room(parts: Size, size: Size, edit turn: Part) -> List<Part> {
   var group: List<Part> = List.filled_by(parts, part => part)
   prove every part in 0..parts { holders(group, part) == 1 }
   while group.size < size {
+    // Each spare evens up the part whose turn it is.
     invariant turn < parts and is_even(group, parts, old turn, turn)
 
     group.push(turn)

@@ -241,6 +241,7 @@ pub fn Lecture.tick(edit self) {
   }
 
   for room in 0..@troubles.size {
+    // One room's work takes no credit or progress from another.
     invariant @earns_credit(old self) and @roster.only_advances(old @roster)
 
     @work(room)

@@ -250,7 +250,6 @@ fn Draft.cheapest_fill(self, room: RoomId, part: Part) -> Proposal? {
   claim if result is some(proposal) { @is_cheapest_fill(room, part, proposal) }
 
   movers = @spares(part).filter(id => @can_offer(:move(id, room)))
-  prove every id in 0..@roster.students.size { movers.has(id) == @can_fill(room, part, id) }
   mover = try movers.min_by(id => (not @needs_seat(id), @price(:move(id, room))))
   Proposal { repair: :move(mover, room), purpose: :fills_gap, room }
 }

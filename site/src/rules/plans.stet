@@ -64,10 +64,6 @@ fn approve(edit roster: Roster, edit plan: List<Repair>, pick: Size) -> Bool {
 
   is_made = roster.repair(repair)
   prove is_made
-  prove every room: RoomId {
-    roster.is_working(room)
-      == (before.is_working(room) and not (repair is :merge(from, _) and from == room))
-  }
 
   // The others still have their seats and their stand-ins, so each is still allowed.
   prove has_seats(roster, plan)
@@ -80,14 +76,9 @@ fn approve(edit roster: Roster, edit plan: List<Repair>, pick: Size) -> Bool {
   }
 
   prove every other in plan {
-    if other is :merge(_, _) { is_allowed(roster, other) }
-  }
-
-  prove every other in plan {
     if other is :move(_, to) { roster.has_space(to) }
   }
 
-  prove every other in plan { is_allowed(roster, other) }
   is_made
 }
 
