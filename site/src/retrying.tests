@@ -30,6 +30,7 @@ test "a class can be tried again in groups of six, and compared until its size c
   call_back(tab)
   result = tab.texts(css(".comparison small"))[0]
   tab.click("Change set-up")
+  expect tab.is_focused(css("#settings"))
   tab.type("Group size", "6")
   expect tab.texts(css(".rooms")) == ["That makes 33 rooms: 2 of 7 students, and 31 of 6."]
   tab.click("Open the rooms")
@@ -67,4 +68,11 @@ test "a change that's undone before the rooms open loses nothing" {
   tab.click("Open the rooms")
   call_back(tab)
   expect last_try(tab) == ["Your last try, at 0:10", "Your last try had the same set-up."]
+}
+
+test "the walk-through's debrief leads back to the form too" {
+  tab = start()
+  call_back(tab)
+  tab.click("Change set-up")
+  expect tab.has_text(css(".notice"), "always uses the standard set-up")
 }

@@ -30,7 +30,14 @@ pub view Debrief() {
     </div>
     <footer>
       <button class="primary" on.click={session.retry()}>"Retry this class"</button>
-      <button on.click={session.change_setup()}>"Change set-up"</button>
+      <button
+        on.click={
+          session.change_setup()
+          Window.focus("settings")
+        }
+      >
+        "Change set-up"
+      </button>
       <button on.click={session.new_class()}>"New class"</button>
       <button on.click={@is_register_open = true}>"Every student"</button>
     </footer>

@@ -30,8 +30,9 @@ pub view Repairs() {
       }
       if not @unmendable.is_empty() {
         <li class="unmendable">
-          "Nothing to propose for {words.room_series(@unmendable)} yet. A student may return, or "
-          "another room may finish and free someone."
+          "Nothing to propose for {words.room_series(@unmendable)} yet. A student may return"
+          if session.scene.rooms.size > 1 { ", or another room may finish and free someone" }
+          "."
         </li>
       }
       if not @unseated.is_empty() {

@@ -1,4 +1,4 @@
-.settings { display: grid; gap: 6px }
+.settings { display: grid; gap: 6px; outline: none }
 header { display: flex; align-items: center; justify-content: space-between }
 h3 { margin: 0; font-size: 1em }
 

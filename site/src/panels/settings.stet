@@ -16,7 +16,7 @@ pub table label_of(field: Field) -> Text {
 }
 
 pub view SettingsFields(form: Form, on.revise: Form) {
-  <section class="settings" aria-label="Set-up">
+  <section id="settings" class="settings" tabindex="-1" aria-label="Set-up">
     <header>
       <h3>"Your set-up"</h3>
       <button type="button" class="small" on.click={on.revise(Form(standard))}>

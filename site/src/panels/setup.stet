@@ -46,7 +46,7 @@ pub view Setup() {
       }
     </fieldset>
     if session.scenario == :walk_through {
-      <p class="notice">
+      <p id="settings" class="notice" tabindex="-1">
         "The walk-through always uses the standard set-up. Yours is kept for the other days."
       </p>
     } else {
