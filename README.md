@@ -1,8 +1,9 @@
 # Breakout Rooms Falling Apart
 
-A practice console for an online lecture's small groups. Two hundred simulated students work in
-forty rooms, and each room needs someone holding each of four parts of a problem. Students drop out,
-return, fall silent and ask for help. You keep the rooms going, and then see who was left stranded.
+A practice console for an online lecture's small groups. Simulated students work in rooms, and each
+room needs someone holding each part of a problem. Students drop out, return, fall silent and ask for
+help. You keep the rooms going, and then see who was left stranded. Rehearse the standard exercise,
+with 200 students in 40 rooms, or set up your own.
 
 It's a web page with no server, written in Stet. Stet's pages are experimental, and this one has
 been tried only in Chromium.
@@ -18,10 +19,10 @@ Pick a day and open the rooms. The walk-through has tips, and `?` explains the r
 
 - **A red room** lacks a part and can't finish. Approve the move or merger that the console proposes,
   or decline it to see the next best. You can also drag a student, or click a room and choose.
-- **An amber room** is stuck. Send one of your three assistants.
+- **An amber room** is stuck. Send an assistant, if you have any.
 - **Call everyone back** while there's still time to discuss. The debrief names who was stranded, and
   compares you with the same class left alone, or with all the advice taken at once. You can replay
-  the floor, or retry the same class.
+  the floor, retry the same class, or try it with another set-up.
 
 ## Your own exercise
 
@@ -79,14 +80,22 @@ Before opening the rooms you can change these, and "Restore standard" puts them 
   take three spares that would have mended three rooms, and a merger that also needs a move is missed.
 - Only the set-up is saved, so a reload ends the rehearsal and draws a new class.
 - A closed room never reopens. So after many mergers, a late returner can find every seat taken. With
-  all the advice taken, that stranded someone in 5 of 200 blackouts.
+  the standard set-up and all the advice taken, that stranded someone in 5 of 200 blackouts.
+- The debrief replays the class for its comparisons. With 300 students and 30 minutes, that held the
+  page up for between one and two seconds.
 
 ## The rules that it keeps
 
-These are proved, for every class and every order of events. Each says where its proof stops.
+These are proved, for every set-up, class and order of events. Each says where its proof stops.
 
+- **Every accepted set-up opens with each student in one room,** and a room for each full group, within
+  its seats and holding every part. No part has two more holders than another. Which spare gets which
+  part is only tested.
+- **The form opens the rooms with just the numbers and trimmed names that it read.** If the names are
+  good, it's refused just when a number's field says why. Reading what's typed, the rules for names,
+  the reasons' words, and saving are only tested.
 - **Every connected student is in exactly one room or the lobby.** That room is open, and never holds
-  more than seven. A repair moves just the students that it names, and disconnects nobody. A merger
+  more than its seats. A repair moves just the students that it names, and disconnects nobody. A merger
   hands its absent students to the room that stays open.
 - **A proposed move never takes away a room's only holder of a needed part.** The planner's answer is
   checked against this rule on every call, and every proposal in the list can be approved now. The
@@ -118,7 +127,7 @@ These are proved, for every class and every order of events. Each says where its
   where they were left, and nobody else, so it's as long as its headline says.
 - **Just those who were in a room as it finished count as finished,** and no tick or repair takes that
   away. Catching up means what's said above, and stranded what's said below.
-- **"Send to most stuck" leaves a stuck room waiting only if all three assistants are busy,** and sends
+- **"Send to most stuck" leaves a stuck room waiting only if no assistant is free,** and sends
   none to a room that has lost less time. No two are ever in one room. Which rooms are stuck, and how
   much time they've lost, is only tested.
 - A room that lacks a part does no work, and no tick closes a room or sets one back. Nobody is called
@@ -126,14 +135,18 @@ These are proved, for every class and every order of events. Each says where its
 
 No proof says that the code never panics. A bad index or an overflow is caught at run time.
 
-These are only tested. Most run on small classes that are drawn at random and play a whole lecture,
-with returns, silences, finished rooms, and proposals that are showing or declined.
+These are only tested. Most run on small classes that are drawn at random, with their parts, seats and
+times, and play a whole lecture, with returns, silences, finished rooms, and proposals that are
+showing or declined.
 
 - The whole lecture agrees with a plain model after every step (model.tests). That covers the pace of
   work, silence and raised hands, who has finished, and the time lost and spent stranded.
 - Each broken room in turn gets the cheapest repair that's left, and then the lobby is seated, the
   unfinished first, as a search of every student and room finds (advice.tests). Approving the repairs
   mends those rooms.
+- The standard set-up plays as it did before there were others (standard.tests). A typical room takes
+  just the exercise's time (exercises.tests). A day's times stretch with the lecture, and its mishaps
+  and speeds don't depend on the grouping (script.tests).
 - "Approve all" makes just the repairs that were showing, and the debrief's counts of effort and its
   comparisons are right.
 - Everything that's drawn, and that the page's clock and buttons reach the rules. Page tests read back
@@ -144,7 +157,7 @@ with returns, silences, finished rooms, and proposals that are showing or declin
 
 ## What the brief left open
 
-- A room needs all four parts until it finishes, and none afterward. So a finished room can lend
+- A room needs every part until it finishes, and none afterward. So a finished room can lend
   anyone, at no cost.
 - A student's former group is the room that they dropped out of, so one who drops out of the lobby has
   none. A merger closes one of its two rooms. A room that has merely emptied stays open.
@@ -154,18 +167,29 @@ with returns, silences, finished rooms, and proposals that are showing or declin
 - A silent student still holds their part. The planner would rather not move one, or leave a part to
   one, but will if nothing else is nearly as cheap.
 - A move costs the room that's left a tenth of its progress. Merged rooms go on from where the slower
-  had got. The planner weighs that loss together with how many students are uprooted.
+  had got. The planner weighs that loss together with how many students are uprooted, as a
+  share of the exercise however long that is.
 - The most stuck room is the one that being stuck has cost the most time, since it was last working
   properly. Time spent lacking a part isn't counted, and nor is that of a room that merged into it.
 - The debrief's "All advice taken at once" presses "Approve all" and "Send to most stuck" once in each
   five seconds.
 - Stranded means connected, unfinished, and in the lobby or a room that lacks a part.
-- The lecture ends by itself at 15:00. The clock waits during a dialog or a drag, and in a hidden tab.
+- The lecture ends by itself when its time is up. The clock waits during a dialog or a drag, and in a hidden tab.
+- A name's characters are counted as they're seen, and may be in any script. É and E are different
+  letters. The standard parts are those four names, spelled and ordered as above.
+- Students are numbered room by room, so regrouping a class gives a student another room and part.
+  Their mishaps stay theirs, though a hand or a silence comes to nothing outside a room that's at work.
+- While the set-up is refused, the floor is dimmed, since it has nothing true to preview.
+- The stuck rooms' list has one for each assistant, and at least three. With no assistants it has them
+  all, and shows on a phone too.
+- The floor scrolls where fitting it to the window would make the rooms too small to read.
 
 ## The code
 
 | In site/src | |
 |-|-|
+| rules/setup, form, terms, parts | The set-up's limits, how it's read, and what the other rules take from it |
+| rules/dealing, opening | Who starts where, and what holds as the rooms open |
 | rules/roster, repairs, plans | Who is where, which repairs are allowed, and which can be offered together |
 | rules/script, lecture, staff | What the students will do, how the rooms work, and the assistants |
 | rules/planner, rehearsal | The proposals, and everything that the instructor can do |
@@ -177,4 +201,5 @@ with returns, silences, finished rooms, and proposals that are showing or declin
 It uses Stet's look, icons, dialogs, menus, toasts, tooltips, shortcuts, data table, and the dragging
 helper of extra/sortable. It leaves sortable's boards, since a room's students have no order and sit
 round a drawing. It leaves the combobox, since a room is picked from a short list that's already
-ranked, and avatars, since a student's color has to show their part.
+ranked, and its MultiSelect, since a part's name is edited in place with its own reason beside it. It
+leaves avatars, since a student's color has to show their part.
