@@ -171,5 +171,28 @@ pub fn Rehearsal.send_assistants(edit self) {
 pub fn Rehearsal.call_back(edit self) { @is_called_back = true }
 
 fn advice(lecture: Lecture, shown: [Proposal], declined: [Declined]) -> List<Proposal> {
-  planner.propose(lecture, shown: shown, declined: declined.map(it => it.repair))
+  claim every id, student in lecture.roster.students {
+    every room in 0..lecture.roster.rooms.size {
+      if student.place == :lobby
+          and lecture.roster.is_finished(room)
+          and lecture.roster.has_space(room) {
+        not result.is_empty() or any it in declined { it.repair == :move(id, room) }
+      }
+    }
+  }
+
+  refused = declined.map(it => it.repair)
+
+  // A finished room lacks no part, so its free seat is one that the planner can't overlook.
+  prove every id, student in lecture.roster.students {
+    every room in 0..lecture.roster.rooms.size {
+      if student.place == :lobby
+          and lecture.roster.is_finished(room)
+          and lecture.roster.has_space(room) {
+        remedies.can_be_seated(lecture.roster, refused, id) or refused.has(:move(id, room))
+      }
+    }
+  }
+
+  planner.propose(lecture, shown: shown, declined: refused)
 }
