@@ -18,8 +18,9 @@ been tried only in Chromium.
 Pick a day and open the rooms. The walk-through has tips, and `?` explains the rest and the keys.
 
 - **A red room** lacks a part and can't finish. Approve the move or merger that the console proposes,
-  or decline it to see the next best. You can also drag a student, or click a room and choose.
-- **An amber room** is stuck. Send an assistant, if you have any.
+  or decline it to see the next best. You can also drag a student, or click a room and choose. If
+  nothing mends it, you can break it up.
+- **An amber room** is stuck, and the list gives its whole reason. Send an assistant, if you have any.
 - **Call everyone back** while there's still time to discuss. The debrief names who was stranded, and
   compares you with the same class left alone, or with all the advice taken at once. You can replay
   the floor, retry the same class, or try it with another set-up.
@@ -72,6 +73,22 @@ Before opening the rooms you can change these, and "Restore standard" puts them 
 - **The lobby's unfinished students are offered seats first,** after the broken rooms are mended. If
   either of two students in the lobby would fill a room's gap, it's the unfinished one who's proposed,
   even if the other's card was showing.
+
+## Breaking up a room
+
+- **While the lecture runs, a red room's panel offers "Break up this room",** unless it's the last open
+  room. A finished or empty room counts as open. The panel shows beforehand where each student would go.
+- **Its students go in the order that the panel lists them.** Each goes to another red room that lacks
+  their part, counting those already placed. It's the one that lacks the fewest parts, then the furthest
+  along, then the lowest in number. No room loses any progress.
+- **A full room is passed over,** even if it lacks the part, since no room holds more than its seats.
+- **Anyone left goes to the lobby,** where the console offers seats as usual. A raised hand or a silence
+  goes with a student into a room, and ends in the lobby.
+- **The room closes for good,** and an assistant who's there is freed. Its group no longer exists, so its
+  absent students return to the lobby. That includes those whom it took on in a merger.
+- **Only you break up a room.** The console never proposes it, though "Nothing to propose" mentions it
+  when it's possible, and "All advice taken at once" makes none. The debrief counts break-ups apart from
+  moves and mergers.
 
 ## Limits
 
