@@ -1,5 +1,6 @@
 // Who is where, and how far each room has got. Only this file can change a Roster, so the claims
 // here hold whatever the simulation or the instructor does.
+import ./breakups
 import ./parts { Part }
 import ./repairs { Repair }
 import ./terms { Terms, Work }
@@ -13,7 +14,8 @@ pub type RoomId = Size
 pub type Place = lobby | room(RoomId) | offline(group: RoomId?)
 
 pub data Student { part: Part, place: Place }
-pub data Room { progress: Work = 0, is_closed: Bool = false }
+pub type Closure = merger | break_up
+pub data Room { progress: Work = 0, closed_by: Closure? = none }
 
 pub type Roster {
   pub readonly terms: Terms,
@@ -23,11 +25,11 @@ pub type Roster {
   claim every room in @rooms { room.progress <= @terms.whole_exercise() }
   // Nobody is in a room that doesn't exist, or that has closed.
   claim every student in @students {
-    if student.place is :room(room) { room < @rooms.size and not @rooms[room].is_closed }
+    if student.place is :room(room) { room < @rooms.size and @rooms[room].is_open() }
   }
   // An absent student's group is always in an open room, however many mergers it has been through.
   claim every student in @students {
-    if student.place is :offline(some(room)) { room < @rooms.size and not @rooms[room].is_closed }
+    if student.place is :offline(some(room)) { room < @rooms.size and @rooms[room].is_open() }
   }
   // No room has more people than seats.
   claim every room: RoomId { count_in(@students, room) <= @terms.seats }
@@ -35,6 +37,8 @@ pub type Roster {
 fn count_in(students: [Student], room: RoomId) -> Size {
   students.count(student => student.place == :room(room))
 }
+
+pub fn Room.is_open(self) -> Bool { @closed_by is none }
 
 pub fn Student.is_connected(self) -> Bool { @place is not :offline(_) }
 
@@ -84,9 +88,7 @@ fn Roster.enroll(edit self, group: [Part], room: RoomId) {
   }
 }
 
-pub fn Roster.exists(self, room: RoomId) -> Bool {
-  room < @rooms.size and not @rooms[room].is_closed
-}
+pub fn Roster.exists(self, room: RoomId) -> Bool { room < @rooms.size and @rooms[room].is_open() }
 
 pub fn Roster.is_finished(self, room: RoomId) -> Bool {
   @exists(room) and @rooms[room].progress == @terms.whole_exercise()
@@ -189,7 +191,7 @@ pub fn Roster.work(edit self, room: RoomId, amount: Work) {
 // No room has opened, closed or been set back, and none that lacked a part has got any further.
 pub spec fn Roster.only_advances(self, before: Roster) -> Bool {
   @terms == before.terms and @rooms.size == before.rooms.size and every room, was in before.rooms {
-    @rooms[room].is_closed == was.is_closed
+    @rooms[room].closed_by == was.closed_by
       and @rooms[room].progress >= was.progress
       and (@rooms[room] == was
         or every part in 0..@terms.parts.size { before.has_holder(room, part) })
@@ -239,7 +241,7 @@ pub fn Roster.repair(edit self, repair: Repair) -> Bool {
     :merge(from, into) => {
       @students = relocated(@students, from, into)
       @rooms[into].progress = min(@rooms[into].progress, @rooms[from].progress)
-      @rooms[from].is_closed = true
+      @rooms[from].closed_by = :merger
     }
   }
 
@@ -256,7 +258,7 @@ pub spec fn Roster.has_paid_for(self, repair: Repair, before: Roster) -> Bool {
           and was.progress < @terms.whole_exercise() => Room {
             progress: was.progress - was.progress / 10,
           }
-      :merge(from, _) if room == from => Room { ..was, is_closed: true }
+      :merge(from, _) if room == from => Room { ..was, closed_by: :merger }
       :merge(from, into) if room == into => Room {
         progress: min(was.progress, before.rooms[from].progress),
       }
@@ -309,4 +311,22 @@ fn relocated(students: [Student], from: RoomId, into: RoomId) -> List<Student> {
   }
 
   moved
+}
+
+// How things would stand if this room were broken up. The panel shows this beforehand, and the
+// break-up adopts it.
+pub fn Roster.after_break_up(self, room: RoomId) -> Roster {
+  require breakups.is_allowed(self, room)
+
+  var after = copy self
+  for id, student in @students {
+    if student.place == :room(room) {
+      after.students[id].place = breakups.place_for(after, student.part)
+    } else if student.place == :offline(room) {
+      after.students[id].place = :offline(none)
+    }
+  }
+
+  after.rooms[room].closed_by = :break_up
+  after
 }
