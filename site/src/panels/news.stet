@@ -40,6 +40,7 @@ fn headline(terms: Terms, event: Event) -> Text {
     :raised_hand(id, room) => "{name(id)} asked for help in {room_name(room)}."
     :repaired(:move(id, to), _) => "You moved {name(id)} to {room_name(to)}."
     :repaired(:merge(from, into), _) => "You merged {room_name(from)} into {room_name(into)}."
+    :broken_up(room) => "You broke up {room_name(room)}."
     :helped(room) => "An assistant finished helping {room_name(room)}."
     :finished(room) if terms.is_about_an_outbreak() => "{room_name(room)} traced the outbreak."
     :finished(room) => "{room_name(room)} finished the exercise."

@@ -1,5 +1,6 @@
 // One rehearsal as it unfolds: the clock plays the script, and the rooms work as well as they can.
 import ./attendance { after_cue, after_cues, is_online }
+import ./breakups
 import ./parts { Part }
 import ./repairs { Repair }
 import ./roster { Place, RoomId, Roster, StudentId }
@@ -44,6 +45,7 @@ pub type Event =
   | fell_silent(student: StudentId, room: RoomId)
   | raised_hand(student: StudentId, room: RoomId)
   | repaired(repair: Repair, lost: Work)
+  | broken_up(room: RoomId)
   | helped(room: RoomId)
   | finished(room: RoomId)
 
@@ -335,6 +337,20 @@ pub fn Lecture.repair(edit self, repair: Repair) -> Bool {
   if not repairs.is_allowed(@roster, repair) { return false }
   @report(:repaired(repair, repairs.work_lost(@roster, repair)))
   _ = @roster.repair(repair)
+  @take_stock()
+  true
+}
+
+// Returns false, and changes nothing, if the room can't be broken up as things stand.
+pub fn Lecture.break_up(edit self, room: RoomId) -> Bool {
+  if not breakups.is_allowed(@roster, room) { return false }
+  members = @members(room)
+  @roster = @roster.after_break_up(room)
+  for id in members {
+    if @roster.students[id].place == :lobby { @people[id].settle() }
+  }
+
+  @report(:broken_up(room))
   @take_stock()
   true
 }

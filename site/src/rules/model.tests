@@ -156,6 +156,32 @@ fn Model.repair(edit self, repair: Repair) -> Bool {
   true
 }
 
+fn Model.break_up(edit self, room: Size) -> Bool {
+  if @status(room) != :broken or @groups.count(group => group.is_open) == 1 { return false }
+  for id in 0..@pupils.size {
+    if @pupils[id].room != room { continue }
+    to = if @pupils[id].is_online { @neediest(@pupils[id].part, room) } else { none }
+    @pupils[id].room = to
+    if to is none { @pupils[id].calm_down() }
+  }
+
+  @groups[room].is_open = false
+  true
+}
+
+// Of the other red rooms with a free seat and without this part, the one that has the most parts.
+fn Model.neediest(self, part: Part, leaving: Size) -> Size? {
+  var best: Size? = none, best_score = (0, 0)
+  for room, group in @groups {
+    held = Set.of(@present(room).map(pupil => pupil.part))
+    if room == leaving or @status(room) != :broken or held.has(part) { continue }
+    if @present(room).size == @script.terms.seats { continue }
+    if (held.size, group.done) > best_score { (best, best_score) = (room, (held.size, group.done)) }
+  }
+
+  best
+}
+
 fn Model.help(edit self, room: Size) {
   for edit pupil in @pupils {
     if pupil.is_in(room) { pupil.calm_down() }
@@ -219,4 +245,29 @@ test "a lecture agrees with the plain model, whatever the instructor does" (seed
   }
 
   expect lecture.is_over()
+}
+
+// Red rooms are left to pile up here, so that a student often has several to choose from.
+test "a lecture agrees with the plain model when rooms are broken up" (seed: Int) {
+  var rng = random.new(seed)
+  script = draw_script(edit rng)
+  var lecture = Lecture(script), model = model_of(script)
+  while not lecture.is_over() {
+    lecture.tick()
+    model.tick()
+    model.note_troubles()
+    if rng.chance(0.05) {
+      repair = draw_repair(edit rng, lecture)
+      expect lecture.repair(repair) == model.repair(repair)
+      model.note_troubles()
+    }
+
+    if rng.chance(0.02 * F64(lecture.broken_rooms().size)) {
+      room = rng.below(model.groups.size)
+      expect lecture.break_up(room) == model.break_up(room)
+      model.note_troubles()
+    }
+
+    expect_same(lecture, model)
+  }
 }

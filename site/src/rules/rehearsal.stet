@@ -9,6 +9,7 @@ import ./roster { RoomId, StudentId, place_after }
 import ./scene { Scene }
 import ./script { Script }
 import ./staff { Staff }
+import ./breakups
 import ./plans
 
 pub const decline_seconds = 60
@@ -110,6 +111,20 @@ pub fn Rehearsal.repair(edit self, repair: Repair) -> Bool {
 
   if @is_over() or not is_allowed(@lecture.roster, repair) { return false }
   _ = @lecture.repair(repair)
+  @staff.end_visits(edit @lecture)
+  @proposals = advice(@lecture, @proposals, @declined)
+  true
+}
+
+pub fn Rehearsal.can_break_up(self, room: RoomId) -> Bool {
+  not @is_over() and breakups.is_allowed(@lecture.roster, room)
+}
+
+pub fn Rehearsal.break_up(edit self, room: RoomId) -> Bool {
+  claim @is_called_back == old @is_called_back
+
+  if not @can_break_up(room) { return false }
+  _ = @lecture.break_up(room)
   @staff.end_visits(edit @lecture)
   @proposals = advice(@lecture, @proposals, @declined)
   true
