@@ -136,6 +136,8 @@ pub fn repair(repair: Repair) {
   }
 }
 
+pub fn break_up(room: RoomId) { _ = @rehearsal.break_up(room) }
+
 pub fn approve_all() { @rehearsal.approve_all() }
 
 pub fn decline(repair: Repair) { @rehearsal.decline(repair) }

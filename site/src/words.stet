@@ -22,6 +22,8 @@ pub fn name(id: StudentId) -> Text {
 
 pub fn room_name(room: RoomId) -> Text { "Room {room + 1}" }
 
+fn room_or_lobby(room: RoomId?) -> Text { room.map(it => room_name(it)) else "the lobby" }
+
 pub fn place_name(place: Place) -> Text {
   match place {
     :room(room) => room_name(room)
@@ -84,12 +86,20 @@ pub fn room_series(rooms: [RoomId]) -> Text {
 
 pub fn remedy(roster: Roster, repair: Repair) -> Text {
   match repair {
-    :move(id, to) => {
-      from = roster.students[id].room().map(room => room_name(room)) else "the lobby"
-      "Move {name(id)} from {from} to {room_name(to)}"
-    }
+    :move(id, to) => "Move {name(id)} from {room_or_lobby(roster.students[id].room())} to {room_name(to)}"
     :merge(from, into) => "Merge {room_name(from)} into {room_name(into)}"
   }
+}
+
+// Says where a break-up would send a room's students, in a sentence for each place, the lobby last.
+pub fn break_up_preview(roster: Roster, room: RoomId) -> List<Text> {
+  after = roster.after_break_up(room)
+  var goers = Map<RoomId?, List<Text>>()
+  for id in roster.students_at(:room(room)).sorted_by(id => after.students[id].place == :lobby) {
+    goers.get_or_insert(after.students[id].room(), []).push(name(id))
+  }
+
+  goers.map((to, names) => "{series(names, "and")} would go to {room_or_lobby(to)}.")
 }
 
 pub fn refusal(terms: Terms, refusal: Refusal) -> Text {

@@ -19,7 +19,9 @@ pub view Room(room: RoomScene, terms: Terms, layout: Layout) {
     <rect class="walls" x="3" y="3" width={cell_width - 6.0} height={cell_height - 6.0} rx="10"/>
     <text class="room-number" x="12" y="19">"{room.id + 1}"</text>
     if room.status == :closed {
-      <text class="remark" x={table.x} y={table.y + 2.0}>"merged"</text>
+      <text class="remark" x={table.x} y={table.y + 2.0}>
+        if room.closed_by == :break_up { "broken up" } else { "merged" }
+      </text>
     } else {
       <text class="caption" x={cell_width - 12.0} y="19">{caption(terms, room)}</text>
       <Puzzle room={room} parts={terms.all_parts()}/>

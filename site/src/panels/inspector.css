@@ -8,3 +8,8 @@ ul { display: grid; gap: 8px; padding: 0; list-style: none; outline: none }
 .member div { display: grid; flex: 1; line-height: 1.3 }
 .price { margin-left: auto; padding-left: 16px }
 footer { align-items: center }
+
+.break-up { display: grid; justify-items: start; gap: 8px; padding-top: 12px; border-top: 1px solid var(--border) }
+.break-up :is(h3, ul, li) { margin: 0 }
+.break-up h3 { font-size: 1em }
+.break-up ul { gap: 2px }

@@ -30,7 +30,7 @@ pub view Inspector(place: Place, scene: Scene) {
         {summary(scene.terms, scene.rooms[room])}
       </p>
     } else {
-      <p class="summary">"Returning students wait here if their group's room is full."</p>
+      <p class="summary">"Students wait here if their group's room is full, or was broken up."</p>
     }
     <ul tabindex="-1">
       for student in @present {
@@ -46,6 +46,7 @@ pub view Inspector(place: Place, scene: Scene) {
         </p>
       }
       if @can_act and @roster.is_working(room) { <RoomActions room={scene.rooms[room]}/> }
+      if @can_act and session.rehearsal.can_break_up(room) { <BreakUp room={room}/> }
     }
   </dialog.Dialog>
 }
@@ -58,6 +59,7 @@ fn summary(terms: Terms, room: RoomScene) -> Text {
     :broken => "Can't finish, as it has {words.lacking(terms, room.missing)}. {figures}"
     :empty => "Empty. {figures}"
     :finished => "Finished, so anyone here is free to help another room."
+    :closed if room.closed_by == :break_up => "Closed, as it was broken up."
     :closed => "Closed by a merger."
   }
 }
@@ -118,6 +120,26 @@ view RoomActions(room: RoomScene) {
       </button>
     }
   </footer>
+}
+
+// The clock waits while the panel is open, so what's shown here stays true until the click.
+view BreakUp(room: RoomId) {
+  <section class="break-up" aria-label="Break-up">
+    <h3>"If you break it up"</h3>
+    <ul>
+      for line in words.break_up_preview(@roster, room) { <li>{line}</li> }
+    </ul>
+    <small>"The room closes for good, and its absent students return to the lobby."</small>
+    <button
+      class="danger"
+      on.click={
+        session.break_up(room)
+        session.inspect(none)
+      }
+    >
+      "Break up this room"
+    </button>
+  </section>
 }
 
 view Choice(room: RoomId, repair: Repair) {

@@ -2,7 +2,7 @@
 // one, and the debrief replays the ones that were kept.
 import ./lecture { Lecture, Standing, Status }
 import ./parts { Part }
-import ./roster { Place, RoomId, Student, StudentId }
+import ./roster { Closure, Place, RoomId, Student, StudentId }
 import ./staff { Staff }
 import ./terms { Terms, Work }
 
@@ -18,6 +18,7 @@ pub data StudentScene {
 pub data RoomScene {
   key id: RoomId,
   status: Status,
+  closed_by: Closure?,
   progress: Work,
   members: List<StudentId>,
   missing: List<Part>,
@@ -102,6 +103,7 @@ fn room_scene(lecture: Lecture, staff: Staff, id: RoomId) -> RoomScene {
   RoomScene {
     id,
     status: lecture.status(id),
+    closed_by: lecture.roster.rooms[id].closed_by,
     progress: lecture.roster.rooms[id].progress,
     members: lecture.members(id),
     missing: lecture.roster.missing_parts(id),
