@@ -1,6 +1,8 @@
 // Breaking up a room, as the instructor sees it.
 import test_tabs { BrowserTab, css, open_tab, wait }
-import ./driving { call_back, clock, figures, label_of_room, place_of, run_to, set, start }
+import ./driving {
+  call_back, clock, figures, label_of_room, name_parts, place_of, run_to, set, start,
+}
 
 with test_tabs
 
@@ -101,4 +103,57 @@ test "the replay has the room open before its break-up and closed after, and off
   expect not is_offered(tab, 4)
   tab.type("Moment to show", "21")
   expect clock(tab) == "1:45" and tab.texts(css("#room-21 .remark")) == ["broken up"]
+}
+
+test "the debrief counts break-ups apart from moves and mergers, and a retry starts without any" {
+  tab = start()
+  run_to(tab, "1:40")
+  break_up(tab, 4)
+  break_up(tab, 22)
+  tab.press("a")
+  call_back(tab)
+  expect tab.texts(css(".effort dt"))[..3] == ["Moves", "Mergers", "Break-ups"]
+  expect tab.texts(css(".effort dd"))[..3] == ["1", "0", "2"]
+  tab.click("Retry this class")
+  expect label_of_room(tab, 4) == "Room 4: working"
+  call_back(tab)
+  expect tab.texts(css(".effort dd"))[..3] == ["0", "0", "0"]
+}
+
+test "with nothing to propose, the console mentions a break-up, until one room is left" {
+  tab = open_tab("/")
+
+  // With six parts and no spares, both rooms soon turn red.
+  name_parts(tab, ["A", "B", "C", "D", "E", "F"])
+  set(tab, [("Students", "12"), ("Group size", "6"), ("Seats per room", "6")])
+  tab.click("Open the rooms")
+  wait_for_nothing_to_propose(tab)
+  red = if tab.count(css("#room-1.is-broken")) == 1 { 1 } else { 2 }
+  expect tab.texts(css(".unmendable"))[0].ends_with(
+    "A student may return, or another room may finish and free someone. "
+      + "Or open a red room and break it up."
+  )
+
+  break_up(tab, red)
+  wait_for_nothing_to_propose(tab)
+  expect tab.texts(css(".unmendable"))[0]
+    == "Nothing to propose for Room {3 - red} yet. A student may return."
+  expect tab.count(css(".room.is-broken")) == 1 and not is_offered(tab, 3 - red)
+}
+
+// Declines whatever is proposed meanwhile.
+fn wait_for_nothing_to_propose(tab: BrowserTab) {
+  for _ in 0..180 {
+    while tab.count(css(".proposal")) > 0 { tab.press("n") }
+    if tab.has_text(css(".repairs"), "Nothing to propose") { return }
+    wait(1s)
+  }
+
+  panic("no room turned red")
+}
+
+test "the help explains break-ups" {
+  tab = open_tab("/")
+  tab.click("How it works")
+  expect tab.has_text(css("dialog"), "You can break up a red room. Open it to see where")
 }

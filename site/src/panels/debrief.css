@@ -27,7 +27,7 @@ li { margin: 0 }
 .stack-bar span { background: var(--tone) }
 .differences { margin-top: 6px }
 
-.effort { display: flex; justify-content: space-between; margin: 18px 0 0 }
+.effort { display: flex; flex-wrap: wrap; gap: 6px 8px; justify-content: space-between; margin: 18px 0 0 }
 dt { font-size: 0.9em; font-weight: normal }
 dd { margin: 0; font-size: 1.3em; font-weight: 700 }
 

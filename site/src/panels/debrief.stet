@@ -108,6 +108,7 @@ view Effort(effort: review.Effort) {
   <dl class="effort">
     <div><dt>"Moves"</dt><dd>"{effort.moves}"</dd></div>
     <div><dt>"Mergers"</dt><dd>"{effort.mergers}"</dd></div>
+    <div><dt>"Break-ups"</dt><dd>"{effort.break_ups}"</dd></div>
     <div><dt>"Visits"</dt><dd>"{effort.visits}"</dd></div>
     <div tabindex="0" data-tip="Added up over every student, including those who were rescued">
       <dt>"Time stranded"</dt>

@@ -44,7 +44,7 @@ test "the debrief names who was stranded, and compares the result" {
 
   // That's 4 × 1:40 in room 4, 5 × 0:10 in rooms 21 and 22, 3 × 4:00 in room 33, and 4:50 in the
   // lobby.
-  expect tab.texts(css(".effort dd")) == ["1", "1", "1", "24 min"]
+  expect tab.texts(css(".effort dd")) == ["1", "1", "0", "1", "24 min"]
   expect tab.texts(css(".comparison small"))[..2]
     == ["4 stranded · 149 finished", "7 stranded · 154 finished"]
 }
@@ -61,7 +61,7 @@ test "a single stranded student is named, and the comparisons are for the same m
     == ["1 student was left stranded", "In the lobby", "Greta R."]
 
   // That's 4 × 2:20 in room 4, and 5 × 0:50 in rooms 21 and 22. Left alone, 21 is still broken.
-  expect tab.texts(css(".effort dd")) == ["0", "1", "2", "14 min"]
+  expect tab.texts(css(".effort dd")) == ["0", "1", "0", "2", "14 min"]
   expect tab.texts(css(".comparison small"))
     == ["1 stranded · 0 finished", "4 stranded · 0 finished", "0 stranded · 0 finished"]
 }

@@ -41,6 +41,13 @@ pub view Help() {
       "needs. Or just wait, since a student who returns rejoins their group if it has a free seat, "
       "even after a merger."
     </p>
+    <p class="is-broken">
+      <strong>"You can break up a red room."</strong>
+      " Open it to see where its students would go. Each joins another red room that lacks their part "
+      "and has a free seat, starting with the one that lacks the fewest, or else waits in the lobby. "
+      "The room closes for good, and its absent students return to the lobby. The console never "
+      "proposes this, and the last open room can't be broken up."
+    </p>
     <p class="is-catching_up">
       <strong>"A latecomer is catching up."</strong>
       " Only those who are in a room as it finishes count as finished. Anyone else who joins it later "

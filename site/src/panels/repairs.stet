@@ -31,8 +31,13 @@ pub view Repairs() {
       if not @unmendable.is_empty() {
         <li class="unmendable">
           "Nothing to propose for {words.room_series(@unmendable)} yet. A student may return"
-          if session.scene.rooms.size > 1 { ", or another room may finish and free someone" }
+          if session.scene.rooms.count(room => room.status != :closed) > 1 {
+            ", or another room may finish and free someone"
+          }
           "."
+          if @unmendable.any(room => session.rehearsal.can_break_up(room)) {
+            " Or open a red room and break it up."
+          }
         </li>
       }
       if not @unseated.is_empty() {

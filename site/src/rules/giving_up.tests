@@ -3,6 +3,7 @@ import ./dealing { deal }
 import ./helpers { figures, lecture_of }
 import ./planner { plan_of }
 import ./rehearsal { Rehearsal }
+import ./review { Effort }
 import ./roster { Place }
 import ./script { Cue, Happening, Script }
 import ./setup { Settings, Setup, standard, terms_of }
@@ -61,6 +62,13 @@ test "one break-up mends three rooms for which there was nothing to propose" {
   }
 
   expect figures(rehearsal.lecture) == [0, 0, 0, 12, 4]
+
+  // The debrief counts it by itself, and neither comparison makes one.
+  rehearsal.call_back()
+  expect review.effort(rehearsal.lecture)
+    == Effort { moves: 0, mergers: 0, break_ups: 1, visits: 0, seconds_stranded: 0 }
+  expect review.left_alone(rehearsal.lecture.script, 500).of(:stranded) == 12
+  expect review.on_autopilot(rehearsal.lecture.script, 500).of(:stranded) == 12
 }
 
 test "a lone Map passes over a room that lacks two parts, for the first that lacks one" {

@@ -96,12 +96,13 @@ fn stranded_at(lecture: Lecture, place: Place) -> List<StudentId> {
   found
 }
 
-pub data Effort { moves: Int, mergers: Int, visits: Int, seconds_stranded: Int }
+pub data Effort { moves: Int, mergers: Int, break_ups: Int, visits: Int, seconds_stranded: Int }
 
 pub fn effort(lecture: Lecture) -> Effort {
   Effort {
     moves: lecture.news.count(news => news.event is :repaired(:move(_, _), _)),
     mergers: lecture.news.count(news => news.event is :repaired(:merge(_, _), _)),
+    break_ups: lecture.news.count(news => news.event is :broken_up(_)),
     visits: lecture.news.count(news => news.event is :helped(_)),
     seconds_stranded: lecture.people.sum(person => person.seconds_stranded),
   }

@@ -61,5 +61,6 @@ test "moves, mergers and visits are counted apart, and not if they came to nothi
   expect lecture.repair(:move(0, 1)) and lecture.repair(:move(4, 1))
   expect not lecture.repair(:move(5, 1)) and lecture.repair(:merge(2, 1))
   for room in [0, 1, 1, 2] { lecture.help(room) }
-  expect effort(lecture) == Effort { moves: 2, mergers: 1, visits: 3, seconds_stranded: 20 }
+  expect effort(lecture)
+    == Effort { moves: 2, mergers: 1, break_ups: 0, visits: 3, seconds_stranded: 20 }
 }
