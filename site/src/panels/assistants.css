@@ -18,18 +18,28 @@ li { margin: 0 }
 .staff .busy small { color: inherit }
 
 /* The height is fixed, so that the buttons above stay put as rooms come and go. */
-ol { display: grid; grid-auto-rows: 34px; height: 118px; padding-block: 8px; overflow-y: auto }
+ol { height: 118px; padding-block: 8px; overflow-y: auto }
+ol li { min-height: 34px }
 ol:focus-visible { outline: 2px solid var(--ring); outline-offset: -2px }
 .stuck-room { display: flex; align-items: center; gap: 8px; padding-left: 4px; white-space: nowrap }
 .stuck-room strong { min-width: 4.3em; color: var(--stuck) }
-.hold-up { flex: 1; width: 0; overflow: hidden; text-overflow: ellipsis }
-.calm { grid-row: 2; align-self: center; text-align: center }
+.calm { display: grid; place-items: center; margin-top: 34px }
+
+/* A long reason wraps. Two lines fit in a row, and more make it taller. */
+.hold-up {
+  flex: 1;
+  width: 0;
+  padding-block: 2px;
+  line-height: 1.07;
+  white-space: normal;
+  overflow-wrap: anywhere;
+}
 
 /* Where height is scarce, the list gives way to the assistants, if there are any. */
 @media (width < 900px), (height < 600px) {
   .assistants { padding-bottom: 8px }
   .staff li { white-space: normal }
   ol { display: none }
-  .unstaffed ol { display: grid; height: 76px; padding-block: 0 }
-  .calm { grid-row: 1 }
+  .unstaffed ol { display: block; height: 76px; padding-block: 0 }
+  .calm { margin-top: 0 }
 }

@@ -1,5 +1,5 @@
-import test_tabs { css }
-import ../driving { label_of_room, run_to, start }
+import test_tabs { BrowserTab, css, open_tab, wait }
+import ../driving { label_of_room, name_parts, run_to, set, start }
 
 with test_tabs
 
@@ -33,4 +33,33 @@ test "with five rooms stuck, the assistants go to the worst three and the others
   expect tab.texts(css(".staff small")) == ["Room 11 · 0:40", "Room 19 · 0:40", "Room 6 · 0:40"]
   expect tab.texts(css(".stuck-room strong")) == ["Room 28", "Room 38"]
   expect tab.is_disabled("Send to most stuck") and tab.is_disabled("Send an assistant to Room 28")
+}
+
+test "a stuck room's reason is whole and within its own row, however long the parts' names are" {
+  set_time_limit(120s)
+  (width, assistants) = each((1366, "6"), (320, "0"))
+  tab = open_tab("/")
+  tab.resize(width, 768)
+  name_parts(tab, ["Commissioner", "WWWWWWWWWWWW", "Manufacturer", "Shareholders"])
+  set(tab, [("Group size", "4"), ("Assistants", assistants)])
+  tab.click("An ordinary Tuesday")
+  tab.click("Open the rooms")
+  for words in ["WWW", " up, "] {
+    run_until_listed(tab, words)
+    for at, row in tab.bounding_boxes(css(".stuck-room")) {
+      reason = css(".stuck-room:nth-child({at + 1}) .hold-up")
+      box = tab.bounding_box(reason)
+      expect not tab.overflows_horizontally(reason)
+      expect row.y <= box.y and box.y + box.height <= row.y + row.height
+    }
+  }
+}
+
+fn run_until_listed(tab: BrowserTab, words: Str) {
+  for _ in 0..150 {
+    if tab.has_text(css(".assistants"), words) { return }
+    wait(1s)
+  }
+
+  panic("no stuck room's reason had {words}")
 }

@@ -9,7 +9,14 @@ ul { display: grid; gap: 8px; padding: 0; list-style: none; outline: none }
 .price { margin-left: auto; padding-left: 16px }
 footer { align-items: center }
 
-.break-up { display: grid; justify-items: start; gap: 8px; padding-top: 12px; border-top: 1px solid var(--border) }
+.break-up {
+  display: grid;
+  justify-items: start;
+  gap: 8px;
+  padding-top: 12px;
+  border-top: 1px solid var(--border);
+}
+
 .break-up :is(h3, ul, li) { margin: 0 }
 .break-up h3 { font-size: 1em }
 .break-up ul { gap: 2px }
