@@ -86,7 +86,8 @@ pub fn room_series(rooms: [RoomId]) -> Text {
 
 pub fn remedy(roster: Roster, repair: Repair) -> Text {
   match repair {
-    :move(id, to) => "Move {name(id)} from {room_or_lobby(roster.students[id].room())} to {room_name(to)}"
+    :move(id, to) =>
+      "Move {name(id)} from {room_or_lobby(roster.students[id].room())} to {room_name(to)}"
     :merge(from, into) => "Merge {room_name(from)} into {room_name(into)}"
   }
 }

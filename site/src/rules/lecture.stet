@@ -343,13 +343,34 @@ pub fn Lecture.repair(edit self, repair: Repair) -> Bool {
 
 // Returns false, and changes nothing, if the room can't be broken up as things stand.
 pub fn Lecture.break_up(edit self, room: RoomId) -> Bool {
-  if not breakups.is_allowed(@roster, room) { return false }
-  members = @members(room)
-  @roster = @roster.after_break_up(room)
-  for id in members {
-    if @roster.students[id].place == :lobby { @people[id].settle() }
+  claim result == breakups.is_allowed(old @roster, room)
+  claim if result {
+    identical(@roster, (old @roster).after_break_up(room))
+  } else {
+    identical(self, old self)
   }
 
+  claim if (old self).follows_script() { @follows_script() }
+  claim if (old self).has_taken_stock() { @has_taken_stock() }
+
+  // A raised hand or a silence ends for those who go to the lobby, and nothing else about anyone
+  // changes.
+  claim every id, person in old @people {
+    @people[id]
+      == if old @roster.students[id].place == :room(room) and @roster.students[id].place == :lobby {
+        Person { ..person, is_silent: false, has_hand_up: false }
+      } else {
+        person
+      }
+  }
+
+  if not breakups.is_allowed(@roster, room) { return false }
+  after = @roster.after_break_up(room)
+  for id, student in @roster.students {
+    if student.place == :room(room) and after.students[id].place == :lobby { @people[id].settle() }
+  }
+
+  @roster = after
   @report(:broken_up(room))
   @take_stock()
   true

@@ -121,7 +121,23 @@ pub fn Rehearsal.can_break_up(self, room: RoomId) -> Bool {
 }
 
 pub fn Rehearsal.break_up(edit self, room: RoomId) -> Bool {
+  claim result == (not (old self).is_over() and breakups.is_allowed(old @lecture.roster, room))
+  claim if not result { identical(self, old self) }
   claim @is_called_back == old @is_called_back
+  claim if result {
+    identical(@lecture.roster, (old @lecture.roster).after_break_up(room))
+  }
+
+  claim if result { not @staff.is_visiting(room) }
+  claim @lecture.keeps_credit(old @lecture) and @lecture.earns_credit(old @lecture)
+
+  // It strands nobody, and sets no other room back.
+  claim every id in 0..@lecture.people.size {
+    if @lecture.standing(id) == :stranded { (old @lecture).standing(id) == :stranded }
+  }
+
+  claim @lecture.headcount(:stranded) <= (old @lecture).headcount(:stranded)
+  claim breakups.spares_other_rooms(old @lecture.roster, @lecture.roster, room)
 
   if not @can_break_up(room) { return false }
   _ = @lecture.break_up(room)

@@ -1,7 +1,7 @@
 // What a rehearsal came to, and what the same class would have done under other hands.
 import ./lecture { Lecture }
 import ./rehearsal { Rehearsal }
-import ./roster { Place, StudentId }
+import ./roster { Place, Roster, StudentId }
 import ./scene { Scene, Tally }
 import ./script { Scenario, Script }
 import ./setup { Setup }
@@ -117,6 +117,8 @@ pub fn left_alone(script: Script, until: Int) -> Tally {
 
 // The same, if every proposal had been approved and every assistant sent without delay.
 pub fn on_autopilot(script: Script, until: Int) -> Tally {
+  claim Roster.after_break_up never called
+
   var rehearsal = Rehearsal(script)
   while rehearsal.lecture.now < until and not rehearsal.is_over() {
     rehearsal.tick()

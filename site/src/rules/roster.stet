@@ -317,6 +317,28 @@ fn relocated(students: [Student], from: RoomId, into: RoomId) -> List<Student> {
 // break-up adopts it.
 pub fn Roster.after_break_up(self, room: RoomId) -> Roster {
   require breakups.is_allowed(self, room)
+  claim result.terms == @terms and result.students.size == @students.size
+  claim result.rooms[room].closed_by == :break_up
+  claim breakups.spares_other_rooms(self, result, room)
+  claim every id, student in @students {
+    breakups.is_shared_out(self, room, student, result.students[id])
+  }
+
+  // No gap is filled twice.
+  claim every id, student in @students {
+    if student.place == :room(room) and result.students[id].place != :lobby {
+      every other in 0..@students.size {
+        other == id or result.students[other] != result.students[id]
+      }
+    }
+  }
+
+  // Nobody is left in the lobby whom a red room could still use.
+  claim every id, student in @students {
+    if student.place == :room(room) and result.students[id].place == :lobby {
+      every other: RoomId { not breakups.is_needed(result, other, student.part) }
+    }
+  }
 
   var after = copy self
   for id, student in @students {

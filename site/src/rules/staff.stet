@@ -73,6 +73,11 @@ pub fn Staff.end_visits(edit self, edit lecture: Lecture) {
 
   claim if (old lecture).has_taken_stock() { lecture.has_taken_stock() }
 
+  // Nobody stays in a room that has closed.
+  claim every visit in @visits {
+    if visit is some(it) { lecture.roster.exists(it.room) }
+  }
+
   for assistant in 0..@visits.size {
     visit = copy (@visits[assistant] else continue)
     if lecture.now >= visit.ends_at {
