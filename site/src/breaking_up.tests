@@ -91,6 +91,17 @@ test "a break-up is offered for a red room, and not for one that's in any other 
   expect label_of_room(tab, 1) == "Room 1: finished" and not is_offered(tab, 1)
 }
 
+test "a break-up isn't offered for an empty room, though it lacks every part" {
+  tab = open_tab("/")
+  name_parts(tab, ["Pro", "Con"])
+  set(tab, [("Students", "60"), ("Group size", "2")])
+  tab.click("Dorm blackout")
+  tab.click("Open the rooms")
+  run_to(tab, "3:10")
+  first = tab.texts(css(".room.is-empty .room-number"))[0].to_int() else panic("that's a number")
+  expect not is_offered(tab, first)
+}
+
 test "the replay has the room open before its break-up and closed after, and offers none" {
   tab = start()
   run_to(tab, "1:40")
