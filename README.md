@@ -96,8 +96,10 @@ Before opening the rooms you can change these, and "Restore standard" puts them 
 - Broken rooms are served in the order that they broke, looking one step ahead. So a room of one can
   take three spares that would have mended three rooms, and a merger that also needs a move is missed.
 - Only the set-up is saved, so a reload ends the rehearsal and draws a new class.
-- A closed room never reopens. So after many mergers, a late returner can find every seat taken. With
-  the standard set-up and all the advice taken, that stranded someone in 5 of 200 blackouts.
+- A closed room never reopens. So after many mergers or break-ups, a late returner can find every seat
+  taken. With the standard set-up and all the advice taken, that stranded someone in 5 of 200 blackouts.
+- "Approve all" plans again after each repair. With 38 of 60 rooms broken up and 144 students left in
+  the lobby, that held the page up for about five seconds.
 - The debrief replays the class for its comparisons. With 300 students and 30 minutes, that held the
   page up for between one and two seconds.
 
@@ -119,10 +121,21 @@ These are proved, for every set-up, class and order of events. Each says where i
   same goes for your own repairs: after any move or merger, each room that's still open has every
   needed part that it had before. While the lecture runs, a move or merger is refused only for the
   reasons in `is_allowed`, and it costs each room just what's said below.
+- **A break-up strands nobody who wasn't stranded, and sets no other room back.** So it never raises the
+  Stranded figure. Every other room keeps its progress and its parts, and none turns red. It's made just
+  when the lecture is running, the room is red and another is open. The room closes with no assistant
+  in it, and its absent students have no group. "All advice taken at once" makes none.
+- **A break-up moves just that room's students, to the places that were worked out beforehand.** Each
+  goes to a red room that lacked their part and had a seat, or to the lobby if no such room is left. No
+  gap is filled twice. Each pick is the room that lacks the fewest parts, then the furthest along, then
+  the lowest in number. Sharing them out ends a raised hand or a silence just for those who go to the
+  lobby. The order of the picks, that each counts the earlier ones when it ranks the rooms, and that the
+  panel shows those places and holds the clock, are only tested.
 - **A returning student joins the room that their group is now in, if it has a free seat,** and
-  otherwise goes to the lobby. That room is always open. Each tick plays just the dropouts and returns
-  that are due, for finished students too, and moves nobody else. That a script's cues are in order of
-  time is checked when it's made. The four days' scripts, and what the news says, are only tested.
+  otherwise, or if they have no group, goes to the lobby. That room is always open. Each tick plays just
+  the dropouts and returns that are due, for finished students too, and moves nobody else. That a
+  script's cues are in order of time is checked when it's made. The four days' scripts, and what the
+  news says, are only tested.
 - **The proposals can be approved in any order,** some or all of them, and none will be refused. None
   is one that stands declined, or a declined merger with its rooms swapped. Both are checked on every
   call of the planner, and it's proved that the check is enough. That a refusal lasts a minute is only
@@ -142,8 +155,8 @@ These are proved, for every set-up, class and order of events. Each says where i
 - **The floor and the figures count each student once.** A `Scene` lists each in just their own room
   or tray, and in just one of the five figures. The debrief's list names each stranded student once,
   where they were left, and nobody else, so it's as long as its headline says.
-- **Just those who were in a room as it finished count as finished,** and no tick or repair takes that
-  away. Catching up means what's said above, and stranded what's said below.
+- **Just those who were in a room as it finished count as finished,** and no tick, repair or break-up
+  takes that away. Catching up means what's said above, and stranded what's said below.
 - **"Send to most stuck" leaves a stuck room waiting only if no assistant is free,** and sends
   none to a room that has lost less time. No two are ever in one room. Which rooms are stuck, and how
   much time they've lost, is only tested.
@@ -157,7 +170,7 @@ times, and play a whole lecture, with returns, silences, finished rooms, and pro
 showing or declined.
 
 - The whole lecture agrees with a plain model after every step (model.tests). That covers the pace of
-  work, silence and raised hands, who has finished, and the time lost and spent stranded.
+  work, silence and raised hands, break-ups, who has finished, and the time lost and spent stranded.
 - Each broken room in turn gets the cheapest repair that's left, and then the lobby is seated, the
   unfinished first, as a search of every student and room finds (advice.tests). Approving the repairs
   mends those rooms.
@@ -177,7 +190,8 @@ showing or declined.
 - A room needs every part until it finishes, and none afterward. So a finished room can lend
   anyone, at no cost.
 - A student's former group is the room that they dropped out of, so one who drops out of the lobby has
-  none. A merger closes one of its two rooms. A room that has merely emptied stays open.
+  none, and nor has one whose room was broken up. A merger closes one of its two rooms. A room that has
+  merely emptied stays open.
 - No proposal counts on another being approved. If one would free a seat, or bring a second holder of
   a part, the console makes use of that only afterward. Likewise a card shows what its repair would
   cost now, and approving another first can change that.
@@ -191,14 +205,16 @@ showing or declined.
 - The debrief's "All advice taken at once" presses "Approve all" and "Send to most stuck" once in each
   five seconds.
 - Stranded means connected, unfinished, and in the lobby or a room that lacks a part.
-- The lecture ends by itself when its time is up. The clock waits during a dialog or a drag, and in a hidden tab.
+- The lecture ends by itself when its time is up. The clock waits during a dialog or a drag, and in a
+  hidden tab.
 - A name's characters are counted as they're seen, and may be in any script. É and E are different
   letters. The standard parts are those four names, spelled and ordered as above.
 - Students are numbered room by room, so regrouping a class gives a student another room and part.
   Their mishaps stay theirs, though a hand or a silence comes to nothing outside a room that's at work.
 - While the set-up is refused, the floor is dimmed, since it has nothing true to preview.
 - The stuck rooms' list has one for each assistant, and at least three. With no assistants it has them
-  all, and shows on a phone too.
+  all, and shows on a phone too. A long reason wraps, and the list scrolls if it has to.
+- A break-up isn't confirmed, since its button is below the list of where everyone would go.
 - The floor scrolls where fitting it to the window would make the rooms too small to read.
 
 ## The code
@@ -208,6 +224,7 @@ showing or declined.
 | rules/setup, form, terms, parts | The set-up's limits, how it's read, and what the other rules take from it |
 | rules/dealing, opening | Who starts where, and what holds as the rooms open |
 | rules/roster, repairs, plans | Who is where, which repairs are allowed, and which can be offered together |
+| rules/breakups | When a room can be broken up, and where its students go |
 | rules/script, lecture, staff | What the students will do, how the rooms work, and the assistants |
 | rules/planner, rehearsal | The proposals, and everything that the instructor can do |
 | rules/scene, review | What's drawn, and the debrief's figures |
