@@ -127,10 +127,10 @@ These are proved, for every set-up, class and order of events. Each says where i
   in it, and its absent students have no group. "All advice taken at once" makes none.
 - **A break-up moves just that room's students, to the places that were worked out beforehand.** Each
   goes to a red room that lacked their part and had a seat, or to the lobby if no such room is left. No
-  gap is filled twice. Each pick is the room that lacks the fewest parts, then the furthest along, then
-  the lowest in number. Sharing them out ends a raised hand or a silence just for those who go to the
-  lobby. The order of the picks, that each counts the earlier ones when it ranks the rooms, and that the
-  panel shows those places and holds the clock, are only tested.
+  gap is filled twice. Sharing them out ends a raised hand or a silence just for those who go to the
+  lobby. The search for one student's room finds the one that lacks the fewest parts, then the furthest
+  along, then the lowest in number. That a break-up follows that search for each student in turn, and
+  that the panel shows those places and holds the clock, are only tested.
 - **A returning student joins the room that their group is now in, if it has a free seat,** and
   otherwise, or if they have no group, goes to the lobby. That room is always open. Each tick plays just
   the dropouts and returns that are due, for finished students too, and moves nobody else. That a
