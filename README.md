@@ -105,63 +105,86 @@ Before opening the rooms you can change these, and "Restore standard" puts them 
 
 ## The rules that it keeps
 
-These are proved, for every set-up, class and order of events. Each says where its proof stops.
+These are proved, for every set-up, class and order of events. The proofs cover the rules behind the
+page. What it draws, and that its form, buttons and clock reach those rules, are only tested.
 
-- **Every accepted set-up opens with each student in one room,** and a room for each full group, within
-  its seats and holding every part. No part has two more holders than another. Which spare gets which
-  part is only tested.
-- **The form opens the rooms with just the numbers and trimmed names that it read.** If the names are
-  good, it's refused just when a number's field says why. Reading what's typed, the rules for names,
-  the reasons' words, and saving are only tested.
+**Opening the rooms**
+
+- **Every accepted set-up opens with each student in one room.** There's a room for each full group,
+  within its seats and holding every part. No part has two more holders than another. Which spare gets
+  which part is only tested.
+- **The form never adjusts what it read,** except to trim the names. If the names are good, it refuses a
+  set-up just when a number's field gives a reason. Reading what's typed, the rules for names, the
+  reasons' words, and saving are only tested.
+
+**Who is where**
+
 - **Every connected student is in exactly one room or the lobby.** That room is open, and never holds
-  more than its seats. A repair moves just the students that it names, and disconnects nobody. A merger
-  hands its absent students to the room that stays open.
-- **A proposed move never takes away a room's only holder of a needed part.** The planner's answer is
-  checked against this rule on every call, and every proposal in the list can be approved now. The
-  same goes for your own repairs: after any move or merger, each room that's still open has every
-  needed part that it had before. While the lecture runs, a move or merger is refused only for the
-  reasons in `is_allowed`, and it costs each room just what's said below.
-- **A break-up strands nobody who wasn't stranded, and sets no other room back.** So it never raises the
-  Stranded figure. Every other room keeps its progress and its parts, and none turns red. It's made just
-  when the lecture is running, the room is red and another is open. The room closes with no assistant
-  in it, and its absent students have no group. "All advice taken at once" makes none.
-- **A break-up moves just that room's students, to the places that were worked out beforehand.** Each
-  goes to a red room that lacked their part and had a seat, or to the lobby if no such room is left. No
-  gap is filled twice. Sharing them out ends a raised hand or a silence just for those who go to the
-  lobby. The search for one student's room finds the one that lacks the fewest parts, then the furthest
-  along, then the lowest in number. That a break-up follows that search for each student in turn, and
-  that the panel shows those places and holds the clock, are only tested.
-- **A returning student joins the room that their group is now in, if it has a free seat,** and
-  otherwise, or if they have no group, goes to the lobby. That room is always open. Each tick plays just
-  the dropouts and returns that are due, for finished students too, and moves nobody else. That a
-  script's cues are in order of time is checked when it's made. The four days' scripts, and what the
-  news says, are only tested.
-- **The proposals can be approved in any order,** some or all of them, and none will be refused. None
-  is one that stands declined, or a declined merger with its rooms swapped. Both are checked on every
-  call of the planner, and it's proved that the check is enough. That a refusal lasts a minute is only
+  more than its seats.
+- **A returning student joins the room that their group is now in, if it has a free seat.** Otherwise,
+  or if they have no group, they go to the lobby.
+- **Students drop out and return just when the day's script says,** and the clock moves nobody else. The
+  four days' scripts are only tested, and their order in time is checked as each is made.
+- **A student has finished just if they were in a room as it finished,** and nothing takes that away.
+- **The floor and the five figures count each student once.** Stranded means connected, unfinished, and
+  in the lobby or a room that lacks a part. Catching up means unfinished, and in a finished room.
+- **The debrief names each stranded student once,** where they were left, and nobody else.
+
+**Moves and mergers**
+
+- **No move takes away a room's only holder of a needed part,** whether it was proposed or is your own.
+  After a merger too, each room that's still open has every needed part that it had.
+- **A repair moves just the students that it names,** and disconnects nobody. A merger hands its absent
+  students to the room that stays open.
+- **A move costs an unfinished room that's left a tenth of its progress.** Merged rooms go on from where
+  the slower had got, and no other room loses anything.
+- **While the lecture runs, a repair that keeps the rules is never refused.** A move needs a connected
+  student whom their room can spare, and a free seat in another open room. A finished room takes only
+  students from the lobby. A merger needs two open, unfinished rooms, and seats for everyone.
+
+**Break-ups**
+
+- **A room can be broken up just when** the lecture is running, the room is red and another is open. It
+  closes with no assistant in it, and its absent students have no group. "All advice taken at once"
+  makes no break-up.
+- **A break-up never raises the Stranded figure, or sets another room back.** It strands nobody new.
+  Every other room keeps its progress and its parts, and none turns red.
+- **It moves just that room's students, to the places that were worked out beforehand.** Each goes to a
+  red room that lacked their part and had a seat, or to the lobby if no such room is left. No gap is
+  filled twice. Sharing them out ends a raised hand or a silence just for those who go to the lobby.
+  That they go in the panel's order, each to the best such room, is only tested.
+
+**The console's proposals**
+
+- **Every proposal can be approved now, and none has been declined and is still set aside.** Some or all
+  of them can be approved in any order, and none will be refused. The list is checked for this every
+  time that it's made, and it's proved that the check is enough. That a decline lasts a minute is only
   tested.
-- **The console doesn't sit idle.** If one merger would mend a room, or moving spares into its free
-  seats would, and you haven't declined that, the list starts with that room or one that has waited as
-  long. Nor is it empty while someone in the lobby could take a free seat, in a room that has every
-  part or has finished, and you haven't declined that. Wherever the planner picks a spare, a merger, one
-  of those two, or a student to make space, it picks the cheapest that it can still offer, except that
-  a finished student in the lobby leaves a gap to an unfinished one there. The prices themselves, and
-  the rest of the list, are only tested. A room that needs more than that may get no proposal, though
-  you could mend it by hand.
-- **A finished room is the last resort.** When the planner picks a seat for a student, it picks a
-  finished room only if it can still offer no unfinished one that has every part. Unless that card is
-  already showing, it's the emptiest that it can offer, and then the lowest in number. The order in
-  which the lobby is seated is only tested.
-- **The floor and the figures count each student once.** A `Scene` lists each in just their own room
-  or tray, and in just one of the five figures. The debrief's list names each stranded student once,
-  where they were left, and nobody else, so it's as long as its headline says.
-- **Just those who were in a room as it finished count as finished,** and no tick, repair or break-up
-  takes that away. Catching up means what's said above, and stranded what's said below.
-- **"Send to most stuck" leaves a stuck room waiting only if no assistant is free,** and sends
-  none to a room that has lost less time. No two are ever in one room. Which rooms are stuck, and how
-  much time they've lost, is only tested.
-- A room that lacks a part does no work, and no tick closes a room or sets one back. Nobody is called
-  back until you've confirmed it, though that proof rests on Stet's experimental model of a page.
+- **The console doesn't sit idle.** Leaving aside what you've declined, if one merger would mend a red
+  room, or moving spares into its free seats would, the list starts with a proposal for that room or
+  for one that has waited as long. Nor is the list empty while someone in the lobby could take a free
+  seat in a room that has every part or has finished. A room that needs more than that may get no
+  proposal, and an empty room gets none, though you could mend either by hand.
+- **Each search for a spare, a merger or a student to make space finds the cheapest that's left.** That
+  isn't always the smallest loss shown on a card. The price also counts who is uprooted or silent, and
+  favors a card that's already showing. If two students in the lobby could fill a gap, an unfinished one
+  comes before a finished one.
+- **The search for a seat picks a finished room only as a last resort,** when no unfinished room that
+  has every part can be offered. It picks the emptiest, and then the lowest in number, unless a card
+  for another is already showing.
+
+It isn't proved that a proposal helps. The prices, how long each room has waited, the order in which the
+lobby is seated, and that the list is made of what those searches found are only tested. A move to make
+space can be wasted, since the spare that it's for may go to another room (REVIEWS.md).
+
+**Assistants and the clock**
+
+- **"Send to most stuck" leaves a stuck room waiting only if no assistant is free,** and never passes it
+  over for one that has lost less time. No two assistants are ever in one room. Which rooms are stuck,
+  and how much time they've lost, is only tested.
+- **A room that lacks a part does no work,** and the clock never closes a room or sets one back.
+- **Until the lecture's time is up, nobody is called back unless you confirm it.** That proof rests on
+  Stet's experimental model of a page.
 
 No proof says that the code never panics. A bad index or an overflow is caught at run time.
 
@@ -172,16 +195,15 @@ showing or declined.
 - The whole lecture agrees with a plain model after every step (model.tests). That covers the pace of
   work, silence and raised hands, break-ups, who has finished, and the time lost and spent stranded.
 - Each broken room in turn gets the cheapest repair that's left, and then the lobby is seated, the
-  unfinished first, as a search of every student and room finds (advice.tests). Approving the repairs
-  mends those rooms.
+  unfinished first, as a search of every student and room finds (advice.tests). Approving a room's
+  merger, or all the moves that fill its gaps, mends it.
 - The standard set-up plays as it did before there were others (standard.tests). A typical room takes
   just the exercise's time (exercises.tests). A day's times stretch with the lecture, and its mishaps
   and speeds don't depend on the grouping (script.tests).
 - "Approve all" makes just the repairs that were showing, and the debrief's counts of effort and its
   comparisons are right.
-- Everything that's drawn, and that the page's clock and buttons reach the rules. Page tests read back
-  the figures, lists, arrows and seats, and compare them with answers worked out by hand from the
-  walk-through's script.
+- Page tests read back the figures, lists, news, arrows and seats, and a break-up's preview, and compare
+  them with answers worked out by hand from the walk-through's script.
 - A dragged student lands in the room that shows under the pointer, or else stays put (drops.tests).
   The keyboard can find out whatever a tooltip says (tips.tests).
 
