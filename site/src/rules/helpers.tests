@@ -1,9 +1,11 @@
+import ./dealing { deal }
 import ./lecture { Lecture, Standing }
 import ./parts { Part }
+import ./rehearsal { Rehearsal }
 import ./roster { Roster }
 import ./scene { Scene }
 import ./script { Cue, Happening, Script }
-import ./setup { Settings, standard, terms_of }
+import ./setup { Settings, Setup, standard, terms_of }
 import ./staff { Staff }
 import ./terms { Terms }
 
@@ -46,6 +48,21 @@ pub fn lecture_of(rooms: Str, cues: [(Int, Size, Happening)]) -> Lecture {
 
 pub fn run_until(edit lecture: Lecture, time: Int) {
   while lecture.now < time and not lecture.is_over() { lecture.tick() }
+}
+
+// A rehearsal with this set-up and just these mishaps, in which every room has the typical pace.
+pub fn rehearsal_of(setup: Setup, cues: [(Int, Size, Happening)]) -> Rehearsal {
+  groups = deal(setup)
+  Rehearsal(Script {
+    terms: terms_of(setup),
+    groups,
+    paces: groups.map(_ => 20),
+    cues: cues.map(((at, student, happening)) => Cue { at, student, happening }),
+  })
+}
+
+pub fn play_until(edit rehearsal: Rehearsal, time: Int) {
+  while rehearsal.lecture.now < time { rehearsal.tick() }
 }
 
 // How many are stranded, working, catching up, finished and dropped out.
