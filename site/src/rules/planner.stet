@@ -3,7 +3,7 @@
 import ./lecture { Lecture }
 import ./parts { Part }
 import ./plans { can_join, is_sound }
-import ./remedies { can_be_mended, can_be_seated }
+import ./remedies { can_be_mended, can_be_refilled, can_be_seated }
 import ./repairs { Repair, is_allowed, takes_only_holder, work_lost }
 import ./roster { RoomId, Roster, StudentId }
 
@@ -74,15 +74,25 @@ pub fn propose(
 }
 
 // If a broken room can be mended, the list starts with that room or one that has waited as long.
-// And it isn't empty while someone in the lobby can be seated.
+// And it isn't empty while someone in the lobby can be seated, or is stranded there while the lobby
+// could refill an empty room.
 pub spec fn is_not_idle(lecture: Lecture, declined: [Repair], proposals: [Proposal]) -> Bool {
   (every room in 0..lecture.roster.rooms.size {
     if lecture.roster.is_broken(room) and can_be_mended(lecture.roster, declined, room) {
       is_first_in_line(lecture, proposals, room)
     }
   })
-    and every id in 0..lecture.roster.students.size {
+    and (every id in 0..lecture.roster.students.size {
       if can_be_seated(lecture.roster, declined, id) { not proposals.is_empty() }
+    })
+    and every id, student in lecture.roster.students {
+      every room in 0..lecture.roster.rooms.size {
+        if student.place == :lobby
+            and not lecture.people[id].has_finished
+            and can_be_refilled(lecture.roster, declined, room) {
+          not proposals.is_empty()
+        }
+      }
     }
 }
 

@@ -35,6 +35,15 @@ pub spec fn can_be_seated(roster: Roster, declined: [Repair], id: StudentId) -> 
   }
 }
 
+// The room is open and empty, and the lobby has a holder of each part who may go there.
+pub spec fn can_be_refilled(roster: Roster, declined: [Repair], room: RoomId) -> Bool {
+  roster.exists(room) and roster.headcount(room) == 0 and every part in 0..roster.terms.parts.size {
+    any id, student in roster.students {
+      student.place == :lobby and student.part == part and not declined.has(:move(id, room))
+    }
+  }
+}
+
 // Whether the instructor is being asked the same thing. Two rooms are joined whichever one closes.
 pub spec fn is_same_offer(a: Repair, b: Repair) -> Bool {
   a == b or (a is :merge(from, into) and b == :merge(into, from))

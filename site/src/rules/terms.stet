@@ -12,7 +12,7 @@ pub data Terms {
   assistants: Size,
   lecture_seconds: Int,
   exercise_seconds: Int,
-} where 0 < exercise_seconds <= 30 * 60
+} where 0 < exercise_seconds <= 30 * 60 and 0 < parts.size <= seats
 
 pub fn Terms.whole_exercise(self) -> Work { typical_pace * @exercise_seconds }
 
