@@ -74,6 +74,17 @@ Before opening the rooms you can change these, and "Restore standard" puts them 
   either of two students in the lobby would fill a room's gap, it's the unfinished one who's proposed,
   even if the other's card was showing.
 
+## Empty rooms
+
+- **The lobby is offered an empty room** if an unfinished student there would otherwise get no card, and
+  those there whom no red room's repair needs hold every part. There's a card for one holder of each
+  part, and the room keeps its progress.
+- **That comes before seating the rest,** and is done again for further empty rooms while it still
+  applies. Unfinished holders go first, starting with any who would otherwise get no card. The room is
+  the one that's furthest along, and then the lowest in number.
+- **Declining one of those moves** brings another holder of that part, or the next empty room, whichever
+  takes more unfinished students.
+
 ## Breaking up a room
 
 - **While the lecture runs, a red room's panel offers "Break up this room",** unless it's the last open
@@ -163,8 +174,9 @@ page. What it draws, and that its form, buttons and clock reach those rules, are
 - **The console doesn't sit idle.** Leaving aside what you've declined, if one merger would mend a red
   room, or moving spares into its free seats would, the list starts with a proposal for that room or
   for one that has waited as long. Nor is the list empty while someone in the lobby could take a free
-  seat in a room that has every part or has finished. A room that needs more than that may get no
-  proposal, and an empty room gets none, though you could mend either by hand.
+  seat in a room that has every part or has finished, or while someone is stranded in a lobby that holds
+  every part and an empty room is open. A red room that needs more than that may get no proposal. Who
+  is proposed for which empty room is only tested.
 - **Each search for a spare, a merger or a student to make space finds the cheapest that's left.** That
   isn't always the smallest loss shown on a card. The price also counts who is uprooted or silent, and
   favors a card that's already showing. If two students in the lobby could fill a gap, an unfinished one
@@ -194,9 +206,9 @@ showing or declined.
 
 - The whole lecture agrees with a plain model after every step (model.tests). That covers the pace of
   work, silence and raised hands, break-ups, who has finished, and the time lost and spent stranded.
-- Each broken room in turn gets the cheapest repair that's left, and then the lobby is seated, the
-  unfinished first, as a search of every student and room finds (advice.tests). Approving a room's
-  merger, or all the moves that fill its gaps, mends it.
+- Each broken room in turn gets the cheapest repair that's left, then empty rooms are refilled, and then
+  the lobby is seated, the unfinished first, as a search of every student and room finds (advice.tests).
+  Approving a room's merger, or all the moves that fill its gaps, mends it.
 - The standard set-up plays as it did before there were others (standard.tests). A typical room takes
   just the exercise's time (exercises.tests). A day's times stretch with the lecture, and its mishaps
   and speeds don't depend on the grouping (script.tests).

@@ -71,7 +71,7 @@ view Card(proposal: Proposal, lecture: Lecture) {
       }
       :merge(_, _) => <span class="token"><Icon name={icons.merge}/></span>
     }
-    <h3 class.urgent={proposal.purpose != :seats_from_lobby}>{problem(lecture, proposal)}</h3>
+    <h3 class.urgent={lecture.status(proposal.room) == :broken}>{problem(lecture, proposal)}</h3>
     if lecture.troubles[proposal.room].broken_since is some(since) {
       <small class="waited">"for {words.clock(lecture.now - since)}"</small>
     }
@@ -111,6 +111,7 @@ fn problem(lecture: Lecture, proposal: Proposal) -> Text {
   match proposal.purpose {
     :fills_gap | :merges => "{room} has {lacking}"
     :makes_space => "{room} has {lacking}, and too few seats"
+    :refills => "{room} is empty, and the lobby has every part"
     :seats_from_lobby => "Waiting in the lobby"
   }
 }

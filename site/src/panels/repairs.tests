@@ -1,5 +1,5 @@
-import test_tabs { BrowserTab, css }
-import ../driving { label_of_room, place_of, run_to, start }
+import test_tabs { BrowserTab, css, open_tab, wait }
+import ../driving { clock, label_of_room, name_parts, place_of, run_to, set, start }
 
 with test_tabs
 
@@ -96,4 +96,28 @@ test "a double click approves one proposal and not the next as well" {
   run_to(tab, "1:40")
   tab.double_click("Approve: Move Greta M. from Room 2 to Room 4")
   expect remedies(tab) == ["Merge Room 22 into Room 21"]
+}
+
+test "late returners who hold every part are offered an empty room, and the cards say why" {
+  set_time_limit(120s)
+  tab = open_tab("/")
+  name_parts(tab, ["Pro", "Con"])
+  set(tab, [("Students", "34"), ("Group size", "2"), ("Seats per room", "2")])
+  tab.click("Dorm blackout")
+  tab.click("Open the rooms")
+  while clock(tab) != "9:45" {
+    if not tab.is_disabled("Approve all") { tab.click("Approve all") }
+    wait(1s)
+  }
+
+  expect tab.texts(css(".proposal :is(h3, .remedy, small)")) == [
+    "Room 17 is empty, and the lobby has every part",
+    "Move Omar T. from the lobby to Room 17",
+    "No progress lost",
+    "Room 17 is empty, and the lobby has every part",
+    "Move Ximena M. from the lobby to Room 17",
+    "No progress lost",
+  ]
+  tab.click("Approve all")
+  expect label_of_room(tab, 17) == "Room 17: working"
 }

@@ -131,6 +131,47 @@ fn Audit.finished_seat(self, id: StudentId) -> Repair? {
   moves.first_where(move => @it.shown.any(shown => shown.repair == move)) else moves.first()
 }
 
+// Gives each student in the lobby the best seat that's left, the unfinished first.
+fn Audit.seat_lobby(edit self) -> List<Proposal> {
+  var proposals = List<Proposal>()
+  for id in @lobby(false) + @lobby(true) {
+    repair = (@best_seat(id) else @finished_seat(id)) else continue
+    :move(_, room) = repair else continue
+    proposals.push(Proposal { repair, purpose: :seats_from_lobby, room })
+    @accept(proposals[proposals.size - 1..])
+  }
+
+  proposals
+}
+
+// The moves into the next empty room, or none if no room is needed or the lobby lacks a part.
+fn Audit.next_refill(self) -> List<Proposal>? {
+  var otherwise = copy self
+  _ = otherwise.seat_lobby()
+  left_out = @lobby(false).filter(id => not otherwise.plan.any(repair => repair.moves(id)))
+  if left_out.is_empty() { return none }
+
+  var best: List<Proposal>? = none, best_score = (-1, 0)
+  for room in @it.lecture.rooms() {
+    if @it.lecture.status(room) != :empty or @after.headcount(room) > 0 { continue }
+    queue = [left_out, @lobby(false), @lobby(true)].flat_map(ids => {
+      ids.filter(id => @is_open(:move(id, room))).sorted_by(id => @price(:move(id, room)))
+    })
+
+    crew = @now().terms
+      .all_parts()
+      .filter_map(part => { queue.first_where(id => @holders(part).has(id)) })
+
+    score = (crew.count(id => @lobby(false).has(id)), @now().rooms[room].progress)
+    if crew.size == @now().terms.parts.size and score > best_score {
+      best = crew.map(id => Proposal { repair: :move(id, room), purpose: :refills, room })
+      best_score = score
+    }
+  }
+
+  best
+}
+
 fn Audit.ways_to_make_space(self, room: RoomId) -> List<List<Repair>> {
   (missing, size) = (@now().missing_parts(room), @now().headcount(room))
   if size + missing.size <= @now().terms.seats or @after.headcount(room) < size { return [] }
@@ -177,13 +218,12 @@ fn expect_best_advice(it: Situation) {
     audit.accept(proposals)
   }
 
-  for id in audit.lobby(false) + audit.lobby(true) {
-    repair = (audit.best_seat(id) else audit.finished_seat(id)) else continue
-    :move(_, room) = repair else continue
-    proposal = Proposal { repair, purpose: :seats_from_lobby, room }
-    expect advice.has(proposal)
-    audit.accept([proposal])
+  while audit.next_refill() is some(proposals) {
+    expect proposals.all(proposal => advice.has(proposal))
+    audit.accept(proposals)
   }
+
+  expect audit.seat_lobby().all(proposal => advice.has(proposal))
 
   expect advice.map(proposal => proposal.repair) == audit.plan
 }

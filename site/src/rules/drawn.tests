@@ -44,6 +44,31 @@ pub fn draw_script(edit rng: Rng) -> Script {
   Script { terms, groups, paces, cues: cues.sorted_by(cue => cue.at) }
 }
 
+// With hardly a seat to spare, the lobby is busy and red rooms are often full. Some rooms empty
+// too.
+pub fn draw_crowded_script(edit rng: Rng) -> Script {
+  Script { terms, groups, paces, cues } = draw_script(edit rng)
+  var shuffled = groups, more_cues = cues, first = 0
+  for edit group in shuffled {
+    rng.shuffle(edit group)
+    if rng.chance(0.3) {
+      at = rng.between(1, 20) * 10
+      for student in first..first + group.size {
+        more_cues.push(Cue { at, student, happening: :drops })
+      }
+    }
+
+    first += group.size
+  }
+
+  Script {
+    terms: Terms { ..terms, seats: terms.parts.size + rng.below(3) },
+    groups: shuffled,
+    paces,
+    cues: more_cues.sorted_by(cue => cue.at),
+  }
+}
+
 const mishaps: List<(Happening, Happening)> = [
   (:drops, :returns), (:drops, :returns), (:falls_silent, :speaks_up), (:raises_hand, :lowers_hand),
 ]
@@ -78,10 +103,17 @@ pub fn Situation.advice(self) -> List<Proposal> {
   planner.propose(@lecture, shown: @shown, declined: @declined)
 }
 
-// How one class stood after each tick that brought news, and after all that the instructor did.
+// These come from two classes, of which the second is crowded.
 pub fn situations(seed: Int) -> List<Situation> {
-  var rng = random.new(seed), found = List<Situation>()
-  var now = Situation { lecture: Lecture(draw_script(edit rng)), shown: [], declined: [] }
+  var rng = random.new(seed)
+  first = play(draw_script(edit rng), edit rng)
+  first + play(draw_crowded_script(edit rng), edit rng)
+}
+
+// How one class stood after each tick that brought news, and after all that the instructor did.
+fn play(script: Script, edit rng: Rng) -> List<Situation> {
+  var found = List<Situation>()
+  var now = Situation { lecture: Lecture(script), shown: [], declined: [] }
   diligence = rng.float() * 0.5
   while not now.lecture.is_over() {
     news = now.lecture.news.size

@@ -1,6 +1,7 @@
 // Rehearsals in which a room has emptied, worked out by hand. Every room has the typical pace.
-import ./helpers { figures, play_until, rehearsal_of }
-import ./planner { plan_of }
+import ./helpers { figures, lecture_of, play_until, rehearsal_of, run_until }
+import ./lecture { Lecture }
+import ./planner { plan_of, propose }
 import ./rehearsal { Rehearsal }
 import ./repairs { Repair }
 import ./script { Happening }
@@ -52,4 +53,57 @@ test "an empty room isn't offered while a working room has seats for the whole l
   var rehearsal = after_break_up(12, 8)
   play_until(edit rehearsal, 90)
   expect plan_of(rehearsal.proposals) == moves_to(2, [0, 1, 2, 3])
+}
+
+test "whichever of the four moves is approved first, the other three are still proposed" {
+  var rehearsal = after_break_up(8, 5)
+  play_until(edit rehearsal, 90)
+  first = each(0..4)
+  expect rehearsal.repair(:move(first, 1))
+  expect plan_of(rehearsal.proposals) == moves_to(1, [0, 1, 2, 3]).filter(it => not it.moves(first))
+}
+
+// Room 1 is full, and these students, who are numbered from 7, wait in the lobby. Rooms 2, 3 and 4
+// empty at 2%, 4% and 4%.
+fn beside_three_empty_rooms(lobby: Str) -> Lecture {
+  cues = List.filled_by(
+    12,
+    at => (if at < 4 { 10 } else { 20 }, Size(7 + lobby.size + at), Happening.drops),
+  )
+  var lecture = lecture_of("MTLWMMM{lobby} MTLW MTLW MTLW", cues)
+  run_until(edit lecture, 20)
+  lecture
+}
+
+test "empty rooms are refilled while the lobby has every part, furthest along and then lowest first" {
+  expect plan_of(propose(beside_three_empty_rooms("MTLWMTLWMTL")))
+    == moves_to(2, [7, 8, 9, 10]) + moves_to(3, [11, 12, 13, 14])
+}
+
+test "a declined move gives way to another holder of the part, or else to the next empty room" {
+  lecture = beside_three_empty_rooms("MTLWM")
+  expect plan_of(propose(lecture, declined: [:move(7, 2)])) == moves_to(2, [11, 8, 9, 10])
+  expect plan_of(propose(lecture, declined: [:move(8, 2)])) == moves_to(3, [7, 8, 9, 10])
+  expect propose(lecture, declined: [:move(8, 1), :move(8, 2), :move(8, 3)]).is_empty()
+}
+
+test "a red room's repair comes first, and the empty room needs every part from those who are left" {
+  var lecture = lecture_of("MTLWMMMMTLW TLWWWW M", [(5, 17, :drops)])
+  lecture.tick()
+  expect plan_of(propose(lecture)) == [:move(7, 1)]
+
+  lecture = lecture_of("MTLWMMMMTLWM TLWWWW M", [(5, 18, :drops)])
+  lecture.tick()
+  expect plan_of(propose(lecture)) == [:move(7, 1)] + moves_to(2, [11, 8, 9, 10])
+}
+
+test "someone who has finished is taken only for a part that no unfinished student holds" {
+  // Students 0 and 1 finish, drop out, and return to find that 7 and 8 have their seats.
+  var lecture = lecture_of("MTLWMMMMMMLW M", [
+    (5, 12, :drops), (505, 0, :drops), (505, 1, :drops), (510, 0, :returns), (510, 1, :returns),
+  ])
+  run_until(edit lecture, 505)
+  expect lecture.repair(:move(7, 0)) and lecture.repair(:move(8, 0))
+  lecture.tick()
+  expect plan_of(propose(lecture)) == moves_to(1, [9, 1, 10, 11])
 }

@@ -18,7 +18,7 @@ const price_of_silence = 500
 // barely better while the instructor is reading it.
 const loyalty_discount = 200
 
-pub type Purpose = fills_gap | merges | makes_space | seats_from_lobby
+pub type Purpose = fills_gap | merges | makes_space | refills | seats_from_lobby
 
 // `room` is the one that the repair is for.
 pub data Proposal { key repair: Repair, purpose: Purpose, room: RoomId }
@@ -26,6 +26,13 @@ pub data Proposal { key repair: Repair, purpose: Purpose, room: RoomId }
 pub fn Proposal.is_about(self, room: RoomId) -> Bool { @room == room or @repair.merges(room) }
 
 pub fn plan_of(proposals: [Proposal]) -> List<Repair> { proposals.map(proposal => proposal.repair) }
+
+// The students who are stranded in the lobby, and whom none of these proposals would seat.
+pub fn left_unseated(lecture: Lecture, proposals: [Proposal]) -> List<StudentId> {
+  lecture.roster.students_at(:lobby).filter(id => {
+    not lecture.people[id].has_finished and not proposals.any(it => it.repair.moves(id))
+  })
+}
 
 // The proposals so far, and the roster as it would be if they were all approved.
 type Draft {
@@ -45,6 +52,9 @@ type Draft {
 
 // One way to get a room going again.
 type Option { proposals: List<Proposal>, price: Int }
+
+// A holder of each part from the lobby, for an empty room.
+type Crew { room: RoomId, students: List<StudentId> }
 
 // The rooms that have waited longest come first, and get the first pick of the spares.
 pub fn propose(
@@ -121,17 +131,102 @@ fn search(lecture: Lecture, shown: [Proposal], declined: [Repair]) -> List<Propo
     draft.mend(room)
   }
 
-  // If seats run short, it's those who have finished who go without.
-  waiting = lecture.roster.students_at(:lobby).sorted_by(id => lecture.people[id].has_finished)
+  // Empty rooms are refilled for as long as seating the rest would leave someone stranded.
+  spec mended = draft
+  loop {
+    invariant draft.extends(mended)
+
+    proposals = draft.with_lobby_seated()
+    unseated = left_unseated(lecture, proposals)
+    if unseated.is_empty() { return proposals }
+    crew = draft.best_crew(unseated) else return proposals
+    draft.refill(crew)
+  }
+}
+
+// If seats run short, it's those who have finished who go without.
+fn Draft.with_lobby_seated(self) -> List<Proposal> {
+  claim @proposals.is_empty() or result.first() == @proposals.first()
+  claim every proposal in result {
+    is_allowed(@lecture.roster, proposal.repair) and not proposal.repair.is_among(@declined)
+  }
+
+  claim every id in 0..@roster.students.size {
+    if can_be_seated(@lecture.roster, @declined, id) { not result.is_empty() }
+  }
+
+  var draft = copy self
+  waiting = @lecture.roster.students_at(:lobby).sorted_by(id => @lecture.people[id].has_finished)
   for at, id in waiting {
+    invariant draft.extends(self)
     invariant every done in waiting[..at] {
-      if can_be_seated(lecture.roster, declined, done) { not draft.proposals.is_empty() }
+      if can_be_seated(@lecture.roster, @declined, done) { not draft.proposals.is_empty() }
     }
 
     draft.seat(id)
   }
 
   draft.proposals
+}
+
+// Crews differ from room to room only where a move was declined.
+fn Draft.best_crew(self, unseated: [StudentId]) -> Crew? {
+  claim if result is some(crew) { @can_send(crew) }
+  claim every room in 0..@roster.rooms.size {
+    if @proposals.is_empty()
+        and @roster.is_working(room)
+        and can_be_refilled(@lecture.roster, @declined, room) {
+      result is not none
+    }
+  }
+
+  @lecture.rooms()
+    .filter(room => @roster.is_working(room) and @roster.headcount(room) == 0)
+    .filter_map(room => @crew_for(room, unseated))
+    .min_by(crew => {
+      finished = crew.students.count(id => @lecture.people[id].has_finished)
+      (finished, -@roster.rooms[crew.room].progress, crew.room)
+    })
+}
+
+// Unfinished holders go first, starting with those for whom there's no other seat.
+fn Draft.crew_for(self, room: RoomId, unseated: [StudentId]) -> Crew? {
+  claim if result is some(crew) { @can_send(crew) }
+  claim if @proposals.is_empty() and can_be_refilled(@lecture.roster, @declined, room) {
+    result is not none
+  }
+
+  var crew = Crew { room, students: [] }
+  for part in @roster.terms.all_parts() {
+    holders = @roster.students_at(:lobby).filter(id => {
+      @roster.students[id].part == part and @can_offer(:move(id, room))
+    })
+
+    prove every id, student in @lecture.roster.students {
+      if @proposals.is_empty()
+          and student.part == part
+          and student.place == :lobby
+          and @roster.has_space(room)
+          and not @declined.has(:move(id, room)) {
+        holders.has(id)
+      }
+    }
+
+    crew.students.push(try holders.min_by(id => {
+      (not @needs_seat(id), not unseated.has(id), @price(:move(id, room)))
+    }))
+  }
+
+  crew
+}
+
+fn Draft.refill(edit self, crew: Crew) {
+  proved require @can_send(crew)
+  claim @extends(old self)
+
+  for id in crew.students {
+    @add(Proposal { repair: :move(id, crew.room), purpose: :refills, room: crew.room })
+  }
 }
 
 fn Draft.mend(edit self, room: RoomId) {

@@ -66,12 +66,8 @@ pub fn Rehearsal.unmendable_rooms(self) -> List<RoomId> {
   @lecture.broken_rooms().filter(room => not @proposals.any(it => it.is_about(room)))
 }
 
-// The students who are stranded in the lobby, and whom no proposal would seat.
 pub fn Rehearsal.unseated_students(self) -> List<StudentId> {
-  @lecture.roster.students_at(:lobby).filter(id => {
-    @lecture.standing(id) == :stranded
-      and not @proposals.any(it => it.repair is :move(mover, _) and mover == id)
-  })
+  planner.left_unseated(@lecture, @proposals)
 }
 
 pub fn Rehearsal.tick(edit self) {

@@ -71,6 +71,12 @@ spec fn Draft.can_make_space(self, room: RoomId) -> Bool {
     }
 }
 
+spec fn Draft.can_send(self, crew: Crew) -> Bool {
+  every id in crew.students {
+    is_allowed(@lecture.roster, :move(id, crew.room)) and not @declined.has(:move(id, crew.room))
+  }
+}
+
 // Every room that could seat this student has finished. Unless this one's card is showing, none has
 // fewer people, or as few and a lower number.
 spec fn Draft.is_last_resort(self, id: StudentId, room: RoomId) -> Bool {
