@@ -1,6 +1,10 @@
 // Rehearsals in which a red room has too few seats. Those worked out by hand have the typical pace.
+import ./drawn { situations }
 import ./helpers { figures, play_until, rehearsal_of }
+import ./lecture { Lecture }
 import ./rehearsal { Rehearsal }
+import ./repairs { Repair }
+import ./roster { RoomId }
 import ./script { Happening }
 import ./setup { Settings, standard }
 
@@ -21,4 +25,32 @@ test "a spare has somewhere to go, even if no other room is open" {
   expect figures(rehearsal.lecture) == [5, 0, 0, 0, 3] and rehearsal.proposals.is_empty()
   expect rehearsal.lecture.destinations(1).is_empty()
   expect rehearsal.lecture.destinations(4).size == 1
+}
+
+// Uses only the moves that the panels offer. Does nothing if the lobby lacks one of the parts.
+fn expect_mendable_by_hand(take lecture: Lecture, room: RoomId) {
+  (missing, lobby) = (lecture.roster.missing_parts(room), lecture.roster.students_at(:lobby))
+  holders = missing.filter_map(part => {
+    lobby.first_where(id => lecture.roster.students[id].part == part)
+  })
+
+  if holders.size < missing.size { return }
+  for holder in holders {
+    if not lecture.roster.has_space(room) {
+      ways_out = lecture.members(room)
+        .flat_map(id => { lecture.destinations(id).map(to => Repair.move(id, to)) })
+
+      expect ways_out.first() is some(move) and lecture.repair(move)
+    }
+
+    expect lecture.destinations(holder).has(room) and lecture.repair(:move(holder, room))
+  }
+
+  expect lecture.status(room) != :broken
+}
+
+test "a red room can always be mended by hand, if the lobby holds all that it lacks" (seed: Int) {
+  for it in situations(seed) {
+    for room in it.lecture.broken_rooms() { expect_mendable_by_hand(it.lecture, room) }
+  }
 }
