@@ -85,6 +85,13 @@ Before opening the rooms you can change these, and "Restore standard" puts them 
 - **Declining one of those moves** brings another holder of that part, or the next empty room, whichever
   takes more unfinished students.
 
+## Sending someone to the lobby
+
+- **You can send anyone whom their room can spare to the lobby.** It's the last choice under "Move to…"
+  in the room's panel. It costs, is refused, is reported and is counted as any other move.
+- **A raised hand or a silence ends there.**
+- **The console never proposes it.**
+
 ## Breaking up a room
 
 - **While the lecture runs, a red room's panel offers "Break up this room",** unless it's the last open

@@ -22,7 +22,7 @@ pub fn name(id: StudentId) -> Text {
 
 pub fn room_name(room: RoomId) -> Text { "Room {room + 1}" }
 
-fn room_or_lobby(room: RoomId?) -> Text { room.map(it => room_name(it)) else "the lobby" }
+pub fn room_or_lobby(room: RoomId?) -> Text { room.map(it => room_name(it)) else "the lobby" }
 
 pub fn place_name(place: Place) -> Text {
   match place {
@@ -87,7 +87,7 @@ pub fn room_series(rooms: [RoomId]) -> Text {
 pub fn remedy(roster: Roster, repair: Repair) -> Text {
   match repair {
     :move(id, to) =>
-      "Move {name(id)} from {room_or_lobby(roster.students[id].room())} to {room_name(to)}"
+      "Move {name(id)} from {room_or_lobby(roster.students[id].room())} to {room_or_lobby(to)}"
     :merge(from, into) => "Merge {room_name(from)} into {room_name(into)}"
   }
 }

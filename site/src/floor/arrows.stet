@@ -46,7 +46,8 @@ pub view Arrow(proposals: List<Proposal>, scene: Scene, layout: Layout) {
 // A move ends at the seat that one more holder of the student's part would take.
 fn ends(repair: Repair, scene: Scene, layout: Layout) -> (Point, Point) {
   match repair {
-    :move(id, to) =>
+    :move(_, none) => panic("the console never proposes the lobby")
+    :move(id, some(to)) =>
       (layout.position(scene, id), layout.seat(scene, to, scene.rooms[to].members + [id], id))
     :merge(from, into) => (layout.table_of(from), layout.table_of(into))
   }

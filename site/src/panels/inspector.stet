@@ -30,7 +30,9 @@ pub view Inspector(place: Place, scene: Scene) {
         {summary(scene.terms, scene.rooms[room])}
       </p>
     } else {
-      <p class="summary">"Students wait here if their group's room is full, or was broken up."</p>
+      <p class="summary">
+        "Students wait here if their group's room is full or was broken up, or if you send them."
+      </p>
     }
     <ul tabindex="-1">
       for student in @present {
@@ -87,16 +89,16 @@ view Member(student: StudentScene, label: Label) {
 }
 
 view MoveMenu(id: StudentId) {
-  live rooms = session.rehearsal.lecture.destinations(id)
+  live destinations = session.rehearsal.lecture.destinations(id)
 
   <menus.Menu
     class="small"
     popup_class="long-menu"
     aria-label="Move {words.name(id)}"
-    disabled={@rooms.is_empty()}
+    disabled={@destinations.is_empty()}
   >
     view label() { "Move to…" }
-    for room in @rooms { <Choice room={room} repair={:move(id, room)}/> }
+    for at, to in @destinations key at { <Choice room={to} repair={:move(id, to)}/> }
   </menus.Menu>
 }
 
@@ -142,7 +144,7 @@ view BreakUp(room: RoomId) {
   </section>
 }
 
-view Choice(room: RoomId, repair: Repair) {
+view Choice(room: RoomId?, repair: Repair) {
   <menus.MenuItem
     aria-label={words.remedy(@roster, repair)}
     on.click={
@@ -150,7 +152,11 @@ view Choice(room: RoomId, repair: Repair) {
       session.inspect(none)
     }
   >
-    "{words.room_name(room)}, {words.room_state(@roster.terms, session.scene.rooms[room])}"
+    if room is some(id) {
+      "{words.room_name(id)}, {words.room_state(@roster.terms, session.scene.rooms[id])}"
+    } else {
+      "Lobby"
+    }
     <small class="price">{words.cost(@roster, repair)}</small>
   </menus.MenuItem>
 }

@@ -25,12 +25,26 @@ test "only a spare can be moved by hand, and the room that needs them is offered
   tab.click("Room 6: working")
   expect tab.count(css(".needed")) == 3
   tab.click("Move Anders S.")
-  expect tab.count(role(:menuitem)) == 39
+  expect tab.count(role(:menuitem)) == 40
   expect tab.texts(css("[role=menuitem]:first-child .price")) == ["Room 6 loses 1.0%"]
   expect tab.attribute(css("[role=menuitem]:first-child"), "aria-label")
     == "Move Anders S. from Room 6 to Room 4"
   tab.click("Move Anders S. from Room 6 to Room 4")
   expect label_of_room(tab, 4) == "Room 4: working" and tab.count(css(".proposal, .inspector")) == 0
+}
+
+test "a spare can be sent to the lobby, which costs, is reported and is counted as any move" {
+  tab = start()
+  run_to(tab, "0:50")
+  tab.click("Room 6: working")
+  tab.click("Move Anders S.")
+  expect tab.texts(css("[role=menuitem]:last-child .price")) == ["Room 6 loses 1.0%"]
+  expect tab.has_text(css("[role=menuitem]:last-child"), "Lobby")
+  tab.click("Move Anders S. from Room 6 to the lobby")
+  expect tab.texts(css("#room-6 .caption, .tray")) == ["9%", "Lobby · 1", "Offline · 2"]
+  expect tab.texts(css(".ticker li"))[0] == "0:50 You moved Anders S. to the lobby."
+  call_back(tab)
+  expect tab.texts(css(".effort dd"))[0] == "1"
 }
 
 test "a room can be merged by hand into any that has the seats" {

@@ -1,7 +1,7 @@
 // The strip under the floor, with a key to the drawing and the latest few things to have happened.
 import ../rules/lecture { Event, News }
 import ../rules/terms { Terms }
-import ../words { name, room_name }
+import ../words { name, room_name, room_or_lobby }
 
 const lines_shown = 3
 
@@ -38,7 +38,7 @@ fn headline(terms: Terms, event: Event) -> Text {
     :back_in_lobby(id) => "{name(id)} is back in the lobby."
     :fell_silent(id, room) => "{name(id)} fell silent in {room_name(room)}."
     :raised_hand(id, room) => "{name(id)} asked for help in {room_name(room)}."
-    :repaired(:move(id, to), _) => "You moved {name(id)} to {room_name(to)}."
+    :repaired(:move(id, to), _) => "You moved {name(id)} to {room_or_lobby(to)}."
     :repaired(:merge(from, into), _) => "You merged {room_name(from)} into {room_name(into)}."
     :broken_up(room) => "You broke up {room_name(room)}."
     :helped(room) => "An assistant finished helping {room_name(room)}."

@@ -136,7 +136,7 @@ fn Audit.seat_lobby(edit self) -> List<Proposal> {
   var proposals = List<Proposal>()
   for id in @lobby(false) + @lobby(true) {
     repair = (@best_seat(id) else @finished_seat(id)) else continue
-    :move(_, room) = repair else continue
+    :move(_, some(room)) = repair else continue
     proposals.push(Proposal { repair, purpose: :seats_from_lobby, room })
     @accept(proposals[proposals.size - 1..])
   }

@@ -1,12 +1,15 @@
 // Rehearsals in which a red room has too few seats. Those worked out by hand have the typical pace.
 import ./drawn { situations }
-import ./helpers { figures, play_until, rehearsal_of }
-import ./lecture { Lecture }
+import ./helpers { figures, lecture_of, play_until, rehearsal_of, timeline }
+import ./lecture { Lecture, Person }
+import ./planner { plan_of }
 import ./rehearsal { Rehearsal }
 import ./repairs { Repair }
+import ./review
 import ./roster { RoomId }
 import ./script { Happening }
 import ./setup { Settings, standard }
+import ../words
 
 // Room 1 takes in Elif R., who is student 4, as a second Map. Its Lab, 2, returns to find it full.
 fn with_the_lab_locked_out() -> Rehearsal {
@@ -20,11 +23,31 @@ fn with_the_lab_locked_out() -> Rehearsal {
   rehearsal
 }
 
-test "a spare has somewhere to go, even if no other room is open" {
-  rehearsal = with_the_lab_locked_out()
+test "a spare can go to the lobby when no other room is open, which lets the missing part in" {
+  var rehearsal = with_the_lab_locked_out()
   expect figures(rehearsal.lecture) == [5, 0, 0, 0, 3] and rehearsal.proposals.is_empty()
   expect rehearsal.lecture.destinations(1).is_empty()
-  expect rehearsal.lecture.destinations(4).size == 1
+  expect repairs.refusal(rehearsal.lecture.roster, :move(1, none)) == :only_holder(timeline)
+  expect rehearsal.lecture.destinations(4) == [none]
+  expect words.cost(rehearsal.lecture.roster, :move(4, none)) == "Room 1 loses 1.2%"
+  expect not rehearsal.repair(:move(1, none)) and rehearsal.repair(:move(4, none))
+
+  // That's 10.8%.
+  expect rehearsal.scene().rooms[0].progress == 1080
+  expect plan_of(rehearsal.proposals) == [:move(2, 0)]
+  rehearsal.approve_all()
+  expect figures(rehearsal.lecture) == [1, 4, 0, 0, 3]
+  effort = review.effort(rehearsal.lecture)
+  expect (effort.moves, effort.mergers) == (2, 1)
+}
+
+test "a raised hand or a silence ends in the lobby, and the assistant who came for it is freed" {
+  var rehearsal =
+    Rehearsal(lecture_of("MTLWM", [(5, 0, :raises_hand), (5, 0, :falls_silent)]).script)
+  rehearsal.tick()
+  expect rehearsal.send_assistant(0) and rehearsal.repair(:move(0, none))
+  expect rehearsal.staff.free_count() == 3 and rehearsal.lecture.people[0] == Person {}
+  expect not rehearsal.repair(:move(0, none))
 }
 
 // Uses only the moves that the panels offer. Does nothing if the lobby lacks one of the parts.

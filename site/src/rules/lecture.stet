@@ -147,14 +147,16 @@ pub spec fn Lecture.broken_since(self, room: RoomId) -> Int {
   @troubles.get(room)?.broken_since else 0
 }
 
-// The rooms that a student may be moved to, starting with those that lack their part, and ending
-// with those that have finished.
-pub fn Lecture.destinations(self, id: StudentId) -> List<RoomId> {
-  @rooms()
+// Where a student may be moved to. The rooms that lack their part come first, and those that have
+// finished last. After them comes none, for the lobby.
+pub fn Lecture.destinations(self, id: StudentId) -> List<RoomId?> {
+  rooms = @rooms()
     .filter(room => repairs.is_allowed(@roster, :move(id, room)))
     .sorted_by(
       room => (@roster.is_finished(room), @roster.has_holder(room, @roster.students[id].part))
     )
+    .map(room => some(room))
+  if repairs.is_allowed(@roster, :move(id, none)) { rooms + [none] } else { rooms }
 }
 
 // The rooms that this one may merge into, starting with those that would then lack the least.
@@ -334,9 +336,20 @@ pub fn Lecture.repair(edit self, repair: Repair) -> Bool {
   claim if (old self).follows_script() { @follows_script() }
   claim if (old self).has_taken_stock() { @has_taken_stock() }
 
+  // A raised hand or a silence ends in the lobby, and nothing else about anyone changes.
+  claim every id, person in old @people {
+    @people[id]
+      == if result and repair == :move(id, none) {
+        Person { ..person, is_silent: false, has_hand_up: false }
+      } else {
+        person
+      }
+  }
+
   if not repairs.is_allowed(@roster, repair) { return false }
   @report(:repaired(repair, repairs.work_lost(@roster, repair)))
   _ = @roster.repair(repair)
+  if repair is :move(id, none) { @people[id].settle() }
   @take_stock()
   true
 }

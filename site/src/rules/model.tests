@@ -133,14 +133,18 @@ fn Model.repair(edit self, repair: Repair) -> Bool {
     :move(id, to) => {
       pupil = copy (@pupils.get(id) else return false)
       if not pupil.is_online or pupil.room == to { return false }
-      if not @groups[to].is_open or @present(to).size == @script.terms.seats { return false }
-      if @status(to) == :finished and pupil.room is not none { return false }
+      if to is some(room) {
+        if not @groups[room].is_open or @present(room).size == @script.terms.seats { return false }
+        if @status(room) == :finished and pupil.room is not none { return false }
+      }
+
       if pupil.room is some(from) and @is_at_work(from) {
         if @present(from).count(other => other.part == pupil.part) == 1 { return false }
         @groups[from].done -= @groups[from].done / 10
       }
 
       @pupils[id].room = to
+      if to is none { @pupils[id].calm_down() }
     }
     :merge(from, into) => {
       if from == into or not @is_at_work(from) or not @is_at_work(into) { return false }

@@ -20,8 +20,9 @@ const loyalty_discount = 200
 
 pub type Purpose = fills_gap | merges | makes_space | refills | seats_from_lobby
 
-// `room` is the one that the repair is for.
+// `room` is the one that the repair is for. Only the instructor sends anyone to the lobby.
 pub data Proposal { key repair: Repair, purpose: Purpose, room: RoomId }
+  where repair is not :move(_, none)
 
 pub fn Proposal.is_about(self, room: RoomId) -> Bool { @room == room or @repair.merges(room) }
 

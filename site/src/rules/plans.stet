@@ -76,7 +76,7 @@ fn approve(edit roster: Roster, edit plan: List<Repair>, pick: Size) -> Bool {
   }
 
   prove every other in plan {
-    if other is :move(_, to) { roster.has_space(to) }
+    if other is :move(_, some(to)) { roster.has_space(to) }
   }
 
   is_made
@@ -89,16 +89,20 @@ pub fn can_join(roster: Roster, plan: [Repair], repair: Repair) -> Bool {
 
   if not is_allowed(roster, repair) or plan.any(other => clash(other, repair)) { return false }
   :move(id, to) = repair else return true
-  arrivals = plan.count(other => other.moves_into(to))
-  roster.headcount(to) + arrivals < roster.terms.seats and leaves_holder(roster, plan, id)
+  if to is some(room) {
+    arrivals = plan.count(other => other.moves_into(room))
+    if roster.headcount(room) + arrivals >= roster.terms.seats { return false }
+  }
+
+  leaves_holder(roster, plan, id)
 }
 
 // Nobody is moved twice, and a room that's merging takes in nobody else.
 fn clash(a: Repair, b: Repair) -> Bool {
   match (a, b) {
     (:move(first, _), :move(second, _)) => first == second
-    (:move(_, to), _) => b.merges(to)
-    (_, :move(_, to)) => a.merges(to)
+    (:move(_, to), _) => to is some(room) and b.merges(room)
+    (_, :move(_, to)) => to is some(room) and a.merges(room)
     (:merge(from, into), _) => b.merges(from) or b.merges(into)
   }
 }

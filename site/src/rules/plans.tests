@@ -42,7 +42,8 @@ test "a repair is kept out of a plan only if it could go wrong, or names what an
       if plan.size == 4 { break }
       repair = draw_repair(edit rng, it.lecture)
       is_shared = match repair {
-        :move(id, to) => plan.any(other => other.moves(id) or other.merges(to))
+        :move(id, to) =>
+          plan.any(other => other.moves(id) or (to is some(room) and other.merges(room)))
         :merge(from, into) =>
           [from, into].any(room => plan.any(other => other.merges(room) or other.moves_into(room)))
       }

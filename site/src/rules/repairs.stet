@@ -4,7 +4,8 @@ import ./roster { RoomId, Roster, StudentId }
 import ./terms { Work }
 
 pub type Repair =
-  | move(student: StudentId, to: RoomId)
+  // A move to no room is one to the lobby.
+  | move(student: StudentId, to: RoomId?)
   // Everyone in `from` joins `into`, which takes on its absent students too, and `from` closes.
   | merge(from: RoomId, into: RoomId)
 
@@ -33,7 +34,10 @@ pub fn refusal(roster: Roster, repair: Repair) -> Refusal? {
 
 pub fn is_allowed(roster: Roster, repair: Repair) -> Bool {
   claim result == match repair {
-    :move(id, to) => id < roster.students.size
+    :move(id, none) => id < roster.students.size
+      and roster.students[id].place is :room(_)
+      and not takes_only_holder(roster, repair)
+    :move(id, some(to)) => id < roster.students.size
       and roster.students[id].is_connected()
       and roster.students[id].place != :room(to)
       and (roster.is_working(to) or roster.students[id].place == :lobby)
@@ -58,12 +62,15 @@ pub spec fn takes_only_holder(roster: Roster, repair: Repair) -> Bool {
   }
 }
 
-fn move_refusal(roster: Roster, id: StudentId, to: RoomId) -> Refusal? {
+fn move_refusal(roster: Roster, id: StudentId, to: RoomId?) -> Refusal? {
   if id >= roster.students.size or not roster.students[id].is_connected() { return :offline }
-  if roster.students[id].place == :room(to) { return :already_there }
+  if roster.students[id].room() == to { return :already_there }
   if is_only_holder(roster, id) { return :only_holder(roster.students[id].part) }
-  if roster.is_finished(to) and roster.students[id].place != :lobby { return :finished }
-  seat_refusal(roster, to, 1)
+
+  // The lobby takes anyone.
+  room = try to
+  if roster.is_finished(room) and roster.students[id].place != :lobby { return :finished }
+  seat_refusal(roster, room, 1)
 }
 
 fn merge_refusal(roster: Roster, from: RoomId, into: RoomId) -> Refusal? {

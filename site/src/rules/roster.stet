@@ -214,7 +214,7 @@ pub fn Roster.repair(edit self, repair: Repair) -> Bool {
   claim every room: RoomId {
     @headcount(room)
       <= (old self).headcount(room) + match repair {
-        :move(_, to) if room == to => 1
+        :move(_, some(to)) if room == to => 1
         :merge(from, into) if room == into => (old self).headcount(from)
         else => 0
       }
@@ -236,7 +236,7 @@ pub fn Roster.repair(edit self, repair: Repair) -> Bool {
     :move(id, to) => {
       lost = repairs.work_lost(self, repair)
       if @students[id].place is :room(from) { @rooms[from].progress -= lost }
-      @students[id].place = :room(to)
+      @students[id].place = if to is some(room) { :room(room) } else { :lobby }
     }
     :merge(from, into) => {
       @students = relocated(@students, from, into)
@@ -280,7 +280,8 @@ pub spec fn Roster.keeps_parts(self, before: Roster) -> Bool {
 
 pub spec fn place_after(repair: Repair, id: StudentId, place: Place) -> Place {
   match repair {
-    :move(mover, to) if id == mover => :room(to)
+    :move(mover, some(to)) if id == mover => :room(to)
+    :move(mover, none) if id == mover => :lobby
     :merge(from, into) if place == :room(from) => :room(into)
     :merge(from, into) if place == :offline(from) => :offline(into)
     else => place
