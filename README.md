@@ -87,8 +87,8 @@ Before opening the rooms you can change these, and "Restore standard" puts them 
 
 ## Sending someone to the lobby
 
-- **You can send anyone whom their room can spare to the lobby.** It's the last choice under "Move to…"
-  in the room's panel. It costs, is refused, is reported and is counted as any other move.
+- **You can send anyone whom their room can spare to the lobby.** Drag them there, or pick the last choice
+  under "Move to…" in the room's panel. It costs, is refused, is reported and is counted as any other move.
 - **A raised hand or a silence ends there.**
 - **The console never proposes it.**
 
@@ -223,8 +223,8 @@ showing or declined.
   comparisons are right.
 - Page tests read back the figures, lists, news, arrows and seats, and a break-up's preview, and compare
   them with answers worked out by hand from the walk-through's script.
-- A dragged student lands in the room that shows under the pointer, or else stays put (drops.tests).
-  The keyboard can find out whatever a tooltip says (tips.tests).
+- A dragged student lands in the room or lobby that shows under the pointer, or else stays put
+  (drops.tests). The keyboard can find out whatever a tooltip says (tips.tests).
 
 ## What the brief left open
 

@@ -10,14 +10,17 @@ fn holds(box: BoundingBox, x: F64, y: F64, margin: F64 = 0.0) -> Bool {
     and box.y - margin <= y < box.y + box.height + margin
 }
 
-// The rooms that can be seen at this point of the window, or within a margin of it.
+// The walls of each room in turn, and then of the lobby.
+fn all_walls(tab: BrowserTab) -> List<BoundingBox> { tab.bounding_boxes(css(".door .walls")) }
+
+// Which of those can be seen at this point of the window, or within a margin of it.
 fn rooms_showing(tab: BrowserTab, x: F64, y: F64, margin: F64) -> List<Int> {
   if not tab.bounding_boxes(css(".stage, .frame")).all(box => holds(box, x, y)) { return [] }
-  walls = tab.bounding_boxes(css(".room .walls"))
+  walls = all_walls(tab)
   List.filled_by(walls.size, room => room).filter(room => holds(walls[room], x, y, margin: margin))
 }
 
-test "a student lands in the room that shows under the pointer, and stays put if none does" {
+test "a student lands in the room or lobby that shows under the pointer, and stays put if none does" {
   set_time_limit(120s)
   (width, height) = each((390, 800), (800, 500), (920, 700), (1366, 768))
   tab = start()
@@ -58,8 +61,7 @@ test "a student lands in the room that shows under the pointer, and stays put if
     tab.hover(css(".clock"))
     wait(1s)
     head = tab.bounding_box(css("#student-199 .head"))
-    walls = tab.bounding_box(css("#room-{home + 1} .walls"))
-    expect holds(walls, head.x + head.width / 2.0, head.y)
+    expect holds(all_walls(tab)[home], head.x + head.width / 2.0, head.y)
   }
 
   expect moves >= 4 and misses >= 4

@@ -4,7 +4,7 @@ import page
 import extra/sortable/dragging
 import ../rules/planner { Proposal }
 import ../rules/repairs
-import ../rules/roster { Place, StudentId }
+import ../rules/roster { Place, RoomId, StudentId }
 import ../rules/scene { Scene, StudentScene }
 import ../session
 import ../words
@@ -66,8 +66,9 @@ pub view Floor(scene: Scene, proposals: List<Proposal>) {
     id = copy (session.carried else return)
     session.carry(none)
     if not is_in_sight(@drag.pointer) { return }
-    room = @layout.room_at(@hand) else return
-    if scene.students[id].place != :room(room) { session.repair(:move(id, room)) }
+    to = @layout.room_at(@hand)
+    if to is none and not @layout.is_in_lobby(@hand) { return }
+    if session.rehearsal.lecture.roster.students[id].room() != to { session.repair(:move(id, to)) }
   }
 
   <div id="floor-frame" class="frame" class.scrolls={@layout.scrolls}>
@@ -140,8 +141,8 @@ fn is_in_sight(pointer: dragging.Point) -> Bool {
 // Whether the student who's being carried can't be put here.
 fn is_barred(place: Place) -> Bool {
   id = session.carried else return false
-  :room(room) = place else return true
-  not repairs.is_allowed(session.rehearsal.lecture.roster, :move(id, room))
+  to: RoomId? = if place is :room(room) { room } else { none }
+  not repairs.is_allowed(session.rehearsal.lecture.roster, :move(id, to))
 }
 
 // Makes a room or the lobby a button that opens it.

@@ -26,6 +26,26 @@ test "dragging a room's only holder is refused, with the reason" {
   expect tab.is_visible("They're their room's only Map holder, so they have to stay.")
 }
 
+test "a spare can be dragged to the lobby, but not a room's only holder" {
+  tab = paused_with_room_4_broken()
+  tab.drag(css("#student-25"), "Lobby: 0 waiting")
+  expect place_of(tab, 25) == "Room 6"
+  expect tab.is_visible("They're their room's only Map holder, so they have to stay.")
+  tab.drag(css("#student-29"), "Lobby: 0 waiting")
+  expect place_of(tab, 29) == "Lobby"
+  expect tab.texts(css(".ticker li"))[0] == "0:10 You moved Dara Z. to the lobby."
+}
+
+test "a drop among those who are offline, or back in the lobby, changes nothing" {
+  tab = paused_with_room_4_broken()
+  tab.drag(css("#student-29"), css(".floor > .tray"))
+  expect place_of(tab, 29) == "Room 6"
+  tab.drag(css("#student-29"), "Lobby: 0 waiting")
+  wait(1s)
+  tab.drag(css("#student-29"), "Lobby: 1 waiting")
+  expect tab.count(css(".ticker li")) == 2 and tab.count(css(".toast, .carried, .inspector")) == 0
+}
+
 test "a drop outside the rooms, or back in the same one, changes nothing" {
   tab = paused_with_room_4_broken()
   tab.drag(css("#student-29"), css(".chart"))
@@ -41,7 +61,7 @@ test "the clock waits during a drag, and Escape gives the drag up" {
   tab.point_at(css("#room-4"), 60.0, 20.0)
   wait(3s)
   expect clock(tab) == "0:10" and tab.count(css(".carried")) == 1
-  expect tab.count(css(".barred")) == 2 and tab.count(css(".barred #room-6")) == 1
+  expect tab.count(css(".barred")) == 1 and tab.count(css(".barred #room-6")) == 1
   tab.press("escape")
   tab.pointer_up()
   wait(1s)

@@ -104,6 +104,11 @@ pub fn Layout.room_at(self, point: Point) -> RoomId? {
   if room < @rooms { RoomId.of(room) } else { none }
 }
 
+pub fn Layout.is_in_lobby(self, point: Point) -> Bool {
+  box = @box(:lobby)
+  box.x <= point.x < box.x + box.width and box.y <= point.y < box.y + box.height
+}
+
 // Turns a point in the window into one on the floor, which is centered in its frame at whatever
 // scale fits.
 pub fn Layout.from_window(self, point: Point, frame: Box) -> Point {
