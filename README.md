@@ -90,7 +90,8 @@ Before opening the rooms you can change these, and "Restore standard" puts them 
 - **You can send anyone whom their room can spare to the lobby.** Drag them there, or pick the last choice
   under "Move to…" in the room's panel. It costs, is refused, is reported and is counted as any other move.
 - **A raised hand or a silence ends there.**
-- **The console never proposes it.**
+- **The console never proposes it.** "Nothing to propose" mentions it when a room that it lists has too
+  few seats, and the lobby holds all that the room lacks.
 
 ## Breaking up a room
 

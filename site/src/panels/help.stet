@@ -41,6 +41,12 @@ pub view Help() {
       "needs. Or just wait, since a student who returns rejoins their group if it has a free seat, "
       "even after a merger."
     </p>
+    <p class="is-working">
+      <strong>"You can send a spare to the lobby."</strong>
+      " That frees a seat in a full room. Drag them there, or open their room and pick the last choice "
+      "under “Move to…”. It costs what any move does, and ends a raised hand or a silence. The console "
+      "never proposes this."
+    </p>
     <p class="is-broken">
       <strong>"You can break up a red room."</strong>
       " Open it to see where its students would go. Each joins another red room that lacks their part "

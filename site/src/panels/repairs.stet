@@ -9,6 +9,7 @@ import ../words
 pub view Repairs() {
   live proposals = session.rehearsal.proposals
   live unmendable = session.rehearsal.unmendable_rooms()
+  live too_full = @unmendable.filter(room => session.rehearsal.lecture.is_too_full_to_mend(room))
   live unseated = session.rehearsal.unseated_students()
 
   <section class="repairs" aria-label="Repairs">
@@ -35,6 +36,10 @@ pub view Repairs() {
             ", or another room may finish and free someone"
           }
           "."
+          if not @too_full.is_empty() {
+            " The lobby has what's missing from {words.room_series(@too_full)}, so you could send "
+            "someone to the lobby to free a seat."
+          }
           if @unmendable.any(room => session.rehearsal.can_break_up(room)) {
             " Or open a red room and break it up."
           }

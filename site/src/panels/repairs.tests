@@ -121,3 +121,38 @@ test "late returners who hold every part are offered an empty room, and the card
   tab.click("Approve all")
   expect label_of_room(tab, 17) == "Room 17: working"
 }
+
+fn move(tab: BrowserTab, name: Str, from: Int, to: Str) {
+  tab.press_in(label_of_room(tab, from), "enter")
+  tab.click("Move {name}")
+  tab.click("Move {name} from Room {from} to {to}")
+}
+
+test "with nothing to propose for a full room, the lobby is mentioned once it holds the part" {
+  tab = open_tab("/")
+  name_parts(tab, ["Pro", "Con"])
+  set(tab, [("Students", "9"), ("Group size", "3"), ("Seats per room", "3")])
+  tab.click("Open the rooms")
+
+  // Room 3's only Con drops out, and a third Pro takes the seat.
+  run_to(tab, "0:30")
+  move(tab, "Amara B.", 1, "Room 3")
+  while not remedies(tab).is_empty() { tab.press("n") }
+  note = "Nothing to propose for Room 3 yet. A student may return, or another room may finish and "
+    + "free someone."
+  expect tab.texts(css(".unmendable")) == ["{note} Or open a red room and break it up."]
+
+  move(tab, "Elif R.", 2, "the lobby")
+  while not remedies(tab).is_empty() { tab.press("n") }
+  expect tab.texts(css(".unmendable"))[0]
+    == "{note} The lobby has what's missing from Room 3, so you could send someone to the lobby to "
+      + "free a seat. Or open a red room and break it up."
+  move(tab, "Amara B.", 3, "the lobby")
+  expect remedies(tab)[0] == "Move Elif R. from the lobby to Room 3"
+}
+
+test "the help explains sending someone to the lobby" {
+  tab = open_tab("/")
+  tab.click("How it works")
+  expect tab.has_text(css("dialog"), "You can send a spare to the lobby. That frees a seat")
+}

@@ -26,6 +26,7 @@ fn with_the_lab_locked_out() -> Rehearsal {
 test "a spare can go to the lobby when no other room is open, which lets the missing part in" {
   var rehearsal = with_the_lab_locked_out()
   expect figures(rehearsal.lecture) == [5, 0, 0, 0, 3] and rehearsal.proposals.is_empty()
+  expect rehearsal.unmendable_rooms() == [0] and rehearsal.lecture.is_too_full_to_mend(0)
   expect rehearsal.lecture.destinations(1).is_empty()
   expect repairs.refusal(rehearsal.lecture.roster, :move(1, none)) == :only_holder(timeline)
   expect rehearsal.lecture.destinations(4) == [none]
@@ -48,6 +49,13 @@ test "a raised hand or a silence ends in the lobby, and the assistant who came f
   expect rehearsal.send_assistant(0) and rehearsal.repair(:move(0, none))
   expect rehearsal.staff.free_count() == 3 and rehearsal.lecture.people[0] == Person {}
   expect not rehearsal.repair(:move(0, none))
+}
+
+test "a room is too full to mend just if it lacks seats, and the lobby holds all that it lacks" {
+  // A room has seven seats, and the rest of its letters are in the lobby.
+  rooms = ["MMMMMTLW", "MMMMMTLL", "MMMMMTTLW", "MMMMMTTL", "MMMMMT MTLWMMMLW", "MMMMT MTLWMMMLW"]
+  expect rooms.map(it => lecture_of(it, []).is_too_full_to_mend(0))
+    == [true, false, true, false, true, false]
 }
 
 // Uses only the moves that the panels offer. Does nothing if the lobby lacks one of the parts.

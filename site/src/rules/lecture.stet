@@ -147,6 +147,13 @@ pub spec fn Lecture.broken_since(self, room: RoomId) -> Int {
   @troubles.get(room)?.broken_since else 0
 }
 
+// Whether the lobby holds every part that this room lacks, and the room hasn't the seats for them.
+pub fn Lecture.is_too_full_to_mend(self, room: RoomId) -> Bool {
+  (missing, lobby) = (@roster.missing_parts(room), @roster.students_at(:lobby))
+  @roster.headcount(room) + missing.size > @roster.terms.seats
+    and missing.all(part => lobby.any(id => @roster.students[id].part == part))
+}
+
 // Where a student may be moved to. The rooms that lack their part come first, and those that have
 // finished last. After them comes none, for the lobby.
 pub fn Lecture.destinations(self, id: StudentId) -> List<RoomId?> {
