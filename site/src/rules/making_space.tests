@@ -1,7 +1,10 @@
 // Rehearsals in which the console makes space in a full red room.
+import ./drawn { Situation, situations }
 import ./helpers { figures, play_until, rehearsal_of }
+import ./parts { Part }
 import ./planner { plan_of }
 import ./rehearsal { Rehearsal }
+import ./roster { Roster }
 import ./setup { Settings, standard }
 import ../words
 import ./script
@@ -60,4 +63,37 @@ test "the spare is offered to the later room once every way to make space has be
   }
 
   expect plan_of(rehearsal.proposals) == [:move(12, 3)]
+}
+
+// How many holders of this part could all be moved, one after another.
+fn spare_count(roster: Roster, part: Part) -> Int {
+  holders = roster.students.filter(it => it.part == part and it.is_connected())
+  needed = holders.filter_map(it => it.room()).filter(room => roster.is_working(room))
+  holders.size - Set.of(needed).size
+}
+
+fn expect_no_space_wasted(it: Situation) {
+  (before, advice) = (it.lecture.roster, it.advice())
+  var after = before
+  for proposal in advice { expect after.repair(proposal.repair) }
+  for part in before.terms.all_parts() {
+    rooms = advice
+      .filter(card => card.purpose == :makes_space and before.missing_parts(card.room).has(part))
+      .map(card => card.room)
+    expect spare_count(after, part) >= rooms.size
+
+    // While someone who could have come for free is seated elsewhere, another waits for each room.
+    for id in before.students_at(:lobby).filter(id => before.students[id].part == part) {
+      if after.students[id].room() is some(room) and not before.missing_parts(room).has(part) {
+        expect after.students.count(other => other == before.students[id])
+          >= rooms.count(other => not it.declined.has(:move(id, other)))
+      }
+    }
+  }
+}
+
+test "once every card is approved, each room that made space has its own spare for each gap" (
+  seed: Int,
+) {
+  for it in situations(seed) { expect_no_space_wasted(it) }
 }
