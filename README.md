@@ -85,6 +85,16 @@ Before opening the rooms you can change these, and "Restore standard" puts them 
 - **Declining one of those moves** brings another holder of that part, or the next empty room, whichever
   takes more unfinished students.
 
+## Making space
+
+- **A card that makes space in a red room keeps a student for each missing part,** and names them. It's
+  the one whom the console would propose if the seat were free. If a part has nobody to keep, no space is
+  made. Red rooms still get their pick in the order that they broke.
+- **No other card moves a kept student, or leaves them an only holder.** So their room isn't proposed for
+  a merger that would close it. In the lobby, they don't count as having no seat to propose.
+- **A student is kept only while that card shows,** and you can still move them yourself. The console
+  favors a student whom it has named, as it does a card that's showing.
+
 ## Sending someone to the lobby
 
 - **You can send anyone whom their room can spare to the lobby.** Drag them there, or pick the last choice
@@ -179,23 +189,24 @@ page. What it draws, and that its form, buttons and clock reach those rules, are
   of them can be approved in any order, and none will be refused. The list is checked for this every
   time that it's made, and it's proved that the check is enough. That a decline lasts a minute is only
   tested.
+- **After "Approve all", each student who was kept is still where they were, and can still be spared.**
+  The list is checked for this too as it's made, and it's proved that the check is enough.
 - **The console doesn't sit idle.** Leaving aside what you've declined, if one merger would mend a red
   room, or moving spares into its free seats would, the list starts with a proposal for that room or
   for one that has waited as long. Nor is the list empty while someone in the lobby could take a free
   seat in a room that has every part or has finished, or while someone is stranded in a lobby that holds
   every part and an empty room is open. A red room that needs more than that may get no proposal. Who
   is proposed for which empty room is only tested.
-- **Each search for a spare, a merger or a student to make space finds the cheapest that's left.** That
-  isn't always the smallest loss shown on a card. The price also counts who is uprooted or silent, and
-  favors a card that's already showing. If two students in the lobby could fill a gap, an unfinished one
-  comes before a finished one.
+- **Each search for a spare to move or keep, a merger or a student to make space finds the cheapest
+  that's left.** That isn't always the smallest loss shown on a card. The price also counts who is
+  uprooted or silent, and favors a card that's already showing. If two students in the lobby could fill a
+  gap, an unfinished one comes before a finished one.
 - **The search for a seat picks a finished room only as a last resort,** when no unfinished room that
   has every part can be offered. It picks the emptiest, and then the lowest in number, unless a card
   for another is already showing.
 
 It isn't proved that a proposal helps. The prices, how long each room has waited, the order in which the
-lobby is seated, and that the list is made of what those searches found are only tested. A move to make
-space can be wasted, since the spare that it's for may go to another room (REVIEWS.md).
+lobby is seated, and that the list is made of what those searches found are only tested.
 
 **Assistants and the clock**
 
@@ -217,6 +228,9 @@ showing or declined.
 - Each broken room in turn gets the cheapest repair that's left, then empty rooms are refilled, and then
   the lobby is seated, the unfinished first, as a search of every student and room finds (advice.tests).
   Approving a room's merger, or all the moves that fill its gaps, mends it.
+- Once every card is approved, each room that made space has a spare of its own for each gap
+  (making_space.tests). A red room can always be mended by hand if the lobby holds all that it lacks
+  (full_rooms.tests).
 - The standard set-up plays as it did before there were others (standard.tests). A typical room takes
   just the exercise's time (exercises.tests). A day's times stretch with the lecture, and its mishaps
   and speeds don't depend on the grouping (script.tests).

@@ -83,6 +83,9 @@ view Card(proposal: Proposal, lecture: Lecture) {
     <p class="remedy">
       {@remedy}
       if lecture.roster.is_finished(proposal.room) { ", which has finished" }
+      if not proposal.keeps.is_empty() {
+        ", to make space for {words.series(proposal.keeps.map(id => words.name(id)), "and")}"
+      }
     </p>
     <small class="cost">{words.cost(lecture.roster, proposal.repair)}</small>
     <div class="buttons">

@@ -1,5 +1,5 @@
 import test_tabs { BrowserTab, css, open_tab, wait }
-import ../driving { clock, label_of_room, name_parts, place_of, run_to, set, start }
+import ../driving { clock, figures, label_of_room, name_parts, place_of, run_to, set, start }
 
 with test_tabs
 
@@ -155,4 +155,26 @@ test "the help explains sending someone to the lobby" {
   tab = open_tab("/")
   tab.click("How it works")
   expect tab.has_text(css("dialog"), "You can send a spare to the lobby. That frees a seat")
+}
+
+test "a card that makes space names the student whom it's for, who then moves in for free" {
+  set_time_limit(120s)
+  tab = start()
+  run_to(tab, "0:10")
+  for (name, room) in [("Elif R.", 1), ("Omar T.", 3), ("Yusuf W.", 5)] {
+    move(tab, name, room, "Room 4")
+  }
+
+  run_to(tab, "2:30")
+  expect tab.texts(css(".remedy, .unmendable")) == [
+    "Move Elif R. from Room 4 to Room 1, to make space for Quinn P.",
+    "Merge Room 22 into Room 21",
+  ]
+  tab.click("Approve all")
+  expect figures(tab) == ["7", "187", "0", "0", "6"]
+  expect tab.texts(css(".remedy, .cost"))
+    == ["Move Quinn P. from the lobby to Room 4", "No progress lost"]
+  tab.click("Approve all")
+  expect figures(tab) == ["0", "194", "0", "0", "6"]
+    and tab.texts(css("#room-3 .caption")) == ["29%"]
 }

@@ -9,8 +9,9 @@ import ./roster { RoomId, Roster, StudentId }
 import ./script { Scenario }
 import ./plans
 
-// The proposals that have been checked so far, and the class as it would be after them.
-data Audit { it: Situation, plan: List<Repair> = [], after: Roster }
+// The proposals that have been checked so far, whom they keep, and the class as it would be after
+// them.
+data Audit { it: Situation, plan: List<Repair> = [], kept: List<StudentId> = [], after: Roster }
 
 fn Audit.now(self) -> read Roster { @it.lecture.roster }
 
@@ -18,6 +19,7 @@ fn Audit.accept(edit self, proposals: [Proposal]) {
   for proposal in proposals {
     expect @after.repair(proposal.repair)
     @plan.push(proposal.repair)
+    @kept.extend(proposal.keeps)
   }
 }
 
@@ -30,7 +32,16 @@ fn Audit.is_open(self, repair: Repair) -> Bool {
   }
 
   if repair is :merge(from, into) and @it.declined.has(:merge(into, from)) { return false }
-  not @it.declined.has(repair) and plans.can_join(@now(), @plan, repair)
+  not @it.declined.has(repair)
+    and plans.can_join(@now(), @plan, repair)
+    and not @disturbs_kept(repair)
+}
+
+fn Audit.disturbs_kept(self, repair: Repair) -> Bool {
+  match repair {
+    :move(id, _) => not @could_be_spared(id)
+    :merge(from, _) => @kept.any(id => @now().students[id].place == :room(from))
+  }
 }
 
 // Prices are in work, and this is so many thousandths of the exercise.
@@ -39,7 +50,9 @@ fn Audit.share(self, thousandths: Int) -> Int {
 }
 
 fn Audit.price(self, repair: Repair) -> Int {
-  discount = if @it.shown.any(shown => shown.repair == repair) { @share(20) } else { 0 }
+  named =
+    @it.shown.flat_map(card => [card.repair] + card.keeps.map(id => Repair.move(id, card.room)))
+  discount = if named.has(repair) { @share(20) } else { 0 }
   match repair {
     :move(id, _) => @move_price(id) - discount
     :merge(from, into) => {
@@ -73,9 +86,10 @@ fn Audit.lobby(self, has_finished: Bool) -> List<StudentId> {
   @now().students_at(:lobby).filter(id => @it.lecture.people[id].has_finished == has_finished)
 }
 
-// Whoever could bring this part. In the lobby, those who have finished give way to the others.
+// Whoever could bring this part, given a seat. In the lobby, those who have finished give way to
+// the others.
 fn Audit.fillers(self, room: RoomId, part: Part) -> List<StudentId> {
-  able = @holders(part).filter(id => @is_open(:move(id, room)))
+  able = @holders(part).filter(id => @could_be_spared(id) and not @it.declined.has(:move(id, room)))
   (unfinished, finished) = (@lobby(false), @lobby(true))
   if able.any(id => unfinished.has(id)) { able.filter(id => not finished.has(id)) } else { able }
 }
@@ -148,7 +162,10 @@ fn Audit.seat_lobby(edit self) -> List<Proposal> {
 fn Audit.next_refill(self) -> List<Proposal>? {
   var otherwise = copy self
   _ = otherwise.seat_lobby()
-  left_out = @lobby(false).filter(id => not otherwise.plan.any(repair => repair.moves(id)))
+  left_out = @lobby(false).filter(id => {
+    not @kept.has(id) and not otherwise.plan.any(repair => repair.moves(id))
+  })
+
   if left_out.is_empty() { return none }
 
   var best: List<Proposal>? = none, best_score = (-1, 0)
@@ -175,16 +192,27 @@ fn Audit.next_refill(self) -> List<Proposal>? {
 fn Audit.ways_to_make_space(self, room: RoomId) -> List<List<Repair>> {
   (missing, size) = (@now().missing_parts(room), @now().headcount(room))
   if size + missing.size <= @now().terms.seats or @after.headcount(room) < size { return [] }
-  if not missing.all(part => @holders(part).any(id => @could_be_spared(id))) { return [] }
+  if missing.any(part => @fillers(room, part).is_empty()) { return [] }
   @now().students_at(:room(room)).filter_map(id => @best_seat(id)).map(move => [move])
 }
 
+// Nobody who's moving or kept can be spared, or can stand in for another.
 fn Audit.could_be_spared(self, id: StudentId) -> Bool {
   student = @now().students[id]
-  if not student.is_connected() or @plan.any(repair => repair.moves(id)) { return false }
+  free = @now().students_at(student.place).filter(other => {
+    not @kept.has(other) and not @plan.any(repair => repair.moves(other))
+  })
+
+  if not student.is_connected() or not free.has(id) { return false }
   room = student.room() else return true
   not @is_merging(room)
-    and (@now().is_finished(room) or @after.students.count(it => it == student) > 1)
+    and (@now().is_finished(room) or free.count(other => @now().students[other] == student) > 1)
+}
+
+fn Audit.to_keep(self, room: RoomId) -> List<StudentId> {
+  @now()
+    .missing_parts(room)
+    .filter_map(part => { @fillers(room, part).min_by(id => @price(:move(id, room))) })
 }
 
 fn Audit.expect_cheapest(self, proposals: [Proposal], ways: [List<Repair>]) {
@@ -213,6 +241,7 @@ fn expect_best_advice(it: Situation) {
     for proposal in proposals {
       mending: Purpose = if proposal.repair is :merge(_, _) { :merges } else { :fills_gap }
       expect proposal.purpose == if ways.is_empty() { :makes_space } else { mending }
+      expect proposal.keeps == if ways.is_empty() { audit.to_keep(room) } else { [] }
     }
 
     audit.accept(proposals)

@@ -1,8 +1,8 @@
 // Rehearsals in which the console makes space in a full red room.
 import ./drawn { Situation, situations }
-import ./helpers { figures, play_until, rehearsal_of }
+import ./helpers { figures, lecture_of, play_until, rehearsal_of, run_until }
 import ./parts { Part }
-import ./planner { plan_of }
+import ./planner { kept_by, plan_of, propose }
 import ./rehearsal { Rehearsal }
 import ./roster { Roster }
 import ./setup { Settings, standard }
@@ -17,7 +17,7 @@ test "the lobby's holder of the part that space is made for waits there, and the
   for id in [4, 14, 24] { expect rehearsal.repair(:move(id, 3)) }
   play_until(edit rehearsal, 150)
   expect plan_of(rehearsal.proposals) == [:move(4, 0), :merge(21, 20)]
-  expect rehearsal.unseated_students().is_empty()
+  expect kept_by(rehearsal.proposals) == [16] and rehearsal.unseated_students().is_empty()
 
   rehearsal.approve_all()
   expect figures(rehearsal.lecture) == [7, 187, 0, 0, 6]
@@ -45,6 +45,7 @@ fn with_one_lab_for_two_rooms() -> Rehearsal {
 test "the spare that space is made for isn't given to a room that broke later" {
   var rehearsal = with_one_lab_for_two_rooms()
   expect plan_of(rehearsal.proposals) == [:move(0, 1)] and rehearsal.unmendable_rooms() == [3]
+  expect kept_by(rehearsal.proposals) == [12]
   rehearsal.approve_all()
   expect plan_of(rehearsal.proposals) == [:move(12, 0)]
   rehearsal.approve_all()
@@ -63,6 +64,37 @@ test "the spare is offered to the later room once every way to make space has be
   }
 
   expect plan_of(rehearsal.proposals) == [:move(12, 3)]
+}
+
+test "the instructor can still move a student who's kept, and the card then goes" {
+  var rehearsal = with_one_lab_for_two_rooms()
+  expect rehearsal.repair(:move(12, 3)) and rehearsal.proposals.is_empty()
+}
+
+test "a holder is kept for each missing part, and no space is made if one has nobody to keep" {
+  lecture = lecture_of("MMMMMTT MTLWL MTLWW", [])
+  expect kept_by(propose(lecture)) == [9, 15]
+  expect kept_by(propose(lecture, declined: [:move(15, 0)])) == [9, 16]
+  expect propose(lecture, declined: [:move(15, 0), :move(16, 0)]).is_empty()
+}
+
+test "two full rooms don't make space for the same spare, or for a room's last two holders" {
+  expect kept_by(propose(lecture_of("MMMMTTL MMMMTTL MTLWW", []))) == [17]
+  expect kept_by(propose(lecture_of("MMMMTTL MMMMTTL MTLWWW MTLW", []))) == [17, 18]
+}
+
+test "a merger may join a kept student's room, but not close it" {
+  expect plan_of(propose(lecture_of("MMMMTTL WW MTL MTLWTT", []))) == [:move(0, 3)]
+  expect plan_of(propose(lecture_of("MMMMTTL WWW MTL MTLWTT", []))) == [:move(0, 3), :merge(2, 1)]
+}
+
+test "the student whom a card names stays on it, and is then proposed, though another is a bit cheaper" {
+  var lecture = lecture_of("MMMMTTL MTLWW MTLWW", [(5, 12, :raises_hand)])
+  shown = propose(lecture)
+  run_until(edit lecture, 50)
+  expect kept_by(propose(lecture)) == [15] and kept_by(propose(lecture, shown: shown)) == [10]
+  expect lecture.repair(shown[0].repair)
+  expect plan_of(propose(lecture, shown: shown)) == [:move(10, 0)]
 }
 
 // How many holders of this part could all be moved, one after another.

@@ -2,9 +2,9 @@
 // offers only what the rules in repairs.stet and plans.stet allow.
 import ./lecture { Lecture }
 import ./parts { Part }
-import ./plans { can_join, is_sound }
+import ./plans { can_join, can_keep, is_sound, leaves_spare }
 import ./remedies { can_be_mended, can_be_refilled, can_be_seated }
-import ./repairs { Repair, is_allowed, takes_only_holder, work_lost }
+import ./repairs { Repair, is_allowed, takes_only_holder, work_lost, work_lost_with }
 import ./roster { RoomId, Roster, StudentId }
 
 part proofs/planner
@@ -21,17 +21,32 @@ const loyalty_discount = 200
 pub type Purpose = fills_gap | merges | makes_space | refills | seats_from_lobby
 
 // `room` is the one that the repair is for. Only the instructor sends anyone to the lobby.
-pub data Proposal { key repair: Repair, purpose: Purpose, room: RoomId }
-  where repair is not :move(_, none)
+pub data Proposal {
+  key repair: Repair,
+  purpose: Purpose,
+  room: RoomId,
+  // Those whom it makes space for, one for each missing part. No other proposal may disturb them.
+  keeps: List<StudentId> = [],
+} where repair is not :move(_, none)
 
 pub fn Proposal.is_about(self, room: RoomId) -> Bool { @room == room or @repair.merges(room) }
 
+// Whether this is the repair that's proposed, or a move that it makes space for.
+fn Proposal.leads_to(self, repair: Repair) -> Bool {
+  @repair == repair or @keeps.any(id => repair == :move(id, @room))
+}
+
+pub fn kept_by(proposals: [Proposal]) -> List<StudentId> {
+  proposals.flat_map(proposal => proposal.keeps)
+}
+
 pub fn plan_of(proposals: [Proposal]) -> List<Repair> { proposals.map(proposal => proposal.repair) }
 
-// The students who are stranded in the lobby, and whom none of these proposals would seat.
+// The students who are stranded in the lobby, and whom none of these proposals seats or keeps.
 pub fn left_unseated(lecture: Lecture, proposals: [Proposal]) -> List<StudentId> {
   lecture.roster.students_at(:lobby).filter(id => {
-    not lecture.people[id].has_finished and not proposals.any(it => it.repair.moves(id))
+    not lecture.people[id].has_finished
+      and not proposals.any(it => it.repair.moves(id) or it.keeps.has(id))
   })
 }
 
@@ -50,6 +65,9 @@ type Draft {
   claim every proposal in @proposals {
     is_allowed(@lecture.roster, proposal.repair) and not proposal.repair.is_among(@declined)
   }
+  claim if @proposals.first() is some(first) {
+    leaves_spare(@lecture.roster, [first.repair], first.keeps)
+  }
 
 // One way to get a room going again.
 type Option { proposals: List<Proposal>, price: Int }
@@ -66,6 +84,7 @@ pub fn propose(
   claim every proposal in result { is_allowed(lecture.roster, proposal.repair) }
   claim every proposal in result { not takes_only_holder(lecture.roster, proposal.repair) }
   claim is_sound(lecture.roster, plan_of(result))
+  claim disturbs_nobody_kept(lecture.roster, result)
   claim every proposal in result { not proposal.repair.is_among(declined) }
   claim is_not_idle(lecture, declined, result)
 
@@ -74,14 +93,25 @@ pub fn propose(
   for at, proposal in found {
     invariant offered.first() == found[..at].first()
     invariant is_sound(lecture.roster, plan_of(offered))
+    invariant disturbs_nobody_kept(lecture.roster, offered)
 
+    longer = offered + [proposal]
     if not proposal.repair.is_among(declined)
-        and can_join(lecture.roster, plan_of(offered), proposal.repair) {
-      offered.push(proposal)
+        and can_join(lecture.roster, plan_of(offered), proposal.repair)
+        and can_keep(lecture.roster, plan_of(longer), kept_by(longer)) {
+      prove every it in longer {
+        every id in it.keeps { kept_by(longer).has(id) }
+      }
+
+      offered = longer
     }
   }
 
   offered
+}
+
+pub spec fn disturbs_nobody_kept(roster: Roster, proposals: [Proposal]) -> Bool {
+  every proposal in proposals { leaves_spare(roster, plan_of(proposals), proposal.keeps) }
 }
 
 // If a broken room can be mended, the list starts with that room or one that has waited as long.
@@ -116,7 +146,9 @@ spec fn is_first_in_line(lecture: Lecture, proposals: [Proposal], room: RoomId) 
 fn search(lecture: Lecture, shown: [Proposal], declined: [Repair]) -> List<Proposal> {
   claim is_not_idle(lecture, declined, result)
   claim if result.first() is some(first) {
-    is_allowed(lecture.roster, first.repair) and not first.repair.is_among(declined)
+    is_allowed(lecture.roster, first.repair)
+      and not first.repair.is_among(declined)
+      and leaves_spare(lecture.roster, [first.repair], first.keeps)
   }
 
   var draft = Draft { lecture, shown, declined, roster: lecture.roster }
@@ -148,6 +180,10 @@ fn search(lecture: Lecture, shown: [Proposal], declined: [Repair]) -> List<Propo
 // If seats run short, it's those who have finished who go without.
 fn Draft.with_lobby_seated(self) -> List<Proposal> {
   claim @proposals.is_empty() or result.first() == @proposals.first()
+  claim if result.first() is some(first) {
+    leaves_spare(@lecture.roster, [first.repair], first.keeps)
+  }
+
   claim every proposal in result {
     is_allowed(@lecture.roster, proposal.repair) and not proposal.repair.is_among(@declined)
   }
@@ -270,6 +306,10 @@ fn Draft.cheapest_option(self, room: RoomId) -> Option? {
 fn Draft.add(edit self, proposal: Proposal) {
   proved require is_allowed(@lecture.roster, proposal.repair)
     and not proposal.repair.is_among(@declined)
+  proved require if @proposals.is_empty() {
+    leaves_spare(@lecture.roster, [proposal.repair], proposal.keeps)
+  }
+
   claim @extends(old self)
   claim if old @proposals.is_empty() { @proposals == [proposal] }
 
@@ -285,7 +325,10 @@ fn Draft.can_offer(self, repair: Repair) -> Bool {
     result == (is_allowed(@lecture.roster, repair) and not repair.is_among(@declined))
   }
 
-  not repair.is_among(@declined) and can_join(@lecture.roster, plan_of(@proposals), repair)
+  plan = plan_of(@proposals)
+  not repair.is_among(@declined)
+    and can_join(@lecture.roster, plan, repair)
+    and can_keep(@lecture.roster, plan + [repair], kept_by(@proposals))
 }
 
 fn Draft.is_moving(self, id: StudentId) -> Bool {
@@ -308,9 +351,13 @@ fn Draft.price(self, repair: Repair) -> Int {
     :merge(from, _) => price_of_uprooting * @roster.headcount(from)
   }
 
-  discount = if @shown.any(it => it.repair == repair) { loyalty_discount } else { 0 }
-  work_lost(@lecture.roster, repair)
-    + (upheaval - discount) * @roster.terms.whole_exercise() / 10_000
+  lost = match repair {
+    :move(id, _) => work_lost_with(@lecture.roster, id)
+    :merge(_, _) => work_lost(@lecture.roster, repair)
+  }
+
+  discount = if @shown.any(it => it.leads_to(repair)) { loyalty_discount } else { 0 }
+  lost + (upheaval - discount) * @roster.terms.whole_exercise() / 10_000
 }
 
 // Whether this student is silent, or would leave their part to others who all are.
@@ -350,14 +397,60 @@ fn Draft.filling(self, room: RoomId) -> Option? {
   option
 }
 
-// Someone who needs a seat goes first, even if a finished student's card is already showing.
 fn Draft.cheapest_fill(self, room: RoomId, part: Part) -> Proposal? {
   claim (result is not none) == any id in 0..@roster.students.size { @can_fill(room, part, id) }
   claim if result is some(proposal) { @is_cheapest_fill(room, part, proposal) }
 
-  movers = @spares(part).filter(id => @can_offer(:move(id, room)))
-  mover = try movers.min_by(id => (not @needs_seat(id), @price(:move(id, room))))
+  mover = try @first_choice(room, @spares(part).filter(id => @can_offer(:move(id, room))))
   Proposal { repair: :move(mover, room), purpose: :fills_gap, room }
+}
+
+fn Draft.holders_to_keep(self, room: RoomId) -> List<StudentId>? {
+  spec missing = @roster.missing_parts(room)
+  claim (result is not none) == every part in missing { @holder_to_keep(room, part) is not none }
+  claim if result is some(keeps) {
+    keeps.size == missing.size
+      and every at, id in keeps { @holder_to_keep(room, missing[at]) == id }
+  }
+
+  claim if result is some(keeps) {
+    every id in keeps {
+      id < @roster.students.size
+        and @is_spare(id, @roster.students[id].part)
+        and not @roster.has_holder(room, @roster.students[id].part)
+        and every other in keeps {
+          other == id or @roster.students[other].part != @roster.students[id].part
+        }
+    }
+  }
+
+  var keeps = List<StudentId>()
+  for part in @roster.missing_parts(room) { keeps.push(try @holder_to_keep(room, part)) }
+  keeps
+}
+
+// The student who would fill this gap, if the room had a seat for them.
+fn Draft.holder_to_keep(self, room: RoomId, part: Part) -> StudentId? {
+  claim (result is not none) == any id in 0..@roster.students.size { @can_wait(room, part, id) }
+  claim if result is some(chosen) {
+    @can_wait(room, part, chosen) and every id in 0..@roster.students.size {
+      if @can_wait(room, part, id) { @goes_before(room, chosen, id) }
+    }
+  }
+
+  @first_choice(room, @spares(part).filter(id => @can_keep_for(room, id)))
+}
+
+fn Draft.can_keep_for(self, room: RoomId, id: StudentId) -> Bool {
+  kept = kept_by(@proposals)
+  not @declined.has(:move(id, room))
+    and not kept.has(id)
+    and can_keep(@lecture.roster, plan_of(@proposals), kept + [id])
+}
+
+// Someone who needs a seat goes first, even if a finished student's card is already showing.
+fn Draft.first_choice(self, room: RoomId, holders: [StudentId]) -> StudentId? {
+  holders.min_by(id => (not @needs_seat(id), @price(:move(id, room))))
 }
 
 fn Draft.needs_seat(self, id: StudentId) -> Bool {
@@ -429,27 +522,37 @@ fn Draft.smaller_into_larger(self, a: RoomId, b: RoomId) -> Repair {
 fn Draft.making_space(self, room: RoomId) -> Proposal? {
   claim if result is some(proposal) {
     proposal.room == room
-      and @can_offer(proposal.repair)
-      and proposal.repair is :move(id, _)
-      and @roster.students.get(id)?.place == :room(room)
+      and proposal.repair == @cheapest_way_out(room)
+      and proposal.keeps == @holders_to_keep(room)
   }
 
   claim if @can_make_space(room) { result is not none }
-
-  // Nobody else in the room could have been sent for less.
-  claim if result is some(proposal) {
-    every id, student in @roster.students {
-      if student.place == :room(room) and @best_room_for(id) is some(to) {
-        @price(proposal.repair) <= @price(:move(id, to))
-      }
-    }
+  claim if result is some(proposal) and @proposals.is_empty() {
+    leaves_spare(@lecture.roster, [proposal.repair], proposal.keeps)
   }
 
   if @roster.headcount(room) < @lecture.roster.headcount(room) or not @lacks_seats(room) {
     return none
   }
 
-  if @roster.missing_parts(room).any(part => @spares(part).is_empty()) { return none }
+  keeps = try @holders_to_keep(room)
+  Proposal { repair: try @cheapest_way_out(room), purpose: :makes_space, room, keeps }
+}
+
+fn Draft.cheapest_way_out(self, room: RoomId) -> Repair? {
+  claim if result is some(repair) {
+    @can_offer(repair)
+      and repair is :move(id, some(_))
+      and @roster.students.get(id)?.place == :room(room)
+  }
+
+  // Nobody else in the room could have been sent for less.
+  claim every id, student in @roster.students {
+    if student.place == :room(room) and @best_room_for(id) is some(to) {
+      result is some(repair) and @price(repair) <= @price(:move(id, to))
+    }
+  }
+
   moves = @roster.students_at(:room(room)).filter_map(id => Repair.move(id, try @best_room_for(id)))
 
   // Without this step, the proof that the move is the cheapest only just passes.
@@ -457,7 +560,7 @@ fn Draft.making_space(self, room: RoomId) -> Proposal? {
     if student.place == :room(room) and @best_room_for(id) is some(to) { moves.has(:move(id, to)) }
   }
 
-  Proposal { repair: try moves.min_by(move => @price(move)), purpose: :makes_space, room }
+  moves.min_by(move => @price(move))
 }
 
 // Someone who fills no gap goes to a complete room, where they'd best stand in for another holder.

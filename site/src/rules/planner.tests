@@ -72,7 +72,8 @@ test "a silent student isn't sent, or left to hold a part alone, if another woul
 
 test "a full room that lacks a part first sends a spare away" {
   var lecture = lecture_of("MMMMTTL MTLWW", [])
-  expect propose(lecture) == [Proposal { repair: :move(0, 1), purpose: :makes_space, room: 0 }]
+  expect propose(lecture)
+    == [Proposal { repair: :move(0, 1), purpose: :makes_space, room: 0, keeps: [10] }]
   expect lecture.repair(:move(0, 1))
   expect repairs_for(lecture) == [:move(10, 0)]
 }

@@ -34,6 +34,25 @@ spec fn has_stand_in(roster: Roster, plan: [Repair], id: StudentId) -> Bool {
   }
 }
 
+// Whichever of the repairs are made, these students stay where they are. So does a stand-in for
+// each, who isn't one of them.
+pub spec fn leaves_spare(roster: Roster, plan: [Repair], kept: [StudentId]) -> Bool {
+  every id in kept {
+    roster.students.get(id) is some(student)
+      and student.is_connected()
+      and (every repair in plan {
+        not repair.moves(id) and if repair is :merge(from, _) { student.place != :room(from) }
+      })
+      and if student.place is :room(room) and roster.is_working(room) {
+        any other_id, other in roster.students {
+          other == student
+            and not kept.has(other_id)
+            and every repair in plan { not repair.moves(other_id) }
+        }
+      }
+  }
+}
+
 // The page never calls this. Its claim is what a sound plan is for: whichever of its repairs the
 // instructor picks, in whatever order, none is refused.
 pub fn can_approve(roster: Roster, plan: [Repair], picks: [Size]) -> Bool {
@@ -95,6 +114,23 @@ pub fn can_join(roster: Roster, plan: [Repair], repair: Repair) -> Bool {
   }
 
   leaves_holder(roster, plan, id)
+}
+
+// Whether the plan leaves these students where they are, in rooms that could then spare them all.
+pub fn can_keep(roster: Roster, plan: [Repair], kept: [StudentId]) -> Bool {
+  claim result == leaves_spare(roster, plan, kept)
+
+  if kept.is_empty() { return true }
+  with_departures = plan + kept.map(id => Repair.move(id, none))
+  kept.all(id => stays(roster, plan, id) and leaves_holder(roster, with_departures, id))
+}
+
+fn stays(roster: Roster, plan: [Repair], id: StudentId) -> Bool {
+  student = roster.students.get(id) else return false
+  student.is_connected() and plan.all(repair => match repair {
+    :move(mover, _) => mover != id
+    :merge(from, _) => student.place != :room(from)
+  })
 }
 
 // Nobody is moved twice, and a room that's merging takes in nobody else.

@@ -38,8 +38,9 @@ pub type Rehearsal {
       }
     }
   }
-  // They can be approved in any order, and none was declined.
+  // They can be approved in any order, none disturbs a student who's kept, and none was declined.
   claim plans.is_sound(@lecture.roster, planner.plan_of(@proposals))
+  claim planner.disturbs_nobody_kept(@lecture.roster, @proposals)
   claim every proposal in @proposals {
     every it in @declined { not is_same_offer(it.repair, proposal.repair) }
   }
@@ -146,7 +147,30 @@ pub fn Rehearsal.break_up(edit self, room: RoomId) -> Bool {
 pub fn Rehearsal.approve_all(edit self) {
   claim @is_called_back == old @is_called_back
 
-  for proposal in copy @proposals { _ = @repair(proposal.repair) }
+  // Each student who was kept is still where they were, and can still be spared.
+  claim every proposal in old @proposals {
+    every id in proposal.keeps {
+      @lecture.roster.students[id] == old @lecture.roster.students[id]
+        and not takes_only_holder(@lecture.roster, :move(id, proposal.room))
+    }
+  }
+
+  spec before = @lecture.roster
+  spec plan = planner.plan_of(@proposals)
+  for proposal in copy @proposals {
+    invariant @lecture.roster.students.size == before.students.size
+    invariant every room: RoomId {
+      if @lecture.roster.is_working(room) { before.is_working(room) }
+    }
+
+    invariant every id, student in before.students {
+      if every repair in plan { place_after(repair, id, student.place) == student.place } {
+        @lecture.roster.students[id] == student
+      }
+    }
+
+    _ = @repair(proposal.repair)
+  }
 }
 
 pub fn Rehearsal.decline(edit self, repair: Repair) {

@@ -105,10 +105,15 @@ pub fn work_lost(roster: Roster, repair: Repair) -> Work {
   require is_allowed(roster, repair)
 
   match repair {
-    :move(student, _) => match roster.students[student].place {
-      :room(from) if roster.is_working(from) => roster.rooms[from].progress / 10
-      else => 0
-    }
+    :move(student, _) => work_lost_with(roster, student)
     :merge(from, into) => (roster.rooms[from].progress - roster.rooms[into].progress).abs()
+  }
+}
+
+// A move costs the same wherever it's to, so this is known before there's a seat to go to.
+pub fn work_lost_with(roster: Roster, id: StudentId) -> Work {
+  match roster.students[id].place {
+    :room(from) if roster.is_working(from) => roster.rooms[from].progress / 10
+    else => 0
   }
 }

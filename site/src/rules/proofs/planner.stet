@@ -12,21 +12,27 @@ spec fn Draft.can_fill(self, room: RoomId, part: Part, id: StudentId) -> Bool {
   @is_spare(id, part) and @can_offer(:move(id, room))
 }
 
-// The only cheaper student who may be passed over is one in the lobby who has finished, and they're
-// always passed over for one there who hasn't.
+spec fn Draft.can_wait(self, room: RoomId, part: Part, id: StudentId) -> Bool {
+  @is_spare(id, part) and @can_keep_for(room, id)
+}
+
 spec fn Draft.is_cheapest_fill(self, room: RoomId, part: Part, proposal: Proposal) -> Bool {
   :move(chosen, _) = proposal.repair else return false
   proposal == Proposal { repair: :move(chosen, room), purpose: :fills_gap, room }
     and @can_fill(room, part, chosen)
     and every id in 0..@roster.students.size {
-      if @can_fill(room, part, id) {
-        (@needs_seat(chosen) or not @needs_seat(id))
-          and (@price(proposal.repair) <= @price(:move(id, room))
-            or (@needs_seat(chosen)
-              and @roster.students[id].place == :lobby
-              and @lecture.people[id].has_finished))
-      }
+      if @can_fill(room, part, id) { @goes_before(room, chosen, id) }
     }
+}
+
+// The only cheaper student who may be passed over is one in the lobby who has finished, and they're
+// always passed over for one there who hasn't.
+spec fn Draft.goes_before(self, room: RoomId, chosen: StudentId, id: StudentId) -> Bool {
+  (@needs_seat(chosen) or not @needs_seat(id))
+    and (@price(:move(chosen, room)) <= @price(:move(id, room))
+      or (@needs_seat(chosen)
+        and @roster.students[id].place == :lobby
+        and @lecture.people[id].has_finished))
 }
 
 // Any holder is a spare unless their room needs them or is merging, or they're already moving. It
@@ -64,7 +70,7 @@ spec fn Draft.can_make_space(self, room: RoomId) -> Bool {
   @lacks_seats(room)
     and @roster.headcount(room) >= @lecture.roster.headcount(room)
     and (every part in @roster.missing_parts(room) {
-      any id in 0..@roster.students.size { @is_spare(id, part) }
+      any id in 0..@roster.students.size { @can_wait(room, part, id) }
     })
     and any id, student in @roster.students {
       student.place == :room(room) and @best_room_for(id) is not none
