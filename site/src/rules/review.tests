@@ -1,6 +1,7 @@
-import ./helpers { lecture_of, run_until }
+import ./helpers { lecture_of, play_until, rehearsal_of, run_until }
 import ./lecture { Standing }
 import ./script { Scenario }
+import ./setup { Settings, standard }
 
 test "someone who has already finished isn't stranded, even in a broken room" {
   var lecture = lecture_of("MTLW ML", [])
@@ -63,4 +64,19 @@ test "moves, mergers and visits are counted apart, and not if they came to nothi
   for room in [0, 1, 1, 2] { lecture.help(room) }
   expect effort(lecture)
     == Effort { moves: 2, mergers: 1, break_ups: 0, visits: 3, seconds_stranded: 20 }
+}
+
+test "a visit counts even if the room recovers by itself, or everyone is called back first" {
+  var rehearsal = rehearsal_of(Settings { ..standard, students: 8, group_size: 4 }, [
+    (30, 0, :raises_hand), (60, 0, :lowers_hand), (70, 4, :raises_hand),
+  ])
+  play_until(edit rehearsal, 40)
+  expect rehearsal.send_assistant(0)
+  play_until(edit rehearsal, 60)
+  expect rehearsal.staff.free_count() == 3
+  play_until(edit rehearsal, 70)
+  expect rehearsal.send_assistant(1)
+  play_until(edit rehearsal, 80)
+  rehearsal.call_back()
+  expect effort(rehearsal.lecture).visits == 2
 }
