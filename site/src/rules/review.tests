@@ -1,3 +1,5 @@
+import random
+import ./drawn { draw_repair, draw_script }
 import ./helpers { lecture_of, play_until, rehearsal_of, run_until }
 import ./lecture { Standing }
 import ./script { Scenario }
@@ -79,4 +81,31 @@ test "a visit counts even if the room recovers by itself, or everyone is called 
   play_until(edit rehearsal, 80)
   rehearsal.call_back()
   expect effort(rehearsal.lecture).visits == 2
+}
+
+// Each count is taken from what the instructor saw happen as they acted.
+test "the debrief counts all that the instructor did, whatever came of it" (seed: Int) {
+  var rng = random.new(seed), done = (0, 0, 0, 0)
+  var rehearsal = Rehearsal(draw_script(edit rng))
+  while not rehearsal.is_over() {
+    (free, room) = (rehearsal.staff.free_count(), rng.below(rehearsal.lecture.roster.rooms.size))
+    match rng.below(20) {
+      0 => {
+        repair = draw_repair(edit rng, rehearsal.lecture)
+        if rehearsal.repair(repair) {
+          if repair is :move(_, _) { done.0 += 1 } else { done.1 += 1 }
+        }
+      }
+      1 => done.2 += Int(rehearsal.break_up(room))
+      2..=5 => done.3 += Int(rehearsal.send_assistant(room))
+      6 => {
+        rehearsal.send_assistants()
+        done.3 += free - rehearsal.staff.free_count()
+      }
+      else => rehearsal.tick()
+    }
+  }
+
+  counted = effort(rehearsal.lecture)
+  expect (counted.moves, counted.mergers, counted.break_ups, counted.visits) == done
 }
