@@ -21,6 +21,8 @@ Pick a day and open the rooms. The walk-through has tips, and `?` explains the r
   or decline it to see the next best. You can also drag a student, or click a room and choose. If
   nothing mends it, you can break it up.
 - **An amber room** is stuck, and the list gives its whole reason. Send an assistant, if you have any.
+  A visit takes 40 seconds, but the assistant leaves early if no longer needed. The debrief counts a
+  visit when the assistant is sent, however it ends.
 - **Call everyone back** while there's still time to discuss. The debrief names who was stranded, and
   compares you with the same class left alone, or with all the advice taken at once. You can replay
   the floor, retry the same class, or try it with another set-up.
@@ -47,7 +49,7 @@ Before opening the rooms you can change these, and "Restore standard" puts them 
 - **A set-up that breaks a limit, or overfills a room, can't be opened.** The form says why beside the
   field, and never adjusts it.
 - **A typical undisturbed room finishes in exactly the exercise's time.** Each day keeps its chances,
-  and its times stretch with the lecture. A visit always lasts 40 seconds, and a decline a minute.
+  and its times stretch with the lecture. A visit's 40 seconds and a decline's minute don't.
 - **"Change set-up" keeps the class.** While the day, the number of students and the lecture's length
   stay the same, each student has the same mishaps at the same times, and each room number the same
   speed. Only then does the next debrief show your last try, with the settings that differed. "New

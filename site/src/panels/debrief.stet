@@ -18,7 +18,7 @@ pub view Debrief() {
       </h2>
       <p class="timing">{timing(@tally, @lecture.script.terms.lecture_seconds)}</p>
       <Comparison tally={@tally}/>
-      <Effort effort={review.effort(@lecture)}/>
+      <Effort effort={review.effort(@lecture, session.rehearsal.staff)}/>
       if @tally.of(:stranded) > 0 {
         <h3>"Who was left stranded"</h3>
         <ul class="stranded">

@@ -66,6 +66,14 @@ test "a single stranded student is named, and the comparisons are for the same m
     == ["1 stranded · 0 finished", "4 stranded · 0 finished", "0 stranded · 0 finished"]
 }
 
+test "a visit counts even if everyone is called back during it" {
+  tab = start()
+  run_to(tab, "0:50")
+  tab.click("Send to most stuck")
+  call_back(tab)
+  expect tab.texts(css(".effort dd"))[3] == "2"
+}
+
 test "the lecture ends by itself, and a class that was looked after has all finished" {
   tab = start()
   run_to(tab, "5:40")

@@ -38,7 +38,7 @@ test "a spare can go to the lobby when no other room is open, which lets the mis
   expect plan_of(rehearsal.proposals) == [:move(2, 0)]
   rehearsal.approve_all()
   expect figures(rehearsal.lecture) == [1, 4, 0, 0, 3]
-  effort = review.effort(rehearsal.lecture)
+  effort = review.effort(rehearsal.lecture, rehearsal.staff)
   expect (effort.moves, effort.mergers) == (2, 1)
 }
 

@@ -50,7 +50,7 @@ test "one break-up mends three rooms for which there was nothing to propose" {
 
   // The debrief counts it by itself, and neither comparison makes one.
   rehearsal.call_back()
-  expect review.effort(rehearsal.lecture)
+  expect review.effort(rehearsal.lecture, rehearsal.staff)
     == Effort { moves: 0, mergers: 0, break_ups: 1, visits: 0, seconds_stranded: 0 }
   expect review.left_alone(rehearsal.lecture.script, 500).of(:stranded) == 12
   expect review.on_autopilot(rehearsal.lecture.script, 500).of(:stranded) == 12

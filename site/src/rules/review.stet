@@ -98,12 +98,12 @@ fn stranded_at(lecture: Lecture, place: Place) -> List<StudentId> {
 
 pub data Effort { moves: Int, mergers: Int, break_ups: Int, visits: Int, seconds_stranded: Int }
 
-pub fn effort(lecture: Lecture) -> Effort {
+pub fn effort(lecture: Lecture, staff: Staff) -> Effort {
   Effort {
     moves: lecture.news.count(news => news.event is :repaired(:move(_, _), _)),
     mergers: lecture.news.count(news => news.event is :repaired(:merge(_, _), _)),
     break_ups: lecture.news.count(news => news.event is :broken_up(_)),
-    visits: lecture.news.count(news => news.event is :helped(_)),
+    visits: staff.times_sent,
     seconds_stranded: lecture.people.sum(person => person.seconds_stranded),
   }
 }

@@ -58,14 +58,15 @@ test "the comparisons stop at the moment of the call-back" {
   expect Standing.all.map(standing => guided.of(standing)) == [0, 8, 0, 0, 1]
 }
 
-test "moves, mergers and visits are counted apart, and not if they came to nothing" {
-  var lecture = lecture_of("MTLWMM TL MW", [])
+test "moves, mergers and visits are counted apart, and not if they were refused" {
+  var lecture = lecture_of("MTLWMM TL MW", [(5, 1, :raises_hand), (5, 6, :raises_hand)])
+  var staff = Staff(3)
   lecture.tick()
   expect lecture.repair(:move(0, 1)) and lecture.repair(:move(4, 1))
   expect not lecture.repair(:move(5, 1)) and lecture.repair(:merge(2, 1))
-  for room in [0, 1, 1, 2] { lecture.help(room) }
-  expect effort(lecture)
-    == Effort { moves: 2, mergers: 1, break_ups: 0, visits: 3, seconds_stranded: 20 }
+  for room in [0, 1, 1, 2] { _ = staff.send(lecture, room) }
+  expect effort(lecture, staff)
+    == Effort { moves: 2, mergers: 1, break_ups: 0, visits: 2, seconds_stranded: 20 }
 }
 
 test "a visit counts even if the room recovers by itself, or everyone is called back first" {
@@ -80,7 +81,7 @@ test "a visit counts even if the room recovers by itself, or everyone is called 
   expect rehearsal.send_assistant(1)
   play_until(edit rehearsal, 80)
   rehearsal.call_back()
-  expect effort(rehearsal.lecture).visits == 2
+  expect effort(rehearsal.lecture, rehearsal.staff).visits == 2
 }
 
 // Each count is taken from what the instructor saw happen as they acted.
@@ -106,6 +107,6 @@ test "the debrief counts all that the instructor did, whatever came of it" (seed
     }
   }
 
-  counted = effort(rehearsal.lecture)
+  counted = effort(rehearsal.lecture, rehearsal.staff)
   expect (counted.moves, counted.mergers, counted.break_ups, counted.visits) == done
 }

@@ -7,8 +7,11 @@ pub const visit_seconds = 40
 
 pub data Visit { room: RoomId, ends_at: Int }
 
-// There's an entry for each assistant, which is none while they're free.
-pub type Staff { pub readonly visits: List<Visit?> }
+pub type Staff {
+  // There's an entry for each assistant, which is none while they're free.
+  pub readonly visits: List<Visit?>,
+  pub readonly times_sent: Size = 0,
+}
   // No two assistants are ever in the same room.
   claim every i, a in @visits {
     every j, b in @visits { i == j or a is none or a?.room != b?.room }
@@ -49,7 +52,7 @@ pub fn Staff.waiting_rooms(self, lecture: Lecture) -> List<RoomId> {
 // Returns false if everyone is busy, or if the room isn't waiting for help.
 pub fn Staff.send(edit self, lecture: Lecture, room: RoomId) -> Bool {
   claim result == ((old self).is_waiting(lecture, room) and (old self).free_count() > 0)
-  claim if not result { identical(self, old self) }
+  claim if result { @times_sent == old @times_sent + 1 } else { identical(self, old self) }
   claim every other: RoomId {
     @is_visiting(other) == ((old self).is_visiting(other) or (result and other == room))
   }
@@ -60,11 +63,14 @@ pub fn Staff.send(edit self, lecture: Lecture, room: RoomId) -> Bool {
   if lecture.status(room) != :stuck or @assistant_in(room) is not none { return false }
   free = @visits.find_where(visit => visit is none) else return false
   @visits[free] = Visit { room, ends_at: lecture.now + visit_seconds }
+  @times_sent += 1
   true
 }
 
 // A visit that runs its course gets the room going. One ends early if it's no longer needed.
 pub fn Staff.end_visits(edit self, edit lecture: Lecture) {
+  claim @times_sent == old @times_sent
+
   // An assistant moves nobody, and does none of the work.
   claim identical(lecture.roster, old lecture.roster)
   claim lecture.people.size == old lecture.people.size and every id, person in old lecture.people {

@@ -15,7 +15,7 @@ fn with_all_advice(scenario: Scenario, seed: Int) -> List<Int> {
   }
 
   lecture = rehearsal.lecture
-  effort = review.effort(lecture)
+  effort = review.effort(lecture, rehearsal.staff)
   progress = lecture.rooms().sum(room => (room + 1) * lecture.roster.rooms[room].progress)
   figures(lecture)
     + [effort.moves, effort.mergers, effort.visits, effort.seconds_stranded, progress]
@@ -23,7 +23,7 @@ fn with_all_advice(scenario: Scenario, seed: Int) -> List<Int> {
 
 test with_all_advice {
   :walk_through, 7 => [0, 0, 0, 195, 5, 2, 2, 5, 0, 7865600]
-  :ordinary, 7     => [0, 29, 2, 143, 26, 27, 4, 27, 0, 7489048]
-  :flaky, 7        => [0, 38, 4, 111, 47, 57, 10, 35, 0, 7143099]
-  :blackout, 7     => [0, 35, 5, 136, 24, 38, 13, 31, 20, 6169144]
+  :ordinary, 7     => [0, 29, 2, 143, 26, 27, 4, 32, 0, 7489048]
+  :flaky, 7        => [0, 38, 4, 111, 47, 57, 10, 39, 0, 7143099]
+  :blackout, 7     => [0, 35, 5, 136, 24, 38, 13, 35, 20, 6169144]
 }
