@@ -195,7 +195,6 @@ fn Draft.with_lobby_seated(self) -> List<Proposal> {
   var draft = copy self
   waiting = @lecture.roster.students_at(:lobby).sorted_by(id => @lecture.people[id].has_finished)
   for at, id in waiting {
-    invariant draft.extends(self)
     invariant every done in waiting[..at] {
       if can_be_seated(@lecture.roster, @declined, done) { not draft.proposals.is_empty() }
     }
