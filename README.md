@@ -19,7 +19,7 @@ Pick a day and open the rooms. The walk-through has tips, and `?` explains the r
 
 - **A red room** lacks a part and can't finish. Approve the move or merger that the console proposes,
   or decline it to see the next best. You can also drag a student, or click a room and choose. If
-  nothing mends it, you can break it up.
+  it's full, you can send a spare to the lobby. If nothing mends it, you can break it up.
 - **An amber room** is stuck, and the list gives its whole reason. Send an assistant, if you have any.
   A visit takes 40 seconds, but the assistant leaves early if no longer needed. The debrief counts a
   visit when the assistant is sent, however it ends.
@@ -99,8 +99,9 @@ Before opening the rooms you can change these, and "Restore standard" puts them 
 
 ## Sending someone to the lobby
 
-- **You can send anyone whom their room can spare to the lobby.** Drag them there, or pick the last choice
-  under "Move to…" in the room's panel. It costs, is refused, is reported and is counted as any other move.
+- **You can send anyone whom their room can spare to the lobby.** Drag them there, or pick the last
+  choice under "Move to…" in the room's panel. It costs, is refused, is reported and is counted as any
+  other move.
 - **A raised hand or a silence ends there.**
 - **The console never proposes it.** "Nothing to propose" mentions it when a room that it lists has too
   few seats, and the lobby holds all that the room lacks.
@@ -123,16 +124,21 @@ Before opening the rooms you can change these, and "Restore standard" puts them 
 
 ## Limits
 
-- A proposal's cost has no limit, since its card shows it.
+- Proposals ignore the time left, so a move can stop one room finishing for the sake of another that
+  won't.
+- A proposal's cost has no cap, and a merger can lose most of a room's work. Its card shows the cost.
 - Broken rooms are served in the order that they broke, looking one step ahead. So a room of one can
   take three spares that would have mended three rooms, and a merger that also needs a move is missed.
+- Space is made one seat at a time, so a room that needs two may get the first and not the second. No
+  space is made, and nobody kept, while an earlier card takes one of that room's students.
+- A break-up goes in the panel's order, even if a finished student comes first.
 - Only the set-up is saved, so a reload ends the rehearsal and draws a new class.
 - A closed room never reopens. So after many mergers or break-ups, a late returner can find every seat
   taken. With the standard set-up and all the advice taken, that stranded someone in 5 of 200 blackouts.
 - "Approve all" plans again after each repair. With 38 of 60 rooms broken up and 144 students left in
   the lobby, that held the page up for about five seconds.
-- The debrief replays the class for its comparisons. With 300 students and 30 minutes, that held the
-  page up for between one and two seconds.
+- The debrief replays the class for its comparisons, so the largest can hold the page up for several
+  seconds.
 
 ## The rules that it keeps
 
@@ -165,13 +171,14 @@ page. What it draws, and that its form, buttons and clock reach those rules, are
 
 - **No move takes away a room's only holder of a needed part,** whether it was proposed or is your own.
   After a merger too, each room that's still open has every needed part that it had.
-- **A repair moves just the students that it names,** and disconnects nobody. A merger hands its absent
-  students to the room that stays open.
+- **A repair moves just one student, or one room's,** and disconnects nobody. A merger hands its absent
+  students to the room that stays open. A move to the lobby ends that student's raised hand or silence.
 - **A move costs an unfinished room that's left a tenth of its progress.** Merged rooms go on from where
   the slower had got, and no other room loses anything.
 - **While the lecture runs, a repair that keeps the rules is never refused.** A move needs a connected
-  student whom their room can spare, and a free seat in another open room. A finished room takes only
-  students from the lobby. A merger needs two open, unfinished rooms, and seats for everyone.
+  student whom their room can spare, and a free seat in another open room, unless it's to the lobby. A
+  finished room takes only students from the lobby. A merger needs two open, unfinished rooms, and seats
+  for everyone.
 
 **Break-ups**
 
@@ -190,9 +197,10 @@ page. What it draws, and that its form, buttons and clock reach those rules, are
 - **Every proposal can be approved now, and none has been declined and is still set aside.** Some or all
   of them can be approved in any order, and none will be refused. The list is checked for this every
   time that it's made, and it's proved that the check is enough. That a decline lasts a minute is only
-  tested.
+  tested. That no proposal sends anyone to the lobby is checked as each is made.
 - **After "Approve all", each student who was kept is still where they were, and can still be spared.**
-  The list is checked for this too as it's made, and it's proved that the check is enough.
+  The list is checked for this too as it's made, and it's proved that the check is enough. That they're
+  then proposed for the seat is only tested.
 - **The console doesn't sit idle.** Leaving aside what you've declined, if one merger would mend a red
   room, or moving spares into its free seats would, the list starts with a proposal for that room or
   for one that has waited as long. Nor is the list empty while someone in the lobby could take a free
@@ -215,6 +223,7 @@ lobby is seated, and that the list is made of what those searches found are only
 - **"Send to most stuck" leaves a stuck room waiting only if no assistant is free,** and never passes it
   over for one that has lost less time. No two assistants are ever in one room. Which rooms are stuck,
   and how much time they've lost, is only tested.
+- **Sending an assistant adds one to the count of visits,** and the end of a visit doesn't change it.
 - **A room that lacks a part does no work,** and the clock never closes a room or sets one back.
 - **Until the lecture's time is up, nobody is called back unless you confirm it.** That proof rests on
   Stet's experimental model of a page.
@@ -233,7 +242,7 @@ showing or declined.
 - Once every card is approved, each room that made space has a spare of its own for each gap
   (making_space.tests). A red room can always be mended by hand if the lobby holds all that it lacks
   (full_rooms.tests).
-- The standard set-up plays as it did before there were others (standard.tests). A typical room takes
+- Four lectures with the standard set-up play as they were recorded (standard.tests). A typical room takes
   just the exercise's time (exercises.tests). A day's times stretch with the lecture, and its mishaps
   and speeds don't depend on the grouping (script.tests).
 - "Approve all" makes just the repairs that were showing, and the debrief's counts of effort and its

@@ -1,5 +1,6 @@
 // The standard set-up plays as it did before there were any others. These figures were recorded
-// then, and cover the cues, the paces, the planner's prices and the assistants.
+// then, apart from the visits, and cover the cues, the paces, the planner's prices and the
+// assistants.
 import ./helpers { figures }
 import ./rehearsal { Rehearsal }
 import ./review
