@@ -49,6 +49,13 @@ test "the floor shows which rooms are broken or stuck, and why" {
   expect tab.texts(css(".tray")) == ["Lobby · 0", "Offline · 2"]
 }
 
+test "the floor names the one part that a room lacks, and counts them if there are more" {
+  tab = start()
+  run_to(tab, "1:40")
+  expect tab.texts(css(":is(#room-4, #room-21, #room-22) .trouble"))
+    == ["no Timeline", "2 parts short", "2 parts short"]
+}
+
 test "on a phone the rooms are three or four across, and no screen runs off the side" {
   (width, columns) = each((320, 3), (360, 3), (390, 4))
   tab = open_tab("/")

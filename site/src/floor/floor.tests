@@ -92,6 +92,16 @@ test "a full room takes nobody else, not even its own returning student" {
   expect place_of(tab, 16) == "Lobby" and tab.is_visible("That room is full.")
 }
 
+test "dragging a spare to a room that has closed is refused, with the reason" {
+  tab = start()
+  run_to(tab, "1:40")
+  tab.click("Approve all")
+  tab.click("Pause")
+  wait(1s)
+  tab.drag(css("#student-29"), css("#room-22"))
+  expect place_of(tab, 29) == "Room 6" and tab.is_visible("That room has closed.")
+}
+
 test "on a phone, a drop on the panel doesn't move the student to a room that's hidden behind it" {
   tab = paused_with_room_4_broken()
   tab.resize(390, 800)

@@ -1,5 +1,5 @@
 import test_tabs { css, role, wait }
-import ../driving { call_back, clock, label_of_room, run_to, start }
+import ../driving { call_back, clock, figures, label_of_room, run_to, start }
 
 with test_tabs
 
@@ -45,6 +45,27 @@ test "a spare can be sent to the lobby, which costs, is reported and is counted 
   expect tab.texts(css(".ticker li"))[0] == "0:50 You moved Anders S. to the lobby."
   call_back(tab)
   expect tab.texts(css(".effort dd"))[0] == "1"
+}
+
+test "a finished room's only holder of a part can be sent to the lobby, at no cost" {
+  tab = start()
+  run_to(tab, "8:20")
+  expect figures(tab) == ["7", "34", "0", "154", "5"]
+  tab.click("Room 1: finished")
+  expect tab.texts(css(".summary")) == ["Finished, so anyone here is free to help another room."]
+  tab.click("Move Bo L.")
+  expect tab.texts(css("[role=menuitem]:last-child .price")) == ["No progress lost"]
+  tab.click("Move Bo L. from Room 1 to the lobby")
+  expect figures(tab) == ["7", "34", "0", "154", "5"]
+  expect tab.texts(css(".remedy")) is [_, "Move Bo L. from the lobby to Room 33", _]
+}
+
+test "the lobby's panel says who waits there" {
+  tab = start()
+  run_to(tab, "1:40")
+  tab.click("Lobby: 0 waiting")
+  expect tab.texts(css(".summary"))
+    == ["Students wait here if their group's room is full or was broken up, or if you send them."]
 }
 
 test "a room can be merged by hand into any that has the seats" {

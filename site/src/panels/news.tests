@@ -1,5 +1,5 @@
-import test_tabs { css }
-import ../driving { run_to, start }
+import test_tabs { css, wait }
+import ../driving { figures, run_to, start }
 
 with test_tabs
 
@@ -17,6 +17,37 @@ test "the ticker has the last three events, newest first" {
   run_to(tab, "3:30")
   expect tab.texts(css(".ticker li"))[0]
     == "3:30 Greta R. is back in the lobby, as their group went to Room 21, which is full."
+}
+
+test "someone who drops out of the lobby returns to it, though their first room has free seats" {
+  tab = start()
+  run_to(tab, "0:05")
+  tab.click("Pause")
+  wait(1s)
+  tab.drag(css("#student-106"), "Lobby: 0 waiting")
+  expect figures(tab) == ["1", "199", "0", "0", "0"]
+  tab.click("Resume")
+  run_to(tab, "1:40")
+  expect tab.texts(css(".ticker li")).has("1:40 Greta R. dropped out of the lobby.")
+  tab.click("Room 22: no Map or Timeline")
+  expect tab.texts(css(".away")) == ["Offline: Femi G. (Map), Jonas W. (Timeline)"]
+  tab.click("Close")
+  run_to(tab, "3:30")
+  expect tab.texts(css(".ticker li"))[0] == "3:30 Greta R. is back in the lobby."
+}
+
+test "a silence, a raised hand and the end of a visit are all reported" {
+  tab = start()
+  run_to(tab, "0:50")
+  expect tab.texts(css(".ticker li"))[..2]
+    == ["0:50 Carmen L. asked for help in Room 11.", "0:40 Olga C. fell silent in Room 19."]
+  tab.click("Room 11: stuck")
+  expect tab.texts(css(".summary"))
+    == ["Stuck, and working slowly. 10% done, with 5 of 7 seats taken."]
+  tab.click("Send an assistant")
+  tab.click("Close")
+  run_to(tab, "1:30")
+  expect tab.texts(css(".ticker li"))[0] == "1:30 An assistant finished helping Room 11."
 }
 
 test "with the standard parts, a room that finishes has traced the outbreak" {

@@ -178,3 +178,35 @@ test "a card that makes space names the student whom it's for, who then moves in
   expect figures(tab) == ["0", "194", "0", "0", "6"]
     and tab.texts(css("#room-3 .caption")) == ["29%"]
 }
+
+test "a room that needs two seats gets them one at a time, for the same two students" {
+  set_time_limit(120s)
+  tab = start()
+  run_to(tab, "1:40")
+  tab.click("Approve all")
+  run_to(tab, "4:20")
+  tab.click("Pause")
+  for id in [4, 14, 24, 44] {
+    wait(1s)
+    tab.drag(css("#student-{id}"), css("#room-33"))
+  }
+
+  expect figures(tab) == ["8", "187", "0", "0", "5"]
+  expect tab.texts(css(".proposal :is(h3, .remedy, .cost)")) == [
+    "Room 33 has no Timeline or Witness, and too few seats",
+    "Move Elif R. from Room 33 to Room 1, to make space for Greta R. and Sami L.",
+    "Room 33 loses 5.2%",
+  ]
+  tab.click("Approve all")
+  expect tab.texts(css(".remedy, .cost")) == [
+    "Move Omar T. from Room 33 to Room 2, to make space for Greta R. and Sami L.",
+    "Room 33 loses 4.7%",
+  ]
+  tab.click("Approve all")
+  expect remedies(tab)
+    == ["Move Greta R. from the lobby to Room 33", "Move Sami L. from Room 4 to Room 33"]
+  tab.click("Approve all")
+  expect label_of_room(tab, 33) == "Room 33: working"
+  expect tab.texts(css("#room-33 .caption")) == ["42%"]
+  expect figures(tab) == ["0", "195", "0", "0", "5"]
+}

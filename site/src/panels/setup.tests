@@ -39,6 +39,20 @@ test "a refused set-up says why beside the field, stays as it was typed, and can
   expect tab.count(css(".stage[inert]")) == 1
 }
 
+test "several fields can be refused at once, and the form then gives no figure that depends on them" {
+  tab = open_tab("/")
+  set(tab, [("Group size", "five"), ("Lecture (minutes)", ""), ("Exercise (m:ss)", "8")])
+  expect tab.texts(css(".problem")) == [
+    "Enter a whole number, with a student for each part.",
+    "Enter a whole number from 5 to 30.",
+    "Enter minutes and seconds, as in 8:20.",
+  ]
+  expect tab.texts(css(".setup h2")) == ["Your own exercise. What could go wrong?"]
+  expect tab.has_text(css(".setup"), "goes dark a fifth of the way in")
+  expect sentence(tab)
+    == "To open the rooms, mend Group size, Lecture (minutes) and Exercise (m:ss)."
+}
+
 test "there are from two to six parts, and a new one gets the focus" {
   tab = open_tab("/")
   tab.click("Remove part 2")
