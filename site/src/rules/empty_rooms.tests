@@ -1,5 +1,5 @@
 // Rehearsals in which a room has emptied, worked out by hand. Every room has the typical pace.
-import ./helpers { figures, lecture_of, play_until, rehearsal_of, run_until }
+import ./helpers { dealt_script, dropping_at, figures, lecture_of, run_until }
 import ./lecture { Lecture }
 import ./planner { plan_of, propose }
 import ./rehearsal { Rehearsal }
@@ -10,11 +10,10 @@ import ../words
 
 // Room 1 loses its Map as Room 2 empties, and is broken up. The Map returns to the lobby at 1:30.
 fn after_break_up(students: Int, seats: Int) -> Rehearsal {
-  var rehearsal = rehearsal_of(
-    Settings { ..standard, students, group_size: 4, seats },
-    [0, 4, 5, 6, 7].map(id => (60, Size(id), Happening.drops)) + [(90, 0, :returns)],
-  )
-  play_until(edit rehearsal, 60)
+  setup = Settings { ..standard, students, group_size: 4, seats }
+  var rehearsal =
+    Rehearsal(dealt_script(setup, dropping_at(60, [0, 4, 5, 6, 7]) + [(90, 0, :returns)]))
+  run_until(edit rehearsal, 60)
   expect rehearsal.break_up(0)
   rehearsal
 }
@@ -25,7 +24,7 @@ test "once the lobby holds every part it's offered an empty room, which keeps it
   var rehearsal = after_break_up(8, 5)
   expect rehearsal.lecture.roster.students_at(:lobby) == [1, 2, 3]
     and rehearsal.proposals.is_empty()
-  play_until(edit rehearsal, 90)
+  run_until(edit rehearsal, 90)
   expect figures(rehearsal.lecture) == [4, 0, 0, 0, 4]
   expect plan_of(rehearsal.proposals) == moves_to(1, [0, 1, 2, 3])
   for proposal in rehearsal.proposals {
@@ -35,7 +34,7 @@ test "once the lobby holds every part it's offered an empty room, which keeps it
   rehearsal.approve_all()
   expect rehearsal.lecture.status(1) == :working and figures(rehearsal.lecture) == [0, 4, 0, 0, 4]
   expect words.percent(rehearsal.scene().terms, rehearsal.scene().rooms[1].progress) == "12%"
-  play_until(edit rehearsal, 525)
+  run_until(edit rehearsal, 525)
   expect rehearsal.lecture.status(1) == :working
   rehearsal.tick()
   expect rehearsal.lecture.status(1) == :finished
@@ -43,7 +42,7 @@ test "once the lobby holds every part it's offered an empty room, which keeps it
 
 test "an empty room comes before a working room that has seats for only some of the lobby" {
   var rehearsal = after_break_up(12, 5)
-  play_until(edit rehearsal, 90)
+  run_until(edit rehearsal, 90)
   expect plan_of(rehearsal.proposals) == moves_to(1, [0, 1, 2, 3])
   rehearsal.approve_all()
   expect figures(rehearsal.lecture) == [0, 8, 0, 0, 4]
@@ -51,13 +50,13 @@ test "an empty room comes before a working room that has seats for only some of 
 
 test "an empty room isn't offered while a working room has seats for the whole lobby" {
   var rehearsal = after_break_up(12, 8)
-  play_until(edit rehearsal, 90)
+  run_until(edit rehearsal, 90)
   expect plan_of(rehearsal.proposals) == moves_to(2, [0, 1, 2, 3])
 }
 
 test "whichever of the four moves is approved first, the other three are still proposed" {
   var rehearsal = after_break_up(8, 5)
-  play_until(edit rehearsal, 90)
+  run_until(edit rehearsal, 90)
   first = each(0..4)
   expect rehearsal.repair(:move(first, 1))
   expect plan_of(rehearsal.proposals) == moves_to(1, [0, 1, 2, 3]).filter(it => not it.moves(first))

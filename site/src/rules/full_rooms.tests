@@ -1,25 +1,23 @@
 // Rehearsals in which a red room has too few seats. Those worked out by hand have the typical pace.
 import ./drawn { situations }
-import ./helpers { figures, lecture_of, play_until, rehearsal_of, timeline }
+import ./helpers { dealt_script, dropping_at, figures, lecture_of, run_until, script_of, timeline }
 import ./lecture { Lecture, Person }
 import ./planner { plan_of }
 import ./rehearsal { Rehearsal }
 import ./repairs { Repair }
 import ./review
 import ./roster { RoomId }
-import ./script { Happening }
 import ./setup { Settings, standard }
 import ../words
 
 // Room 1 takes in Elif R., who is student 4, as a second Map. Its Lab, 2, returns to find it full.
 fn with_the_lab_locked_out() -> Rehearsal {
-  var rehearsal = rehearsal_of(
-    Settings { ..standard, students: 8, group_size: 4, seats: 4 },
-    [2, 5, 6, 7].map(id => (60, Size(id), Happening.drops)) + [(90, 2, :returns)],
-  )
-  play_until(edit rehearsal, 60)
+  setup = Settings { ..standard, students: 8, group_size: 4, seats: 4 }
+  var rehearsal =
+    Rehearsal(dealt_script(setup, dropping_at(60, [2, 5, 6, 7]) + [(90, 2, :returns)]))
+  run_until(edit rehearsal, 60)
   expect rehearsal.repair(:merge(1, 0))
-  play_until(edit rehearsal, 90)
+  run_until(edit rehearsal, 90)
   rehearsal
 }
 
@@ -43,8 +41,7 @@ test "a spare can go to the lobby when no other room is open, which lets the mis
 }
 
 test "a raised hand or a silence ends in the lobby, and the assistant who came for it is freed" {
-  var rehearsal =
-    Rehearsal(lecture_of("MTLWM", [(5, 0, :raises_hand), (5, 0, :falls_silent)]).script)
+  var rehearsal = Rehearsal(script_of("MTLWM", [(5, 0, :raises_hand), (5, 0, :falls_silent)]))
   rehearsal.tick()
   expect rehearsal.send_assistant(0) and rehearsal.repair(:move(0, none))
   expect rehearsal.staff.free_count() == 3 and rehearsal.lecture.people[0] == Person {}

@@ -1,10 +1,9 @@
 // Whole rehearsals with a break-up, worked out by hand. Every room has the typical pace.
-import ./helpers { figures, lecture_of, play_until, rehearsal_of }
+import ./helpers { dealt_script, dropping_at, figures, run_until, script_of, walk_through_at }
 import ./planner { plan_of }
 import ./rehearsal { Rehearsal }
 import ./review { Effort }
 import ./roster { Place }
-import ./script { Happening }
 import ./setup { Settings, standard }
 import ../words
 
@@ -14,8 +13,8 @@ const sixteen = Settings { ..standard, students: 16, group_size: 4, seats: 5 }
 const eight = Settings { ..standard, students: 8, group_size: 4 }
 
 fn sixteen_after_losing(students: [Size]) -> Rehearsal {
-  var rehearsal = rehearsal_of(sixteen, students.map(id => (60, id, Happening.drops)))
-  play_until(edit rehearsal, 60)
+  var rehearsal = Rehearsal(dealt_script(sixteen, dropping_at(60, students)))
+  run_until(edit rehearsal, 60)
   rehearsal
 }
 
@@ -24,15 +23,14 @@ fn Rehearsal.places(self, students: [Size]) -> List<Place> {
 }
 
 test "breaking up the walk-through's Room 21 mends Room 22, and its absent student has no group" {
-  var rehearsal = Rehearsal(script.write(:walk_through, 0))
-  play_until(edit rehearsal, 100)
+  var rehearsal = walk_through_at(100)
   expect figures(rehearsal.lecture) == [9, 184, 0, 0, 7]
   expect rehearsal.break_up(20)
   expect rehearsal.places([100, 101, 104]) == [:room(21), :room(21), :lobby]
   expect figures(rehearsal.lecture) == [5, 188, 0, 0, 7]
-  play_until(edit rehearsal, 170)
+  run_until(edit rehearsal, 170)
   expect rehearsal.lecture.news.last()?.event == :back_in_lobby(102)
-  play_until(edit rehearsal, 190)
+  run_until(edit rehearsal, 190)
   expect rehearsal.lecture.news.last()?.event == :rejoined(105, 21)
 }
 
@@ -64,13 +62,13 @@ test "a lone Map passes over a room that lacks two parts, for the first that lac
 }
 
 test "a raised hand goes into a room, a silence ends in the lobby, and the assistant is freed" {
-  var rehearsal = rehearsal_of(eight, [
+  var rehearsal = Rehearsal(dealt_script(eight, [
     (30, 0, :raises_hand), (30, 2, :falls_silent), (60, 3, :drops), (60, 4, :drops),
     (90, 7, :drops),
-  ])
-  play_until(edit rehearsal, 50)
+  ]))
+  run_until(edit rehearsal, 50)
   expect rehearsal.send_assistant(0)
-  play_until(edit rehearsal, 60)
+  run_until(edit rehearsal, 60)
   expect rehearsal.staff.free_count() == 2 and rehearsal.lecture.people[2].is_silent
   expect rehearsal.break_up(0)
   expect rehearsal.places([0, 1, 2]) == [:room(1), :lobby, :lobby]
@@ -81,23 +79,23 @@ test "a raised hand goes into a room, a silence ends in the lobby, and the assis
   expect plan_of(rehearsal.proposals) == [:move(1, 1), :move(2, 1)]
 
   // Room 2 turns red, and is the last that's open.
-  play_until(edit rehearsal, 90)
+  run_until(edit rehearsal, 90)
   expect rehearsal.lecture.status(1) == :broken
   expect not rehearsal.can_break_up(1) and not rehearsal.break_up(1)
 }
 
 test "a silence goes into a room, and a raised hand ends in the lobby" {
-  var rehearsal = rehearsal_of(eight, [
+  var rehearsal = Rehearsal(dealt_script(eight, [
     (30, 0, :falls_silent), (30, 2, :raises_hand), (60, 3, :drops), (60, 4, :drops),
-  ])
-  play_until(edit rehearsal, 60)
+  ]))
+  run_until(edit rehearsal, 60)
   expect rehearsal.break_up(0) and rehearsal.repair(:move(2, 1))
   expect words.hold_up(rehearsal.lecture, 1) == "Map silent"
 }
 
 test "someone who had finished is shared out like the rest, and keeps the credit" {
-  var rehearsal = Rehearsal(lecture_of("MTLW M ML", []).script)
-  play_until(edit rehearsal, 500)
+  var rehearsal = Rehearsal(script_of("MTLW M ML", []))
+  run_until(edit rehearsal, 500)
   expect rehearsal.repair(:move(1, 1)) and rehearsal.break_up(1)
   expect rehearsal.places([1, 4]) == [:room(2), :lobby]
   expect figures(rehearsal.lecture) == [3, 0, 0, 4, 0]
@@ -106,7 +104,7 @@ test "someone who had finished is shared out like the rest, and keeps the credit
 test "no room can be broken up after the call-back, or once the lecture has ended" {
   var rehearsal = sixteen_after_losing([0, 5, 10, 15])
   expect rehearsal.can_break_up(3)
-  if each(true, false) { rehearsal.call_back() } else { play_until(edit rehearsal, 900) }
+  if each(true, false) { rehearsal.call_back() } else { run_until(edit rehearsal, 900) }
   before = rehearsal.scene()
   expect not rehearsal.can_break_up(3) and not rehearsal.break_up(3)
   expect rehearsal.scene() == before

@@ -1,21 +1,19 @@
 // Rehearsals in which the console makes space in a full red room.
 import ./drawn { Situation, situations }
-import ./helpers { figures, lecture_of, play_until, rehearsal_of, run_until }
+import ./helpers { dealt_script, figures, lecture_of, run_until, walk_through_at }
 import ./parts { Part }
 import ./planner { kept_by, plan_of, propose }
 import ./rehearsal { Rehearsal }
 import ./roster { Roster }
 import ./setup { Settings, standard }
 import ../words
-import ./script
 
 test "the lobby's holder of the part that space is made for waits there, and then moves in for free" {
-  var rehearsal = Rehearsal(script.write(:walk_through, 0))
-  play_until(edit rehearsal, 10)
+  var rehearsal = walk_through_at(10)
 
   // Elif R., Omar T. and Yusuf W. fill Room 4, and its Timeline, Quinn P., returns to the lobby.
   for id in [4, 14, 24] { expect rehearsal.repair(:move(id, 3)) }
-  play_until(edit rehearsal, 150)
+  run_until(edit rehearsal, 150)
   expect plan_of(rehearsal.proposals) == [:move(4, 0), :merge(21, 20)]
   expect kept_by(rehearsal.proposals) == [16] and rehearsal.unseated_students().is_empty()
 
@@ -33,12 +31,12 @@ test "the lobby's holder of the part that space is made for waits there, and the
 // Room 1 loses its Lab and is filled by Jonas S., and then Room 4 loses its Lab. The only spare is
 // one of Room 3's two, who are students 12 and 14. Every room has the typical pace.
 fn with_one_lab_for_two_rooms() -> Rehearsal {
-  var rehearsal = rehearsal_of(Settings { ..standard, students: 20, seats: 5 }, [
+  var rehearsal = Rehearsal(dealt_script(Settings { ..standard, students: 20, seats: 5 }, [
     (60, 2, :drops), (90, 17, :drops),
-  ])
-  play_until(edit rehearsal, 60)
+  ]))
+  run_until(edit rehearsal, 60)
   expect rehearsal.repair(:move(9, 0))
-  play_until(edit rehearsal, 90)
+  run_until(edit rehearsal, 90)
   rehearsal
 }
 

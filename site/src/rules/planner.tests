@@ -1,8 +1,7 @@
 import random
 import ./drawn { situations }
-import ./helpers { lecture_of, run_until }
+import ./helpers { Mishap, lecture_of, run_until }
 import ./lecture { Status }
-import ./script
 
 fn repairs_for(lecture: Lecture) -> List<Repair> { propose(lecture).map(it => it.repair) }
 
@@ -166,7 +165,7 @@ fn lecture_from(groups: [List<Seat>]) -> Lecture {
   rooms = groups.map(
     group => "MTL"[..group.size % 4] + group.map(it => it.part.name.upper_ascii()).join("") + "W"
   )
-  var cues = List<(Int, Size, script.Happening)>()
+  var cues = List<Mishap>()
   class_size = rooms.sum(room => room.size)
   for id, seat in groups.flat_map(group => group) {
     if seat.drops_at is some(at) { cues.push((Int(at % 20), id * 3 % class_size, :drops)) }
@@ -177,18 +176,24 @@ fn lecture_from(groups: [List<Seat>]) -> Lecture {
   lecture
 }
 
-test "proposals can all be approved in any order, and mend the rooms that they're for" (
-  groups: List<List<Seat>>,
-  seed: Int,
-) {
-  var lecture = lecture_from(groups)
-  var proposals = search(lecture, [], [])
-  expect proposals == propose(lecture)
-  random.new(seed).shuffle(edit proposals)
+// Approves these in the order given. None may be refused, and each room that they're for has to be
+// mended, unless it only made space.
+fn expect_all_to_work(take lecture: Lecture, proposals: [Proposal]) {
   for proposal in proposals { expect lecture.repair(proposal.repair) }
   for proposal in proposals {
     expect proposal.purpose == :makes_space or lecture.status(proposal.room) != :broken
   }
+}
+
+test "proposals can all be approved in any order, and mend the rooms that they're for" (
+  groups: List<List<Seat>>,
+  seed: Int,
+) {
+  lecture = lecture_from(groups)
+  var proposals = search(lecture, [], [])
+  expect proposals == propose(lecture)
+  random.new(seed).shuffle(edit proposals)
+  expect_all_to_work(lecture, proposals)
 }
 
 test "all through a lecture, proposals can be approved in any order, and none was declined" (
@@ -201,11 +206,7 @@ test "all through a lecture, proposals can be approved in any order, and none wa
     expect not proposals.any(proposal => it.declined.has(proposal.repair))
     for _ in 0..proposals.size {
       rng.shuffle(edit proposals)
-      var lecture = copy it.lecture
-      for proposal in proposals { expect lecture.repair(proposal.repair) }
-      for proposal in proposals {
-        expect proposal.purpose == :makes_space or lecture.status(proposal.room) != :broken
-      }
+      expect_all_to_work(it.lecture, proposals)
     }
   }
 }

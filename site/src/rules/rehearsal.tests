@@ -1,14 +1,8 @@
 import random
 import ./drawn { draw_repair, draw_script }
-import ./helpers { figures, lecture_of }
+import ./helpers { figures, run_until, script_of, walk_through_at }
 import ./lecture { News }
 import ./script { Scenario }
-
-fn walk_through_at(time: Int) -> Rehearsal {
-  var rehearsal = Rehearsal(script.write(:walk_through, 0))
-  while rehearsal.lecture.now < time { rehearsal.tick() }
-  rehearsal
-}
 
 test "a declined repair stays away for a minute" {
   var rehearsal = walk_through_at(10)
@@ -22,7 +16,7 @@ test "a declined repair stays away for a minute" {
 }
 
 test "a declined merger stays away for a minute, even if the other room becomes the smaller" {
-  var rehearsal = Rehearsal(lecture_of("MT LWW", [(5, 4, :drops)]).script)
+  var rehearsal = Rehearsal(script_of("MT LWW", [(5, 4, :drops)]))
   expect planner.plan_of(rehearsal.proposals) == [:merge(0, 1)]
   rehearsal.decline(:merge(0, 1))
   for _ in 0..11 {
@@ -79,15 +73,15 @@ test "a whole class keeps the rules under an erratic instructor" {
 }
 
 test "a room that a merger would mend isn't called unmendable, whichever room it's for" {
-  rehearsal = Rehearsal(lecture_of("MT LW MMMMM", []).script)
+  rehearsal = Rehearsal(script_of("MT LW MMMMM", []))
   expect planner.plan_of(rehearsal.proposals) == [:merge(1, 0)]
   expect rehearsal.unmendable_rooms() == [2]
 }
 
 test "someone in the lobby who has finished isn't reported as lacking a seat" {
-  lecture = lecture_of("MTLW MLW MMMM MTLWMMMW", [(505, 1, :drops), (510, 1, :returns)])
-  var rehearsal = Rehearsal(lecture.script)
-  while rehearsal.lecture.now < 500 { rehearsal.tick() }
+  var rehearsal =
+    Rehearsal(script_of("MTLW MLW MMMM MTLWMMMW", [(505, 1, :drops), (510, 1, :returns)]))
+  run_until(edit rehearsal, 500)
   expect rehearsal.repair(:move(1, 1))
   rehearsal.tick()
   expect rehearsal.repair(:merge(1, 2))
@@ -98,11 +92,11 @@ test "someone in the lobby who has finished isn't reported as lacking a seat" {
 }
 
 test "someone who returns to a full room after every room has finished is found a seat" {
-  lecture = lecture_of("MTLWMTL MTLWM MTLW MTLW", [(10, 6, :drops), (600, 6, :returns)])
-  var rehearsal = Rehearsal(lecture.script)
-  while rehearsal.lecture.now < 10 { rehearsal.tick() }
+  var rehearsal =
+    Rehearsal(script_of("MTLWMTL MTLWM MTLW MTLW", [(10, 6, :drops), (600, 6, :returns)]))
+  run_until(edit rehearsal, 10)
   expect rehearsal.repair(:move(11, 0))
-  while rehearsal.lecture.now < 600 { rehearsal.tick() }
+  run_until(edit rehearsal, 600)
   expect figures(rehearsal.lecture) == [1, 0, 0, 19, 0]
   expect planner.plan_of(rehearsal.proposals) == [:move(6, 1)]
   rehearsal.approve_all()

@@ -1,6 +1,6 @@
 import random
 import ./drawn { draw_repair, draw_script }
-import ./helpers { lecture_of, play_until, rehearsal_of, run_until }
+import ./helpers { dealt_script, lecture_of, run_until, script_of, take_all_advice_until }
 import ./lecture { Standing }
 import ./script { Scenario }
 import ./setup { Settings, standard }
@@ -41,18 +41,13 @@ test "taking all the advice strands nobody in these blackouts, which once strand
 
 test "a blackout can still strand someone, if mergers leave fewer seats than there are students" {
   var rehearsal = Rehearsal(script.write(:blackout, 28))
-  while not rehearsal.is_over() {
-    rehearsal.tick()
-    rehearsal.approve_all()
-    rehearsal.send_assistants()
-  }
-
+  take_all_advice_until(edit rehearsal, 900)
   expect rehearsal.scene().rooms.all(room => room.status == :closed or room.members.size == 7)
   expect rehearsal.unseated_students() == [168]
 }
 
 test "the comparisons stop at the moment of the call-back" {
-  class = lecture_of("MTLW MTLWM", [(10, 0, :drops), (15, 5, :drops)]).script
+  class = script_of("MTLW MTLWM", [(10, 0, :drops), (15, 5, :drops)])
   (alone, guided) = (left_alone(class, 10), on_autopilot(class, 10))
   expect Standing.all.map(standing => alone.of(standing)) == [3, 5, 0, 0, 1]
   expect Standing.all.map(standing => guided.of(standing)) == [0, 8, 0, 0, 1]
@@ -70,16 +65,16 @@ test "moves, mergers and visits are counted apart, and not if they were refused"
 }
 
 test "a visit counts even if the room recovers by itself, or everyone is called back first" {
-  var rehearsal = rehearsal_of(Settings { ..standard, students: 8, group_size: 4 }, [
+  var rehearsal = Rehearsal(dealt_script(Settings { ..standard, students: 8, group_size: 4 }, [
     (30, 0, :raises_hand), (60, 0, :lowers_hand), (70, 4, :raises_hand),
-  ])
-  play_until(edit rehearsal, 40)
+  ]))
+  run_until(edit rehearsal, 40)
   expect rehearsal.send_assistant(0)
-  play_until(edit rehearsal, 60)
+  run_until(edit rehearsal, 60)
   expect rehearsal.staff.free_count() == 3
-  play_until(edit rehearsal, 70)
+  run_until(edit rehearsal, 70)
   expect rehearsal.send_assistant(1)
-  play_until(edit rehearsal, 80)
+  run_until(edit rehearsal, 80)
   rehearsal.call_back()
   expect effort(rehearsal.lecture, rehearsal.staff).visits == 2
 }

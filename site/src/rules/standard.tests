@@ -1,7 +1,7 @@
 // The standard set-up plays as it did before there were any others. These figures were recorded
 // then, apart from the visits, and cover the cues, the paces, the planner's prices and the
 // assistants.
-import ./helpers { figures }
+import ./helpers { figures, take_all_advice_until }
 import ./rehearsal { Rehearsal }
 import ./review
 import ./script { Scenario }
@@ -9,12 +9,7 @@ import ./script { Scenario }
 // The five figures at 10:00, the effort, and the rooms' progress, each weighted by its number.
 fn with_all_advice(scenario: Scenario, seed: Int) -> List<Int> {
   var rehearsal = Rehearsal(script.write(scenario, seed))
-  while rehearsal.lecture.now < 600 {
-    rehearsal.tick()
-    rehearsal.approve_all()
-    rehearsal.send_assistants()
-  }
-
+  take_all_advice_until(edit rehearsal, 600)
   lecture = rehearsal.lecture
   effort = review.effort(lecture, rehearsal.staff)
   progress = lecture.rooms().sum(room => (room + 1) * lecture.roster.rooms[room].progress)
