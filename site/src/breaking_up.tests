@@ -1,14 +1,13 @@
 // Breaking up a room, as the instructor sees it.
 import test_tabs { BrowserTab, css, open_tab, wait }
 import ./driving {
-  call_back, clock, figures, label_of_room, name_parts, place_of, run_to, set, start,
+  call_back, clock, decline_all, figures, label_of_room, name_parts, open_panel, place_of,
+  rooms_marked, run_to, set, start, wait_for,
 }
 
 with test_tabs
 
 const offer = "Break up this room"
-
-fn open_panel(tab: BrowserTab, room: Int) { tab.press_in(label_of_room(tab, room), "enter") }
 
 fn break_up(tab: BrowserTab, room: Int) {
   open_panel(tab, room)
@@ -98,8 +97,7 @@ test "a break-up isn't offered for an empty room, though it lacks every part" {
   tab.click("Dorm blackout")
   tab.click("Open the rooms")
   run_to(tab, "3:10")
-  first = tab.texts(css(".room.is-empty .room-number"))[0].to_int() else panic("that's a number")
-  expect not is_offered(tab, first)
+  expect not is_offered(tab, rooms_marked(tab, "empty")[0])
 }
 
 test "the replay has the room open before its break-up and closed after, and offers none" {
@@ -154,13 +152,10 @@ test "with nothing to propose, the console mentions a break-up, until one room i
 
 // Declines whatever is proposed meanwhile.
 fn wait_for_nothing_to_propose(tab: BrowserTab) {
-  for _ in 0..180 {
-    while tab.count(css(".proposal")) > 0 { tab.press("n") }
-    if tab.has_text(css(".repairs"), "Nothing to propose") { return }
-    wait(1s)
-  }
-
-  panic("no room turned red")
+  wait_for("a red room with no proposal", () => {
+    decline_all(tab)
+    tab.has_text(css(".repairs"), "Nothing to propose")
+  })
 }
 
 test "the help explains break-ups" {

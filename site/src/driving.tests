@@ -13,18 +13,41 @@ pub fn clock(tab: BrowserTab) -> Text { tab.texts(css(".clock strong")).join("")
 
 pub fn figures(tab: BrowserTab) -> List<Text> { tab.texts(css(".figure dd")) }
 
-// Waits until the lecture's clock shows this time.
-pub fn run_to(tab: BrowserTab, time: Str) {
-  for _ in 0..200 {
-    if clock(tab) == time { return }
+// Waits a tick at a time until this is true, for no longer than a standard lecture lasts.
+pub fn wait_for(what: Str, is_true: fn() -> Bool) {
+  for _ in 0..180 {
+    if is_true() { return }
     wait(1s)
   }
 
-  panic("the clock never showed {time}")
+  panic("the lecture never came to {what}")
 }
 
-pub fn label_of_room(tab: BrowserTab, number: Int) -> Text {
-  tab.attribute(css(".door:has(#room-{number})"), "aria-label") else panic("there's no such room")
+pub fn run_to(tab: BrowserTab, time: Str) { wait_for(time, () => clock(tab) == time) }
+
+pub fn run_until_showing(tab: BrowserTab, selector: Str, count: Int = 1) {
+  wait_for(selector, () => tab.count(css(selector)) >= count)
+}
+
+pub fn decline_all(tab: BrowserTab) {
+  while tab.count(css(".proposal")) > 0 { tab.press("n") }
+}
+
+fn door_of(room: Int) -> Text { ".door:has(#room-{room})" }
+
+// Rooms are numbered from 1 here, as they are on the page.
+pub fn open_panel(tab: BrowserTab, room: Int) { tab.press_in(css(door_of(room)), "enter") }
+
+pub fn open_lobby(tab: BrowserTab) { tab.press_in(css(".door:has(.tray)"), "enter") }
+
+pub fn label_of_room(tab: BrowserTab, room: Int) -> Text {
+  tab.attribute(css(door_of(room)), "aria-label") else panic("there's no such room")
+}
+
+// The rooms that the floor draws with this status, such as "stuck".
+pub fn rooms_marked(tab: BrowserTab, status: Str) -> List<Int> {
+  numbers = tab.texts(css(".room.is-{status} .room-number"))
+  numbers.map(number => number.to_int() else panic("a room's number is {number}"))
 }
 
 // Where the floor draws a student, going by which room's or tray's cell their middle is in.

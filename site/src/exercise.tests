@@ -1,18 +1,11 @@
 // The page follows the instructor's own set-up, once the rooms are open.
 import test_tabs { BrowserTab, css, open_tab, wait }
-import ./driving { call_back, name_parts, open_market, set }
+import ./driving {
+  call_back, label_of_room, name_parts, open_market, open_panel, rooms_marked, run_until_showing,
+  set,
+}
 
 with test_tabs
-
-// Waits a tick at a time, until something like this shows.
-fn run_until_showing(tab: BrowserTab, selector: Str, count: Int = 1) {
-  for _ in 0..180 {
-    if tab.count(css(selector)) >= count { return }
-    wait(1s)
-  }
-
-  panic("{selector} never showed")
-}
 
 test "the cards, the rooms, the news and the debrief speak of the instructor's parts" {
   set_time_limit(120s)
@@ -24,7 +17,7 @@ test "the cards, the rooms, the news and the debrief speak of the instructor's p
   expect tab.has_text(css(".repairs"), "no Seller") and tab.has_text(css(".floor"), "no Seller")
   run_until_showing(tab, ".room.is-finished")
   expect tab.has_text(css(".ticker"), "finished the exercise.")
-  tab.press_in(css(".door:has(#room-1)"), "enter")
+  open_panel(tab, 1)
   expect tab.texts(css(".member .token")).all(mark => ["B", "S", "R"].has(mark))
   tab.click("Close")
   call_back(tab)
@@ -60,13 +53,14 @@ test "with no assistants, every stuck room is listed, even on a phone, and nobod
   tab.type("Assistants", "0")
   tab.click("Open the rooms")
   run_until_showing(tab, ".room.is-stuck", count: 5)
-  stuck = tab.texts(css(".room.is-stuck .room-number")).map(number => "Room {number}")
-  expect tab.texts(css(".stuck-room strong")).sorted() == stuck.sorted()
+  stuck = rooms_marked(tab, "stuck")
+  expect tab.texts(css(".stuck-room strong")).sorted() == stuck.map(room => "Room {room}").sorted()
   expect tab.texts(css(".assistants h2")) == ["No assistants {stuck.size} rooms stuck"]
   expect tab.is_visible(css(".stuck-room:first-child"))
     and tab.count(css(".assistants button")) == 0
   tab.press("s")
-  tab.press_in("{stuck[0]}: stuck", "enter")
+  expect label_of_room(tab, stuck[0]) == "Room {stuck[0]}: stuck"
+  open_panel(tab, stuck[0])
   expect tab.count(css(".assistant")) == 0 and tab.has_text(css(".summary"), "of 6 seats taken")
   expect not tab.is_visible("Send an assistant")
 }

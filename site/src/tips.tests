@@ -1,6 +1,6 @@
 // Whatever a mouse can find out by resting on something, the keyboard can find out too.
-import test_tabs { BrowserTab, css, open_tab, wait }
-import ./driving { call_back, run_to, start }
+import test_tabs { BrowserTab, css, open_tab }
+import ./driving { call_back, open_lobby, open_panel, run_to, start }
 
 with test_tabs
 
@@ -43,7 +43,7 @@ test "opening the rooms tells all that the students' tooltips do" {
 
   var described = List<Text>()
   for door in 1..=41 {
-    tab.press_in(css(".door:nth-of-type({door})"), "enter")
+    if door <= 40 { open_panel(tab, door) } else { open_lobby(tab) }
     described.append(students_described(tab))
     tab.press("escape")
   }

@@ -1,5 +1,5 @@
-import test_tabs { BrowserTab, css, open_tab, wait }
-import ../driving { label_of_room, name_parts, run_to, set, start }
+import test_tabs { css, open_tab }
+import ../driving { label_of_room, name_parts, run_to, set, start, wait_for }
 
 with test_tabs
 
@@ -45,7 +45,7 @@ test "a stuck room's reason is whole and within its own row, however long the pa
   tab.click("An ordinary Tuesday")
   tab.click("Open the rooms")
   for words in ["WWW", " up, "] {
-    run_until_listed(tab, words)
+    wait_for("a reason with {words}", () => tab.has_text(css(".assistants"), words))
     for at, row in tab.bounding_boxes(css(".stuck-room")) {
       reason = css(".stuck-room:nth-child({at + 1}) .hold-up")
       box = tab.bounding_box(reason)
@@ -53,13 +53,4 @@ test "a stuck room's reason is whole and within its own row, however long the pa
       expect row.y <= box.y and box.y + box.height <= row.y + row.height
     }
   }
-}
-
-fn run_until_listed(tab: BrowserTab, words: Str) {
-  for _ in 0..150 {
-    if tab.has_text(css(".assistants"), words) { return }
-    wait(1s)
-  }
-
-  panic("no stuck room's reason had {words}")
 }

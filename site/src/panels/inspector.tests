@@ -1,12 +1,13 @@
 import test_tabs { css, role, wait }
-import ../driving { call_back, clock, figures, label_of_room, run_to, start }
+import ../driving { call_back, clock, figures, label_of_room, open_panel, run_to, start }
 
 with test_tabs
 
 test "a room shows who's in it and who's away, and the clock waits until it's closed" {
   tab = start()
   run_to(tab, "0:20")
-  tab.press_in("Room 4: no Timeline", "enter")
+  expect label_of_room(tab, 4) == "Room 4: no Timeline"
+  open_panel(tab, 4)
   wait(3s)
   expect clock(tab) == "0:20"
   expect tab.texts(css(".summary, .away")) == [

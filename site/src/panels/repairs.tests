@@ -1,5 +1,7 @@
 import test_tabs { BrowserTab, css, open_tab, wait }
-import ../driving { clock, figures, label_of_room, name_parts, place_of, run_to, set, start }
+import ../driving {
+  clock, decline_all, figures, label_of_room, name_parts, open_panel, place_of, run_to, set, start,
+}
 
 with test_tabs
 
@@ -87,7 +89,7 @@ test "someone in the lobby isn't forgotten when every seat for them has been dec
   tab.click("Approve all")
   run_to(tab, "3:30")
   expect tab.count(css(".unmendable")) == 0
-  while not remedies(tab).is_empty() { tab.press("n") }
+  decline_all(tab)
   expect tab.texts(css(".repairs li")) == ["There's no seat to propose for 1 student in the lobby."]
 }
 
@@ -123,7 +125,7 @@ test "late returners who hold every part are offered an empty room, and the card
 }
 
 fn move(tab: BrowserTab, name: Str, from: Int, to: Str) {
-  tab.press_in(label_of_room(tab, from), "enter")
+  open_panel(tab, from)
   tab.click("Move {name}")
   tab.click("Move {name} from Room {from} to {to}")
 }
@@ -137,13 +139,13 @@ test "with nothing to propose for a full room, the lobby is mentioned once it ho
   // Room 3's only Con drops out, and a third Pro takes the seat.
   run_to(tab, "0:30")
   move(tab, "Amara B.", 1, "Room 3")
-  while not remedies(tab).is_empty() { tab.press("n") }
+  decline_all(tab)
   note = "Nothing to propose for Room 3 yet. A student may return, or another room may finish and "
     + "free someone."
   expect tab.texts(css(".unmendable")) == ["{note} Or open a red room and break it up."]
 
   move(tab, "Elif R.", 2, "the lobby")
-  while not remedies(tab).is_empty() { tab.press("n") }
+  decline_all(tab)
   expect tab.texts(css(".unmendable"))[0]
     == "{note} The lobby has what's missing from Room 3, so you could send someone to the lobby to "
       + "free a seat. Or open a red room and break it up."
