@@ -16,7 +16,7 @@ pub view Assistants() {
   live staff = session.rehearsal.staff
   live waiting = @staff.waiting_rooms(@lecture)
   live sendable = min(@staff.free_count(), @waiting.size)
-  live has_staff = not @staff.visits.is_empty()
+  live has_staff = not @staff.assignments.is_empty()
 
   <section class="assistants" class.unstaffed={not @has_staff} aria-label="Assistants">
     <header class="panel-heading">
@@ -39,7 +39,7 @@ pub view Assistants() {
       }
     </header>
     <ul class="staff">
-      for assistant, visit in @staff.visits key assistant {
+      for assistant, visit in @staff.assignments key assistant {
         <li class.busy={visit is not none}>
           <strong>{assistant_names[assistant]}</strong>
           if visit is some(it) {
@@ -51,7 +51,7 @@ pub view Assistants() {
       }
     </ul>
     <ol tabindex={if @has_staff { -1 } else { 0 }} aria-label="Stuck rooms">
-      for room in @waiting[..rooms_listed(@staff.visits.size, @waiting.size)] {
+      for room in @waiting[..rooms_listed(@staff.assignments.size, @waiting.size)] {
         <StuckRoom room={room} lecture={@lecture} can_send={@sendable > 0}/>
       }
       if @waiting.is_empty() { <li class="calm">"No room is waiting for help."</li> }

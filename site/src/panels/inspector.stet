@@ -47,7 +47,7 @@ pub view Inspector(place: Place, scene: Scene) {
           "Offline: {away.map(student => absentee(scene.terms, student)).join(", ")}"
         </p>
       }
-      if @can_act and @roster.is_working(room) { <RoomActions room={scene.rooms[room]}/> }
+      if @can_act and @roster.has_work_left(room) { <RoomActions room={scene.rooms[room]}/> }
       if @can_act and session.rehearsal.can_break_up(room) { <BreakUp room={room}/> }
     }
   </dialog.Dialog>

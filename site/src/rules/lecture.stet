@@ -94,7 +94,7 @@ pub spec fn Lecture.earns_credit(self, before: Lecture) -> Bool {
     if not person.has_finished {
       @people[id].has_finished
         == (before.roster.students[id].place is :room(room)
-          and before.roster.is_working(room)
+          and before.roster.has_work_left(room)
           and @roster.is_finished(room))
     }
   }
@@ -188,7 +188,7 @@ pub fn Lecture.standing(self, id: StudentId) -> Standing {
   // Nobody is counted as working in a room that can't get anywhere, or has nothing left to do.
   claim if result == :working {
     place is :room(room)
-      and @roster.is_working(room)
+      and @roster.has_work_left(room)
       and every part in 0..@roster.terms.parts.size { @roster.has_holder(room, part) }
   }
 
@@ -201,7 +201,7 @@ pub fn Lecture.standing(self, id: StudentId) -> Standing {
   }
 }
 
-pub spec fn Lecture.headcount(self, standing: Standing) -> Int {
+pub spec fn Lecture.standing_count(self, standing: Standing) -> Int {
   range_list(0, @people.size).count(id => @standing(id) == standing)
 }
 
@@ -272,7 +272,7 @@ fn Lecture.work(edit self, room: RoomId) {
     @people[id].has_finished
       == (person.has_finished
         or (@roster.students[id].place == :room(room)
-          and (old @roster).is_working(room)
+          and (old @roster).has_work_left(room)
           and @roster.is_finished(room)))
   }
 
@@ -295,20 +295,20 @@ fn Lecture.play(edit self, cue: Cue) {
     :returns => @welcome_back(id)
     :speaks_up => @people[id].is_silent = false
     :lowers_hand => @people[id].has_hand_up = false
-    :falls_silent => if @working_room_of(id) is some(room) {
+    :falls_silent => if @unfinished_room_of(id) is some(room) {
       @people[id].is_silent = true
       @report(:fell_silent(id, room))
     }
-    :raises_hand => if @working_room_of(id) is some(room) {
+    :raises_hand => if @unfinished_room_of(id) is some(room) {
       @people[id].has_hand_up = true
       @report(:raised_hand(id, room))
     }
   }
 }
 
-fn Lecture.working_room_of(self, id: StudentId) -> RoomId? {
+fn Lecture.unfinished_room_of(self, id: StudentId) -> RoomId? {
   room = try @roster.students[id].room()
-  if @roster.is_working(room) { room } else { none }
+  if @roster.has_work_left(room) { room } else { none }
 }
 
 fn Lecture.drop(edit self, id: StudentId) {
@@ -401,7 +401,7 @@ pub fn Lecture.help(edit self, room: RoomId) {
   claim identical(self, Lecture { ..old self, people: @people, troubles: @troubles, news: @news })
   claim if (old self).has_taken_stock() { @has_taken_stock() }
 
-  if not @roster.is_working(room) { return }
+  if not @roster.has_work_left(room) { return }
   for id in @members(room) { @people[id].settle() }
   @report(:helped(room))
   @take_stock()

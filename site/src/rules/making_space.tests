@@ -98,7 +98,7 @@ test "the student whom a card names stays on it, and is then proposed, though an
 // How many holders of this part could all be moved, one after another.
 fn spare_count(roster: Roster, part: Part) -> Int {
   holders = roster.students.filter(it => it.part == part and it.is_connected())
-  needed = holders.filter_map(it => it.room()).filter(room => roster.is_working(room))
+  needed = holders.filter_map(it => it.room()).filter(room => roster.has_work_left(room))
   holders.size - Set.of(needed).size
 }
 

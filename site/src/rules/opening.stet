@@ -13,7 +13,7 @@ pub fn open_rooms(scenario: Scenario, seed: Int, own: Setup) -> Rehearsal {
     and roster.terms.seats == setup.seats
     and roster.terms.lecture_seconds == setup.lecture_minutes * 60
     and roster.terms.exercise_seconds == setup.exercise_seconds
-    and result.staff.visits.size == setup.assistants
+    and result.staff.assignments.size == setup.assistants
 
   // Each student is in one room.
   claim roster.students.size == setup.students

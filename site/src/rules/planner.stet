@@ -210,14 +210,14 @@ fn Draft.best_crew(self, unseated: [StudentId]) -> Crew? {
   claim if result is some(crew) { @can_send(crew) }
   claim every room in 0..@roster.rooms.size {
     if @proposals.is_empty()
-        and @roster.is_working(room)
+        and @roster.has_work_left(room)
         and can_be_refilled(@lecture.roster, @declined, room) {
       result is not none
     }
   }
 
   @lecture.rooms()
-    .filter(room => @roster.is_working(room) and @roster.headcount(room) == 0)
+    .filter(room => @roster.has_work_left(room) and @roster.headcount(room) == 0)
     .filter_map(room => @crew_for(room, unseated))
     .min_by(crew => {
       finished = crew.students.count(id => @lecture.people[id].has_finished)
@@ -364,7 +364,7 @@ fn Draft.brings_silence(self, id: StudentId) -> Bool {
   if @lecture.people[id].is_silent { return true }
   student = @roster.students[id]
   room = student.room() else return false
-  @roster.is_working(room) and not @roster.students_at(student.place).any(other => {
+  @roster.has_work_left(room) and not @roster.students_at(student.place).any(other => {
     other != id
       and @roster.students[other].part == student.part
       and not @lecture.people[other].is_silent

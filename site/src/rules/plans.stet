@@ -29,7 +29,7 @@ spec fn has_seats(roster: Roster, plan: [Repair]) -> Bool {
 spec fn has_stand_in(roster: Roster, plan: [Repair], id: StudentId) -> Bool {
   student = roster.students.get(id) else return false
   :room(room) = student.place else return true
-  not roster.is_working(room) or any other_id, other in roster.students {
+  not roster.has_work_left(room) or any other_id, other in roster.students {
     other_id != id and other == student and every repair in plan { not repair.moves(other_id) }
   }
 }
@@ -43,7 +43,7 @@ pub spec fn leaves_spare(roster: Roster, plan: [Repair], kept: [StudentId]) -> B
       and (every repair in plan {
         not repair.moves(id) and if repair is :merge(from, _) { student.place != :room(from) }
       })
-      and if student.place is :room(room) and roster.is_working(room) {
+      and if student.place is :room(room) and roster.has_work_left(room) {
         any other_id, other in roster.students {
           other == student
             and not kept.has(other_id)
@@ -155,5 +155,5 @@ fn leaves_holder(roster: Roster, plan: [Repair], id: StudentId) -> Bool {
     }
   }
 
-  not roster.is_working(room)
+  not roster.has_work_left(room)
 }

@@ -47,7 +47,7 @@ pub type Rehearsal {
   // Whatever the instructor does, students drop out and come back just when the script says.
   claim @lecture.follows_script()
   claim @lecture.has_taken_stock()
-  claim @staff.visits.size == @lecture.script.terms.assistants
+  claim @staff.assignments.size == @lecture.script.terms.assistants
 
 pub fn Rehearsal.new(take script: Script) -> Rehearsal {
   claim not result.is_called_back
@@ -133,7 +133,7 @@ pub fn Rehearsal.break_up(edit self, room: RoomId) -> Bool {
     if @lecture.standing(id) == :stranded { (old @lecture).standing(id) == :stranded }
   }
 
-  claim @lecture.headcount(:stranded) <= (old @lecture).headcount(:stranded)
+  claim @lecture.standing_count(:stranded) <= (old @lecture).standing_count(:stranded)
   claim breakups.spares_other_rooms(old @lecture.roster, @lecture.roster, room)
 
   if not @can_break_up(room) { return false }
@@ -160,7 +160,7 @@ pub fn Rehearsal.approve_all(edit self) {
   for proposal in copy @proposals {
     invariant @lecture.roster.students.size == before.students.size
     invariant every room: RoomId {
-      if @lecture.roster.is_working(room) { before.is_working(room) }
+      if @lecture.roster.has_work_left(room) { before.has_work_left(room) }
     }
 
     invariant every id, student in before.students {

@@ -40,12 +40,12 @@ pub fn is_allowed(roster: Roster, repair: Repair) -> Bool {
     :move(id, some(to)) => id < roster.students.size
       and roster.students[id].is_connected()
       and roster.students[id].place != :room(to)
-      and (roster.is_working(to) or roster.students[id].place == :lobby)
+      and (roster.has_work_left(to) or roster.students[id].place == :lobby)
       and roster.has_space(to)
       and not takes_only_holder(roster, repair)
     :merge(from, into) => from != into
-      and roster.is_working(from)
-      and roster.is_working(into)
+      and roster.has_work_left(from)
+      and roster.has_work_left(into)
       and roster.headcount(from) + roster.headcount(into) <= roster.terms.seats
   }
 
@@ -57,7 +57,7 @@ pub spec fn takes_only_holder(roster: Roster, repair: Repair) -> Bool {
   :move(id, _) = repair else return false
   mover = roster.students.get(id) else return false
   :room(room) = mover.place else return false
-  roster.is_working(room) and every other, student in roster.students {
+  roster.has_work_left(room) and every other, student in roster.students {
     other == id or student.place != :room(room) or student.part != mover.part
   }
 }
@@ -96,11 +96,11 @@ pub fn is_only_holder(roster: Roster, id: StudentId) -> Bool {
     if other_id != id and other.place == :room(room) and other.part == student.part { return false }
   }
 
-  roster.is_working(room)
+  roster.has_work_left(room)
 }
 
-// A student takes their notes with them, so a room that's still working loses a tenth of its
-// progress. Merged rooms go back to where the slower one had got, so the other loses its lead.
+// A student takes their notes with them, so an unfinished room loses a tenth of its progress.
+// Merged rooms go back to where the slower one had got, so the other loses its lead.
 pub fn work_lost(roster: Roster, repair: Repair) -> Work {
   require is_allowed(roster, repair)
 
@@ -113,7 +113,7 @@ pub fn work_lost(roster: Roster, repair: Repair) -> Work {
 // A move costs the same wherever it's to, so this is known before there's a seat to go to.
 pub fn work_lost_with(roster: Roster, id: StudentId) -> Work {
   match roster.students[id].place {
-    :room(from) if roster.is_working(from) => roster.rooms[from].progress / 10
+    :room(from) if roster.has_work_left(from) => roster.rooms[from].progress / 10
     else => 0
   }
 }

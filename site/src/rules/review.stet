@@ -14,13 +14,13 @@ pub fn stranded_groups(lecture: Lecture) -> List<StrandedGroup> {
   spec named = result.flat_map(group => group.students)
 
   // It names each stranded student once, and nobody else. So it's as long as the headline says,
-  // which Scene.new claims to be this same headcount.
+  // which Scene.new claims to be this same count.
   claim every id in named { id < lecture.people.size }
   claim every id in 0..lecture.people.size {
     named.count_of(id) == Int(lecture.standing(id) == :stranded)
   }
 
-  claim named.size == lecture.headcount(:stranded)
+  claim named.size == lecture.standing_count(:stranded)
 
   // Each is listed under the place where they were left.
   claim every group in result {
@@ -54,7 +54,7 @@ proof fn as_many_as_the_headline(lecture: Lecture, named: [Int]) {
     named.count_of(id) == Int(lecture.standing(id) == :stranded)
   }
 
-  claim named.size == lecture.headcount(:stranded)
+  claim named.size == lecture.standing_count(:stranded)
 
   spec ids = range_list(0, lecture.people.size)
   spec stranded = ids.filter(id => lecture.standing(id) == :stranded)
@@ -103,7 +103,7 @@ pub fn effort(lecture: Lecture, staff: Staff) -> Effort {
     moves: lecture.news.count(news => news.event is :repaired(:move(_, _), _)),
     mergers: lecture.news.count(news => news.event is :repaired(:merge(_, _), _)),
     break_ups: lecture.news.count(news => news.event is :broken_up(_)),
-    visits: staff.times_sent,
+    visits: staff.visit_count,
     seconds_stranded: lecture.people.sum(person => person.seconds_stranded),
   }
 }

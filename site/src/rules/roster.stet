@@ -94,8 +94,9 @@ pub fn Roster.is_finished(self, room: RoomId) -> Bool {
   @exists(room) and @rooms[room].progress == @terms.whole_exercise()
 }
 
-// A room needs every part for as long as it's working, and none once it has finished or closed.
-pub fn Roster.is_working(self, room: RoomId) -> Bool {
+// The room is open and unfinished, though it may be red, stuck or empty. Only such a room needs
+// every part.
+pub fn Roster.has_work_left(self, room: RoomId) -> Bool {
   @exists(room) and @rooms[room].progress < @terms.whole_exercise()
 }
 
@@ -111,7 +112,7 @@ pub fn Roster.has_holder(self, room: RoomId, part: Part) -> Bool {
 
 // Someone is in this room, and it can't finish.
 pub spec fn Roster.is_broken(self, room: RoomId) -> Bool {
-  @is_working(room)
+  @has_work_left(room)
     and @headcount(room) > 0
     and any part in 0..@terms.parts.size { not @has_holder(room, part) }
 }
@@ -119,10 +120,10 @@ pub spec fn Roster.is_broken(self, room: RoomId) -> Bool {
 pub fn Roster.missing_parts(self, room: RoomId) -> List<Part> {
   claim every part: Part {
     result.has(part)
-      == (part < @terms.parts.size and @is_working(room) and not @has_holder(room, part))
+      == (part < @terms.parts.size and @has_work_left(room) and not @has_holder(room, part))
   }
 
-  if not @is_working(room) { return [] }
+  if not @has_work_left(room) { return [] }
   @terms.all_parts().filter(part => not @has_holder(room, part))
 }
 
@@ -183,7 +184,7 @@ pub fn Roster.work(edit self, room: RoomId, amount: Work) {
   claim if any part in 0..@terms.parts.size { not @has_holder(room, part) } { @rooms == old @rooms }
   claim @only_advances(old self)
 
-  if @is_working(room) and @missing_parts(room).is_empty() {
+  if @has_work_left(room) and @missing_parts(room).is_empty() {
     @rooms[room].progress = min(@rooms[room].progress + amount, @terms.whole_exercise())
   }
 }
@@ -248,8 +249,8 @@ pub fn Roster.repair(edit self, repair: Repair) -> Bool {
   true
 }
 
-// A move costs a working room that's left a tenth of its progress. A merger closes one room, and
-// the other goes on from where the slower had got.
+// A move costs an unfinished room that's left a tenth of its progress. A merger closes one room,
+// and the other goes on from where the slower had got.
 pub spec fn Roster.has_paid_for(self, repair: Repair, before: Roster) -> Bool {
   every room, was in before.rooms {
     @rooms[room] == match repair {
@@ -271,7 +272,7 @@ pub spec fn Roster.has_paid_for(self, repair: Repair, before: Roster) -> Bool {
 pub spec fn Roster.keeps_parts(self, before: Roster) -> Bool {
   every room: RoomId {
     every part: Part {
-      if before.is_working(room) and before.has_holder(room, part) and @exists(room) {
+      if before.has_work_left(room) and before.has_holder(room, part) and @exists(room) {
         @has_holder(room, part)
       }
     }

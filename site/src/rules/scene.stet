@@ -74,7 +74,9 @@ pub fn Scene.new(lecture: Lecture, staff: Staff) -> Scene {
     (room.status == :broken) == lecture.roster.is_broken(room.id)
   }
 
-  claim every standing: Standing { result.tally.of(standing) == lecture.headcount(standing) }
+  claim every standing: Standing {
+    result.tally.of(standing) == lecture.standing_count(standing)
+  }
 
   students = List.filled_by(lecture.people.size, id => student_scene(lecture, id))
   rooms = lecture.rooms().map(room => room_scene(lecture, staff, room))

@@ -9,24 +9,25 @@ pub data Visit { room: RoomId, ends_at: Int }
 
 pub type Staff {
   // There's an entry for each assistant, which is none while they're free.
-  pub readonly visits: List<Visit?>,
-  pub readonly times_sent: Size = 0,
+  pub readonly assignments: List<Visit?>,
+  // How often an assistant has been sent, however the visit ended.
+  pub readonly visit_count: Size = 0,
 }
   // No two assistants are ever in the same room.
-  claim every i, a in @visits {
-    every j, b in @visits { i == j or a is none or a?.room != b?.room }
+  claim every i, a in @assignments {
+    every j, b in @assignments { i == j or a is none or a?.room != b?.room }
   }
 
-pub fn Staff.new(assistants: Size) -> Staff { Staff { visits: List.filled(assistants, none) } }
+pub fn Staff.new(assistants: Size) -> Staff { Staff { assignments: List.filled(assistants, none) } }
 
-pub fn Staff.free_count(self) -> Size { @visits.count(visit => visit is none) }
+pub fn Staff.free_count(self) -> Size { @assignments.count(visit => visit is none) }
 
 pub fn Staff.assistant_in(self, room: RoomId) -> Size? {
-  @visits.find_where(visit => visit?.room == room)
+  @assignments.find_where(visit => visit?.room == room)
 }
 
 pub spec fn Staff.is_visiting(self, room: RoomId) -> Bool {
-  any visit in @visits { visit?.room == room }
+  any visit in @assignments { visit?.room == room }
 }
 
 pub spec fn Staff.is_waiting(self, lecture: Lecture, room: RoomId) -> Bool {
@@ -52,24 +53,24 @@ pub fn Staff.waiting_rooms(self, lecture: Lecture) -> List<RoomId> {
 // Returns false if everyone is busy, or if the room isn't waiting for help.
 pub fn Staff.send(edit self, lecture: Lecture, room: RoomId) -> Bool {
   claim result == ((old self).is_waiting(lecture, room) and (old self).free_count() > 0)
-  claim if result { @times_sent == old @times_sent + 1 } else { identical(self, old self) }
+  claim if result { @visit_count == old @visit_count + 1 } else { identical(self, old self) }
   claim every other: RoomId {
     @is_visiting(other) == ((old self).is_visiting(other) or (result and other == room))
   }
 
   // Nobody is pulled out of a room that they're helping.
-  claim every i, visit in old @visits { visit is none or @visits[i] == visit }
+  claim every i, visit in old @assignments { visit is none or @assignments[i] == visit }
 
   if lecture.status(room) != :stuck or @assistant_in(room) is not none { return false }
-  free = @visits.find_where(visit => visit is none) else return false
-  @visits[free] = Visit { room, ends_at: lecture.now + visit_seconds }
-  @times_sent += 1
+  free = @assignments.find_where(visit => visit is none) else return false
+  @assignments[free] = Visit { room, ends_at: lecture.now + visit_seconds }
+  @visit_count += 1
   true
 }
 
 // A visit that runs its course gets the room going. One ends early if it's no longer needed.
 pub fn Staff.end_visits(edit self, edit lecture: Lecture) {
-  claim @times_sent == old @times_sent
+  claim @visit_count == old @visit_count
 
   // An assistant moves nobody, and does none of the work.
   claim identical(lecture.roster, old lecture.roster)
@@ -80,18 +81,18 @@ pub fn Staff.end_visits(edit self, edit lecture: Lecture) {
   claim if (old lecture).has_taken_stock() { lecture.has_taken_stock() }
 
   // Nobody stays in a room that has closed.
-  claim every visit in @visits {
+  claim every visit in @assignments {
     if visit is some(it) { lecture.roster.exists(it.room) }
   }
 
-  for assistant in 0..@visits.size {
-    visit = copy (@visits[assistant] else continue)
+  for assistant in 0..@assignments.size {
+    visit = copy (@assignments[assistant] else continue)
     if lecture.now >= visit.ends_at {
       lecture.help(visit.room)
     } else if lecture.status(visit.room) is :stuck | :broken {
       continue
     }
 
-    @visits[assistant] = none
+    @assignments[assistant] = none
   }
 }

@@ -62,5 +62,5 @@ test "an assistant stays while the room lacks a part, but not once it has emptie
   run_until(edit lecture, 515)
   staff.end_visits(edit lecture)
   expect [0, 1, 2].map(room => lecture.status(room)) == [:broken, :empty, :finished]
-  expect staff.visits.map(visit => visit?.room) == [0, none, none]
+  expect staff.assignments.map(visit => visit?.room) == [0, none, none]
 }
