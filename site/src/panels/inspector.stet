@@ -1,6 +1,7 @@
 // A close look at one room or the lobby, where the instructor can make repairs of their own.
 import widgets/dialog
 import widgets/menus
+import ../rules/choices
 import ../rules/parts { Label }
 import ../rules/repairs { Repair }
 import ../rules/roster { Place, RoomId, StudentId }
@@ -89,7 +90,7 @@ view Member(student: StudentScene, label: Label) {
 }
 
 view MoveMenu(id: StudentId) {
-  live destinations = session.rehearsal.lecture.destinations(id)
+  live destinations = choices.destinations(session.rehearsal.lecture, id)
 
   <menus.Menu
     class="small"
@@ -103,7 +104,7 @@ view MoveMenu(id: StudentId) {
 }
 
 view RoomActions(room: RoomScene) {
-  live partners = session.rehearsal.lecture.merger_hosts(room.id)
+  live partners = choices.merger_hosts(session.rehearsal.lecture, room.id)
 
   <footer>
     <menus.Menu popup_class="long-menu" disabled={@partners.is_empty()}>

@@ -1,6 +1,7 @@
 // The console's proposals, for the instructor to approve or decline.
 import icons { Icon }
 import ../floor/arrows
+import ../rules/choices
 import ../rules/lecture { Lecture }
 import ../rules/planner { Proposal }
 import ../session
@@ -9,7 +10,8 @@ import ../words
 pub view Repairs() {
   live proposals = session.rehearsal.proposals
   live unmendable = session.rehearsal.unmendable_rooms()
-  live too_full = @unmendable.filter(room => session.rehearsal.lecture.is_too_full_to_mend(room))
+  live too_full =
+    @unmendable.filter(room => choices.is_too_full_to_mend(session.rehearsal.lecture, room))
   live unseated = session.rehearsal.unseated_students()
 
   <section class="repairs" aria-label="Repairs">

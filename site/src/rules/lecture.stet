@@ -147,33 +147,6 @@ pub spec fn Lecture.broken_since(self, room: RoomId) -> Int {
   @troubles.get(room)?.broken_since else 0
 }
 
-// Whether the lobby holds every part that this room lacks, and the room hasn't the seats for them.
-pub fn Lecture.is_too_full_to_mend(self, room: RoomId) -> Bool {
-  (missing, lobby) = (@roster.missing_parts(room), @roster.students_at(:lobby))
-  @roster.headcount(room) + missing.size > @roster.terms.seats
-    and missing.all(part => lobby.any(id => @roster.students[id].part == part))
-}
-
-// Where a student may be moved to. The rooms that lack their part come first, and those that have
-// finished last. After them comes none, for the lobby.
-pub fn Lecture.destinations(self, id: StudentId) -> List<RoomId?> {
-  rooms = @rooms()
-    .filter(room => repairs.is_allowed(@roster, :move(id, room)))
-    .sorted_by(
-      room => (@roster.is_finished(room), @roster.has_holder(room, @roster.students[id].part))
-    )
-    .map(room => some(room))
-  if repairs.is_allowed(@roster, :move(id, none)) { rooms + [none] } else { rooms }
-}
-
-// The rooms that this one may merge into, starting with those that would then lack the least.
-pub fn Lecture.merger_hosts(self, room: RoomId) -> List<RoomId> {
-  @rooms().filter(host => repairs.is_allowed(@roster, :merge(room, host))).sorted_by(host => {
-    gaps = @roster.missing_parts(host)
-    (gaps.count(part => not @roster.has_holder(room, part)), -gaps.size)
-  })
-}
-
 pub fn Lecture.standing(self, id: StudentId) -> Standing {
   require id < @people.size
   spec place = @roster.students[id].place

@@ -139,7 +139,3 @@ test "the news follows someone who drops out of the lobby and comes back to it" 
   run_until(edit lecture, 10)
   expect lecture.news.map(news => news.event) == [:dropped(7, none), :back_in_lobby(7)]
 }
-
-test "the first hosts offered for a merger are those that it would leave lacking least" {
-  expect lecture_of("MT M MTLW LW", []).merger_hosts(0) == [3, 2, 1]
-}

@@ -1,7 +1,7 @@
 import random
 import ./drawn { draw_repair, draw_script }
 import ./helpers { figures, run_until, script_of, walk_through_at }
-import ./lecture { News }
+import ./lecture { News, Person }
 import ./script { Scenario }
 
 test "a declined repair stays away for a minute" {
@@ -32,6 +32,14 @@ test "a merger frees the assistant in the room that it closes" {
   var rehearsal = walk_through_at(100)
   expect rehearsal.send_assistant(10) and rehearsal.repair(:merge(10, 21))
   expect rehearsal.staff.free_count() == 3
+}
+
+test "a raised hand or a silence ends in the lobby, and the assistant who came for it is freed" {
+  var rehearsal = Rehearsal(script_of("MTLWM", [(5, 0, :raises_hand), (5, 0, :falls_silent)]))
+  rehearsal.tick()
+  expect rehearsal.send_assistant(0) and rehearsal.repair(:move(0, none))
+  expect rehearsal.staff.free_count() == 3 and rehearsal.lecture.people[0] == Person {}
+  expect not rehearsal.repair(:move(0, none))
 }
 
 test "nothing changes once everyone has been called back" {

@@ -1,12 +1,9 @@
-// Rehearsals in which a red room has too few seats. Those worked out by hand have the typical pace.
 import ./drawn { situations }
-import ./helpers { dealt_script, dropping_at, figures, lecture_of, run_until, script_of, timeline }
-import ./lecture { Lecture, Person }
+import ./helpers { dealt_script, dropping_at, figures, lecture_of, run_until, timeline }
 import ./planner { plan_of }
 import ./rehearsal { Rehearsal }
 import ./repairs { Repair }
 import ./review
-import ./roster { RoomId }
 import ./setup { Settings, standard }
 import ../words
 
@@ -24,10 +21,10 @@ fn with_the_lab_locked_out() -> Rehearsal {
 test "a spare can go to the lobby when no other room is open, which lets the missing part in" {
   var rehearsal = with_the_lab_locked_out()
   expect figures(rehearsal.lecture) == [5, 0, 0, 0, 3] and rehearsal.proposals.is_empty()
-  expect rehearsal.unmendable_rooms() == [0] and rehearsal.lecture.is_too_full_to_mend(0)
-  expect rehearsal.lecture.destinations(1).is_empty()
+  expect rehearsal.unmendable_rooms() == [0] and is_too_full_to_mend(rehearsal.lecture, 0)
+  expect destinations(rehearsal.lecture, 1).is_empty()
   expect repairs.refusal(rehearsal.lecture.roster, :move(1, none)) == :only_holder(timeline)
-  expect rehearsal.lecture.destinations(4) == [none]
+  expect destinations(rehearsal.lecture, 4) == [none]
   expect words.cost(rehearsal.lecture.roster, :move(4, none)) == "Room 1 loses 1.2%"
   expect not rehearsal.repair(:move(1, none)) and rehearsal.repair(:move(4, none))
 
@@ -40,18 +37,14 @@ test "a spare can go to the lobby when no other room is open, which lets the mis
   expect (effort.moves, effort.mergers) == (2, 1)
 }
 
-test "a raised hand or a silence ends in the lobby, and the assistant who came for it is freed" {
-  var rehearsal = Rehearsal(script_of("MTLWM", [(5, 0, :raises_hand), (5, 0, :falls_silent)]))
-  rehearsal.tick()
-  expect rehearsal.send_assistant(0) and rehearsal.repair(:move(0, none))
-  expect rehearsal.staff.free_count() == 3 and rehearsal.lecture.people[0] == Person {}
-  expect not rehearsal.repair(:move(0, none))
+test "the first hosts offered for a merger are those that it would leave lacking least" {
+  expect merger_hosts(lecture_of("MT M MTLW LW", []), 0) == [3, 2, 1]
 }
 
 test "a room is too full to mend just if it lacks seats, and the lobby holds all that it lacks" {
   // A room has seven seats, and the rest of its letters are in the lobby.
   rooms = ["MMMMMTLW", "MMMMMTLL", "MMMMMTTLW", "MMMMMTTL", "MMMMMT MTLWMMMLW", "MMMMT MTLWMMMLW"]
-  expect rooms.map(it => lecture_of(it, []).is_too_full_to_mend(0))
+  expect rooms.map(it => is_too_full_to_mend(lecture_of(it, []), 0))
     == [true, false, true, false, true, false]
 }
 
@@ -66,12 +59,12 @@ fn expect_mendable_by_hand(take lecture: Lecture, room: RoomId) {
   for holder in holders {
     if not lecture.roster.has_space(room) {
       ways_out = lecture.members(room)
-        .flat_map(id => { lecture.destinations(id).map(to => Repair.move(id, to)) })
+        .flat_map(id => { destinations(lecture, id).map(to => Repair.move(id, to)) })
 
       expect ways_out.first() is some(move) and lecture.repair(move)
     }
 
-    expect lecture.destinations(holder).has(room) and lecture.repair(:move(holder, room))
+    expect destinations(lecture, holder).has(room) and lecture.repair(:move(holder, room))
   }
 
   expect lecture.status(room) != :broken
