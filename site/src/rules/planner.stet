@@ -3,7 +3,10 @@
 import ./lecture { Lecture }
 import ./parts { Part }
 import ./plans { can_join, can_keep, is_sound, leaves_spare }
-import ./remedies { can_be_mended, can_be_refilled, can_be_seated }
+import ./promises {
+  can_be_mended, can_be_refilled, can_be_seated, disturbs_nobody_kept, is_first_in_line,
+  is_not_idle,
+}
 import ./repairs { Repair, is_allowed, takes_only_holder, work_lost, work_lost_with }
 import ./roster { RoomId, Roster, StudentId }
 
@@ -108,39 +111,6 @@ pub fn propose(
   }
 
   offered
-}
-
-pub spec fn disturbs_nobody_kept(roster: Roster, proposals: [Proposal]) -> Bool {
-  every proposal in proposals { leaves_spare(roster, plan_of(proposals), proposal.keeps) }
-}
-
-// If a broken room can be mended, the list starts with that room or one that has waited as long.
-// And it isn't empty while someone in the lobby can be seated, or is stranded there while the lobby
-// could refill an empty room.
-pub spec fn is_not_idle(lecture: Lecture, declined: [Repair], proposals: [Proposal]) -> Bool {
-  (every room in 0..lecture.roster.rooms.size {
-    if lecture.roster.is_broken(room) and can_be_mended(lecture.roster, declined, room) {
-      is_first_in_line(lecture, proposals, room)
-    }
-  })
-    and (every id in 0..lecture.roster.students.size {
-      if can_be_seated(lecture.roster, declined, id) { not proposals.is_empty() }
-    })
-    and every id, student in lecture.roster.students {
-      every room in 0..lecture.roster.rooms.size {
-        if student.place == :lobby
-            and not lecture.people[id].has_finished
-            and can_be_refilled(lecture.roster, declined, room) {
-          not proposals.is_empty()
-        }
-      }
-    }
-}
-
-spec fn is_first_in_line(lecture: Lecture, proposals: [Proposal], room: RoomId) -> Bool {
-  first = proposals.first() else return false
-  lecture.roster.is_broken(first.room)
-    and lecture.broken_since(first.room) <= lecture.broken_since(room)
 }
 
 fn search(lecture: Lecture, shown: [Proposal], declined: [Repair]) -> List<Proposal> {

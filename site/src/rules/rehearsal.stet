@@ -3,7 +3,7 @@
 import ./attendance { after_cues }
 import ./lecture { Lecture, tick_seconds }
 import ./planner { Proposal }
-import ./remedies { is_same_offer }
+import ./promises { disturbs_nobody_kept, is_not_idle, is_same_offer }
 import ./repairs { Repair, is_allowed, takes_only_holder }
 import ./roster { RoomId, StudentId, place_after }
 import ./scene { Scene }
@@ -23,24 +23,15 @@ pub type Rehearsal {
   declined: List<Declined> = [],
   is_called_back: Bool = false,
 }
-  // The proposals are never out of date. Each can be approved now, and none takes away a room's
-  // only holder of a part that it needs. Nor is the list empty while there's something to propose.
-  claim every proposal in @proposals { is_allowed(@lecture.roster, proposal.repair) }
+  // The brief's rule: no proposal takes away a room's only holder of a part that it needs.
   claim every proposal in @proposals { not takes_only_holder(@lecture.roster, proposal.repair) }
-  claim planner.is_not_idle(@lecture, @declined.map(it => it.repair), @proposals)
-  // Nobody waits in the lobby beside an empty list, while a finished room could be offered to them.
-  claim every id, student in @lecture.roster.students {
-    every room in 0..@lecture.roster.rooms.size {
-      if student.place == :lobby
-          and @lecture.roster.is_finished(room)
-          and @lecture.roster.headcount(room) < @lecture.roster.terms.seats {
-        not @proposals.is_empty() or any it in @declined { it.repair == :move(id, room) }
-      }
-    }
-  }
-  // They can be approved in any order, none disturbs a student who's kept, and none was declined.
+  // The proposals are never out of date, and can be approved in any order.
+  claim every proposal in @proposals { is_allowed(@lecture.roster, proposal.repair) }
   claim plans.is_sound(@lecture.roster, planner.plan_of(@proposals))
-  claim planner.disturbs_nobody_kept(@lecture.roster, @proposals)
+  // The list isn't empty while there's something to propose, and disturbs no student who's kept.
+  claim is_not_idle(@lecture, @declined.map(it => it.repair), @proposals)
+  claim disturbs_nobody_kept(@lecture.roster, @proposals)
+  // Nothing that's set aside is proposed.
   claim every proposal in @proposals {
     every it in @declined { not is_same_offer(it.repair, proposal.repair) }
   }
@@ -222,28 +213,5 @@ pub fn Rehearsal.send_assistants(edit self) {
 pub fn Rehearsal.call_back(edit self) { @is_called_back = true }
 
 fn advice(lecture: Lecture, shown: [Proposal], declined: [Declined]) -> List<Proposal> {
-  claim every id, student in lecture.roster.students {
-    every room in 0..lecture.roster.rooms.size {
-      if student.place == :lobby
-          and lecture.roster.is_finished(room)
-          and lecture.roster.has_space(room) {
-        not result.is_empty() or any it in declined { it.repair == :move(id, room) }
-      }
-    }
-  }
-
-  refused = declined.map(it => it.repair)
-
-  // A finished room lacks no part, so its free seat is one that the planner can't overlook.
-  prove every id, student in lecture.roster.students {
-    every room in 0..lecture.roster.rooms.size {
-      if student.place == :lobby
-          and lecture.roster.is_finished(room)
-          and lecture.roster.has_space(room) {
-        remedies.can_be_seated(lecture.roster, refused, id) or refused.has(:move(id, room))
-      }
-    }
-  }
-
-  planner.propose(lecture, shown: shown, declined: refused)
+  planner.propose(lecture, shown: shown, declined: declined.map(it => it.repair))
 }

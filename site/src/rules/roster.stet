@@ -9,8 +9,9 @@ import ./terms { Terms, Work }
 pub type StudentId = Size
 pub type RoomId = Size
 
-// A student has one Place, so nobody can be in two rooms, or be connected and nowhere. While
-// they're offline, `group` is the room that their group is now in.
+// The brief's rule: every connected student is in exactly one room or the lobby. A student has one
+// Place, so nobody can be in two rooms, or be connected and nowhere. While they're offline, `group`
+// is the room that their group is now in.
 pub type Place = lobby | room(RoomId) | offline(group: RoomId?)
 
 pub data Student { part: Part, place: Place }
@@ -150,6 +151,7 @@ pub fn Roster.disconnect(edit self, id: StudentId) {
   if @students[id].is_connected() { @students[id].place = :offline(@students[id].room()) }
 }
 
+// The brief's rule: a returning student rejoins their group, if it still exists and has space.
 pub fn Roster.reconnect(edit self, id: StudentId) {
   require id < @students.size
   claim @students[id].place == match old @students[id].place {
