@@ -2,7 +2,7 @@
 import ./rules/lecture { Lecture }
 import ./rules/parts { Part }
 import ./rules/repairs { Refusal, Repair }
-import ./rules/roster { Place, RoomId, Roster, StudentId }
+import ./rules/roster { OnlinePlace, Place, RoomId, Roster, StudentId }
 import ./rules/scene { RoomScene, StudentScene, Tally }
 import ./rules/setup { Setup }
 import ./rules/terms { Terms, Work }
@@ -22,7 +22,10 @@ pub fn name(id: StudentId) -> Text {
 
 pub fn room_name(room: RoomId) -> Text { "Room {room + 1}" }
 
-pub fn room_or_lobby(room: RoomId?) -> Text { room.map(it => room_name(it)) else "the lobby" }
+// Names a place within a sentence.
+pub fn room_or_lobby(place: OnlinePlace) -> Text {
+  if place is :room(room) { room_name(room) } else { "the lobby" }
+}
 
 pub fn place_name(place: Place) -> Text {
   match place {
@@ -87,7 +90,7 @@ pub fn room_series(rooms: [RoomId]) -> Text {
 pub fn remedy(roster: Roster, repair: Repair) -> Text {
   match repair {
     :move(id, to) =>
-      "Move {name(id)} from {room_or_lobby(roster.students[id].room())} to {room_or_lobby(to)}"
+      "Move {name(id)} from {room_or_lobby(roster.students[id].place)} to {room_or_lobby(to)}"
     :merge(from, into) => "Merge {room_name(from)} into {room_name(into)}"
   }
 }
@@ -95,9 +98,9 @@ pub fn remedy(roster: Roster, repair: Repair) -> Text {
 // Says where a break-up would send a room's students, in a sentence for each place, the lobby last.
 pub fn break_up_preview(roster: Roster, room: RoomId) -> List<Text> {
   after = roster.after_break_up(room)
-  var goers = Map<RoomId?, List<Text>>()
+  var goers = Map<Place, List<Text>>()
   for id in roster.students_at(:room(room)).sorted_by(id => after.students[id].place == :lobby) {
-    goers.get_or_insert(after.students[id].room(), []).push(name(id))
+    goers.get_or_insert(after.students[id].place, []).push(name(id))
   }
 
   goers.map((to, names) => "{series(names, "and")} would go to {room_or_lobby(to)}.")

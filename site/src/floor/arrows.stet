@@ -46,9 +46,9 @@ pub view Arrow(proposals: List<Proposal>, scene: Scene, layout: Layout) {
 // A move ends at the seat that one more holder of the student's part would take.
 fn ends(repair: Repair, scene: Scene, layout: Layout) -> (Point, Point) {
   match repair {
-    :move(_, none) => panic("the console never proposes the lobby")
-    :move(id, some(to)) =>
+    :move(id, :room(to)) =>
       (layout.position(scene, id), layout.seat(scene, to, scene.rooms[to].members + [id], id))
+    :move(_, _) => panic("the console never proposes the lobby")
     :merge(from, into) => (layout.table_of(from), layout.table_of(into))
   }
 }

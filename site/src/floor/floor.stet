@@ -4,7 +4,7 @@ import page
 import extra/sortable/dragging
 import ../rules/planner { Proposal }
 import ../rules/repairs
-import ../rules/roster { Place, RoomId, StudentId }
+import ../rules/roster { OnlinePlace, StudentId }
 import ../rules/scene { Scene, StudentScene }
 import ../session
 import ../words
@@ -66,9 +66,8 @@ pub view Floor(scene: Scene, proposals: List<Proposal>) {
     id = copy (session.carried else return)
     session.carry(none)
     if not is_in_sight(@drag.pointer) { return }
-    to = @layout.room_at(@hand)
-    if to is none and not @layout.is_in_lobby(@hand) { return }
-    if session.rehearsal.lecture.roster.students[id].room() != to { session.repair(:move(id, to)) }
+    to = @layout.place_at(@hand) else return
+    if session.rehearsal.lecture.roster.students[id].place != to { session.repair(:move(id, to)) }
   }
 
   <div id="floor-frame" class="frame" class.scrolls={@layout.scrolls}>
@@ -139,14 +138,13 @@ fn is_in_sight(pointer: dragging.Point) -> Bool {
 }
 
 // Whether the student who's being carried can't be put here.
-fn is_barred(place: Place) -> Bool {
+fn is_barred(place: OnlinePlace) -> Bool {
   id = session.carried else return false
-  to: RoomId? = if place is :room(room) { room } else { none }
-  not repairs.is_allowed(session.rehearsal.lecture.roster, :move(id, to))
+  not repairs.is_allowed(session.rehearsal.lecture.roster, :move(id, place))
 }
 
 // Makes a room or the lobby a button that opens it.
-view Door(place: Place, label: Str, children: view()) {
+view Door(place: OnlinePlace, label: Str, children: view()) {
   <g
     class="door"
     class.barred={is_barred(place)}

@@ -1,5 +1,5 @@
 // Where everything goes on the floor, in the drawing's own units.
-import ../rules/roster { Place, RoomId, StudentId }
+import ../rules/roster { OnlinePlace, Place, RoomId, StudentId }
 import ../rules/scene { Scene }
 import ./seats
 
@@ -95,18 +95,19 @@ pub fn Layout.box(self, place: Place) -> Box {
   }
 }
 
-pub fn Layout.room_at(self, point: Point) -> RoomId? {
+// The room or the lobby that's drawn at this point, if any is.
+pub fn Layout.place_at(self, point: Point) -> OnlinePlace? {
+  if @box(:lobby).contains(point) { return :lobby }
   x = point.x - @indent()
   if not (0.0 <= x < @width() and 0.0 <= point.y < @grid_height()) { return none }
   column = try (x / cell_width).floor().to_int()
   row = try (point.y / cell_height).floor().to_int()
   room = row * @columns + column
-  if room < @rooms { RoomId.of(room) } else { none }
+  if room < @rooms { :room(room) } else { none }
 }
 
-pub fn Layout.is_in_lobby(self, point: Point) -> Bool {
-  box = @box(:lobby)
-  box.x <= point.x < box.x + box.width and box.y <= point.y < box.y + box.height
+fn Box.contains(self, point: Point) -> Bool {
+  @x <= point.x < @x + @width and @y <= point.y < @y + @height
 }
 
 // Turns a point in the window into one on the floor, which is centered in its frame at whatever

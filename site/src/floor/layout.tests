@@ -28,8 +28,8 @@ test "a point in the window finds its room, when the floor has margins at its si
   // The floor is 1024 by 592, so here it's at half scale, and starts 44 from the frame's left.
   frame = Box { x: 10.0, y: 20.0, width: 600.0, height: 296.0 }
   points = [(53.0, 21.0), (55.0, 21.0), (119.0, 73.0), (565.0, 279.0), (565.0, 281.0)]
-  rooms = points.map(((x, y)) => layout.room_at(layout.from_window(Point { x, y }, frame)))
-  expect rooms == [none, 0, 9, 39, none]
+  places = points.map(((x, y)) => layout.place_at(layout.from_window(Point { x, y }, frame)))
+  expect places == [none, :room(0), :room(9), :room(39), none]
 }
 
 fn layout_for(rooms: Size, width: Int, height: Int) -> Layout {
@@ -44,16 +44,18 @@ test "the rooms are as large as fits the window, and scroll where they'd be tiny
     == [(8, false), (10, false), (4, false), (5, true), (4, true)]
 }
 
-test "a point finds just the room that's drawn there, however many rooms there are" {
+test "a point finds just the room or lobby that's drawn there, however many rooms there are" {
   layout = layout_for(each(1, 2, 7, 33, 60), each(320, 1366), 768)
+  places = List.filled_by(layout.rooms, room => Place.room(room)) + [Place.lobby]
   for x in -10..1400 by 31 {
     for y in -10..2200 by 47 {
       point = Point { x: F64(x), y: F64(y) }
-      drawn = List.filled_by(layout.rooms, room => layout.box(:room(room))).find_where(box => {
+      drawn = places.first_where(place => {
+        box = layout.box(place)
         box.x <= point.x < box.x + box.width and box.y <= point.y < box.y + box.height
       })
 
-      expect layout.room_at(point) == drawn
+      expect layout.place_at(point) == drawn
     }
   }
 }

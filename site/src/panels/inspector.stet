@@ -99,7 +99,7 @@ view MoveMenu(id: StudentId) {
     disabled={@destinations.is_empty()}
   >
     view label() { "Move to…" }
-    for at, to in @destinations key at { <Choice room={to} repair={:move(id, to)}/> }
+    for at, to in @destinations key at { <Choice place={to} repair={:move(id, to)}/> }
   </menus.Menu>
 }
 
@@ -109,7 +109,9 @@ view RoomActions(room: RoomScene) {
   <footer>
     <menus.Menu popup_class="long-menu" disabled={@partners.is_empty()}>
       view label() { "Merge into…" }
-      for other in @partners { <Choice room={other} repair={:merge(room.id, other)}/> }
+      for other in @partners {
+        <Choice place={:room(other)} repair={:merge(room.id, other)}/>
+      }
     </menus.Menu>
     if room.assistant is some(assistant) {
       <p>"{assistant_names[assistant]} is helping here."</p>
@@ -145,7 +147,7 @@ view BreakUp(room: RoomId) {
   </section>
 }
 
-view Choice(room: RoomId?, repair: Repair) {
+view Choice(place: Place, repair: Repair) {
   <menus.MenuItem
     aria-label={words.remedy(@roster, repair)}
     on.click={
@@ -153,8 +155,8 @@ view Choice(room: RoomId?, repair: Repair) {
       session.inspect(none)
     }
   >
-    if room is some(id) {
-      "{words.room_name(id)}, {words.room_state(@roster.terms, session.scene.rooms[id])}"
+    if place is :room(room) {
+      "{words.room_name(room)}, {words.room_state(@roster.terms, session.scene.rooms[room])}"
     } else {
       "Lobby"
     }

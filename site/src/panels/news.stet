@@ -27,8 +27,7 @@ pub view Ticker(terms: Terms, news: List<News>, until: Int) {
 
 fn headline(terms: Terms, event: Event) -> Text {
   match event {
-    :dropped(id, some(room)) => "{name(id)} dropped out of {room_name(room)}."
-    :dropped(id, none) => "{name(id)} dropped out of the lobby."
+    :dropped(id, from) => "{name(id)} dropped out of {room_or_lobby(from)}."
     :rejoined(id, room) => "{name(id)} is back, and rejoined {room_name(room)}."
     :found_full(id, room) => "{name(id)} is back in the lobby, as {room_name(room)} is full."
     :followed_group(id, room) =>

@@ -50,8 +50,9 @@ fn Audit.share(self, thousandths: Int) -> Int {
 }
 
 fn Audit.price(self, repair: Repair) -> Int {
-  named =
-    @it.shown.flat_map(card => [card.repair] + card.keeps.map(id => Repair.move(id, card.room)))
+  named = @it.shown.flat_map(
+    card => [card.repair] + card.keeps.map(id => Repair.move(id, :room(card.room)))
+  )
   discount = if named.has(repair) { @share(20) } else { 0 }
   match repair {
     :move(id, _) => @move_price(id) - discount
@@ -89,7 +90,8 @@ fn Audit.lobby(self, has_finished: Bool) -> List<StudentId> {
 // Whoever could bring this part, given a seat. In the lobby, those who have finished give way to
 // the others.
 fn Audit.fillers(self, room: RoomId, part: Part) -> List<StudentId> {
-  able = @holders(part).filter(id => @could_be_spared(id) and not @it.declined.has(:move(id, room)))
+  able = @holders(part)
+    .filter(id => @could_be_spared(id) and not @it.declined.has(:move(id, :room(room))))
   (unfinished, finished) = (@lobby(false), @lobby(true))
   if able.any(id => unfinished.has(id)) { able.filter(id => not finished.has(id)) } else { able }
 }
@@ -104,7 +106,7 @@ fn Audit.ways_to_mend(self, room: RoomId) -> List<List<Repair>> {
   }
 
   for part in missing {
-    moves = @fillers(room, part).map(id => Repair.move(id, room))
+    moves = @fillers(room, part).map(id => Repair.move(id, :room(room)))
     ways = ways.flat_map(way => moves.map(move => way + [move]))
   }
 
@@ -124,24 +126,24 @@ fn Audit.ways_to_mend(self, room: RoomId) -> List<List<Repair>> {
 // The best room for a student who fills no gap, which is the one that's showing if it still can be.
 fn Audit.best_seat(self, id: StudentId) -> Repair? {
   rooms = @it.lecture.rooms().filter(room => {
-    @it.lecture.status(room) is :working | :stuck and @is_open(:move(id, room))
+    @it.lecture.status(room) is :working | :stuck and @is_open(:move(id, :room(room)))
   })
 
-  kept = rooms.filter(room => @it.shown.any(shown => shown.repair == :move(id, room)))
+  kept = rooms.filter(room => @it.shown.any(shown => shown.repair == :move(id, :room(room))))
   holders = @holders(@now().students[id].part)
   room = try (if kept.is_empty() { rooms } else { kept }).min_by(room => {
     (@after.students_at(:room(room)).count(other => holders.has(other)), @after.headcount(room))
   })
 
-  :move(id, room)
+  :move(id, :room(room))
 }
 
 // The last resort for someone in the lobby.
 fn Audit.finished_seat(self, id: StudentId) -> Repair? {
   moves = @it.lecture.rooms()
-    .filter(room => @it.lecture.status(room) == :finished and @is_open(:move(id, room)))
+    .filter(room => @it.lecture.status(room) == :finished and @is_open(:move(id, :room(room))))
     .sorted_by(room => (@it.lecture.members(room).size, room))
-    .map(room => Repair.move(id, room))
+    .map(room => Repair.move(id, :room(room)))
   moves.first_where(move => @it.shown.any(shown => shown.repair == move)) else moves.first()
 }
 
@@ -150,7 +152,7 @@ fn Audit.seat_lobby(edit self) -> List<Proposal> {
   var proposals = List<Proposal>()
   for id in @lobby(false) + @lobby(true) {
     repair = (@best_seat(id) else @finished_seat(id)) else continue
-    :move(_, some(room)) = repair else continue
+    :move(_, :room(room)) = repair else continue
     proposals.push(Proposal { repair, purpose: :seats_from_lobby, room })
     @accept(proposals[proposals.size - 1..])
   }
@@ -172,7 +174,9 @@ fn Audit.next_refill(self) -> List<Proposal>? {
   for room in @it.lecture.rooms() {
     if @it.lecture.status(room) != :empty or @after.headcount(room) > 0 { continue }
     queue = [left_out, @lobby(false), @lobby(true)].flat_map(ids => {
-      ids.filter(id => @is_open(:move(id, room))).sorted_by(id => @price(:move(id, room)))
+      ids
+        .filter(id => @is_open(:move(id, :room(room))))
+        .sorted_by(id => @price(:move(id, :room(room))))
     })
 
     crew = @now().terms
@@ -181,7 +185,7 @@ fn Audit.next_refill(self) -> List<Proposal>? {
 
     score = (crew.count(id => @lobby(false).has(id)), @now().rooms[room].progress)
     if crew.size == @now().terms.parts.size and score > best_score {
-      best = crew.map(id => Proposal { repair: :move(id, room), purpose: :refills, room })
+      best = crew.map(id => Proposal { repair: :move(id, :room(room)), purpose: :refills, room })
       best_score = score
     }
   }
@@ -210,9 +214,9 @@ fn Audit.could_be_spared(self, id: StudentId) -> Bool {
 }
 
 fn Audit.to_keep(self, room: RoomId) -> List<StudentId> {
-  @now()
-    .missing_parts(room)
-    .filter_map(part => { @fillers(room, part).min_by(id => @price(:move(id, room))) })
+  @now().missing_parts(room).filter_map(part => {
+    @fillers(room, part).min_by(id => @price(:move(id, :room(room))))
+  })
 }
 
 fn Audit.expect_cheapest(self, proposals: [Proposal], ways: [List<Repair>]) {

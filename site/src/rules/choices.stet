@@ -2,19 +2,18 @@
 // planner uses these.
 import ./lecture { Lecture }
 import ./repairs { is_allowed }
-import ./roster { RoomId, StudentId }
+import ./roster { OnlinePlace, RoomId, StudentId }
 
 // Where a student may be moved to. The rooms that lack their part come first, and those that have
-// finished last. After them comes none, for the lobby.
-pub fn destinations(lecture: Lecture, id: StudentId) -> List<RoomId?> {
+// finished last. After them comes the lobby.
+pub fn destinations(lecture: Lecture, id: StudentId) -> List<OnlinePlace> {
   roster = lecture.roster
-  rooms = lecture.rooms()
-    .filter(room => is_allowed(roster, :move(id, room)))
-    .sorted_by(
-      room => (roster.is_finished(room), roster.has_holder(room, roster.students[id].part))
-    )
-    .map(room => some(room))
-  if is_allowed(roster, :move(id, none)) { rooms + [none] } else { rooms }
+  part = roster.students[id].part
+  rooms: List<OnlinePlace> = lecture.rooms()
+    .filter(room => is_allowed(roster, :move(id, :room(room))))
+    .sorted_by(room => (roster.is_finished(room), roster.has_holder(room, part)))
+    .map(room => :room(room))
+  if is_allowed(roster, :move(id, :lobby)) { rooms + [:lobby] } else { rooms }
 }
 
 // The rooms that this one may merge into, starting with those that would then lack the least.

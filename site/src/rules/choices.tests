@@ -23,14 +23,14 @@ test "a spare can go to the lobby when no other room is open, which lets the mis
   expect figures(rehearsal.lecture) == [5, 0, 0, 0, 3] and rehearsal.proposals.is_empty()
   expect rehearsal.unmendable_rooms() == [0] and is_too_full_to_mend(rehearsal.lecture, 0)
   expect destinations(rehearsal.lecture, 1).is_empty()
-  expect repairs.refusal(rehearsal.lecture.roster, :move(1, none)) == :only_holder(timeline)
-  expect destinations(rehearsal.lecture, 4) == [none]
-  expect words.cost(rehearsal.lecture.roster, :move(4, none)) == "Room 1 loses 1.2%"
-  expect not rehearsal.repair(:move(1, none)) and rehearsal.repair(:move(4, none))
+  expect repairs.refusal(rehearsal.lecture.roster, :move(1, :lobby)) == :only_holder(timeline)
+  expect destinations(rehearsal.lecture, 4) == [:lobby]
+  expect words.cost(rehearsal.lecture.roster, :move(4, :lobby)) == "Room 1 loses 1.2%"
+  expect not rehearsal.repair(:move(1, :lobby)) and rehearsal.repair(:move(4, :lobby))
 
   // That's 10.8%.
   expect rehearsal.scene().rooms[0].progress == 1080
-  expect plan_of(rehearsal.proposals) == [:move(2, 0)]
+  expect plan_of(rehearsal.proposals) == [:move(2, :room(0))]
   rehearsal.approve_all()
   expect figures(rehearsal.lecture) == [1, 4, 0, 0, 3]
   effort = review.effort(rehearsal.lecture, rehearsal.staff)
@@ -64,7 +64,8 @@ fn expect_mendable_by_hand(take lecture: Lecture, room: RoomId) {
       expect ways_out.first() is some(move) and lecture.repair(move)
     }
 
-    expect destinations(lecture, holder).has(room) and lecture.repair(:move(holder, room))
+    expect destinations(lecture, holder).has(:room(room))
+      and lecture.repair(:move(holder, :room(room)))
   }
 
   expect lecture.status(room) != :broken

@@ -93,7 +93,7 @@ fn draw_group(edit rng: Rng, terms: Terms) -> List<Part> {
 pub fn draw_repair(edit rng: Rng, lecture: Lecture) -> Repair {
   (students, rooms) = (lecture.roster.students.size, lecture.roster.rooms.size)
   if rng.chance(0.3) { return :merge(rng.below(rooms), rng.below(rooms)) }
-  :move(rng.below(students + 1), if rng.chance(0.15) { none } else { rng.below(rooms) })
+  :move(rng.below(students + 1), if rng.chance(0.15) { :lobby } else { :room(rng.below(rooms)) })
 }
 
 // All that the planner is asked about.

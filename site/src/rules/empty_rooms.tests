@@ -18,7 +18,9 @@ fn after_break_up(students: Int, seats: Int) -> Rehearsal {
   rehearsal
 }
 
-fn moves_to(room: Size, students: [Size]) -> List<Repair> { students.map(id => :move(id, room)) }
+fn moves_to(room: Size, students: [Size]) -> List<Repair> {
+  students.map(id => :move(id, :room(room)))
+}
 
 test "once the lobby holds every part it's offered an empty room, which keeps its progress" {
   var rehearsal = after_break_up(8, 5)
@@ -58,7 +60,7 @@ test "whichever of the four moves is approved first, the other three are still p
   var rehearsal = after_break_up(8, 5)
   run_until(edit rehearsal, 90)
   first = each(0..4)
-  expect rehearsal.repair(:move(first, 1))
+  expect rehearsal.repair(:move(first, :room(1)))
   expect plan_of(rehearsal.proposals) == moves_to(1, [0, 1, 2, 3]).filter(it => not it.moves(first))
 }
 
@@ -81,19 +83,20 @@ test "empty rooms are refilled while the lobby has every part, furthest along an
 
 test "a declined move gives way to another holder of the part, or else to the next empty room" {
   lecture = beside_three_empty_rooms("MTLWM")
-  expect plan_of(propose(lecture, declined: [:move(7, 2)])) == moves_to(2, [11, 8, 9, 10])
-  expect plan_of(propose(lecture, declined: [:move(8, 2)])) == moves_to(3, [7, 8, 9, 10])
-  expect propose(lecture, declined: [:move(8, 1), :move(8, 2), :move(8, 3)]).is_empty()
+  expect plan_of(propose(lecture, declined: [:move(7, :room(2))])) == moves_to(2, [11, 8, 9, 10])
+  expect plan_of(propose(lecture, declined: [:move(8, :room(2))])) == moves_to(3, [7, 8, 9, 10])
+  expect propose(lecture, declined: [:move(8, :room(1)), :move(8, :room(2)), :move(8, :room(3))])
+    .is_empty()
 }
 
 test "a red room's repair comes first, and the empty room needs every part from those who are left" {
   var lecture = lecture_of("MTLWMMMMTLW TLWWWW M", [(5, 17, :drops)])
   lecture.tick()
-  expect plan_of(propose(lecture)) == [:move(7, 1)]
+  expect plan_of(propose(lecture)) == [:move(7, :room(1))]
 
   lecture = lecture_of("MTLWMMMMTLWM TLWWWW M", [(5, 18, :drops)])
   lecture.tick()
-  expect plan_of(propose(lecture)) == [:move(7, 1)] + moves_to(2, [11, 8, 9, 10])
+  expect plan_of(propose(lecture)) == [:move(7, :room(1))] + moves_to(2, [11, 8, 9, 10])
 }
 
 test "someone who has finished is taken only for a part that no unfinished student holds" {
@@ -102,7 +105,7 @@ test "someone who has finished is taken only for a part that no unfinished stude
     (5, 12, :drops), (505, 0, :drops), (505, 1, :drops), (510, 0, :returns), (510, 1, :returns),
   ])
   run_until(edit lecture, 505)
-  expect lecture.repair(:move(7, 0)) and lecture.repair(:move(8, 0))
+  expect lecture.repair(:move(7, :room(0))) and lecture.repair(:move(8, :room(0)))
   lecture.tick()
   expect plan_of(propose(lecture)) == moves_to(1, [9, 1, 10, 11])
 }

@@ -34,13 +34,13 @@ test "with four seats, a returner finds their room full and goes to the one that
   var rehearsal = Rehearsal(dealt_script(pair, seller_drops_out))
   run_until(edit rehearsal, 60)
   expect figures(rehearsal.lecture) == [3, 4, 0, 0, 1]
-  expect plan_of(rehearsal.proposals) == [:move(5, 0)]
-  expect words.cost(rehearsal.lecture.roster, :move(5, 0)) == "Room 2 loses 2.0%"
+  expect plan_of(rehearsal.proposals) == [:move(5, :room(0))]
+  expect words.cost(rehearsal.lecture.roster, :move(5, :room(0))) == "Room 2 loses 2.0%"
   rehearsal.approve_all()
   run_until(edit rehearsal, 120)
   expect rehearsal.lecture.news.last()?.event == :found_full(1, 0)
   expect figures(rehearsal.lecture) == [1, 7, 0, 0, 0]
-  expect plan_of(rehearsal.proposals) == [:move(1, 1)]
+  expect plan_of(rehearsal.proposals) == [:move(1, :room(1))]
   rehearsal.approve_all()
   for (time, finished) in [(295, 0), (300, 4), (305, 4), (310, 8)] {
     run_until(edit rehearsal, time)

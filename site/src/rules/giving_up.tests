@@ -76,7 +76,7 @@ test "a raised hand goes into a room, a silence ends in the lobby, and the assis
     and words.hold_up(rehearsal.lecture, 1) == "1 hand up"
   expect not rehearsal.lecture.people.any(person => person.is_silent)
   expect rehearsal.staff.free_count() == 3
-  expect plan_of(rehearsal.proposals) == [:move(1, 1), :move(2, 1)]
+  expect plan_of(rehearsal.proposals) == [:move(1, :room(1)), :move(2, :room(1))]
 
   // Room 2 turns red, and is the last that's open.
   run_until(edit rehearsal, 90)
@@ -89,14 +89,14 @@ test "a silence goes into a room, and a raised hand ends in the lobby" {
     (30, 0, :falls_silent), (30, 2, :raises_hand), (60, 3, :drops), (60, 4, :drops),
   ]))
   run_until(edit rehearsal, 60)
-  expect rehearsal.break_up(0) and rehearsal.repair(:move(2, 1))
+  expect rehearsal.break_up(0) and rehearsal.repair(:move(2, :room(1)))
   expect words.hold_up(rehearsal.lecture, 1) == "Map silent"
 }
 
 test "someone who had finished is shared out like the rest, and keeps the credit" {
   var rehearsal = Rehearsal(script_of("MTLW M ML", []))
   run_until(edit rehearsal, 500)
-  expect rehearsal.repair(:move(1, 1)) and rehearsal.break_up(1)
+  expect rehearsal.repair(:move(1, :room(1))) and rehearsal.break_up(1)
   expect rehearsal.places([1, 4]) == [:room(2), :lobby]
   expect figures(rehearsal.lecture) == [3, 0, 0, 4, 0]
 }

@@ -3,7 +3,7 @@ import ./attendance { after_cue, after_cues, is_online }
 import ./breakups
 import ./parts { Part }
 import ./repairs { Repair }
-import ./roster { Place, RoomId, Roster, StudentId }
+import ./roster { OnlinePlace, RoomId, Roster, StudentId }
 import ./script { Cue, Script }
 import ./terms { Work }
 
@@ -16,8 +16,8 @@ pub data Person {
   has_hand_up: Bool = false,
   has_finished: Bool = false,
   seconds_stranded: Int = 0,
-  // The room that they last dropped out of, which their group may since have left.
-  dropped_from: RoomId? = none,
+  // Their group's room when they last dropped out, if they had a group. It may since have merged.
+  last_group: RoomId? = none,
 }
 
 // A room's present trouble: when it lost a part, and how much time being stuck has cost it.
@@ -35,7 +35,7 @@ pub table Standing | label: Str    | meaning: Str {
 }
 
 pub type Event =
-  | dropped(student: StudentId, from: RoomId?)
+  | dropped(student: StudentId, from: OnlinePlace)
   | rejoined(student: StudentId, room: RoomId)
   | found_full(student: StudentId, room: RoomId)
   // In these two, mergers took the student's group to `room` while they were away.
@@ -286,8 +286,8 @@ fn Lecture.unfinished_room_of(self, id: StudentId) -> RoomId? {
 
 fn Lecture.drop(edit self, id: StudentId) {
   if not @roster.students[id].is_connected() { return }
-  @report(:dropped(id, @roster.students[id].room()))
-  @people[id].dropped_from = @roster.students[id].room()
+  @report(:dropped(id, @roster.students[id].place))
+  @people[id].last_group = @roster.students[id].room()
   @roster.disconnect(id)
   @people[id].settle()
 }
@@ -295,7 +295,7 @@ fn Lecture.drop(edit self, id: StudentId) {
 fn Lecture.welcome_back(edit self, id: StudentId) {
   :offline(group) = copy @roster.students[id].place else return
   @roster.reconnect(id)
-  has_moved = group != @people[id].dropped_from
+  has_moved = group != @people[id].last_group
   is_seated = @roster.students[id].place != :lobby
   @report(match group {
     none => :back_in_lobby(id)
@@ -319,7 +319,7 @@ pub fn Lecture.repair(edit self, repair: Repair) -> Bool {
   // A raised hand or a silence ends in the lobby, and nothing else about anyone changes.
   claim every id, person in old @people {
     @people[id]
-      == if result and repair == :move(id, none) {
+      == if result and repair == :move(id, :lobby) {
         Person { ..person, is_silent: false, has_hand_up: false }
       } else {
         person
@@ -329,7 +329,7 @@ pub fn Lecture.repair(edit self, repair: Repair) -> Bool {
   if not repairs.is_allowed(@roster, repair) { return false }
   @report(:repaired(repair, repairs.work_lost(@roster, repair)))
   _ = @roster.repair(repair)
-  if repair is :move(id, none) { @people[id].settle() }
+  if repair is :move(id, :lobby) { @people[id].settle() }
   @take_stock()
   true
 }

@@ -43,7 +43,7 @@ test "a student who's offline can't raise a hand, and comes back with it down" {
 test "finished work counts after a dropout or a move, but not for someone who rejoins late" {
   var lecture = lecture_of("MTLWM TLW", [(5, 4, :drops), (510, 1, :drops), (520, 4, :returns)])
   run_until(edit lecture, 520)
-  expect lecture.repair(:move(2, 1))
+  expect lecture.repair(:move(2, :room(1)))
   expect [1, 2, 4, 5].map(id => lecture.standing(id))
     == [:finished, :finished, :catching_up, :stranded]
 }
@@ -65,8 +65,8 @@ test "someone who's catching up can be lent, and shares their new room's fate" {
     (5, 4, :drops), (400, 5, :drops), (400, 6, :drops), (500, 4, :returns),
   ])
   run_until(edit lecture, 500)
-  expect lecture.repair(:move(4, 1)) and lecture.standing(4) == :stranded
-  expect lecture.repair(:move(1, 1)) and lecture.standing(4) == :working
+  expect lecture.repair(:move(4, :room(1))) and lecture.standing(4) == :stranded
+  expect lecture.repair(:move(1, :room(1))) and lecture.standing(4) == :working
   run_until(edit lecture, 600)
   expect lecture.standing(4) == :finished
 }
@@ -74,7 +74,7 @@ test "someone who's catching up can be lent, and shares their new room's fate" {
 test "someone who drops out in the tick that their room finishes has still finished" {
   var lecture = lecture_of("MTLW", [(500, 1, :drops)])
   run_until(edit lecture, 500)
-  expect lecture.news.map(news => news.event) == [:finished(0), :dropped(1, 0)]
+  expect lecture.news.map(news => news.event) == [:finished(0), :dropped(1, :room(0))]
   expect lecture.standing(1) == :finished
 }
 
@@ -83,7 +83,7 @@ test "someone who has finished still comes back, to their room or else the lobby
     (505, 0, :drops), (505, 1, :drops), (510, 0, :returns), (510, 1, :returns),
   ])
   run_until(edit lecture, 500)
-  expect lecture.repair(:move(1, 1))
+  expect lecture.repair(:move(1, :room(1)))
   lecture.tick()
   expect lecture.repair(:merge(1, 2))
   lecture.tick()
@@ -114,7 +114,7 @@ test "an absent student follows their group through two mergers" {
   // The second time, their group is where they left it.
   run_until(edit lecture, 80)
   expect lecture.news[3..].map(news => news.event)
-    == [:followed_group(0, 2), :dropped(0, 2), :rejoined(0, 2)]
+    == [:followed_group(0, 2), :dropped(0, :room(2)), :rejoined(0, 2)]
 }
 
 test "the forecast leaves out a room that's broken, or too slow, or would outlast the lecture" {
@@ -130,12 +130,12 @@ test "the forecast leaves out a room that's broken, or too slow, or would outlas
 test "the forecast doesn't count a volunteer who has already finished" {
   var lecture = lecture_of("MTLW MTLW", [(200, 5, :drops)])
   run_until(edit lecture, 500)
-  expect lecture.repair(:move(1, 1))
+  expect lecture.repair(:move(1, :room(1)))
   expect lecture.about_to_finish(300) == 3
 }
 
 test "the news follows someone who drops out of the lobby and comes back to it" {
   var lecture = lecture_of("MTLWMTLW", [(5, 7, :drops), (10, 7, :returns)])
   run_until(edit lecture, 10)
-  expect lecture.news.map(news => news.event) == [:dropped(7, none), :back_in_lobby(7)]
+  expect lecture.news.map(news => news.event) == [:dropped(7, :lobby), :back_in_lobby(7)]
 }

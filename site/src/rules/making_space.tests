@@ -12,15 +12,15 @@ test "the lobby's holder of the part that space is made for waits there, and the
   var rehearsal = walk_through_at(10)
 
   // Elif R., Omar T. and Yusuf W. fill Room 4, and its Timeline, Quinn P., returns to the lobby.
-  for id in [4, 14, 24] { expect rehearsal.repair(:move(id, 3)) }
+  for id in [4, 14, 24] { expect rehearsal.repair(:move(id, :room(3))) }
   run_until(edit rehearsal, 150)
-  expect plan_of(rehearsal.proposals) == [:move(4, 0), :merge(21, 20)]
+  expect plan_of(rehearsal.proposals) == [:move(4, :room(0)), :merge(21, 20)]
   expect kept_by(rehearsal.proposals) == [16] and rehearsal.unseated_students().is_empty()
 
   rehearsal.approve_all()
   expect figures(rehearsal.lecture) == [7, 187, 0, 0, 6]
-  expect plan_of(rehearsal.proposals) == [:move(16, 3)]
-  expect words.cost(rehearsal.lecture.roster, :move(16, 3)) == "No progress lost"
+  expect plan_of(rehearsal.proposals) == [:move(16, :room(3))]
+  expect words.cost(rehearsal.lecture.roster, :move(16, :room(3))) == "No progress lost"
   rehearsal.approve_all()
   expect figures(rehearsal.lecture) == [0, 194, 0, 0, 6]
 
@@ -35,17 +35,18 @@ fn with_one_lab_for_two_rooms() -> Rehearsal {
     (60, 2, :drops), (90, 17, :drops),
   ]))
   run_until(edit rehearsal, 60)
-  expect rehearsal.repair(:move(9, 0))
+  expect rehearsal.repair(:move(9, :room(0)))
   run_until(edit rehearsal, 90)
   rehearsal
 }
 
 test "the spare that space is made for isn't given to a room that broke later" {
   var rehearsal = with_one_lab_for_two_rooms()
-  expect plan_of(rehearsal.proposals) == [:move(0, 1)] and rehearsal.unmendable_rooms() == [3]
+  expect plan_of(rehearsal.proposals) == [:move(0, :room(1))]
+    and rehearsal.unmendable_rooms() == [3]
   expect kept_by(rehearsal.proposals) == [12]
   rehearsal.approve_all()
-  expect plan_of(rehearsal.proposals) == [:move(12, 0)]
+  expect plan_of(rehearsal.proposals) == [:move(12, :room(0))]
   rehearsal.approve_all()
   expect [0, 3].map(room => rehearsal.lecture.status(room)) == [:working, :broken]
   expect figures(rehearsal.lecture) == [4, 14, 0, 0, 2]
@@ -61,19 +62,19 @@ test "the spare is offered to the later room once every way to make space has be
     rehearsal.decline(copy rehearsal.proposals[0].repair)
   }
 
-  expect plan_of(rehearsal.proposals) == [:move(12, 3)]
+  expect plan_of(rehearsal.proposals) == [:move(12, :room(3))]
 }
 
 test "the instructor can still move a student who's kept, and the card then goes" {
   var rehearsal = with_one_lab_for_two_rooms()
-  expect rehearsal.repair(:move(12, 3)) and rehearsal.proposals.is_empty()
+  expect rehearsal.repair(:move(12, :room(3))) and rehearsal.proposals.is_empty()
 }
 
 test "a holder is kept for each missing part, and no space is made if one has nobody to keep" {
   lecture = lecture_of("MMMMMTT MTLWL MTLWW", [])
   expect kept_by(propose(lecture)) == [9, 15]
-  expect kept_by(propose(lecture, declined: [:move(15, 0)])) == [9, 16]
-  expect propose(lecture, declined: [:move(15, 0), :move(16, 0)]).is_empty()
+  expect kept_by(propose(lecture, declined: [:move(15, :room(0))])) == [9, 16]
+  expect propose(lecture, declined: [:move(15, :room(0)), :move(16, :room(0))]).is_empty()
 }
 
 test "two full rooms don't make space for the same spare, or for a room's last two holders" {
@@ -82,8 +83,9 @@ test "two full rooms don't make space for the same spare, or for a room's last t
 }
 
 test "a merger may join a kept student's room, but not close it" {
-  expect plan_of(propose(lecture_of("MMMMTTL WW MTL MTLWTT", []))) == [:move(0, 3)]
-  expect plan_of(propose(lecture_of("MMMMTTL WWW MTL MTLWTT", []))) == [:move(0, 3), :merge(2, 1)]
+  expect plan_of(propose(lecture_of("MMMMTTL WW MTL MTLWTT", []))) == [:move(0, :room(3))]
+  expect plan_of(propose(lecture_of("MMMMTTL WWW MTL MTLWTT", [])))
+    == [:move(0, :room(3)), :merge(2, 1)]
 }
 
 test "the student whom a card names stays on it, and is then proposed, though another is a bit cheaper" {
@@ -92,7 +94,7 @@ test "the student whom a card names stays on it, and is then proposed, though an
   run_until(edit lecture, 50)
   expect kept_by(propose(lecture)) == [15] and kept_by(propose(lecture, shown: shown)) == [10]
   expect lecture.repair(shown[0].repair)
-  expect plan_of(propose(lecture, shown: shown)) == [:move(10, 0)]
+  expect plan_of(propose(lecture, shown: shown)) == [:move(10, :room(0))]
 }
 
 // How many holders of this part could all be moved, one after another.
@@ -116,7 +118,7 @@ fn expect_no_space_wasted(it: Situation) {
     for id in before.students_at(:lobby).filter(id => before.students[id].part == part) {
       if after.students[id].room() is some(room) and not before.missing_parts(room).has(part) {
         expect after.students.count(other => other == before.students[id])
-          >= rooms.count(other => not it.declined.has(:move(id, other)))
+          >= rooms.count(other => not it.declined.has(:move(id, :room(other))))
       }
     }
   }

@@ -130,7 +130,8 @@ fn Model.play(edit self, cue: Cue) {
 
 fn Model.repair(edit self, repair: Repair) -> Bool {
   match repair {
-    :move(id, to) => {
+    :move(id, place) => {
+      to: Size? = if place is :room(room) { room } else { none }
       pupil = copy (@pupils.get(id) else return false)
       if not pupil.is_online or pupil.room == to { return false }
       if to is some(room) {

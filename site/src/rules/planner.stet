@@ -30,13 +30,13 @@ pub data Proposal {
   room: RoomId,
   // Those whom it makes space for, one for each missing part. No other proposal may disturb them.
   keeps: List<StudentId> = [],
-} where repair is not :move(_, none)
+} where repair is not :move(_, :lobby)
 
 pub fn Proposal.is_about(self, room: RoomId) -> Bool { @room == room or @repair.merges(room) }
 
 // Whether this is the repair that's proposed, or a move that it makes space for.
 fn Proposal.leads_to(self, repair: Repair) -> Bool {
-  @repair == repair or @keeps.any(id => repair == :move(id, @room))
+  @repair == repair or @keeps.any(id => repair == :move(id, :room(@room)))
 }
 
 pub fn kept_by(proposals: [Proposal]) -> List<StudentId> {
@@ -205,7 +205,7 @@ fn Draft.crew_for(self, room: RoomId, unseated: [StudentId]) -> Crew? {
   var crew = Crew { room, students: [] }
   for part in @roster.terms.all_parts() {
     holders = @roster.students_at(:lobby).filter(id => {
-      @roster.students[id].part == part and @can_offer(:move(id, room))
+      @roster.students[id].part == part and @can_offer(:move(id, :room(room)))
     })
 
     prove every id, student in @lecture.roster.students {
@@ -213,13 +213,13 @@ fn Draft.crew_for(self, room: RoomId, unseated: [StudentId]) -> Crew? {
           and student.part == part
           and student.place == :lobby
           and @roster.has_space(room)
-          and not @declined.has(:move(id, room)) {
+          and not @declined.has(:move(id, :room(room))) {
         holders.has(id)
       }
     }
 
     crew.students.push(try holders.min_by(id => {
-      (not @needs_seat(id), not unseated.has(id), @price(:move(id, room)))
+      (not @needs_seat(id), not unseated.has(id), @price(:move(id, :room(room))))
     }))
   }
 
@@ -231,7 +231,7 @@ fn Draft.refill(edit self, crew: Crew) {
   claim @extends(old self)
 
   for id in crew.students {
-    @add(Proposal { repair: :move(id, crew.room), purpose: :refills, room: crew.room })
+    @add(Proposal { repair: :move(id, :room(crew.room)), purpose: :refills, room: crew.room })
   }
 }
 
@@ -261,7 +261,7 @@ fn Draft.seat(edit self, id: StudentId) {
 
   if @is_moving(id) { return }
   room = @best_room_for(id) else return
-  @add(Proposal { repair: :move(id, room), purpose: :seats_from_lobby, room })
+  @add(Proposal { repair: :move(id, :room(room)), purpose: :seats_from_lobby, room })
 }
 
 fn Draft.cheapest_option(self, room: RoomId) -> Option? {
@@ -370,8 +370,8 @@ fn Draft.cheapest_fill(self, room: RoomId, part: Part) -> Proposal? {
   claim (result is not none) == any id in 0..@roster.students.size { @can_fill(room, part, id) }
   claim if result is some(proposal) { @is_cheapest_fill(room, part, proposal) }
 
-  mover = try @first_choice(room, @spares(part).filter(id => @can_offer(:move(id, room))))
-  Proposal { repair: :move(mover, room), purpose: :fills_gap, room }
+  mover = try @first_choice(room, @spares(part).filter(id => @can_offer(:move(id, :room(room)))))
+  Proposal { repair: :move(mover, :room(room)), purpose: :fills_gap, room }
 }
 
 fn Draft.holders_to_keep(self, room: RoomId) -> List<StudentId>? {
@@ -412,14 +412,14 @@ fn Draft.holder_to_keep(self, room: RoomId, part: Part) -> StudentId? {
 
 fn Draft.can_keep_for(self, room: RoomId, id: StudentId) -> Bool {
   kept = kept_by(@proposals)
-  not @declined.has(:move(id, room))
+  not @declined.has(:move(id, :room(room)))
     and not kept.has(id)
     and can_keep(@lecture.roster, plan_of(@proposals), kept + [id])
 }
 
 // Someone who needs a seat goes first, even if a finished student's card is already showing.
 fn Draft.first_choice(self, room: RoomId, holders: [StudentId]) -> StudentId? {
-  holders.min_by(id => (not @needs_seat(id), @price(:move(id, room))))
+  holders.min_by(id => (not @needs_seat(id), @price(:move(id, :room(room)))))
 }
 
 fn Draft.needs_seat(self, id: StudentId) -> Bool {
@@ -511,22 +511,25 @@ fn Draft.making_space(self, room: RoomId) -> Proposal? {
 fn Draft.cheapest_way_out(self, room: RoomId) -> Repair? {
   claim if result is some(repair) {
     @can_offer(repair)
-      and repair is :move(id, some(_))
+      and repair is :move(id, :room(_))
       and @roster.students.get(id)?.place == :room(room)
   }
 
   // Nobody else in the room could have been sent for less.
   claim every id, student in @roster.students {
     if student.place == :room(room) and @best_room_for(id) is some(to) {
-      result is some(repair) and @price(repair) <= @price(:move(id, to))
+      result is some(repair) and @price(repair) <= @price(:move(id, :room(to)))
     }
   }
 
-  moves = @roster.students_at(:room(room)).filter_map(id => Repair.move(id, try @best_room_for(id)))
+  moves = @roster.students_at(:room(room))
+    .filter_map(id => Repair.move(id, :room(try @best_room_for(id))))
 
   // Without this step, the proof that the move is the cheapest only just passes.
   prove every id, student in @roster.students {
-    if student.place == :room(room) and @best_room_for(id) is some(to) { moves.has(:move(id, to)) }
+    if student.place == :room(room) and @best_room_for(id) is some(to) {
+      moves.has(:move(id, :room(to)))
+    }
   }
 
   moves.min_by(move => @price(move))
@@ -536,13 +539,13 @@ fn Draft.cheapest_way_out(self, room: RoomId) -> Repair? {
 // Failing that, someone in the lobby goes to the finished room that has the fewest people now.
 fn Draft.best_room_for(self, id: StudentId) -> RoomId? {
   claim if result is some(room) {
-    @can_offer(:move(id, room)) and @lecture.roster.missing_parts(room).is_empty()
+    @can_offer(:move(id, :room(room))) and @lecture.roster.missing_parts(room).is_empty()
   }
 
   claim every room in 0..@roster.rooms.size {
     if not @is_merging(room)
         and @lecture.roster.missing_parts(room).is_empty()
-        and @can_offer(:move(id, room)) {
+        and @can_offer(:move(id, :room(room))) {
       result is not none
     }
   }
@@ -553,12 +556,12 @@ fn Draft.best_room_for(self, id: StudentId) -> RoomId? {
   rooms = @lecture.rooms().filter(room => {
     not @is_merging(room)
       and @lecture.roster.missing_parts(room).is_empty()
-      and @can_offer(:move(id, room))
+      and @can_offer(:move(id, :room(room)))
   })
 
   rooms.min_by(room => {
     members = @roster.students_at(:room(room))
-    is_new = not @shown.any(it => it.repair == :move(id, room))
+    is_new = not @shown.any(it => it.repair == :move(id, :room(room)))
     if @lecture.roster.is_finished(room) {
       return (true, is_new, 0, @lecture.roster.headcount(room))
     }

@@ -10,7 +10,7 @@ pub spec fn is_sound(roster: Roster, plan: [Repair]) -> Bool {
     and has_no_clash(plan)
     and has_seats(roster, plan)
     and every repair in plan {
-      if repair is :move(id, _) { has_stand_in(roster, plan, id) }
+      if repair is :move(id, _) { has_stand_in(roster, plan, id, []) }
     }
 }
 
@@ -26,11 +26,15 @@ spec fn has_seats(roster: Roster, plan: [Repair]) -> Bool {
   }
 }
 
-spec fn has_stand_in(roster: Roster, plan: [Repair], id: StudentId) -> Bool {
+// If this student's room needs their part, it has another holder who's neither moving nor kept.
+spec fn has_stand_in(roster: Roster, plan: [Repair], id: StudentId, kept: [StudentId]) -> Bool {
   student = roster.students.get(id) else return false
   :room(room) = student.place else return true
   not roster.has_work_left(room) or any other_id, other in roster.students {
-    other_id != id and other == student and every repair in plan { not repair.moves(other_id) }
+    other_id != id
+      and other == student
+      and not kept.has(other_id)
+      and every repair in plan { not repair.moves(other_id) }
   }
 }
 
@@ -87,15 +91,15 @@ fn approve(edit roster: Roster, edit plan: List<Repair>, pick: Size) -> Bool {
   // The others still have their seats and their stand-ins, so each is still allowed.
   prove has_seats(roster, plan)
   prove every other in plan {
-    if other is :move(id, _) { has_stand_in(before, whole, id) }
+    if other is :move(id, _) { has_stand_in(before, whole, id, []) }
   }
 
   prove every other in plan {
-    if other is :move(id, _) { has_stand_in(roster, plan, id) }
+    if other is :move(id, _) { has_stand_in(roster, plan, id, []) }
   }
 
   prove every other in plan {
-    if other is :move(_, some(to)) { roster.has_space(to) }
+    if other is :move(_, :room(to)) { roster.has_space(to) }
   }
 
   is_made
@@ -108,7 +112,7 @@ pub fn can_join(roster: Roster, plan: [Repair], repair: Repair) -> Bool {
 
   if not is_allowed(roster, repair) or plan.any(other => clash(other, repair)) { return false }
   :move(id, to) = repair else return true
-  if to is some(room) {
+  if to is :room(room) {
     arrivals = plan.count(other => other.moves_into(room))
     if roster.headcount(room) + arrivals >= roster.terms.seats { return false }
   }
@@ -120,9 +124,7 @@ pub fn can_join(roster: Roster, plan: [Repair], repair: Repair) -> Bool {
 pub fn can_keep(roster: Roster, plan: [Repair], kept: [StudentId]) -> Bool {
   claim result == leaves_spare(roster, plan, kept)
 
-  if kept.is_empty() { return true }
-  with_departures = plan + kept.map(id => Repair.move(id, none))
-  kept.all(id => stays(roster, plan, id) and leaves_holder(roster, with_departures, id))
+  kept.all(id => stays(roster, plan, id) and leaves_holder(roster, plan, id, kept: kept))
 }
 
 fn stays(roster: Roster, plan: [Repair], id: StudentId) -> Bool {
@@ -137,22 +139,22 @@ fn stays(roster: Roster, plan: [Repair], id: StudentId) -> Bool {
 fn clash(a: Repair, b: Repair) -> Bool {
   match (a, b) {
     (:move(first, _), :move(second, _)) => first == second
-    (:move(_, to), _) => to is some(room) and b.merges(room)
-    (_, :move(_, to)) => to is some(room) and a.merges(room)
+    (:move(_, to), _) => to is :room(room) and b.merges(room)
+    (_, :move(_, to)) => to is :room(room) and a.merges(room)
     (:merge(from, into), _) => b.merges(from) or b.merges(into)
   }
 }
 
 // Whether this student's room can do without them, even if the plan's other movers have gone first.
-fn leaves_holder(roster: Roster, plan: [Repair], id: StudentId) -> Bool {
-  claim result == has_stand_in(roster, plan, id)
+// Those who are kept will be moved later, so none of them can stand in.
+fn leaves_holder(roster: Roster, plan: [Repair], id: StudentId, kept: [StudentId] = []) -> Bool {
+  claim result == has_stand_in(roster, plan, id, kept)
 
   student = roster.students[id]
   :room(room) = student.place else return true
   for other_id, other in roster.students {
-    if other_id != id and other == student and not plan.any(it => it.moves(other_id)) {
-      return true
-    }
+    if other_id == id or other != student { continue }
+    if not kept.has(other_id) and not plan.any(it => it.moves(other_id)) { return true }
   }
 
   not roster.has_work_left(room)

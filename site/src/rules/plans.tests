@@ -4,18 +4,19 @@ import ./helpers { class_of }
 
 test "a repair joins a plan only if it can be made whichever of the others come first" {
   roster = class_of("MTLWMM MTLWWW TLW TL MW")
-  plan: List<Repair> = [:move(0, 1), :merge(3, 4)]
-  expect can_join(roster, plan, :move(4, 2)) and can_join(roster, plan, :move(9, 0))
+  plan: List<Repair> = [:move(0, :room(1)), :merge(3, 4)]
+  expect can_join(roster, plan, :move(4, :room(2))) and can_join(roster, plan, :move(9, :room(0)))
 
   // The student is already moving, the last seat is promised, or the room is merging.
-  expect not can_join(roster, plan, :move(0, 2))
-  expect not can_join(roster, plan, :move(4, 1))
-  expect not can_join(roster, plan, :move(4, 3)) and not can_join(roster, plan, :move(4, 4))
+  expect not can_join(roster, plan, :move(0, :room(2)))
+  expect not can_join(roster, plan, :move(4, :room(1)))
+  expect not can_join(roster, plan, :move(4, :room(3)))
+    and not can_join(roster, plan, :move(4, :room(4)))
   expect not can_join(roster, plan, :merge(2, 4))
 
   // Of three holders of a part, two may go.
-  longer = plan + [:move(4, 2)]
-  expect is_allowed(roster, :move(5, 2)) and not can_join(roster, longer, :move(5, 2))
+  longer = plan + [:move(4, :room(2))]
+  expect is_allowed(roster, :move(5, :room(2))) and not can_join(roster, longer, :move(5, :room(2)))
   expect can_approve(roster, longer, [each(0..3), each(0..2), 0])
 }
 
@@ -43,7 +44,7 @@ test "a repair is kept out of a plan only if it could go wrong, or names what an
       repair = draw_repair(edit rng, it.lecture)
       is_shared = match repair {
         :move(id, to) =>
-          plan.any(other => other.moves(id) or (to is some(room) and other.merges(room)))
+          plan.any(other => other.moves(id) or (to is :room(room) and other.merges(room)))
         :merge(from, into) =>
           [from, into].any(room => plan.any(other => other.merges(room) or other.moves_into(room)))
       }

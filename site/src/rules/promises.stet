@@ -39,8 +39,8 @@ spec fn can_be_filled(roster: Roster, declined: [Repair], room: RoomId) -> Bool 
     and every part in roster.missing_parts(room) {
       any id, student in roster.students {
         student.part == part
-          and is_allowed(roster, :move(id, room))
-          and not declined.has(:move(id, room))
+          and is_allowed(roster, :move(id, :room(room)))
+          and not declined.has(:move(id, :room(room)))
       }
     }
 }
@@ -69,7 +69,7 @@ spec fn offers_to_refill(lecture: Lecture, declined: [Repair], proposals: [Propo
 pub spec fn can_be_refilled(roster: Roster, declined: [Repair], room: RoomId) -> Bool {
   roster.exists(room) and roster.headcount(room) == 0 and every part in 0..roster.terms.parts.size {
     any id, student in roster.students {
-      student.place == :lobby and student.part == part and not declined.has(:move(id, room))
+      student.place == :lobby and student.part == part and not declined.has(:move(id, :room(room)))
     }
   }
 }
@@ -86,8 +86,8 @@ spec fn offers_to_seat(lecture: Lecture, declined: [Repair], proposals: [Proposa
 pub spec fn can_be_seated(roster: Roster, declined: [Repair], id: StudentId) -> Bool {
   roster.students.get(id)?.place == :lobby and any room in 0..roster.rooms.size {
     roster.missing_parts(room).is_empty()
-      and is_allowed(roster, :move(id, room))
-      and not declined.has(:move(id, room))
+      and is_allowed(roster, :move(id, :room(room)))
+      and not declined.has(:move(id, :room(room)))
   }
 }
 

@@ -142,7 +142,7 @@ pub fn Rehearsal.approve_all(edit self) {
   claim every proposal in old @proposals {
     every id in proposal.keeps {
       @lecture.roster.students[id] == old @lecture.roster.students[id]
-        and not takes_only_holder(@lecture.roster, :move(id, proposal.room))
+        and not takes_only_holder(@lecture.roster, :move(id, :room(proposal.room)))
     }
   }
 

@@ -37,9 +37,9 @@ test "a merger frees the assistant in the room that it closes" {
 test "a raised hand or a silence ends in the lobby, and the assistant who came for it is freed" {
   var rehearsal = Rehearsal(script_of("MTLWM", [(5, 0, :raises_hand), (5, 0, :falls_silent)]))
   rehearsal.tick()
-  expect rehearsal.send_assistant(0) and rehearsal.repair(:move(0, none))
+  expect rehearsal.send_assistant(0) and rehearsal.repair(:move(0, :lobby))
   expect rehearsal.staff.free_count() == 3 and rehearsal.lecture.people[0] == Person {}
-  expect not rehearsal.repair(:move(0, none))
+  expect not rehearsal.repair(:move(0, :lobby))
 }
 
 test "nothing changes once everyone has been called back" {
@@ -70,7 +70,7 @@ test "a whole class keeps the rules under an erratic instructor" {
     match rng.below(8) {
       0 => rehearsal.approve_all()
       1 => rehearsal.send_assistants()
-      2 | 3 => _ = rehearsal.repair(:move(rng.below(200), rng.below(40)))
+      2 | 3 => _ = rehearsal.repair(:move(rng.below(200), :room(rng.below(40))))
       4 => if rng.choice(rehearsal.proposals) is some(it) { rehearsal.decline(it.repair) }
       else => if rng.choice(rehearsal.proposals) is some(it) { expect rehearsal.repair(it.repair) }
     }
@@ -90,12 +90,12 @@ test "someone in the lobby who has finished isn't reported as lacking a seat" {
   var rehearsal =
     Rehearsal(script_of("MTLW MLW MMMM MTLWMMMW", [(505, 1, :drops), (510, 1, :returns)]))
   run_until(edit rehearsal, 500)
-  expect rehearsal.repair(:move(1, 1))
+  expect rehearsal.repair(:move(1, :room(1)))
   rehearsal.tick()
   expect rehearsal.repair(:merge(1, 2))
   rehearsal.tick()
   expect rehearsal.lecture.roster.students_at(:lobby) == [1, 18]
-  for to in 0..4 { rehearsal.decline(:move(18, to)) }
+  for to in 0..4 { rehearsal.decline(:move(18, :room(to))) }
   expect rehearsal.unseated_students() == [18]
 }
 
@@ -103,10 +103,10 @@ test "someone who returns to a full room after every room has finished is found 
   var rehearsal =
     Rehearsal(script_of("MTLWMTL MTLWM MTLW MTLW", [(10, 6, :drops), (600, 6, :returns)]))
   run_until(edit rehearsal, 10)
-  expect rehearsal.repair(:move(11, 0))
+  expect rehearsal.repair(:move(11, :room(0)))
   run_until(edit rehearsal, 600)
   expect figures(rehearsal.lecture) == [1, 0, 0, 19, 0]
-  expect planner.plan_of(rehearsal.proposals) == [:move(6, 1)]
+  expect planner.plan_of(rehearsal.proposals) == [:move(6, :room(1))]
   rehearsal.approve_all()
   rehearsal.call_back()
   expect figures(rehearsal.lecture) == [0, 0, 1, 19, 0]

@@ -1,17 +1,16 @@
 // The two ways to repair a room, when each is allowed, and what each costs.
 import ./parts { Part }
-import ./roster { RoomId, Roster, StudentId }
+import ./roster { OnlinePlace, RoomId, Roster, StudentId }
 import ./terms { Work }
 
 pub type Repair =
-  // A move to no room is one to the lobby.
-  | move(student: StudentId, to: RoomId?)
+  | move(student: StudentId, to: OnlinePlace)
   // Everyone in `from` joins `into`, which takes on its absent students too, and `from` closes.
   | merge(from: RoomId, into: RoomId)
 
 pub fn Repair.moves(self, id: StudentId) -> Bool { self is :move(mover, _) and mover == id }
 
-pub fn Repair.moves_into(self, room: RoomId) -> Bool { self is :move(_, to) and to == room }
+pub fn Repair.moves_into(self, room: RoomId) -> Bool { self is :move(_, to) and to == :room(room) }
 
 pub fn Repair.merges(self, room: RoomId) -> Bool {
   self is :merge(from, into) and (room == from or room == into)
@@ -34,15 +33,14 @@ pub fn refusal(roster: Roster, repair: Repair) -> Refusal? {
 
 pub fn is_allowed(roster: Roster, repair: Repair) -> Bool {
   claim result == match repair {
-    :move(id, none) => id < roster.students.size
-      and roster.students[id].place is :room(_)
-      and not takes_only_holder(roster, repair)
-    :move(id, some(to)) => id < roster.students.size
+    :move(id, to) => id < roster.students.size
       and roster.students[id].is_connected()
-      and roster.students[id].place != :room(to)
-      and (roster.has_work_left(to) or roster.students[id].place == :lobby)
-      and roster.has_space(to)
+      and roster.students[id].place != to
       and not takes_only_holder(roster, repair)
+      and if to is :room(room) {
+        roster.has_space(room)
+          and (roster.has_work_left(room) or roster.students[id].place == :lobby)
+      }
     :merge(from, into) => from != into
       and roster.has_work_left(from)
       and roster.has_work_left(into)
@@ -62,13 +60,13 @@ pub spec fn takes_only_holder(roster: Roster, repair: Repair) -> Bool {
   }
 }
 
-fn move_refusal(roster: Roster, id: StudentId, to: RoomId?) -> Refusal? {
+fn move_refusal(roster: Roster, id: StudentId, to: OnlinePlace) -> Refusal? {
   if id >= roster.students.size or not roster.students[id].is_connected() { return :offline }
-  if roster.students[id].room() == to { return :already_there }
+  if roster.students[id].place == to { return :already_there }
   if is_only_holder(roster, id) { return :only_holder(roster.students[id].part) }
 
   // The lobby takes anyone.
-  room = try to
+  :room(room) = to else return none
   if roster.is_finished(room) and roster.students[id].place != :lobby { return :finished }
   seat_refusal(roster, room, 1)
 }

@@ -8,14 +8,14 @@ import ./setup { Settings, standard }
 test "someone who has already finished isn't stranded, even in a broken room" {
   var lecture = lecture_of("MTLW ML", [])
   run_until(edit lecture, 500)
-  expect lecture.repair(:move(1, 1))
+  expect lecture.repair(:move(1, :room(1)))
   expect stranded_groups(lecture) == [StrandedGroup { place: :room(1), students: [4, 5] }]
 }
 
 test "the lobby's list leaves out someone who has finished" {
   var lecture = lecture_of("MTLW MLW MTTT MTLWMMMW", [(505, 1, :drops), (510, 1, :returns)])
   run_until(edit lecture, 500)
-  expect lecture.repair(:move(1, 1))
+  expect lecture.repair(:move(1, :room(1)))
   lecture.tick()
   expect lecture.repair(:merge(1, 2))
   lecture.tick()
@@ -57,8 +57,8 @@ test "moves, mergers and visits are counted apart, and not if they were refused"
   var lecture = lecture_of("MTLWMM TL MW", [(5, 1, :raises_hand), (5, 6, :raises_hand)])
   var staff = Staff(3)
   lecture.tick()
-  expect lecture.repair(:move(0, 1)) and lecture.repair(:move(4, 1))
-  expect not lecture.repair(:move(5, 1)) and lecture.repair(:merge(2, 1))
+  expect lecture.repair(:move(0, :room(1))) and lecture.repair(:move(4, :room(1)))
+  expect not lecture.repair(:move(5, :room(1))) and lecture.repair(:merge(2, 1))
   for room in [0, 1, 1, 2] { _ = staff.send(lecture, room) }
   expect effort(lecture, staff)
     == Effort { moves: 2, mergers: 1, break_ups: 0, visits: 2, seconds_stranded: 20 }

@@ -14,6 +14,9 @@ pub type RoomId = Size
 // is the room that their group is now in.
 pub type Place = lobby | room(RoomId) | offline(group: RoomId?)
 
+// A room or the lobby, which is all that a student can be moved to or drop out of.
+pub type OnlinePlace = Place where it is not :offline(_)
+
 pub data Student { part: Part, place: Place }
 pub type Closure = merger | break_up
 pub data Room { progress: Work = 0, closed_by: Closure? = none }
@@ -217,7 +220,7 @@ pub fn Roster.repair(edit self, repair: Repair) -> Bool {
   claim every room: RoomId {
     @headcount(room)
       <= (old self).headcount(room) + match repair {
-        :move(_, some(to)) if room == to => 1
+        :move(_, :room(to)) if room == to => 1
         :merge(from, into) if room == into => (old self).headcount(from)
         else => 0
       }
@@ -239,7 +242,7 @@ pub fn Roster.repair(edit self, repair: Repair) -> Bool {
     :move(id, to) => {
       lost = repairs.work_lost(self, repair)
       if @students[id].place is :room(from) { @rooms[from].progress -= lost }
-      @students[id].place = if to is some(room) { :room(room) } else { :lobby }
+      @students[id].place = to
     }
     :merge(from, into) => {
       @students = relocated(@students, from, into)
@@ -283,8 +286,7 @@ pub spec fn Roster.keeps_parts(self, before: Roster) -> Bool {
 
 pub spec fn place_after(repair: Repair, id: StudentId, place: Place) -> Place {
   match repair {
-    :move(mover, some(to)) if id == mover => :room(to)
-    :move(mover, none) if id == mover => :lobby
+    :move(mover, to) if id == mover => to
     :merge(from, into) if place == :room(from) => :room(into)
     :merge(from, into) if place == :offline(from) => :offline(into)
     else => place

@@ -9,7 +9,7 @@ spec fn Draft.extends(self, earlier: Draft) -> Bool {
 }
 
 spec fn Draft.can_fill(self, room: RoomId, part: Part, id: StudentId) -> Bool {
-  @is_spare(id, part) and @can_offer(:move(id, room))
+  @is_spare(id, part) and @can_offer(:move(id, :room(room)))
 }
 
 spec fn Draft.can_wait(self, room: RoomId, part: Part, id: StudentId) -> Bool {
@@ -18,7 +18,7 @@ spec fn Draft.can_wait(self, room: RoomId, part: Part, id: StudentId) -> Bool {
 
 spec fn Draft.is_cheapest_fill(self, room: RoomId, part: Part, proposal: Proposal) -> Bool {
   :move(chosen, _) = proposal.repair else return false
-  proposal == Proposal { repair: :move(chosen, room), purpose: :fills_gap, room }
+  proposal == Proposal { repair: :move(chosen, :room(room)), purpose: :fills_gap, room }
     and @can_fill(room, part, chosen)
     and every id in 0..@roster.students.size {
       if @can_fill(room, part, id) { @goes_before(room, chosen, id) }
@@ -29,7 +29,7 @@ spec fn Draft.is_cheapest_fill(self, room: RoomId, part: Part, proposal: Proposa
 // always passed over for one there who hasn't.
 spec fn Draft.goes_before(self, room: RoomId, chosen: StudentId, id: StudentId) -> Bool {
   (@needs_seat(chosen) or not @needs_seat(id))
-    and (@price(:move(chosen, room)) <= @price(:move(id, room))
+    and (@price(:move(chosen, :room(room))) <= @price(:move(id, :room(room)))
       or (@needs_seat(chosen)
         and @roster.students[id].place == :lobby
         and @lecture.people[id].has_finished))
@@ -42,7 +42,7 @@ spec fn Draft.is_spare(self, id: StudentId, part: Part) -> Bool {
   student.part == part and not @is_moving(id) and match student.place {
     :offline(_) => false
     :lobby => true
-    :room(room) => not @is_merging(room) and not takes_only_holder(@roster, :move(id, room))
+    :room(room) => not @is_merging(room) and not takes_only_holder(@roster, :move(id, :room(room)))
   }
 }
 
@@ -79,7 +79,8 @@ spec fn Draft.can_make_space(self, room: RoomId) -> Bool {
 
 spec fn Draft.can_send(self, crew: Crew) -> Bool {
   every id in crew.students {
-    is_allowed(@lecture.roster, :move(id, crew.room)) and not @declined.has(:move(id, crew.room))
+    is_allowed(@lecture.roster, :move(id, :room(crew.room)))
+      and not @declined.has(:move(id, :room(crew.room)))
   }
 }
 
@@ -87,11 +88,11 @@ spec fn Draft.can_send(self, crew: Crew) -> Bool {
 // fewer people, or as few and a lower number.
 spec fn Draft.is_last_resort(self, id: StudentId, room: RoomId) -> Bool {
   roster = @lecture.roster
-  is_shown = any it in @shown { it.repair == :move(id, room) }
+  is_shown = any it in @shown { it.repair == :move(id, :room(room)) }
   every other in 0..roster.rooms.size {
     if not @is_merging(other)
         and roster.missing_parts(other).is_empty()
-        and @can_offer(:move(id, other)) {
+        and @can_offer(:move(id, :room(other))) {
       roster.is_finished(other)
         and (is_shown or (roster.headcount(room), room) <= (roster.headcount(other), other))
     }
