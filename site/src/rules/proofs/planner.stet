@@ -1,4 +1,5 @@
 // The terms in which the search's steps claim to overlook nothing, and to take the cheapest.
+// They're in the order of those steps.
 part of planner
 
 // The earlier draft's first proposal is still first.
@@ -12,8 +13,15 @@ spec fn Draft.can_fill(self, room: RoomId, part: Part, id: StudentId) -> Bool {
   @is_spare(id, part) and @can_offer(:move(id, :room(room)))
 }
 
-spec fn Draft.can_wait(self, room: RoomId, part: Part, id: StudentId) -> Bool {
-  @is_spare(id, part) and @can_keep_for(room, id)
+// Any holder is a spare unless their room needs them or is merging, or they're already moving. It
+// doesn't matter whether their room is broken.
+spec fn Draft.is_spare(self, id: StudentId, part: Part) -> Bool {
+  student = @roster.students.get(id) else return false
+  student.part == part and not @is_moving(id) and match student.place {
+    :offline(_) => false
+    :lobby => true
+    :room(room) => not @is_merging(room) and not takes_only_holder(@roster, :move(id, :room(room)))
+  }
 }
 
 spec fn Draft.is_cheapest_fill(self, room: RoomId, part: Part, proposal: Proposal) -> Bool {
@@ -33,17 +41,6 @@ spec fn Draft.goes_before(self, room: RoomId, chosen: StudentId, id: StudentId) 
       or (@needs_seat(chosen)
         and @roster.students[id].place == :lobby
         and @lecture.people[id].has_finished))
-}
-
-// Any holder is a spare unless their room needs them or is merging, or they're already moving. It
-// doesn't matter whether their room is broken.
-spec fn Draft.is_spare(self, id: StudentId, part: Part) -> Bool {
-  student = @roster.students.get(id) else return false
-  student.part == part and not @is_moving(id) and match student.place {
-    :offline(_) => false
-    :lobby => true
-    :room(room) => not @is_merging(room) and not takes_only_holder(@roster, :move(id, :room(room)))
-  }
 }
 
 spec fn Draft.can_merge(self, room: RoomId, other: RoomId) -> Bool {
@@ -75,6 +72,10 @@ spec fn Draft.can_make_space(self, room: RoomId) -> Bool {
     and any id, student in @roster.students {
       student.place == :room(room) and @best_room_for(id) is not none
     }
+}
+
+spec fn Draft.can_wait(self, room: RoomId, part: Part, id: StudentId) -> Bool {
+  @is_spare(id, part) and @can_keep_for(room, id)
 }
 
 spec fn Draft.can_send(self, crew: Crew) -> Bool {
