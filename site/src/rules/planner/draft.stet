@@ -48,6 +48,8 @@ fn Draft.add(edit self, proposal: Proposal) {
   if @roster.repair(proposal.repair) { @proposals.push(proposal) }
 }
 
+fn Draft.is_showing(self, repair: Repair) -> Bool { @shown.any(it => it.repair == repair) }
+
 fn Draft.is_moving(self, id: StudentId) -> Bool {
   @roster.students[id].place != @lecture.roster.students[id].place
 }

@@ -38,8 +38,8 @@ fn Draft.seat(edit self, id: StudentId) {
   @add(Proposal { repair: :move(id, :room(room)), purpose: :seats_from_lobby, room })
 }
 
-// Someone who fills no gap goes to a complete room, where they'd best stand in for another holder.
-// Failing that, someone in the lobby goes to the finished room that has the fewest people now.
+// Someone who fills no gap goes to an unfinished room that has every part. Failing that, someone in
+// the lobby goes to a finished one. Making space uses this too, for the spare who leaves.
 fn Draft.best_room_for(self, id: StudentId) -> RoomId? {
   claim if result is some(room) {
     @can_offer(:move(id, :room(room))) and @lecture.roster.missing_parts(room).is_empty()
@@ -55,22 +55,30 @@ fn Draft.best_room_for(self, id: StudentId) -> RoomId? {
 
   claim if result is some(room) and @lecture.roster.is_finished(room) { @is_last_resort(id, room) }
 
-  part = @roster.students[id].part
   rooms = @lecture.rooms().filter(room => {
     not @is_merging(room)
       and @lecture.roster.missing_parts(room).is_empty()
       and @can_offer(:move(id, :room(room)))
   })
 
+  unfinished = rooms.filter(room => not @lecture.roster.is_finished(room))
+  @best_unfinished_room(id, unfinished) else @best_finished_room(id, rooms)
+}
+
+// A card that's showing stays. Otherwise it's the room that would have the fewest holders of this
+// student's part, since it most needs a stand-in, and then the fewest people.
+fn Draft.best_unfinished_room(self, id: StudentId, rooms: [RoomId]) -> RoomId? {
   rooms.min_by(room => {
     members = @roster.students_at(:room(room))
-    is_new = not @shown.any(it => it.repair == :move(id, :room(room)))
-    if @lecture.roster.is_finished(room) {
-      return (true, is_new, 0, @lecture.roster.headcount(room))
-    }
-
-    (false, is_new, members.count(other => @roster.students[other].part == part), members.size)
+    holders = members.count(other => @roster.students[other].part == @roster.students[id].part)
+    (not @is_showing(:move(id, :room(room))), holders, members.size)
   })
+}
+
+// A card that's showing stays. Otherwise it's the room that has the fewest people now, not counting
+// those whom other cards would send. A tie goes to the first.
+fn Draft.best_finished_room(self, id: StudentId, rooms: [RoomId]) -> RoomId? {
+  rooms.min_by(room => (not @is_showing(:move(id, :room(room))), @lecture.roster.headcount(room)))
 }
 
 // The students who are stranded in the lobby, and whom none of these proposals seats or keeps.
