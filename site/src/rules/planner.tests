@@ -1,7 +1,7 @@
+// The list as a whole. Each step's own tests are beside it, in planner/.
 import random
 import ./drawn { situations }
 import ./helpers { Mishap, lecture_of, run_until }
-import ./lecture { Status }
 
 fn repairs_for(lecture: Lecture) -> List<Repair> { propose(lecture).map(it => it.repair) }
 
@@ -9,136 +9,6 @@ test "a healthy class needs nothing, and nor does a room that has emptied" {
   var lecture = lecture_of("MTLWM M", [(5, 5, :drops)])
   lecture.tick()
   expect repairs_for(lecture).is_empty()
-}
-
-test "a spare comes from the room with the least to lose" {
-  var lecture = lecture_of("MTLWL MTLWT MTLWT", [
-    (5, 10, :raises_hand), (100, 10, :lowers_hand), (100, 1, :drops),
-  ])
-  run_until(edit lecture, 100)
-  expect repairs_for(lecture) == [:move(11, :room(0))]
-}
-
-test "the lobby and finished rooms are tried before a room that's working" {
-  var lecture = lecture_of("MTLWT MTLWMMMT MTLWM", [(100, 14, :drops)])
-  run_until(edit lecture, 100)
-  expect repairs_for(lecture) == [:move(12, :room(2))]
-
-  lecture = lecture_of("MTLWT MTLW MLWM", [(5, 0, :raises_hand)])
-  run_until(edit lecture, 500)
-  expect repairs_for(lecture) == [:move(6, :room(2))]
-}
-
-test "someone waiting in the lobby goes before a volunteer, even one who was already proposed" {
-  var lecture = lecture_of("MTLW MLW MTLWMMMT", [(5, 14, :drops), (505, 14, :returns)])
-  run_until(edit lecture, 500)
-  shown = propose(lecture)
-  expect shown.map(it => it.repair) == [:move(1, :room(1))]
-  lecture.tick()
-  expect propose(lecture, shown: shown).map(it => it.repair) == [:move(14, :room(1))]
-}
-
-test "one spare isn't promised to two rooms, and goes to the one that has waited longer" {
-  var lecture = lecture_of("MTLWM MTLWM MTLWT", [(5, 6, :drops), (10, 1, :drops)])
-  run_until(edit lecture, 10)
-  expect repairs_for(lecture) == [:move(11, :room(1))]
-}
-
-test "a room that lacks two parts is offered both or neither" {
-  expect repairs_for(lecture_of("MWMW MTLWT MTLWL", []))
-    == [:move(5, :room(0)), :move(11, :room(0))]
-  expect repairs_for(lecture_of("MWMW MTLWT MTLWM", [])).is_empty()
-}
-
-test "two broken rooms that are too large to merge mend each other by trading spares" {
-  expect repairs_for(lecture_of("MMTL TLWW", [])) == [:move(6, :room(0)), :move(0, :room(1))]
-}
-
-test "two broken rooms that complete each other merge, the smaller into the larger" {
-  expect repairs_for(lecture_of("LW MTM MTLWL MTLWW MTLWM MTLWT", [])) == [:merge(0, 1)]
-}
-
-test "a room merges with the partner whose progress is closest" {
-  var lecture = lecture_of("MTLW MTLW MTLW", [(5, 4, :raises_hand), (100, 0, :drops)])
-  run_until(edit lecture, 100)
-  expect repairs_for(lecture) == [:merge(0, 2)]
-}
-
-test "a silent student isn't sent, or left to hold a part alone, if another would do" {
-  var lecture = lecture_of("MLWMM MTLWT MTLWT", [(5, each(6, 9), :falls_silent)])
-  lecture.tick()
-  expect repairs_for(lecture) == [:move(11, :room(0))]
-}
-
-test "a full room that lacks a part first sends a spare away" {
-  var lecture = lecture_of("MMMMTTL MTLWW", [])
-  expect propose(lecture)
-    == [Proposal { repair: :move(0, :room(1)), purpose: :makes_space, room: 0, keeps: [10] }]
-  expect lecture.repair(:move(0, :room(1)))
-  expect repairs_for(lecture) == [:move(10, :room(0))]
-}
-
-test "a full room doesn't send away a silent spare if another would do" {
-  var lecture = lecture_of("MMMMTTL MTLWW", [(5, 0, :falls_silent)])
-  lecture.tick()
-  expect repairs_for(lecture) == [:move(1, :room(1))]
-}
-
-test "someone in the lobby is seated where their part has no stand-in" {
-  expect repairs_for(lecture_of("MTLWMMMT MTLWT MTLWLL", [])) == [:move(7, :room(2))]
-}
-
-test "the lobby is offered an unfinished room first, and then the emptiest that has finished" {
-  var lecture = lecture_of("MTLWMMMT MTLWM MTLW MTLW MTLWTT", [(5, 21, :raises_hand)])
-  run_until(edit lecture, 500)
-  var declined = List<Repair>()
-  while propose(lecture, declined: declined) is [card] { declined.push(card.repair) }
-  expect declined
-    == [:move(7, :room(4)), :move(7, :room(2)), :move(7, :room(3)), :move(7, :room(1))]
-
-  // A finished room's card outlasts an emptier one, but gives way to an unfinished one.
-  shown = propose(lecture, declined: declined[..3])
-  expect propose(lecture, shown: shown, declined: declined[..1]) == shown
-  expect plan_of(propose(lecture, shown: shown)) == [:move(7, :room(4))]
-}
-
-test "a finished room is offered to no more of the lobby than it can seat" {
-  var lecture = lecture_of("MTLWMMMTTT MTLWMM MTLWM", [])
-  run_until(edit lecture, 500)
-  expect repairs_for(lecture) == [:move(7, :room(2)), :move(8, :room(2)), :move(9, :room(1))]
-}
-
-// Students 1 and 14 hold Timelines and wait in the lobby, and just 1 has finished. Both rooms are
-// full until someone drops out of the second, which is still at work.
-fn with_one_free_seat(leaver: StudentId) -> Lecture {
-  var lecture = lecture_of("MTLWMMM MTLWMMMTL", [
-    (5, 7, :raises_hand),
-    (100, 7, :lowers_hand),
-    (505, 1, :drops),
-    (510, 1, :returns),
-    (515, leaver, :drops),
-  ])
-  run_until(edit lecture, 505)
-  expect lecture.repair(:move(15, :room(0)))
-  run_until(edit lecture, 515)
-  expect lecture.roster.students_at(:lobby) == [1, 14]
-  expect lecture.standing(1) == :finished and lecture.standing(14) == :stranded
-  lecture
-}
-
-test "the last seat is offered to whoever hasn't finished, whether or not it fills a gap" {
-  (leaver, status) = each((13, Status.working), (8, Status.broken))
-  lecture = with_one_free_seat(leaver)
-  expect lecture.status(1) == status and repairs_for(lecture) == [:move(14, :room(1))]
-
-  // The other is offered it only while that stands declined, even once their card is showing.
-  shown = propose(lecture, declined: [:move(14, :room(1))])
-  expect plan_of(shown) == [:move(1, :room(1))]
-  expect plan_of(propose(lecture, shown: shown)) == [:move(14, :room(1))]
-}
-
-test "mending a room comes before seating someone who hasn't finished" {
-  expect repairs_for(with_one_free_seat(10)) == [:move(3, :room(1))]
 }
 
 test "a declined repair gives way to the next best, and one that's showing wins a tie" {

@@ -1,12 +1,8 @@
-// Rehearsals in which a room has emptied, worked out by hand. Every room has the typical pace.
-import ./helpers { dealt_script, dropping_at, figures, lecture_of, run_until }
-import ./lecture { Lecture }
-import ./planner { plan_of, propose }
-import ./rehearsal { Rehearsal }
-import ./repairs { Repair }
-import ./script { Happening }
-import ./setup { Settings, standard }
-import ../words
+import ../helpers { dealt_script, dropping_at, figures, lecture_of, run_until }
+import ../rehearsal { Rehearsal }
+import ../script { Happening }
+import ../setup { Settings, standard }
+import ../../words
 
 // Room 1 loses its Map as Room 2 empties, and is broken up. The Map returns to the lobby at 1:30.
 fn after_break_up(students: Int, seats: Int) -> Rehearsal {

@@ -1,12 +1,22 @@
-// Rehearsals in which the console makes space in a full red room.
-import ./drawn { Situation, situations }
-import ./helpers { dealt_script, figures, lecture_of, run_until, walk_through_at }
-import ./parts { Part }
-import ./planner { kept_by, plan_of, propose }
-import ./rehearsal { Rehearsal }
-import ./roster { Roster }
-import ./setup { Settings, standard }
-import ../words
+import ../drawn { Situation, situations }
+import ../helpers { dealt_script, figures, lecture_of, run_until, walk_through_at }
+import ../rehearsal { Rehearsal }
+import ../setup { Settings, standard }
+import ../../words
+
+test "a full room that lacks a part first sends a spare away" {
+  var lecture = lecture_of("MMMMTTL MTLWW", [])
+  expect propose(lecture)
+    == [Proposal { repair: :move(0, :room(1)), purpose: :makes_space, room: 0, keeps: [10] }]
+  expect lecture.repair(:move(0, :room(1)))
+  expect repairs_for(lecture) == [:move(10, :room(0))]
+}
+
+test "a full room doesn't send away a silent spare if another would do" {
+  var lecture = lecture_of("MMMMTTL MTLWW", [(5, 0, :falls_silent)])
+  lecture.tick()
+  expect repairs_for(lecture) == [:move(1, :room(1))]
+}
 
 test "the lobby's holder of the part that space is made for waits there, and then moves in for free" {
   var rehearsal = walk_through_at(10)
@@ -29,7 +39,7 @@ test "the lobby's holder of the part that space is made for waits there, and the
 }
 
 // Room 1 loses its Lab and is filled by Jonas S., and then Room 4 loses its Lab. The only spare is
-// one of Room 3's two, who are students 12 and 14. Every room has the typical pace.
+// one of Room 3's two, who are students 12 and 14.
 fn with_one_lab_for_two_rooms() -> Rehearsal {
   var rehearsal = Rehearsal(dealt_script(Settings { ..standard, students: 20, seats: 5 }, [
     (60, 2, :drops), (90, 17, :drops),
