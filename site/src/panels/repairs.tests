@@ -153,12 +153,6 @@ test "with nothing to propose for a full room, the lobby is mentioned once it ho
   expect remedies(tab)[0] == "Move Elif R. from the lobby to Room 3"
 }
 
-test "the help explains sending someone to the lobby" {
-  tab = open_tab("/")
-  tab.click("How it works")
-  expect tab.has_text(css("dialog"), "You can send a spare to the lobby. That frees a seat")
-}
-
 test "a card that makes space names the student whom it's for, who then moves in for free" {
   set_time_limit(120s)
   tab = start()

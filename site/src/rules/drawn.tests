@@ -1,5 +1,5 @@
 // Small classes drawn at random, each with a whole lecture's worth of mishaps and an instructor who
-// may be anything from idle to busy.
+// may be anything from idle to busy. The tests of the rules share these.
 import random { Rng }
 import ./helpers { figures }
 import ./lecture { Lecture, Standing }

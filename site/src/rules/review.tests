@@ -35,7 +35,7 @@ test "following the console beats leaving the class alone" {
   expect guided.of(:finished) > alone.of(:finished) and guided.of(:stranded) < alone.of(:stranded)
 }
 
-test "taking all the advice strands nobody in these blackouts, which once stranded late returners" {
+test "taking all the advice strands nobody in these blackouts, though some students return late" {
   expect on_autopilot(script.write(:blackout, each(2, 5, 34)), 900).of(:stranded) == 0
 }
 

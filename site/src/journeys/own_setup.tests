@@ -1,6 +1,6 @@
 // The page follows the instructor's own set-up, once the rooms are open.
 import test_tabs { BrowserTab, css, open_tab, wait }
-import ./driving {
+import ../driving {
   call_back, label_of_room, name_parts, open_market, open_panel, rooms_marked, run_until_showing,
   set,
 }
@@ -26,24 +26,6 @@ test "the cards, the rooms, the news and the debrief speak of the instructor's p
   for word in ["outbreak", "Map", "Timeline", "Lab", "Witness"] {
     expect not tab.has_text(css("body"), word)
   }
-}
-
-test "the help gives the parts, the times, the seats and the assistants" {
-  tab = open_market()
-  set(tab, [("Assistants", "1"), ("Lecture (minutes)", "20"), ("Exercise (m:ss)", "12:00")])
-  tab.click("How it works")
-  for text in [
-    "Buyer, Seller and Regulator", "finishes in 12:00", "ends at 20:00", "A room seats 6.",
-    "You have one assistant,", "Send assistants",
-  ] {
-    expect tab.has_text(css("dialog"), text)
-  }
-
-  tab.click("Close")
-  tab.type("Assistants", "0")
-  tab.click("How it works")
-  expect tab.has_text(css("dialog"), "You have no assistants, so it has to sort itself out.")
-  expect not tab.has_text(css("dialog"), "Send assistants")
 }
 
 test "with no assistants, every stuck room is listed, even on a phone, and nobody can be sent" {

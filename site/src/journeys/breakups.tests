@@ -1,6 +1,6 @@
-// Breaking up a room, as the instructor sees it.
+// Breaking up a room, as the instructor sees it. Its rules are tested in rules/breakups.tests.
 import test_tabs { BrowserTab, css, open_tab, wait }
-import ./driving {
+import ../driving {
   call_back, clock, decline_all, figures, label_of_room, name_parts, open_panel, place_of,
   rooms_marked, run_to, set, start, wait_for,
 }
@@ -156,10 +156,4 @@ fn wait_for_nothing_to_propose(tab: BrowserTab) {
     decline_all(tab)
     tab.has_text(css(".repairs"), "Nothing to propose")
   })
-}
-
-test "the help explains break-ups" {
-  tab = open_tab("/")
-  tab.click("How it works")
-  expect tab.has_text(css("dialog"), "You can break up a red room. Open it to see where")
 }

@@ -1,5 +1,6 @@
+// The set-up is saved, and read back after a reload.
 import test_tabs { BrowserTab, css, open_tab }
-import ./driving { call_back, figures, open_market, run_to }
+import ../driving { call_back, figures, open_market, run_to }
 
 with test_tabs
 

@@ -1,6 +1,6 @@
 // Whatever a mouse can find out by resting on something, the keyboard can find out too.
 import test_tabs { BrowserTab, css, open_tab }
-import ./driving { call_back, open_lobby, open_panel, run_to, start }
+import ../driving { call_back, open_lobby, open_panel, run_to, start }
 
 with test_tabs
 

@@ -1,6 +1,6 @@
 // Trying the same class another way.
 import test_tabs { BrowserTab, css }
-import ./driving { call_back, run_to, start }
+import ../driving { call_back, run_to, start }
 
 with test_tabs
 

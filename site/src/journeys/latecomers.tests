@@ -1,6 +1,6 @@
 // Follows Greta R., who is student 106 in the walk-through, from the lobby to a finished room.
 import test_tabs { BrowserTab, css, wait }
-import ./driving { figures, label_of_room, place_of, run_to, start }
+import ../driving { figures, label_of_room, place_of, run_to, start }
 
 with test_tabs
 

@@ -1,10 +1,9 @@
-// Small exercises, worked out by hand. In each, every room has the typical pace.
+// The rules go by the set-up's own seats, assistants and times. Its limits are in form.tests.
 import ./helpers { Mishap, dealt_script, figures, market, run_until }
 import ./lecture { Lecture, Standing }
 import ./planner { plan_of }
 import ./rehearsal { Rehearsal }
 import ./review
-import ./setup { Settings, standard }
 import ../words
 
 // Its rooms are BSRB and BSRS.

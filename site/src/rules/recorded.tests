@@ -1,6 +1,5 @@
-// The standard set-up plays as it did before there were any others. These figures were recorded
-// then, apart from the visits, and cover the cues, the paces, the planner's prices and the
-// assistants.
+// Each day, played with the standard set-up and all the advice taken, ends as it was recorded here.
+// A change to the cues, the paces, the planner's prices or the assistants shows in these figures.
 import ./helpers { figures, take_all_advice_until }
 import ./rehearsal { Rehearsal }
 import ./review
