@@ -1,6 +1,5 @@
-import ../helpers { dealt_script, dropping_at, figures, lecture_of, run_until }
+import ../helpers { class_of, dealt_script, dropping_at, figures, lecture_of, run_until }
 import ../rehearsal { Rehearsal }
-import ../script { Happening }
 import ../setup { Settings, standard }
 import ../../words
 
@@ -63,11 +62,10 @@ test "whichever of the four moves is approved first, the other three are still p
 // Room 1 is full, and these students, who are numbered from 7, wait in the lobby. Rooms 2, 3 and 4
 // empty at 2%, 4% and 4%.
 fn beside_three_empty_rooms(lobby: Str) -> Lecture {
-  cues = List.filled_by(
-    12,
-    at => (if at < 4 { 10 } else { 20 }, Size(7 + lobby.size + at), Happening.drops),
-  )
-  var lecture = lecture_of("MTLWMMM{lobby} MTLW MTLW MTLW", cues)
+  rooms = "MTLWMMM{lobby} MTLW MTLW MTLW"
+  first = class_of(rooms).students.size - 12
+  leavers = List.filled_by(12, at => Size(first + at))
+  var lecture = lecture_of(rooms, dropping_at(10, leavers[..4]) + dropping_at(20, leavers[4..]))
   run_until(edit lecture, 20)
   lecture
 }
